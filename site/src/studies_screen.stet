@@ -1,0 +1,58 @@
+// The first screen lists the lab's studies.
+import icons { Icon }
+import router
+import ../../src/account
+import ../../src/studies { StudySummary }
+import ./layout { Field, FormButtons, FormDialog, LongField, Shell }
+
+view StudiesScreen() at "/" in Shell {
+  live all_studies = await Server.studies.list()
+  live is_manager = await Server.account.is_manager()
+  var is_creating = false
+
+  <title>"Studies"</title>
+  <header>
+    <hgroup>
+      <h1>"Studies"</h1>
+      <p>"Each study is one testing session that several researchers share."</p>
+    </hgroup>
+    if @is_manager {
+      <button class="primary" on.click={@is_creating = true}>
+        <Icon name={icons.plus}/>
+        "New study"
+      </button>
+    }
+  </header>
+  if @all_studies.is_empty() {
+    <div class="empty">
+      <h2>"There are no studies yet."</h2>
+      <p>"A lab manager creates one, and then researchers put their tasks in it."</p>
+    </div>
+  }
+  <ul class="studies">
+    for study in @all_studies { <StudyCard study={study}/> }
+  </ul>
+  if @is_creating { <NewStudyDialog on.close={@is_creating = false}/> }
+}
+
+view StudyCard(study: StudySummary) {
+  <li class="study card stack">
+    <h2><a href="/studies/{study.id}">{study.details.title}</a></h2>
+    <p class="muted prose">{study.details.notes}</p>
+  </li>
+}
+
+view NewStudyDialog(on.close) {
+  <FormDialog title="Create a study" on.close={on.close()}>
+    <form
+      on.submit={
+        id = await Server.studies.create(form)
+        router.push("/studies/{id}")
+      }
+    >
+      <Field label="Title" name="title" required autofocus/>
+      <LongField label="Notes" name="notes" placeholder="Where, when and with whom it's run"/>
+      <FormButtons submit="Create study" on.cancel={on.close()}/>
+    </form>
+  </FormDialog>
+}

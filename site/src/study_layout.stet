@@ -1,0 +1,48 @@
+// The heading that a study's screens share.
+import editing { Draft }
+import icons { Icon }
+import ../../src/account
+import ../../src/studies { StudySummary }
+import ./layout { Field, FormButtons, FormDialog, LongField, Shell }
+
+pub view StudyLayout(study_id: Text) at "/studies/{study_id}" in Shell {
+  live study = await Server.studies.one(study_id)
+  live is_manager = await Server.account.is_manager()
+  var is_editing = false
+
+  <title>{@study.details.title}</title>
+  <header>
+    <hgroup>
+      <h1 class="prose">{@study.details.title}</h1>
+      if not @study.details.notes.is_blank() { <p class="prose">{@study.details.notes}</p> }
+    </hgroup>
+    if @is_manager {
+      <button class="ghost" on.click={@is_editing = true}>
+        <Icon name={icons.pencil}/>
+        "Edit study"
+      </button>
+    }
+  </header>
+  if @is_editing {
+    <StudyEditor study={@study} on.close={@is_editing = false}/>
+  }
+}
+
+view StudyEditor(study: StudySummary, on.close) {
+  var draft = Draft.of(study.details)
+
+  <FormDialog title="Edit this study" on.close={on.close()}>
+    <form
+      edits={edit @draft}
+      key={study.id}
+      on.submit={
+        await Server.studies.update(study.id, form)
+        on.close()
+      }
+    >
+      <Field label="Title" value={edit @draft.title} required autofocus/>
+      <LongField label="Notes" value={edit @draft.notes}/>
+      <FormButtons submit="Save" on.cancel={on.close()}/>
+    </form>
+  </FormDialog>
+}

@@ -1,0 +1,39 @@
+import test_tabs { css, open_tab }
+import server/scenarios { anonymous, becomes_true, kill, start }
+import ./main { play }
+import ./people { invited }
+
+test "a manager creates a study and renames it, and a researcher sees it"
+    with scenarios, test_tabs {
+  play(() => {
+    (office, desk) = (invited("mori", :manager).0.open_tab("/"), invited("aoi").0.open_tab("/"))
+    expect desk.is_visible("There are no studies yet.") and not desk.is_visible("New study")
+
+    office.click("New study")
+    office.type("Title", " ")
+    office.click("Create study")
+    expect office.is_visible("Enter a title of up to 80 characters.")
+    office.type("Title", "顔知覚")
+    office.click("Create study")
+    expect office.texts(css("h1")) == ["顔知覚"]
+
+    office.click("Edit study")
+    office.type("Title", "Spring faces")
+    office.click("Save")
+    expect becomes_true(2s, () => desk.texts(css(".study h2")) == ["Spring faces"])
+  })
+}
+
+test "a study is created once, even if it's sent again after a restart" with scenarios {
+  play(() => {
+    (mori, _) = invited("mori", :manager)
+    creating = Server.studies.create(StudyDetails { title: "Faces", notes: "" })
+    same_call = mori.with_header("idempotency-key", "k1")
+    id = same_call.send(creating)
+    kill()
+    start([])
+    expect same_call.send(creating) == id
+    expect mori.send(Server.studies.list()).size == 1
+    expect anonymous().send(Server.studies.list()) fails e and e.kind is :signed_out
+  })
+}

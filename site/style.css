@@ -19,3 +19,12 @@ fieldset[name=code] { display: contents }
 .me { display: flex; align-items: center; gap: 0.5rem; color: inherit; text-decoration: none }
 .form-dialog { width: 32rem }
 .form-dialog > h2 { margin-block-end: 1rem }
+
+.cards {
+  display: grid;
+  grid-template-columns: repeat(auto-fill, minmax(min(20rem, 100%), 1fr));
+  gap: 1rem;
+  padding: 0;
+  list-style: none;
+}
+.cards > li { margin: 0 }

@@ -1,9 +1,40 @@
 // Who may see and do what. Queries and mutations get their rows from these functions, and don't
 // test the user themselves. An export that's only for managers takes `Staff`.
 import calls
-import ./state { State, Study }
+import server/backend { User }
+import ../share/letters { TaskId }
+import ./account
+import ./roles { Role }
+import ./state { State, Study, Task }
+
+pub fn is_manager(user: User) -> Bool { user.role >= Role.manager.rank() }
 
 // Everyone in the lab may see every study.
 pub fn study(db: State, study_id: Str) -> Study {
   db.studies.get(study_id) else fail calls.not_found("There's no such study.")
+}
+
+pub type TaskAction = update | withdraw | put_back
+
+// The first row that matches wins.
+table task_rules(action: TaskAction, is_owner: Bool, by_manager: Bool) -> Bool {
+  _         | true | _    => true
+  :withdraw | _    | true => true
+  _         | _    | _    => false
+}
+
+// The lists ask this too, so the page offers only what the server would allow.
+pub fn may(user: User, saved: Task, action: TaskAction) -> Bool {
+  task_rules(action, is_owner: saved.owner_id == user.id, by_manager: is_manager(user))
+}
+
+// Returns the task if `user` may do `action` to it.
+pub fn task(db: State, user: User, study_id: Str, id: TaskId, action: TaskAction) -> Task {
+  saved = db.tasks.get((study_id, id)) else fail calls.not_found("There's no such task.")
+  if not may(user, saved, action) {
+    owner = account.name_of(db, saved.owner_id)
+    fail calls.forbidden("Only {owner} can do that, since {saved.details.name} is their task.")
+  }
+
+  saved
 }

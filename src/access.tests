@@ -4,8 +4,9 @@ import server/two_worlds
 import ./account { joined, signed_in }
 import ./main { play }
 import ./people { invited }
-import ./state { StudyDetails }
+import ./state { StudyDetails, TaskDetails }
 import ./studies
+import ./tasks
 
 // The lab shares its studies, so this checks the roles: that a visitor, or someone who has left,
 // gets nothing, and that a researcher can't use what's for managers. It finds each export by
@@ -49,7 +50,13 @@ fn set_up_users(name: Str) -> Customer {
   ((manager, _), (leaver, leaver_id)) =
     (invited("manager-{name}", :manager), invited("left-{name}", :manager))
   admin.send(Server.people.set_disabled(leaver_id, true))
-  _ = manager.send(Server.studies.create(StudyDetails { title: "Study of {name}", notes: "" }))
+  study = manager.send(Server.studies.create(StudyDetails { title: "Study of {name}", notes: "" }))
+  _ = user.send(Server.tasks.add(study, TaskDetails {
+    name: "Task of {name}",
+    minutes: 5,
+    notes: "",
+  }))
+
   Customer {
     people: [user],
     staff: [copy admin, copy manager],

@@ -13,3 +13,14 @@ pub fn names_are_own(before: State, after: State, tx: Tx) -> Bool {
 pub fn studies_are_managed(before: State, after: State, tx: Tx) -> Bool {
   is_by_manager(tx) or after.studies.all_changes(before.studies, (_, _, _) => false)
 }
+
+// All that a manager can do to someone else's task is withdraw it.
+pub fn tasks_are_own(before: State, after: State, tx: Tx) -> Bool {
+  after.tasks.all_changes(before.tasks, (_, old_task, new_task) => {
+    task = new_task else return false
+    previous = old_task else return task.owner_id == tx.user_id
+    if task.owner_id != previous.owner_id { return false }
+    task.owner_id == tx.user_id
+      or (is_by_manager(tx) and task.is_withdrawn and task.details == previous.details)
+  })
+}

@@ -1,12 +1,18 @@
 // These tests break each rule on purpose. The mutations never do, so nothing else would notice if a
 // rule were weakened or removed.
 import server/saved_state
-import ./state { Study, StudyDetails }
+import ./state { Study, StudyDetails, Task, TaskDetails }
 
 fn sample_state() -> State {
   var sample = State {}
   sample.studies.insert("faces", Study { details: StudyDetails { title: "Faces", notes: "" } })
+  sample.tasks.insert(("faces", 0), task_of("aoi"))
+  sample.tasks.insert(("faces", 1), task_of("ben"))
   sample
+}
+
+fn task_of(owner_id: Str, name: Str = "Memory", is_withdrawn: Bool = false) -> Task {
+  Task { owner_id, details: TaskDetails { name, minutes: 5, notes: "" }, is_withdrawn }
 }
 
 // Returns the rule that stops `user_id` from making this edit, or "" if none does. Mori is the only
@@ -29,4 +35,18 @@ test "only a manager can set someone else's name" {
 test "only a manager can change a study" {
   expect broken_rule("mori", db => db.studies.remove("faces")) == ""
   expect broken_rule("aoi", db => db.studies.remove("faces")) == "only a manager can change a study"
+}
+
+test "a task stays its researcher's own" {
+  rule = "a task stays its researcher's own"
+  renamed = task_of("aoi", name: "Recall")
+  expect broken_rule("aoi", db => db.tasks.put(("faces", 0), renamed)) == ""
+  expect broken_rule(each("ben", "mori"), db => db.tasks.put(("faces", 0), renamed)) == rule
+  expect broken_rule("mori", db => db.tasks.put(("faces", 0), task_of("mori"))) == rule
+  expect broken_rule("mori", db => db.tasks.put(("faces", 2), task_of("aoi"))) == rule
+  expect broken_rule("aoi", db => db.tasks.remove(("faces", 0))) == rule
+
+  withdrawn = task_of("aoi", is_withdrawn: true)
+  expect broken_rule("mori", db => db.tasks.put(("faces", 0), withdrawn)) == ""
+  expect broken_rule("ben", db => db.tasks.put(("faces", 0), withdrawn)) == rule
 }

@@ -3,6 +3,7 @@
 import server/members
 import server/saved_state
 import server/store
+import ../share/letters { TaskId }
 import ./roles { Role }
 import ./rules
 
@@ -19,10 +20,23 @@ pub data StudyDetails { title: Title, notes: Notes }
 
 pub data Study { details: StudyDetails }
 
+pub type TaskName = Text
+  where not it.is_blank() and it.char_count() <= 40, "Enter a name of up to 40 characters."
+
+pub type Minutes = Int where 1 <= it <= 240, "Enter from 1 to 240 minutes."
+
+pub data TaskDetails { name: TaskName, minutes: Minutes, notes: Notes }
+
+// A task is withdrawn and never removed, so it comes back with the same restrictions around it.
+pub data Task { owner_id: Text, details: TaskDetails, is_withdrawn: Bool = false }
+
 pub type State {
   // By user id. Show these to others, and not email addresses.
   pub names: store.Table<Text, UserName> = store.Table(),
   pub studies: store.Table<Text, Study> = store.Table(),  // by id
+
+  // Each key from here on begins with the study's id.
+  pub tasks: store.Table<(Text, TaskId), Task> = store.Table(),
 }
 
 pub State is store.Tables
@@ -48,7 +62,7 @@ pub State is saved_state.Stored {
   // is saved. `stet prove` shows that no mutation breaks one that has a `proved require`.
   fn rules(before: State, after: State, edit tx: saved_state.Tx) {
     // A new table won't compile until it's listed here. Give it a rule.
-    State { names: _, studies: _ } = after
+    State { names: _, studies: _, tasks: _ } = after
 
     tx.guard_rule(
       "only a manager can set someone else's name",
@@ -60,5 +74,9 @@ pub State is saved_state.Stored {
       rules.studies_are_managed(before, after, tx),
     )
     proved require kept_studies
+
+    kept_tasks =
+      tx.keeps_rule("a task stays its researcher's own", rules.tasks_are_own(before, after, tx))
+    proved require kept_tasks
   }
 }

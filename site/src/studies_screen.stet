@@ -29,7 +29,7 @@ view StudiesScreen() at "/" in Shell {
       <p>"A lab manager creates one, and then researchers put their tasks in it."</p>
     </div>
   }
-  <ul class="studies">
+  <ul class="cards">
     for study in @all_studies { <StudyCard study={study}/> }
   </ul>
   if @is_creating { <NewStudyDialog on.close={@is_creating = false}/> }

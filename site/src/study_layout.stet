@@ -5,7 +5,7 @@ import ../../src/account
 import ../../src/studies { StudySummary }
 import ./layout { Field, FormButtons, FormDialog, LongField, Shell }
 
-pub view StudyLayout(study_id: Text) at "/studies/{study_id}" in Shell {
+pub view StudyLayout(study_id: Text, children: view()) at "/studies/{study_id}" in Shell {
   live study = await Server.studies.one(study_id)
   live is_manager = await Server.account.is_manager()
   var is_editing = false
@@ -23,6 +23,7 @@ pub view StudyLayout(study_id: Text) at "/studies/{study_id}" in Shell {
       </button>
     }
   </header>
+  children()
   if @is_editing {
     <StudyEditor study={@study} on.close={@is_editing = false}/>
   }

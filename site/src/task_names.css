@@ -1,0 +1,16 @@
+.letter {
+  display: inline-grid;
+  flex: none;
+  place-items: center;
+  width: 1.55em;
+  height: 1.55em;
+  border-radius: 0.3em;
+  background: hsl(var(--hue) 75% 55% / 0.32);
+  color: var(--foreground);
+  font-weight: 650;
+  line-height: 1;
+  print-color-adjust: exact;
+}
+
+.task-name { display: inline-flex; align-items: baseline; gap: 0.4em; min-width: 0 }
+.task-name > :last-child { overflow-wrap: anywhere }

@@ -1,0 +1,4 @@
+.task > header { display: flex; align-items: start; gap: 0.65rem }
+.task > header > div { flex: 1; min-width: 0 }
+.task > header > :global(.letter) { font-size: 1.4rem }
+.byline { font-size: 0.875em }

@@ -1,0 +1,71 @@
+// The tasks that researchers put into a study.
+import calls { Edit }
+import server/backend { User }
+import ../share/letters { max_tasks, TaskId }
+import ./access
+import ./account
+import ./state { State, Task }
+
+pub type TaskDetails = state.TaskDetails
+
+// How a task is named wherever it's mentioned.
+pub data TaskLabel { key id: TaskId, name: Text, owner: Text }
+
+pub fn label(db: State, study_id: Str, id: TaskId) -> TaskLabel {
+  task = db.tasks.get((study_id, id)) else panic("a task is never removed")
+  TaskLabel { id, name: task.details.name, owner: account.name_of(db, task.owner_id) }
+}
+
+pub data ListedTask {
+  label: TaskLabel,
+  details: TaskDetails,
+  is_withdrawn: Bool,
+  is_mine: Bool,
+  may_withdraw: Bool,
+}
+
+export query list(user: User, db: State, study_id: Text) -> List<ListedTask> {
+  _ = access.study(db, study_id)
+  db.tasks.all().under(study_id).to_list().map(((key, task)) => ListedTask {
+    label: label(db, study_id, key.1),
+    details: task.details,
+    is_withdrawn: task.is_withdrawn,
+    is_mine: access.may(user, task, :update),
+    may_withdraw: access.may(user, task, :withdraw),
+  })
+}
+
+export mutation add(user: User, edit db: State, study_id: Text, details: TaskDetails) -> TaskId {
+  _ = access.study(db, study_id)
+  id = TaskId.of(db.tasks.count_under(study_id))
+    else fail calls.invalid("This study has used all {max_tasks} letters, so it's full.")
+  db.tasks.insert((study_id, id), Task { owner_id: user.id, details })
+  id
+}
+
+export mutation update(
+  user: User,
+  edit db: State,
+  study_id: Text,
+  id: TaskId,
+  change: Edit<TaskDetails>,
+) -> TaskDetails {
+  var task = access.task(db, user, study_id, id, :update)
+  task.details = change.over(task.details)
+  db.tasks.put((study_id, id), task)
+  task.details
+}
+
+// Takes a task out of the study, or puts it back.
+export mutation set_withdrawn(
+  user: User,
+  edit db: State,
+  study_id: Text,
+  id: TaskId,
+  is_withdrawn: Bool,
+) {
+  var task = access.task(db, user, study_id, id, if is_withdrawn { :withdraw } else { :put_back })
+  if task.is_withdrawn == is_withdrawn { return }
+  task.is_withdrawn = is_withdrawn
+  db.tasks.put((study_id, id), task)
+}

@@ -14,7 +14,7 @@ pub fn study(db: State, study_id: Str) -> Study {
   db.studies.get(study_id) else fail calls.not_found("There's no such study.")
 }
 
-pub type TaskAction = update | withdraw | put_back
+pub type TaskAction = update | restrict | withdraw | put_back
 
 // The first row that matches wins.
 table task_rules(action: TaskAction, is_owner: Bool, by_manager: Bool) -> Bool {

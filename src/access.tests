@@ -1,12 +1,12 @@
 import server/access_test { Customer }
-import server/scenarios { anonymous }
+import server/scenarios { anonymous, TestClient }
 import server/two_worlds
 import ./account { joined, signed_in }
+import ./lab { a, b, Lab }
 import ./main { play }
 import ./people { invited }
-import ./state { StudyDetails, TaskDetails }
+import ./state { StudyDetails }
 import ./studies
-import ./tasks
 
 // The lab shares its studies, so this checks the roles: that a visitor, or someone who has left,
 // gets nothing, and that a researcher can't use what's for managers. It finds each export by
@@ -50,17 +50,19 @@ fn set_up_users(name: Str) -> Customer {
   ((manager, _), (leaver, leaver_id)) =
     (invited("manager-{name}", :manager), invited("left-{name}", :manager))
   admin.send(Server.people.set_disabled(leaver_id, true))
-  study = manager.send(Server.studies.create(StudyDetails { title: "Study of {name}", notes: "" }))
-  _ = user.send(Server.tasks.add(study, TaskDetails {
-    name: "Task of {name}",
-    minutes: 5,
-    notes: "",
-  }))
-
+  fill_study(name, manager, user)
   Customer {
     people: [user],
     staff: [copy admin, copy manager],
     staff_only: ["/_calls/people/*", "/_calls/studies/create", "/_calls/studies/update"],
     refused: [(signed_out, signed_in_only), (leaver, signed_in_only), (manager, only_for_admins)],
   }
+}
+
+// Gives the routes something to work on.
+fn fill_study(name: Str, manager: TestClient, researcher: TestClient) {
+  study = manager.send(Server.studies.create(StudyDetails { title: "Study of {name}", notes: "" }))
+  lab = Lab { mori: manager, aoi: researcher, ben: researcher, study }
+  for number in 1..=3 { _ = lab.add_task(researcher, "Task {number} of {name}") }
+  lab.restrict(researcher, a, barred: b)
 }

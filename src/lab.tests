@@ -3,6 +3,7 @@ import test_tabs { BrowserTab }
 import server/scenarios { TestClient }
 import ../share/letters { TaskId }
 import ./people { invited }
+import ./restrictions
 import ./state { StudyDetails, TaskDetails }
 import ./studies
 import ./tasks
@@ -34,6 +35,10 @@ pub fn lab_with_tasks() -> Lab {
 
 pub fn Lab.add_task(self, owner: TestClient, name: Str, minutes: Int = 5) -> TaskId {
   owner.send(Server.tasks.add(@study, TaskDetails { name, minutes, notes: "" }))
+}
+
+pub fn Lab.restrict(self, owner: TestClient, task: TaskId, barred: TaskId) {
+  owner.send(Server.restrictions.add(@study, task, [barred], "Same faces"))
 }
 
 // `screen` is what follows the study's address, such as "/orders".

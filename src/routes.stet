@@ -5,6 +5,7 @@ import ./account
 import ./account_mail
 import ./people
 import ./reset
+import ./restrictions
 import ./state { database }
 import ./studies
 import ./tasks
@@ -21,6 +22,7 @@ pub fn add(edit router: backend.Router) {
   account.add_routes(edit router)
   people.add_routes(edit router)
   reset.add_routes(edit router)
+  restrictions.add_routes(edit router)
   studies.add_routes(edit router)
   tasks.add_routes(edit router)
   backend.add_sign_out(edit router, database)

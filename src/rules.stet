@@ -24,3 +24,9 @@ pub fn tasks_are_own(before: State, after: State, tx: Tx) -> Bool {
       or (is_by_manager(tx) and task.is_withdrawn and task.details == previous.details)
   })
 }
+
+pub fn restrictions_are_own(before: State, after: State, tx: Tx) -> Bool {
+  after.restrictions.all_changes(before.restrictions, (key, _, _) => {
+    before.tasks.get((key.0, key.1)) is some(task) and task.owner_id == tx.user_id
+  })
+}

@@ -8,6 +8,7 @@ fn sample_state() -> State {
   sample.studies.insert("faces", Study { details: StudyDetails { title: "Faces", notes: "" } })
   sample.tasks.insert(("faces", 0), task_of("aoi"))
   sample.tasks.insert(("faces", 1), task_of("ben"))
+  sample.restrictions.insert(("faces", 0, 1), "Same faces")
   sample
 }
 
@@ -49,4 +50,11 @@ test "a task stays its researcher's own" {
   withdrawn = task_of("aoi", is_withdrawn: true)
   expect broken_rule("mori", db => db.tasks.put(("faces", 0), withdrawn)) == ""
   expect broken_rule("ben", db => db.tasks.put(("faces", 0), withdrawn)) == rule
+}
+
+test "only a task's researcher can add or lift a restriction on it" {
+  rule = "only a task's researcher can add or lift a restriction on it"
+  expect broken_rule("aoi", db => db.restrictions.remove(("faces", 0, 1))) == ""
+  expect broken_rule(each("ben", "mori"), db => db.restrictions.remove(("faces", 0, 1))) == rule
+  expect broken_rule(each("aoi", "mori"), db => db.restrictions.put(("faces", 1, 0), "")) == rule
 }

@@ -30,6 +30,8 @@ pub data TaskDetails { name: TaskName, minutes: Minutes, notes: Notes }
 // A task is withdrawn and never removed, so it comes back with the same restrictions around it.
 pub data Task { owner_id: Text, details: TaskDetails, is_withdrawn: Bool = false }
 
+pub type Reason = Text where it.char_count() <= 200, "Keep the reason to 200 characters."
+
 pub type State {
   // By user id. Show these to others, and not email addresses.
   pub names: store.Table<Text, UserName> = store.Table(),
@@ -37,6 +39,9 @@ pub type State {
 
   // Each key from here on begins with the study's id.
   pub tasks: store.Table<(Text, TaskId), Task> = store.Table(),
+
+  // The key has a task, and then the one that mustn't come before it.
+  pub restrictions: store.Table<(Text, TaskId, TaskId), Reason> = store.Table(),
 }
 
 pub State is store.Tables
@@ -62,7 +67,7 @@ pub State is saved_state.Stored {
   // is saved. `stet prove` shows that no mutation breaks one that has a `proved require`.
   fn rules(before: State, after: State, edit tx: saved_state.Tx) {
     // A new table won't compile until it's listed here. Give it a rule.
-    State { names: _, studies: _, tasks: _ } = after
+    State { names: _, studies: _, tasks: _, restrictions: _ } = after
 
     tx.guard_rule(
       "only a manager can set someone else's name",
@@ -78,5 +83,11 @@ pub State is saved_state.Stored {
     kept_tasks =
       tx.keeps_rule("a task stays its researcher's own", rules.tasks_are_own(before, after, tx))
     proved require kept_tasks
+
+    kept_restrictions = tx.keeps_rule(
+      "only a task's researcher can add or lift a restriction on it",
+      rules.restrictions_are_own(before, after, tx),
+    )
+    proved require kept_restrictions
   }
 }

@@ -1,16 +1,20 @@
-// A study's tasks, with a card for each.
+// A study's tasks, with a card for each that has its restrictions.
 import icons { Icon }
 import widgets/dialog
 import widgets/menus
 import ../../src/tasks { ListedTask }
+import ../../src/restrictions
+import ./restriction_views { Contradictions, TaskRestrictions }
 import ./study_layout { StudyLayout }
 import ./task_forms { NewTaskDialog, TaskEditor }
 import ./task_names { Letter, TaskName }
 
 view TasksScreen(study_id: Text) at "/studies/{study_id}" in StudyLayout {
   live all_tasks = await Server.tasks.list(study_id)
+  live all_restrictions = await Server.restrictions.list(study_id)
   live active = @all_tasks.filter(task => not task.is_withdrawn)
   live withdrawn = @all_tasks.filter(task => task.is_withdrawn)
+  live labels = @active.map(task => copy task.label)
   live minutes = @active.sum(task => task.details.minutes)
   var is_adding = false
 
@@ -23,13 +27,18 @@ view TasksScreen(study_id: Text) at "/studies/{study_id}" in StudyLayout {
       "Add my task"
     </button>
   </div>
+  <Contradictions all={@all_restrictions}/>
   if @active.is_empty() {
     <p class="empty">
       "Each researcher adds their own tasks, and says what mustn't come before them."
     </p>
   }
   <ul class="cards">
-    for task in @active key task.label.id { <TaskCard study_id={study_id} task={task}/> }
+    for task in @active key task.label.id {
+      <TaskCard study_id={study_id} task={task}>
+        <TaskRestrictions study_id={study_id} task={task} all={@all_restrictions} labels={@labels}/>
+      </TaskCard>
+    }
   </ul>
   if not @withdrawn.is_empty() {
     <h2>"Withdrawn"</h2>
@@ -42,7 +51,7 @@ view TasksScreen(study_id: Text) at "/studies/{study_id}" in StudyLayout {
   }
 }
 
-view TaskCard(study_id: Text, task: ListedTask) {
+view TaskCard(study_id: Text, task: ListedTask, children: view()) {
   <li class="task card stack">
     <header>
       <Letter id={task.label.id}/>
@@ -54,6 +63,7 @@ view TaskCard(study_id: Text, task: ListedTask) {
       if task.may_withdraw { <TaskMenu study_id={study_id} task={task}/> }
     </header>
     if not task.details.notes.is_blank() { <p class="prose">{task.details.notes}</p> }
+    children()
   </li>
 }
 

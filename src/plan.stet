@@ -1,0 +1,26 @@
+// Reads the parts of a study that its orders have to fit.
+import ../share/letters { TaskId }
+import ../share/precedence { Restriction }
+import ./state { State }
+
+pub fn is_active(db: State, study_id: Str, task: TaskId) -> Bool {
+  db.tasks.get((study_id, task)) is some(saved) and not saved.is_withdrawn
+}
+
+// The tasks that haven't been withdrawn, from A onward.
+pub fn active_tasks(db: State, study_id: Str) -> List<TaskId> {
+  db.tasks.all()
+    .under(study_id)
+    .keys()
+    .map(key => key.1)
+    .filter(task => is_active(db, study_id, task))
+}
+
+// A restriction lies dormant while either of its tasks is withdrawn.
+pub fn active_restrictions(db: State, study_id: Str) -> List<Restriction> {
+  db.restrictions.all()
+    .under(study_id)
+    .keys()
+    .map(key => Restriction { task: key.1, barred: key.2 })
+    .filter(it => is_active(db, study_id, it.task) and is_active(db, study_id, it.barred))
+}

@@ -1,0 +1,81 @@
+import test_tabs { becomes_true, css, role }
+import server/scenarios
+import ./account { signed_in }
+import ./lab { a, b, c, d, lab_with_tasks }
+import ./main { play }
+
+test "a researcher bars two tasks, and lifts one restriction" with scenarios, test_tabs {
+  play(() => {
+    lab = lab_with_tasks()
+    (aoi, mori) = (lab.open(lab.aoi), lab.open(lab.mori))
+    expect not aoi.is_visible("Add a restriction to Ratings")
+    aoi.click("Add a restriction to Memory")
+    aoi.type("Reason", "Same faces")
+    aoi.click("Add restriction")
+    expect aoi.is_visible("Choose at least one task.")
+    for name in ["Ratings", "Emotion"] {
+      aoi.type("Tasks that mustn't come before it", name)
+      aoi.click(css("[role=option]", showing: name))
+    }
+
+    aoi.click("Add restriction")
+    barred = css(".restriction .task-name > :last-child")
+    expect becomes_true(2s, () => mori.texts(barred) == ["Ratings", "Emotion"])
+    expect mori.texts(css(".restriction small")) == ["Same faces", "Same faces"]
+    expect not mori.is_visible("Let Ratings come before Memory")
+
+    aoi.click("Let Ratings come before Memory")
+    aoi.click("Lift restriction")
+    expect aoi.texts(barred) == ["Emotion"]
+  })
+}
+
+test "nobody but its researcher adds or lifts a restriction, not even an admin" with scenarios {
+  play(() => {
+    lab = lab_with_tasks()
+    lab.restrict(lab.aoi, a, barred: b)
+    for other in [copy lab.ben, copy lab.mori, signed_in("admin")] {
+      expect other.send(Server.restrictions.lift(lab.study, a, b)) fails e
+        and e.message == "Only aoi can do that, since Memory is their task."
+      expect lab.restrict(other, a, barred: d) fails e and e.kind is :forbidden
+    }
+
+    expect lab.ben.send(Server.restrictions.list(lab.study)).size == 1
+  })
+}
+
+test "a task can't bar itself, or a task that isn't there" with scenarios {
+  play(() => {
+    lab = lab_with_tasks()
+    for wrong in [a, 9] {
+      expect lab.aoi.send(Server.restrictions.add(lab.study, a, [b, wrong], "")) fails e
+        and e.kind is :invalid
+    }
+
+    expect lab.aoi.send(Server.restrictions.list(lab.study)).is_empty()
+  })
+}
+
+test "withdrawing a barred task and putting it back doesn't shed the restriction" with scenarios {
+  play(() => {
+    lab = lab_with_tasks()
+    lab.restrict(lab.aoi, a, barred: b)
+    lab.ben.send(Server.tasks.set_withdrawn(lab.study, b, true))
+    expect lab.ben.send(Server.restrictions.list(lab.study)).is_empty()
+    lab.ben.send(Server.tasks.set_withdrawn(lab.study, b, false))
+    expect lab.ben.send(Server.restrictions.list(lab.study)).size == 1
+  })
+}
+
+test "restrictions that contradict each other are shown, with who can lift them"
+    with scenarios, test_tabs {
+  play(() => {
+    lab = lab_with_tasks()
+    lab.restrict(lab.aoi, a, barred: b)
+    lab.restrict(lab.aoi, c, barred: d)
+    expect lab.open(lab.mori).count(css(".contradiction")) == 0
+    lab.restrict(lab.ben, b, barred: a)
+    expect lab.open(lab.mori).texts(css(".contradiction li"))
+      == ["aoi: Ratings mustn't come before Memory", "ben: Memory mustn't come before Ratings"]
+  })
+}

@@ -4,14 +4,19 @@ import calls
 import server/backend { User }
 import ../share/letters { TaskId }
 import ./account
+import ./orders { OrderId }
 import ./roles { Role }
-import ./state { State, Study, Task }
+import ./state { Order, State, Study, Task }
 
 pub fn is_manager(user: User) -> Bool { user.role >= Role.manager.rank() }
 
 // Everyone in the lab may see every study.
 pub fn study(db: State, study_id: Str) -> Study {
   db.studies.get(study_id) else fail calls.not_found("There's no such study.")
+}
+
+pub fn order(db: State, id: OrderId) -> Order {
+  db.orders.get((id.study_id, id.number)) else fail calls.not_found("That order has been deleted.")
 }
 
 pub type TaskAction = update | restrict | withdraw | put_back

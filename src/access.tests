@@ -2,7 +2,7 @@ import server/access_test { Customer }
 import server/scenarios { anonymous, TestClient }
 import server/two_worlds
 import ./account { joined, signed_in }
-import ./lab { a, b, Lab }
+import ./lab { a, b, c, Lab }
 import ./main { play }
 import ./people { invited }
 import ./state { StudyDetails }
@@ -37,6 +37,8 @@ const only_for_admins = """
   /_calls/people/set_disabled
   """
 
+const only_for_managers = "/_calls/orders/* except /_calls/orders/board"
+
 const signed_in_only = """
   /_calls/* except /_calls/account/join /_calls/account/sign_in /_calls/reset/* /_calls/session
   /_calls/sign_out
@@ -52,10 +54,15 @@ fn set_up_users(name: Str) -> Customer {
   admin.send(Server.people.set_disabled(leaver_id, true))
   fill_study(name, manager, user)
   Customer {
-    people: [user],
+    people: [copy user],
     staff: [copy admin, copy manager],
     staff_only: ["/_calls/people/*", "/_calls/studies/create", "/_calls/studies/update"],
-    refused: [(signed_out, signed_in_only), (leaver, signed_in_only), (manager, only_for_admins)],
+    refused: [
+      (signed_out, signed_in_only),
+      (leaver, signed_in_only),
+      (user, only_for_managers),
+      (manager, only_for_admins),
+    ],
   }
 }
 
@@ -65,4 +72,5 @@ fn fill_study(name: Str, manager: TestClient, researcher: TestClient) {
   lab = Lab { mori: manager, aoi: researcher, ben: researcher, study }
   for number in 1..=3 { _ = lab.add_task(researcher, "Task {number} of {name}") }
   lab.restrict(researcher, a, barred: b)
+  _ = lab.add_order([a, b, c])
 }

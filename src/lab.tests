@@ -1,7 +1,9 @@
 // The people and the study that most scenes begin with.
-import test_tabs { BrowserTab }
+import calls { Seen }
+import test_tabs { BrowserTab, css }
 import server/scenarios { TestClient }
 import ../share/letters { TaskId }
+import ./orders { Arrangement, ListedOrder, OrderId }
 import ./people { invited }
 import ./restrictions
 import ./state { StudyDetails, TaskDetails }
@@ -39,6 +41,26 @@ pub fn Lab.add_task(self, owner: TestClient, name: Str, minutes: Int = 5) -> Tas
 
 pub fn Lab.restrict(self, owner: TestClient, task: TaskId, barred: TaskId) {
   owner.send(Server.restrictions.add(@study, task, [barred], "Same faces"))
+}
+
+pub fn Lab.add_order(self, sequence: List<TaskId>, planned: Int = 1) -> OrderId {
+  @mori.send(Server.orders.add(@study, planned))
+  added = copy (@orders().last() else panic("it was just added")).arrangement
+  @mori.send(Server.orders.rearrange(added.id, added.sequence, sequence))
+  added.id
+}
+
+pub fn Lab.orders(self) -> List<ListedOrder> { @mori.send(Server.orders.board(@study)).orders }
+
+pub fn Lab.order(self, id: OrderId) -> ListedOrder {
+  copy (@orders().first_where(order => order.arrangement.id == id) else panic("it isn't listed"))
+}
+
+pub fn Lab.seen(self, id: OrderId) -> Seen<Arrangement> { Seen.of(@order(id).arrangement) }
+
+// Reads an order off the screen, as in "BCAD".
+pub fn letters_of(tab: BrowserTab, number: Int) -> Text {
+  tab.texts(css("#order-{number} .sequence .letter")).join("")
 }
 
 // `screen` is what follows the study's address, such as "/orders".

@@ -17,6 +17,10 @@ pub data ListedRestriction {
   is_contradicted: Bool,
 }
 
+pub fn ListedRestriction.restriction(self) -> Restriction {
+  Restriction { task: @task.id, barred: @barred.id }
+}
+
 export query list(_user: User, db: State, study_id: Text) -> List<ListedRestriction> {
   describe_all(db, study_id)
 }

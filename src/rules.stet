@@ -1,8 +1,9 @@
 // What each rule in `State.rules` and `State.invariants` means. Each function is given the data as
 // it was before a change and as it is after, and says whether the change keeps the rule.
 import server/saved_state { Tx }
+import ./plan
 import ./roles { Role }
-import ./state { State }
+import ./state { Order, State }
 
 fn is_by_manager(tx: Tx) -> Bool { tx.role >= Role.manager.rank() }
 
@@ -29,4 +30,33 @@ pub fn restrictions_are_own(before: State, after: State, tx: Tx) -> Bool {
   after.restrictions.all_changes(before.restrictions, (key, _, _) => {
     before.tasks.get((key.0, key.1)) is some(task) and task.owner_id == tx.user_id
   })
+}
+
+pub fn orders_are_managed(before: State, after: State, tx: Tx) -> Bool {
+  is_by_manager(tx) or after.orders.all_changes(before.orders, (_, old_order, new_order) => {
+    new_order?.planned == old_order?.planned
+  })
+}
+
+// A researcher's task may join an order or leave it, but the tasks that stay don't change places.
+pub fn sequences_are_managed(before: State, after: State, tx: Tx) -> Bool {
+  is_by_manager(tx) or after.orders.all_changes(before.orders, (_, old_order, new_order) => {
+    (some(previous), some(order)) = (old_order, new_order) else return true
+    order.sequence.filter(task => previous.sequence.has(task))
+      == previous.sequence.filter(task => order.sequence.has(task))
+  })
+}
+
+pub fn orders_are_complete(before: State, after: State) -> Bool {
+  after.orders.all_changes(before.orders, (key, _, new_order) => {
+    order = new_order else return true
+    is_complete(after, key.0, order)
+  })
+    and after.tasks.all_changes(before.tasks, (key, _, _) => {
+      after.orders.all().under(key.0).values().all(order => is_complete(after, key.0, order))
+    })
+}
+
+fn is_complete(db: State, study_id: Str, order: Order) -> Bool {
+  order.sequence.sorted() == plan.active_tasks(db, study_id)
 }

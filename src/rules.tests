@@ -1,14 +1,20 @@
 // These tests break each rule on purpose. The mutations never do, so nothing else would notice if a
 // rule were weakened or removed.
 import server/saved_state
+import ./orders
 import ./state { Study, StudyDetails, Task, TaskDetails }
 
+const draft: (Text, Int) = ("faces", 1)
+
+// Aoi has task 0, and has barred task 1 from coming before it.
 fn sample_state() -> State {
   var sample = State {}
   sample.studies.insert("faces", Study { details: StudyDetails { title: "Faces", notes: "" } })
   sample.tasks.insert(("faces", 0), task_of("aoi"))
   sample.tasks.insert(("faces", 1), task_of("ben"))
   sample.restrictions.insert(("faces", 0, 1), "Same faces")
+  sample.tasks.insert(("faces", 2), task_of("ben"))
+  sample.orders.insert(draft, Order { sequence: [1, 0, 2], planned: 4 })
   sample
 }
 
@@ -44,11 +50,15 @@ test "a task stays its researcher's own" {
   expect broken_rule("aoi", db => db.tasks.put(("faces", 0), renamed)) == ""
   expect broken_rule(each("ben", "mori"), db => db.tasks.put(("faces", 0), renamed)) == rule
   expect broken_rule("mori", db => db.tasks.put(("faces", 0), task_of("mori"))) == rule
-  expect broken_rule("mori", db => db.tasks.put(("faces", 2), task_of("aoi"))) == rule
+  expect broken_rule("mori", db => db.tasks.put(("other", 0), task_of("aoi"))) == rule
   expect broken_rule("aoi", db => db.tasks.remove(("faces", 0))) == rule
 
   withdrawn = task_of("aoi", is_withdrawn: true)
-  expect broken_rule("mori", db => db.tasks.put(("faces", 0), withdrawn)) == ""
+  expect broken_rule("mori", db => {
+    db.tasks.put(("faces", 0), withdrawn)
+    orders.refit(edit db, "faces", 0)
+  }) == ""
+
   expect broken_rule("ben", db => db.tasks.put(("faces", 0), withdrawn)) == rule
 }
 
@@ -57,4 +67,36 @@ test "only a task's researcher can add or lift a restriction on it" {
   expect broken_rule("aoi", db => db.restrictions.remove(("faces", 0, 1))) == ""
   expect broken_rule(each("ben", "mori"), db => db.restrictions.remove(("faces", 0, 1))) == rule
   expect broken_rule(each("aoi", "mori"), db => db.restrictions.put(("faces", 1, 0), "")) == rule
+}
+
+// Returns the rule that stops `user_id` from making this edit to an order.
+fn rule_for_order(user_id: Str, key: (Text, Int), make_edit: fn(edit Order)) -> Text {
+  broken_rule(user_id, db => { _ = db.orders.update(key, make_edit) })
+}
+
+test "only a manager can add, delete, plan or release an order" {
+  user = each("mori", "aoi")
+  rule = if user == "mori" {
+    ""
+  } else {
+    "only a manager can add, delete, plan or release an order"
+  }
+
+  expect rule_for_order(user, draft, order => { order.planned = 9 }) == rule
+  expect broken_rule(user, db => db.orders.remove(draft)) == rule
+  another = Order { sequence: [0, 1, 2], planned: 1 }
+  expect broken_rule(user, db => db.orders.put(("faces", 9), another)) == rule
+}
+
+test "only a manager can rearrange an order" {
+  expect rule_for_order("mori", draft, order => order.sequence.reverse()) == ""
+  expect rule_for_order("aoi", draft, order => order.sequence.reverse())
+    == "only a manager can rearrange an order"
+}
+
+test "an order has each task once" {
+  rule = "an order has each task once"
+  expect rule_for_order("mori", draft, order => order.sequence.truncate(2)) == rule
+  expect rule_for_order("mori", draft, order => { order.sequence[0] = 2 }) == rule
+  expect broken_rule("aoi", db => db.tasks.put(("faces", 3), task_of("aoi"))) == rule
 }

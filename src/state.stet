@@ -18,7 +18,8 @@ pub type Notes = Text where it.char_count() <= 1_000, "Keep this to 1,000 charac
 
 pub data StudyDetails { title: Title, notes: Notes }
 
-pub data Study { details: StudyDetails }
+// An order's number is never given out again, even once that order has been deleted.
+pub data Study { details: StudyDetails, orders_made: Int = 0 }
 
 pub type TaskName = Text
   where not it.is_blank() and it.char_count() <= 40, "Enter a name of up to 40 characters."
@@ -32,6 +33,13 @@ pub data Task { owner_id: Text, details: TaskDetails, is_withdrawn: Bool = false
 
 pub type Reason = Text where it.char_count() <= 200, "Keep the reason to 200 characters."
 
+// This leaves room for a balanced square of 25 tasks, which takes 50 orders.
+pub const max_orders = 60
+
+pub type Planned = Int where 0 <= it <= 999, "Plan from 0 to 999 sessions."
+
+pub data Order { sequence: List<TaskId>, planned: Planned }
+
 pub type State {
   // By user id. Show these to others, and not email addresses.
   pub names: store.Table<Text, UserName> = store.Table(),
@@ -42,6 +50,7 @@ pub type State {
 
   // The key has a task, and then the one that mustn't come before it.
   pub restrictions: store.Table<(Text, TaskId, TaskId), Reason> = store.Table(),
+  pub orders: store.Table<(Text, Int), Order> = store.Table(),  // by number
 }
 
 pub State is store.Tables
@@ -67,7 +76,7 @@ pub State is saved_state.Stored {
   // is saved. `stet prove` shows that no mutation breaks one that has a `proved require`.
   fn rules(before: State, after: State, edit tx: saved_state.Tx) {
     // A new table won't compile until it's listed here. Give it a rule.
-    State { names: _, studies: _, tasks: _, restrictions: _ } = after
+    State { names: _, studies: _, tasks: _, restrictions: _, orders: _ } = after
 
     tx.guard_rule(
       "only a manager can set someone else's name",
@@ -89,5 +98,21 @@ pub State is saved_state.Stored {
       rules.restrictions_are_own(before, after, tx),
     )
     proved require kept_restrictions
+
+    kept_managed = tx.keeps_rule(
+      "only a manager can add, delete, plan or release an order",
+      rules.orders_are_managed(before, after, tx),
+    )
+    proved require kept_managed
+
+    tx.guard_rule(
+      "only a manager can rearrange an order",
+      rules.sequences_are_managed(before, after, tx),
+    )
+  }
+
+  // These are tested after every change too, and on all the rows when a new release starts.
+  fn invariants(before: State, after: State, edit checks: saved_state.Checks) {
+    checks.guard_rule("an order has each task once", rules.orders_are_complete(before, after))
   }
 }

@@ -4,6 +4,7 @@ import server/backend { User }
 import ../share/letters { max_tasks, TaskId }
 import ./access
 import ./account
+import ./orders
 import ./state { State, Task }
 
 pub type TaskDetails = state.TaskDetails
@@ -40,6 +41,7 @@ export mutation add(user: User, edit db: State, study_id: Text, details: TaskDet
   id = TaskId.of(db.tasks.count_under(study_id))
     else fail calls.invalid("This study has used all {max_tasks} letters, so it's full.")
   db.tasks.insert((study_id, id), Task { owner_id: user.id, details })
+  orders.refit(edit db, study_id, id)
   id
 }
 
@@ -68,4 +70,5 @@ export mutation set_withdrawn(
   if task.is_withdrawn == is_withdrawn { return }
   task.is_withdrawn = is_withdrawn
   db.tasks.put((study_id, id), task)
+  orders.refit(edit db, study_id, id)
 }

@@ -108,6 +108,7 @@ view RestrictionDialog(study_id: Text, task: TaskLabel, others: List<TaskLabel>,
     .filter(option => text_search.contains(option.label, @search))
 
   <FormDialog title="Restrict what comes before {task.name}" on.close={on.close()}>
+    // allow(unchecked-edit): it only adds, and `others` leaves out the tasks that are barred already.
     <form
       on.submit={
         await Server.restrictions.add(study_id, task.id, form)

@@ -1,6 +1,7 @@
 // The heading that a study's screens share.
 import editing { Draft }
 import icons { Icon }
+import router
 import ../../src/account
 import ../../src/studies { StudySummary }
 import ./layout { Field, FormButtons, FormDialog, LongField, Shell }
@@ -8,6 +9,7 @@ import ./layout { Field, FormButtons, FormDialog, LongField, Shell }
 pub view StudyLayout(study_id: Text, children: view()) at "/studies/{study_id}" in Shell {
   live study = await Server.studies.one(study_id)
   live is_manager = await Server.account.is_manager()
+  live section = router.segments().get(2) else ""
   var is_editing = false
 
   <title>{@study.details.title}</title>
@@ -23,6 +25,14 @@ pub view StudyLayout(study_id: Text, children: view()) at "/studies/{study_id}" 
       </button>
     }
   </header>
+  <nav class="sections" aria-label="This study">
+    <a href="/studies/{study_id}" aria-current={if @section == "" { "page" }}>
+      "Tasks"
+    </a>
+    <a href="/studies/{study_id}/orders" aria-current={if @section == "orders" { "page" }}>
+      "Orders"
+    </a>
+  </nav>
   children()
   if @is_editing {
     <StudyEditor study={@study} on.close={@is_editing = false}/>

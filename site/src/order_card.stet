@@ -1,0 +1,108 @@
+// One running order: its tasks, its number of sessions, and what stands in its way.
+import calls
+import icons { Icon }
+import extra/sortable { Sortable }
+import widgets/dialog
+import ../../share/letters { TaskId }
+import ../../src/orders { ListedOrder, Planned }
+import ../../src/tasks { TaskLabel }
+import ./restriction_views { sentence }
+import ./task_names { TaskName }
+
+pub view OrderCard(order: ListedOrder, labels: List<TaskLabel>, may_manage: Bool) {
+  live number = order.arrangement.id.number
+
+  <article id="order-{@number}" class="order card" class.is-blocked={not order.broken.is_empty()}>
+    <header class="row">
+      <h3>"Order {@number}"</h3>
+      <div class="row end">
+        if may_manage {
+          <PlannedField order={order}/>
+          <OrderButtons order={order}/>
+        } else {
+          <span class="muted">{order.planned.with_noun("session", "sessions")}</span>
+        }
+      </div>
+    </header>
+    <Sequence order={order} labels={labels} may_edit={may_manage}/>
+    <BrokenRestrictions order={order}/>
+  </article>
+}
+
+view PlannedField(order: ListedOrder) {
+  live id = order.arrangement.id
+  live planned: Planned = Server.orders.set_planned.pending_for(@id)?.planned else order.planned
+
+  <label class="planned">
+    <input
+      type="number"
+      min="0"
+      aria-label="Sessions for order {@id.number}"
+      value={@planned}
+      on.change={Server.orders.set_planned(@id, value)}
+    />
+    <span class="muted">"sessions"</span>
+  </label>
+}
+
+view OrderButtons(order: ListedOrder) {
+  live number = order.arrangement.id.number
+  live decision = calls.deciding_on(order.arrangement)
+
+  action delete() {
+    skip if running
+
+    if await dialog.confirm("Delete order {@number}?", accept: "Delete", is_destructive: true) {
+      await Server.orders.delete(@decision.seen)
+    }
+  }
+
+  <button class="ghost icon small" aria-label="Delete order {@number}" on.click={delete()}>
+    <Icon name={icons.trash_2}/>
+  </button>
+}
+
+// A move shows at once, and goes back by itself if the server refuses it.
+view Sequence(order: ListedOrder, labels: List<TaskLabel>, may_edit: Bool) {
+  live id = order.arrangement.id
+  live sequence = Server.orders.rearrange.pending_for(@id)?.to else order.arrangement.sequence
+  live steps = @sequence.filter_map(task => labels.first_where(label => label.id == task))
+
+  fn save(move: sortable.Move<TaskId>) {
+    var moved = copy @sequence
+    move.apply(edit moved, task => task)
+    Server.orders.rearrange(@id, @sequence, moved)
+  }
+
+  if may_edit {
+    <Sortable
+      class="sequence"
+      items={@steps}
+      id={step => step.id}
+      name={step => step.name}
+      label="Order {@id.number}"
+      flow={:across}
+      on.move={save(value)}
+    >
+      view row(step) { <TaskName task={step}/> }
+    </Sortable>
+  } else {
+    <ol class="sequence" aria-label="Order {@id.number}">
+      for step in @steps { <li><TaskName task={step}/></li> }
+    </ol>
+  }
+}
+
+view BrokenRestrictions(order: ListedOrder) {
+  if not order.broken.is_empty() {
+    <ul class="broken">
+      for restriction in order.broken key (restriction.task.id, restriction.barred.id) {
+        reason = if restriction.reason.is_blank() { "" } else { ": {restriction.reason}" }
+        <li>
+          <Icon name={icons.ban}/>
+          <span>"{sentence(restriction)} ({restriction.task.owner}{reason})"</span>
+        </li>
+      }
+    </ul>
+  }
+}

@@ -1,0 +1,34 @@
+// A study's running orders. Managers build them here, and everyone else can watch.
+import icons { Icon }
+import ../../src/orders
+import ../../src/restrictions
+import ./order_card { OrderCard }
+import ./restriction_views { Contradictions }
+import ./study_layout { StudyLayout }
+
+view OrdersScreen(study_id: Text) at "/studies/{study_id}/orders" in StudyLayout {
+  live board = await Server.orders.board(study_id)
+  live all_restrictions = await Server.restrictions.list(study_id)
+  live planned = @board.orders.sum(order => order.planned)
+
+  <div class="row toolbar">
+    <h2>
+      "{@board.orders.size.with_noun("order", "orders")} for {@planned.with_noun("session", "sessions")}"
+    </h2>
+    if @board.may_manage {
+      <button class="end" on.click={await Server.orders.add(study_id, 1)}>
+        <Icon name={icons.plus}/>
+        "Add an order"
+      </button>
+    }
+  </div>
+  <Contradictions all={@all_restrictions}/>
+  if @board.orders.is_empty() {
+    <p class="empty">"Once the tasks are in, the lab manager arranges them in several orders."</p>
+  }
+  <div class="stack">
+    for order in @board.orders key order.arrangement.id.number {
+      <OrderCard order={order} labels={@board.tasks} may_manage={@board.may_manage}/>
+    }
+  </div>
+}

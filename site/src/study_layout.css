@@ -1,0 +1,12 @@
+.sections { display: flex; gap: 1.5rem; overflow-x: auto; border-block-end: 1px solid var(--border) }
+
+.sections a {
+  padding-block: 0.5rem;
+  border-block-end: 2px solid transparent;
+  color: var(--muted-foreground);
+  font-weight: 500;
+  text-decoration: none;
+}
+
+.sections a:hover { color: var(--foreground) }
+.sections a[aria-current] { border-color: var(--primary-text); color: var(--foreground) }

@@ -1,0 +1,116 @@
+// The running orders that a manager builds, and how many sessions use each.
+import calls { Seen }
+import server/backend { Staff, User }
+import ../share/letters { TaskId }
+import ./access
+import ./plan
+import ./restrictions { ListedRestriction }
+import ./state { max_orders, Order, State }
+import ./tasks { TaskLabel }
+
+pub type Planned = state.Planned
+
+pub data OrderId { study_id: Text, number: Int }
+
+// What a manager is looking at when they decide about an order. Their screen may be out of date, so
+// the page passes this back, and the mutation refuses if it has changed.
+pub data Arrangement { id: OrderId, sequence: List<TaskId> }
+
+pub data ListedOrder { arrangement: Arrangement, planned: Planned, broken: List<ListedRestriction> }
+
+// The orders come with their tasks, so that the page never has a sequence that it can't draw.
+pub data Board { tasks: List<TaskLabel>, orders: List<ListedOrder>, may_manage: Bool }
+
+export query board(user: User, db: State, study_id: Text) -> Board {
+  _ = access.study(db, study_id)
+  described = restrictions.describe_all(db, study_id)
+  Board {
+    tasks: plan.active_tasks(db, study_id).map(id => tasks.label(db, study_id, id)),
+    orders: db.orders.all().under(study_id).to_list().map(((key, order)) => ListedOrder {
+      arrangement: arrangement(OrderId { study_id, number: key.1 }, order),
+      planned: order.planned,
+      broken: described.filter(it => it.restriction().is_broken_by(order.sequence)),
+    }),
+    may_manage: access.is_manager(user),
+  }
+}
+
+pub fn arrangement(id: OrderId, order: Order) -> Arrangement {
+  Arrangement { id, sequence: order.sequence }
+}
+
+export mutation add(_: Staff, edit db: State, study_id: Text, planned: Planned) {
+  var study = access.study(db, study_id)
+  sequence = plan.active_tasks(db, study_id)
+  if sequence.size < 2 {
+    fail calls.invalid("A study needs two tasks before it can have orders.")
+  }
+
+  if db.orders.count_under(study_id) >= max_orders {
+    fail calls.invalid("A study can have up to {max_orders} orders.")
+  }
+
+  study.orders_made += 1
+  db.orders.insert((study_id, study.orders_made), Order { sequence, planned })
+  db.studies.put(study_id, study)
+}
+
+// `from` is the sequence that the manager began with, so that they can't undo a change unseen.
+export mutation rearrange(
+  _: Staff,
+  edit db: State,
+  id: OrderId,
+  from: List<TaskId>,
+  to: List<TaskId>,
+) {
+  var order = access.order(db, id)
+  if order.sequence != from {
+    fail calls.invalid(
+      "Order {id.number} has just been changed by someone else. Take another look."
+    )
+  }
+
+  if to.sorted() != plan.active_tasks(db, id.study_id) {
+    fail calls.invalid("An order has to have each of the study's tasks once.")
+  }
+
+  order.sequence = to
+  db.orders.put((id.study_id, id.number), order)
+}
+
+export mutation set_planned(_: Staff, edit db: State, id: OrderId, planned: Planned) {
+  var order = access.order(db, id)
+  order.planned = planned
+  db.orders.put((id.study_id, id.number), order)
+}
+
+export mutation delete(_: Staff, edit db: State, seen: Seen<Arrangement>) {
+  id = seen.value.id
+  seen.check_unchanged(arrangement(id, access.order(db, id)))
+  db.orders.remove((id.study_id, id.number))
+}
+
+// Brings the orders up to date once a task has joined the study or left it. One that has joined
+// goes last, for the manager to place.
+pub fn refit(edit db: State, study_id: Str, task: TaskId) {
+  claim every key: (Text, Int) {
+    db.orders.row(key)?.planned == (old db).orders.row(key)?.planned
+  }
+
+  has_joined = plan.is_active(db, study_id, task)
+  for key in db.orders.all().under(study_id).keys() {
+    invariant every other: (Text, Int) {
+      db.orders.row(other)?.planned == (old db).orders.row(other)?.planned
+    }
+
+    var order = db.orders.get(key) else continue
+    order.sequence = refitted(order.sequence, task, has_joined)
+    db.orders.put(key, order)
+  }
+}
+
+fn refitted(sequence: [TaskId], task: TaskId, has_joined: Bool) -> List<TaskId> {
+  var others = sequence.filter(other => other != task)
+  if has_joined { others.push(task) }
+  others
+}

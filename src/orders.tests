@@ -1,0 +1,85 @@
+import test_tabs { becomes_true, css }
+import server/scenarios
+import ./lab { a, b, c, d, empty_lab, lab_with_tasks, letters_of }
+import ./main { play }
+
+test "a manager adds an order, moves a task and plans its sessions" with scenarios, test_tabs {
+  play(() => {
+    lab = lab_with_tasks()
+    (mori, aoi) = (lab.open(lab.mori, "/orders"), lab.open(lab.aoi, "/orders"))
+    mori.click("Add an order")
+    expect letters_of(mori, 1) == "ABCD"
+
+    mori.press_in(css("#order-1 li:first-child button"), "enter")
+    for key in ["right", "right", "enter"] { mori.press(key) }
+    mori.type("Sessions for order 1", "7")
+    mori.press("tab")
+    expect becomes_true(2s, () => letters_of(aoi, 1) == "BCAD" and aoi.is_visible("7 sessions"))
+    expect not aoi.is_visible("Add an order") and aoi.count(css("#order-1 button")) == 0
+
+    mori.click("Delete order 1")
+    mori.click("Delete")
+    mori.click("Add an order")
+    expect mori.texts(css(".order h3")) == ["Order 2"]
+  })
+}
+
+test "an order shows each restriction that it breaks, and whose it is" with scenarios, test_tabs {
+  play(() => {
+    lab = lab_with_tasks()
+    _ = lab.add_order([b, c, a, d])
+    lab.restrict(lab.aoi, a, barred: b)
+    lab.restrict(lab.aoi, c, barred: d)
+    expect lab.open(lab.ben, "/orders").texts(css(".broken li"))
+      == ["Ratings mustn't come before Memory (aoi: Same faces)"]
+  })
+}
+
+test "an order has each task exactly once" with scenarios {
+  play(() => {
+    lab = lab_with_tasks()
+    id = lab.add_order([a, b, c, d])
+    wrongs: List<List<TaskId>> = [[], [a, b, c], [a, a, c, d], [a, b, c, d, d], [a, b, c, 9]]
+    for wrong in wrongs {
+      expect lab.mori.send(Server.orders.rearrange(id, [a, b, c, d], wrong)) fails e
+        and e.message.contains("each of the study's tasks once")
+    }
+  })
+}
+
+test "the orders follow the tasks as they join and leave" with scenarios {
+  play(() => {
+    lab = lab_with_tasks()
+    id = lab.add_order([d, b, a, c])
+    late = lab.add_task(lab.ben, "Late")
+    lab.ben.send(Server.tasks.set_withdrawn(lab.study, b, true))
+    expect lab.order(id).arrangement.sequence == [d, a, c, late]
+    lab.ben.send(Server.tasks.set_withdrawn(lab.study, b, false))
+    expect lab.order(id).arrangement.sequence == [d, a, c, late, b]
+  })
+}
+
+test "a screen that's out of date can't rearrange or delete an order" with scenarios {
+  play(() => {
+    lab = lab_with_tasks()
+    id = lab.add_order([a, b, c, d])
+    seen = lab.seen(id)
+    lab.mori.send(Server.orders.rearrange(id, [a, b, c, d], [d, c, b, a]))
+    expect lab.mori.send(Server.orders.rearrange(id, [a, b, c, d], [b, a, c, d])) fails e
+      and e.message.contains("changed by someone else")
+    expect lab.mori.send(Server.orders.delete(seen)) fails e and e.code == "changed_elsewhere"
+    expect lab.order(id).arrangement.sequence == [d, c, b, a]
+  })
+}
+
+test "a study needs two tasks for an order, and has up to 60 orders" with scenarios {
+  play(() => {
+    lab = empty_lab()
+    adding = Server.orders.add(lab.study, 1)
+    _ = lab.add_task(lab.aoi, "Memory")
+    expect lab.mori.send(adding) fails e and e.message.contains("needs two tasks")
+    _ = lab.add_task(lab.ben, "Ratings")
+    for _ in 0..60 { lab.mori.send(adding) }
+    expect lab.mori.send(adding) fails e and e.message.contains("up to 60 orders")
+  })
+}

@@ -19,6 +19,15 @@ pub fn order(db: State, id: OrderId) -> Order {
   db.orders.get((id.study_id, id.number)) else fail calls.not_found("That order has been deleted.")
 }
 
+pub fn order_to_edit(db: State, id: OrderId) -> Order {
+  saved = order(db, id)
+  if saved.is_released {
+    fail calls.invalid("Order {id.number} is released. Take it back first.")
+  }
+
+  saved
+}
+
 pub type TaskAction = update | restrict | withdraw | put_back
 
 // The first row that matches wins.

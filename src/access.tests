@@ -37,7 +37,7 @@ const only_for_admins = """
   /_calls/people/set_disabled
   """
 
-const only_for_managers = "/_calls/orders/* except /_calls/orders/board"
+const only_for_managers = "/_calls/orders/* /_calls/releases/* except /_calls/orders/board"
 
 const signed_in_only = """
   /_calls/* except /_calls/account/join /_calls/account/sign_in /_calls/reset/* /_calls/session
@@ -72,5 +72,6 @@ fn fill_study(name: Str, manager: TestClient, researcher: TestClient) {
   lab = Lab { mori: manager, aoi: researcher, ben: researcher, study }
   for number in 1..=3 { _ = lab.add_task(researcher, "Task {number} of {name}") }
   lab.restrict(researcher, a, barred: b)
-  _ = lab.add_order([a, b, c])
+  lab.release(lab.add_order([a, b, c]))
+  _ = lab.add_order([c, a, b])
 }

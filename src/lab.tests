@@ -5,6 +5,7 @@ import server/scenarios { TestClient }
 import ../share/letters { TaskId }
 import ./orders { Arrangement, ListedOrder, OrderId }
 import ./people { invited }
+import ./releases
 import ./restrictions
 import ./state { StudyDetails, TaskDetails }
 import ./studies
@@ -57,6 +58,8 @@ pub fn Lab.order(self, id: OrderId) -> ListedOrder {
 }
 
 pub fn Lab.seen(self, id: OrderId) -> Seen<Arrangement> { Seen.of(@order(id).arrangement) }
+
+pub fn Lab.release(self, id: OrderId) { @mori.send(Server.releases.release(@seen(id))) }
 
 // Reads an order off the screen, as in "BCAD".
 pub fn letters_of(tab: BrowserTab, number: Int) -> Text {

@@ -16,7 +16,12 @@ pub data OrderId { study_id: Text, number: Int }
 // the page passes this back, and the mutation refuses if it has changed.
 pub data Arrangement { id: OrderId, sequence: List<TaskId> }
 
-pub data ListedOrder { arrangement: Arrangement, planned: Planned, broken: List<ListedRestriction> }
+pub data ListedOrder {
+  arrangement: Arrangement,
+  planned: Planned,
+  is_released: Bool,
+  broken: List<ListedRestriction>,
+}
 
 // The orders come with their tasks, so that the page never has a sequence that it can't draw.
 pub data Board { tasks: List<TaskLabel>, orders: List<ListedOrder>, may_manage: Bool }
@@ -29,6 +34,7 @@ export query board(user: User, db: State, study_id: Text) -> Board {
     orders: db.orders.all().under(study_id).to_list().map(((key, order)) => ListedOrder {
       arrangement: arrangement(OrderId { study_id, number: key.1 }, order),
       planned: order.planned,
+      is_released: order.is_released,
       broken: described.filter(it => it.restriction().is_broken_by(order.sequence)),
     }),
     may_manage: access.is_manager(user),
@@ -63,7 +69,7 @@ export mutation rearrange(
   from: List<TaskId>,
   to: List<TaskId>,
 ) {
-  var order = access.order(db, id)
+  var order = access.order_to_edit(db, id)
   if order.sequence != from {
     fail calls.invalid(
       "Order {id.number} has just been changed by someone else. Take another look."
@@ -86,12 +92,12 @@ export mutation set_planned(_: Staff, edit db: State, id: OrderId, planned: Plan
 
 export mutation delete(_: Staff, edit db: State, seen: Seen<Arrangement>) {
   id = seen.value.id
-  seen.check_unchanged(arrangement(id, access.order(db, id)))
+  seen.check_unchanged(arrangement(id, access.order_to_edit(db, id)))
   db.orders.remove((id.study_id, id.number))
 }
 
 // Brings the orders up to date once a task has joined the study or left it. One that has joined
-// goes last, for the manager to place.
+// goes last, for the manager to place. No order is still the one that they released.
 pub fn refit(edit db: State, study_id: Str, task: TaskId) {
   claim every key: (Text, Int) {
     db.orders.row(key)?.planned == (old db).orders.row(key)?.planned
@@ -105,6 +111,7 @@ pub fn refit(edit db: State, study_id: Str, task: TaskId) {
 
     var order = db.orders.get(key) else continue
     order.sequence = refitted(order.sequence, task, has_joined)
+    order.is_released = false
     db.orders.put(key, order)
   }
 }

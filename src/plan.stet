@@ -1,6 +1,6 @@
 // Reads the parts of a study that its orders have to fit.
 import ../share/letters { TaskId }
-import ../share/precedence { Restriction }
+import ./precedence { Restriction }
 import ./state { State }
 
 pub fn is_active(db: State, study_id: Str, task: TaskId) -> Bool {
@@ -16,11 +16,15 @@ pub fn active_tasks(db: State, study_id: Str) -> List<TaskId> {
     .filter(task => is_active(db, study_id, task))
 }
 
-// A restriction lies dormant while either of its tasks is withdrawn.
-pub fn active_restrictions(db: State, study_id: Str) -> List<Restriction> {
+pub fn restrictions(db: State, study_id: Str) -> List<Restriction> {
   db.restrictions.all()
     .under(study_id)
     .keys()
     .map(key => Restriction { task: key.1, barred: key.2 })
+}
+
+// A restriction lies dormant while either of its tasks is withdrawn.
+pub fn active_restrictions(db: State, study_id: Str) -> List<Restriction> {
+  restrictions(db, study_id)
     .filter(it => is_active(db, study_id, it.task) and is_active(db, study_id, it.barred))
 }

@@ -2,9 +2,10 @@
 import calls
 import server/backend { User }
 import ../share/letters { TaskId }
-import ../share/precedence { Precedence, Restriction }
+import ./precedence { Precedence, Restriction }
 import ./access
 import ./plan
+import ./releases
 import ./state { State }
 import ./tasks { TaskLabel }
 
@@ -56,7 +57,7 @@ export mutation add(
       fail calls.invalid("Choose from this study's other tasks.", field: "barred")
     }
 
-    db.restrictions.put((study_id, task, other), reason)
+    releases.impose(edit db, study_id, Restriction { task, barred: other }, reason)
   }
 }
 

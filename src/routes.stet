@@ -5,6 +5,7 @@ import ./account
 import ./account_mail
 import ./orders
 import ./people
+import ./releases
 import ./reset
 import ./restrictions
 import ./state { database }
@@ -23,6 +24,7 @@ pub fn add(edit router: backend.Router) {
   account.add_routes(edit router)
   orders.add_routes(edit router)
   people.add_routes(edit router)
+  releases.add_routes(edit router)
   reset.add_routes(edit router)
   restrictions.add_routes(edit router)
   studies.add_routes(edit router)

@@ -2,6 +2,7 @@
 // it was before a change and as it is after, and says whether the change keeps the rule.
 import server/saved_state { Tx }
 import ./plan
+import ./precedence { Restriction }
 import ./roles { Role }
 import ./state { Order, State }
 
@@ -35,6 +36,7 @@ pub fn restrictions_are_own(before: State, after: State, tx: Tx) -> Bool {
 pub fn orders_are_managed(before: State, after: State, tx: Tx) -> Bool {
   is_by_manager(tx) or after.orders.all_changes(before.orders, (_, old_order, new_order) => {
     new_order?.planned == old_order?.planned
+      and (new_order?.is_released != true or old_order?.is_released == true)
   })
 }
 
@@ -45,6 +47,25 @@ pub fn sequences_are_managed(before: State, after: State, tx: Tx) -> Bool {
     order.sequence.filter(task => previous.sequence.has(task))
       == previous.sequence.filter(task => order.sequence.has(task))
   })
+}
+
+// This can be broken from either side: by a change to an order, or by a new restriction.
+pub fn releases_keep_restrictions(before: State, after: State) -> Bool {
+  after.orders.all_changes(before.orders, (key, old_order, new_order) => {
+    order = new_order else return true
+    was_checked =
+      old_order is some(previous) and previous.is_released and previous.sequence == order.sequence
+    was_checked or plan.restrictions(after, key.0).all(restriction => allows(restriction, order))
+  })
+    and after.restrictions.all_changes(before.restrictions, (key, _, reason) => {
+      restriction = Restriction { task: key.1, barred: key.2 }
+      reason is none
+        or after.orders.all().under(key.0).values().all(order => allows(restriction, order))
+    })
+}
+
+fn allows(restriction: Restriction, order: Order) -> Bool {
+  not (order.is_released and restriction.is_broken_by(order.sequence))
 }
 
 pub fn orders_are_complete(before: State, after: State) -> Bool {

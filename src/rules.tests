@@ -4,7 +4,9 @@ import server/saved_state
 import ./orders
 import ./state { Study, StudyDetails, Task, TaskDetails }
 
-const draft: (Text, Int) = ("faces", 1)
+const blocked: (Text, Int) = ("faces", 1)
+const ready: (Text, Int) = ("faces", 2)
+const released: (Text, Int) = ("faces", 3)
 
 // Aoi has task 0, and has barred task 1 from coming before it.
 fn sample_state() -> State {
@@ -14,7 +16,9 @@ fn sample_state() -> State {
   sample.tasks.insert(("faces", 1), task_of("ben"))
   sample.restrictions.insert(("faces", 0, 1), "Same faces")
   sample.tasks.insert(("faces", 2), task_of("ben"))
-  sample.orders.insert(draft, Order { sequence: [1, 0, 2], planned: 4 })
+  sample.orders.insert(blocked, Order { sequence: [1, 0, 2], planned: 4 })
+  sample.orders.insert(released, Order { sequence: [2, 0, 1], planned: 4, is_released: true })
+  sample.orders.insert(ready, Order { sequence: [0, 1, 2], planned: 4 })
   sample
 }
 
@@ -82,21 +86,30 @@ test "only a manager can add, delete, plan or release an order" {
     "only a manager can add, delete, plan or release an order"
   }
 
-  expect rule_for_order(user, draft, order => { order.planned = 9 }) == rule
-  expect broken_rule(user, db => db.orders.remove(draft)) == rule
+  expect rule_for_order(user, blocked, order => { order.planned = 9 }) == rule
+  expect broken_rule(user, db => db.orders.remove(blocked)) == rule
+  expect rule_for_order(user, ready, order => { order.is_released = true }) == rule
   another = Order { sequence: [0, 1, 2], planned: 1 }
   expect broken_rule(user, db => db.orders.put(("faces", 9), another)) == rule
 }
 
 test "only a manager can rearrange an order" {
-  expect rule_for_order("mori", draft, order => order.sequence.reverse()) == ""
-  expect rule_for_order("aoi", draft, order => order.sequence.reverse())
+  expect rule_for_order("mori", blocked, order => order.sequence.reverse()) == ""
+  expect rule_for_order("aoi", blocked, order => order.sequence.reverse())
     == "only a manager can rearrange an order"
 }
 
 test "an order has each task once" {
   rule = "an order has each task once"
-  expect rule_for_order("mori", draft, order => order.sequence.truncate(2)) == rule
-  expect rule_for_order("mori", draft, order => { order.sequence[0] = 2 }) == rule
+  expect rule_for_order("mori", blocked, order => order.sequence.truncate(2)) == rule
+  expect rule_for_order("mori", blocked, order => { order.sequence[0] = 2 }) == rule
   expect broken_rule("aoi", db => db.tasks.put(("faces", 3), task_of("aoi"))) == rule
+}
+
+test "no order is released while it breaks a restriction" {
+  rule = "no order is released while it breaks a restriction"
+  expect rule_for_order("mori", blocked, order => { order.is_released = true }) == rule
+  expect rule_for_order("mori", released, order => order.sequence.reverse()) == rule
+  expect broken_rule("aoi", db => db.restrictions.put(("faces", 0, 2), "")) == rule
+  expect broken_rule("ben", db => db.restrictions.put(("faces", 2, 0), "")) == ""
 }

@@ -38,7 +38,7 @@ pub const max_orders = 60
 
 pub type Planned = Int where 0 <= it <= 999, "Plan from 0 to 999 sessions."
 
-pub data Order { sequence: List<TaskId>, planned: Planned }
+pub data Order { sequence: List<TaskId>, planned: Planned, is_released: Bool = false }
 
 pub type State {
   // By user id. Show these to others, and not email addresses.
@@ -113,6 +113,12 @@ pub State is saved_state.Stored {
 
   // These are tested after every change too, and on all the rows when a new release starts.
   fn invariants(before: State, after: State, edit checks: saved_state.Checks) {
+    kept_releases = checks.keeps_rule(
+      "no order is released while it breaks a restriction",
+      rules.releases_keep_restrictions(before, after),
+    )
+    proved require kept_releases
+
     checks.guard_rule("an order has each task once", rules.orders_are_complete(before, after))
   }
 }

@@ -6,6 +6,7 @@ import widgets/dialog
 import ../../share/letters { TaskId }
 import ../../src/orders { ListedOrder, Planned }
 import ../../src/tasks { TaskLabel }
+import ../../src/releases
 import ./restriction_views { sentence }
 import ./task_names { TaskName }
 
@@ -15,6 +16,7 @@ pub view OrderCard(order: ListedOrder, labels: List<TaskLabel>, may_manage: Bool
   <article id="order-{@number}" class="order card" class.is-blocked={not order.broken.is_empty()}>
     <header class="row">
       <h3>"Order {@number}"</h3>
+      <OrderStatus order={order}/>
       <div class="row end">
         if may_manage {
           <PlannedField order={order}/>
@@ -24,9 +26,19 @@ pub view OrderCard(order: ListedOrder, labels: List<TaskLabel>, may_manage: Bool
         }
       </div>
     </header>
-    <Sequence order={order} labels={labels} may_edit={may_manage}/>
+    <Sequence order={order} labels={labels} may_edit={may_manage and not order.is_released}/>
     <BrokenRestrictions order={order}/>
   </article>
+}
+
+view OrderStatus(order: ListedOrder) {
+  if order.is_released {
+    <span class="badge success">"Released"</span>
+  } else if order.broken.is_empty() {
+    <span class="badge">"Draft"</span>
+  } else {
+    <span class="badge danger">"Blocked"</span>
+  }
 }
 
 view PlannedField(order: ListedOrder) {
@@ -57,9 +69,27 @@ view OrderButtons(order: ListedOrder) {
     }
   }
 
-  <button class="ghost icon small" aria-label="Delete order {@number}" on.click={delete()}>
-    <Icon name={icons.trash_2}/>
-  </button>
+  if order.is_released {
+    <button
+      class="small"
+      aria-label="Take back order {@number}"
+      on.click={await Server.releases.take_back(order.arrangement.id)}
+    >
+      "Take back"
+    </button>
+  } else {
+    <button
+      class="small"
+      aria-label="Release order {@number}"
+      disabled={not order.broken.is_empty()}
+      on.click={await Server.releases.release(@decision.seen)}
+    >
+      "Release"
+    </button>
+    <button class="ghost icon small" aria-label="Delete order {@number}" on.click={delete()}>
+      <Icon name={icons.trash_2}/>
+    </button>
+  }
 }
 
 // A move shows at once, and goes back by itself if the server refuses it.

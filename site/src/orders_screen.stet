@@ -1,6 +1,8 @@
 // A study's running orders. Managers build them here, and everyone else can watch.
+import calls
 import icons { Icon }
-import ../../src/orders
+import ../../src/orders { ListedOrder }
+import ../../src/releases
 import ../../src/restrictions
 import ./order_card { OrderCard }
 import ./restriction_views { Contradictions }
@@ -20,6 +22,7 @@ view OrdersScreen(study_id: Text) at "/studies/{study_id}/orders" in StudyLayout
         <Icon name={icons.plus}/>
         "Add an order"
       </button>
+      <ReleaseReadyButton all={@board.orders}/>
     }
   </div>
   <Contradictions all={@all_restrictions}/>
@@ -31,4 +34,17 @@ view OrdersScreen(study_id: Text) at "/studies/{study_id}/orders" in StudyLayout
       <OrderCard order={order} labels={@board.tasks} may_manage={@board.may_manage}/>
     }
   </div>
+}
+
+view ReleaseReadyButton(all: List<ListedOrder>) {
+  live ready = all
+    .filter(order => not order.is_released and order.broken.is_empty())
+    .map(order => copy order.arrangement)
+  live decision = calls.deciding_on(@ready)
+
+  if not @ready.is_empty() {
+    <button class="primary" on.click={await Server.releases.release_all(@decision.seen)}>
+      "Release {@ready.size.with_noun("ready order", "ready orders")}"
+    </button>
+  }
 }

@@ -127,7 +127,10 @@ view RestrictionDialog(study_id: Text, task: TaskLabel, others: List<TaskLabel>,
         />
       </fieldset>
       <Field label="Reason" name="reason" placeholder="It shows the same faces"/>
-      <p class="muted">"This covers anywhere earlier in the session. Only you can lift it."</p>
+      <p class="muted">
+        "This covers anywhere earlier in the session, and only you can lift it. "
+        "Any released order that breaks it is taken back at once."
+      </p>
       <FormButtons submit="Add restriction" on.cancel={on.close()}/>
     </form>
   </FormDialog>

@@ -16,6 +16,7 @@ pub view NewTaskDialog(study_id: Text, on.close) {
       }
     >
       <TaskFields details={edit @draft}/>
+      <p class="muted">"It goes at the end of any orders, for the manager to place and release."</p>
       <FormButtons submit="Add task" on.cancel={on.close()}/>
     </form>
   </FormDialog>

@@ -75,7 +75,7 @@ view TaskMenu(study_id: Text, task: ListedTask) {
 
     if await dialog.confirm(
       "Withdraw {task.label.name}?",
-      detail: "It leaves every order. Only {task.label.owner} can put it back.",
+      detail: "It leaves every order, and released ones go back to draft. Only {task.label.owner} can put it back.",
       accept: "Withdraw task",
       is_destructive: true,
     ) {

@@ -1,5 +1,5 @@
 // What a restriction means for a sequence of tasks, and what several of them mean together.
-import ./letters { max_tasks, TaskId }
+import ../share/letters { max_tasks, TaskId }
 
 // `barred` mustn't come anywhere before `task`.
 pub data Restriction { task: TaskId, barred: TaskId }

@@ -1,0 +1,102 @@
+import tasks as concurrent
+import test_tabs { becomes_true, css, wait }
+import server/scenarios
+import ./lab { a, b, c, d, lab_with_tasks }
+import ./main { play }
+import ./restrictions
+
+test "an order can't be released until its researcher lifts the restriction" with scenarios {
+  play(() => {
+    lab = lab_with_tasks()
+    id = lab.add_order([b, c, a, d])
+    lab.restrict(lab.aoi, a, barred: b)
+    expect lab.release(id) fails e
+      and e.message
+        == "Order 1 can't be released, since Ratings comes before Memory. Only aoi can lift that restriction."
+    lab.aoi.send(Server.restrictions.lift(lab.study, a, b))
+    lab.release(id)
+    expect lab.order(id).is_released
+  })
+}
+
+test "a new restriction takes back just the released orders that break it" with scenarios {
+  play(() => {
+    lab = lab_with_tasks()
+    for id in [lab.add_order([a, b, c, d]), lab.add_order([b, c, d, a])] { lab.release(id) }
+    lab.restrict(lab.aoi, a, barred: b)
+    expect lab.orders().map(order => order.is_released) == [true, false]
+    lab.aoi.send(Server.restrictions.lift(lab.study, a, b))
+    expect lab.orders().map(order => order.is_released) == [true, false]
+  })
+}
+
+test "a released order is taken back before it's changed" with scenarios {
+  play(() => {
+    lab = lab_with_tasks()
+    id = lab.add_order([a, b, c, d])
+    lab.release(id)
+    rearranging = Server.orders.rearrange(id, [a, b, c, d], [d, c, b, a])
+    expect lab.mori.send(rearranging) fails e and e.message.contains("Take it back first")
+    expect lab.mori.send(Server.orders.delete(lab.seen(id))) fails e
+      and e.message.contains("Take it back first")
+    lab.mori.send(Server.releases.take_back(id))
+    lab.mori.send(rearranging)
+
+    lab.release(id)
+    _ = lab.add_task(lab.ben, "Late")
+    expect not lab.order(id).is_released
+  })
+}
+
+test "nothing is released if one of the orders has changed, or breaks a restriction"
+    with scenarios {
+  play(() => {
+    lab = lab_with_tasks()
+    (_, second) = (lab.add_order([a, b, c, d]), lab.add_order([a, b, d, c]))
+    releasing = Server.releases.release_all(Seen.of(lab.orders().map(it => copy it.arrangement)))
+    releasing_second = Server.releases.release(lab.seen(second))
+    lab.restrict(lab.aoi, c, barred: d)
+    expect lab.mori.send(releasing) fails e and e.message.contains("Order 2 can't be released")
+    lab.mori.send(Server.orders.rearrange(second, [a, b, d, c], [b, a, c, d]))
+    expect lab.mori.send(releasing) fails e and e.code == "changed_elsewhere"
+    expect lab.mori.send(releasing_second) fails e and e.code == "changed_elsewhere"
+    expect not lab.orders().any(order => order.is_released)
+  })
+}
+
+test "a release that races a restriction never ends up standing" with scenarios {
+  play(() => {
+    simulate(only: [], () => {
+      lab = lab_with_tasks()
+      id = lab.add_order([b, a, c, d])
+      releasing = Server.releases.release(lab.seen(id))
+      restricting = Server.restrictions.add(lab.study, a, [b], "")
+      (_, restricted) =
+        concurrent.all(() => lab.mori.post_call(releasing), () => lab.aoi.post_call(restricting))
+      expect restricted.status() == 200 and not lab.order(id).is_released
+    })
+  })
+}
+
+test "a manager releases what's ready, and sees a restriction take one back"
+    with scenarios, test_tabs {
+  play(() => {
+    lab = lab_with_tasks()
+    sequences: List<List<TaskId>> = [[a, b, c, d], [b, a, c, d], [a, b, d, c]]
+    for sequence in sequences { _ = lab.add_order(sequence) }
+    lab.restrict(lab.aoi, a, barred: b)
+    (mori, badges) = (lab.open(lab.mori, "/orders"), css(".order .badge"))
+    expect mori.texts(badges) == ["Draft", "Blocked", "Draft"]
+      and mori.is_disabled("Release order 2")
+
+    mori.click("Release 2 ready orders")
+    expect mori.texts(badges) == ["Released", "Blocked", "Released"]
+    expect mori.count(css("#order-1 .sequence button")) == 0
+      and not mori.is_visible("Delete order 1")
+    lab.restrict(lab.aoi, c, barred: d)
+    expect becomes_true(2s, () => mori.texts(badges) == ["Released", "Blocked", "Blocked"])
+    wait(1s)
+    mori.click("Take back order 1")
+    expect mori.texts(badges) == ["Draft", "Blocked", "Blocked"]
+  })
+}

@@ -5,8 +5,9 @@ import server/backend { User }
 import ../share/letters { TaskId }
 import ./account
 import ./orders { OrderId }
+import ./plan
 import ./roles { Role }
-import ./state { Order, State, Study, Task }
+import ./state { Order, Session, State, Study, Task }
 
 pub fn is_manager(user: User) -> Bool { user.role >= Role.manager.rank() }
 
@@ -21,6 +22,10 @@ pub fn order(db: State, id: OrderId) -> Order {
 
 pub fn order_to_edit(db: State, id: OrderId) -> Order {
   saved = order(db, id)
+  if saved.is_used {
+    fail calls.invalid("Order {id.number} has been used, so it can't be changed.")
+  }
+
   if saved.is_released {
     fail calls.invalid("Order {id.number} is released. Take it back first.")
   }
@@ -51,4 +56,23 @@ pub fn task(db: State, user: User, study_id: Str, id: TaskId, action: TaskAction
   }
 
   saved
+}
+
+// A study's team is the managers, and the researchers who have a task in it.
+pub fn is_on_team(db: State, user: User, study_id: Str) -> Bool {
+  is_manager(user) or plan.has_task_of(db, study_id, user.id)
+}
+
+pub fn check_on_team(db: State, user: User, study_id: Str) {
+  _ = study(db, study_id)
+  if not is_on_team(db, user, study_id) {
+    fail calls.forbidden(
+      "Sessions are only for managers, and researchers with a task in this study."
+    )
+  }
+}
+
+pub fn session(db: State, user: User, study_id: Str, number: Int) -> Session {
+  check_on_team(db, user, study_id)
+  db.sessions.get((study_id, number)) else fail calls.not_found("There's no such session.")
 }

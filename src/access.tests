@@ -69,9 +69,11 @@ fn set_up_users(name: Str) -> Customer {
 // Gives the routes something to work on.
 fn fill_study(name: Str, manager: TestClient, researcher: TestClient) {
   study = manager.send(Server.studies.create(StudyDetails { title: "Study of {name}", notes: "" }))
+  _ = manager.send(Server.studies.create(StudyDetails { title: "Plan of {name}", notes: "" }))
   lab = Lab { mori: manager, aoi: researcher, ben: researcher, study }
   for number in 1..=3 { _ = lab.add_task(researcher, "Task {number} of {name}") }
   lab.restrict(researcher, a, barred: b)
-  lab.release(lab.add_order([a, b, c]))
+  lab.release(lab.add_order([a, b, c], planned: 9))
   _ = lab.add_order([c, a, b])
+  _ = lab.start("P-{name}")
 }

@@ -7,6 +7,7 @@ import ./orders { Arrangement, ListedOrder, OrderId }
 import ./people { invited }
 import ./releases
 import ./restrictions
+import ./sessions
 import ./state { StudyDetails, TaskDetails }
 import ./studies
 import ./tasks
@@ -60,6 +61,10 @@ pub fn Lab.order(self, id: OrderId) -> ListedOrder {
 pub fn Lab.seen(self, id: OrderId) -> Seen<Arrangement> { Seen.of(@order(id).arrangement) }
 
 pub fn Lab.release(self, id: OrderId) { @mori.send(Server.releases.release(@seen(id))) }
+
+pub fn Lab.start(self, volunteer: Str) -> Int {
+  @aoi.send(Server.sessions.start(@study, volunteer))
+}
 
 // Reads an order off the screen, as in "BCAD".
 pub fn letters_of(tab: BrowserTab, number: Int) -> Text {

@@ -19,7 +19,9 @@ pub data Arrangement { id: OrderId, sequence: List<TaskId> }
 pub data ListedOrder {
   arrangement: Arrangement,
   planned: Planned,
+  run: Int,
   is_released: Bool,
+  is_used: Bool,
   broken: List<ListedRestriction>,
 }
 
@@ -34,7 +36,9 @@ export query board(user: User, db: State, study_id: Text) -> Board {
     orders: db.orders.all().under(study_id).to_list().map(((key, order)) => ListedOrder {
       arrangement: arrangement(OrderId { study_id, number: key.1 }, order),
       planned: order.planned,
+      run: order.run,
       is_released: order.is_released,
+      is_used: order.is_used,
       broken: described.filter(it => it.restriction().is_broken_by(order.sequence)),
     }),
     may_manage: access.is_manager(user),
@@ -86,6 +90,12 @@ export mutation rearrange(
 
 export mutation set_planned(_: Staff, edit db: State, id: OrderId, planned: Planned) {
   var order = access.order(db, id)
+  if planned < order.run {
+    fail calls.invalid(
+      "Order {id.number} has already been run {order.run.with_noun("time", "times")}."
+    )
+  }
+
   order.planned = planned
   db.orders.put((id.study_id, id.number), order)
 }
@@ -110,6 +120,10 @@ pub fn refit(edit db: State, study_id: Str, task: TaskId) {
     }
 
     var order = db.orders.get(key) else continue
+    if order.is_used {
+      fail calls.invalid("Testing has begun, so tasks can't join or leave this study.")
+    }
+
     order.sequence = refitted(order.sequence, task, has_joined)
     order.is_released = false
     db.orders.put(key, order)

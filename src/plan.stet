@@ -16,6 +16,13 @@ pub fn active_tasks(db: State, study_id: Str) -> List<TaskId> {
     .filter(task => is_active(db, study_id, task))
 }
 
+pub fn has_task_of(db: State, study_id: Str, user_id: Str) -> Bool {
+  db.tasks.all()
+    .under(study_id)
+    .values()
+    .any(task => task.owner_id == user_id and not task.is_withdrawn)
+}
+
 pub fn restrictions(db: State, study_id: Str) -> List<Restriction> {
   db.restrictions.all()
     .under(study_id)

@@ -8,6 +8,7 @@ import ./people
 import ./releases
 import ./reset
 import ./restrictions
+import ./sessions
 import ./state { database }
 import ./studies
 import ./tasks
@@ -27,6 +28,7 @@ pub fn add(edit router: backend.Router) {
   releases.add_routes(edit router)
   reset.add_routes(edit router)
   restrictions.add_routes(edit router)
+  sessions.add_routes(edit router)
   studies.add_routes(edit router)
   tasks.add_routes(edit router)
   backend.add_sign_out(edit router, database)

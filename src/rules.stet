@@ -4,7 +4,7 @@ import server/saved_state { Tx }
 import ./plan
 import ./precedence { Restriction }
 import ./roles { Role }
-import ./state { Order, State }
+import ./state { Order, Session, State }
 
 fn is_by_manager(tx: Tx) -> Bool { tx.role >= Role.manager.rank() }
 
@@ -49,6 +49,36 @@ pub fn sequences_are_managed(before: State, after: State, tx: Tx) -> Bool {
   })
 }
 
+pub fn used_orders_are_fixed(before: State, after: State) -> Bool {
+  after.orders.all_changes(before.orders, (_, old_order, new_order) => {
+    previous = old_order else return true
+    not previous.is_used
+      or (new_order is some(order) and order.is_used and order.sequence == previous.sequence)
+  })
+}
+
+pub fn sessions_use_released_orders(before: State, after: State) -> Bool {
+  after.sessions.all_new_values(
+    before.sessions,
+    session => (copy session.study_id, session.order_number),
+    key => after.orders.get(key) is some(order) and order.is_released and order.is_used,
+  )
+}
+
+// All that can happen to a session is to be canceled.
+pub fn sessions_are_fixed(before: State, after: State) -> Bool {
+  after.sessions.all_changes(before.sessions, (_, old_session, new_session) => {
+    previous = old_session else return true
+    new_session == Session { ..previous, is_canceled: true }
+  })
+}
+
+pub fn sessions_are_by_team(before: State, after: State, tx: Tx) -> Bool {
+  is_by_manager(tx) or after.sessions.all_changes(before.sessions, (key, _, _) => {
+    plan.has_task_of(before, key.0, tx.user_id)
+  })
+}
+
 // This can be broken from either side: by a change to an order, or by a new restriction.
 pub fn releases_keep_restrictions(before: State, after: State) -> Bool {
   after.orders.all_changes(before.orders, (key, old_order, new_order) => {
@@ -66,6 +96,17 @@ pub fn releases_keep_restrictions(before: State, after: State) -> Bool {
 
 fn allows(restriction: Restriction, order: Order) -> Bool {
   not (order.is_released and restriction.is_broken_by(order.sequence))
+}
+
+pub fn runs_add_up(before: State, after: State) -> Bool {
+  after.sessions.totals_match(
+    before.sessions,
+    key: session => (copy session.study_id, session.order_number),
+    amount: session => if session.is_canceled { 0 } else { 1 },
+    totals: after.orders,
+    totals_before: before.orders,
+    total: order => order.run,
+  )
 }
 
 pub fn orders_are_complete(before: State, after: State) -> Bool {

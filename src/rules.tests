@@ -1,8 +1,9 @@
 // These tests break each rule on purpose. The mutations never do, so nothing else would notice if a
 // rule were weakened or removed.
+import server/private_rows { Private }
 import server/saved_state
 import ./orders
-import ./state { Study, StudyDetails, Task, TaskDetails }
+import ./state { Study, StudyDetails, Task, TaskDetails, VolunteerCode }
 
 const blocked: (Text, Int) = ("faces", 1)
 const ready: (Text, Int) = ("faces", 2)
@@ -28,8 +29,7 @@ fn task_of(owner_id: Str, name: Str = "Memory", is_withdrawn: Bool = false) -> T
 
 // Returns the rule that stops `user_id` from making this edit, or "" if none does. Mori is the only
 // manager.
-fn broken_rule(user_id: Str, make_edit: fn(edit State)) -> Text {
-  before = sample_state()
+fn broken_rule(user_id: Str, before: State = sample_state(), make_edit: fn(edit State)) -> Text {
   role: Role = if user_id == "mori" { :manager } else { :researcher }
   var after = copy before, tx = saved_state.fake_tx(user_id, Moment.epoch(), role.rank())
   make_edit(edit after)
@@ -74,8 +74,13 @@ test "only a task's researcher can add or lift a restriction on it" {
 }
 
 // Returns the rule that stops `user_id` from making this edit to an order.
-fn rule_for_order(user_id: Str, key: (Text, Int), make_edit: fn(edit Order)) -> Text {
-  broken_rule(user_id, db => { _ = db.orders.update(key, make_edit) })
+fn rule_for_order(
+  user_id: Str,
+  key: (Text, Int),
+  before: State = sample_state(),
+  make_edit: fn(edit Order),
+) -> Text {
+  broken_rule(user_id, before: before, db => { _ = db.orders.update(key, make_edit) })
 }
 
 test "only a manager can add, delete, plan or release an order" {
@@ -112,4 +117,60 @@ test "no order is released while it breaks a restriction" {
   expect rule_for_order("mori", released, order => order.sequence.reverse()) == rule
   expect broken_rule("aoi", db => db.restrictions.put(("faces", 0, 2), "")) == rule
   expect broken_rule("ben", db => db.restrictions.put(("faces", 2, 0), "")) == ""
+}
+
+fn session_on(order: (Text, Int), volunteer: Str = "P1") -> Session {
+  Session {
+    study_id: order.0,
+    order_number: order.1,
+    volunteer: Private(order.0, VolunteerCode.of(volunteer) else panic("too long")),
+    started_by: "aoi",
+    started_at: Moment.epoch(),
+  }
+}
+
+// Records a session without any of the mutation's checks.
+fn force_session(edit db: State, key: (Text, Int)) {
+  db.sessions.put(("faces", 1), session_on(key))
+  _ = db.orders.update(key, order => { order = Order { ..order, is_used: true, run: 1 } })
+}
+
+fn once_used() -> State {
+  var sample = sample_state()
+  force_session(edit sample, released)
+  sample
+}
+
+test "a session starts on a released order, and uses it" {
+  rule = "a session starts on a released order, and uses it"
+  expect broken_rule("aoi", db => force_session(edit db, released)) == ""
+  expect broken_rule("mori", db => force_session(edit db, ready)) == rule
+  expect broken_rule("mori", db => db.sessions.put(("faces", 1), session_on(released))) == rule
+}
+
+test "only its team can run a study" {
+  expect broken_rule("cho", db => force_session(edit db, released))
+    == "only its team can run a study"
+}
+
+test "an order that's been used is never edited or deleted" {
+  rule = "an order that's been used is never edited or deleted"
+  expect rule_for_order("mori", released, before: once_used(), order => order.sequence.swap(0, 1))
+    == rule
+  expect rule_for_order("mori", released, before: once_used(), order => { order.is_used = false })
+    == rule
+  expect broken_rule("mori", before: once_used(), db => db.orders.remove(released)) == rule
+}
+
+test "a session's record is never removed or rewritten" {
+  rule = "a session's record is never removed or rewritten"
+  other = session_on(released, volunteer: "P2")
+  expect broken_rule("mori", before: once_used(), db => db.sessions.put(("faces", 1), other))
+    == rule
+  expect broken_rule("mori", before: once_used(), db => db.sessions.remove(("faces", 1))) == rule
+}
+
+test "an order's count of sessions is right" {
+  expect rule_for_order("mori", released, before: once_used(), order => { order.run = each(0, 2) })
+    == "an order's count of sessions is right"
 }

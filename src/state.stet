@@ -1,6 +1,8 @@
 // What the server saves, and the rules that every change follows. Rows are held in memory, and each
 // change is synced to a log on disk before the reply is sent.
+import unicode
 import server/members
+import server/private_rows { Private }
 import server/saved_state
 import server/store
 import ../share/letters { TaskId }
@@ -38,7 +40,40 @@ pub const max_orders = 60
 
 pub type Planned = Int where 0 <= it <= 999, "Plan from 0 to 999 sessions."
 
-pub data Order { sequence: List<TaskId>, planned: Planned, is_released: Bool = false }
+pub data Order {
+  sequence: List<TaskId>,
+  planned: Planned,
+  is_released: Bool = false,
+  is_used: Bool = false,  // A session has started on it, even if that was then canceled.
+  run: Size = 0,          // This counts its sessions that haven't been canceled.
+} where run <= planned
+
+pub type VolunteerCode = Text
+  where not it.is_blank() and it.char_count() <= 24, "Enter a code of up to 24 characters."
+
+// A Japanese keyboard may give Ｐ０１７ for P017, and those have to be the same volunteer.
+pub fn volunteer_key(code: Str) -> Text { unicode.name_key(unicode.nfkc(code)) }
+
+// The volunteer's code belongs to the study, and only `access.volunteer` can read it.
+pub data Session {
+  study_id: Text,
+  order_number: Int,
+  volunteer: Private<VolunteerCode>,
+  started_by: Text,
+  started_at: Moment,
+  is_canceled: Bool = false,
+}
+
+pub data SessionIndexes { volunteer: store.Index<(Text, Text)> }
+
+// No volunteer sits the same study twice.
+pub SessionIndexes is store.Indexes<(Text, Int), Session> {
+  fn add_keys(edit self, _key: (Text, Int), session: Session) {
+    if session.is_canceled { return }
+    code = volunteer_key(session.volunteer.read_for_index(@volunteer))
+    @volunteer.add_unique((session.study_id, code))
+  }
+}
 
 pub type State {
   // By user id. Show these to others, and not email addresses.
@@ -51,6 +86,7 @@ pub type State {
   // The key has a task, and then the one that mustn't come before it.
   pub restrictions: store.Table<(Text, TaskId, TaskId), Reason> = store.Table(),
   pub orders: store.Table<(Text, Int), Order> = store.Table(),  // by number
+  pub sessions: store.Table<(Text, Int), Session, store.InMemory, SessionIndexes> = store.Table(),
 }
 
 pub State is store.Tables
@@ -76,7 +112,7 @@ pub State is saved_state.Stored {
   // is saved. `stet prove` shows that no mutation breaks one that has a `proved require`.
   fn rules(before: State, after: State, edit tx: saved_state.Tx) {
     // A new table won't compile until it's listed here. Give it a rule.
-    State { names: _, studies: _, tasks: _, restrictions: _, orders: _ } = after
+    State { names: _, studies: _, tasks: _, restrictions: _, orders: _, sessions: _ } = after
 
     tx.guard_rule(
       "only a manager can set someone else's name",
@@ -105,6 +141,26 @@ pub State is saved_state.Stored {
     )
     proved require kept_managed
 
+    kept_used = tx.keeps_rule(
+      "an order that's been used is never edited or deleted",
+      rules.used_orders_are_fixed(before, after),
+    )
+    proved require kept_used
+
+    kept_starts = tx.keeps_rule(
+      "a session starts on a released order, and uses it",
+      rules.sessions_use_released_orders(before, after),
+    )
+    proved require kept_starts
+
+    kept_records = tx.keeps_rule(
+      "a session's record is never removed or rewritten",
+      rules.sessions_are_fixed(before, after),
+    )
+    proved require kept_records
+
+    tx.guard_rule("only its team can run a study", rules.sessions_are_by_team(before, after, tx))
+
     tx.guard_rule(
       "only a manager can rearrange an order",
       rules.sequences_are_managed(before, after, tx),
@@ -118,6 +174,10 @@ pub State is saved_state.Stored {
       rules.releases_keep_restrictions(before, after),
     )
     proved require kept_releases
+
+    kept_runs =
+      checks.keeps_rule("an order's count of sessions is right", rules.runs_add_up(before, after))
+    proved require kept_runs
 
     checks.guard_rule("an order has each task once", rules.orders_are_complete(before, after))
   }

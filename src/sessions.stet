@@ -1,0 +1,74 @@
+// A session is one volunteer sitting through a study. Starting one is what uses an order.
+import calls
+import unicode
+import server/backend { Tx, User }
+import server/private_rows { Private }
+import ./access
+import ./orders { OrderId }
+import ./state { Order, Session, State, volunteer_key }
+
+pub type VolunteerCode = state.VolunteerCode
+
+// Returns the number of the released order that's furthest behind its plan, so that a study which
+// stops early has still used its orders in proportion.
+pub fn next_order(db: State, study_id: Str) -> Int? {
+  var next: (Int, Order)? = none
+  for (key, order) in db.orders.all().under(study_id).to_list() {
+    if not order.is_released or order.run == order.planned { continue }
+    if next is some((_, best)) and not is_further_behind(order, best) { continue }
+    next = (key.1, copy order)
+  }
+
+  next.map(chosen => chosen.0)
+}
+
+// This is Sainte-Laguë's method, which compares how far along each would be halfway through its
+// next session.
+fn is_further_behind(order: Order, other: Order) -> Bool {
+  (2 * order.run + 1) * other.planned < (2 * other.run + 1) * order.planned
+}
+
+// The server picks the order, so that two people who start at once can't take the same place.
+// Returns the session's number.
+export mutation start(
+  user: User,
+  edit db: State,
+  edit tx: Tx,
+  study_id: Text,
+  volunteer: VolunteerCode,
+) -> Int {
+  access.check_on_team(db, user, study_id)
+  code = VolunteerCode.of(unicode.trim(volunteer)) else panic("a code isn't blank")
+  if db.sessions.find(it => it.volunteer, (study_id, volunteer_key(code))) is some((key, _)) {
+    fail calls.invalid("That volunteer already took part, in session {key.1}.", field: "volunteer")
+  }
+
+  order_number = next_order(db, study_id)
+    else fail calls.invalid("No released order has any sessions left. Ask the lab manager.")
+  var order = access.order(db, OrderId { study_id, number: order_number })
+  order = Order { ..order, is_used: true, run: order.run + 1 }
+  db.orders.put((study_id, order_number), order)
+
+  number = db.sessions.count_under(study_id) + 1
+  db.sessions.insert((study_id, number), Session {
+    study_id,
+    order_number,
+    volunteer: Private(study_id, code),
+    started_by: user.id,
+    started_at: tx.now,
+  })
+
+  number
+}
+
+// For a session that didn't take place. Its place is free again, but its order stays used, since
+// the record still refers to it.
+export mutation cancel(user: User, edit db: State, study_id: Text, number: Int) {
+  var session = access.session(db, user, study_id, number)
+  if session.is_canceled { return }
+  session.is_canceled = true
+  var order = access.order(db, OrderId { study_id, number: session.order_number })
+  order.run -= 1
+  db.orders.put((study_id, session.order_number), order)
+  db.sessions.put((study_id, number), session)
+}

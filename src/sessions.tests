@@ -1,0 +1,120 @@
+import tasks as concurrent
+import server/scenarios
+import ./lab { a, b, c, d, lab_with_tasks }
+import ./main { play }
+import ./people { invited }
+import ./releases
+import ./tasks
+import ./restrictions
+
+test "sessions use the released orders in proportion to their plans, and then stop" with scenarios {
+  play(() => {
+    lab = lab_with_tasks()
+    _ = lab.add_order([a, b, c, d], planned: 5)
+    expect lab.start("P0") fails e and e.message.contains("No released order")
+    lab.release(lab.add_order([b, c, d, a], planned: 1))
+    lab.release(lab.add_order([c, d, a, b], planned: 4))
+    lab.release(lab.add_order([d, a, b, c], planned: 0))
+
+    var history = List<List<Int>>()
+    for number in 1..=5 {
+      expect lab.start("P{number}") == number
+      history.push(lab.orders().map(order => order.run))
+    }
+
+    expect history == [[0, 0, 1, 0], [0, 0, 2, 0], [0, 1, 2, 0], [0, 1, 3, 0], [0, 1, 4, 0]]
+    expect lab.start("P6") fails e and e.message.contains("No released order")
+  })
+}
+
+test "a used order can't be edited, even once it's taken back and its session is canceled"
+    with scenarios {
+  play(() => {
+    lab = lab_with_tasks()
+    id = lab.add_order([a, b, c, d])
+    lab.release(id)
+    lab.ben.send(Server.sessions.cancel(lab.study, lab.start("P1")))
+    lab.mori.send(Server.releases.take_back(id))
+    scenarios.kill()
+    scenarios.start([])
+
+    expect lab.mori.send(Server.orders.rearrange(id, [a, b, c, d], [b, a, c, d])) fails e
+      and e.message == "Order 1 has been used, so it can't be changed."
+    expect lab.mori.send(Server.orders.delete(lab.seen(id))) fails e
+      and e.message.contains("been used")
+    expect lab.add_task(lab.ben, "Late") fails e and e.message.contains("Testing has begun")
+    expect lab.ben.send(Server.tasks.set_withdrawn(lab.study, b, true)) fails e
+      and e.message.contains("Testing has begun")
+  })
+}
+
+test "a used order's plan can change, but not to fewer than have been run" with scenarios {
+  play(() => {
+    lab = lab_with_tasks()
+    id = lab.add_order([a, b, c, d], planned: 5)
+    lab.release(id)
+    _ = (lab.start("P1"), lab.start("P2"))
+    expect lab.mori.send(Server.orders.set_planned(id, 1)) fails e
+      and e.message == "Order 1 has already been run 2 times."
+    lab.mori.send(Server.orders.set_planned(id, 2))
+  })
+}
+
+test "a restriction stops a used order, until it's lifted and the order released" with scenarios {
+  play(() => {
+    lab = lab_with_tasks()
+    id = lab.add_order([b, a, c, d], planned: 5)
+    lab.release(id)
+    _ = lab.start("P1")
+    lab.restrict(lab.aoi, a, barred: b)
+    expect lab.start("P2") fails e and e.message.contains("No released order")
+    lab.aoi.send(Server.restrictions.lift(lab.study, a, b))
+    lab.release(id)
+    expect lab.start("P2") == 2
+  })
+}
+
+test "a volunteer takes part once, however their code is typed" with scenarios {
+  play(() => {
+    lab = lab_with_tasks()
+    lab.release(lab.add_order([a, b, c, d], planned: 2))
+    first = lab.start("P017")
+    for code in ["p017", " P017\u{3000}", "Ｐ０１７"] {
+      expect lab.start(code) fails e and e.message.contains("already took part, in session 1")
+    }
+
+    expect VolunteerCode.of("\u{3000}\u{feff}") is none
+
+    // Canceling twice frees one place, and the code.
+    for _ in 0..2 { lab.aoi.send(Server.sessions.cancel(lab.study, first)) }
+    expect lab.orders()[0].run == 0 and lab.start("P017") == 2
+  })
+}
+
+test "only the study's team can start or cancel a session" with scenarios {
+  play(() => {
+    (lab, (cho, _)) = (lab_with_tasks(), invited("cho"))
+    cho.send(Server.tasks.set_withdrawn(lab.study, lab.add_task(cho, "Gone"), true))
+    lab.release(lab.add_order([a, b, c, d], planned: 5))
+    number = lab.mori.send(Server.sessions.start(lab.study, "P1"))
+    expect cho.send(Server.sessions.start(lab.study, "P1")) fails e and e.kind is :forbidden
+    expect cho.send(Server.sessions.cancel(lab.study, number)) fails e and e.kind is :forbidden
+  })
+}
+
+test "five sessions race for three places, and exactly three start" with scenarios {
+  play(() => {
+    simulate(only: [], () => {
+      lab = lab_with_tasks()
+      lab.release(lab.add_order([a, b, c, d], planned: 2))
+      lab.release(lab.add_order([d, c, b, a], planned: 1))
+      people = [copy lab.aoi, copy lab.ben, copy lab.mori]
+      replies = concurrent.map_index(
+        5,
+        i => people[i % 3].post_call(Server.sessions.start(lab.study, "P{i}")),
+      )
+      expect replies.map(reply => reply.status()).sorted() == [200, 200, 200, 400, 400]
+      expect lab.orders().map(order => order.run) == [2, 1]
+    })
+  })
+}

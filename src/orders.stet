@@ -109,16 +109,8 @@ export mutation delete(_: Staff, edit db: State, seen: Seen<Arrangement>) {
 // Brings the orders up to date once a task has joined the study or left it. One that has joined
 // goes last, for the manager to place. No order is still the one that they released.
 pub fn refit(edit db: State, study_id: Str, task: TaskId) {
-  claim every key: (Text, Int) {
-    db.orders.row(key)?.planned == (old db).orders.row(key)?.planned
-  }
-
   has_joined = plan.is_active(db, study_id, task)
   for key in db.orders.all().under(study_id).keys() {
-    invariant every other: (Text, Int) {
-      db.orders.row(other)?.planned == (old db).orders.row(other)?.planned
-    }
-
     var order = db.orders.get(key) else continue
     if order.is_used {
       fail calls.invalid("Testing has begun, so tasks can't join or leave this study.")

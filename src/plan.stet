@@ -1,7 +1,7 @@
 // Reads the parts of a study that its orders have to fit.
 import ../share/letters { TaskId }
 import ./precedence { Restriction }
-import ./state { State }
+import ./state { Restrictions, State }
 
 pub fn is_active(db: State, study_id: Str, task: TaskId) -> Bool {
   db.tasks.get((study_id, task)) is some(saved) and not saved.is_withdrawn
@@ -23,15 +23,24 @@ pub fn has_task_of(db: State, study_id: Str, user_id: Str) -> Bool {
     .any(task => task.owner_id == user_id and not task.is_withdrawn)
 }
 
-pub fn restrictions(db: State, study_id: Str) -> List<Restriction> {
-  db.restrictions.all()
-    .under(study_id)
-    .keys()
-    .map(key => Restriction { task: key.1, barred: key.2 })
+fn restrictions_in(saved: Restrictions, study_id: Str) -> List<Restriction> {
+  saved.all().under(study_id).keys().map(key => Restriction { task: key.1, barred: key.2 })
 }
 
 // A restriction lies dormant while either of its tasks is withdrawn.
 pub fn active_restrictions(db: State, study_id: Str) -> List<Restriction> {
-  restrictions(db, study_id)
+  restrictions_in(db.restrictions, study_id)
     .filter(it => is_active(db, study_id, it.task) and is_active(db, study_id, it.barred))
+}
+
+pub fn first_broken(saved: Restrictions, study_id: Str, sequence: [TaskId]) -> Restriction? {
+  claim (result is none) == every task: TaskId {
+    every barred: TaskId {
+      if saved.row((study_id, task, barred)) is not none {
+        not Restriction { task, barred }.is_broken_by(sequence)
+      }
+    }
+  }
+
+  restrictions_in(saved, study_id).first_where(it => it.is_broken_by(sequence))
 }

@@ -6,7 +6,7 @@ import ./access
 import ./orders { Arrangement, OrderId }
 import ./plan
 import ./precedence { Restriction }
-import ./state { State }
+import ./state { Order, Orders, State }
 import ./tasks
 
 export mutation release(_: Staff, edit db: State, seen: Seen<Arrangement>) {
@@ -29,8 +29,7 @@ fn release_order(edit db: State, id: OrderId) {
 }
 
 fn check_keeps_restrictions(db: State, id: OrderId, sequence: [TaskId]) {
-  broken =
-    plan.restrictions(db, id.study_id).first_where(it => it.is_broken_by(sequence)) else return
+  broken = plan.first_broken(db.restrictions, id.study_id, sequence) else return
   (task, barred) =
     (tasks.label(db, id.study_id, broken.task), tasks.label(db, id.study_id, broken.barred))
   fail calls.invalid(
@@ -45,14 +44,39 @@ export mutation take_back(_: Staff, edit db: State, id: OrderId) {
   db.orders.put((id.study_id, id.number), order)
 }
 
-// Saves a restriction, and takes back the released orders that break it.
-pub fn impose(edit db: State, study_id: Str, restriction: Restriction, reason: state.Reason) {
-  for key in db.orders.all().under(study_id).keys() {
-    var order = db.orders.get(key) else continue
-    if not restriction.is_broken_by(order.sequence) { continue }
-    order.is_released = false
-    db.orders.put(key, order)
+// Takes back the released orders that run any of `barred` before `task`.
+pub fn take_back_breaking(edit saved: Orders, study_id: Str, task: TaskId, barred: [TaskId]) {
+  claim only_takes_back(old saved, saved)
+  claim every number: Int {
+    if saved.row((study_id, number)) is some(order) and order.is_released {
+      not breaks_any(order.sequence, task, barred)
+    }
   }
 
-  db.restrictions.put((study_id, restriction.task, restriction.barred), reason)
+  keys = saved.keys_in(:under(study_id))
+  for done, key in keys {
+    invariant only_takes_back(old saved, saved)
+    invariant every i in 0..done {
+      if saved.row(keys[i]) is some(seen) and seen.is_released {
+        not breaks_any(seen.sequence, task, barred)
+      }
+    }
+
+    var order = saved.get(key) else continue
+    if not breaks_any(order.sequence, task, barred) { continue }
+    order.is_released = false
+    saved.put(key, order)
+  }
+}
+
+spec fn only_takes_back(before: Orders, after: Orders) -> Bool {
+  every key: (Text, Int) {
+    after.row(key) == before.row(key)
+      or (before.row(key) is some(order)
+        and after.row(key) == Order { ..order, is_released: false })
+  }
+}
+
+fn breaks_any(sequence: [TaskId], task: TaskId, barred: [TaskId]) -> Bool {
+  barred.any(other => Restriction { task, barred: other }.is_broken_by(sequence))
 }

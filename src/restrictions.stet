@@ -52,12 +52,18 @@ export mutation add(
     fail calls.invalid("Choose at least one task.", field: "barred")
   }
 
+  if barred.any(other => other == task or not db.tasks.has((study_id, other))) {
+    fail calls.invalid("Choose from this study's other tasks.", field: "barred")
+  }
+
+  releases.take_back_breaking(edit db.orders, study_id, task, barred)
   for other in barred {
-    if other == task or not db.tasks.has((study_id, other)) {
-      fail calls.invalid("Choose from this study's other tasks.", field: "barred")
+    invariant every key: (Text, TaskId, TaskId) {
+      db.restrictions.row(key) == (old db).restrictions.row(key)
+        or (key.0 == study_id and key.1 == task and barred.has(key.2))
     }
 
-    releases.impose(edit db, study_id, Restriction { task, barred: other }, reason)
+    db.restrictions.put((study_id, task, other), reason)
   }
 }
 

@@ -1,23 +1,25 @@
 // What each rule in `State.rules` and `State.invariants` means. Each function is given the data as
 // it was before a change and as it is after, and says whether the change keeps the rule.
+// They're inline so that the prover can follow them through a mutation's loops.
 import server/saved_state { Tx }
+import ../share/letters { TaskId }
 import ./plan
 import ./precedence { Restriction }
 import ./roles { Role }
-import ./state { Order, Session, State }
+import ./state { Order, Orders, Session, State }
 
 fn is_by_manager(tx: Tx) -> Bool { tx.role >= Role.manager.rank() }
 
-pub fn names_are_own(before: State, after: State, tx: Tx) -> Bool {
+pub inline fn names_are_own(before: State, after: State, tx: Tx) -> Bool {
   is_by_manager(tx) or after.names.all_changes(before.names, (id, _, _) => id == tx.user_id)
 }
 
-pub fn studies_are_managed(before: State, after: State, tx: Tx) -> Bool {
+pub inline fn studies_are_managed(before: State, after: State, tx: Tx) -> Bool {
   is_by_manager(tx) or after.studies.all_changes(before.studies, (_, _, _) => false)
 }
 
 // All that a manager can do to someone else's task is withdraw it.
-pub fn tasks_are_own(before: State, after: State, tx: Tx) -> Bool {
+pub inline fn tasks_are_own(before: State, after: State, tx: Tx) -> Bool {
   after.tasks.all_changes(before.tasks, (_, old_task, new_task) => {
     task = new_task else return false
     previous = old_task else return task.owner_id == tx.user_id
@@ -27,13 +29,13 @@ pub fn tasks_are_own(before: State, after: State, tx: Tx) -> Bool {
   })
 }
 
-pub fn restrictions_are_own(before: State, after: State, tx: Tx) -> Bool {
+pub inline fn restrictions_are_own(before: State, after: State, tx: Tx) -> Bool {
   after.restrictions.all_changes(before.restrictions, (key, _, _) => {
     before.tasks.get((key.0, key.1)) is some(task) and task.owner_id == tx.user_id
   })
 }
 
-pub fn orders_are_managed(before: State, after: State, tx: Tx) -> Bool {
+pub inline fn orders_are_managed(before: State, after: State, tx: Tx) -> Bool {
   is_by_manager(tx) or after.orders.all_changes(before.orders, (_, old_order, new_order) => {
     new_order?.planned == old_order?.planned
       and (new_order?.is_released != true or old_order?.is_released == true)
@@ -41,7 +43,7 @@ pub fn orders_are_managed(before: State, after: State, tx: Tx) -> Bool {
 }
 
 // A researcher's task may join an order or leave it, but the tasks that stay don't change places.
-pub fn sequences_are_managed(before: State, after: State, tx: Tx) -> Bool {
+pub inline fn sequences_are_managed(before: State, after: State, tx: Tx) -> Bool {
   is_by_manager(tx) or after.orders.all_changes(before.orders, (_, old_order, new_order) => {
     (some(previous), some(order)) = (old_order, new_order) else return true
     order.sequence.filter(task => previous.sequence.has(task))
@@ -49,7 +51,7 @@ pub fn sequences_are_managed(before: State, after: State, tx: Tx) -> Bool {
   })
 }
 
-pub fn used_orders_are_fixed(before: State, after: State) -> Bool {
+pub inline fn used_orders_are_fixed(before: State, after: State) -> Bool {
   after.orders.all_changes(before.orders, (_, old_order, new_order) => {
     previous = old_order else return true
     not previous.is_used
@@ -57,7 +59,7 @@ pub fn used_orders_are_fixed(before: State, after: State) -> Bool {
   })
 }
 
-pub fn sessions_use_released_orders(before: State, after: State) -> Bool {
+pub inline fn sessions_use_released_orders(before: State, after: State) -> Bool {
   after.sessions.all_new_values(
     before.sessions,
     session => (copy session.study_id, session.order_number),
@@ -66,39 +68,52 @@ pub fn sessions_use_released_orders(before: State, after: State) -> Bool {
 }
 
 // All that can happen to a session is to be canceled.
-pub fn sessions_are_fixed(before: State, after: State) -> Bool {
+pub inline fn sessions_are_fixed(before: State, after: State) -> Bool {
   after.sessions.all_changes(before.sessions, (_, old_session, new_session) => {
     previous = old_session else return true
     new_session == Session { ..previous, is_canceled: true }
   })
 }
 
-pub fn sessions_are_by_team(before: State, after: State, tx: Tx) -> Bool {
+pub inline fn sessions_are_by_team(before: State, after: State, tx: Tx) -> Bool {
   is_by_manager(tx) or after.sessions.all_changes(before.sessions, (key, _, _) => {
     plan.has_task_of(before, key.0, tx.user_id)
   })
 }
 
 // This can be broken from either side: by a change to an order, or by a new restriction.
-pub fn releases_keep_restrictions(before: State, after: State) -> Bool {
+pub inline fn releases_keep_restrictions(before: State, after: State) -> Bool {
   after.orders.all_changes(before.orders, (key, old_order, new_order) => {
     order = new_order else return true
-    was_checked =
-      old_order is some(previous) and previous.is_released and previous.sequence == order.sequence
-    was_checked or plan.restrictions(after, key.0).all(restriction => allows(restriction, order))
+    not order.is_released
+      or was_released_as(old_order, order.sequence)
+      or plan.first_broken(after.restrictions, key.0, order.sequence) is none
   })
     and after.restrictions.all_changes(before.restrictions, (key, _, reason) => {
-      restriction = Restriction { task: key.1, barred: key.2 }
       reason is none
-        or after.orders.all().under(key.0).values().all(order => allows(restriction, order))
+        or released_orders_keep(after.orders, key.0, Restriction { task: key.1, barred: key.2 })
     })
 }
 
-fn allows(restriction: Restriction, order: Order) -> Bool {
-  not (order.is_released and restriction.is_broken_by(order.sequence))
+fn was_released_as(old_order: Order?, sequence: [TaskId]) -> Bool {
+  old_order is some(order) and order.is_released and order.sequence == sequence
 }
 
-pub fn runs_add_up(before: State, after: State) -> Bool {
+fn released_orders_keep(orders: Orders, study_id: Str, restriction: Restriction) -> Bool {
+  claim result == every number: Int {
+    if orders.row((study_id, number)) is some(order) and order.is_released {
+      not restriction.is_broken_by(order.sequence)
+    }
+  }
+
+  not orders.all().under(study_id).keys().any(key => {
+    orders.get(key) is some(order)
+      and order.is_released
+      and restriction.is_broken_by(order.sequence)
+  })
+}
+
+pub inline fn runs_add_up(before: State, after: State) -> Bool {
   after.sessions.totals_match(
     before.sessions,
     key: session => (copy session.study_id, session.order_number),
@@ -109,7 +124,7 @@ pub fn runs_add_up(before: State, after: State) -> Bool {
   )
 }
 
-pub fn orders_are_complete(before: State, after: State) -> Bool {
+pub inline fn orders_are_complete(before: State, after: State) -> Bool {
   after.orders.all_changes(before.orders, (key, _, new_order) => {
     order = new_order else return true
     is_complete(after, key.0, order)

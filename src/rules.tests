@@ -157,8 +157,10 @@ test "an order that's been used is never edited or deleted" {
   rule = "an order that's been used is never edited or deleted"
   expect rule_for_order("mori", released, before: once_used(), order => order.sequence.swap(0, 1))
     == rule
-  expect rule_for_order("mori", released, before: once_used(), order => { order.is_used = false })
-    == rule
+  expect rule_for_order("mori", released, before: once_used(), order => {
+    order = Order { ..order, is_used: false, run: 0 }
+  }) == rule
+
   expect broken_rule("mori", before: once_used(), db => db.orders.remove(released)) == rule
 }
 

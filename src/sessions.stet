@@ -12,6 +12,12 @@ pub type VolunteerCode = state.VolunteerCode
 // Returns the number of the released order that's furthest behind its plan, so that a study which
 // stops early has still used its orders in proportion.
 pub fn next_order(db: State, study_id: Str) -> Int? {
+  claim if result is some(number) {
+    db.orders.row((study_id, number)) is some(order)
+      and order.is_released
+      and order.run < order.planned
+  }
+
   var next: (Int, Order)? = none
   for (key, order) in db.orders.all().under(study_id).to_list() {
     if not order.is_released or order.run == order.planned { continue }
@@ -67,8 +73,8 @@ export mutation cancel(user: User, edit db: State, study_id: Text, number: Int) 
   var session = access.session(db, user, study_id, number)
   if session.is_canceled { return }
   session.is_canceled = true
-  var order = access.order(db, OrderId { study_id, number: session.order_number })
+  var order = access.order(db, OrderId { study_id: session.study_id, number: session.order_number })
   order.run -= 1
-  db.orders.put((study_id, session.order_number), order)
+  db.orders.put((session.study_id, session.order_number), order)
   db.sessions.put((study_id, number), session)
 }

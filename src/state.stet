@@ -46,7 +46,7 @@ pub data Order {
   is_released: Bool = false,
   is_used: Bool = false,  // A session has started on it, even if that was then canceled.
   run: Size = 0,          // This counts its sessions that haven't been canceled.
-} where run <= planned
+} where run <= planned and (is_used or run == 0)
 
 pub type VolunteerCode = Text
   where not it.is_blank() and it.char_count() <= 24, "Enter a code of up to 24 characters."
@@ -75,6 +75,12 @@ pub SessionIndexes is store.Indexes<(Text, Int), Session> {
   }
 }
 
+// The key has a study's id, a task, and then the task that mustn't come before it.
+pub type Restrictions = store.Table<(Text, TaskId, TaskId), Reason>
+
+// The key has a study's id, and the order's number.
+pub type Orders = store.Table<(Text, Int), Order>
+
 pub type State {
   // By user id. Show these to others, and not email addresses.
   pub names: store.Table<Text, UserName> = store.Table(),
@@ -82,10 +88,8 @@ pub type State {
 
   // Each key from here on begins with the study's id.
   pub tasks: store.Table<(Text, TaskId), Task> = store.Table(),
-
-  // The key has a task, and then the one that mustn't come before it.
-  pub restrictions: store.Table<(Text, TaskId, TaskId), Reason> = store.Table(),
-  pub orders: store.Table<(Text, Int), Order> = store.Table(),  // by number
+  pub restrictions: Restrictions = store.Table(),
+  pub orders: Orders = store.Table(),
   pub sessions: store.Table<(Text, Int), Session, store.InMemory, SessionIndexes> = store.Table(),
 }
 

@@ -2,6 +2,7 @@
 // test the user themselves. An export that's only for managers takes `Staff`.
 import calls
 import server/backend { User }
+import server/private_rows
 import ../share/letters { TaskId }
 import ./account
 import ./orders { OrderId }
@@ -75,4 +76,13 @@ pub fn check_on_team(db: State, user: User, study_id: Str) {
 pub fn session(db: State, user: User, study_id: Str, number: Int) -> Session {
   check_on_team(db, user, study_id)
   db.sessions.get((study_id, number)) else fail calls.not_found("There's no such session.")
+}
+
+// This is the only way to read a volunteer's code, as a claim in main.stet says.
+pub fn volunteer(db: State, user: User, saved: Session) -> Text? {
+  claim if result is not none { is_on_team(db, user, saved.volunteer.owner) }
+
+  study_id = saved.volunteer.owner
+  if not is_on_team(db, user, study_id) { return none }
+  Text(try saved.volunteer.read(private_rows.read_as(study_id)))
 }

@@ -16,6 +16,11 @@ pub fn active_tasks(db: State, study_id: Str) -> List<TaskId> {
     .filter(task => is_active(db, study_id, task))
 }
 
+// Testing has begun once any order has been used.
+pub fn has_begun(db: State, study_id: Str) -> Bool {
+  db.orders.all().under(study_id).values().any(order => order.is_used)
+}
+
 pub fn has_task_of(db: State, study_id: Str, user_id: Str) -> Bool {
   db.tasks.all()
     .under(study_id)

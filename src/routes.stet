@@ -8,6 +8,7 @@ import ./people
 import ./releases
 import ./reset
 import ./restrictions
+import ./session_log
 import ./sessions
 import ./state { database }
 import ./studies
@@ -28,6 +29,7 @@ pub fn add(edit router: backend.Router) {
   releases.add_routes(edit router)
   reset.add_routes(edit router)
   restrictions.add_routes(edit router)
+  session_log.add_routes(edit router)
   sessions.add_routes(edit router)
   studies.add_routes(edit router)
   tasks.add_routes(edit router)

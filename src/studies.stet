@@ -2,21 +2,50 @@
 import calls { Edit }
 import server/backend { Staff, Tx, User }
 import ./access
+import ./plan
 import ./state { State, Study }
 
 pub type StudyDetails = state.StudyDetails
 
-pub data StudySummary { key id: Text, details: StudyDetails }
+pub type Stage = planning | testing | finished
 
-// Gives the newest first.
-export query list(_user: User, db: State) -> List<StudySummary> {
-  db.studies.all().reversed().keys().map(id => summary(db, id))
+pub data StudySummary {
+  key id: Text,
+  details: StudyDetails,
+  stage: Stage,
+  task_count: Int,
+  planned: Int,
+  run: Int,
+  is_on_team: Bool,
 }
 
-export query one(_user: User, db: State, study_id: Text) -> StudySummary { summary(db, study_id) }
+// Gives the newest first.
+export query list(user: User, db: State) -> List<StudySummary> {
+  db.studies.all().reversed().keys().map(id => summary(db, user, id))
+}
 
-fn summary(db: State, study_id: Str) -> StudySummary {
-  StudySummary { id: study_id, details: access.study(db, study_id).details }
+export query one(user: User, db: State, study_id: Text) -> StudySummary {
+  summary(db, user, study_id)
+}
+
+fn summary(db: State, user: User, study_id: Str) -> StudySummary {
+  orders = db.orders.all().under(study_id).values()
+  (planned, run) = (orders.sum(order => order.planned), orders.sum(order => order.run))
+  StudySummary {
+    id: study_id,
+    details: access.study(db, study_id).details,
+    stage: if not plan.has_begun(db, study_id) {
+      :planning
+    } else if run < planned {
+      :testing
+    } else {
+      :finished
+    },
+    task_count: plan.active_tasks(db, study_id).size,
+    planned,
+    run,
+    is_on_team: access.is_on_team(db, user, study_id),
+  }
 }
 
 export mutation create(_: Staff, edit db: State, edit tx: Tx, details: StudyDetails) -> Text {

@@ -5,6 +5,7 @@ import ../share/letters { max_tasks, TaskId }
 import ./access
 import ./account
 import ./orders
+import ./plan
 import ./state { State, Task }
 
 pub type TaskDetails = state.TaskDetails
@@ -12,8 +13,12 @@ pub type TaskDetails = state.TaskDetails
 // How a task is named wherever it's mentioned.
 pub data TaskLabel { key id: TaskId, name: Text, owner: Text }
 
+pub fn saved(db: State, study_id: Str, id: TaskId) -> Task {
+  db.tasks.get((study_id, id)) else panic("a task is never removed")
+}
+
 pub fn label(db: State, study_id: Str, id: TaskId) -> TaskLabel {
-  task = db.tasks.get((study_id, id)) else panic("a task is never removed")
+  task = saved(db, study_id, id)
   TaskLabel { id, name: task.details.name, owner: account.name_of(db, task.owner_id) }
 }
 
@@ -22,17 +27,20 @@ pub data ListedTask {
   details: TaskDetails,
   is_withdrawn: Bool,
   is_mine: Bool,
+  may_put_back: Bool,
   may_withdraw: Bool,
 }
 
 export query list(user: User, db: State, study_id: Text) -> List<ListedTask> {
   _ = access.study(db, study_id)
+  has_begun = plan.has_begun(db, study_id)
   db.tasks.all().under(study_id).to_list().map(((key, task)) => ListedTask {
     label: label(db, study_id, key.1),
     details: task.details,
     is_withdrawn: task.is_withdrawn,
     is_mine: access.may(user, task, :update),
-    may_withdraw: access.may(user, task, :withdraw),
+    may_put_back: not has_begun and access.may(user, task, :put_back),
+    may_withdraw: not has_begun and access.may(user, task, :withdraw),
   })
 }
 

@@ -7,6 +7,8 @@ import ./account_screen
 import ./orders_screen
 import ./people_screen
 import ./reset_screens
+import ./run_sheet_screen
+import ./sessions_screen
 import ./sign_in { SignInForm }
 import ./studies_screen
 import ./tasks_screen

@@ -7,7 +7,7 @@ import ../../share/letters { TaskId }
 import ../../src/orders { ListedOrder, Planned }
 import ../../src/tasks { TaskLabel }
 import ../../src/releases
-import ./restriction_views { sentence }
+import ./restriction_views { BrokenRestrictions }
 import ./task_names { TaskName }
 
 pub view OrderCard(order: ListedOrder, labels: List<TaskLabel>, may_manage: Bool) {
@@ -26,18 +26,27 @@ pub view OrderCard(order: ListedOrder, labels: List<TaskLabel>, may_manage: Bool
         }
       </div>
     </header>
-    <Sequence order={order} labels={labels} may_edit={may_manage and not order.is_released}/>
-    <BrokenRestrictions order={order}/>
+    <Sequence
+      order={order}
+      labels={labels}
+      may_edit={may_manage and not order.is_released and not order.is_used}
+    />
+    <BrokenRestrictions broken={order.broken}/>
   </article>
 }
 
 view OrderStatus(order: ListedOrder) {
   if order.is_released {
     <span class="badge success">"Released"</span>
-  } else if order.broken.is_empty() {
-    <span class="badge">"Draft"</span>
-  } else {
+  } else if not order.broken.is_empty() {
     <span class="badge danger">"Blocked"</span>
+  } else if order.is_used {
+    <span class="badge warning">"Stopped"</span>
+  } else {
+    <span class="badge">"Draft"</span>
+  }
+  if order.is_used {
+    <span class="badge"><Icon name={icons.lock}/>"Used · {order.run} run"</span>
   }
 }
 
@@ -48,7 +57,7 @@ view PlannedField(order: ListedOrder) {
   <label class="planned">
     <input
       type="number"
-      min="0"
+      min={order.run}
       aria-label="Sessions for order {@id.number}"
       value={@planned}
       on.change={Server.orders.set_planned(@id, value)}
@@ -86,9 +95,11 @@ view OrderButtons(order: ListedOrder) {
     >
       "Release"
     </button>
-    <button class="ghost icon small" aria-label="Delete order {@number}" on.click={delete()}>
-      <Icon name={icons.trash_2}/>
-    </button>
+    if not order.is_used {
+      <button class="ghost icon small" aria-label="Delete order {@number}" on.click={delete()}>
+        <Icon name={icons.trash_2}/>
+      </button>
+    }
   }
 }
 
@@ -120,19 +131,5 @@ view Sequence(order: ListedOrder, labels: List<TaskLabel>, may_edit: Bool) {
     <ol class="sequence" aria-label="Order {@id.number}">
       for step in @steps { <li><TaskName task={step}/></li> }
     </ol>
-  }
-}
-
-view BrokenRestrictions(order: ListedOrder) {
-  if not order.broken.is_empty() {
-    <ul class="broken">
-      for restriction in order.broken key (restriction.task.id, restriction.barred.id) {
-        reason = if restriction.reason.is_blank() { "" } else { ": {restriction.reason}" }
-        <li>
-          <Icon name={icons.ban}/>
-          <span>"{sentence(restriction)} ({restriction.task.owner}{reason})"</span>
-        </li>
-      }
-    </ul>
   }
 }

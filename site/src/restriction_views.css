@@ -7,3 +7,7 @@
 .restriction small { display: block; margin-inline-start: 1.7rem }
 
 .bare { gap: 0.375rem; padding: 0; border: 0 }
+
+.broken { display: grid; gap: 0.25rem; margin: 0; padding: 0; color: var(--destructive); font-size: 0.875rem }
+.broken li { display: flex; gap: 0.4rem; margin: 0; overflow-wrap: anywhere }
+.broken :global(svg) { flex: none; margin-block-start: 0.2em }

@@ -1,4 +1,4 @@
-// The restrictions on a task's card, and the dialog that adds more.
+// Restrictions as they're shown on a task's card and on an order, and the dialog that adds more.
 import icons { Icon }
 import text_search
 import widgets/combobox { Option }
@@ -9,7 +9,7 @@ import ../../src/tasks { ListedTask, TaskLabel }
 import ./layout { Field, FormButtons, FormDialog }
 import ./task_names { TaskName }
 
-pub fn sentence(restriction: ListedRestriction) -> Text {
+fn sentence(restriction: ListedRestriction) -> Text {
   "{restriction.barred.name} mustn't come before {restriction.task.name}"
 }
 
@@ -134,4 +134,18 @@ view RestrictionDialog(study_id: Text, task: TaskLabel, others: List<TaskLabel>,
       <FormButtons submit="Add restriction" on.cancel={on.close()}/>
     </form>
   </FormDialog>
+}
+
+pub view BrokenRestrictions(broken: List<ListedRestriction>) {
+  if not broken.is_empty() {
+    <ul class="broken">
+      for restriction in broken key (restriction.task.id, restriction.barred.id) {
+        reason = if restriction.reason.is_blank() { "" } else { ": {restriction.reason}" }
+        <li>
+          <Icon name={icons.ban}/>
+          <span>"{sentence(restriction)} ({restriction.task.owner}{reason})"</span>
+        </li>
+      }
+    </ul>
+  }
 }

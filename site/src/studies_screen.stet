@@ -37,8 +37,19 @@ view StudiesScreen() at "/" in Shell {
 
 view StudyCard(study: StudySummary) {
   <li class="study card stack">
-    <h2><a href="/studies/{study.id}">{study.details.title}</a></h2>
-    <p class="muted prose">{study.details.notes}</p>
+    <header>
+      <h2><a href="/studies/{study.id}">{study.details.title}</a></h2>
+      match study.stage {
+        :planning => <span class="badge">"Planning"</span>
+        :testing => <span class="badge primary">"Testing"</span>
+        :finished => <span class="badge success">"Finished"</span>
+      }
+    </header>
+    <p class="notes muted prose">{study.details.notes}</p>
+    <progress aria-label="Sessions run" value={study.run} max={max(1, study.planned)}></progress>
+    <small class="muted">
+      "{study.task_count.with_noun("task", "tasks")} · {study.run} of {study.planned.with_noun("session", "sessions")} run"
+    </small>
   </li>
 }
 

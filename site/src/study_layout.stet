@@ -32,6 +32,11 @@ pub view StudyLayout(study_id: Text, children: view()) at "/studies/{study_id}" 
     <a href="/studies/{study_id}/orders" aria-current={if @section == "orders" { "page" }}>
       "Orders"
     </a>
+    if @study.is_on_team {
+      <a href="/studies/{study_id}/sessions" aria-current={if @section == "sessions" { "page" }}>
+        "Sessions"
+      </a>
+    }
   </nav>
   children()
   if @is_editing {

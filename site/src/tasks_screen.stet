@@ -4,6 +4,7 @@ import widgets/dialog
 import widgets/menus
 import ../../src/tasks { ListedTask }
 import ../../src/restrictions
+import ../../src/studies
 import ./restriction_views { Contradictions, TaskRestrictions }
 import ./study_layout { StudyLayout }
 import ./task_forms { NewTaskDialog, TaskEditor }
@@ -11,6 +12,7 @@ import ./task_names { Letter, TaskName }
 
 view TasksScreen(study_id: Text) at "/studies/{study_id}" in StudyLayout {
   live all_tasks = await Server.tasks.list(study_id)
+  live study = await Server.studies.one(study_id)
   live all_restrictions = await Server.restrictions.list(study_id)
   live active = @all_tasks.filter(task => not task.is_withdrawn)
   live withdrawn = @all_tasks.filter(task => task.is_withdrawn)
@@ -22,10 +24,16 @@ view TasksScreen(study_id: Text) at "/studies/{study_id}" in StudyLayout {
     <h2>
       "{@active.size.with_noun("task", "tasks")}, {@minutes.with_noun("minute", "minutes")} in all"
     </h2>
-    <button class="primary end" on.click={@is_adding = true}>
-      <Icon name={icons.plus}/>
-      "Add my task"
-    </button>
+    if @study.stage is :planning {
+      <button class="primary end" on.click={@is_adding = true}>
+        <Icon name={icons.plus}/>
+        "Add my task"
+      </button>
+    } else {
+      <p class="muted end">
+        <Icon name={icons.lock}/>" Testing has begun, so tasks can't join or leave."
+      </p>
+    }
   </div>
   <Contradictions all={@all_restrictions}/>
   if @active.is_empty() {
@@ -60,7 +68,7 @@ view TaskCard(study_id: Text, task: ListedTask, children: view()) {
         <p class="byline muted">"{task.label.owner} · {task.details.minutes} min"</p>
       </div>
       if task.is_mine { <span class="badge primary">"Yours"</span> }
-      if task.may_withdraw { <TaskMenu study_id={study_id} task={task}/> }
+      if task.is_mine or task.may_withdraw { <TaskMenu study_id={study_id} task={task}/> }
     </header>
     if not task.details.notes.is_blank() { <p class="prose">{task.details.notes}</p> }
     children()
@@ -88,7 +96,9 @@ view TaskMenu(study_id: Text, task: ListedTask) {
     if task.is_mine {
       <menus.MenuItem on.click={@is_editing = true}>"Edit"</menus.MenuItem>
     }
-    <menus.MenuItem on.click={withdraw()}>"Withdraw"</menus.MenuItem>
+    if task.may_withdraw {
+      <menus.MenuItem on.click={withdraw()}>"Withdraw"</menus.MenuItem>
+    }
   </menus.Menu>
   if @is_editing {
     <TaskEditor study_id={study_id} task={task} on.close={@is_editing = false}/>
@@ -98,7 +108,7 @@ view TaskMenu(study_id: Text, task: ListedTask) {
 view WithdrawnRow(study_id: Text, task: ListedTask) {
   <li>
     <div><TaskName task={task.label}/><small>{task.label.owner}</small></div>
-    if task.is_mine {
+    if task.may_put_back {
       <button
         aria-label="Put back {task.label.name}"
         on.click={await Server.tasks.set_withdrawn(study_id, task.label.id, false)}

@@ -1,0 +1,75 @@
+// Where a study's team starts a session, above the log of those so far.
+import icons { Icon }
+import locale
+import router
+import extra/data_table { DataTable }
+import ../../src/session_log { ListedSession, SessionLog }
+import ../../src/sessions
+import ./layout { Field }
+import ./study_layout { StudyLayout }
+
+view SessionsScreen(study_id: Text) at "/studies/{study_id}/sessions" in StudyLayout {
+  live log = await Server.session_log.list(study_id)
+
+  <StartCard study_id={study_id} log={@log}/>
+  if not @log.sessions.is_empty() { <LogTable study_id={study_id} rows={@log.sessions}/> }
+}
+
+view StartCard(study_id: Text, log: SessionLog) {
+  <div class="start card">
+    if log.next_order is some(next) {
+      <hgroup>
+        <h2>"A volunteer has arrived"</h2>
+        <p>
+          "Next is order {next}. The released orders have {log.places_left.with_noun("place", "places")} left."
+        </p>
+      </hgroup>
+      <form
+        on.submit={
+          number = await Server.sessions.start(study_id, form)
+          form.reset()
+          router.push("/studies/{study_id}/sessions/{number}")
+        }
+      >
+        <Field
+          label="Volunteer's code"
+          name="volunteer"
+          placeholder="Such as P017, and never a name"
+          autocomplete="off"
+          data-never-store=""
+          required
+        />
+        <button class="primary"><Icon name={icons.play}/>"Start session"</button>
+      </form>
+    } else {
+      <hgroup>
+        <h2>"No released order has sessions left."</h2>
+        <p>"A lab manager can release an order, or plan more sessions for one."</p>
+      </hgroup>
+    }
+  </div>
+}
+
+view LogTable(study_id: Text, rows: List<ListedSession>) {
+  live columns = [
+    data_table.column("number", "Session"),
+    data_table.column("volunteer", "Volunteer"),
+    data_table.column("order_number", "Order"),
+    data_table.column("started_by", "Run by", filter: true),
+    data_table.column("started_at", "Started"),
+  ]
+  live table = data_table.table(rows, row => "{row.number}", @columns, default_sort: "-number")
+
+  <DataTable table={@table} label="Sessions so far">
+    view cell(row, field) {
+      match field {
+        "number" => {
+          if row.is_canceled { <span class="badge warning">"Canceled"</span> " " }
+          <a class="row-link" href="/studies/{study_id}/sessions/{row.number}">"{row.number}"</a>
+        }
+        "started_at" => "{locale.date_time(row.started_at)}"
+        else => "{@table.cell_text(row, field)}"
+      }
+    }
+  </DataTable>
+}

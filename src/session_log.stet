@@ -1,0 +1,65 @@
+// What a study's team sees of its sessions.
+import fields
+import server/backend { User }
+import ./access
+import ./account
+import ./orders { OrderId }
+import ./restrictions { ListedRestriction }
+import ./sessions
+import ./state { Session, State }
+import ./tasks { TaskDetails, TaskLabel }
+
+pub data ListedSession {
+  number: Int,
+  volunteer: Text,
+  order_number: Int,
+  started_by: Text,
+  started_at: Moment,
+  is_canceled: Bool,
+}
+
+pub ListedSession is fields.Fields
+
+// `places_left` counts only the released orders.
+pub data SessionLog { sessions: List<ListedSession>, next_order: Int?, places_left: Int }
+
+export query list(user: User, db: State, study_id: Text) -> SessionLog {
+  access.check_on_team(db, user, study_id)
+  released = db.orders.all().under(study_id).values().filter(order => order.is_released)
+  saved = db.sessions.all().under(study_id).to_list()
+  SessionLog {
+    sessions: saved.map(((key, session)) => listed(db, user, key.1, session)),
+    next_order: sessions.next_order(db, study_id),
+    places_left: released.sum(order => order.planned - order.run),
+  }
+}
+
+fn listed(db: State, user: User, number: Int, session: Session) -> ListedSession {
+  ListedSession {
+    number,
+    volunteer: access.volunteer(db, user, session) else panic("the team was checked"),
+    order_number: session.order_number,
+    started_by: account.name_of(db, session.started_by),
+    started_at: session.started_at,
+    is_canceled: session.is_canceled,
+  }
+}
+
+pub data Step { task: TaskLabel, details: TaskDetails }
+
+// `broken` has any restrictions that have been added since, which this session's order breaks.
+pub data RunSheet { session: ListedSession, steps: List<Step>, broken: List<ListedRestriction> }
+
+export query run_sheet(user: User, db: State, study_id: Text, number: Int) -> RunSheet {
+  session = access.session(db, user, study_id, number)
+  order = access.order(db, OrderId { study_id, number: session.order_number })
+  RunSheet {
+    session: listed(db, user, number, session),
+    steps: order.sequence.map(id => Step {
+      task: tasks.label(db, study_id, id),
+      details: tasks.saved(db, study_id, id).details,
+    }),
+    broken: restrictions.describe_all(db, study_id)
+      .filter(it => it.restriction().is_broken_by(order.sequence)),
+  }
+}

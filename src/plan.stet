@@ -1,7 +1,8 @@
-// Reads the parts of a study that its orders have to fit.
+// Reads a study's tasks, restrictions and orders as plain values.
 import ../share/letters { TaskId }
 import ./precedence { Restriction }
 import ./state { Restrictions, State }
+import ./tally { WeightedOrder }
 
 pub fn is_active(db: State, study_id: Str, task: TaskId) -> Bool {
   db.tasks.get((study_id, task)) is some(saved) and not saved.is_withdrawn
@@ -48,4 +49,14 @@ pub fn first_broken(saved: Restrictions, study_id: Str, sequence: [TaskId]) -> R
   }
 
   restrictions_in(saved, study_id).first_where(it => it.is_broken_by(sequence))
+}
+
+// Which of an order's sessions it's weighted by.
+pub type Basis = planned | run
+
+pub fn weighted_orders(db: State, study_id: Str, basis: Basis) -> List<WeightedOrder> {
+  db.orders.all().under(study_id).values().map(order => WeightedOrder {
+    sequence: order.sequence,
+    sessions: if basis is :planned { order.planned } else { order.run },
+  })
 }

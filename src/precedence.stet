@@ -41,3 +41,23 @@ pub fn Precedence.must_precede(self, first: TaskId, second: TaskId) -> Bool {
 pub fn Precedence.contradicts(self, restriction: Restriction) -> Bool {
   @must_precede(restriction.barred, restriction.task)
 }
+
+// Leaves out the restrictions that are in a circle, so that some sequence keeps all the rest.
+pub fn Precedence.without_contradictions(restrictions: [Restriction]) -> Precedence {
+  all = Precedence(restrictions)
+  Precedence(restrictions.filter(restriction => not all.contradicts(restriction)))
+}
+
+// Whether some sequence of `tasks` that keeps the restrictions has `task` at this position.
+pub fn Precedence.can_take(self, task: TaskId, position: Int, tasks: [TaskId]) -> Bool {
+  ahead = tasks.count(other => @must_precede(other, task))
+  behind = tasks.count(other => @must_precede(task, other))
+  ahead <= position < tasks.size - behind
+}
+
+// Whether some such sequence has `task` directly after `previous`.
+pub fn Precedence.can_follow(self, task: TaskId, previous: TaskId, tasks: [TaskId]) -> Bool {
+  task != previous
+    and not @must_precede(task, previous)
+    and not tasks.any(between => @must_precede(previous, between) and @must_precede(between, task))
+}

@@ -38,3 +38,20 @@ test "only the restrictions in a circle are blamed for it" {
   precedence = Precedence(restrictions)
   expect restrictions.map(it => precedence.contradicts(it)) == [true, true, true, false]
 }
+
+test "a position or a neighbor is ruled out just when no sequence can have it" (
+  pairs: List<(FewTasks, FewTasks)>,
+) {
+  restrictions = restrictions_from(pairs[..min(pairs.size, 4)])
+  allowed =
+    every_sequence().filter(sequence => not restrictions.any(it => it.is_broken_by(sequence)))
+  if allowed.is_empty() { return }
+  limits = Precedence.without_contradictions(restrictions)
+  for task in 0..4 {
+    for other in 0..4 {
+      expect limits.can_take(task, other, [0, 1, 2, 3]) == allowed.any(it => it[other] == task)
+      expect limits.can_follow(task, other, [0, 1, 2, 3])
+        == allowed.any(it => [1, 2, 3].any(i => it[i] == task and it[i - 1] == other))
+    }
+  }
+}

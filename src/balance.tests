@@ -1,3 +1,4 @@
+import test_tabs { BrowserTab, css }
 import server/scenarios
 import ./lab { a, b, c, d, Lab, lab_with_tasks }
 import ./main { play }
@@ -38,5 +39,55 @@ test "a withdrawn task leaves no gap in the counts" with scenarios {
     rows = lab.ben.send(Server.balance.counts(lab.study, :planned)).rows
     expect rows.map(row => sessions_in(row.positions)) == [[0, 3, 0], [0, 0, 3], [3, 0, 0]]
     expect rows.map(row => sessions_in(row.follows)) == [[0, 0, 3], [3, 0, 0], [0, 0, 0]]
+  })
+}
+
+// Reads a grid's cells off the screen, as in "5 0 | 2 5".
+pub fn grid_on(tab: BrowserTab, grid: Str, cells: Str = "td") -> Text {
+  rows = tab.count(css(".{grid} tbody tr"))
+  List
+    .filled_by(rows, i => tab.texts(css(".{grid} tbody tr:nth-child({i + 1}) {cells}")).join(" "))
+    .join(" | ")
+}
+
+test "the screen has both grids, their evenness, and who is treated unfairly"
+    with scenarios, test_tabs {
+  play(() => {
+    lab = lopsided_lab()
+    tab = lab.open(lab.ben, "/balance")
+    expect tab.is_visible("Counted over 7 sessions") and tab.is_visible("Even is 1.8")
+    expect tab.texts(css(".positions thead th")) == ["Task", "1st", "2nd", "3rd", "4th", "Mean"]
+    expect grid_on(tab, "positions") == "5 0 2 0 1.6 | 2 5 0 0 1.7 | 0 2 5 0 2.7 | 0 0 0 7 4.0"
+    expect grid_on(tab, "positions", cells: ".over") == "5 | 5 | 5 | 7"
+    expect grid_on(tab, "positions", cells: ".under") == "0 0 | 0 0 | 0 0 | 0 0 0"
+    expect grid_on(tab, "follows") == "· 0 2 0 | 5 · 0 0 | 0 7 · 0 | 2 0 5 ·"
+
+    // V² is (136 / 49 - 1) / 3 for the positions, and (107 × 12 / 441 - 1) / 3 for the pairs.
+    expect tab.texts(css(".evenness")) == ["23% even", "20% even"]
+    expect tab.texts(css(".warnings li")) == [
+      "Ratings follows Memory in 5 of 7 sessions.",
+      "Gaze follows Ratings in every session.",
+      "Emotion comes last in every session.",
+      "Emotion follows Gaze in 5 of 7 sessions.",
+    ]
+
+    tab.click("Run so far")
+    expect grid_on(tab, "positions", cells: ".count") == "1 0 0 0 | 0 1 0 0 | 0 0 1 0 | 0 0 0 1"
+  })
+}
+
+test "the screen marks what a restriction rules out, once there are sessions"
+    with scenarios, test_tabs {
+  play(() => {
+    lab = lab_with_tasks()
+    lab.restrict(lab.aoi, a, barred: b)
+    expect lab.open(lab.ben, "/balance").is_visible("No order has any sessions planned yet.")
+
+    _ = lab.add_order([a, b, c, d])
+    tab = lab.open(lab.ben, "/balance")
+    expect tab.count(css("td.ruled-out")) == 3
+    for what in ["Memory comes 4th", "Ratings comes 1st", "Memory follows Ratings"] {
+      expect tab.count(css("td.ruled-out[data-tip^='{what}']")) == 1
+    }
   })
 }

@@ -32,6 +32,9 @@ pub view StudyLayout(study_id: Text, children: view()) at "/studies/{study_id}" 
     <a href="/studies/{study_id}/orders" aria-current={if @section == "orders" { "page" }}>
       "Orders"
     </a>
+    <a href="/studies/{study_id}/balance" aria-current={if @section == "balance" { "page" }}>
+      "Balance"
+    </a>
     if @study.is_on_team {
       <a href="/studies/{study_id}/sessions" aria-current={if @section == "sessions" { "page" }}>
         "Sessions"

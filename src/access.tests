@@ -37,7 +37,10 @@ const only_for_admins = """
   /_calls/people/set_disabled
   """
 
-const only_for_managers = "/_calls/orders/* /_calls/releases/* except /_calls/orders/board"
+const only_for_managers = """
+  /_calls/orders/* /_calls/releases/* /_calls/suggestions/* except /_calls/orders/board
+  /_calls/suggestions/advice
+  """
 
 const signed_in_only = """
   /_calls/* except /_calls/account/join /_calls/account/sign_in /_calls/reset/* /_calls/session

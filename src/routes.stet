@@ -13,6 +13,7 @@ import ./session_log
 import ./sessions
 import ./state { database }
 import ./studies
+import ./suggestions
 import ./tasks
 
 // To keep one user from filling the server, add `calls_per_tenant` (`stet doc OVERLOAD`).
@@ -34,6 +35,7 @@ pub fn add(edit router: backend.Router) {
   session_log.add_routes(edit router)
   sessions.add_routes(edit router)
   studies.add_routes(edit router)
+  suggestions.add_routes(edit router)
   tasks.add_routes(edit router)
   backend.add_sign_out(edit router, database)
   router.background(() => account_mail.send_codes(database))

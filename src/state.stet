@@ -48,6 +48,9 @@ pub data Order {
   run: Size = 0,          // This counts its sessions that haven't been canceled.
 } where run <= planned and (is_used or run == 0)
 
+// Only a draft's tasks can be rearranged.
+pub fn Order.is_draft(self) -> Bool { not @is_released and not @is_used }
+
 pub type VolunteerCode = Text
   where not it.is_blank() and it.char_count() <= 24, "Enter a code of up to 24 characters."
 

@@ -90,6 +90,16 @@ spec fn Tally.has_added(self, before: Tally, sequence: [TaskId], size: Int, sess
   }
 }
 
+// How often the counted sessions already have the same tasks directly after one another.
+pub fn Tally.shared_neighbors(self, sequence: [TaskId]) -> Int {
+  var shared_count = 0
+  for position in 1..sequence.size {
+    shared_count += @after(sequence[position], sequence[position - 1])
+  }
+
+  shared_count
+}
+
 // These two give a percentage, or none if there's nothing to measure. Each order has to have all
 // `task_count` tasks.
 pub fn Tally.position_evenness(self, task_count: Int) -> Int? {

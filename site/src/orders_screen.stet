@@ -1,9 +1,12 @@
 // A study's running orders. Managers build them here, and everyone else can watch.
 import calls
 import icons { Icon }
+import ../../src/balance
 import ../../src/orders { ListedOrder }
 import ../../src/releases
 import ../../src/restrictions
+import ../../src/suggestions
+import ./balance_panel { BalancePanel }
 import ./order_card { OrderCard }
 import ./restriction_views { Contradictions }
 import ./study_layout { StudyLayout }
@@ -11,6 +14,8 @@ import ./study_layout { StudyLayout }
 view OrdersScreen(study_id: Text) at "/studies/{study_id}/orders" in StudyLayout {
   live board = await Server.orders.board(study_id)
   live all_restrictions = await Server.restrictions.list(study_id)
+  live counts = await Server.balance.counts(study_id, :planned)
+  live advice = await Server.suggestions.advice(study_id)
   live planned = @board.orders.sum(order => order.planned)
 
   <div class="row toolbar">
@@ -29,9 +34,14 @@ view OrdersScreen(study_id: Text) at "/studies/{study_id}/orders" in StudyLayout
   if @board.orders.is_empty() {
     <p class="empty">"Once the tasks are in, the lab manager arranges them in several orders."</p>
   }
-  <div class="stack">
-    for order in @board.orders key order.arrangement.id.number {
-      <OrderCard order={order} labels={@board.tasks} may_manage={@board.may_manage}/>
+  <div class="workbench">
+    <div class="orders stack">
+      for order in @board.orders key order.arrangement.id.number {
+        <OrderCard order={order} labels={@board.tasks} may_manage={@board.may_manage}/>
+      }
+    </div>
+    if @planned > 0 {
+      <BalancePanel counts={@counts} advice={@advice} may_manage={@board.may_manage}/>
     }
   </div>
 }

@@ -28,7 +28,7 @@ export query counts(_user: User, db: State, study_id: Text, basis: Basis) -> Bal
   ids = plan.active_tasks(db, study_id)
   orders = plan.weighted_orders(db, study_id, basis)
   counted = Tally.of(orders)
-  limits = Precedence.without_contradictions(plan.active_restrictions(db, study_id))
+  limits = plan.limits(db, study_id)
   Balance {
     sessions: orders.sum(order => order.sessions),
     rows: ids.map(id => task_counts(tasks.label(db, study_id, id), ids, counted, limits)),

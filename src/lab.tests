@@ -46,7 +46,7 @@ pub fn Lab.restrict(self, owner: TestClient, task: TaskId, barred: TaskId) {
 }
 
 pub fn Lab.add_order(self, sequence: List<TaskId>, planned: Int = 1) -> OrderId {
-  @mori.send(Server.orders.add(@study, planned))
+  @mori.send(Server.orders.add(@study, 1, planned))
   added = copy (@orders().last() else panic("it was just added")).arrangement
   @mori.send(Server.orders.rearrange(added.id, added.sequence, sequence))
   added.id

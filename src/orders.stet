@@ -3,9 +3,11 @@ import calls { Seen }
 import server/backend { Staff, User }
 import ../share/letters { TaskId }
 import ./access
+import ./designs
 import ./plan
 import ./restrictions { ListedRestriction }
 import ./state { max_orders, Order, State }
+import ./tally { Tally }
 import ./tasks { TaskLabel }
 
 pub type Planned = state.Planned
@@ -26,13 +28,19 @@ pub data ListedOrder {
 }
 
 // The orders come with their tasks, so that the page never has a sequence that it can't draw.
-pub data Board { tasks: List<TaskLabel>, orders: List<ListedOrder>, may_manage: Bool }
+pub data Board {
+  tasks: List<TaskLabel>,
+  orders: List<ListedOrder>,
+  balanced_count: Int,
+  may_manage: Bool,
+}
 
 export query board(user: User, db: State, study_id: Text) -> Board {
   _ = access.study(db, study_id)
   described = restrictions.describe_all(db, study_id)
+  ids = plan.active_tasks(db, study_id)
   Board {
-    tasks: plan.active_tasks(db, study_id).map(id => tasks.label(db, study_id, id)),
+    tasks: ids.map(id => tasks.label(db, study_id, id)),
     orders: db.orders.all().under(study_id).to_list().map(((key, order)) => ListedOrder {
       arrangement: arrangement(OrderId { study_id, number: key.1 }, order),
       planned: order.planned,
@@ -41,6 +49,7 @@ export query board(user: User, db: State, study_id: Text) -> Board {
       is_used: order.is_used,
       broken: described.filter(it => it.restriction().is_broken_by(order.sequence)),
     }),
+    balanced_count: designs.balanced_count(ids.size),
     may_manage: access.is_manager(user),
   }
 }
@@ -49,19 +58,29 @@ pub fn arrangement(id: OrderId, order: Order) -> Arrangement {
   Arrangement { id, sequence: order.sequence }
 }
 
-export mutation add(_: Staff, edit db: State, study_id: Text, planned: Planned) {
+pub type OrderCount = Int where 1 <= it <= 60, "Add from 1 to 60 orders."
+
+// Adds drafts that keep the restrictions, and even out the orders that are there already.
+export mutation add(_: Staff, edit db: State, study_id: Text, count: OrderCount, planned: Planned) {
   var study = access.study(db, study_id)
-  sequence = plan.active_tasks(db, study_id)
-  if sequence.size < 2 {
+  ids = plan.active_tasks(db, study_id)
+  if ids.size < 2 {
     fail calls.invalid("A study needs two tasks before it can have orders.")
   }
 
-  if db.orders.count_under(study_id) >= max_orders {
-    fail calls.invalid("A study can have up to {max_orders} orders.")
+  room = max_orders - db.orders.count_under(study_id)
+  if count > room {
+    fail calls.invalid(
+      "A study can have up to {max_orders} orders, so there's room for {room} more."
+    )
   }
 
-  study.orders_made += 1
-  db.orders.insert((study_id, study.orders_made), Order { sequence, planned })
+  existing = Tally.of(plan.weighted_orders(db, study_id, :planned))
+  for sequence in designs.build(ids, plan.limits(db, study_id), existing, count, planned) {
+    study.orders_made += 1
+    db.orders.insert((study_id, study.orders_made), Order { sequence, planned })
+  }
+
   db.studies.put(study_id, study)
 }
 

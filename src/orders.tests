@@ -75,11 +75,37 @@ test "a screen that's out of date can't rearrange or delete an order" with scena
 test "a study needs two tasks for an order, and has up to 60 orders" with scenarios {
   play(() => {
     lab = empty_lab()
-    adding = Server.orders.add(lab.study, 1)
+    adding = Server.orders.add(lab.study, 1, 1)
     _ = lab.add_task(lab.aoi, "Memory")
     expect lab.mori.send(adding) fails e and e.message.contains("needs two tasks")
     _ = lab.add_task(lab.ben, "Ratings")
-    for _ in 0..60 { lab.mori.send(adding) }
+    lab.mori.send(Server.orders.add(lab.study, 59, 1))
+    expect lab.mori.send(Server.orders.add(lab.study, 2, 1)) fails e
+      and e.message.contains("room for 1 more")
+    lab.mori.send(adding)
     expect lab.mori.send(adding) fails e and e.message.contains("up to 60 orders")
+  })
+}
+
+test "a manager builds a whole set, which keeps the restrictions" with scenarios, test_tabs {
+  play(() => {
+    lab = lab_with_tasks()
+    _ = lab.add_task(lab.aoi, "Ages")
+    lab.restrict(lab.aoi, a, barred: b)
+    lab.restrict(lab.ben, d, barred: a)
+    mori = lab.open(lab.mori, "/orders")
+    mori.click("Build a set")
+    expect mori.value("Orders to add") == "10"
+    mori.type("Sessions for each", "3")
+    mori.click("Build orders")
+    expect mori.is_visible("10 orders for 30 sessions")
+      and mori.is_visible("Release 10 ready orders")
+    for number in 1..=10 {
+      expect letters_of(mori, number).replace("C", "").replace("E", "") == "DAB"
+    }
+
+    // One more is planned like the last.
+    mori.click("Add an order")
+    expect mori.is_visible("11 orders for 33 sessions")
   })
 }

@@ -1,6 +1,6 @@
 // Reads a study's tasks, restrictions and orders as plain values.
 import ../share/letters { TaskId }
-import ./precedence { Restriction }
+import ./precedence { Precedence, Restriction }
 import ./state { Restrictions, State }
 import ./tally { WeightedOrder }
 
@@ -37,6 +37,10 @@ fn restrictions_in(saved: Restrictions, study_id: Str) -> List<Restriction> {
 pub fn active_restrictions(db: State, study_id: Str) -> List<Restriction> {
   restrictions_in(db.restrictions, study_id)
     .filter(it => is_active(db, study_id, it.task) and is_active(db, study_id, it.barred))
+}
+
+pub fn limits(db: State, study_id: Str) -> Precedence {
+  Precedence.without_contradictions(active_restrictions(db, study_id))
 }
 
 pub fn first_broken(saved: Restrictions, study_id: Str, sequence: [TaskId]) -> Restriction? {

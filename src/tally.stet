@@ -90,7 +90,14 @@ spec fn Tally.has_added(self, before: Tally, sequence: [TaskId], size: Int, sess
   }
 }
 
-// How often the counted sessions already have the same tasks directly after one another.
+// How often the counted sessions already have this sequence's tasks in the same positions.
+pub fn Tally.shared_positions(self, sequence: [TaskId]) -> Int {
+  var shared_count = 0
+  for position, task in sequence { shared_count += @at(task, position) }
+  shared_count
+}
+
+// How often they already have the same tasks directly after one another.
 pub fn Tally.shared_neighbors(self, sequence: [TaskId]) -> Int {
   var shared_count = 0
   for position in 1..sequence.size {

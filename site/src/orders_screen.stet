@@ -2,11 +2,12 @@
 import calls
 import icons { Icon }
 import ../../src/balance
-import ../../src/orders { ListedOrder }
+import ../../src/orders { Board, ListedOrder, Planned }
 import ../../src/releases
 import ../../src/restrictions
 import ../../src/suggestions
 import ./balance_panel { BalancePanel }
+import ./layout { Field, FormButtons, FormDialog }
 import ./order_card { OrderCard }
 import ./restriction_views { Contradictions }
 import ./study_layout { StudyLayout }
@@ -23,11 +24,10 @@ view OrdersScreen(study_id: Text) at "/studies/{study_id}/orders" in StudyLayout
       "{@board.orders.size.with_noun("order", "orders")} for {@planned.with_noun("session", "sessions")}"
     </h2>
     if @board.may_manage {
-      <button class="end" on.click={await Server.orders.add(study_id, 1)}>
-        <Icon name={icons.plus}/>
-        "Add an order"
-      </button>
-      <ReleaseReadyButton all={@board.orders}/>
+      <div class="row end">
+        <AddButtons study_id={study_id} board={@board}/>
+        <ReleaseReadyButton all={@board.orders}/>
+      </div>
     }
   </div>
   <Contradictions all={@all_restrictions}/>
@@ -44,6 +44,49 @@ view OrdersScreen(study_id: Text) at "/studies/{study_id}/orders" in StudyLayout
       <BalancePanel counts={@counts} advice={@advice} may_manage={@board.may_manage}/>
     }
   </div>
+}
+
+view AddButtons(study_id: Text, board: Board) {
+  live planned: Planned = board.orders.last()?.planned else 1
+  var is_building = false
+
+  <button on.click={await Server.orders.add(study_id, 1, @planned)}>
+    <Icon name={icons.plus}/>
+    "Add an order"
+  </button>
+  <button class.primary={board.orders.is_empty()} on.click={@is_building = true}>
+    <Icon name={icons.grid_3x3}/>
+    "Build a set"
+  </button>
+  if @is_building {
+    <SetDialog study_id={study_id} board={board} on.close={@is_building = false}/>
+  }
+}
+
+view SetDialog(study_id: Text, board: Board, on.close) {
+  <FormDialog title="Build a set of orders" on.close={on.close()}>
+    // allow(unchecked-edit): it only adds, and its fields start from suggestions.
+    <form
+      on.submit={
+        await Server.orders.add(study_id, form)
+        on.close()
+      }
+    >
+      <p class="muted">
+        "The new drafts keep the restrictions, and even out any orders that you already have. "
+        "A balanced square of {board.tasks.size.with_noun("task", "tasks")} takes {board.balanced_count} orders."
+      </p>
+      <Field
+        label="Orders to add"
+        name="count"
+        inputmode="numeric"
+        value="{board.balanced_count}"
+        required
+      />
+      <Field label="Sessions for each" name="planned" inputmode="numeric" value="4" required/>
+      <FormButtons submit="Build orders" on.cancel={on.close()}/>
+    </form>
+  </FormDialog>
 }
 
 // This leaves out a used order that has been stopped, which the manager may mean to keep that way.

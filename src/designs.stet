@@ -1,0 +1,112 @@
+// Builds new orders that keep the restrictions, and even out the counts of those there already.
+//
+// It begins from a Williams square, which is perfect if nothing is restricted, and then improves
+// one order at a time. That's a search with a fixed effort, so a better set may exist.
+import random
+import ../share/letters { TaskId }
+import ./precedence { Precedence }
+import ./tally { Tally }
+
+// A Williams square of an odd number of tasks needs each of its rows in both directions.
+pub fn balanced_count(task_count: Int) -> Int {
+  if task_count % 2 == 0 { task_count } else { 2 * task_count }
+}
+
+// Returns `count` sequences, each of which is to be used for `sessions`.
+pub fn build(
+  tasks: [TaskId],
+  limits: Precedence,
+  existing: Tally,
+  count: Size,
+  sessions: Int,
+) -> List<List<TaskId>> {
+  var sequences = List.filled_by(count, row => mended(williams_row(tasks, row), limits))
+  var counted = copy existing, rng = random.new(1)
+  for sequence in sequences { counted.add(sequence, sessions) }
+
+  for _ in 0..rounds(tasks.size, count) {
+    for edit sequence in sequences {
+      counted.add(sequence, -sessions)
+      sequence = improved(sequence, counted, limits, edit rng)
+      counted.add(sequence, sessions)
+    }
+  }
+
+  sequences
+}
+
+// A round takes about count × tasks⁴ steps, so the largest studies get fewer.
+fn rounds(task_count: Int, count: Int) -> Int {
+  (20_000_000 / max(1, count * task_count.pow(4))).clamp(1, 200)
+}
+
+// The square is relabeled so that its first row has the tasks as they're given.
+fn williams_row(tasks: [TaskId], row: Int) -> List<TaskId> {
+  size = tasks.size
+  zigzag = List.filled_by(size, i => if i % 2 == 1 { (i + 1) / 2 } else { (size - i / 2) % size })
+  sequence =
+    zigzag.map(step => tasks[zigzag.find((step + row) % size) else panic("it has every step")])
+  if row / size % 2 == 1 { sequence.reversed() } else { sequence }
+}
+
+// Holds each task back until all those that have to precede it have been placed.
+fn mended(sequence: [TaskId], limits: Precedence) -> List<TaskId> {
+  var waiting = sequence.list(), placed = List<TaskId>()
+  while not waiting.is_empty() {
+    next = waiting.find_where(task => not waiting.any(other => limits.must_precede(other, task)))
+      else panic("the limits have no circle")
+    placed.push(waiting.remove(next))
+  }
+
+  placed
+}
+
+// Climbs from the sequence and from a shuffle of it. A tie goes to the shuffle, which lets the
+// search drift out of a dead end, unless the sequence repeats nothing.
+fn improved(
+  sequence: [TaskId],
+  others: Tally,
+  limits: Precedence,
+  edit rng: random.Rng,
+) -> List<TaskId> {
+  kept = climbed(sequence.list(), others, limits)
+  var shuffled = sequence.list()
+  rng.shuffle(edit shuffled)
+  fresh = climbed(mended(shuffled, limits), others, limits)
+  if overlap(kept, others) > 0 and overlap(fresh, others) <= overlap(kept, others) {
+    fresh
+  } else {
+    kept
+  }
+}
+
+// Makes allowed swaps for as long as one helps.
+fn climbed(take sequence: List<TaskId>, others: Tally, limits: Precedence) -> List<TaskId> {
+  var least = overlap(sequence, others)
+  loop {
+    at_start = copy least
+    for second in 0..sequence.size {
+      for first in 0..second {
+        if not can_swap(sequence, first, second, limits) { continue }
+        sequence.swap(first, second)
+        tried = overlap(sequence, others)
+        if tried < least { least = tried } else { sequence.swap(first, second) }
+      }
+    }
+
+    if least == at_start { return sequence }
+  }
+}
+
+// The less that a sequence repeats the other orders, the more even the counts are with it. The
+// positions matter more than the carry-over.
+fn overlap(sequence: [TaskId], others: Tally) -> Int {
+  2 * others.shared_positions(sequence) + others.shared_neighbors(sequence)
+}
+
+// Neither task may pass one that it's tied to.
+fn can_swap(sequence: [TaskId], first: Int, second: Int, limits: Precedence) -> Bool {
+  not sequence[first..second + 1].any(between => {
+    limits.must_precede(sequence[first], between) or limits.must_precede(between, sequence[second])
+  })
+}

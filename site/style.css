@@ -28,3 +28,6 @@ fieldset[name=code] { display: contents }
   list-style: none;
 }
 .cards > li { margin: 0 }
+
+.card > header { margin-block-end: 0 }
+.toolbar { min-height: 2rem; margin-block-start: 1.25rem }

@@ -38,9 +38,9 @@ pub data Board {
 export query board(user: User, db: State, study_id: Text) -> Board {
   _ = access.study(db, study_id)
   described = restrictions.describe_all(db, study_id)
-  ids = plan.active_tasks(db, study_id)
+  labels = tasks.active_labels(db, study_id)
   Board {
-    tasks: ids.map(id => tasks.label(db, study_id, id)),
+    tasks: labels,
     orders: db.orders.all().under(study_id).to_list().map(((key, order)) => ListedOrder {
       arrangement: arrangement(OrderId { study_id, number: key.1 }, order),
       planned: order.planned,
@@ -49,7 +49,7 @@ export query board(user: User, db: State, study_id: Text) -> Board {
       is_used: order.is_used,
       broken: described.filter(it => it.restriction().is_broken_by(order.sequence)),
     }),
-    balanced_count: designs.balanced_count(ids.size),
+    balanced_count: designs.balanced_count(labels.size),
     may_manage: access.is_manager(user),
   }
 }

@@ -4,6 +4,7 @@ import server/backend { Staff, Tx, User }
 import ./access
 import ./plan
 import ./state { State, Study }
+import ./tasks { TaskLabel }
 
 pub type StudyDetails = state.StudyDetails
 
@@ -13,7 +14,7 @@ pub data StudySummary {
   key id: Text,
   details: StudyDetails,
   stage: Stage,
-  task_count: Int,
+  tasks: List<TaskLabel>,
   planned: Int,
   run: Int,
   is_on_team: Bool,
@@ -41,7 +42,7 @@ fn summary(db: State, user: User, study_id: Str) -> StudySummary {
     } else {
       :finished
     },
-    task_count: plan.active_tasks(db, study_id).size,
+    tasks: tasks.active_labels(db, study_id),
     planned,
     run,
     is_on_team: access.is_on_team(db, user, study_id),

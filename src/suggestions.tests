@@ -29,6 +29,7 @@ test "a manager makes the suggested swap, and the positions come out even"
 
     // V² goes from 1/12 to 0 for the positions, and from 4/9 to 2/3 for the pairs.
     expect aoi.texts(css(".suggestion dd")) == ["71% → 100%", "33% → 18%"]
+    expect aoi.texts(css(".is-marked .letter")) == ["C", "B"]
     expect not aoi.is_visible("Make this swap")
 
     mori.click("Make this swap")

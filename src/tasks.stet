@@ -22,6 +22,10 @@ pub fn label(db: State, study_id: Str, id: TaskId) -> TaskLabel {
   TaskLabel { id, name: task.details.name, owner: account.name_of(db, task.owner_id) }
 }
 
+pub fn active_labels(db: State, study_id: Str) -> List<TaskLabel> {
+  plan.active_tasks(db, study_id).map(id => label(db, study_id, id))
+}
+
 pub data ListedTask {
   label: TaskLabel,
   details: TaskDetails,

@@ -21,3 +21,10 @@
 .legend { display: flex; flex-wrap: wrap; gap: 0.25rem 1rem; margin: 0; padding: 0; color: var(--muted-foreground); font-size: 0.8125rem }
 .legend li { display: flex; align-items: center; gap: 0.375rem; margin: 0 }
 .key { --shade: 0.7; width: 0.875rem; height: 0.875rem; border: 1px solid var(--border) }
+
+/* A phone has room for the counts or the names, but not for both. */
+@media (max-width: 36rem) {
+  .named :global(.task-name > :last-child) { display: none }
+  .counts tbody th.named { padding-inline-end: 0.25rem }
+  .corner { font-size: 0.625rem }
+}

@@ -75,7 +75,7 @@ view RowHeading(row: TaskCounts, is_compact: Bool) {
       <Letter id={row.task.id}/>
     </th>
   } else {
-    <th scope="row" class="named"><TaskName task={row.task}/></th>
+    <th scope="row" class="named" aria-label={row.task.name}><TaskName task={row.task}/></th>
   }
 }
 

@@ -8,9 +8,15 @@ import ../../src/orders { ListedOrder, Planned }
 import ../../src/tasks { TaskLabel }
 import ../../src/releases
 import ./restriction_views { BrokenRestrictions }
-import ./task_names { TaskName }
+import ./task_names { TaskTile }
 
-pub view OrderCard(order: ListedOrder, labels: List<TaskLabel>, may_manage: Bool) {
+// `marked` has the tasks that the suggested swap would move in this order.
+pub view OrderCard(
+  order: ListedOrder,
+  labels: List<TaskLabel>,
+  marked: List<TaskId>,
+  may_manage: Bool,
+) {
   live number = order.arrangement.id.number
 
   <article id="order-{@number}" class="order card" class.is-blocked={not order.broken.is_empty()}>
@@ -29,6 +35,7 @@ pub view OrderCard(order: ListedOrder, labels: List<TaskLabel>, may_manage: Bool
     <Sequence
       order={order}
       labels={labels}
+      marked={marked}
       may_edit={may_manage and not order.is_released and not order.is_used}
     />
     <BrokenRestrictions broken={order.broken}/>
@@ -104,7 +111,7 @@ view OrderButtons(order: ListedOrder) {
 }
 
 // A move shows at once, and goes back by itself if the server refuses it.
-view Sequence(order: ListedOrder, labels: List<TaskLabel>, may_edit: Bool) {
+view Sequence(order: ListedOrder, labels: List<TaskLabel>, marked: List<TaskId>, may_edit: Bool) {
   live id = order.arrangement.id
   live sequence = Server.orders.rearrange.pending_for(@id)?.to else order.arrangement.sequence
   live steps = @sequence.filter_map(task => labels.first_where(label => label.id == task))
@@ -125,11 +132,13 @@ view Sequence(order: ListedOrder, labels: List<TaskLabel>, may_edit: Bool) {
       flow={:across}
       on.move={save(value)}
     >
-      view row(step) { <TaskName task={step}/> }
+      view row(step) { <TaskTile task={step} is_marked={marked.has(step.id)}/> }
     </Sortable>
   } else {
     <ol class="sequence" aria-label="Order {@id.number}">
-      for step in @steps { <li><TaskName task={step}/></li> }
+      for step in @steps {
+        <li><TaskTile task={step} is_marked={marked.has(step.id)}/></li>
+      }
     </ol>
   }
 }

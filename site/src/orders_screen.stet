@@ -1,11 +1,12 @@
 // A study's running orders. Managers build them here, and everyone else can watch.
 import calls
 import icons { Icon }
+import ../../share/letters { TaskId }
 import ../../src/balance
 import ../../src/orders { Board, ListedOrder, Planned }
 import ../../src/releases
 import ../../src/restrictions
-import ../../src/suggestions
+import ../../src/suggestions { Advice }
 import ./balance_panel { BalancePanel }
 import ./layout { Field, FormButtons, FormDialog }
 import ./order_card { OrderCard }
@@ -37,13 +38,24 @@ view OrdersScreen(study_id: Text) at "/studies/{study_id}/orders" in StudyLayout
   <div class="workbench">
     <div class="orders stack">
       for order in @board.orders key order.arrangement.id.number {
-        <OrderCard order={order} labels={@board.tasks} may_manage={@board.may_manage}/>
+        <OrderCard
+          order={order}
+          labels={@board.tasks}
+          marked={swapped_in(order, @advice)}
+          may_manage={@board.may_manage}
+        />
       }
     </div>
     if @planned > 0 {
       <BalancePanel counts={@counts} advice={@advice} may_manage={@board.may_manage}/>
     }
   </div>
+}
+
+fn swapped_in(order: ListedOrder, advice: Advice) -> List<TaskId> {
+  :swap(suggestion) = advice else return []
+  if suggestion.proposal.arrangement != order.arrangement { return [] }
+  [suggestion.first_task.id, suggestion.second_task.id]
 }
 
 view AddButtons(study_id: Text, board: Board) {

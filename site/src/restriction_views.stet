@@ -120,6 +120,7 @@ view RestrictionDialog(study_id: Text, task: TaskLabel, others: List<TaskLabel>,
         <combobox.MultiSelect
           id="barred"
           name="barred"
+          placeholder="Choose tasks, or type a name"
           options={@options}
           chosen={@chosen}
           on.search={@search = value}

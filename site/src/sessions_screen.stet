@@ -34,7 +34,7 @@ view StartCard(study_id: Text, log: SessionLog) {
         <Field
           label="Volunteer's code"
           name="volunteer"
-          placeholder="Such as P017, and never a name"
+          placeholder="P017, and not a name"
           autocomplete="off"
           data-never-store=""
           required
@@ -52,20 +52,25 @@ view StartCard(study_id: Text, log: SessionLog) {
 
 view LogTable(study_id: Text, rows: List<ListedSession>) {
   live columns = [
-    data_table.column("number", "Session"),
+    data_table.column("number", "Session", width: 96),
     data_table.column("volunteer", "Volunteer"),
     data_table.column("order_number", "Order"),
     data_table.column("started_by", "Run by", filter: true),
     data_table.column("started_at", "Started"),
+    data_table.column("is_canceled", "Status"),
   ]
   live table = data_table.table(rows, row => "{row.number}", @columns, default_sort: "-number")
 
   <DataTable table={@table} label="Sessions so far">
     view cell(row, field) {
       match field {
-        "number" => {
-          if row.is_canceled { <span class="badge warning">"Canceled"</span> " " }
-          <a class="row-link" href="/studies/{study_id}/sessions/{row.number}">"{row.number}"</a>
+        "number" => <a class="row-link" href="/studies/{study_id}/sessions/{row.number}">
+          "{row.number}"
+        </a>
+        "is_canceled" => if row.is_canceled {
+          <span class="badge warning">"Canceled"</span>
+        } else {
+          "Counted"
         }
         "started_at" => "{locale.date_time(row.started_at)}"
         else => "{@table.cell_text(row, field)}"

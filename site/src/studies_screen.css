@@ -7,4 +7,5 @@
 
 .study { display: flex; flex-direction: column; gap: 0.5rem }
 .study > header { display: flex; align-items: start; justify-content: space-between; gap: 0.75rem }
-.notes { flex: 1 }
+.study-tasks { display: flex; flex: 1; flex-wrap: wrap; align-content: start; gap: 0.375rem 0.875rem; margin: 0.25rem 0 0.5rem; padding: 0; font-size: 0.8125rem; list-style: none }
+.study-tasks li { margin: 0 }

@@ -4,6 +4,7 @@ import router
 import ../../src/account
 import ../../src/studies { StudySummary }
 import ./layout { Field, FormButtons, FormDialog, LongField, Shell }
+import ./task_names { TaskName }
 
 view StudiesScreen() at "/" in Shell {
   live all_studies = await Server.studies.list()
@@ -45,12 +46,18 @@ view StudyCard(study: StudySummary) {
         :finished => <span class="badge success">"Finished"</span>
       }
     </header>
-    <p class="notes muted prose">{study.details.notes}</p>
+    if not study.details.notes.is_blank() { <p class="muted prose">{study.details.notes}</p> }
+    <ul class="study-tasks">
+      for task in study.tasks { <li><TaskName task={task}/></li> }
+    </ul>
     <progress aria-label="Sessions run" value={study.run} max={max(1, study.planned)}></progress>
-    <small class="muted">
-      "{study.task_count.with_noun("task", "tasks")} · {study.run} of {study.planned.with_noun("session", "sessions")} run"
-    </small>
+    <small class="muted">"{study.tasks.size.with_noun("task", "tasks")} · {progress(study)}"</small>
   </li>
+}
+
+fn progress(study: StudySummary) -> Text {
+  if study.planned == 0 { return "no sessions planned yet" }
+  "{study.run} of {study.planned.with_noun("session", "sessions")} run"
 }
 
 view NewStudyDialog(on.close) {

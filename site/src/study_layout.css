@@ -10,3 +10,7 @@
 
 .sections a:hover { color: var(--foreground) }
 .sections a[aria-current] { border-color: var(--primary-text); color: var(--foreground) }
+
+header { flex-wrap: nowrap; align-items: start; margin-block-end: 0.75rem }
+header hgroup { flex: 1; min-width: 0 }
+header button { flex: none }

@@ -19,9 +19,9 @@ pub view StudyLayout(study_id: Text, children: view()) at "/studies/{study_id}" 
       if not @study.details.notes.is_blank() { <p class="prose">{@study.details.notes}</p> }
     </hgroup>
     if @is_manager {
-      <button class="ghost" on.click={@is_editing = true}>
+      <button class="ghost" aria-label="Edit study" on.click={@is_editing = true}>
         <Icon name={icons.pencil}/>
-        "Edit study"
+        <span class="wide-only">"Edit study"</span>
       </button>
     }
   </header>

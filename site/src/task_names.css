@@ -14,3 +14,17 @@
 
 .task-name { display: inline-flex; align-items: baseline; gap: 0.4em; min-width: 0 }
 .task-name > :last-child { overflow-wrap: anywhere }
+
+.tile {
+  display: grid;
+  align-content: start;
+  gap: 0.25rem;
+  padding: 0.4rem 0.5rem;
+  border-radius: var(--radius);
+  background: hsl(var(--hue) 75% 55% / 0.12);
+  font-size: 0.8125rem;
+  line-height: 1.25;
+  overflow-wrap: anywhere;
+}
+
+.tile.is-marked { outline: 2px dashed var(--primary-text); outline-offset: -2px }

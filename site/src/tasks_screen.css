@@ -2,3 +2,5 @@
 .task > header > div { flex: 1; min-width: 0 }
 .task > header > :global(.letter) { font-size: 1.4rem }
 .byline { font-size: 0.875em }
+.task h3, .byline { margin: 0 }
+.task h3 { font-size: 1rem; line-height: 1.25 }

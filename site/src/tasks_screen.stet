@@ -16,7 +16,6 @@ view TasksScreen(study_id: Text) at "/studies/{study_id}" in StudyLayout {
   live all_restrictions = await Server.restrictions.list(study_id)
   live active = @all_tasks.filter(task => not task.is_withdrawn)
   live withdrawn = @all_tasks.filter(task => task.is_withdrawn)
-  live labels = @active.map(task => copy task.label)
   live minutes = @active.sum(task => task.details.minutes)
   var is_adding = false
 
@@ -44,7 +43,12 @@ view TasksScreen(study_id: Text) at "/studies/{study_id}" in StudyLayout {
   <ul class="cards">
     for task in @active key task.label.id {
       <TaskCard study_id={study_id} task={task}>
-        <TaskRestrictions study_id={study_id} task={task} all={@all_restrictions} labels={@labels}/>
+        <TaskRestrictions
+          study_id={study_id}
+          task={task}
+          all={@all_restrictions}
+          labels={@study.tasks}
+        />
       </TaskCard>
     }
   </ul>

@@ -9,6 +9,7 @@ import ./people
 import ./releases
 import ./reset
 import ./restrictions
+import ./reviews
 import ./session_log
 import ./sessions
 import ./state { database }
@@ -32,6 +33,7 @@ pub fn add(edit router: backend.Router) {
   releases.add_routes(edit router)
   reset.add_routes(edit router)
   restrictions.add_routes(edit router)
+  reviews.add_routes(edit router)
   session_log.add_routes(edit router)
   sessions.add_routes(edit router)
   studies.add_routes(edit router)

@@ -6,7 +6,7 @@ import ../share/letters { TaskId }
 import ./plan
 import ./precedence { Restriction }
 import ./roles { Role }
-import ./state { Order, Orders, Session, State }
+import ./state { Order, Orders, Session, State, Task }
 
 fn is_by_manager(tx: Tx) -> Bool { tx.role >= Role.manager.rank() }
 
@@ -25,7 +25,7 @@ pub inline fn tasks_are_own(before: State, after: State, tx: Tx) -> Bool {
     previous = old_task else return task.owner_id == tx.user_id
     if task.owner_id != previous.owner_id { return false }
     task.owner_id == tx.user_id
-      or (is_by_manager(tx) and task.is_withdrawn and task.details == previous.details)
+      or (is_by_manager(tx) and task == Task { ..previous, is_withdrawn: true })
   })
 }
 

@@ -30,8 +30,16 @@ pub type Minutes = Int where 1 <= it <= 240, "Enter from 1 to 240 minutes."
 
 pub data TaskDetails { name: TaskName, minutes: Minutes, notes: Notes }
 
+pub data TaskVersion { task: TaskId, revision: Int }
+
 // A task is withdrawn and never removed, so it comes back with the same restrictions around it.
-pub data Task { owner_id: Text, details: TaskDetails, is_withdrawn: Bool = false }
+pub data Task {
+  owner_id: Text,
+  details: TaskDetails,
+  is_withdrawn: Bool = false,
+  revision: Int = 1,  // This goes up when its notes on what volunteers see are changed.
+  reviewed: List<TaskVersion> = [],  // Its researcher has checked these for restrictions.
+}
 
 pub type Reason = Text where it.char_count() <= 200, "Keep the reason to 200 characters."
 

@@ -3,6 +3,7 @@ import calls { Edit }
 import server/backend { Staff, Tx, User }
 import ./access
 import ./plan
+import ./reviews
 import ./state { State, Study }
 import ./tasks { TaskLabel }
 
@@ -18,6 +19,7 @@ pub data StudySummary {
   planned: Int,
   run: Int,
   is_on_team: Bool,
+  needs_my_review: Bool,
 }
 
 // Gives the newest first.
@@ -46,6 +48,7 @@ fn summary(db: State, user: User, study_id: Str) -> StudySummary {
     planned,
     run,
     is_on_team: access.is_on_team(db, user, study_id),
+    needs_my_review: reviews.all_due(db, user, study_id).any(review => review.is_mine),
   }
 }
 

@@ -65,7 +65,9 @@ export mutation update(
   change: Edit<TaskDetails>,
 ) -> TaskDetails {
   var task = access.task(db, user, study_id, id, :update)
-  task.details = change.over(task.details)
+  details = change.over(task.details)
+  if details.notes != task.details.notes { task.revision += 1 }
+  task.details = details
   db.tasks.put((study_id, id), task)
   task.details
 }

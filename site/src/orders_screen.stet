@@ -6,16 +6,19 @@ import ../../src/balance
 import ../../src/orders { Board, ListedOrder, Planned }
 import ../../src/releases
 import ../../src/restrictions
+import ../../src/reviews
 import ../../src/suggestions { Advice }
 import ./balance_panel { BalancePanel }
 import ./layout { Field, FormButtons, FormDialog }
 import ./order_card { OrderCard }
 import ./restriction_views { Contradictions }
+import ./review_views { WaitingForReviews }
 import ./study_layout { StudyLayout }
 
 view OrdersScreen(study_id: Text) at "/studies/{study_id}/orders" in StudyLayout {
   live board = await Server.orders.board(study_id)
   live all_restrictions = await Server.restrictions.list(study_id)
+  live due = await Server.reviews.due(study_id)
   live counts = await Server.balance.counts(study_id, :planned)
   live advice = await Server.suggestions.advice(study_id)
   live planned = @board.orders.sum(order => order.planned)
@@ -32,6 +35,7 @@ view OrdersScreen(study_id: Text) at "/studies/{study_id}/orders" in StudyLayout
     }
   </div>
   <Contradictions all={@all_restrictions}/>
+  <WaitingForReviews due={@due}/>
   if @board.orders.is_empty() {
     <p class="empty">"Once the tasks are in, the lab manager arranges them in several orders."</p>
   }

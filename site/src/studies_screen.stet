@@ -50,6 +50,9 @@ view StudyCard(study: StudySummary) {
     <ul class="study-tasks">
       for task in study.tasks { <li><TaskName task={task}/></li> }
     </ul>
+    if study.needs_my_review and study.stage is not :finished {
+      <p class="status warning">"Check your restrictions"</p>
+    }
     <progress aria-label="Sessions run" value={study.run} max={max(1, study.planned)}></progress>
     <small class="muted">"{study.tasks.size.with_noun("task", "tasks")} · {progress(study)}"</small>
   </li>

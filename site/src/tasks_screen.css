@@ -4,3 +4,4 @@
 .byline { font-size: 0.875em }
 .task h3, .byline { margin: 0 }
 .task h3 { font-size: 1rem; line-height: 1.25 }
+.task { display: flex; flex-direction: column; gap: 0.75rem }

@@ -4,8 +4,10 @@ import widgets/dialog
 import widgets/menus
 import ../../src/tasks { ListedTask }
 import ../../src/restrictions
+import ../../src/reviews
 import ../../src/studies
 import ./restriction_views { Contradictions, TaskRestrictions }
+import ./review_views { ReviewStatus }
 import ./study_layout { StudyLayout }
 import ./task_forms { NewTaskDialog, TaskEditor }
 import ./task_names { Letter, TaskName }
@@ -14,6 +16,7 @@ view TasksScreen(study_id: Text) at "/studies/{study_id}" in StudyLayout {
   live all_tasks = await Server.tasks.list(study_id)
   live study = await Server.studies.one(study_id)
   live all_restrictions = await Server.restrictions.list(study_id)
+  live due = await Server.reviews.due(study_id)
   live active = @all_tasks.filter(task => not task.is_withdrawn)
   live withdrawn = @all_tasks.filter(task => task.is_withdrawn)
   live minutes = @active.sum(task => task.details.minutes)
@@ -49,6 +52,9 @@ view TasksScreen(study_id: Text) at "/studies/{study_id}" in StudyLayout {
           all={@all_restrictions}
           labels={@study.tasks}
         />
+        if @active.size > 1 {
+          <ReviewStatus study_id={study_id} task={task.label} due={@due}/>
+        }
       </TaskCard>
     }
   </ul>

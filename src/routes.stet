@@ -4,6 +4,7 @@ import server/http
 import ./account
 import ./account_mail
 import ./balance
+import ./downloads
 import ./orders
 import ./people
 import ./releases
@@ -28,6 +29,7 @@ pub fn config() -> http.Config {
 pub fn add(edit router: backend.Router) {
   account.add_routes(edit router)
   balance.add_routes(edit router)
+  downloads.add_routes(edit router)
   orders.add_routes(edit router)
   people.add_routes(edit router)
   releases.add_routes(edit router)

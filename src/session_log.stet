@@ -24,14 +24,20 @@ pub ListedSession is fields.Fields
 pub data SessionLog { sessions: List<ListedSession>, next_order: Int?, places_left: Int }
 
 export query list(user: User, db: State, study_id: Text) -> SessionLog {
-  access.check_on_team(db, user, study_id)
   released = db.orders.all().under(study_id).values().filter(order => order.is_released)
-  saved = db.sessions.all().under(study_id).to_list()
   SessionLog {
-    sessions: saved.map(((key, session)) => listed(db, user, key.1, session)),
+    sessions: all(db, user, study_id),
     next_order: sessions.next_order(db, study_id),
     places_left: released.sum(order => order.planned - order.run),
   }
+}
+
+pub fn all(db: State, user: User, study_id: Str) -> List<ListedSession> {
+  access.check_on_team(db, user, study_id)
+  db.sessions.all()
+    .under(study_id)
+    .to_list()
+    .map(((key, session)) => listed(db, user, key.1, session))
 }
 
 fn listed(db: State, user: User, number: Int, session: Session) -> ListedSession {

@@ -1,8 +1,10 @@
 // Where a study's team starts a session, above the log of those so far.
+import browser
 import icons { Icon }
 import locale
 import router
 import extra/data_table { DataTable }
+import ../../src/downloads
 import ../../src/session_log { ListedSession, SessionLog }
 import ../../src/sessions
 import ./layout { Field }
@@ -61,7 +63,17 @@ view LogTable(study_id: Text, rows: List<ListedSession>) {
   ]
   live table = data_table.table(rows, row => "{row.number}", @columns, default_sort: "-number")
 
+  action download() {
+    skip if running
+
+    sheet = await Server.downloads.sessions(study_id)
+    Files.download(File([sheet], "sessions.csv"))
+  }
+
   <DataTable table={@table} label="Sessions so far">
+    view buttons() {
+      <button on.click={download()}><Icon name={icons.download}/>"Download for analysis"</button>
+    }
     view cell(row, field) {
       match field {
         "number" => <a class="row-link" href="/studies/{study_id}/sessions/{row.number}">

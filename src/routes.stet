@@ -5,6 +5,7 @@ import ./account
 import ./account_mail
 import ./balance
 import ./downloads
+import ./history
 import ./orders
 import ./people
 import ./releases
@@ -30,6 +31,7 @@ pub fn add(edit router: backend.Router) {
   account.add_routes(edit router)
   balance.add_routes(edit router)
   downloads.add_routes(edit router)
+  history.add_routes(edit router)
   orders.add_routes(edit router)
   people.add_routes(edit router)
   releases.add_routes(edit router)

@@ -81,6 +81,10 @@ pub inline fn sessions_are_by_team(before: State, after: State, tx: Tx) -> Bool 
   })
 }
 
+pub inline fn history_is_fixed(before: State, after: State) -> Bool {
+  after.history.all_old_rows(before.history, _ => false)
+}
+
 // This can be broken from either side: by a change to an order, or by a new restriction.
 pub inline fn releases_keep_restrictions(before: State, after: State) -> Bool {
   after.orders.all_changes(before.orders, (key, old_order, new_order) => {

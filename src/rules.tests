@@ -176,3 +176,15 @@ test "an order's count of sessions is right" {
   expect rule_for_order("mori", released, before: once_used(), order => { order.run = each(0, 2) })
     == "an order's count of sessions is right"
 }
+
+test "the history is never rewritten" {
+  var before = sample_state()
+  before.history.insert(("faces", 1), state.Entry {
+    by: "aoi",
+    at: Moment.epoch(),
+    deeds: ["Added Memory"],
+  })
+
+  expect broken_rule("mori", before: before, db => db.history.remove(("faces", 1)))
+    == "the history is never rewritten"
+}

@@ -6,6 +6,7 @@ import server/private_rows { Private }
 import server/saved_state
 import server/store
 import ../share/letters { TaskId }
+import ./history
 import ./roles { Role }
 import ./rules
 
@@ -86,6 +87,9 @@ pub SessionIndexes is store.Indexes<(Text, Int), Session> {
   }
 }
 
+// What one change did to a study, in the words that were true then.
+pub data Entry { by: Text, at: Moment, deeds: List<Text> }
+
 // The key has a study's id, a task, and then the task that mustn't come before it.
 pub type Restrictions = store.Table<(Text, TaskId, TaskId), Reason>
 
@@ -102,6 +106,7 @@ pub type State {
   pub restrictions: Restrictions = store.Table(),
   pub orders: Orders = store.Table(),
   pub sessions: store.Table<(Text, Int), Session, store.InMemory, SessionIndexes> = store.Table(),
+  pub history: store.Table<(Text, Int), Entry> = store.Table(),
 }
 
 pub State is store.Tables
@@ -123,11 +128,16 @@ pub State is saved_state.Stored {
   keeps_jobs = true
   staff_role = Role.manager.rank()  // The lowest rank for an export that takes `Staff`.
 
+  fn add_to_change(before: State, edit after: State, edit tx: saved_state.Tx) {
+    history.record(before, edit after, tx)
+  }
+
   // This runs after every change, whichever mutation or job made it. If a rule is broken, nothing
   // is saved. `stet prove` shows that no mutation breaks one that has a `proved require`.
   fn rules(before: State, after: State, edit tx: saved_state.Tx) {
     // A new table won't compile until it's listed here. Give it a rule.
-    State { names: _, studies: _, tasks: _, restrictions: _, orders: _, sessions: _ } = after
+    State { names: _, studies: _, tasks: _, restrictions: _, orders: _, sessions: _, history: _ } =
+      after
 
     tx.guard_rule(
       "only a manager can set someone else's name",
@@ -175,6 +185,7 @@ pub State is saved_state.Stored {
     proved require kept_records
 
     tx.guard_rule("only its team can run a study", rules.sessions_are_by_team(before, after, tx))
+    tx.guard_rule("the history is never rewritten", rules.history_is_fixed(before, after))
 
     tx.guard_rule(
       "only a manager can rearrange an order",

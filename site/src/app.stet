@@ -5,6 +5,7 @@ import site
 import ./layout { Layout }
 import ./account_screen
 import ./balance_screen
+import ./history_screen
 import ./orders_screen
 import ./people_screen
 import ./reset_screens

@@ -1,4 +1,4 @@
-.sections { display: flex; gap: 1.5rem; overflow-x: auto; border-block-end: 1px solid var(--border) }
+.sections { display: flex; gap: clamp(1rem, 4vw, 1.5rem); overflow-x: auto; border-block-end: 1px solid var(--border) }
 
 .sections a {
   padding-block: 0.5rem;

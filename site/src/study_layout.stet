@@ -9,7 +9,6 @@ import ./layout { Field, FormButtons, FormDialog, LongField, Shell }
 pub view StudyLayout(study_id: Text, children: view()) at "/studies/{study_id}" in Shell {
   live study = await Server.studies.one(study_id)
   live is_manager = await Server.account.is_manager()
-  live section = router.segments().get(2) else ""
   var is_editing = false
 
   <title>{@study.details.title}</title>
@@ -26,25 +25,27 @@ pub view StudyLayout(study_id: Text, children: view()) at "/studies/{study_id}" 
     }
   </header>
   <nav class="sections" aria-label="This study">
-    <a href="/studies/{study_id}" aria-current={if @section == "" { "page" }}>
-      "Tasks"
-    </a>
-    <a href="/studies/{study_id}/orders" aria-current={if @section == "orders" { "page" }}>
-      "Orders"
-    </a>
-    <a href="/studies/{study_id}/balance" aria-current={if @section == "balance" { "page" }}>
-      "Balance"
-    </a>
+    <SectionLink section="" href="/studies/{study_id}">"Tasks"</SectionLink>
+    <SectionLink section="orders" href="/studies/{study_id}/orders">"Orders"</SectionLink>
+    <SectionLink section="balance" href="/studies/{study_id}/balance">"Balance"</SectionLink>
     if @study.is_on_team {
-      <a href="/studies/{study_id}/sessions" aria-current={if @section == "sessions" { "page" }}>
-        "Sessions"
-      </a>
+      <SectionLink section="sessions" href="/studies/{study_id}/sessions">"Sessions"</SectionLink>
     }
+    <SectionLink section="history" href="/studies/{study_id}/history">"History"</SectionLink>
   </nav>
   children()
   if @is_editing {
     <StudyEditor study={@study} on.close={@is_editing = false}/>
   }
+}
+
+// `section` is what follows the study's id in the address.
+view SectionLink(section: Str, children: view(), ...a) {
+  live is_current = (router.segments().get(2) else "") == section
+
+  <a aria-current={if @is_current { "page" }} ...>
+    children()
+  </a>
 }
 
 view StudyEditor(study: StudySummary, on.close) {

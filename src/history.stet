@@ -1,0 +1,94 @@
+// Who changed a study's tasks, restrictions and releases, and when. It's worked out from each
+// change's rows, so that no mutation can forget to write it.
+import server/backend { User }
+import server/saved_state { Tx }
+import ../share/letters { TaskId }
+import ./access
+import ./account
+import ./state { Entry, Order, State, Task }
+
+pub data ListedEntry { key number: Int, by: Text, at: Moment, deeds: List<Text> }
+
+// `next` is what to pass as `before` for the following page, if there is one.
+pub data HistoryPage { entries: List<ListedEntry>, next: Text? }
+
+const page_size = 50
+
+// Gives the newest first.
+export query list(_user: User, db: State, study_id: Text, before: Text?) -> HistoryPage {
+  _ = access.study(db, study_id)
+  newest_first = db.history.all().under(study_id).reversed()
+  page = newest_first.page(before else "", page_size, (key, entry) => ListedEntry {
+    number: key.1,
+    by: account.name_of(db, entry.by),
+    at: entry.at,
+    deeds: entry.deeds,
+  })
+
+  HistoryPage { entries: page.items, next: page.next }
+}
+
+// Adds one entry to each study in which something of note has happened.
+pub fn record(before: State, edit after: State, tx: Tx) {
+  for study_id, deeds in deeds_by_study(before, after) {
+    number = after.history.count_under(study_id) + 1
+    after.history.insert((study_id, number), Entry { by: tx.user_id, at: tx.now, deeds })
+  }
+}
+
+// A cause comes before its effects, as a restriction does before the orders that it takes back.
+fn deeds_by_study(before: State, after: State) -> Map<Text, List<Text>> {
+  var deeds = Map<Text, List<Text>>()
+  _ = after.tasks.all_changes(
+    before.tasks,
+    (key, was, now) => note(edit deeds, key.0, task_deed(was, now)),
+  )
+  _ = after.restrictions.all_changes(before.restrictions, (key, _, reason) => {
+    note(edit deeds, key.0, restriction_deed(after, key, is_lifted: reason is none))
+  })
+
+  _ = after.orders.all_changes(
+    before.orders,
+    (key, was, now) => note(edit deeds, key.0, order_deed(key.1, was, now)),
+  )
+  deeds
+}
+
+// This returns true so that `all_changes` goes on to the next row.
+fn note(edit deeds: Map<Text, List<Text>>, study_id: Str, deed: Text?) -> Bool {
+  if deed is some(words) { deeds.get_or_insert(study_id, []).push(words) }
+  true
+}
+
+fn task_deed(was: Task?, now: Task?) -> Text? {
+  task = try now
+  name = task.details.name
+  previous = was else return "Added {name}"
+  if task.is_withdrawn != previous.is_withdrawn {
+    return if task.is_withdrawn { "Withdrew {name}" } else { "Put back {name}" }
+  }
+
+  if name != previous.details.name { return "Renamed {previous.details.name} as {name}" }
+  if task.details != previous.details { "Edited {name}" } else { none }
+}
+
+fn restriction_deed(db: State, key: (Text, TaskId, TaskId), is_lifted: Bool) -> Text? {
+  task = copy (try db.tasks.get((key.0, key.1))).details.name
+  barred = copy (try db.tasks.get((key.0, key.2))).details.name
+  if is_lifted {
+    "Let {barred} come before {task}"
+  } else {
+    "Barred {barred} from coming before {task}"
+  }
+}
+
+// Work on a draft isn't recorded.
+fn order_deed(number: Int, was: Order?, now: Order?) -> Text? {
+  (previous, order) = (try was, try now)
+  if order.is_released != previous.is_released {
+    return if order.is_released { "Released order {number}" } else { "Took back order {number}" }
+  }
+
+  if order.is_draft() or order.planned == previous.planned { return none }
+  "Changed order {number}'s sessions from {previous.planned} to {order.planned}"
+}

@@ -1,0 +1,49 @@
+import test_tabs { css }
+import server/scenarios
+import ./lab { a, b, c, d, lab_with_tasks }
+import ./main { play }
+import ./orders
+import ./restrictions
+import ./tasks
+
+test "the history says who did what, and why an order was taken back" with scenarios, test_tabs {
+  play(() => {
+    lab = lab_with_tasks()
+    id = lab.add_order([b, a, c, d])
+    lab.mori.send(Server.orders.set_planned(id, 3))
+    lab.release(id)
+    lab.mori.send(Server.orders.set_planned(id, 5))
+    lab.restrict(lab.aoi, a, barred: b)
+    lab.aoi.send(Server.restrictions.lift(lab.study, a, b))
+    lab.mori.send(Server.tasks.set_withdrawn(lab.study, d, true))
+
+    tab = lab.open(lab.ben, "/history")
+    expect tab.texts(css(".entry .deeds")) == [
+      "Withdrew Emotion.",
+      "Let Ratings come before Memory.",
+      "Barred Ratings from coming before Memory. Took back order 1.",
+      "Changed order 1's sessions from 3 to 5.",
+      "Released order 1.",
+      "Added Emotion.",
+      "Added Gaze.",
+      "Added Ratings.",
+      "Added Memory.",
+    ]
+    expect tab.texts(css(".entry .by")).join(" ") == "mori aoi aoi mori mori ben aoi ben aoi"
+  })
+}
+
+test "the older page starts where the first one ends" with scenarios, test_tabs {
+  play(() => {
+    lab = lab_with_tasks()
+    for _ in 0..24 {
+      lab.restrict(lab.aoi, a, barred: b)
+      lab.aoi.send(Server.restrictions.lift(lab.study, a, b))
+    }
+
+    tab = lab.open(lab.ben, "/history")
+    expect tab.count(css(".entry")) == 50
+    tab.click("Older")
+    expect tab.texts(css(".entry .deeds")) == ["Added Ratings.", "Added Memory."]
+  })
+}

@@ -1,4 +1,6 @@
+import calls { Seen }
 import server/access_test { Customer }
+import server/request_search
 import server/scenarios { anonymous, TestClient }
 import server/two_worlds
 import ./account { joined, signed_in }
@@ -7,6 +9,9 @@ import ./main { play }
 import ./people { invited }
 import ./state { StudyDetails }
 import ./studies
+import ./reviews
+import ./releases
+import ./suggestions
 
 // The lab shares its studies, so this checks the roles: that a visitor, or someone who has left,
 // gets nothing, and that a researcher can't use what's for managers. It finds each export by
@@ -29,6 +34,17 @@ test "only managers can tell what a researcher's email address is" with scenario
       () => admin.post_call(Server.people.invite("Ann", "amy@example.com", :researcher)),
     )
   })
+}
+
+// This sends thousands of made-up requests, and fails if one breaks a rule, panics or gets a 500.
+test "no request breaks a rule" (seed: request_search.Seed) with scenarios {
+  set_time_limit(10m)
+  accounts: [Str] = [
+    "POST /_calls/account/join",
+    "POST /_calls/people/withdraw",
+    "POST /_calls/reset/set_password",
+  ]
+  request_search.run(play, seed, set_up_users, except: accounts, requests: 400)
 }
 
 // List what a lower role may use after `except`, so that a route that's added later is refused too.
@@ -72,11 +88,24 @@ fn set_up_users(name: Str) -> Customer {
 // Gives the routes something to work on.
 fn fill_study(name: Str, manager: TestClient, researcher: TestClient) {
   study = manager.send(Server.studies.create(StudyDetails { title: "Study of {name}", notes: "" }))
-  _ = manager.send(Server.studies.create(StudyDetails { title: "Plan of {name}", notes: "" }))
   lab = Lab { mori: manager, aoi: researcher, ben: researcher, study }
   for number in 1..=3 { _ = lab.add_task(researcher, "Task {number} of {name}") }
   lab.restrict(researcher, a, barred: b)
-  lab.release(lab.add_order([a, b, c], planned: 9))
-  _ = lab.add_order([c, a, b])
+  researcher.send(
+    Server.reviews.confirm(
+      study,
+      a,
+      Seen.of(researcher.send(Server.reviews.due(study))[0].versions),
+    )
+  )
+
+  first = lab.add_order([a, b, c], planned: 2)
+  manager.send(Server.releases.release_all(Seen.of([copy lab.order(first).arrangement])))
+  manager.send(Server.orders.delete(lab.seen(lab.add_order([c, a, b]))))
+  _ = lab.add_order([a, b, c], planned: 2)
+  if manager.send(Server.suggestions.advice(study)) is :swap(suggestion) {
+    manager.send(Server.suggestions.accept(Seen.of(suggestion.proposal)))
+  }
+
   _ = lab.start("P-{name}")
 }

@@ -29,6 +29,8 @@ fn release_order(edit db: State, id: OrderId) {
 }
 
 fn check_keeps_restrictions(db: State, id: OrderId, sequence: [TaskId]) {
+  claim succeeds == (plan.first_broken(db.restrictions, id.study_id, sequence) is none)
+
   broken = plan.first_broken(db.restrictions, id.study_id, sequence) else return
   (task, barred) =
     (tasks.label(db, id.study_id, broken.task), tasks.label(db, id.study_id, broken.barred))

@@ -59,6 +59,15 @@ pub inline fn used_orders_are_fixed(before: State, after: State) -> Bool {
   })
 }
 
+pub inline fn released_orders_are_fixed(before: State, after: State) -> Bool {
+  after.orders.all_changes(before.orders, (_, old_order, new_order) => {
+    previous = old_order else return true
+    not previous.is_released
+      or (new_order is some(order)
+        and (not order.is_released or order.sequence == previous.sequence))
+  })
+}
+
 pub inline fn sessions_use_released_orders(before: State, after: State) -> Bool {
   after.sessions.all_new_values(
     before.sessions,
@@ -141,3 +150,19 @@ pub inline fn orders_are_complete(before: State, after: State) -> Bool {
 fn is_complete(db: State, study_id: Str, order: Order) -> Bool {
   order.sequence.sorted() == plan.active_tasks(db, study_id)
 }
+
+// The harm that the restrictions are there to prevent, said of all the rows and with none of the
+// code above: no released order has a task that its researcher has barred anywhere before theirs.
+pub spec fn spoils_no_task(db: State) -> Bool {
+  every key: (Text, Int) {
+    if db.orders.row(key) is some(order) and order.is_released {
+      every later in 0..order.sequence.size {
+        every earlier in 0..later {
+          db.restrictions.row((key.0, order.sequence[later], order.sequence[earlier])) is none
+        }
+      }
+    }
+  }
+}
+
+pub proof fn a_new_server_spoils_no_task() { claim spoils_no_task(State {}) }

@@ -114,9 +114,19 @@ test "an order has each task once" {
 test "no order is released while it breaks a restriction" {
   rule = "no order is released while it breaks a restriction"
   expect rule_for_order("mori", blocked, order => { order.is_released = true }) == rule
-  expect rule_for_order("mori", released, order => order.sequence.reverse()) == rule
+  expect rule_for_order("mori", ready, order => {
+    order.sequence.reverse()
+    order.is_released = true
+  }) == rule
+
   expect broken_rule("aoi", db => db.restrictions.put(("faces", 0, 2), "")) == rule
   expect broken_rule("ben", db => db.restrictions.put(("faces", 2, 0), "")) == ""
+}
+
+test "a released order is taken back before it's edited or deleted" {
+  rule = "a released order is taken back before it's edited or deleted"
+  expect rule_for_order("mori", released, order => order.sequence.swap(0, 1)) == rule
+  expect broken_rule("mori", db => db.orders.remove(released)) == rule
 }
 
 fn session_on(order: (Text, Int), volunteer: Str = "P1") -> Session {

@@ -18,6 +18,14 @@ pub fn next_order(db: State, study_id: Str) -> Int? {
       and order.run < order.planned
   }
 
+  claim if result is none {
+    every number: Int {
+      if db.orders.row((study_id, number)) is some(order) and order.is_released {
+        order.run == order.planned
+      }
+    }
+  }
+
   var next: (Int, Order)? = none
   for (key, order) in db.orders.all().under(study_id).to_list() {
     if not order.is_released or order.run == order.planned { continue }

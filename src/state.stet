@@ -172,6 +172,12 @@ pub State is saved_state.Stored {
     )
     proved require kept_used
 
+    kept_released = tx.keeps_rule(
+      "a released order is taken back before it's edited or deleted",
+      rules.released_orders_are_fixed(before, after),
+    )
+    proved require kept_released
+
     kept_starts = tx.keeps_rule(
       "a session starts on a released order, and uses it",
       rules.sessions_use_released_orders(before, after),
@@ -186,6 +192,11 @@ pub State is saved_state.Stored {
 
     tx.guard_rule("only its team can run a study", rules.sessions_are_by_team(before, after, tx))
     tx.guard_rule("the history is never rewritten", rules.history_is_fixed(before, after))
+
+    // The `if` leaves out the tests that break a rule on purpose.
+    if not tx.skips_proof {
+      proved require if rules.spoils_no_task(before) { rules.spoils_no_task(after) }
+    }
 
     tx.guard_rule(
       "only a manager can rearrange an order",

@@ -12,6 +12,7 @@ import ./studies
 import ./reviews
 import ./releases
 import ./suggestions
+import ./restrictions
 
 // The lab shares its studies, so this checks the roles: that a visitor, or someone who has left,
 // gets nothing, and that a researcher can't use what's for managers. It finds each export by
@@ -90,6 +91,8 @@ fn fill_study(name: Str, manager: TestClient, researcher: TestClient) {
   study = manager.send(Server.studies.create(StudyDetails { title: "Study of {name}", notes: "" }))
   lab = Lab { mori: manager, aoi: researcher, ben: researcher, study }
   for number in 1..=3 { _ = lab.add_task(researcher, "Task {number} of {name}") }
+  lab.restrict(researcher, a, barred: c)
+  researcher.send(Server.restrictions.lift(study, a, c))
   lab.restrict(researcher, a, barred: b)
   researcher.send(
     Server.reviews.confirm(
@@ -100,6 +103,8 @@ fn fill_study(name: Str, manager: TestClient, researcher: TestClient) {
   )
 
   first = lab.add_order([a, b, c], planned: 2)
+  lab.release(first)
+  manager.send(Server.releases.take_back(first))
   manager.send(Server.releases.release_all(Seen.of([copy lab.order(first).arrangement])))
   manager.send(Server.orders.delete(lab.seen(lab.add_order([c, a, b]))))
   _ = lab.add_order([a, b, c], planned: 2)

@@ -1,4 +1,4 @@
-import test_tabs { becomes_true, css }
+import test_tabs { becomes_true, css, wait }
 import server/scenarios
 import ./lab { a, b, c, d, empty_lab, lab_with_tasks, letters_of }
 import ./main { play }
@@ -107,5 +107,42 @@ test "a manager builds a whole set, which keeps the restrictions" with scenarios
     // One more is planned like the last.
     mori.click("Add an order")
     expect mori.is_visible("11 orders for 33 sessions")
+  })
+}
+
+test "a number of sessions that doesn't fit is explained, and isn't saved"
+    with scenarios, test_tabs {
+  play(() => {
+    lab = lab_with_tasks()
+    id = lab.add_order([a, b, c, d], planned: 5)
+    mori = lab.open(lab.mori, "/orders")
+    for wrong in ["1000", "-1", "", "2.5"] {
+      mori.type("Sessions for order 1", wrong)
+      mori.press("tab")
+      expect mori.has_text(css("body"), "Plan from 0 to 999 sessions.")
+        and lab.order(id).planned == 5
+      expect mori.value("Sessions for order 1") == "5"
+    }
+  })
+}
+
+test "a manager drags twice on a slow network, and then makes the new suggestion"
+    with scenarios, test_tabs {
+  play(() => {
+    lab = lab_with_tasks()
+    (id, _) = (lab.add_order([a, b, c, d]), lab.add_order([a, b, c, d]))
+    mori = lab.open(lab.mori, "/orders")
+    mori.set_network(:late_request(3s))
+    for _ in 0..2 {
+      mori.press_in(css("#order-1 li:first-child button"), "enter")
+      for key in ["right", "right", "enter"] { mori.press(key) }
+    }
+
+    expect letters_of(mori, 1) == "CABD"
+    mori.set_network(:ok)
+    wait(20s)
+    expect lab.order(id).arrangement.sequence == [c, a, b, d]
+    mori.click("Make this swap")
+    expect not lab.orders().all(order => order.arrangement.sequence[3] == d)
   })
 }

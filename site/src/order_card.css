@@ -19,3 +19,5 @@
 .sequence > :global(li) { position: relative; display: grid; align-items: stretch; min-width: 0; margin: 0; padding: 0; border: 0 }
 .sequence > :global(li) > :global(button) { position: absolute; z-index: 1; inset-block-start: 0.125rem; inset-inline-end: 0.125rem }
 .sequence > :global(li) > :global(div) { display: grid }
+
+.unrun { margin: 0; font-size: 0.875rem }

@@ -3,6 +3,7 @@ import calls
 import icons { Icon }
 import extra/sortable { Sortable }
 import widgets/dialog
+import widgets/toasts
 import ../../share/letters { TaskId }
 import ../../src/orders { ListedOrder, Planned }
 import ../../src/tasks { TaskLabel }
@@ -39,6 +40,7 @@ pub view OrderCard(
       may_edit={may_manage and not order.is_released and not order.is_used}
     />
     <BrokenRestrictions broken={order.broken}/>
+    <UnrunSessions order={order} may_manage={may_manage}/>
   </article>
 }
 
@@ -61,13 +63,20 @@ view PlannedField(order: ListedOrder) {
   live id = order.arrangement.id
   live planned: Planned = Server.orders.set_planned.pending_for(@id)?.planned else order.planned
 
+  fn save(typed: Str) {
+    match Planned.of(typed.to_int() else -1) {
+      some(count) => Server.orders.set_planned(@id, count)
+      none => toasts.show("Plan from 0 to 999 sessions.", kind: :error)
+    }
+  }
+
   <label class="planned">
     <input
       type="number"
       min={order.run}
       aria-label="Sessions for order {@id.number}"
-      value={@planned}
-      on.change={Server.orders.set_planned(@id, value)}
+      value="{@planned}"
+      on.change={save(value)}
     />
     <span class="muted">"sessions"</span>
   </label>
@@ -107,6 +116,26 @@ view OrderButtons(order: ListedOrder) {
         <Icon name={icons.trash_2}/>
       </button>
     }
+  }
+}
+
+// A used order that isn't released can't be mended, so its plan may never be met.
+view UnrunSessions(order: ListedOrder, may_manage: Bool) {
+  live left = order.planned - order.run
+
+  if order.is_used and not order.is_released and @left > 0 {
+    <p class="unrun row muted">
+      "The balance still counts {@left.with_noun("session", "sessions")} that can't start on it."
+      if may_manage {
+        <button
+          class="small"
+          aria-label="Plan no more on order {order.arrangement.id.number}"
+          on.click={await Server.orders.set_planned(order.arrangement.id, order.run)}
+        >
+          "Plan no more"
+        </button>
+      }
+    </p>
   }
 }
 

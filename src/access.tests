@@ -13,6 +13,7 @@ import ./reviews
 import ./releases
 import ./suggestions
 import ./restrictions
+import ./tasks
 
 // The lab shares its studies, so this checks the roles: that a visitor, or someone who has left,
 // gets nothing, and that a researcher can't use what's for managers. It finds each export by
@@ -42,6 +43,7 @@ test "no request breaks a rule" (seed: request_search.Seed) with scenarios {
   set_time_limit(10m)
   accounts: [Str] = [
     "POST /_calls/account/join",
+    "POST /_calls/account/sign_in",
     "POST /_calls/people/withdraw",
     "POST /_calls/reset/set_password",
   ]
@@ -76,7 +78,10 @@ fn set_up_users(name: Str) -> Customer {
   Customer {
     people: [copy user],
     staff: [copy admin, copy manager],
-    staff_only: ["/_calls/people/*", "/_calls/studies/create", "/_calls/studies/update"],
+    staff_only: [
+      "/_calls/people/*", "/_calls/studies/create", "/_calls/studies/update",
+      "/_calls/studies/delete",
+    ],
     refused: [
       (signed_out, signed_in_only),
       (leaver, signed_in_only),
@@ -89,8 +94,15 @@ fn set_up_users(name: Str) -> Customer {
 // Gives the routes something to work on.
 fn fill_study(name: Str, manager: TestClient, researcher: TestClient) {
   study = manager.send(Server.studies.create(StudyDetails { title: "Study of {name}", notes: "" }))
+  mistake = StudyDetails { title: "Mistake of {name}", notes: "" }
+  first_try = StudyDetails { ..mistake, notes: "Not yet" }
+  id = manager.send(Server.studies.create(first_try))
+  _ = manager.send(Server.studies.update(id, calls.Edit.of(first_try, mistake)))
+  manager.send(Server.studies.delete(Seen.of(studies.StudyRecord { id, details: mistake })))
+
   lab = Lab { mori: manager, aoi: researcher, ben: researcher, study }
   for number in 1..=3 { _ = lab.add_task(researcher, "Task {number} of {name}") }
+  researcher.send(Server.tasks.set_withdrawn(study, lab.add_task(researcher, "Spare"), true))
   lab.restrict(researcher, a, barred: c)
   researcher.send(Server.restrictions.lift(study, a, c))
   lab.restrict(researcher, a, barred: b)

@@ -1,5 +1,5 @@
 // A study is one shared testing session. Managers create them, and the whole lab sees them.
-import calls { Edit }
+import calls { Edit, Seen }
 import server/backend { Staff, Tx, User }
 import ./access
 import ./plan
@@ -8,6 +8,8 @@ import ./state { State, Study }
 import ./tasks { TaskLabel }
 
 pub type StudyDetails = state.StudyDetails
+
+pub data StudyRecord { id: Text, details: StudyDetails }
 
 pub type Stage = planning | testing | finished
 
@@ -18,6 +20,7 @@ pub data StudySummary {
   tasks: List<TaskLabel>,
   planned: Int,
   run: Int,
+  can_be_deleted: Bool,
   is_on_team: Bool,
   needs_my_review: Bool,
 }
@@ -47,6 +50,7 @@ fn summary(db: State, user: User, study_id: Str) -> StudySummary {
     tasks: tasks.active_labels(db, study_id),
     planned,
     run,
+    can_be_deleted: is_untouched(db, study_id),
     is_on_team: access.is_on_team(db, user, study_id),
     needs_my_review: reviews.all_due(db, user, study_id).any(review => review.is_mine),
   }
@@ -69,3 +73,16 @@ export mutation update(
   db.studies.put(study_id, study)
   study.details
 }
+
+// For a study that was created by mistake. Everything else in one hangs on its tasks.
+export mutation delete(_: Staff, edit db: State, seen: Seen<StudyRecord>) {
+  id = seen.value.id
+  seen.check_unchanged(StudyRecord { id, details: access.study(db, id).details })
+  if not is_untouched(db, id) {
+    fail calls.invalid("A researcher has put a task in this study, so it stays.")
+  }
+
+  db.studies.remove(id)
+}
+
+fn is_untouched(db: State, study_id: Str) -> Bool { db.tasks.count_under(study_id) == 0 }

@@ -1,5 +1,6 @@
 import test_tabs { css, open_tab }
 import server/scenarios { anonymous, becomes_true, kill, start }
+import ./lab { empty_lab }
 import ./main { play }
 import ./people { invited }
 
@@ -35,5 +36,23 @@ test "a study is created once, even if it's sent again after a restart" with sce
     expect same_call.send(creating) == id
     expect mori.send(Server.studies.list()).size == 1
     expect anonymous().send(Server.studies.list()) fails e and e.kind is :signed_out
+  })
+}
+
+test "a study can be deleted until it has had a task" with scenarios, test_tabs {
+  play(() => {
+    lab = empty_lab()
+    details = StudyDetails { title: "Faces", notes: "" }
+    deleting = Server.studies.delete(Seen.of(StudyRecord { id: lab.study, details }))
+    expect lab.aoi.send(deleting) fails e and e.kind is :forbidden
+    lab.aoi.send(Server.tasks.set_withdrawn(lab.study, lab.add_task(lab.aoi, "Memory"), true))
+    expect lab.mori.send(deleting) fails e and e.message.contains("so it stays")
+    expect not lab.open(lab.mori).is_visible("Delete study")
+
+    mistake = lab.mori.send(Server.studies.create(StudyDetails { title: "Oops", notes: "" }))
+    mori = lab.mori.open_tab("/studies/{mistake}")
+    mori.click("Delete study")
+    mori.click("Delete")
+    expect mori.texts(css(".study h2")) == ["Faces"]
   })
 }

@@ -1,4 +1,6 @@
 // One session's tasks in their order, for the experimenter to follow on the screen or on paper.
+import browser { window }
+import icons { Icon }
 import locale
 import widgets/dialog
 import ../../src/session_log { Step }
@@ -40,6 +42,7 @@ view RunSheetScreen(
         <span class="badge warning end">"Canceled"</span>
       } else {
         <button class="ghost end" on.click={cancel()}>"Cancel session"</button>
+        <button on.click={window.print()}><Icon name={icons.printer}/>"Print"</button>
       }
     </header>
     if not @sheet.broken.is_empty() {

@@ -14,3 +14,7 @@
 header { flex-wrap: nowrap; align-items: start; margin-block-end: 0.75rem }
 header hgroup { flex: 1; min-width: 0 }
 header button { flex: none }
+
+@media print {
+  header button { display: none }
+}

@@ -1,9 +1,11 @@
 // The heading that a study's screens share.
+import calls
 import editing { Draft }
 import icons { Icon }
 import router
+import widgets/dialog
 import ../../src/account
-import ../../src/studies { StudySummary }
+import ../../src/studies { StudyRecord, StudySummary }
 import ./layout { Field, FormButtons, FormDialog, LongField, Shell }
 
 pub view StudyLayout(study_id: Text, children: view()) at "/studies/{study_id}" in Shell {
@@ -18,6 +20,7 @@ pub view StudyLayout(study_id: Text, children: view()) at "/studies/{study_id}" 
       if not @study.details.notes.is_blank() { <p class="prose">{@study.details.notes}</p> }
     </hgroup>
     if @is_manager {
+      if @study.can_be_deleted { <DeleteButton study={@study}/> }
       <button class="ghost" aria-label="Edit study" on.click={@is_editing = true}>
         <Icon name={icons.pencil}/>
         <span class="wide-only">"Edit study"</span>
@@ -46,6 +49,28 @@ view SectionLink(section: Str, children: view(), ...a) {
   <a aria-current={if @is_current { "page" }} ...>
     children()
   </a>
+}
+
+view DeleteButton(study: StudySummary) {
+  live decision = calls.deciding_on(StudyRecord { id: study.id, details: study.details })
+
+  action delete() {
+    skip if running
+
+    if await dialog.confirm(
+      "Delete {study.details.title}?",
+      accept: "Delete",
+      is_destructive: true,
+    ) {
+      await Server.studies.delete(@decision.seen)
+      router.replace("/")
+    }
+  }
+
+  <button class="ghost" aria-label="Delete study" on.click={delete()}>
+    <Icon name={icons.trash_2}/>
+    <span class="wide-only">"Delete study"</span>
+  </button>
 }
 
 view StudyEditor(study: StudySummary, on.close) {

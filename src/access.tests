@@ -1,4 +1,4 @@
-import calls { Seen }
+import calls { Edit, Seen }
 import server/access_test { Customer }
 import server/request_search
 import server/scenarios { anonymous, TestClient }
@@ -91,38 +91,42 @@ fn set_up_users(name: Str) -> Customer {
   }
 }
 
-// Gives the routes something to work on.
+// These send each route a request that works, for the searches above to start from.
 fn fill_study(name: Str, manager: TestClient, researcher: TestClient) {
+  create_and_delete_study(name, manager)
   study = manager.send(Server.studies.create(StudyDetails { title: "Study of {name}", notes: "" }))
-  mistake = StudyDetails { title: "Mistake of {name}", notes: "" }
-  first_try = StudyDetails { ..mistake, notes: "Not yet" }
-  id = manager.send(Server.studies.create(first_try))
-  _ = manager.send(Server.studies.update(id, calls.Edit.of(first_try, mistake)))
-  manager.send(Server.studies.delete(Seen.of(studies.StudyRecord { id, details: mistake })))
-
   lab = Lab { mori: manager, aoi: researcher, ben: researcher, study }
-  for number in 1..=3 { _ = lab.add_task(researcher, "Task {number} of {name}") }
-  researcher.send(Server.tasks.set_withdrawn(study, lab.add_task(researcher, "Spare"), true))
-  lab.restrict(researcher, a, barred: c)
-  researcher.send(Server.restrictions.lift(study, a, c))
-  lab.restrict(researcher, a, barred: b)
-  researcher.send(
-    Server.reviews.confirm(
-      study,
-      a,
-      Seen.of(researcher.send(Server.reviews.due(study))[0].versions),
-    )
-  )
+  fill_tasks(name, lab)
+  fill_orders(lab)
+  _ = lab.start("P-{name}")
+}
 
+fn create_and_delete_study(name: Str, manager: TestClient) {
+  first_try = StudyDetails { title: "Mistake of {name}", notes: "" }
+  details = StudyDetails { ..first_try, notes: "Not needed" }
+  id = manager.send(Server.studies.create(first_try))
+  _ = manager.send(Server.studies.update(id, Edit.of(first_try, details)))
+  manager.send(Server.studies.delete(Seen.of(studies.StudyRecord { id, details })))
+}
+
+fn fill_tasks(name: Str, lab: Lab) {
+  for number in 1..=3 { _ = lab.add_task(lab.aoi, "Task {number} of {name}") }
+  lab.aoi.send(Server.tasks.set_withdrawn(lab.study, lab.add_task(lab.aoi, "Spare"), true))
+  lab.restrict(lab.aoi, a, barred: c)
+  lab.aoi.send(Server.restrictions.lift(lab.study, a, c))
+  lab.restrict(lab.aoi, a, barred: b)
+  due = lab.aoi.send(Server.reviews.due(lab.study))
+  lab.aoi.send(Server.reviews.confirm(lab.study, a, Seen.of(due[0].versions)))
+}
+
+fn fill_orders(lab: Lab) {
   first = lab.add_order([a, b, c], planned: 2)
   lab.release(first)
-  manager.send(Server.releases.take_back(first))
-  manager.send(Server.releases.release_all(Seen.of([copy lab.order(first).arrangement])))
-  manager.send(Server.orders.delete(lab.seen(lab.add_order([c, a, b]))))
+  lab.mori.send(Server.releases.take_back(first))
+  lab.mori.send(Server.releases.release_all(Seen.of([copy lab.order(first).arrangement])))
+  lab.mori.send(Server.orders.delete(lab.seen(lab.add_order([c, a, b]))))
   _ = lab.add_order([a, b, c], planned: 2)
-  if manager.send(Server.suggestions.advice(study)) is :swap(suggestion) {
-    manager.send(Server.suggestions.accept(Seen.of(suggestion.proposal)))
-  }
-
-  _ = lab.start("P-{name}")
+  :swap(suggestion) =
+    lab.mori.send(Server.suggestions.advice(lab.study)) else panic("two are alike")
+  lab.mori.send(Server.suggestions.accept(Seen.of(suggestion.proposal)))
 }

@@ -9,6 +9,7 @@
 .prose { white-space: pre-line; overflow-wrap: anywhere }
 
 .sign-in { width: 100%; max-width: 24rem; margin-inline: auto }
+.latin-square { display: grid; grid-template-columns: repeat(4, max-content); gap: 3px }
 .signed-out { visibility: hidden }
 .sign-in-again { width: 26rem; border: 0; background: none; box-shadow: none }
 .sign-in-again[open] { display: grid; gap: 1rem }

@@ -49,8 +49,23 @@ fn deeds_by_study(before: State, after: State) -> Map<Text, List<Text>> {
 
   _ = after.orders.all_changes(
     before.orders,
-    (key, was, now) => note(edit deeds, key.0, order_deed(key.1, was, now)),
+    (key, was, now) => note(edit deeds, key.0, plan_deed(key.1, was, now)),
   )
+
+  // One change may release or take back dozens of orders, so those share a sentence.
+  var numbers = Map<(Text, Bool), List<Int>>()
+  _ = after.orders.all_changes(before.orders, (key, was, now) => {
+    if was is some(previous) and now is some(order) and order.is_released != previous.is_released {
+      numbers.get_or_insert((key.0, order.is_released), []).push(key.1)
+    }
+
+    true
+  })
+
+  for key, orders in numbers {
+    _ = note(edit deeds, key.0, release_deed(orders, is_released: key.1))
+  }
+
   deeds
 }
 
@@ -83,12 +98,16 @@ fn restriction_deed(db: State, key: (Text, TaskId, TaskId), is_lifted: Bool) -> 
 }
 
 // Work on a draft isn't recorded.
-fn order_deed(number: Int, was: Order?, now: Order?) -> Text? {
+fn plan_deed(number: Int, was: Order?, now: Order?) -> Text? {
   (previous, order) = (try was, try now)
-  if order.is_released != previous.is_released {
-    return if order.is_released { "Released order {number}" } else { "Took back order {number}" }
-  }
-
   if order.is_draft() or order.planned == previous.planned { return none }
   "Changed order {number}'s sessions from {previous.planned} to {order.planned}"
 }
+
+fn release_deed(numbers: [Int], is_released: Bool) -> Text {
+  verb = if is_released { "Released" } else { "Took back" }
+  noun = if numbers.size == 1 { "order" } else { "orders" }
+  "{verb} {noun} {numbers.sorted().map(number => Text("{number}")).join(", ")}"
+}
+
+expect release_deed([3, 1, 2], is_released: false) == "Took back orders 1, 2, 3"

@@ -1,4 +1,5 @@
 .panel { display: grid; grid-template-columns: minmax(0, 1fr); gap: 0.75rem }
+.panel > .alert { margin: 0 }
 .panel > .card { --gap: 0.75rem; padding: 1rem }
 
 .suggestion { border-color: var(--primary) }

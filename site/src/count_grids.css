@@ -7,6 +7,8 @@
 .corner { display: block; text-align: end }
 .itself, .mean { color: var(--muted-foreground) }
 
+.counts.is-dense :is(th, td) { min-width: 0; height: 1.625rem; padding: 0 1px; font-size: 0.6875rem }
+
 /* Vermilion and indigo can be told apart with any kind of color vision. */
 .count, .key { border-radius: 3px; background-color: var(--muted); print-color-adjust: exact }
 .count { min-width: 1.875rem }

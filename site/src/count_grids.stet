@@ -6,7 +6,7 @@ import ./task_names { Letter, TaskName }
 // With `is_compact`, a row is headed by just its task's letter.
 pub view PositionGrid(counts: Balance, is_compact: Bool = false) {
   <div class="grid-box" tabindex="0" role="region" aria-label="Sessions by position">
-    <table class="positions counts">
+    <table class="positions counts" class.is-dense={is_compact and counts.rows.size > 8}>
       <thead>
         <tr>
           <th scope="col"><span class="sr-only">"Task"</span></th>
@@ -35,7 +35,7 @@ pub view PositionGrid(counts: Balance, is_compact: Bool = false) {
 
 pub view FollowGrid(counts: Balance, is_compact: Bool = false) {
   <div class="grid-box" tabindex="0" role="region" aria-label="Sessions by the task before">
-    <table class="follows counts">
+    <table class="follows counts" class.is-dense={is_compact and counts.rows.size > 8}>
       <thead>
         <tr>
           <th scope="col"><span class="corner">"follows"</span></th>

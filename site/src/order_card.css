@@ -11,6 +11,7 @@
   display: grid;
   grid-template-columns: repeat(auto-fit, minmax(5.75rem, 1fr));
   gap: 0.375rem;
+  counter-reset: position;
   margin: 0;
   padding: 0;
   list-style: none;

@@ -39,7 +39,7 @@ view OrdersScreen(study_id: Text) at "/studies/{study_id}/orders" in StudyLayout
   if @board.orders.is_empty() {
     <p class="empty">"Once the tasks are in, the lab manager arranges them in several orders."</p>
   }
-  <div class="workbench">
+  <div class="workbench" class.is-large={@board.tasks.size > 8}>
     <div class="orders stack">
       for order in @board.orders key order.arrangement.id.number {
         <OrderCard

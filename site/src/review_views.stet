@@ -16,10 +16,10 @@ pub view ReviewStatus(study_id: Text, task: TaskLabel, due: List<DueReview>) {
 
 view ReviewPrompt(study_id: Text, review: DueReview) {
   live decision = calls.deciding_on(review.versions)
-  live others = locale.list(review.others.map(other => copy other.name), list_type: :disjunction)
+  live others = locale.list(review.others.map(other => copy other.name))
 
   <div class="review prompt">
-    <p class="prose">"Could {@others} spoil it by coming first?"</p>
+    <p class="prose">"Have you checked it against {@others}?"</p>
     <button
       class="small"
       aria-label="The restrictions on {review.task.name} are complete"

@@ -1,13 +1,16 @@
 // Signing in and joining. Either one loads the page afresh, at the same address.
 import calls
 import ../../share/joining { anyone_may_join }
+import ../../share/letters { TaskId }
 import ../../src/account
 import ./layout { Field }
+import ./task_names { Letter }
 
 pub view SignInForm() {
   var is_joining = false
 
   <div class="card stack sign-in">
+    <LatinSquare/>
     <hgroup>
       <h1>"Fair Orders"</h1>
       <p>"Share a testing session, without anyone's task always coming last."</p>
@@ -36,6 +39,14 @@ pub view SignInForm() {
     } else {
       <small class="muted">"New to the lab? Ask your lab manager for an invitation."</small>
     }
+  </div>
+}
+
+view LatinSquare() {
+  live square: List<TaskId> = [0, 1, 2, 3, 1, 3, 0, 2, 3, 2, 1, 0, 2, 0, 3, 1]
+
+  <div class="latin-square" aria-hidden="true">
+    for index, task in @square key index { <Letter id={task}/> }
   </div>
 }
 

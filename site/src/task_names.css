@@ -27,4 +27,8 @@
   overflow-wrap: anywhere;
 }
 
+/* The position is written out, since a long order wraps onto several lines. */
+.tile { grid-template-columns: auto 1fr; align-items: center; counter-increment: position }
+.tile::after { content: counter(position); grid-area: 1 / 2; color: var(--muted-foreground); font-size: 0.75rem }
+.tile > :last-child { grid-area: 2 / 1 / 3 / 3 }
 .tile.is-marked { outline: 2px dashed var(--primary-text); outline-offset: -2px }

@@ -1,8 +1,5 @@
 # Notes
 
-A *study* is one shared testing session and everything planned for it. A *session* is one volunteer
-sitting through it, in one of its *orders*.
-
 ## Open questions
 1. **What if a researcher adds a restriction that a released order breaks?** The restriction wins.
    The order is taken back at once, and no more sessions start on it.
@@ -12,12 +9,17 @@ sitting through it, in one of its *orders*.
    and the counts would mix sessions of different lengths. The lab starts a new study.
 4. **Does "before" mean directly before?** We read it as anywhere earlier in the session, since a
    volunteer remembers a face for longer than one task.
-5. **Does the lab want the page in Japanese?** It's in English. Names and notes can be in any script.
+5. **What if a researcher leaves with a restriction in place?** Nobody else can lift it. A manager can
+   withdraw their task until testing begins, and after that has to build orders that keep it.
+6. **Does the lab want the page in Japanese?** It's in English. Names and notes can be in any script.
 
 ## Rules that must always hold
+A *study* is one shared testing session and everything planned for it. A *session* is one volunteer
+sitting through it, in one of its *orders*. A *draft* is an order that's neither released nor used.
+
 Who may see what:
 - Only people whom the lab has invited can sign in, and a visitor sees nothing.
-- Everyone in the lab sees every study's tasks, restrictions, orders and counts.
+- Everyone in the lab sees every study's tasks, restrictions, orders, counts and history.
 - Only a study's team sees its volunteers' codes. That's the lab managers, and the researchers who
   have a task in it.
 
@@ -38,5 +40,31 @@ Orders:
 
 Counts:
 - Every count is weighted by the number of sessions that use each order.
-- A suggested swap makes the positions more even, only touches an order that can be edited, and never
-  breaks a restriction that the order kept.
+- A suggested swap makes the positions more even, only touches a draft, and never breaks a
+  restriction that the order kept.
+
+## Other rules that a user would notice
+- A study has up to 26 tasks, counting withdrawn ones, and 60 orders of up to 999 sessions each.
+- A task keeps its letter, and an order's number is never given out again.
+- A task's researcher or a manager can withdraw it, but only its researcher can put it back. Its
+  restrictions, and those against it, lie dormant meanwhile and come back with it.
+- A task that joins goes last in every order. When one joins or leaves, every released order goes
+  back to draft.
+- Restrictions that contradict each other are accepted, and shown with who can lift them. No order can
+  be released until one is lifted.
+- Lifting a restriction doesn't release anything. A manager has to do that again.
+- A researcher is asked to confirm their restrictions, and asked again when a task joins or its notes
+  change. The manager sees who hasn't, but can release anyway.
+- The planned counts include drafts, and blocked and stopped orders, until their sessions are set to 0
+  or to the number run. Suggestions go by the planned counts.
+- Unevenness is the sum of the squares of the counts. A tie between swaps goes to the one that's better
+  for the carry-over. A grid's percentage is 1 minus Cramér's V, rounded down.
+- The Balance screen warns of a task that comes last, or follows the same task, in more than half of the
+  sessions, with the half rounded up.
+- A new session gets the released order that's furthest behind its plan, and the lowest number in a tie.
+  It counts as run from the moment that it starts.
+- Canceling a session frees its place and its volunteer's code, and leaves it out of the counts and the
+  spreadsheet. Its order stays used.
+- Volunteers' codes are compared without regard to case, or to full-width letters and digits.
+- The ticks on a run sheet aren't saved.
+- A study can only be deleted if it has never had a task.

@@ -111,7 +111,11 @@ fn create_and_delete_study(name: Str, manager: TestClient) {
 
 fn fill_tasks(name: Str, lab: Lab) {
   for number in 1..=3 { _ = lab.add_task(lab.aoi, "Task {number} of {name}") }
-  lab.aoi.send(Server.tasks.set_withdrawn(lab.study, lab.add_task(lab.aoi, "Spare"), true))
+  spare = lab.add_task(lab.aoi, "Spare")
+  for is_withdrawn in [true, false, true] {
+    lab.aoi.send(Server.tasks.set_withdrawn(lab.study, spare, is_withdrawn))
+  }
+
   lab.restrict(lab.aoi, a, barred: c)
   lab.aoi.send(Server.restrictions.lift(lab.study, a, c))
   lab.restrict(lab.aoi, a, barred: b)

@@ -1,8 +1,9 @@
 import test_tabs { BrowserTab, css }
 import server/scenarios
-import ./lab { a, b, c, d, Lab, lab_with_tasks }
+import ./lab { a, b, c, d, Lab, lab_with_tasks, lab_with_two_tasks }
 import ./main { play }
 import ./sessions
+import ./orders
 
 // Plans 5 sessions of ABCD, 2 of BCAD and none of DCBA. The one that has been run was ABCD.
 pub fn lopsided_lab() -> Lab {
@@ -89,5 +90,15 @@ test "the screen marks what a restriction rules out, once there are sessions"
     for what in ["Memory comes 4th", "Ratings comes 1st", "Memory follows Ratings"] {
       expect tab.count(css("td.ruled-out[data-tip^='{what}']")) == 1
     }
+  })
+}
+
+test "there's no warning about an odd session that can't be shared" with scenarios, test_tabs {
+  play(() => {
+    lab = lab_with_two_tasks()
+    (first, _) = (lab.add_order([a, b], planned: 3), lab.add_order([b, a], planned: 2))
+    expect lab.open(lab.ben, "/balance").count(css(".warnings li, td.over, td.under")) == 0
+    lab.mori.send(Server.orders.set_planned(first, 4))
+    expect lab.open(lab.ben, "/balance").is_visible("Ratings comes last in 4 of 6 sessions.")
   })
 }

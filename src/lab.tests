@@ -37,6 +37,13 @@ pub fn lab_with_tasks() -> Lab {
   lab
 }
 
+// Aoi has task A, and Ben has B.
+pub fn lab_with_two_tasks() -> Lab {
+  lab = empty_lab()
+  _ = (lab.add_task(lab.aoi, "Memory"), lab.add_task(lab.ben, "Ratings"))
+  lab
+}
+
 pub fn Lab.add_task(self, owner: TestClient, name: Str, minutes: Int = 5) -> TaskId {
   owner.send(Server.tasks.add(@study, TaskDetails { name, minutes, notes: "" }))
 }

@@ -1,6 +1,6 @@
 import test_tabs { becomes_true, css, wait }
 import server/scenarios
-import ./lab { a, b, c, d, empty_lab, lab_with_tasks, letters_of }
+import ./lab { a, b, c, d, empty_lab, lab_with_tasks, lab_with_two_tasks, letters_of }
 import ./main { play }
 
 test "a manager adds an order, moves a task and plans its sessions" with scenarios, test_tabs {
@@ -144,5 +144,14 @@ test "a manager drags twice on a slow network, and then makes the new suggestion
     expect lab.order(id).arrangement.sequence == [c, a, b, d]
     mori.click("Make this swap")
     expect not lab.orders().all(order => order.arrangement.sequence[3] == d)
+  })
+}
+
+test "a new order evens out the sessions that are planned" with scenarios {
+  play(() => {
+    lab = lab_with_two_tasks()
+    _ = lab.add_order([a, b], planned: 3)
+    lab.mori.send(Server.orders.add(lab.study, 1, 3))
+    expect lab.orders()[1].arrangement.sequence == [b, a]
   })
 }

@@ -85,9 +85,15 @@ test "the screens show how far testing has got, and offer nothing that it has lo
     expect mori.count(css("#order-1 .sequence button")) == 0
       and not mori.is_visible("Delete order 1")
 
+    expect mori.is_visible("Release 1 ready order")
     expect mori.has_text(css("#order-1"), "still counts 3 sessions that can't start")
     mori.click("Plan no more on order 1")
     expect mori.is_visible("2 orders for 4 sessions") and mori.count(css(".unrun")) == 0
+
+    mori.click("Delete order 2")
+    mori.click("Delete")
+    mori.visit("/")
+    expect mori.texts(css(".study .badge")) == ["Finished"]
   })
 }
 

@@ -1,7 +1,7 @@
 import test_tabs { css }
 import server/scenarios
 import ./balance { grid_on }
-import ./lab { a, b, c, d, Lab, lab_with_tasks, letters_of }
+import ./lab { a, b, c, d, Lab, lab_with_tasks, lab_with_two_tasks, letters_of }
 import ./main { play }
 import ../share/letters { TaskId }
 import ./releases
@@ -30,6 +30,7 @@ test "a manager makes the suggested swap, and the positions come out even"
     // V² goes from 1/12 to 0 for the positions, and from 4/9 to 2/3 for the pairs.
     expect aoi.texts(css(".suggestion dd")) == ["71% → 100%", "33% → 18%"]
     expect aoi.texts(css(".is-marked .letter")) == ["C", "B"]
+    expect aoi.texts(css("[role=tab]")) == ["Positions 71%", "Carry-over 33%"]
     expect not aoi.is_visible("Make this swap")
 
     mori.click("Make this swap")
@@ -66,5 +67,16 @@ test "a swap isn't made once a restriction, or another order, has spoiled it" wi
     )
     expect lab.mori.send(accepting) fails e and e.message.contains("no longer the swap to make")
     expect lab.orders()[3].arrangement.sequence == [d, a, c, b]
+  })
+}
+
+test "a suggestion weighs each order by its sessions" with scenarios, test_tabs {
+  play(() => {
+    lab = lab_with_two_tasks()
+    _ = (lab.add_order([a, b], planned: 10), lab.add_order([b, a], planned: 8))
+    expect lab.open(lab.ben, "/orders")
+      .is_visible("No allowed swap in a draft makes the positions more even.")
+    light = lab.add_order([a, b], planned: 1)
+    expect lab.advice() is :swap(it) and it.proposal.arrangement.id == light
   })
 }

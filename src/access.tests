@@ -112,6 +112,9 @@ fn create_and_delete_study(name: Str, manager: TestClient) {
 fn fill_tasks(name: Str, lab: Lab) {
   for number in 1..=3 { _ = lab.add_task(lab.aoi, "Task {number} of {name}") }
   spare = lab.add_task(lab.aoi, "Spare")
+  details = copy lab.aoi.send(Server.tasks.list(lab.study))[spare].details
+  longer = Edit.of(details, state.TaskDetails { ..details, minutes: 9 })
+  _ = lab.aoi.send(Server.tasks.update(lab.study, spare, longer))
   for is_withdrawn in [true, false, true] {
     lab.aoi.send(Server.tasks.set_withdrawn(lab.study, spare, is_withdrawn))
   }

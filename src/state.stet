@@ -192,16 +192,16 @@ pub State is saved_state.Stored {
 
     tx.guard_rule("only its team can run a study", rules.sessions_are_by_team(before, after, tx))
     tx.guard_rule("the history is never rewritten", rules.history_is_fixed(before, after))
-
-    // The `if` leaves out the tests that break a rule on purpose.
-    if not tx.skips_proof {
-      proved require if rules.spoils_no_task(before) { rules.spoils_no_task(after) }
-    }
-
     tx.guard_rule(
       "only a manager can rearrange an order",
       rules.sequences_are_managed(before, after, tx),
     )
+
+    // The rules look only at the rows that changed, so this shows that they're enough for all of
+    // them. The `if` leaves out the tests that break a rule on purpose.
+    if not tx.skips_proof {
+      proved require if rules.spoils_no_task(before) { rules.spoils_no_task(after) }
+    }
   }
 
   // These are tested after every change too, and on all the rows when a new release starts.

@@ -1,9 +1,13 @@
+import calls { Edit }
+import csv
 import test_tabs
-import server/scenarios
-import ./lab { a, b, c, d, lab_with_tasks }
+import server/scenarios { TestClient }
+import ../share/letters { TaskId }
+import ./lab { a, b, c, d, Lab, lab_with_tasks, lab_with_two_tasks }
 import ./main { play }
 import ./people { invited }
 import ./sessions
+import ./state { TaskDetails }
 
 test "the spreadsheet has each task of each session that took place" with scenarios, test_tabs {
   play(() => {
@@ -24,5 +28,81 @@ test "the spreadsheet has each task of each session that took place" with scenar
       == ["2,1,D,Emotion,", "2,2,A,Memory,D", "2,3,C,Gaze,A", "2,4,B,Ratings,C"]
     expect invited("cho").0.send(Server.downloads.sessions(lab.study)) fails e
       and e.kind is :forbidden
+  })
+}
+
+// Memory and then Ratings, released for 200 sessions.
+fn lab_in_testing() -> Lab {
+  lab = lab_with_two_tasks()
+  lab.release(lab.add_order([a, b], planned: 200))
+  lab
+}
+
+fn Lab.rename(self, owner: TestClient, task: TaskId, name: Str) {
+  details = copy owner.send(Server.tasks.list(@study))[task].details
+  _ = owner.send(Server.tasks.update(@study, task, Edit.of(details, TaskDetails {
+    ..details,
+    name,
+  })))
+}
+
+// Presses the button, and reads one column of the file as an ordinary program would.
+fn Lab.downloaded(self, column: Str) -> List<Text> {
+  tab = @open(@ben, "/sessions")
+  tab.click("Download for analysis")
+  file = tab.downloads()[0].text()
+  var reader = csv.named_reader(file, ','), cells: List<Text> = []
+  while reader.next() {
+    cells.push(reader.get(column) else panic("there's no such column"))
+  }
+
+  cells
+}
+
+// A session has a row for each of its two tasks.
+fn each_twice(codes: [Text]) -> List<Text> { codes.flat_map(code => List.filled(2, copy code)) }
+
+test "a volunteer's code is downloaded as it was written" with scenarios, test_tabs {
+  groups: List<List<Text>> = [
+    ["001", "017", "100"],
+    List.filled_by(120, index => (index + 1).zero_pad(3)),
+    ["2027-001", "1-2", "12.1", "1E5", "TRUE"],
+    ["007", "7"],
+    ["P017", "被験者2", "a,b\"c"],
+    ["-1", "+001", "-1.5"],
+    ["'001", "'TRUE", "'=1+1", "a,'=b", "sep=1"],
+  ]
+  for codes in groups {
+    play(() => {
+      lab = lab_in_testing()
+      for code in codes { _ = lab.start(code) }
+      expect lab.downloaded("volunteer") == each_twice(codes)
+    })
+  }
+}
+
+test "a code that could run as a formula gets an apostrophe" with scenarios, test_tabs {
+  play(() => {
+    lab = lab_in_testing()
+    for code in ["=1+1", "@P1", "-1-2", "＝2+2", "P1;=1+1"] { _ = lab.start(code) }
+    expect lab.downloaded("volunteer")
+      == each_twice(["'=1+1", "'@P1", "'-1-2", "'＝2+2", "P1;'=1+1"])
+  })
+}
+
+test "a task's name is downloaded as it was written, unless it could run"
+    with scenarios, test_tabs {
+  play(() => {
+    lab = lab_in_testing()
+    lab.rename(lab.aoi, a, "3-1")
+    lab.rename(lab.ben, b, "+/- valence")
+    _ = lab.start("001")
+    expect lab.downloaded("volunteer") == ["001", "001"]
+    expect lab.downloaded("task") == ["3-1", "'+/- valence"]
+
+    lab.rename(lab.aoi, a, "'90s faces")
+    _ = lab.start("'002")
+    expect lab.downloaded("volunteer") == ["001", "001", "'002", "'002"]
+    expect lab.downloaded("task") == ["'90s faces", "'+/- valence", "'90s faces", "'+/- valence"]
   })
 }

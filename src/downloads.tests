@@ -1,13 +1,14 @@
 import calls { Edit }
 import csv
 import test_tabs
+import unicode
 import server/scenarios { TestClient }
 import ../share/letters { TaskId }
 import ./lab { a, b, c, d, Lab, lab_with_tasks, lab_with_two_tasks }
 import ./main { play }
 import ./people { invited }
 import ./sessions
-import ./state { TaskDetails }
+import ./state { TaskDetails, VolunteerCode }
 
 test "the spreadsheet has each task of each session that took place" with scenarios, test_tabs {
   play(() => {
@@ -104,5 +105,85 @@ test "a task's name is downloaded as it was written, unless it could run"
     _ = lab.start("'002")
     expect lab.downloaded("volunteer") == ["001", "001", "'002", "'002"]
     expect lab.downloaded("task") == ["'90s faces", "'+/- valence", "'90s faces", "'+/- valence"]
+  })
+}
+
+// Random text is seldom a number, a date or a formula, so texts are drawn from these pieces.
+table Piece  | spelling: Str {
+  zeros      | "00"
+  digit      | "7"
+  point      | "."
+  exponent   | "E"
+  truth      | "TRUE"
+  directive  | "Sep="
+  word       | "顔"
+  space      | " "
+  apostrophe | "'"
+  quote      | "\""
+  comma      | ","
+  semicolon  | ";"
+  tab        | "\t"
+  line_break | "\n"
+  equals     | "="
+  at_sign    | "@"
+  plus       | "+"
+  minus      | "-"
+  wide_minus | "－"
+}
+
+fn spell(pieces: [Piece]) -> Text { pieces.map(piece => Text(piece.spelling)).join("") }
+
+// A spreadsheet that's set to another separator begins a new cell at each of these.
+const separators = ascii_set(",;\t\r\n")
+
+// Returns what follows each sign that could begin a formula.
+fn after_signs(text: Str, signs: [Str]) -> List<Text> {
+  text.split_in(separators).filter_map(part => {
+    unquoted = part.trim_start_chars(ascii_set("\""))
+    sign = try signs.first_where(sign => unquoted.starts_with(sign))
+    some(Text(unquoted[sign.size..]))
+  })
+}
+
+fn is_surely_harmless(text: Str) -> Bool {
+  after_signs(text, ["=", "@", "+", "-", "－"]).is_empty()
+    and not text.starts_with("\t")
+    and not text.starts_with("\n")
+}
+
+// A + or a - may begin a plain number, such as -7.00E-7, which isn't a formula.
+fn is_surely_a_formula(text: Str) -> Bool {
+  not after_signs(text, ["=", "@"]).is_empty() or after_signs(text, ["+", "-", "－"]).any(rest => {
+    rest.starts_with("E") or ["TRUE", "顔", "=", "@", "7-7", "7+7"].any(it => rest.contains(it))
+  })
+}
+
+fn expect_faithful(written: Str, cell: Str) {
+  if is_surely_harmless(written) { expect cell == written }
+  expect cell.replace("'", "") == written.replace("'", "")
+  expect not is_surely_a_formula(cell)
+}
+
+test "the download changes only what could run as a formula, and none of it runs" (
+  drawn_codes: List<List<Piece>>,
+  drawn_name: List<Piece>,
+) with scenarios, test_tabs {
+  play(() => {
+    lab = lab_in_testing()
+    name = state.TaskName.of(spell(drawn_name).first_chars(40)) else "Memory"
+    lab.rename(lab.aoi, a, name)
+    _ = lab.start("P1")
+    var keys = Set<Text>()
+    for pieces in drawn_codes {
+      code = VolunteerCode.of(spell(pieces).first_chars(24)) else continue
+      if keys.add(state.volunteer_key(code)) { _ = lab.start(code) }
+    }
+
+    log = lab.ben.send(Server.session_log.list(lab.study)).sessions
+    codes = each_twice(log.map(session => copy session.volunteer))
+    cells = lab.downloaded("volunteer")
+    expect cells.size == codes.size
+    for index, code in codes { expect_faithful(code, cells[index]) }
+    expect_faithful(name, lab.downloaded("task")[0])
   })
 }

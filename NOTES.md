@@ -43,6 +43,11 @@ Counts:
 - A suggested swap makes the positions more even, only touches a draft, and never breaks a
   restriction that the order kept.
 
+The download:
+- A volunteer's code is the code in the session log, and a task's name is as its researcher wrote it,
+  unless it could run as a formula.
+- No cell runs as a formula.
+
 ## Other rules that a user would notice
 - A study has up to 26 tasks, counting withdrawn ones, and 60 orders of up to 999 sessions each.
 - A task keeps its letter, and an order's number is never given out again.
@@ -66,5 +71,8 @@ Counts:
 - Canceling a session frees its place and its volunteer's code, and leaves it out of the counts and the
   spreadsheet. Its order stays used.
 - Volunteers' codes are compared without regard to case, or to full-width letters and digits.
+- In the download, a plain signed number such as `-1` isn't a formula, and nor is text that begins with
+  an apostrophe. So the codes `=1+1` and `'=1+1` both come out as `'=1+1`, and only their sessions'
+  numbers tell them apart.
 - The ticks on a run sheet aren't saved.
 - A study can only be deleted if it has never had a task.

@@ -8,6 +8,11 @@ Open http://127.0.0.1:8081, sign in as that admin, and invite the lab from Peopl
 
 NOTES.md has the rules, and the questions that are still open. Start reading the code at src/state.stet, which has the data and lists its rules. src/rules.stet defines them, src/access.stet says who may do what, and the page is in site/.
 
+## The download
+"Download for analysis", on a study's Sessions screen, gives a CSV in UTF-8 with a row for each task of each session that wasn't canceled. A program that reads it gets each volunteer's code as the session log shows it, and each task's name as its researcher wrote it. There are two limits:
+- **Text that a spreadsheet could run as a formula gets an apostrophe,** so `=1+1` comes out as `'=1+1`, and `+/- valence` as `'+/- valence`. That's text that begins with `=`, `@`, `+` or `-`, in either width, unless it's written like a number, such as `-1`. It's also text that begins with a tab or a line break. A spreadsheet may split a cell at a comma, a semicolon, a tab or a line break, so a formula straight after one of those is marked too, as in `P1;'=1+1`.
+- **A spreadsheet that opens the file directly may show 001 as 1,** or 3-1 as a date. So import the file, and set the `volunteer` column to text, and `task` too if a name looks like a number or a date. Do the same in R or pandas, which also guess a column's type.
+
 ## What's proved
 For every mutation, including any that's added later:
 - No released order has a barred task anywhere before the task that barred it.
@@ -25,7 +30,7 @@ For the functions that work things out:
 ## What's only checked or tested
 These are checked on every save: each order has every task once, only a manager rearranges an order, only a study's team starts or cancels its sessions, no order runs more sessions than are planned, no volunteer sits a study twice, and the history is never rewritten.
 
-Everything else is tested, including all of the page. The counts, the swaps and the cells that restrictions rule out are compared with slow versions that try everything. Scenes cover stale screens, races, lost replies, restarts and strangers. A built set of orders is tested to keep the restrictions, and to be perfectly even when there are none. With restrictions it comes from a search, so a more even set may exist.
+Everything else is tested, including all of the page. The counts, the swaps and the cells that restrictions rule out are compared with slow versions that try everything. The download is read back with drawn codes and names, to see that only a formula is changed and that none is left to run. That goes by how spreadsheets are known to read a cell, and no test opens one. Scenes cover stale screens, races, lost replies, restarts and strangers. A built set of orders is tested to keep the restrictions, and to be perfectly even when there are none. With restrictions it comes from a search, so a more even set may exist.
 
 ## Parts that were left out
 - The two grids of counts are plain tables, and not extra/data_table. They're matrices with a heading on each row, whose rows and columns have to stay in the same order, so there's nothing to sort, filter or turn into cards. The session log uses it.

@@ -1,34 +1,31 @@
 // A study's sessions as a spreadsheet, to join to each researcher's own data.
-import csv
 import server/backend { User }
 import ../share/letters { letter }
 import ./access
 import ./orders { OrderId }
 import ./session_log { ListedSession }
+import ./spreadsheet
 import ./state { State }
 import ./tasks
 
 // It has a row for each task of each session that wasn't canceled, so that a task's position and
 // what it followed can go straight into a model.
 export query sessions(user: User, db: State, study_id: Text) -> Text {
-  var sheet = csv.Writer.for_people(',', [
-    :general, :words, :general, :general, :general, :words, :words, :words,
-  ])
-  sheet.write_row([
+  var sheet: Text = "\u{feff}"  // Without this mark, Excel garbles Japanese.
+  sheet += spreadsheet.line([
     "session", "volunteer", "started_utc", "order", "position", "letter", "task", "follows",
   ])
   for session in session_log.all(db, user, study_id) {
     if not session.is_canceled { write_session(edit sheet, db, study_id, session) }
   }
 
-  // Without this mark, Excel garbles Japanese.
-  "\u{feff}{sheet.take_text()}"
+  sheet
 }
 
-fn write_session(edit sheet: csv.Writer, db: State, study_id: Str, session: ListedSession) {
+fn write_session(edit sheet: Text, db: State, study_id: Str, session: ListedSession) {
   sequence = access.order(db, OrderId { study_id, number: session.order_number }).sequence
   for index, task in sequence {
-    sheet.write_row([
+    sheet += spreadsheet.line([
       "{session.number}",
       session.volunteer,
       "{session.started_at}",

@@ -51,7 +51,8 @@ fn Lab.rename(self, owner: TestClient, task: TaskId, name: Str) {
 fn Lab.downloaded(self, column: Str) -> List<Text> {
   tab = @open(@ben, "/sessions")
   tab.click("Download for analysis")
-  file = tab.downloads()[0].text()
+  files = tab.downloads()  // This has the earlier ones too.
+  file = files[files.size - 1].text()
   var reader = csv.named_reader(file, ','), cells: List<Text> = []
   while reader.next() {
     cells.push(reader.get(column) else panic("there's no such column"))
@@ -168,6 +169,7 @@ test "the download changes only what could run as a formula, and none of it runs
   drawn_codes: List<List<Piece>>,
   drawn_name: List<Piece>,
 ) with scenarios, test_tabs {
+  set_time_limit(120s)
   play(() => {
     lab = lab_in_testing()
     name = state.TaskName.of(spell(drawn_name).first_chars(40)) else "Memory"

@@ -1,5 +1,7 @@
 #!/usr/bin/env python3
 """Builds the largest study on the built server, and checks that its slowest calls stay quick."""
+import csv
+import io
 import json
 import os
 import subprocess
@@ -59,6 +61,19 @@ def check_study(barred_tasks):
     for row in balance["rows"]:
         assert sum(cell["sessions"] for cell in row["positions"]) == ORDERS * SESSIONS
     print(f"The positions are {balance['position_evenness']}% even.")
+    return study
+
+
+def check_download(study):
+    """Runs as many sessions as one order can have, and reads them with Python's own CSV reader."""
+    orders = call("orders/board", study_id=study)["orders"]
+    call("releases/release_all", seen=[order["arrangement"] for order in orders])
+    codes = [f"{number:03}" for number in range(1, SESSIONS + 1)]
+    for code in codes:
+        call("sessions/start", study_id=study, volunteer=code)
+
+    rows = csv.DictReader(io.StringIO(timed("downloads/sessions", study_id=study), newline=""))
+    assert [row["volunteer"] for row in rows] == [code for code in codes for _ in range(TASKS)]
 
 
 settings = {"ADMIN_EMAIL": "admin@example.com", "ADMIN_PASSWORD": "a-long-test-password"}
@@ -66,7 +81,7 @@ server = subprocess.Popen([os.environ["PROGRAM"]], env={**os.environ, **settings
 try:
     wait_until_serving()
     call("account/sign_in", email=settings["ADMIN_EMAIL"], password=settings["ADMIN_PASSWORD"])
-    check_study({})
+    check_download(check_study({}))
     check_study({0: [1], 2: [3]})
     # Here only one order is allowed, so every swap that would help has to be turned down.
     check_study({task: list(range(task + 1, TASKS)) for task in range(TASKS - 1)})

@@ -1,17 +1,7 @@
 # Notes
 
 ## Open questions
-1. **What if a researcher adds a restriction that a released order breaks?** The restriction wins.
-   The order is taken back at once, and no more sessions start on it.
-2. **Does changing a used order's number of sessions count as editing it?** We say no, since a lab
-   has to be able to recruit more or stop early. It can't go below the number that have been run.
-3. **Can a task join or leave once testing has begun?** We say no, since used orders can't be edited
-   and the counts would mix sessions of different lengths. The lab starts a new study.
-4. **Does "before" mean directly before?** We read it as anywhere earlier in the session, since a
-   volunteer remembers a face for longer than one task.
-5. **What if a researcher leaves with a restriction in place?** Nobody else can lift it. A manager can
-   withdraw their task until testing begins, and after that has to build orders that keep it.
-6. **Does the lab want the page in Japanese?** It's in English. Names and notes can be in any script.
+There are none.
 
 ## Rules that must always hold
 A *study* is one shared testing session and everything planned for it. A *session* is one volunteer
@@ -76,3 +66,16 @@ The download:
   numbers tell them apart.
 - The ticks on a run sheet aren't saved.
 - A study can only be deleted if it has never had a task.
+
+The owner has decided these:
+- If a researcher adds a restriction that a released order breaks, the restriction wins. The order is
+  taken back at once, and no more sessions start on it.
+- Changing a used order's number of sessions doesn't count as editing it, since a lab has to be able to
+  recruit more or stop early. It can't go below the number that have been run.
+- A task can't join or leave once testing has begun, since used orders can't be edited and the counts
+  would mix sessions of different lengths. The lab starts a new study.
+- "Before" means anywhere earlier in the session, since a volunteer remembers a face for longer than
+  one task.
+- If a researcher leaves with a restriction in place, nobody else can lift it. A manager can withdraw
+  their task until testing begins, and after that has to build orders that keep it.
+- The page is in English. Names and notes can be in any script.

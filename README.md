@@ -6,7 +6,7 @@ A web app for a lab whose researchers share one testing session. Each researcher
 
 Open http://127.0.0.1:8081, sign in as that admin, and invite the lab from People. `stet run` prints the mail that it would send. Nobody can join without an invitation. Managers invite and disable researchers, and admins give roles, and can demote or disable each other. `stet test` runs the tests. Both commands need Node 22.15 or later, and the script in test/ that builds the largest study needs Python 3.
 
-NOTES.md has the rules, and the questions that are still open. Start reading the code at src/state.stet, which has the data and lists its rules. src/rules.stet defines them, src/access.stet says who may do what, and the page is in site/.
+NOTES.md has the rules, and what the owner has decided. Start reading the code at src/state.stet, which has the data and lists its rules. src/rules.stet defines them, src/access.stet says who may do what, and the page is in site/.
 
 ## The download
 "Download for analysis", on a study's Sessions screen, gives a CSV in UTF-8 with a row for each task of each session that wasn't canceled. A program that reads it gets each volunteer's code as the session log shows it, and each task's name as its researcher wrote it. There are two limits:

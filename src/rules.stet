@@ -84,6 +84,22 @@ pub inline fn sessions_are_fixed(before: State, after: State) -> Bool {
   })
 }
 
+// The team rule reads a session's key, the rules about orders read its `study_id`, and
+// `access.volunteer` reads its code's owner. They only add up if those name the same study. A
+// proof starts from any rows at all, so this lets off one that was wrong already. A start doesn't,
+// since every row is new then.
+pub inline fn sessions_have_one_study(before: State, after: State) -> Bool {
+  after.sessions.all_changes(before.sessions, (key, old_session, new_session) => {
+    session = new_session else return true
+    is_filed_under(session, key.0)
+      or (old_session is some(previous) and not is_filed_under(previous, key.0))
+  })
+}
+
+fn is_filed_under(session: Session, study_id: Str) -> Bool {
+  session.study_id == study_id and session.volunteer.owner == study_id
+}
+
 pub inline fn sessions_are_by_team(before: State, after: State, tx: Tx) -> Bool {
   is_by_manager(tx) or after.sessions.all_changes(before.sessions, (key, _, _) => {
     plan.has_task_of(before, key.0, tx.user_id)

@@ -158,6 +158,29 @@ test "a session starts on a released order, and uses it" {
   expect broken_rule("mori", db => db.sessions.put(("faces", 1), session_on(released))) == rule
 }
 
+test "a session, its order and its volunteer's code belong to one study" {
+  rule = "a session, its order and its volunteer's code belong to one study"
+  var before = sample_state()
+  before.studies.insert("voices", Study { details: StudyDetails { title: "Voices", notes: "" } })
+  before.tasks.insert(("voices", 0), task_of("cho"))
+
+  // Cho is only on the other study's team, and would take one of this study's places.
+  expect broken_rule("cho", before: before, db => {
+    force_session(edit db, released)
+    db.sessions.remove(("faces", 1))
+    db.sessions.put(("voices", 1), session_on(released))
+  }) == rule
+
+  // Here she could read the volunteer's code.
+  expect broken_rule("aoi", before: before, db => {
+    force_session(edit db, released)
+    db.sessions.put(("faces", 1), Session {
+      ..session_on(released),
+      volunteer: Private("voices", "P1"),
+    })
+  }) == rule
+}
+
 test "only its team can run a study" {
   expect broken_rule("cho", db => force_session(edit db, released))
     == "only its team can run a study"

@@ -216,6 +216,12 @@ pub State is saved_state.Stored {
       checks.keeps_rule("an order's count of sessions is right", rules.runs_add_up(before, after))
     proved require kept_runs
 
+    kept_filing = checks.keeps_rule(
+      "a session, its order and its volunteer's code belong to one study",
+      rules.sessions_have_one_study(before, after),
+    )
+    proved require kept_filing
+
     checks.guard_rule("an order has each task once", rules.orders_are_complete(before, after))
   }
 }

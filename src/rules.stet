@@ -18,6 +18,16 @@ pub inline fn studies_are_managed(before: State, after: State, tx: Tx) -> Bool {
   is_by_manager(tx) or after.studies.all_changes(before.studies, (_, _, _) => false)
 }
 
+// A task is never removed, so this also keeps every study that has ever had one.
+pub inline fn tasks_have_a_study(before: State, after: State) -> Bool {
+  after.tasks.all_changes(before.tasks, (key, old_task, _) => {
+    old_task is not none or after.studies.has(key.0)
+  })
+    and after.studies.all_changes(before.studies, (id, _, new_study) => {
+      new_study is not none or after.tasks.count_under(id) == 0
+    })
+}
+
 // All that a manager can do to someone else's task is withdraw it.
 pub inline fn tasks_are_own(before: State, after: State, tx: Tx) -> Bool {
   after.tasks.all_changes(before.tasks, (_, old_task, new_task) => {
@@ -41,6 +51,19 @@ pub inline fn orders_are_managed(before: State, after: State, tx: Tx) -> Bool {
       and (new_order?.is_released != true or old_order?.is_released == true)
   })
 }
+
+// A study's count of the orders that it has made never goes down, and a new order's number is one
+// that the count has just passed.
+pub inline fn order_numbers_are_new(before: State, after: State) -> Bool {
+  after.studies.all_changes(before.studies, (_, old_study, new_study) => {
+    (old_study?.orders_made else 0) <= (new_study?.orders_made else 0)
+  })
+    and after.orders.all_changes(before.orders, (key, old_order, _) => {
+      old_order is not none or orders_made(before, key.0) < key.1 <= orders_made(after, key.0)
+    })
+}
+
+fn orders_made(db: State, study_id: Str) -> Int { db.studies.get(study_id)?.orders_made else 0 }
 
 // A researcher's task may join an order or leave it, but the tasks that stay don't change places.
 pub inline fn sequences_are_managed(before: State, after: State, tx: Tx) -> Bool {

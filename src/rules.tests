@@ -9,10 +9,12 @@ const blocked: (Text, Int) = ("faces", 1)
 const ready: (Text, Int) = ("faces", 2)
 const released: (Text, Int) = ("faces", 3)
 
-// Aoi has task 0, and has barred task 1 from coming before it.
+// Aoi has task 0, and has barred task 1 from coming before it. Order 4 has been deleted, and the
+// other study is empty.
 fn sample_state() -> State {
   var sample = State {}
-  sample.studies.insert("faces", Study { details: StudyDetails { title: "Faces", notes: "" } })
+  sample.studies.insert("faces", study_with(orders_made: 4))
+  sample.studies.insert("voices", study_with(orders_made: 0))
   sample.tasks.insert(("faces", 0), task_of("aoi"))
   sample.tasks.insert(("faces", 1), task_of("ben"))
   sample.restrictions.insert(("faces", 0, 1), "Same faces")
@@ -21,6 +23,10 @@ fn sample_state() -> State {
   sample.orders.insert(released, Order { sequence: [2, 0, 1], planned: 4, is_released: true })
   sample.orders.insert(ready, Order { sequence: [0, 1, 2], planned: 4 })
   sample
+}
+
+fn study_with(orders_made: Int) -> Study {
+  Study { details: StudyDetails { title: "Faces", notes: "" }, orders_made }
 }
 
 fn task_of(owner_id: Str, name: Str = "Memory", is_withdrawn: Bool = false) -> Task {
@@ -44,8 +50,18 @@ test "only a manager can set someone else's name" {
 }
 
 test "only a manager can change a study" {
-  expect broken_rule("mori", db => db.studies.remove("faces")) == ""
-  expect broken_rule("aoi", db => db.studies.remove("faces")) == "only a manager can change a study"
+  expect broken_rule("mori", db => db.studies.remove("voices")) == ""
+  expect broken_rule("aoi", db => db.studies.remove("voices"))
+    == "only a manager can change a study"
+}
+
+test "a study that has had a task is never deleted" {
+  rule = "a study that has had a task is never deleted"
+  var before = sample_state()
+  before.tasks.insert(("voices", 0), task_of("aoi", is_withdrawn: each(false, true)))
+  expect broken_rule("mori", before: before, db => db.studies.remove("voices")) == rule
+  expect broken_rule("aoi", db => db.tasks.put(("voices", 0), task_of("aoi"))) == ""
+  expect broken_rule("aoi", db => db.tasks.put(("gone", 0), task_of("aoi"))) == rule
 }
 
 test "a task stays its researcher's own" {
@@ -94,8 +110,24 @@ test "only a manager can add, delete, plan or release an order" {
   expect rule_for_order(user, blocked, order => { order.planned = 9 }) == rule
   expect broken_rule(user, db => db.orders.remove(blocked)) == rule
   expect rule_for_order(user, ready, order => { order.is_released = true }) == rule
-  another = Order { sequence: [0, 1, 2], planned: 1 }
-  expect broken_rule(user, db => db.orders.put(("faces", 9), another)) == rule
+  expect broken_rule("mori", db => force_order(edit db, 5, orders_made: 5)) == ""
+  expect broken_rule("aoi", db => force_order(edit db, 5, orders_made: 4))
+    == "only a manager can add, delete, plan or release an order"
+}
+
+fn force_order(edit db: State, number: Int, orders_made: Int) {
+  db.orders.put(("faces", number), Order { sequence: [0, 1, 2], planned: 1 })
+  db.studies.put("faces", study_with(orders_made))
+}
+
+test "an order's number is never given out again" {
+  rule = "an order's number is never given out again"
+  expect broken_rule("mori", db => force_order(edit db, 4, orders_made: each(4, 5))) == rule
+
+  // Each of these would let a later change reuse a number.
+  expect broken_rule("mori", db => force_order(edit db, 5, orders_made: 4)) == rule
+  expect broken_rule("mori", db => db.studies.put("faces", study_with(orders_made: 3))) == rule
+  expect broken_rule("mori", db => db.studies.remove("faces")) == rule
 }
 
 test "only a manager can rearrange an order" {
@@ -161,7 +193,6 @@ test "a session starts on a released order, and uses it" {
 test "a session, its order and its volunteer's code belong to one study" {
   rule = "a session, its order and its volunteer's code belong to one study"
   var before = sample_state()
-  before.studies.insert("voices", Study { details: StudyDetails { title: "Voices", notes: "" } })
   before.tasks.insert(("voices", 0), task_of("cho"))
 
   // Cho is only on the other study's team, and would take one of this study's places.

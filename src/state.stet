@@ -166,6 +166,12 @@ pub State is saved_state.Stored {
     )
     proved require kept_managed
 
+    kept_numbers = tx.keeps_rule(
+      "an order's number is never given out again",
+      rules.order_numbers_are_new(before, after),
+    )
+    proved require kept_numbers
+
     kept_used = tx.keeps_rule(
       "an order that's been used is never edited or deleted",
       rules.used_orders_are_fixed(before, after),
@@ -206,6 +212,12 @@ pub State is saved_state.Stored {
 
   // These are tested after every change too, and on all the rows when a new release starts.
   fn invariants(before: State, after: State, edit checks: saved_state.Checks) {
+    kept_homes = checks.keeps_rule(
+      "a study that has had a task is never deleted",
+      rules.tasks_have_a_study(before, after),
+    )
+    proved require kept_homes
+
     kept_releases = checks.keeps_rule(
       "no order is released while it breaks a restriction",
       rules.releases_keep_restrictions(before, after),

@@ -85,4 +85,6 @@ export mutation delete(_: Staff, edit db: State, seen: Seen<StudyRecord>) {
   db.studies.remove(id)
 }
 
-fn is_untouched(db: State, study_id: Str) -> Bool { db.tasks.count_under(study_id) == 0 }
+fn is_untouched(db: State, study_id: Str) -> Bool {
+  db.tasks.count_under(study_id) == 0 and access.study(db, study_id).orders_made == 0
+}

@@ -48,7 +48,7 @@ export mutation take_back(_: Staff, edit db: State, id: OrderId) {
 
 // Takes back the released orders that run any of `barred` before `task`.
 pub fn take_back_breaking(edit saved: Orders, study_id: Str, task: TaskId, barred: [TaskId]) {
-  claim only_takes_back(old saved, saved)
+  claim only_takes_back(old saved, saved, study_id, task, barred)
   claim every number: Int {
     if saved.row((study_id, number)) is some(order) and order.is_released {
       not breaks_any(order.sequence, task, barred)
@@ -57,7 +57,7 @@ pub fn take_back_breaking(edit saved: Orders, study_id: Str, task: TaskId, barre
 
   keys = saved.keys_in(:under(study_id))
   for done, key in keys {
-    invariant only_takes_back(old saved, saved)
+    invariant only_takes_back(old saved, saved, study_id, task, barred)
     invariant every i in 0..done {
       if saved.row(keys[i]) is some(seen) and seen.is_released {
         not breaks_any(seen.sequence, task, barred)
@@ -71,10 +71,18 @@ pub fn take_back_breaking(edit saved: Orders, study_id: Str, task: TaskId, barre
   }
 }
 
-spec fn only_takes_back(before: Orders, after: Orders) -> Bool {
+spec fn only_takes_back(
+  before: Orders,
+  after: Orders,
+  study_id: Str,
+  task: TaskId,
+  barred: [TaskId],
+) -> Bool {
   every key: (Text, Int) {
     after.row(key) == before.row(key)
       or (before.row(key) is some(order)
+        and key.0 == study_id
+        and breaks_any(order.sequence, task, barred)
         and after.row(key) == Order { ..order, is_released: false })
   }
 }

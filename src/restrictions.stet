@@ -57,7 +57,8 @@ export mutation add(
   }
 
   releases.take_back_breaking(edit db.orders, study_id, task, barred)
-  for other in barred {
+  for done, other in barred {
+    invariant every i in 0..done { db.restrictions.row((study_id, task, barred[i])) is not none }
     invariant every key: (Text, TaskId, TaskId) {
       db.restrictions.row(key) == (old db).restrictions.row(key)
         or (key.0 == study_id and key.1 == task and barred.has(key.2))

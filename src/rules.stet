@@ -2,7 +2,7 @@
 // it was before a change and as it is after, and says whether the change keeps the rule.
 // They're inline so that the prover can follow them through a mutation's loops.
 import server/saved_state { Tx }
-import ../share/letters { TaskId }
+import ../share/letters { max_tasks, TaskId }
 import ./plan
 import ./precedence { Restriction }
 import ./roles { Role }
@@ -52,6 +52,32 @@ pub inline fn orders_are_managed(before: State, after: State, tx: Tx) -> Bool {
   })
 }
 
+// A researcher's change takes an order back only by barring its sequence, or by having a task join
+// or leave its study.
+pub inline fn take_backs_have_a_cause(before: State, after: State, tx: Tx) -> Bool {
+  is_by_manager(tx) or after.orders.all_changes(before.orders, (key, old_order, new_order) => {
+    (some(previous), some(order)) = (old_order, new_order) else return true
+    not previous.is_released
+      or order.is_released
+      or plan.first_broken(after.restrictions, key.0, previous.sequence) is not none
+      or has_other_tasks(before, after, key.0)
+  })
+}
+
+fn has_other_tasks(before: State, after: State, study_id: Str) -> Bool {
+  claim result == any task: TaskId {
+    plan.is_active(before, study_id, task) != plan.is_active(after, study_id, task)
+  }
+
+  for task in 0..max_tasks {
+    if plan.is_active(before, study_id, task) != plan.is_active(after, study_id, task) {
+      return true
+    }
+  }
+
+  false
+}
+
 // A study's count of the orders that it has made never goes down, and a new order's number is one
 // that the count has just passed.
 pub inline fn order_numbers_are_new(before: State, after: State) -> Bool {
@@ -79,6 +105,14 @@ pub inline fn used_orders_are_fixed(before: State, after: State) -> Bool {
     previous = old_order else return true
     not previous.is_used
       or (new_order is some(order) and order.is_used and order.sequence == previous.sequence)
+  })
+}
+
+// `runs_add_up` ties `run` to the sessions' records, so this takes a record too.
+pub inline fn only_sessions_use_orders(before: State, after: State) -> Bool {
+  after.orders.all_changes(before.orders, (_, old_order, new_order) => {
+    order = new_order else return true
+    not order.is_used or old_order?.is_used == true or order.run > 0
   })
 }
 

@@ -130,6 +130,34 @@ test "an order's number is never given out again" {
   expect broken_rule("mori", db => db.studies.remove("faces")) == rule
 }
 
+fn force_take_back(edit db: State) {
+  _ = db.orders.update(released, order => { order.is_released = false })
+}
+
+test "a researcher only takes back an order by a restriction, or a task that joins or leaves" {
+  rule = "a researcher only takes back an order by a restriction, or a task that joins or leaves"
+  expect broken_rule("mori", force_take_back) == ""
+  expect broken_rule("aoi", force_take_back) == rule
+
+  // The order is CAB, so it breaks only the first of these restrictions.
+  (user, key, expected) = each(("aoi", ("faces", 0, 2), ""), ("ben", ("faces", 2, 0), rule))
+  expect broken_rule(user, db => {
+    db.restrictions.put(key, "")
+    force_take_back(edit db)
+  }) == expected
+
+  expect broken_rule("cho", db => {
+    db.tasks.put(("faces", 3), task_of("cho"))
+    orders.refit(edit db, "faces", 3)
+  }) == ""
+
+  // Neither renaming a task nor joining another study is a cause.
+  expect broken_rule("aoi", db => {
+    db.tasks.put((each("faces", "voices"), 0), task_of("aoi", name: "Recall"))
+    force_take_back(edit db)
+  }) == rule
+}
+
 test "only a manager can rearrange an order" {
   expect rule_for_order("mori", blocked, order => order.sequence.reverse()) == ""
   expect rule_for_order("aoi", blocked, order => order.sequence.reverse())
@@ -188,6 +216,20 @@ test "a session starts on a released order, and uses it" {
   expect broken_rule("aoi", db => force_session(edit db, released)) == ""
   expect broken_rule("mori", db => force_session(edit db, ready)) == rule
   expect broken_rule("mori", db => db.sessions.put(("faces", 1), session_on(released))) == rule
+}
+
+test "only a session marks an order as used" {
+  rule = "only a session marks an order as used"
+  user = each("aoi", "mori")
+  expect rule_for_order(user, each(ready, released), order => { order.is_used = true }) == rule
+  expect rule_for_order(user, released, order => {
+    order = Order { ..order, is_used: true, run: 1 }
+  }) == "an order's count of sessions is right"
+
+  expect broken_rule("mori", db => {
+    force_order(edit db, 5, orders_made: 5)
+    _ = db.orders.update(("faces", 5), order => { order.is_used = true })
+  }) == rule
 }
 
 test "a session, its order and its volunteer's code belong to one study" {

@@ -166,6 +166,12 @@ pub State is saved_state.Stored {
     )
     proved require kept_managed
 
+    kept_take_backs = tx.keeps_rule(
+      "a researcher only takes back an order by a restriction, or a task that joins or leaves",
+      rules.take_backs_have_a_cause(before, after, tx),
+    )
+    proved require kept_take_backs
+
     kept_numbers = tx.keeps_rule(
       "an order's number is never given out again",
       rules.order_numbers_are_new(before, after),
@@ -189,6 +195,12 @@ pub State is saved_state.Stored {
       rules.sessions_use_released_orders(before, after),
     )
     proved require kept_starts
+
+    kept_uses = tx.keeps_rule(
+      "only a session marks an order as used",
+      rules.only_sessions_use_orders(before, after),
+    )
+    proved require kept_uses
 
     kept_records = tx.keeps_rule(
       "a session's record is never removed or rewritten",

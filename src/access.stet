@@ -60,7 +60,17 @@ pub fn task(db: State, user: User, study_id: Str, id: TaskId, action: TaskAction
 }
 
 // A study's team is the managers, and the researchers who have a task in it.
+pub spec fn belongs_to_team(db: State, user: User, study_id: Str) -> Bool {
+  user.role >= Role.manager.rank() or any id: TaskId {
+    db.tasks.row((study_id, id)) is some(saved)
+      and saved.owner_id == user.id
+      and not saved.is_withdrawn
+  }
+}
+
 pub fn is_on_team(db: State, user: User, study_id: Str) -> Bool {
+  claim result == belongs_to_team(db, user, study_id)
+
   is_manager(user) or plan.has_task_of(db, study_id, user.id)
 }
 
@@ -80,7 +90,7 @@ pub fn session(db: State, user: User, study_id: Str, number: Int) -> Session {
 
 // This is the only way to read a volunteer's code, as a claim in main.stet says.
 pub fn volunteer(db: State, user: User, saved: Session) -> Text? {
-  claim if result is not none { is_on_team(db, user, saved.volunteer.owner) }
+  claim (result is not none) == belongs_to_team(db, user, saved.volunteer.owner)
 
   study_id = saved.volunteer.owner
   if not is_on_team(db, user, study_id) { return none }

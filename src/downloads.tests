@@ -1,7 +1,6 @@
 import calls { Edit }
 import csv
 import test_tabs
-import unicode
 import server/scenarios { TestClient }
 import ../share/letters { TaskId }
 import ./lab { a, b, c, d, Lab, lab_with_tasks, lab_with_two_tasks }

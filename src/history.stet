@@ -30,9 +30,21 @@ export query list(_user: User, db: State, study_id: Text, before: Text?) -> Hist
 
 // Adds one entry to each study in which something of note has happened.
 pub fn record(before: State, edit after: State, tx: Tx) {
+  claim keeps_entries(old after, after)
+
   for study_id, deeds in deeds_by_study(before, after) {
+    invariant keeps_entries(old after, after)
+
     number = after.history.count_under(study_id) + 1
     after.history.insert((study_id, number), Entry { by: tx.user_id, at: tx.now, deeds })
+  }
+}
+
+spec fn keeps_entries(before: State, after: State) -> Bool {
+  every key: (Text, Int) {
+    if before.history.row(key) is not none {
+      identical(after.history.row(key), before.history.row(key))
+    }
   }
 }
 

@@ -23,6 +23,12 @@ pub fn has_begun(db: State, study_id: Str) -> Bool {
 }
 
 pub fn has_task_of(db: State, study_id: Str, user_id: Str) -> Bool {
+  claim result == any id: TaskId {
+    db.tasks.row((study_id, id)) is some(task)
+      and task.owner_id == user_id
+      and not task.is_withdrawn
+  }
+
   db.tasks.all()
     .under(study_id)
     .values()

@@ -139,10 +139,11 @@ pub State is saved_state.Stored {
     State { names: _, studies: _, tasks: _, restrictions: _, orders: _, sessions: _, history: _ } =
       after
 
-    tx.guard_rule(
+    kept_names = tx.keeps_rule(
       "only a manager can set someone else's name",
       rules.names_are_own(before, after, tx),
     )
+    proved require kept_names
 
     kept_studies = tx.keeps_rule(
       "only a manager can change a study",
@@ -208,8 +209,14 @@ pub State is saved_state.Stored {
     )
     proved require kept_records
 
-    tx.guard_rule("only its team can run a study", rules.sessions_are_by_team(before, after, tx))
-    tx.guard_rule("the history is never rewritten", rules.history_is_fixed(before, after))
+    kept_team =
+      tx.keeps_rule("only its team can run a study", rules.sessions_are_by_team(before, after, tx))
+    proved require kept_team
+
+    kept_history =
+      tx.keeps_rule("the history is never rewritten", rules.history_is_fixed(before, after))
+    proved require kept_history
+
     tx.guard_rule(
       "only a manager can rearrange an order",
       rules.sequences_are_managed(before, after, tx),

@@ -24,17 +24,34 @@ pub data Balance {
 }
 
 export query counts(_user: User, db: State, study_id: Text, basis: Basis) -> Balance {
+  claim succeeds == db.studies.has(study_id)
+  claim if succeeds { is_right(result, db, study_id, basis) }
+
   _ = access.study(db, study_id)
   ids = plan.active_tasks(db, study_id)
-  orders = plan.weighted_orders(db, study_id, basis)
-  counted = Tally.of(orders)
+  counted = plan.tally_of(db, study_id, basis)
   limits = plan.limits(db, study_id)
   Balance {
-    sessions: orders.sum(order => order.sessions),
+    sessions: plan.weighted_orders(db, study_id, basis).sum(order => order.sessions),
     rows: ids.map(id => task_counts(tasks.label(db, study_id, id), ids, counted, limits)),
     position_evenness: counted.position_evenness(ids.size),
     follow_evenness: counted.follow_evenness(ids.size),
   }
+}
+
+// There's a row for each task that's in the study, and each count is of the saved orders' sessions.
+spec fn is_right(shown: Balance, db: State, study_id: Str, basis: Basis) -> Bool {
+  shown.sessions == plan.saved_orders(db, study_id).sum(row => plan.weight(row.1, basis))
+    and shown.rows.map(row => row.task.id) == plan.active_tasks(db, study_id)
+    and every row in shown.rows {
+      row.positions.size == shown.rows.size
+        and row.follows.size == shown.rows.size
+        and every i, column in shown.rows {
+          row.positions[i].sessions == plan.sessions_at(db, study_id, basis, row.task.id, i)
+            and row.follows[i].sessions
+              == plan.sessions_after(db, study_id, basis, row.task.id, column.task.id)
+        }
+    }
 }
 
 fn task_counts(task: TaskLabel, ids: [TaskId], counted: Tally, limits: Precedence) -> TaskCounts {

@@ -7,7 +7,6 @@ import ./designs
 import ./plan
 import ./restrictions { ListedRestriction }
 import ./state { max_orders, Order, State }
-import ./tally { Tally }
 import ./tasks { TaskLabel }
 
 pub type Planned = state.Planned
@@ -75,7 +74,7 @@ export mutation add(_: Staff, edit db: State, study_id: Text, count: OrderCount,
     )
   }
 
-  existing = Tally.of(plan.weighted_orders(db, study_id, :planned))
+  existing = plan.tally_of(db, study_id, :planned)
   for sequence in designs.build(ids, plan.limits(db, study_id), existing, count, planned) {
     study.orders_made += 1
     db.orders.insert((study_id, study.orders_made), Order { sequence, planned })
@@ -130,6 +129,10 @@ export mutation delete(_: Staff, edit db: State, seen: Seen<Arrangement>) {
 pub fn refit(edit db: State, study_id: Str, task: TaskId) {
   has_joined = plan.is_active(db, study_id, task)
   for key in db.orders.all().under(study_id).keys() {
+    invariant every other: (Text, Int) {
+      other.0 == study_id or db.orders.row(other) == (old db).orders.row(other)
+    }
+
     var order = db.orders.get(key) else continue
     if order.is_used {
       fail calls.invalid("Testing has begun, so tasks can't join or leave this study.")

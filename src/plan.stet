@@ -1,8 +1,8 @@
 // Reads a study's tasks, restrictions and orders as plain values.
 import ../share/letters { TaskId }
 import ./precedence { Precedence, Restriction }
-import ./state { Restrictions, State }
-import ./tally { WeightedOrder }
+import ./state { Order, Restrictions, State }
+import ./tally { Tally, WeightedOrder }
 
 pub fn is_active(db: State, study_id: Str, task: TaskId) -> Bool {
   db.tasks.get((study_id, task)) is some(saved) and not saved.is_withdrawn
@@ -10,11 +10,23 @@ pub fn is_active(db: State, study_id: Str, task: TaskId) -> Bool {
 
 // The tasks that haven't been withdrawn, from A onward.
 pub fn active_tasks(db: State, study_id: Str) -> List<TaskId> {
-  db.tasks.all()
-    .under(study_id)
-    .keys()
-    .map(key => key.1)
-    .filter(task => is_active(db, study_id, task))
+  claim every task: TaskId {
+    result.has(task) == (db.tasks.row((study_id, task)) is some(saved) and not saved.is_withdrawn)
+  }
+
+  claim result.strictly_sorted((earlier, later) => earlier < later)
+
+  keys = db.tasks.all().under(study_id).keys()
+  prove every j in 0..keys.size {
+    every i in 0..j { keys[i] < keys[j] }
+  }
+
+  ids = keys.map(key => key.1)
+  prove every j in 0..ids.size {
+    every i in 0..j { ids[i] < ids[j] }
+  }
+
+  ids.filter(task => is_active(db, study_id, task))
 }
 
 // Testing has begun once any order has been used.
@@ -64,9 +76,85 @@ pub fn first_broken(saved: Restrictions, study_id: Str, sequence: [TaskId]) -> R
 // Which of an order's sessions it's weighted by.
 pub type Basis = planned | run
 
+// A study's orders with their keys, from the lowest number up.
+pub fn orders_of(db: State, study_id: Str) -> List<((Text, Int), Order)> {
+  claim identical(result, saved_orders(db, study_id))
+
+  rows = db.orders.all().under(study_id).to_list()
+  spec wanted = saved_orders(db, study_id)
+  prove every j in 0..rows.size {
+    every i in 0..j { rows[i].0 < rows[j].0 }
+  }
+
+  prove every j in 0..wanted.size {
+    every i in 0..j { wanted[i].0 < wanted[j].0 }
+  }
+
+  prove every row in rows { wanted.has(row) }
+  prove every row in wanted { rows.has(row) }
+  proof same_members_sorted(rows, wanted, (a, b) => a.0 < b.0)
+  rows
+}
+
 pub fn weighted_orders(db: State, study_id: Str, basis: Basis) -> List<WeightedOrder> {
-  db.orders.all().under(study_id).values().map(order => WeightedOrder {
+  claim result.size == saved_orders(db, study_id).size
+  claim every i, row in saved_orders(db, study_id) {
+    result[i].sequence == row.1.sequence and result[i].sessions == weight(row.1, basis)
+  }
+
+  orders_of(db, study_id).map(((_, order)) => WeightedOrder {
     sequence: order.sequence,
     sessions: if basis is :planned { order.planned } else { order.run },
+  })
+}
+
+pub fn tally_of(db: State, study_id: Str, basis: Basis) -> Tally {
+  claim is_tally_of(result, db, study_id, basis)
+
+  Tally.of(weighted_orders(db, study_id, basis))
+}
+
+// What the counts should be, said of the saved rows.
+pub spec fn is_tally_of(counted: Tally, db: State, study_id: Str, basis: Basis) -> Bool {
+  every task: TaskId {
+    every other: TaskId {
+      counted.at(task, other) == sessions_at(db, study_id, basis, task, other)
+        and counted.after(task, other) == sessions_after(db, study_id, basis, task, other)
+    }
+  }
+}
+
+pub spec fn saved_orders(db: State, study_id: Str) -> [((Text, Int), Order)] {
+  db.orders.entries().filter(row => row.0.0 == study_id)
+}
+
+pub spec fn weight(order: Order, basis: Basis) -> Int {
+  match basis {
+    :planned => order.planned
+    :run => order.run
+  }
+}
+
+pub spec fn sessions_at(
+  db: State,
+  study_id: Str,
+  basis: Basis,
+  task: TaskId,
+  position: Int,
+) -> Int {
+  saved_orders(db, study_id).sum(row => {
+    if row.1.sequence.get(position) == task { weight(row.1, basis) } else { 0 }
+  })
+}
+
+pub spec fn sessions_after(
+  db: State,
+  study_id: Str,
+  basis: Basis,
+  task: TaskId,
+  previous: TaskId,
+) -> Int {
+  saved_orders(db, study_id).sum(row => {
+    tally.sessions_after(row.1.sequence, row.1.sequence.size, weight(row.1, basis), task, previous)
   })
 }

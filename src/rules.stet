@@ -2,7 +2,7 @@
 // it was before a change and as it is after, and says whether the change keeps the rule.
 // They're inline so that the prover can follow them through a mutation's loops.
 import server/saved_state { Tx }
-import ../share/letters { max_tasks, TaskId }
+import ../share/letters { TaskId }
 import ./plan
 import ./precedence { Restriction }
 import ./roles { Role }
@@ -60,22 +60,14 @@ pub inline fn take_backs_have_a_cause(before: State, after: State, tx: Tx) -> Bo
     not previous.is_released
       or order.is_released
       or plan.first_broken(after.restrictions, key.0, previous.sequence) is not none
-      or has_other_tasks(before, after, key.0)
+      or not has_same_tasks(before, after, key.0)
   })
 }
 
-fn has_other_tasks(before: State, after: State, study_id: Str) -> Bool {
-  claim result == any task: TaskId {
-    plan.is_active(before, study_id, task) != plan.is_active(after, study_id, task)
-  }
-
-  for task in 0..max_tasks {
-    if plan.is_active(before, study_id, task) != plan.is_active(after, study_id, task) {
-      return true
-    }
-  }
-
-  false
+inline fn has_same_tasks(before: State, after: State, study_id: Str) -> Bool {
+  after.tasks.all_changes(before.tasks, (key, old_task, new_task) => {
+    key.0 != study_id or (old_task?.is_withdrawn else true) == (new_task?.is_withdrawn else true)
+  })
 }
 
 // A study's count of the orders that it has made never goes down, and a new order's number is one

@@ -27,7 +27,7 @@ pub type Advice = swap(Suggestion) | already_even | no_drafts | nothing_helps
 
 export query advice(_user: User, db: State, study_id: Text) -> Advice {
   _ = access.study(db, study_id)
-  counted = Tally.of(plan.weighted_orders(db, study_id, :planned))
+  counted = plan.tally_of(db, study_id, :planned)
   if best_proposal(db, study_id, counted) is some(proposal) {
     return :swap(describe(db, proposal, counted))
   }
@@ -79,7 +79,7 @@ fn describe(db: State, proposal: Proposal, before: Tally) -> Suggestion {
 export mutation accept(_: Staff, edit db: State, seen: Seen<Proposal>) {
   id = seen.value.arrangement.id
   var order = access.order_to_edit(db, id)
-  counted = Tally.of(plan.weighted_orders(db, id.study_id, :planned))
+  counted = plan.tally_of(db, id.study_id, :planned)
   outdated = "The orders have changed, and that's no longer the swap to make."
   current = best_proposal(db, id.study_id, counted) else fail calls.invalid(outdated)
   seen.check_unchanged(current, message: outdated)

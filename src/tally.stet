@@ -52,7 +52,7 @@ spec fn sessions_at(
   if position < size and sequence.get(position) == task { sessions } else { 0 }
 }
 
-spec fn sessions_after(
+pub spec fn sessions_after(
   sequence: [TaskId],
   size: Int,
   sessions: Int,

@@ -4,12 +4,15 @@
 // when they're equal.
 import ../share/letters { TaskId }
 import ./precedence { Restriction }
+import ./swap_gains { swap_gain }
 import ./tally { Tally, WeightedOrder }
 
 // `order` is an index into the orders that were searched, and the other two are positions in it.
 pub data Swap { order: Size, first: Size, second: Size }
 
 pub fn swapped(sequence: [TaskId], first: Size, second: Size) -> List<TaskId> {
+  claim result == sequence.swapped(first, second)
+
   var changed = sequence.list()
   changed.swap(first, second)
   changed
@@ -18,14 +21,31 @@ pub fn swapped(sequence: [TaskId], first: Size, second: Size) -> List<TaskId> {
 // `counted` is the tally of all of a study's orders, and `drafts` are those that may be changed. Of
 // two swaps that do as much for the positions, it picks the one that does more for the carry-over.
 pub fn best_swap(counted: Tally, drafts: [WeightedOrder], restrictions: [Restriction]) -> Swap? {
-  claim if result is some(swap) { is_sound(swap, counted, drafts, restrictions) }
+  claim if result is some(swap) {
+    is_allowed(swap, drafts, restrictions) and gain_of(swap, counted, drafts) > 0
+  }
+
+  claim every other: Swap {
+    if is_allowed(other, drafts, restrictions) {
+      gain_of(other, counted, drafts) <= gain_of(result, counted, drafts)
+    }
+  }
 
   var best: Swap? = none, best_gains = (0, 0)
   for index, draft in drafts {
+    invariant best_gains.0 == gain_of(best, counted, drafts)
+    invariant is_best_before((index, 0, 0), best, counted, drafts, restrictions)
+
     var others = copy counted
     others.add(draft.sequence, -draft.sessions)
     for second in 0..draft.sequence.size {
+      invariant best_gains.0 == gain_of(best, counted, drafts)
+      invariant is_best_before((index, second, 0), best, counted, drafts, restrictions)
+
       for first in 0..second {
+        invariant best_gains.0 == gain_of(best, counted, drafts)
+        invariant is_best_before((index, second, first), best, counted, drafts, restrictions)
+
         gain = position_gain(counted, draft, first, second)
         if gain <= 0 or gain < best_gains.0 { continue }
 
@@ -41,21 +61,44 @@ pub fn best_swap(counted: Tally, drafts: [WeightedOrder], restrictions: [Restric
   best
 }
 
-// The four counts that the swap changes end up more even, and the order keeps every restriction
-// that it kept before.
-spec fn is_sound(
-  swap: Swap,
+// The swap is within a draft, which keeps every restriction that it kept before.
+pub spec fn is_allowed(swap: Swap, drafts: [WeightedOrder], restrictions: [Restriction]) -> Bool {
+  Swap { order, first, second } = swap
+  drafts.get(order) is some(draft)
+    and first < second < draft.sequence.size
+    and every restriction in restrictions {
+      if restriction.is_broken_by(draft.sequence.swapped(first, second)) {
+        restriction.is_broken_by(draft.sequence)
+      }
+    }
+}
+
+pub spec fn gain_of(swap: Swap?, counted: Tally, drafts: [WeightedOrder]) -> Int {
+  Swap { order, first, second } = swap else return 0
+  swap_gain(
+    (task, position) => counted.count_at(task, position),
+    drafts[order].sequence,
+    drafts[order].sessions,
+    first,
+    second,
+  )
+}
+
+// `reached` is how far the search has got, in the order of its loops.
+spec fn is_best_before(
+  reached: (Int, Int, Int),
+  best: Swap?,
   counted: Tally,
   drafts: [WeightedOrder],
   restrictions: [Restriction],
 ) -> Bool {
-  Swap { order, first, second } = swap
-  drafts.get(order) is some(draft)
-    and first < second < draft.sequence.size
-    and position_gain(counted, draft, first, second) > 0
-    and every restriction in restrictions {
-      if restriction.is_broken_by(swapped(draft.sequence, first, second)) {
-        restriction.is_broken_by(draft.sequence)
+  (if best is some(swap) {
+    is_allowed(swap, drafts, restrictions) and gain_of(swap, counted, drafts) > 0
+  })
+    and every other: Swap {
+      if (other.order, other.second, other.first) < reached
+          and is_allowed(other, drafts, restrictions) {
+        gain_of(other, counted, drafts) <= gain_of(best, counted, drafts)
       }
     }
 }
@@ -69,11 +112,7 @@ fn position_gain(counted: Tally, draft: WeightedOrder, first: Size, second: Size
 }
 
 fn move_gain(from: Int, to: Int, sessions: Int) -> Int {
-  claim result
-    == from * from
-      + to * to
-      - (from - sessions) * (from - sessions)
-      - (to + sessions) * (to + sessions)
+  claim result == swap_gains.move_gain(from, to, sessions)
 
   2 * sessions * (from - to - sessions)
 }

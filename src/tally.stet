@@ -13,6 +13,8 @@ pub type Tally {
 
 pub fn Tally.at(self, task: TaskId, position: Int) -> Int { @positions[task][position] }
 
+pub spec fn Tally.count_at(self, task: Int, position: Int) -> Int { @positions[task][position] }
+
 pub fn Tally.after(self, task: TaskId, previous: TaskId) -> Int { @follows[task][previous] }
 
 pub fn Tally.of(orders: [WeightedOrder]) -> Tally {

@@ -53,8 +53,17 @@ fn restrictions_in(saved: Restrictions, study_id: Str) -> List<Restriction> {
 
 // A restriction lies dormant while either of its tasks is withdrawn.
 pub fn active_restrictions(db: State, study_id: Str) -> List<Restriction> {
+  claim every it: Restriction { result.has(it) == is_in_force(db, study_id, it) }
+
   restrictions_in(db.restrictions, study_id)
     .filter(it => is_active(db, study_id, it.task) and is_active(db, study_id, it.barred))
+}
+
+pub spec fn is_in_force(db: State, study_id: Str, restriction: Restriction) -> Bool {
+  Restriction { task, barred } = restriction
+  db.restrictions.row((study_id, task, barred)) is not none
+    and db.tasks.row((study_id, task))?.is_withdrawn == false
+    and db.tasks.row((study_id, barred))?.is_withdrawn == false
 }
 
 pub fn limits(db: State, study_id: Str) -> Precedence {
@@ -135,13 +144,7 @@ pub spec fn weight(order: Order, basis: Basis) -> Int {
   }
 }
 
-pub spec fn sessions_at(
-  db: State,
-  study_id: Str,
-  basis: Basis,
-  task: TaskId,
-  position: Int,
-) -> Int {
+pub spec fn sessions_at(db: State, study_id: Str, basis: Basis, task: Int, position: Int) -> Int {
   saved_orders(db, study_id).sum(row => {
     if row.1.sequence.get(position) == task { weight(row.1, basis) } else { 0 }
   })

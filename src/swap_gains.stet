@@ -82,6 +82,14 @@ pub proof fn gain_is_the_fall(
   )
 }
 
+pub proof fn same_counts(one: fn(Int, Int) -> Int, other: fn(Int, Int) -> Int) {
+  require every task in 0..max_tasks {
+    every position in 0..max_tasks { one(task, position) == other(task, position) }
+  }
+
+  claim sum_of_squares(one) == sum_of_squares(other)
+}
+
 // Two sums whose terms differ in at most two places differ by just that much.
 proof fn differ_at_two(size: Int, f: fn(Int) -> Int, g: fn(Int) -> Int, one: Int, other: Int) {
   require size >= 0 and one >= 0 and other >= 0

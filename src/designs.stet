@@ -20,12 +20,19 @@ pub fn build(
   count: Size,
   sessions: Int,
 ) -> List<List<TaskId>> {
+  proved require tasks.all_distinct(task => task)
+  claim result.size == count and every built in result { has_each_once(built, tasks) }
+
   var sequences = List.filled_by(count, row => mended(williams_row(tasks, row), limits))
   var counted = copy existing, rng = random.new(1)
   for sequence in sequences { counted.add(sequence, sessions) }
 
   for _ in 0..rounds(tasks.size, count) {
+    invariant sequences.size == count and every built in sequences { has_each_once(built, tasks) }
+
     for edit sequence in sequences {
+      invariant sequences.size == count and every built in sequences { has_each_once(built, tasks) }
+
       counted.add(sequence, -sessions)
       sequence = improved(sequence, counted, limits, edit rng)
       counted.add(sequence, sessions)
@@ -35,24 +42,42 @@ pub fn build(
   sequences
 }
 
+pub spec fn has_each_once(sequence: [TaskId], tasks: [TaskId]) -> Bool {
+  sequence.all_distinct(task => task)
+    and every task: TaskId { sequence.has(task) == tasks.has(task) }
+}
+
 // A round takes about count × tasks⁴ steps, so the largest studies get fewer.
 fn rounds(task_count: Int, count: Int) -> Int {
   (20_000_000 / max(1, count * task_count.pow(4))).clamp(1, 200)
 }
 
 // The square is relabeled so that its first row has the tasks as they're given.
-fn williams_row(tasks: [TaskId], row: Int) -> List<TaskId> {
+fn williams_row(tasks: [TaskId], row: Size) -> List<TaskId> {
+  claim if tasks.all_distinct(task => task) { has_each_once(result, tasks) }
+
   size = tasks.size
   zigzag = List.filled_by(size, i => if i % 2 == 1 { (i + 1) / 2 } else { (size - i / 2) % size })
+  prove zigzag.all_distinct(step => step) and every step in zigzag { 0 <= step < size }
+  prove zigzag.all_distinct(step => (step + row) % size)
   sequence =
     zigzag.map(step => tasks[zigzag.find((step + row) % size) else panic("it has every step")])
+  prove if tasks.all_distinct(task => task) { has_each_once(sequence, tasks) } by {
+    prove sequence.all_distinct(task => task)
+    pigeonhole(sequence, task => task, tasks)
+  }
+
   if row / size % 2 == 1 { sequence.reversed() } else { sequence }
 }
 
 // Holds each task back until all those that have to precede it have been placed.
 fn mended(sequence: [TaskId], limits: Precedence) -> List<TaskId> {
+  claim is_permutation(result, sequence)
+
   var waiting = sequence.list(), placed = List<TaskId>()
   while not waiting.is_empty() {
+    invariant is_permutation(placed + waiting, sequence)
+
     next = waiting.find_where(task => not waiting.any(other => limits.must_precede(other, task)))
       else panic("the limits have no circle")
     placed.push(waiting.remove(next))
@@ -69,6 +94,8 @@ fn improved(
   limits: Precedence,
   edit rng: random.Rng,
 ) -> List<TaskId> {
+  claim is_permutation(result, sequence)
+
   kept = climbed(sequence.list(), others, limits)
   var shuffled = sequence.list()
   rng.shuffle(edit shuffled)
@@ -82,6 +109,8 @@ fn improved(
 
 // Makes allowed swaps for as long as one helps.
 fn climbed(take sequence: List<TaskId>, others: Tally, limits: Precedence) -> List<TaskId> {
+  claim is_permutation(result, old sequence)
+
   var least = overlap(sequence, others)
   loop {
     at_start = copy least

@@ -128,12 +128,20 @@ export mutation delete(_: Staff, edit db: State, seen: Seen<Arrangement>) {
 // goes last, for the manager to place. No order is still the one that they released.
 pub fn refit(edit db: State, study_id: Str, task: TaskId) {
   has_joined = plan.is_active(db, study_id, task)
-  for key in db.orders.all().under(study_id).keys() {
+  keys = db.orders.keys_in(:under(study_id))
+  for done, key in keys {
     invariant every other: (Text, Int) {
-      other.0 == study_id or db.orders.row(other) == (old db).orders.row(other)
+      if keys[..done].has(other) {
+        (old db).orders.row(other) is some(was)
+          and not was.is_used
+          and db.orders.row(other) is some(now)
+          and is_refitted(was, now, task, has_joined)
+      } else {
+        db.orders.row(other) == (old db).orders.row(other)
+      }
     }
 
-    var order = db.orders.get(key) else continue
+    var order = db.orders.get(key) else panic("it was just listed")
     if order.is_used {
       fail calls.invalid("Testing has begun, so tasks can't join or leave this study.")
     }
@@ -144,7 +152,20 @@ pub fn refit(edit db: State, study_id: Str, task: TaskId) {
   }
 }
 
+spec fn is_refitted(was: Order, now: Order, task: TaskId, has_joined: Bool) -> Bool {
+  now == Order { ..was, sequence: now.sequence, is_released: false }
+    and only_changes(was.sequence, now.sequence, task, has_joined)
+}
+
+spec fn only_changes(before: [TaskId], after: [TaskId], task: TaskId, has_joined: Bool) -> Bool {
+  (if before.all_distinct(it => it) { after.all_distinct(it => it) }) and every other: TaskId {
+    after.has(other) == if other == task { has_joined } else { before.has(other) }
+  }
+}
+
 fn refitted(sequence: [TaskId], task: TaskId, has_joined: Bool) -> List<TaskId> {
+  claim only_changes(sequence, result, task, has_joined)
+
   var others = sequence.filter(other => other != task)
   if has_joined { others.push(task) }
   others

@@ -230,4 +230,18 @@ pub spec fn spoils_no_task(db: State) -> Bool {
   }
 }
 
-pub proof fn a_new_server_spoils_no_task() { claim spoils_no_task(State {}) }
+// What `orders_are_complete` is there for, said in the same way: every order has each task that's
+// in its study once, and no other.
+pub spec fn runs_each_task_once(db: State) -> Bool {
+  every key: (Text, Int) {
+    if db.orders.row(key) is some(order) {
+      order.sequence.all_distinct(task => task) and every task: TaskId {
+        order.sequence.has(task) == (db.tasks.row((key.0, task))?.is_withdrawn == false)
+      }
+    }
+  }
+}
+
+pub proof fn a_new_server_is_sound() {
+  claim spoils_no_task(State {}) and runs_each_task_once(State {})
+}

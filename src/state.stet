@@ -226,6 +226,7 @@ pub State is saved_state.Stored {
     // them. The `if` leaves out the tests that break a rule on purpose.
     if not tx.skips_proof {
       proved require if rules.spoils_no_task(before) { rules.spoils_no_task(after) }
+      proved require if rules.runs_each_task_once(before) { rules.runs_each_task_once(after) }
     }
   }
 

@@ -87,9 +87,14 @@ fn orders_made(db: State, study_id: Str) -> Int { db.studies.get(study_id)?.orde
 pub inline fn sequences_are_managed(before: State, after: State, tx: Tx) -> Bool {
   is_by_manager(tx) or after.orders.all_changes(before.orders, (_, old_order, new_order) => {
     (some(previous), some(order)) = (old_order, new_order) else return true
-    order.sequence.filter(task => previous.sequence.has(task))
-      == previous.sequence.filter(task => order.sequence.has(task))
+    keeps_places(previous.sequence, order.sequence)
   })
+}
+
+pub fn keeps_places(before: [TaskId], after: [TaskId]) -> Bool {
+  claim if before == after { result }
+
+  after.filter(task => before.has(task)) == before.filter(task => after.has(task))
 }
 
 pub inline fn used_orders_are_fixed(before: State, after: State) -> Bool {

@@ -217,16 +217,17 @@ pub State is saved_state.Stored {
       tx.keeps_rule("the history is never rewritten", rules.history_is_fixed(before, after))
     proved require kept_history
 
-    tx.guard_rule(
-      "only a manager can rearrange an order",
-      rules.sequences_are_managed(before, after, tx),
-    )
+    is_in_sequence = rules.sequences_are_managed(before, after, tx)
+    tx.guard_rule("only a manager can rearrange an order", is_in_sequence)
 
     // The rules look only at the rows that changed, so this shows that they're enough for all of
     // them. The `if` leaves out the tests that break a rule on purpose.
     if not tx.skips_proof {
       proved require if rules.spoils_no_task(before) { rules.spoils_no_task(after) }
       proved require if rules.runs_each_task_once(before) { rules.runs_each_task_once(after) }
+
+      // This rests on the line above, since a task that joins mustn't be in an order already.
+      proved require if rules.runs_each_task_once(before) { is_in_sequence }
     }
   }
 

@@ -1,10 +1,12 @@
 import test_tabs { becomes_true, css, wait }
 import server/scenarios { anonymous }
 import server/two_worlds
-import ./lab { a, b, c, d, lab_with_tasks }
+import ./lab { a, b, c, d, Lab, lab_with_tasks, lab_with_two_tasks }
 import ./main { play }
 import ./people { invited }
 import ./releases
+import ./state { StudyDetails }
+import ./studies
 
 test "a researcher starts a session, follows its sheet, and finds it in the log"
     with scenarios, test_tabs {
@@ -110,5 +112,31 @@ test "someone outside a study's team can't tell who its volunteers are" with sce
     )
     expect cho.send(Server.session_log.list(lab.study)) fails e and e.kind is :forbidden
     expect cho.send(Server.session_log.run_sheet(lab.study, 1)) fails e and e.kind is :forbidden
+  })
+}
+
+// The proof in privacy.stet only covers calls about the study that someone is kept out of.
+test "someone on another study's team can't tell who this one's volunteers are" with scenarios {
+  set_time_limit(5m)
+  two_worlds.run(play, worlds => {
+    (lab, (cho, _)) = (lab_with_two_tasks(), invited("cho"))
+    cho.send(Server.tasks.set_withdrawn(lab.study, lab.add_task(cho, "Gone"), true))
+    lab.release(lab.add_order([a, b], planned: 3))
+    study = lab.mori.send(Server.studies.create(StudyDetails { title: "Voices", notes: "" }))
+    hers = Lab { mori: lab.mori, aoi: cho, ben: cho, study }
+    _ = (hers.add_task(cho, "Pitch"), hers.add_task(cho, "Accent"))
+    hers.release(hers.add_order([a, b], planned: 3))
+
+    _ = worlds.secretly_either(
+      owner: lab.aoi,
+      outsiders: [copy cho],
+      () => lab.aoi.post_call(Server.sessions.start(lab.study, "Tanaka01")),
+      () => lab.aoi.post_call(Server.sessions.start(lab.study, "Suzuki02")),
+    )
+
+    // She tries a guess in both studies. A volunteer may sit each of them once.
+    expect cho.send(Server.sessions.start(lab.study, "Tanaka01")) fails e and e.kind is :forbidden
+    expect hers.start("Tanaka01") == 1
+    expect cho.send(Server.session_log.list(study)).sessions.map(it => it.volunteer) == ["Tanaka01"]
   })
 }

@@ -5,6 +5,7 @@ import server/backend { Tx, User }
 import server/private_rows { Private }
 import ./access
 import ./orders { OrderId }
+import ./plan
 import ./state { Order, Session, State, volunteer_key }
 
 pub type VolunteerCode = state.VolunteerCode
@@ -26,14 +27,43 @@ pub fn next_order(db: State, study_id: Str) -> Int? {
     }
   }
 
+  // No other order with a place left is further behind, and a tie goes to the lowest number.
+  claim if result is some(number) and db.orders.row((study_id, number)) is some(order) {
+    every other_number: Int {
+      if db.orders.row((study_id, other_number)) is some(other) and has_a_place(other) {
+        comes_first(number, order, other_number, other)
+      }
+    }
+  }
+
   var next: (Int, Order)? = none
-  for (key, order) in db.orders.all().under(study_id).to_list() {
+  rows = plan.orders_of(db, study_id)
+  for done, row in rows {
+    invariant if next is some((number, best)) {
+      has_a_place(best)
+        and rows[..done].has(((study_id, number), best))
+        and every seen in rows[..done] {
+          if has_a_place(seen.1) { comes_first(number, best, seen.0.1, seen.1) }
+        }
+    } else {
+      every seen in rows[..done] { not has_a_place(seen.1) }
+    }
+
+    (key, order) = row
     if not order.is_released or order.run == order.planned { continue }
     if next is some((_, best)) and not is_further_behind(order, best) { continue }
     next = (key.1, copy order)
   }
 
   next.map(chosen => chosen.0)
+}
+
+spec fn has_a_place(order: Order) -> Bool { order.is_released and order.run < order.planned }
+
+// Compares (run + ½) / planned for two orders.
+spec fn comes_first(number: Int, order: Order, other_number: Int, other: Order) -> Bool {
+  lead = (2 * order.run + 1) * other.planned - (2 * other.run + 1) * order.planned
+  lead < 0 or (lead == 0 and number <= other_number)
 }
 
 // This is Sainte-Laguë's method, which compares how far along each would be halfway through its

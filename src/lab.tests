@@ -44,6 +44,14 @@ pub fn lab_with_two_tasks() -> Lab {
   lab
 }
 
+// The same people, in a new study that has the tasks of `lab_with_two_tasks`.
+pub fn Lab.another_study(self) -> Lab {
+  study = @mori.send(Server.studies.create(StudyDetails { title: "Voices", notes: "" }))
+  other = Lab { ..self, study }
+  _ = (other.add_task(@aoi, "Pitch"), other.add_task(@ben, "Accent"))
+  other
+}
+
 pub fn Lab.add_task(self, owner: TestClient, name: Str, minutes: Int = 5) -> TaskId {
   owner.send(Server.tasks.add(@study, TaskDetails { name, minutes, notes: "" }))
 }

@@ -47,6 +47,11 @@ test "a manager can't give a role, or change their equals or an admin" with scen
     for person in ann.send(Server.people.list()) {
       expect ann.send(Server.people.set_disabled(person.id, true)) fails e and e.kind is :forbidden
     }
+
+    (_, researcher_id) = invited("di")
+    for role in Role.all {
+      expect ann.send(Server.people.set_role(researcher_id, role)) fails e and e.kind is :forbidden
+    }
   })
 }
 

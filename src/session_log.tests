@@ -5,8 +5,6 @@ import ./lab { a, b, c, d, Lab, lab_with_tasks, lab_with_two_tasks }
 import ./main { play }
 import ./people { invited }
 import ./releases
-import ./state { StudyDetails }
-import ./studies
 
 test "a researcher starts a session, follows its sheet, and finds it in the log"
     with scenarios, test_tabs {
@@ -122,9 +120,7 @@ test "someone on another study's team can't tell who this one's volunteers are" 
     (lab, (cho, _)) = (lab_with_two_tasks(), invited("cho"))
     cho.send(Server.tasks.set_withdrawn(lab.study, lab.add_task(cho, "Gone"), true))
     lab.release(lab.add_order([a, b], planned: 3))
-    study = lab.mori.send(Server.studies.create(StudyDetails { title: "Voices", notes: "" }))
-    hers = Lab { mori: lab.mori, aoi: cho, ben: cho, study }
-    _ = (hers.add_task(cho, "Pitch"), hers.add_task(cho, "Accent"))
+    hers = Lab { ..lab, aoi: cho, ben: cho }.another_study()
     hers.release(hers.add_order([a, b], planned: 3))
 
     _ = worlds.secretly_either(
@@ -137,6 +133,7 @@ test "someone on another study's team can't tell who this one's volunteers are" 
     // She tries a guess in both studies. A volunteer may sit each of them once.
     expect cho.send(Server.sessions.start(lab.study, "Tanaka01")) fails e and e.kind is :forbidden
     expect hers.start("Tanaka01") == 1
-    expect cho.send(Server.session_log.list(study)).sessions.map(it => it.volunteer) == ["Tanaka01"]
+    expect cho.send(Server.session_log.list(hers.study)).sessions.map(it => it.volunteer)
+      == ["Tanaka01"]
   })
 }

@@ -6,6 +6,7 @@ import ./people { invited }
 import ./releases
 import ./tasks
 import ./restrictions
+import ./session_log
 
 test "sessions use the released orders in proportion to their plans, and then stop" with scenarios {
   play(() => {
@@ -88,6 +89,15 @@ test "a volunteer takes part once, however their code is typed" with scenarios {
     // Canceling twice frees one place, and the code.
     for _ in 0..2 { lab.aoi.send(Server.sessions.cancel(lab.study, first)) }
     expect lab.orders()[0].run == 0 and lab.start("P017") == 2
+  })
+}
+
+test "a code is saved without the spaces around it" with scenarios {
+  play(() => {
+    lab = lab_with_tasks()
+    lab.release(lab.add_order([a, b, c, d]))
+    sheet = lab.aoi.send(Server.session_log.run_sheet(lab.study, lab.start("\u{3000}Ｐ 017 ")))
+    expect sheet.session.volunteer == "Ｐ 017"
   })
 }
 

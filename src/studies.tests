@@ -1,6 +1,14 @@
 import test_tabs { css, open_tab }
 import server/scenarios { anonymous, becomes_true, kill, start }
-import ./lab { empty_lab }
+import ./lab { a, b, empty_lab, Lab, lab_with_two_tasks }
+import ./balance
+import ./downloads
+import ./history
+import ./orders
+import ./restrictions
+import ./session_log
+import ./sessions
+import ./suggestions
 import ./main { play }
 import ./people { invited }
 
@@ -54,5 +62,59 @@ test "a study can be deleted until it has had a task" with scenarios, test_tabs 
     mori.click("Delete study")
     mori.click("Delete")
     expect mori.texts(css(".study h2")) == ["Faces"]
+  })
+}
+
+// The reply to each query about a study.
+fn all_replies(lab: Lab) -> List<Text> {
+  (mori, study) = (lab.mori, lab.study)
+  replies = [
+    mori.post_call(Server.studies.one(study)),
+    mori.post_call(Server.tasks.list(study)),
+    mori.post_call(Server.restrictions.list(study)),
+    mori.post_call(Server.reviews.due(study)),
+    mori.post_call(Server.orders.board(study)),
+    mori.post_call(Server.balance.counts(study, :planned)),
+    mori.post_call(Server.balance.counts(study, :run)),
+    mori.post_call(Server.suggestions.advice(study)),
+    mori.post_call(Server.session_log.list(study)),
+    mori.post_call(Server.downloads.sessions(study)),
+    mori.post_call(Server.history.list(study, none)),
+  ]
+  expect replies.all(reply => reply.status() == 200)
+  replies.map(reply => reply.body.utf8_lossy())
+}
+
+test "work on other studies changes nothing in this one" with scenarios {
+  play(() => {
+    earlier = lab_with_two_tasks()
+    (lab, later) = (earlier.another_study(), earlier.another_study())
+    lab.release(lab.add_order([b, a], planned: 2))
+    before = all_replies(lab)
+
+    for other in [earlier, later] {
+      _ = other.add_task(other.aoi, "Spare")
+      other.aoi.send(Server.tasks.set_withdrawn(other.study, 2, true))
+      other.restrict(other.aoi, a, barred: b)
+      other.release(other.add_order([a, b], planned: 3))
+      other.mori.send(Server.orders.add(other.study, 59, 1))
+      _ = other.start("P1")
+    }
+
+    expect all_replies(lab) == before
+
+    // Nor do they use up its orders, its letters or its volunteers, or begin its testing.
+    expect lab.add_order([a, b]).number == 2 and lab.add_task(lab.ben, "Late") == 2
+    lab.release(lab.orders()[0].arrangement.id)
+    expect lab.start("P1") == 1
+  })
+}
+
+test "testing has begun even if the only session was canceled" with scenarios {
+  play(() => {
+    lab = lab_with_two_tasks()
+    lab.release(lab.add_order([a, b]))
+    lab.aoi.send(Server.sessions.cancel(lab.study, lab.start("P1")))
+    expect lab.ben.send(Server.studies.one(lab.study)).stage is :testing
   })
 }

@@ -80,3 +80,13 @@ test "a suggestion weighs each order by its sessions" with scenarios, test_tabs 
     expect lab.advice() is :swap(it) and it.proposal.arrangement.id == light
   })
 }
+
+test "positions that are nearly even aren't called even" with scenarios {
+  play(() => {
+    lab = lab_with_two_tasks()
+    (first, _) = (lab.add_order([a, b], planned: 999), lab.add_order([b, a], planned: 998))
+    expect lab.advice() is :nothing_helps
+    lab.mori.send(Server.orders.set_planned(first, 998))
+    expect lab.advice() is :already_even
+  })
+}

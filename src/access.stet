@@ -1,6 +1,6 @@
 // Who may see and do what. Queries and mutations get their rows from these functions, and don't
 // test the user themselves. An export that's only for managers takes `Staff`.
-import calls
+import calls { CallError }
 import server/backend { User }
 import server/private_rows
 import ../share/letters { TaskId }
@@ -14,8 +14,10 @@ pub fn is_manager(user: User) -> Bool { user.role >= Role.manager.rank() }
 
 // Everyone in the lab may see every study.
 pub fn study(db: State, study_id: Str) -> Study {
-  db.studies.get(study_id) else fail calls.not_found("There's no such study.")
+  db.studies.get(study_id) else fail no_such_study()
 }
+
+pub fn no_such_study() -> CallError { calls.not_found("There's no such study.") }
 
 pub fn order(db: State, id: OrderId) -> Order {
   db.orders.get((id.study_id, id.number)) else fail calls.not_found("That order has been deleted.")
@@ -76,11 +78,11 @@ pub fn is_on_team(db: State, user: User, study_id: Str) -> Bool {
 
 pub fn check_on_team(db: State, user: User, study_id: Str) {
   _ = study(db, study_id)
-  if not is_on_team(db, user, study_id) {
-    fail calls.forbidden(
-      "Sessions are only for managers, and researchers with a task in this study."
-    )
-  }
+  if not is_on_team(db, user, study_id) { fail not_on_team() }
+}
+
+pub fn not_on_team() -> CallError {
+  calls.forbidden("Sessions are only for managers, and researchers with a task in this study.")
 }
 
 pub fn session(db: State, user: User, study_id: Str, number: Int) -> Session {

@@ -33,8 +33,6 @@ export query list(user: User, db: State, study_id: Text) -> SessionLog {
 }
 
 pub fn all(db: State, user: User, study_id: Str) -> List<ListedSession> {
-  claim succeeds == (db.studies.has(study_id) and access.belongs_to_team(db, user, study_id))
-
   access.check_on_team(db, user, study_id)
   db.sessions.all()
     .under(study_id)

@@ -17,14 +17,19 @@ Who may do what:
 - Anyone in the lab can put a task of their own into a study, and only they can edit it.
 - Only a task's researcher can add or lift a restriction on it. A manager or an admin can't.
 - Only a manager can create a study, build its orders, set how many sessions use each, or release one.
+- Only a manager can take an order back by hand. A researcher's change does so only by a restriction
+  that the order breaks, or by a task that joins or leaves.
 - Only a study's team can start or cancel its sessions.
+- A study can only be deleted if it has never had a task.
 - An admin is a manager who can also give out roles.
 
 Orders:
 - No order is released while it breaks a restriction.
 - Every order has each of the study's tasks exactly once.
 - An order that's been used is never edited or deleted, and a released one is taken back first.
-- A session only starts on a released order, and never beyond the number planned for it.
+- An order's number is never given out again.
+- A session only starts on a released order of its own study, and never beyond the number planned for
+  it. Nothing else makes an order used.
 - No volunteer sits the same study twice.
 - The record of a session is never removed or rewritten. It can only be marked as canceled.
 
@@ -40,7 +45,7 @@ The download:
 
 ## Other rules that a user would notice
 - A study has up to 26 tasks, counting withdrawn ones, and 60 orders of up to 999 sessions each.
-- A task keeps its letter, and an order's number is never given out again.
+- A task keeps its letter.
 - A task's researcher or a manager can withdraw it, but only its researcher can put it back. Its
   restrictions, and those against it, lie dormant meanwhile and come back with it.
 - A task that joins goes last in every order. When one joins or leaves, every released order goes
@@ -65,7 +70,6 @@ The download:
   an apostrophe. So the codes `=1+1` and `'=1+1` both come out as `'=1+1`, and only their sessions'
   numbers tell them apart.
 - The ticks on a run sheet aren't saved.
-- A study can only be deleted if it has never had a task.
 
 The owner has decided these:
 - If a researcher adds a restriction that a released order breaks, the restriction wins. The order is

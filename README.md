@@ -14,23 +14,39 @@ NOTES.md has the rules, and what the owner has decided. Start reading the code a
 - **A spreadsheet that opens the file directly may show 001 as 1,** or 3-1 as a date. So import the file, and set the `volunteer` column to text, and `task` too if a name looks like a number or a date. Do the same in R or pandas, which also guess a column's type.
 
 ## What's proved
-For every mutation, including any that's added later:
+The proofs take the word of Stet's store for what a table does, and of its sign-in for who is calling. They say nothing of a call that panics.
+
+### For every mutation, including any that's added later
 - No released order has a barred task anywhere before the task that barred it.
 - Only a task's researcher can add or lift a restriction on it. A task is never removed or handed to someone else, and all that a manager can do to another's is withdraw it.
-- A session only starts on a released order, and marks it as used. A used order is never deleted, and its sequence never changes. Nor does an order's while it stays released.
-- Only a manager can change a study's title or notes, or add, delete, plan or release an order.
-- A session's record can only be marked as canceled, and an order's count of sessions run matches those records.
+- Every order has each task that's in its study exactly once, and no other.
+- A session only starts on a released order, and marks it as used. Nothing else marks one.
+- A used order is never deleted, and its sequence never changes. Nor does an order's while it stays released.
+- Only a manager can create, change or delete a study, add, delete, rearrange, plan or release an order, or set someone else's name.
+- A researcher's change takes an order back only if a restriction then bars its sequence, or if a task joins or leaves its study.
+- A study that has had a task is never deleted, and an order's number is never given out again.
+- Only a study's team starts or cancels its sessions. A session is filed under the study that its order and its volunteer's code belong to.
+- A session's record can only be marked as canceled, and an order's count of sessions run matches the records that aren't.
+- No entry in the history is changed or removed. What an entry says is only tested.
 
-For the functions that work things out:
-- The release check refuses an order only if it breaks a restriction, and a next order is found whenever a released one has a place left. Which one is picked is only tested.
-- Each count of a position or a neighbor is the sum of the sessions of the orders that have it. Reading those orders from the store, the percentages and the grids on the screen are only tested.
-- A suggested swap breaks none of the restrictions that its order kept, and is scored as a gain. That the score is the real fall in unevenness, that no better swap exists, and that it's given the right drafts and restrictions, are only tested.
-- One function reads a stored volunteer's code, and only for someone whom `is_on_team` accepts. Who is on a team is only tested, and so is the index that spots a repeated code.
+Each is checked on every save too. They say what a change can't do, so that a valid request is accepted, and saves what was asked for, is only tested. They start from an empty server. Of rows that another release saved, a start checks the rules in `State.invariants`.
+
+### For what the server works out
+- **The counts.** The reply to the page has one row for each task that's in the study. Each count of a position or a neighbor is the sum of the sessions, planned or run, of the study's saved orders that have it. The percentages, the cells that restrictions rule out, the warnings and the grids on the screen are only tested.
+- **The suggestion.** It's in one of the study's drafts, and breaks no restriction that's in force and that the order kept. It lowers the unevenness of the planned positions, and no other such swap lowers it more. If there's no suggestion, no such swap would lower it. Accepting one, if it goes through, swaps just those two tasks, and leaves the saved orders more even. The tie between equal swaps, the percentages beside a suggestion, and the reason that's given when there's none are only tested.
+- **The next order.** `next_order` finds one whenever a released order has a place left. It's the one that's furthest behind its plan, and the lowest number in a tie. That a new session is given that order is only tested.
+- **The release check** refuses an order only if it breaks a restriction.
+
+### For volunteers' codes
+- Only one function opens a stored code, and it does so just for the managers and the researchers who have a task in that study.
+- Anyone else who asks for that study's log, a run sheet or the download, or tries to start or cancel one of its sessions, is refused in the same words whatever sessions there are. That covers the calls that are listed in src/privacy.stet, and not how long they take.
+
+Code could still learn of a code by searching the index of codes, or by comparing a stored one with a guess. That no other call does so is only tested, by playing a scene with two different codes and comparing all that an outsider is sent.
 
 ## What's only checked or tested
-These are checked on every save: each order has every task once, only a manager rearranges an order, only a study's team starts or cancels its sessions, no order runs more sessions than are planned, no volunteer sits a study twice, and the history is never rewritten.
+These are only checked on every save: no order runs more sessions than are planned, and no volunteer sits a study twice. Which spellings count as the same code is tested.
 
-Everything else is tested, including all of the page. The counts, the swaps and the cells that restrictions rule out are compared with slow versions that try everything. The download is read back with drawn codes and names, to see that only a formula is changed and that none is left to run. That goes by how spreadsheets are known to read a cell, and no test opens one. Scenes cover stale screens, races, lost replies, restarts and strangers. A built set of orders is tested to keep the restrictions, and to be perfectly even when there are none. With restrictions it comes from a search, so a more even set may exist.
+Everything else is tested, including all of the page. The counts, the swaps and the cells that restrictions rule out are compared with slow versions that try everything. The download is read back with drawn codes and names, to see that only a formula is changed and that none is left to run. That goes by how spreadsheets are known to read a cell, and no test opens one. Scenes cover stale screens, races, lost replies, restarts, strangers, who may give out roles, and that work on one study changes nothing in another. A built set of orders is tested to keep the restrictions, and to be perfectly even when there are none. With restrictions it comes from a search, so a more even set may exist.
 
 ## Parts that were left out
 - The two grids of counts are plain tables, and not extra/data_table. They're matrices with a heading on each row, whose rows and columns have to stay in the same order, so there's nothing to sort, filter or turn into cards. The session log uses it.

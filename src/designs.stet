@@ -58,12 +58,11 @@ fn williams_row(tasks: [TaskId], row: Size) -> List<TaskId> {
 
   size = tasks.size
   zigzag = List.filled_by(size, i => if i % 2 == 1 { (i + 1) / 2 } else { (size - i / 2) % size })
-  prove zigzag.all_distinct(step => step) and every step in zigzag { 0 <= step < size }
-  prove zigzag.all_distinct(step => (step + row) % size)
   sequence =
     zigzag.map(step => tasks[zigzag.find((step + row) % size) else panic("it has every step")])
+
+  // No task is picked twice, and there are as many picks as tasks.
   prove if tasks.all_distinct(task => task) { has_each_once(sequence, tasks) } by {
-    prove sequence.all_distinct(task => task)
     pigeonhole(sequence, task => task, tasks)
   }
 

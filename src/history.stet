@@ -33,8 +33,6 @@ pub fn record(before: State, edit after: State, tx: Tx) {
   claim keeps_entries(old after, after)
 
   for study_id, deeds in deeds_by_study(before, after) {
-    invariant keeps_entries(old after, after)
-
     number = after.history.count_under(study_id) + 1
     after.history.insert((study_id, number), Entry { by: tx.user_id, at: tx.now, deeds })
   }

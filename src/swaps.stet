@@ -40,10 +40,9 @@ pub fn best_swap(counted: Tally, drafts: [WeightedOrder], restrictions: [Restric
     others.add(draft.sequence, -draft.sessions)
     for second in 0..draft.sequence.size {
       invariant best_gains.0 == gain_of(best, counted, drafts)
-      invariant is_best_before((index, second, 0), best, counted, drafts, restrictions)
 
       for first in 0..second {
-        invariant best_gains.0 == gain_of(best, counted, drafts)
+        // No allowed swap that has been tried gains more than `best`.
         invariant is_best_before((index, second, first), best, counted, drafts, restrictions)
 
         gain = position_gain(counted, draft, first, second)

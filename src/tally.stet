@@ -22,6 +22,7 @@ pub fn Tally.of(orders: [WeightedOrder]) -> Tally {
 
   var tally = Tally {}
   for done, order in orders {
+    // The tally is right for the orders so far.
     invariant tally.counts(orders[..done])
 
     tally.add(order.sequence, order.sessions)
@@ -74,6 +75,7 @@ pub fn Tally.add(edit self, sequence: [TaskId], sessions: Int) {
   claim @has_added(old self, sequence, sequence.size, sessions)
 
   for position, task in sequence {
+    // Just the tasks before this position have been counted.
     invariant @has_added(old self, sequence, position, sessions)
 
     @positions[task][position] += sessions

@@ -38,7 +38,7 @@ Each is checked on every save too. They say what a change can't do, so that a va
 - **The release check** refuses an order only if it breaks a restriction.
 
 ### For volunteers' codes
-- Only one function opens a stored code, and it does so just for the managers and the researchers who have a task in that study.
+- Apart from the index that spots a repeated code, only one function opens a stored code, and it does so just for the managers and the researchers who have a task in that study.
 - Anyone else who asks for that study's log, a run sheet or the download, or tries to start or cancel one of its sessions, is refused in the same words whatever sessions there are. That covers the calls that are listed in src/privacy.stet, and not how long they take.
 
 Code could still learn of a code by searching the index of codes, or by comparing a stored one with a guess. That no other call does so is only tested, by playing a scene with two different codes and comparing all that an outsider is sent.

@@ -1,19 +1,25 @@
 #!/usr/bin/env python3
 """Builds the largest study on the built server, and checks that its slowest calls stay quick."""
 import csv
+import http.client
 import io
 import json
 import os
 import subprocess
+import threading
 import time
-import urllib.request
 import uuid
+from concurrent.futures import ThreadPoolExecutor
 
 URL = os.environ["URL"]
 TASKS, ORDERS, SESSIONS = 26, 60, 999
 SECONDS_ALLOWED = 10
-opener = urllib.request.build_opener(urllib.request.ProxyHandler({}))
 cookies = {}
+this_thread = threading.local()
+
+
+def connect():
+    return http.client.HTTPConnection(URL.removeprefix("http://"), timeout=SECONDS_ALLOWED)
 
 
 def call(export, **arguments):
@@ -23,11 +29,16 @@ def call(export, **arguments):
         "Origin": URL,
         "Cookie": "; ".join(cookies.values()),
     }
-    request = urllib.request.Request(f"{URL}/_calls/{export}", json.dumps(arguments).encode(), headers)
-    with opener.open(request, timeout=SECONDS_ALLOWED) as reply:
-        for header in reply.headers.get_all("Set-Cookie", []):
-            cookies[header.split("=")[0]] = header.split(";")[0]
-        return json.loads(reply.read() or "null")
+    # A connection for each call could use up the machine's ports.
+    if not hasattr(this_thread, "connection"):
+        this_thread.connection = connect()
+    this_thread.connection.request("POST", f"/_calls/{export}", json.dumps(arguments).encode(), headers)
+    reply = this_thread.connection.getresponse()
+    body = reply.read()
+    assert reply.status == 200, f"{export} got {reply.status}: {body.decode()}"
+    for header in reply.headers.get_all("Set-Cookie", []):
+        cookies[header.split("=")[0]] = header.split(";")[0]
+    return json.loads(body or "null")
 
 
 def timed(export, **arguments):
@@ -40,16 +51,22 @@ def timed(export, **arguments):
 def wait_until_serving():
     for _ in range(300):
         try:
-            return opener.open(f"{URL}/healthz").close()
+            return connect().request("GET", "/healthz")
         except OSError:
             time.sleep(0.1)
     raise SystemExit("The server didn't start.")
 
 
+def longest(length, number):
+    """Returns a text with as many bytes as this length allows, apart from its number."""
+    return f"{number:𠮷>{length}}"
+
+
 def check_study(barred_tasks):
     study = call("studies/create", details={"title": "Largest", "notes": ""})
     for task in range(TASKS):
-        call("tasks/add", study_id=study, details={"name": f"Task {task}", "minutes": 5, "notes": ""})
+        details = {"name": longest(40, task), "minutes": 5, "notes": longest(1000, task)}
+        call("tasks/add", study_id=study, details=details)
     for task, barred in barred_tasks.items():
         call("restrictions/add", study_id=study, task=task, barred=barred, reason="")
 
@@ -64,16 +81,26 @@ def check_study(barred_tasks):
     return study
 
 
-def check_download(study):
-    """Runs as many sessions as one order can have, and reads them with Python's own CSV reader."""
+def run_every_session(study):
+    """Returns the volunteers' codes, in the order of their sessions."""
     orders = call("orders/board", study_id=study)["orders"]
     call("releases/release_all", seen=[order["arrangement"] for order in orders])
     codes = [f"{number:03}" for number in range(1, SESSIONS + 1)]
-    for code in codes:
-        call("sessions/start", study_id=study, volunteer=code)
+    codes += [longest(24, number) for number in range(SESSIONS, ORDERS * SESSIONS)]
+    with ThreadPoolExecutor(8) as team:
+        numbers = team.map(lambda code: call("sessions/start", study_id=study, volunteer=code), codes)
+        return [code for _, code in sorted(zip(numbers, codes))]
 
-    rows = csv.DictReader(io.StringIO(timed("downloads/sessions", study_id=study), newline=""))
-    assert [row["volunteer"] for row in rows] == [code for code in codes for _ in range(TASKS)]
+
+def downloaded_lines(study):
+    yield from io.StringIO(timed("downloads/sessions", study_id=study), newline="")
+
+
+def check_download(study, codes):
+    """Reads it with Python's own CSV reader."""
+    expected = (code for code in codes for _ in range(TASKS))
+    for row, code in zip(csv.DictReader(downloaded_lines(study)), expected, strict=True):
+        assert row["volunteer"] == code
 
 
 settings = {"ADMIN_EMAIL": "admin@example.com", "ADMIN_PASSWORD": "a-long-test-password"}
@@ -81,7 +108,8 @@ server = subprocess.Popen([os.environ["PROGRAM"]], env={**os.environ, **settings
 try:
     wait_until_serving()
     call("account/sign_in", email=settings["ADMIN_EMAIL"], password=settings["ADMIN_PASSWORD"])
-    check_download(check_study({}))
+    study = check_study({})
+    check_download(study, run_every_session(study))
     check_study({0: [1], 2: [3]})
     # Here only one order is allowed, so every swap that would help has to be turned down.
     check_study({task: list(range(task + 1, TASKS)) for task in range(TASKS - 1)})

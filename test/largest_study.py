@@ -5,6 +5,8 @@ import http.client
 import io
 import json
 import os
+import pathlib
+import re
 import subprocess
 import threading
 import time
@@ -103,13 +105,25 @@ def check_download(study, codes):
         assert row["volunteer"] == code
 
 
+def check_every_query(study):
+    """Finds the queries in the source, so that one that's added later has to cope too."""
+    values = {"study_id": study, "basis": "run", "number": ORDERS * SESSIONS, "before": None}
+    for file in sorted(pathlib.Path(__file__).resolve().parents[1].glob("src/*.stet")):
+        for name, parameters in re.findall(r"export query (\w+)\((.*?)\)", file.read_text("utf-8"), re.S):
+            typed = re.findall(r"(\w+): (\w+)", parameters)
+            asked = [key for key, kind in typed if kind not in ("User", "Staff", "State")]
+            timed(f"{file.stem}/{name}", **{key: values[key] for key in asked})
+
+
 settings = {"ADMIN_EMAIL": "admin@example.com", "ADMIN_PASSWORD": "a-long-test-password"}
 server = subprocess.Popen([os.environ["PROGRAM"]], env={**os.environ, **settings})
 try:
     wait_until_serving()
     call("account/sign_in", email=settings["ADMIN_EMAIL"], password=settings["ADMIN_PASSWORD"])
     study = check_study({})
-    check_download(study, run_every_session(study))
+    codes = run_every_session(study)
+    check_every_query(study)
+    check_download(study, codes)
     check_study({0: [1], 2: [3]})
     # Here only one order is allowed, so every swap that would help has to be turned down.
     check_study({task: list(range(task + 1, TASKS)) for task in range(TASKS - 1)})

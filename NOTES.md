@@ -69,6 +69,8 @@ The download:
 - In the download, a plain signed number such as `-1` isn't a formula, and nor is text that begins with
   an apostrophe. So the codes `=1+1` and `'=1+1` both come out as `'=1+1`, and only their sessions'
   numbers tell them apart.
+- The download is read 500 sessions at a time. In a larger study, a task that's renamed meanwhile may
+  have both names in the file.
 - The ticks on a run sheet aren't saved.
 
 The owner has decided these:

@@ -8,18 +8,29 @@ import ./spreadsheet
 import ./state { State }
 import ./tasks
 
+// The largest study's file is hundreds of megabytes, which is too much for one request.
+const sessions_per_part = 500
+
+// `next` is what to pass as `after` for the following part, if there is one.
+pub data Part { text: Text, next: Text? }
+
 // It has a row for each task of each session that wasn't canceled, so that a task's position and
 // what it followed can go straight into a model.
-export query sessions(user: User, db: State, study_id: Text) -> Text {
-  var sheet: Text = "\u{feff}"  // Without this mark, Excel garbles Japanese.
-  sheet += spreadsheet.line([
-    "session", "volunteer", "started_utc", "order", "position", "letter", "task", "follows",
-  ])
-  for session in session_log.all(db, user, study_id) {
-    if not session.is_canceled { write_session(edit sheet, db, study_id, session) }
+export query sessions(user: User, db: State, study_id: Text, after: Text?) -> Part {
+  page = session_log.page(db, user, study_id, after else "", sessions_per_part)
+  var text = if after is none { heading() } else { Text() }
+  for session in page.items {
+    if not session.is_canceled { write_session(edit text, db, study_id, session) }
   }
 
-  sheet
+  Part { text, next: page.next }
+}
+
+// Without the mark at its start, Excel garbles Japanese.
+fn heading() -> Text {
+  "\u{feff}" + spreadsheet.line([
+    "session", "volunteer", "started_utc", "order", "position", "letter", "task", "follows",
+  ])
 }
 
 fn write_session(edit sheet: Text, db: State, study_id: Str, session: ListedSession) {

@@ -26,7 +26,7 @@ test "the spreadsheet has each task of each session that took place" with scenar
     expect lines[1..].all(line => line.starts_with("2,被験者2,2027-03-01T09:"))
     expect lines[1..].map(line => Text(line.cut_text("Z,").1 else ""))
       == ["2,1,D,Emotion,", "2,2,A,Memory,D", "2,3,C,Gaze,A", "2,4,B,Ratings,C"]
-    expect invited("cho").0.send(Server.downloads.sessions(lab.study)) fails e
+    expect invited("cho").0.send(Server.downloads.sessions(lab.study, none)) fails e
       and e.kind is :forbidden
   })
 }
@@ -80,6 +80,21 @@ test "a volunteer's code is downloaded as it was written" with scenarios, test_t
       expect lab.downloaded("volunteer") == each_twice(codes)
     })
   }
+}
+
+test "a download of several parts has each session once, even past a part of canceled ones"
+    with scenarios, test_tabs {
+  set_time_limit(120s)
+  play(() => {
+    lab = lab_in_testing()
+    _ = lab.start("first")
+    for _ in 1..2 * sessions_per_part {
+      lab.aoi.send(Server.sessions.cancel(lab.study, lab.start("absent")))
+    }
+
+    _ = lab.start("last")
+    expect lab.downloaded("volunteer") == each_twice(["first", "last"])
+  })
 }
 
 test "a code that could run as a formula gets an apostrophe" with scenarios, test_tabs {

@@ -9,14 +9,14 @@ import ./sessions
 import ./state { State, VolunteerCode }
 
 // Each export that reads the sessions. Add a case for any new one.
-pub type Call = log | run_sheet(number: Int) | download | start(VolunteerCode) | cancel(number: Int)
+pub type Call = log | run_sheet(number: Int) | download(after: Text?) | start(VolunteerCode) | cancel(number: Int)
 
 // Returns none if the call goes through.
 fn refusal_of(edit db: State, edit tx: Tx, user: User, study_id: Text, call: Call) -> CallError? {
   match call {
     :log => _ = session_log.list(user, db, study_id)
     :run_sheet(number) => _ = session_log.run_sheet(user, db, study_id, number)
-    :download => _ = downloads.sessions(user, db, study_id)
+    :download(after) => _ = downloads.sessions(user, db, study_id, after)
     :start(code) => _ = sessions.start(user, edit db, edit tx, study_id, code)
     :cancel(number) => sessions.cancel(user, edit db, study_id, number)
   } catch failure {

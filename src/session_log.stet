@@ -1,6 +1,7 @@
 // What a study's team sees of its sessions.
 import fields
 import server/backend { User }
+import server/store
 import ./access
 import ./account
 import ./orders { OrderId }
@@ -32,12 +33,17 @@ export query list(user: User, db: State, study_id: Text) -> SessionLog {
   }
 }
 
-pub fn all(db: State, user: User, study_id: Str) -> List<ListedSession> {
+fn all(db: State, user: User, study_id: Str) -> List<ListedSession> {
   access.check_on_team(db, user, study_id)
   db.sessions.all()
     .under(study_id)
     .to_list()
     .map(((key, session)) => listed(db, user, key.1, session))
+}
+
+pub fn page(db: State, user: User, study_id: Str, cursor: Str, size: Size) -> store.Page<ListedSession> {
+  access.check_on_team(db, user, study_id)
+  db.sessions.all().under(study_id).page(cursor, size, (key, session) => listed(db, user, key.1, session))
 }
 
 fn listed(db: State, user: User, number: Int, session: Session) -> ListedSession {

@@ -78,7 +78,7 @@ fn all_replies(lab: Lab) -> List<Text> {
     mori.post_call(Server.balance.counts(study, :run)),
     mori.post_call(Server.suggestions.advice(study)),
     mori.post_call(Server.session_log.list(study)),
-    mori.post_call(Server.downloads.sessions(study)),
+    mori.post_call(Server.downloads.sessions(study, none)),
     mori.post_call(Server.history.list(study, none)),
   ]
   expect replies.all(reply => reply.status() == 200)

@@ -95,7 +95,13 @@ def run_every_session(study):
 
 
 def downloaded_lines(study):
-    yield from io.StringIO(timed("downloads/sessions", study_id=study), newline="")
+    after = None
+    while True:
+        part = call("downloads/sessions", study_id=study, after=after)
+        yield from io.StringIO(part["text"], newline="")
+        after = part.get("next")
+        if after is None:
+            return
 
 
 def check_download(study, codes):
@@ -107,7 +113,7 @@ def check_download(study, codes):
 
 def check_every_query(study):
     """Finds the queries in the source, so that one that's added later has to cope too."""
-    values = {"study_id": study, "basis": "run", "number": ORDERS * SESSIONS, "before": None}
+    values = {"study_id": study, "basis": "run", "number": ORDERS * SESSIONS, "before": None, "after": None}
     for file in sorted(pathlib.Path(__file__).resolve().parents[1].glob("src/*.stet")):
         for name, parameters in re.findall(r"export query (\w+)\((.*?)\)", file.read_text("utf-8"), re.S):
             typed = re.findall(r"(\w+): (\w+)", parameters)

@@ -66,8 +66,15 @@ view LogTable(study_id: Text, rows: List<ListedSession>) {
   action download() {
     skip if running
 
-    sheet = await Server.downloads.sessions(study_id)
-    Files.download(File([sheet], "sessions.csv"))
+    var parts = List<Blob>(), after: Text? = none
+    loop {
+      part = await Server.downloads.sessions(study_id, after)
+      parts.push(Blob([part.text]))
+      after = part.next
+      if after is none { break }
+    }
+
+    Files.download(File(parts, "sessions.csv"))
   }
 
   <DataTable table={@table} label="Sessions so far">

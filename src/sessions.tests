@@ -92,6 +92,19 @@ test "a volunteer takes part once, however their code is typed" with scenarios {
   })
 }
 
+test "a volunteer takes part once, whichever dash the keyboard gives" with scenarios {
+  play(() => {
+    lab = lab_with_tasks()
+    lab.release(lab.add_order([a, b, c, d], planned: 9))
+    _ = lab.start("2027-001")
+
+    // The first two are that key in Japanese input. The last was pasted, with an invisible space.
+    for code in ["２０２７−００１", "２０２７ー００１", "2027–001", "2027-001\u{200b}"] {
+      expect lab.start(code) fails e and e.message.contains("already took part, in session 1")
+    }
+  })
+}
+
 test "a code is saved without the spaces around it" with scenarios {
   play(() => {
     lab = lab_with_tasks()

@@ -65,7 +65,8 @@ The download:
   It counts as run from the moment that it starts.
 - Canceling a session frees its place and its volunteer's code, and leaves it out of the counts and the
   spreadsheet. Its order stays used.
-- Volunteers' codes are compared without regard to case, or to full-width letters and digits.
+- Volunteers' codes are compared without regard to case, full-width or half-width forms, the kind of
+  dash (including ー), the kind or number of spaces in a gap, or invisible characters.
 - In the download, a plain signed number such as `-1` isn't a formula, and nor is text that begins with
   an apostrophe. So the codes `=1+1` and `'=1+1` both come out as `'=1+1`, and only their sessions'
   numbers tell them apart.

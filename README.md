@@ -44,7 +44,7 @@ Each is checked on every save too. They say what a change can't do, so that a va
 Code could still learn of a code by searching the index of codes, or by comparing a stored one with a guess. That no other call does so is only tested, by playing a scene with two different codes and comparing all that an outsider is sent.
 
 ## What's only checked or tested
-These are only checked on every save: no order runs more sessions than are planned, and no volunteer sits a study twice. Which spellings count as the same code is tested.
+These are only checked on every save: no order runs more sessions than are planned, and no volunteer sits a study twice under codes that differ only in case or width. That a session is also refused for a code with another kind of dash, more spaces or an invisible character is only tested, on drawn spellings.
 
 Everything else is tested, including all of the page. The counts, the swaps and the cells that restrictions rule out are compared with slow versions that try everything. The download is read back with drawn codes and names, to see that only a formula is changed and that none is left to run. That goes by how spreadsheets are known to read a cell, and no test opens one. Scenes cover stale screens, races, lost replies, restarts, strangers, who may give out roles, and that work on one study changes nothing in another. A built set of orders is tested to keep the restrictions, and to be perfectly even when there are none. With restrictions it comes from a search, so a more even set may exist.
 

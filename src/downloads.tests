@@ -192,7 +192,7 @@ test "the download changes only what could run as a formula, and none of it runs
     var keys = Set<Text>()
     for pieces in drawn_codes {
       code = VolunteerCode.of(spell(pieces).first_chars(24)) else continue
-      if keys.add(state.volunteer_key(code)) { _ = lab.start(code) }
+      if keys.add(state.look_alike_key(code)) { _ = lab.start(code) }
     }
 
     log = lab.ben.send(Server.session_log.list(lab.study)).sessions

@@ -218,6 +218,12 @@ test "a session starts on a released order, and uses it" {
   expect broken_rule("mori", db => db.sessions.put(("faces", 1), session_on(released))) == rule
 }
 
+test "saved sessions whose codes only look alike don't keep the store from opening" {
+  sessions = once_used().sessions
+  expect sessions.has_conflict(("faces", 2), session_on(released, volunteer: "ｐ１"))
+  expect not sessions.has_conflict(("faces", 2), session_on(released, volunteer: "P1\u{200b}"))
+}
+
 test "only a session marks an order as used" {
   rule = "only a session marks an order as used"
   user = each("aoi", "mori")

@@ -6,7 +6,7 @@ import server/private_rows { Private }
 import ./access
 import ./orders { OrderId }
 import ./plan
-import ./state { Order, Session, State, volunteer_key }
+import ./state { look_alike_key, Order, Session, State }
 
 pub type VolunteerCode = state.VolunteerCode
 
@@ -83,7 +83,8 @@ export mutation start(
 ) -> Int {
   access.check_on_team(db, user, study_id)
   code = VolunteerCode.of(unicode.trim(volunteer)) else panic("a code isn't blank")
-  if db.sessions.find(it => it.volunteer, (study_id, volunteer_key(code))) is some((key, _)) {
+  earlier = db.sessions.all_with_key(it => it.look_alike, (study_id, look_alike_key(code))).keys()
+  if earlier.first() is some(key) {
     fail calls.invalid("That volunteer already took part, in session {key.1}.", field: "volunteer")
   }
 

@@ -66,6 +66,22 @@ pub type VolunteerCode = Text
 // A Japanese keyboard may give Ｐ０１７ for P017, and those have to be the same volunteer.
 pub fn volunteer_key(code: Str) -> Text { unicode.name_key(unicode.nfkc(code)) }
 
+// Codes that read the same have the same key. A Japanese keyboard may give − or ー for a hyphen, and
+// a pasted code may have characters that don't show.
+pub fn look_alike_key(code: Str) -> Text {
+  var shown = Text()
+  for c in volunteer_key(code).chars {
+    kind = unicode.category(c)
+    if kind is :dash_punctuation or c is '−' | 'ー' {
+      shown.push('-')
+    } else if c.is_space() or not (kind is :control or unicode.is_default_ignorable(c)) {
+      shown.push_char(c)
+    }
+  }
+
+  unicode.words(shown).join(" ")
+}
+
 // The volunteer's code belongs to the study, and only `access.volunteer` can read it.
 pub data Session {
   study_id: Text,
@@ -76,14 +92,16 @@ pub data Session {
   is_canceled: Bool = false,
 }
 
-pub data SessionIndexes { volunteer: store.Index<(Text, Text)> }
+// `look_alike` isn't unique, since saved sessions may share a key, and the store then wouldn't open.
+pub data SessionIndexes { volunteer: store.Index<(Text, Text)>, look_alike: store.Index<(Text, Text)> }
 
 // No volunteer sits the same study twice.
 pub SessionIndexes is store.Indexes<(Text, Int), Session> {
   fn add_keys(edit self, _key: (Text, Int), session: Session) {
     if session.is_canceled { return }
-    code = volunteer_key(session.volunteer.read_for_index(@volunteer))
-    @volunteer.add_unique((session.study_id, code))
+    code = session.volunteer.read_for_index(@volunteer)
+    @volunteer.add_unique((session.study_id, volunteer_key(code)))
+    @look_alike.add((session.study_id, look_alike_key(code)))
   }
 }
 

@@ -1,4 +1,3 @@
-import calls { Edit }
 import csv
 import test_tabs
 import server/scenarios { TestClient }
@@ -39,11 +38,7 @@ fn lab_in_testing() -> Lab {
 }
 
 fn Lab.rename(self, owner: TestClient, task: TaskId, name: Str) {
-  details = copy owner.send(Server.tasks.list(@study))[task].details
-  _ = owner.send(Server.tasks.update(@study, task, Edit.of(details, TaskDetails {
-    ..details,
-    name,
-  })))
+  @edit_task(owner, task, details => TaskDetails { ..details, name })
 }
 
 // Presses the button, and reads one column of the file as an ordinary program would.

@@ -1,5 +1,5 @@
 // The people and the study that most scenes begin with.
-import calls { Seen }
+import calls { Edit, Seen }
 import test_tabs { BrowserTab, css }
 import server/scenarios { TestClient }
 import ../share/letters { TaskId }
@@ -54,6 +54,11 @@ pub fn Lab.another_study(self) -> Lab {
 
 pub fn Lab.add_task(self, owner: TestClient, name: Str, minutes: Int = 5) -> TaskId {
   owner.send(Server.tasks.add(@study, TaskDetails { name, minutes, notes: "" }))
+}
+
+pub fn Lab.edit_task(self, owner: TestClient, task: TaskId, changed: fn(TaskDetails) -> TaskDetails) {
+  details = copy owner.send(Server.tasks.list(@study))[task].details
+  _ = owner.send(Server.tasks.update(@study, task, Edit.of(details, changed(details))))
 }
 
 pub fn Lab.restrict(self, owner: TestClient, task: TaskId, barred: TaskId) {

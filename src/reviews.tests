@@ -16,12 +16,7 @@ fn Lab.confirming_memory(self) -> calls.ExportCall<()> {
 }
 
 fn Lab.edit_ratings(self, minutes: Int, notes: Str) {
-  details = copy @ben.send(Server.tasks.list(@study))[1].details
-  _ = @ben.send(Server.tasks.update(@study, b, calls.Edit.of(details, TaskDetails {
-    ..details,
-    minutes,
-    notes,
-  })))
+  @edit_task(@ben, b, details => TaskDetails { ..details, minutes, notes })
 }
 
 test "the manager sees who has yet to confirm their restrictions" with scenarios, test_tabs {
@@ -57,6 +52,15 @@ test "a review is due again for a new task, or one that shows something else" wi
     lab.edit_ratings(minutes: 20, notes: "Now with the same faces")
     _ = lab.add_task(lab.ben, "Late")
     expect lab.due_for_memory() == ["Ratings", "Late"]
+  })
+}
+
+test "a review is due again once the task itself shows something else" with scenarios {
+  play(() => {
+    lab = lab_with_tasks()
+    lab.aoi.send(lab.confirming_memory())
+    lab.edit_task(lab.aoi, a, details => TaskDetails { ..details, notes: "Now with Ben's faces" })
+    expect lab.due_for_memory() == ["Ratings", "Gaze", "Emotion"]
   })
 }
 

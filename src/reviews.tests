@@ -1,6 +1,6 @@
 import test_tabs { becomes_true, css }
-import server/scenarios
-import ./lab { a, b, Lab, lab_with_tasks }
+import server/scenarios { TestClient }
+import ./lab { a, b, c, Lab, lab_with_tasks }
 import ./main { play }
 import ./state { TaskDetails }
 
@@ -72,4 +72,41 @@ test "only its researcher confirms a review, and only of what they saw" with sce
     lab.edit_ratings(minutes: 8, notes: "Now with the same faces")
     expect lab.aoi.send(confirming) fails e and e.message.contains("have just changed")
   })
+}
+
+type Deed = confirm_all | rename | retime | change_notes | add_task
+
+test "the tasks count as checked until one joins or shows something else" (steps: List<(Deed, u8)>)
+    with scenarios {
+  set_time_limit(120s)
+  play(() => {
+    lab = lab_with_tasks()
+    var task_count = 4, is_checked = false
+    for index, (deed, pick) in steps[..min(steps.size, 20)] {
+      task = TaskId(Int(pick) % task_count)
+      owner = if task == a or task == c { copy lab.aoi } else { copy lab.ben }
+      match deed {
+        :confirm_all => for researcher in [copy lab.aoi, copy lab.ben] {
+          lab.confirm_all(researcher)
+        }
+        :rename => lab.edit_task(owner, task, it => TaskDetails { ..it, name: "Task {index}" })
+        :retime => lab.edit_task(owner, task, it => TaskDetails { ..it, minutes: 20 + index })
+        :change_notes =>
+          lab.edit_task(owner, task, it => TaskDetails { ..it, notes: "Set {index}" })
+        :add_task => task_count = lab.add_task(lab.ben, "Late") + 1
+      }
+
+      if deed is :confirm_all { is_checked = true }
+      if deed is :change_notes | :add_task { is_checked = false }
+      due = lab.mori.send(Server.reviews.due(lab.study))
+      expect due.size == if is_checked { 0 } else { task_count }
+    }
+  })
+}
+
+fn Lab.confirm_all(self, researcher: TestClient) {
+  for review in researcher.send(Server.reviews.due(@study)) {
+    if not review.is_mine { continue }
+    researcher.send(Server.reviews.confirm(@study, review.task.id, Seen.of(review.versions)))
+  }
 }

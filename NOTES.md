@@ -53,8 +53,8 @@ The download:
 - Restrictions that contradict each other are accepted, and shown with who can lift them. No order can
   be released until one is lifted.
 - Lifting a restriction doesn't release anything. A manager has to do that again.
-- A researcher is asked to confirm their restrictions, and asked again when a task joins or its notes
-  change. The manager sees who hasn't, but can release anyway.
+- A researcher is asked to confirm their restrictions, and asked again when a task joins or any
+  task's notes change, including their own. The manager sees who hasn't, but can release anyway.
 - The planned counts include drafts, and blocked and stopped orders, until their sessions are set to 0
   or to the number run. Suggestions go by the planned counts.
 - Unevenness is the sum of the squares of the counts. A tie between swaps goes to the one that's better

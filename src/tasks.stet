@@ -66,7 +66,13 @@ export mutation update(
 ) -> TaskDetails {
   var task = access.task(db, user, study_id, id, :update)
   details = change.over(task.details)
-  if details.notes != task.details.notes { task.revision += 1 }
+
+  // What it now shows may spoil another task, or be spoiled by one, so both have to be checked again.
+  if details.notes != task.details.notes {
+    task.revision += 1
+    task.reviewed = []
+  }
+
   task.details = details
   db.tasks.put((study_id, id), task)
   task.details

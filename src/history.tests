@@ -4,6 +4,7 @@ import ./lab { a, b, c, d, lab_with_tasks }
 import ./main { play }
 import ./orders
 import ./restrictions
+import ./state { TaskDetails }
 import ./tasks
 
 test "the history says who did what, and why an order was taken back" with scenarios, test_tabs {
@@ -30,6 +31,15 @@ test "the history says who did what, and why an order was taken back" with scena
       "Added Memory.",
     ]
     expect tab.texts(css(".entry .by")).join(" ") == "mori aoi aoi mori mori ben aoi ben aoi"
+  })
+}
+
+test "a new name doesn't hide a change to what a task shows" with scenarios {
+  play(() => {
+    lab = lab_with_tasks()
+    lab.edit_task(lab.aoi, a, it => TaskDetails { ..it, name: "Recall", notes: "Ben's faces" })
+    expect lab.ben.send(Server.history.list(lab.study, none)).entries[0].deeds
+      == ["Renamed Memory as Recall, and edited it"]
   })
 }
 

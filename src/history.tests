@@ -43,6 +43,18 @@ test "a new name doesn't hide a change to what a task shows" with scenarios {
   })
 }
 
+test "the history tells of every part of an edit, and of nothing that stayed" with scenarios {
+  (name, minutes, notes) = (each("Memory", "Recall"), each(12, 20), each("", "Other faces"))
+  play(() => {
+    lab = lab_with_tasks()
+    lab.edit_task(lab.aoi, a, _ => TaskDetails { name, minutes, notes })
+    entries = lab.ben.send(Server.history.list(lab.study, none)).entries
+    told = entries.flat_map(entry => copy entry.deeds).join(". ").lower_ascii()
+    expect told.contains("renamed memory as recall") == (name != "Memory")
+    expect told.contains("edited") == (minutes != 12 or notes != "")
+  })
+}
+
 test "the older page starts where the first one ends" with scenarios, test_tabs {
   play(() => {
     lab = lab_with_tasks()

@@ -5,7 +5,7 @@ import server/saved_state { Tx }
 import ../share/letters { TaskId }
 import ./access
 import ./account
-import ./state { Entry, Order, State, Task }
+import ./state { Entry, Order, State, Task, TaskDetails }
 
 pub data ListedEntry { key number: Int, by: Text, at: Moment, deeds: List<Text> }
 
@@ -93,8 +93,12 @@ fn task_deed(was: Task?, now: Task?) -> Text? {
     return if task.is_withdrawn { "Withdrew {name}" } else { "Put back {name}" }
   }
 
-  if name != previous.details.name { return "Renamed {previous.details.name} as {name}" }
-  if task.details != previous.details { "Edited {name}" } else { none }
+  is_edited = task.details != TaskDetails { ..previous.details, name }
+  if name != previous.details.name {
+    return "Renamed {previous.details.name} as {name}{if is_edited { ", and edited it" } else { "" }}"
+  }
+
+  if is_edited { "Edited {name}" } else { none }
 }
 
 fn restriction_deed(db: State, key: (Text, TaskId, TaskId), is_lifted: Bool) -> Text? {

@@ -1,7 +1,8 @@
 import test_tabs { becomes_true, css, wait }
 import server/scenarios
-import ./lab { a, b, c, d, empty_lab, lab_with_tasks, lab_with_two_tasks, letters_of }
+import ./lab { a, b, c, d, empty_lab, Lab, lab_with_tasks, lab_with_two_tasks, letters_of }
 import ./main { play }
+import ./releases
 
 test "a manager adds an order, moves a task and plans its sessions" with scenarios, test_tabs {
   play(() => {
@@ -154,4 +155,25 @@ test "a new order evens out the sessions that are planned" with scenarios {
     lab.mori.send(Server.orders.add(lab.study, 1, 3))
     expect lab.orders()[1].arrangement.sequence == [b, a]
   })
+}
+
+test "a late press of Plan no more doesn't end an order that's running again"
+    with scenarios, test_tabs {
+  play(() => {
+    lab = lab_with_two_tasks()
+    id = lab.add_order([a, b], planned: 30)
+    lab.run_once_and_stop(id)
+    mori = lab.open(lab.mori, "/orders")
+    mori.set_network(:late_request(1s))
+    mori.click("Plan no more on order 1")
+    lab.release(id)
+    wait(20s)
+    expect lab.order(id).planned == 30
+  })
+}
+
+fn Lab.run_once_and_stop(self, id: OrderId) {
+  @release(id)
+  _ = @start("P1")
+  @mori.send(Server.releases.take_back(id))
 }

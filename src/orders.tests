@@ -3,6 +3,7 @@ import server/scenarios
 import ./lab { a, b, c, d, empty_lab, Lab, lab_with_tasks, lab_with_two_tasks, letters_of }
 import ./main { play }
 import ./releases
+import ./sessions
 
 test "a manager adds an order, moves a task and plans its sessions" with scenarios, test_tabs {
   play(() => {
@@ -162,7 +163,7 @@ test "a late press of Plan no more doesn't end an order that's running again"
   play(() => {
     lab = lab_with_two_tasks()
     id = lab.add_order([a, b], planned: 30)
-    lab.run_once_and_stop(id)
+    lab.run_once_and_stop(id, "P1")
     mori = lab.open(lab.mori, "/orders")
     mori.set_network(:late_request(1s))
     mori.click("Plan no more on order 1")
@@ -172,8 +173,48 @@ test "a late press of Plan no more doesn't end an order that's running again"
   })
 }
 
-fn Lab.run_once_and_stop(self, id: OrderId) {
+type Meanwhile = nothing | release | plan_more | cancel | stop | rearrange
+
+// Order 1 has been run once and stopped, and order 2 is a draft.
+test "a late press does nothing if what it was decided on has changed" with scenarios, test_tabs {
+  set_time_limit(120s)
+  cases: [(Str, Meanwhile)] = [
+    ("Plan no more on order 1", :nothing),
+    ("Plan no more on order 1", :release),
+    ("Plan no more on order 1", :plan_more),
+    ("Plan no more on order 1", :cancel),
+    ("Release 1 ready order", :nothing),
+    ("Release 1 ready order", :stop),
+    ("Release 1 ready order", :rearrange),
+    ("Release order 2", :nothing),
+    ("Release order 2", :stop),
+    ("Release order 2", :rearrange),
+  ]
+  (button, meanwhile) = cases[each(0..cases.size)]
+  play(() => {
+    lab = lab_with_two_tasks()
+    (stopped, draft) = (lab.add_order([a, b], planned: 9), lab.add_order([b, a], planned: 9))
+    lab.run_once_and_stop(stopped, "P1")
+    mori = lab.open(lab.mori, "/orders")
+    mori.set_network(:late_request(1s))
+    mori.click(button)
+    match meanwhile {
+      :nothing => {}
+      :release => lab.release(stopped)
+      :plan_more => lab.mori.send(Server.orders.set_planned(stopped, 30))
+      :cancel => lab.aoi.send(Server.sessions.cancel(lab.study, 1))
+      :stop => lab.run_once_and_stop(draft, "P2")
+      :rearrange => lab.mori.send(Server.orders.rearrange(draft, [b, a], [a, b]))
+    }
+
+    before_it_arrives = lab.orders()
+    wait(20s)
+    expect (lab.orders() != before_it_arrives) == (meanwhile is :nothing)
+  })
+}
+
+fn Lab.run_once_and_stop(self, id: OrderId, volunteer: Str) {
   @release(id)
-  _ = @start("P1")
+  _ = @start(volunteer)
   @mori.send(Server.releases.take_back(id))
 }

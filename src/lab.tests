@@ -56,7 +56,12 @@ pub fn Lab.add_task(self, owner: TestClient, name: Str, minutes: Int = 5) -> Tas
   owner.send(Server.tasks.add(@study, TaskDetails { name, minutes, notes: "" }))
 }
 
-pub fn Lab.edit_task(self, owner: TestClient, task: TaskId, changed: fn(TaskDetails) -> TaskDetails) {
+pub fn Lab.edit_task(
+  self,
+  owner: TestClient,
+  task: TaskId,
+  changed: fn(TaskDetails) -> TaskDetails,
+) {
   details = copy owner.send(Server.tasks.list(@study))[task].details
   _ = owner.send(Server.tasks.update(@study, task, Edit.of(details, changed(details))))
 }

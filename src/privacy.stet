@@ -9,7 +9,12 @@ import ./sessions
 import ./state { State, VolunteerCode }
 
 // Each export that reads the sessions. Add a case for any new one.
-pub type Call = log | run_sheet(number: Int) | download(after: Text?) | start(VolunteerCode) | cancel(number: Int)
+pub type Call =
+  | log
+  | run_sheet(number: Int)
+  | download(after: Text?)
+  | start(VolunteerCode)
+  | cancel(number: Int)
 
 // Returns none if the call goes through.
 fn refusal_of(edit db: State, edit tx: Tx, user: User, study_id: Text, call: Call) -> CallError? {

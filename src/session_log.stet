@@ -41,9 +41,17 @@ fn all(db: State, user: User, study_id: Str) -> List<ListedSession> {
     .map(((key, session)) => listed(db, user, key.1, session))
 }
 
-pub fn page(db: State, user: User, study_id: Str, cursor: Str, size: Size) -> store.Page<ListedSession> {
+pub fn page(
+  db: State,
+  user: User,
+  study_id: Str,
+  cursor: Str,
+  size: Size,
+) -> store.Page<ListedSession> {
   access.check_on_team(db, user, study_id)
-  db.sessions.all().under(study_id).page(cursor, size, (key, session) => listed(db, user, key.1, session))
+  db.sessions.all()
+    .under(study_id)
+    .page(cursor, size, (key, session) => listed(db, user, key.1, session))
 }
 
 fn listed(db: State, user: User, number: Int, session: Session) -> ListedSession {

@@ -66,8 +66,8 @@ pub type VolunteerCode = Text
 // A Japanese keyboard may give Ｐ０１７ for P017, and those have to be the same volunteer.
 pub fn volunteer_key(code: Str) -> Text { unicode.name_key(unicode.nfkc(code)) }
 
-// Codes that read the same have the same key. A Japanese keyboard may give − or ー for a hyphen, and
-// a pasted code may have characters that don't show.
+// Codes that read the same have the same key. A Japanese keyboard may give − or ー for a hyphen,
+// and a pasted code may have characters that don't show.
 pub fn look_alike_key(code: Str) -> Text {
   var shown = Text()
   for c in volunteer_key(code).chars {
@@ -92,8 +92,12 @@ pub data Session {
   is_canceled: Bool = false,
 }
 
-// `look_alike` isn't unique, since saved sessions may share a key, and the store then wouldn't open.
-pub data SessionIndexes { volunteer: store.Index<(Text, Text)>, look_alike: store.Index<(Text, Text)> }
+// `look_alike` isn't unique, since saved sessions may share a key, and the store then wouldn't
+// open.
+pub data SessionIndexes {
+  volunteer: store.Index<(Text, Text)>,
+  look_alike: store.Index<(Text, Text)>,
+}
 
 // No volunteer sits the same study twice.
 pub SessionIndexes is store.Indexes<(Text, Int), Session> {

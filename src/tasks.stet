@@ -67,7 +67,8 @@ export mutation update(
   var task = access.task(db, user, study_id, id, :update)
   details = change.over(task.details)
 
-  // What it now shows may spoil another task, or be spoiled by one, so both have to be checked again.
+  // What it now shows may spoil another task, or be spoiled by one, so both have to be checked
+  // again.
   if details.notes != task.details.notes {
     task.revision += 1
     task.reviewed = []

@@ -15,14 +15,13 @@ pub data OrderId { study_id: Text, number: Int }
 
 // What a manager is looking at when they decide about an order. Their screen may be out of date, so
 // the page passes this back, and the mutation refuses if it has changed.
-pub data Arrangement { id: OrderId, sequence: List<TaskId> }
+pub data Arrangement { id: OrderId, sequence: List<TaskId>, is_used: Bool }
 
 pub data ListedOrder {
   arrangement: Arrangement,
   planned: Planned,
   run: Int,
   is_released: Bool,
-  is_used: Bool,
   broken: List<ListedRestriction>,
 }
 
@@ -45,7 +44,6 @@ export query board(user: User, db: State, study_id: Text) -> Board {
       planned: order.planned,
       run: order.run,
       is_released: order.is_released,
-      is_used: order.is_used,
       broken: described.filter(it => it.restriction().is_broken_by(order.sequence)),
     }),
     balanced_count: designs.balanced_count(labels.size),
@@ -54,7 +52,7 @@ export query board(user: User, db: State, study_id: Text) -> Board {
 }
 
 pub fn arrangement(id: OrderId, order: Order) -> Arrangement {
-  Arrangement { id, sequence: order.sequence }
+  Arrangement { id, sequence: order.sequence, is_used: order.is_used }
 }
 
 pub type OrderCount = Int where 1 <= it <= 60, "Add from 1 to 60 orders."
@@ -115,6 +113,23 @@ export mutation set_planned(_: Staff, edit db: State, id: OrderId, planned: Plan
   }
 
   order.planned = planned
+  db.orders.put((id.study_id, id.number), order)
+}
+
+// What a manager is looking at when they give up an order's remaining sessions.
+pub data Progress { id: OrderId, planned: Planned, run: Int, is_released: Bool }
+
+export mutation plan_no_more(_: Staff, edit db: State, seen: Seen<Progress>) {
+  id = seen.value.id
+  var order = access.order(db, id)
+  seen.check_unchanged(Progress {
+    id,
+    planned: order.planned,
+    run: order.run,
+    is_released: order.is_released,
+  })
+
+  order.planned = order.run
   db.orders.put((id.study_id, id.number), order)
 }
 

@@ -213,6 +213,22 @@ test "a late press does nothing if what it was decided on has changed" with scen
   })
 }
 
+test "a manager who watches an order being used can stop it and release it again"
+    with scenarios, test_tabs {
+  play(() => {
+    lab = lab_with_two_tasks()
+    id = lab.add_order([a, b], planned: 9)
+    mori = lab.open(lab.mori, "/orders")
+    mori.click("Release order 1")
+    _ = lab.start("P1")
+    wait(2s)
+    mori.click("Take back order 1")
+    wait(1s)
+    mori.click("Release order 1")
+    expect lab.order(id).is_released
+  })
+}
+
 fn Lab.run_once_and_stop(self, id: OrderId, volunteer: Str) {
   @release(id)
   _ = @start(volunteer)

@@ -92,7 +92,7 @@ fn describe(db: State, proposal: Proposal, before: Tally) -> Suggestion {
       and result.second_task.id == proposal.arrangement.sequence[proposal.second]
   }
 
-  Arrangement { id, sequence } = proposal.arrangement
+  Arrangement { id, sequence, is_used: _ } = proposal.arrangement
   sessions = access.order(db, id).planned
   var after = copy before
   after.add(sequence, -sessions)

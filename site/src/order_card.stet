@@ -5,7 +5,7 @@ import extra/sortable { Sortable }
 import widgets/dialog
 import widgets/toasts
 import ../../share/letters { TaskId }
-import ../../src/orders { ListedOrder, Planned }
+import ../../src/orders { ListedOrder, Planned, Progress }
 import ../../src/tasks { TaskLabel }
 import ../../src/releases
 import ./restriction_views { BrokenRestrictions }
@@ -37,7 +37,7 @@ pub view OrderCard(
       order={order}
       labels={labels}
       marked={marked}
-      may_edit={may_manage and not order.is_released and not order.is_used}
+      may_edit={may_manage and not order.is_released and not order.arrangement.is_used}
     />
     <BrokenRestrictions broken={order.broken}/>
     <UnrunSessions order={order} may_manage={may_manage}/>
@@ -49,12 +49,12 @@ view OrderStatus(order: ListedOrder) {
     <span class="badge success">"Released"</span>
   } else if not order.broken.is_empty() {
     <span class="badge danger">"Blocked"</span>
-  } else if order.is_used {
+  } else if order.arrangement.is_used {
     <span class="badge warning">"Stopped"</span>
   } else {
     <span class="badge">"Draft"</span>
   }
-  if order.is_used {
+  if order.arrangement.is_used {
     <span class="badge"><Icon name={icons.lock}/>"Used · {order.run} run"</span>
   }
 }
@@ -83,6 +83,21 @@ view PlannedField(order: ListedOrder) {
 }
 
 view OrderButtons(order: ListedOrder) {
+  if order.is_released {
+    <button
+      class="small"
+      aria-label="Take back order {order.arrangement.id.number}"
+      on.click={await Server.releases.take_back(order.arrangement.id)}
+    >
+      "Take back"
+    </button>
+  } else {
+    <UnreleasedButtons order={order}/>
+  }
+}
+
+// The decision begins with this view, so a session that began before it doesn't stop a press.
+view UnreleasedButtons(order: ListedOrder) {
   live number = order.arrangement.id.number
   live decision = calls.deciding_on(order.arrangement)
 
@@ -94,28 +109,18 @@ view OrderButtons(order: ListedOrder) {
     }
   }
 
-  if order.is_released {
-    <button
-      class="small"
-      aria-label="Take back order {@number}"
-      on.click={await Server.releases.take_back(order.arrangement.id)}
-    >
-      "Take back"
+  <button
+    class="small"
+    aria-label="Release order {@number}"
+    disabled={not order.broken.is_empty()}
+    on.click={await Server.releases.release(@decision.seen)}
+  >
+    "Release"
+  </button>
+  if not order.arrangement.is_used {
+    <button class="ghost icon small" aria-label="Delete order {@number}" on.click={delete()}>
+      <Icon name={icons.trash_2}/>
     </button>
-  } else {
-    <button
-      class="small"
-      aria-label="Release order {@number}"
-      disabled={not order.broken.is_empty()}
-      on.click={await Server.releases.release(@decision.seen)}
-    >
-      "Release"
-    </button>
-    if not order.is_used {
-      <button class="ghost icon small" aria-label="Delete order {@number}" on.click={delete()}>
-        <Icon name={icons.trash_2}/>
-      </button>
-    }
   }
 }
 
@@ -123,20 +128,29 @@ view OrderButtons(order: ListedOrder) {
 view UnrunSessions(order: ListedOrder, may_manage: Bool) {
   live left = order.planned - order.run
 
-  if order.is_used and not order.is_released and @left > 0 {
+  if order.arrangement.is_used and not order.is_released and @left > 0 {
     <p class="unrun row muted">
       "The balance still counts {@left.with_noun("session", "sessions")} that can't start on it."
-      if may_manage {
-        <button
-          class="small"
-          aria-label="Plan no more on order {order.arrangement.id.number}"
-          on.click={await Server.orders.set_planned(order.arrangement.id, order.run)}
-        >
-          "Plan no more"
-        </button>
-      }
+      if may_manage { <PlanNoMoreButton order={order}/> }
     </p>
   }
+}
+
+view PlanNoMoreButton(order: ListedOrder) {
+  live decision = calls.deciding_on(Progress {
+    id: order.arrangement.id,
+    planned: order.planned,
+    run: order.run,
+    is_released: order.is_released,
+  })
+
+  <button
+    class="small"
+    aria-label="Plan no more on order {order.arrangement.id.number}"
+    on.click={await Server.orders.plan_no_more(@decision.seen)}
+  >
+    "Plan no more"
+  </button>
 }
 
 // A move shows at once, and goes back by itself if the server refuses it.

@@ -108,7 +108,9 @@ view SetDialog(study_id: Text, board: Board, on.close) {
 // This leaves out a used order that has been stopped, which the manager may mean to keep that way.
 view ReleaseReadyButton(all: List<ListedOrder>) {
   live ready = all
-    .filter(order => not order.is_released and not order.is_used and order.broken.is_empty())
+    .filter(
+      order => not order.is_released and not order.arrangement.is_used and order.broken.is_empty()
+    )
     .map(order => copy order.arrangement)
   live decision = calls.deciding_on(@ready)
 

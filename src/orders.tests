@@ -158,6 +158,17 @@ test "a new order evens out the sessions that are planned" with scenarios {
   })
 }
 
+test "a spare set with no sessions yet is a balanced square too" with scenarios {
+  play(() => {
+    lab = lab_with_tasks()
+    for planned in [4, 0] { lab.mori.send(Server.orders.add(lab.study, 4, planned)) }
+    spare = lab.orders()[4..].map(order => copy order.arrangement.sequence)
+    for position in 0..4 {
+      expect spare.map(sequence => sequence[position]).sorted() == [a, b, c, d]
+    }
+  })
+}
+
 test "a late press of Plan no more doesn't end an order that's running again"
     with scenarios, test_tabs {
   play(() => {

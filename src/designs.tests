@@ -1,4 +1,5 @@
 import ./precedence { Restriction }
+import ./state
 import ./tally { WeightedOrder }
 
 fn first_tasks(count: Size) -> List<TaskId> { List.filled_by(count, i => TaskId(i)) }
@@ -13,6 +14,20 @@ test "with no restrictions, a full set is perfectly even both ways" {
   counted =
     tally_of(build(first_tasks(size), Precedence([]), tally_of([]), balanced_count(size), 3))
   expect counted.position_evenness(size) == 100 and counted.follow_evenness(size) == 100
+}
+
+type FewTasks = Int where 2 <= it <= 5
+
+test "a full set that's added to an even one is itself even, whatever is planned for either" (
+  size: FewTasks,
+  earlier: state.Planned,
+  sessions: state.Planned,
+) {
+  set_time_limit(2m)
+  (tasks, count) = (first_tasks(size), balanced_count(size))
+  existing = tally_of(build(tasks, Precedence([]), tally_of([]), count, 1), sessions: earlier)
+  added = tally_of(build(tasks, Precedence([]), existing, count, sessions))
+  expect added.position_evenness(size) == 100 and added.follow_evenness(size) == 100
 }
 
 test "a new order fills the gap that the others leave" {
@@ -42,7 +57,7 @@ test "each order has every task once, and keeps every restriction that isn't in 
 
 test "around a restriction, the free tasks still take every position equally" {
   limits = Precedence([Restriction { task: 0, barred: 1 }])
-  counted = tally_of(build(first_tasks(4), limits, tally_of([]), 4, 1))
+  counted = tally_of(build(first_tasks(4), limits, tally_of([]), 4, each(0, 1, 999)))
   for position in 0..4 {
     expect counted.at(2, position) == 1 and counted.at(3, position) == 1
   }

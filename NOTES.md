@@ -57,6 +57,7 @@ The download:
   task's notes change, including their own. The manager sees who hasn't, but can release anyway.
 - The planned counts include drafts, and blocked and stopped orders, until their sessions are set to 0
   or to the number run. Suggestions go by the planned counts.
+- A set that's built with 0 sessions is arranged as if each of its orders had 1.
 - Unevenness is the sum of the squares of the counts. A tie between swaps goes to the one that's better
   for the carry-over. A grid's percentage is 1 minus Cramér's V, rounded down.
 - The Balance screen warns of a task that comes last, or follows the same task, in more than half of the

@@ -25,7 +25,10 @@ pub fn build(
 
   var sequences = List.filled_by(count, row => mended(williams_row(tasks, row), limits))
   var counted = copy existing, rng = random.new(1)
-  for sequence in sequences { counted.add(sequence, sessions) }
+
+  // Orders that have no sessions yet still have to be balanced against each other.
+  weight = max(1, sessions)
+  for sequence in sequences { counted.add(sequence, weight) }
 
   for _ in 0..rounds(tasks.size, count) {
     invariant sequences.size == count and every built in sequences { has_each_once(built, tasks) }
@@ -33,9 +36,9 @@ pub fn build(
     for edit sequence in sequences {
       invariant sequences.size == count and every built in sequences { has_each_once(built, tasks) }
 
-      counted.add(sequence, -sessions)
+      counted.add(sequence, -weight)
       sequence = improved(sequence, counted, limits, edit rng)
-      counted.add(sequence, sessions)
+      counted.add(sequence, weight)
     }
   }
 

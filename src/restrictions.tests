@@ -79,3 +79,11 @@ test "restrictions that contradict each other are shown, with who can lift them"
       == ["aoi: Ratings mustn't come before Memory", "ben: Memory mustn't come before Ratings"]
   })
 }
+
+test "a request that's far longer than any that the page sends is refused" with scenarios {
+  play(() => {
+    lab = lab_with_tasks()
+    flood = Server.restrictions.add(lab.study, a, List.filled(100_000, b), "")
+    expect lab.aoi.post_call(flood).status() == 413
+  })
+}

@@ -22,6 +22,8 @@ import ./tasks
 // To keep one user from filling the server, add `calls_per_tenant` (`stet doc OVERLOAD`).
 pub fn config() -> http.Config {
   http.Config {
+    // A change holds up the others while it walks a caller's list, so this keeps every list short.
+    max_body: 64 << 10,
     logged_params: ["id"],  // The log shows each mutation's id, so it mustn't be a secret.
   }
 }

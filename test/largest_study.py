@@ -83,6 +83,13 @@ def check_study(barred_tasks):
     return study
 
 
+def check_longest_request(study):
+    """An edit has a task's old details and its new ones, and Python escapes every character."""
+    before = call("tasks/list", study_id=study)[0]["details"]
+    after = {**before, "notes": longest(1000, 1)}
+    assert call("tasks/update", study_id=study, id=0, change={"was": before, "now": after}) == after
+
+
 def run_every_session(study):
     """Returns the volunteers' codes, in the order of their sessions."""
     orders = call("orders/board", study_id=study)["orders"]
@@ -127,6 +134,7 @@ try:
     wait_until_serving()
     call("account/sign_in", email=settings["ADMIN_EMAIL"], password=settings["ADMIN_PASSWORD"])
     study = check_study({})
+    check_longest_request(study)
     codes = run_every_session(study)
     check_every_query(study)
     check_download(study, codes)

@@ -67,3 +67,19 @@ test "a task needs a study that has a letter left" with scenarios {
     expect lab.ben.send(Server.tasks.add("nowhere", details)) fails e and e.kind is :not_found
   })
 }
+
+test "a stray click beside a form doesn't lose what was typed" with scenarios, test_tabs {
+  play(() => {
+    lab = empty_lab()
+    aoi = lab.open(lab.aoi)
+    aoi.click("Add my task")
+    aoi.type("What volunteers see", "Forty faces from the ATR set")
+    aoi.point_at(css("dialog.form-dialog"), -50.0, 0.0)
+    aoi.pointer_down()
+    aoi.pointer_up()
+    expect aoi.is_visible("Add task")
+    expect aoi.value("What volunteers see") == "Forty faces from the ATR set"
+    aoi.press_in("What volunteers see", "escape")
+    expect not aoi.is_visible("Add task")
+  })
+}

@@ -78,6 +78,7 @@ test "a stray click beside a form doesn't lose what was typed" with scenarios, t
     aoi.pointer_down()
     aoi.pointer_up()
     expect aoi.is_visible("Add task")
+      and aoi.attribute(css("dialog.form-dialog"), "role") == "dialog"
     expect aoi.value("What volunteers see") == "Forty faces from the ATR set"
     aoi.press_in("What volunteers see", "escape")
     expect not aoi.is_visible("Add task")

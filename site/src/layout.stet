@@ -70,12 +70,13 @@ pub view LongField(label: Str, ...textarea) {
   <div><label>{label} <textarea rows="3" ...></textarea></label></div>
 }
 
-// A dialog for one form, which ends with FormButtons.
+// A dialog for one form, which ends with FormButtons. An AlertDialog stays open after a click
+// outside it, which would otherwise lose what was typed.
 pub view FormDialog(title: Str, on.close, children: view()) {
-  <dialog.Dialog class="form-dialog" aria-label={title} on.close={on.close()}>
+  <dialog.AlertDialog role="dialog" class="form-dialog" aria-label={title} on.close={on.close()}>
     <h2>{title}</h2>
     children()
-  </dialog.Dialog>
+  </dialog.AlertDialog>
 }
 
 pub view FormButtons(submit: Str, on.cancel) {

@@ -38,6 +38,21 @@ test "a researcher starts a session, follows its sheet, and finds it in the log"
   })
 }
 
+test "the log's search finds a session by its status or its code" with scenarios, test_tabs {
+  (search, found) = each(("Canceled", "027"), ("Counted", "031 001"), ("031", "031"))
+  play(() => {
+    lab = lab_with_two_tasks()
+    lab.release(lab.add_order([a, b], planned: 3))
+    _ = lab.start("001")
+    lab.aoi.send(Server.sessions.cancel(lab.study, lab.start("027")))
+    _ = lab.start("031")
+    ben = lab.open(lab.ben, "/sessions")
+    ben.type(css("input[type=search]"), search)
+    wait(1s)
+    expect ben.texts(css("tbody tr > :nth-child(2)")).join(" ") == found
+  })
+}
+
 test "a session starts once, though its reply is lost" with scenarios, test_tabs {
   play(() => {
     lab = lab_with_tasks()

@@ -1,5 +1,6 @@
 // Where a study's team starts a session, above the log of those so far.
 import browser
+import fields
 import icons { Icon }
 import locale
 import router
@@ -14,7 +15,7 @@ view SessionsScreen(study_id: Text) at "/studies/{study_id}/sessions" in StudyLa
   live log = await Server.session_log.list(study_id)
 
   <StartCard study_id={study_id} log={@log}/>
-  if not @log.sessions.is_empty() { <LogTable study_id={study_id} rows={@log.sessions}/> }
+  if not @log.sessions.is_empty() { <LogTable study_id={study_id} listed={@log.sessions}/> }
 }
 
 view StartCard(study_id: Text, log: SessionLog) {
@@ -52,16 +53,32 @@ view StartCard(study_id: Text, log: SessionLog) {
   </div>
 }
 
-view LogTable(study_id: Text, rows: List<ListedSession>) {
+// The table searches a row's fields and not its cells, so the status is in the words that are
+// shown.
+data LogRow { session: ListedSession, status: Text }
+
+LogRow is fields.Fields
+
+view LogTable(study_id: Text, listed: List<ListedSession>) {
+  live rows = listed.map(session => LogRow {
+    session,
+    status: if session.is_canceled { "Canceled" } else { "Counted" },
+  })
+
   live columns = [
-    data_table.column("number", "Session", width: 96),
-    data_table.column("volunteer", "Volunteer"),
-    data_table.column("order_number", "Order"),
-    data_table.column("started_by", "Run by", filter: true),
-    data_table.column("started_at", "Started"),
-    data_table.column("is_canceled", "Status"),
+    data_table.column("session.number", "Session", width: 96),
+    data_table.column("session.volunteer", "Volunteer"),
+    data_table.column("session.order_number", "Order"),
+    data_table.column("session.started_by", "Run by", filter: true),
+    data_table.column("session.started_at", "Started"),
+    data_table.column("status", "Status"),
   ]
-  live table = data_table.table(rows, row => "{row.number}", @columns, default_sort: "-number")
+  live table = data_table.table(
+    @rows,
+    row => "{row.session.number}",
+    @columns,
+    default_sort: "-session.number",
+  )
 
   action download() {
     skip if running
@@ -83,15 +100,14 @@ view LogTable(study_id: Text, rows: List<ListedSession>) {
     }
     view cell(row, field) {
       match field {
-        "number" => <a class="row-link" href="/studies/{study_id}/sessions/{row.number}">
-          "{row.number}"
+        "session.number" => <a
+          class="row-link"
+          href="/studies/{study_id}/sessions/{row.session.number}"
+        >
+          "{row.session.number}"
         </a>
-        "is_canceled" => if row.is_canceled {
-          <span class="badge warning">"Canceled"</span>
-        } else {
-          "Counted"
-        }
-        "started_at" => "{locale.date_time(row.started_at)}"
+        "status" if row.session.is_canceled => <span class="badge warning">{row.status}</span>
+        "session.started_at" => "{locale.date_time(row.session.started_at)}"
         else => "{@table.cell_text(row, field)}"
       }
     }

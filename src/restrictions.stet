@@ -47,6 +47,15 @@ export mutation add(
   barred: List<TaskId>,
   reason: Reason,
 ) {
+  claim if succeeds {
+    every other in barred { db.restrictions.row((study_id, task, other)) is not none }
+  }
+
+  // The rules would let a researcher's own restriction be lost, so long as it was their change.
+  claim every key: (Text, TaskId, TaskId) {
+    if (old db).restrictions.row(key) is not none { db.restrictions.row(key) is not none }
+  }
+
   _ = access.task(db, user, study_id, task, :restrict)
   if barred.is_empty() {
     fail calls.invalid("Choose at least one task.", field: "barred")
@@ -69,6 +78,9 @@ export mutation add(
 }
 
 export mutation lift(user: User, edit db: State, study_id: Text, task: TaskId, barred: TaskId) {
+  claim db.restrictions.differs_only_at((old db).restrictions, (study_id, task, barred))
+  claim if succeeds { db.restrictions.row((study_id, task, barred)) is none }
+
   _ = access.task(db, user, study_id, task, :restrict)
   db.restrictions.remove((study_id, task, barred))
 }

@@ -71,6 +71,13 @@ pub data Step { task: TaskLabel, details: TaskDetails }
 pub data RunSheet { session: ListedSession, steps: List<Step>, broken: List<ListedRestriction> }
 
 export query run_sheet(user: User, db: State, study_id: Text, number: Int) -> RunSheet {
+  // The sheet is what gets run, so the rules about orders only help if it has its order's tasks.
+  claim if succeeds {
+    db.sessions.row((study_id, number)) is some(saved)
+      and db.orders.row((study_id, saved.order_number)) is some(given)
+      and result.steps.map(step => step.task.id) == given.sequence
+  }
+
   session = access.session(db, user, study_id, number)
   order = access.order(db, OrderId { study_id, number: session.order_number })
   RunSheet {

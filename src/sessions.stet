@@ -81,6 +81,11 @@ export mutation start(
   study_id: Text,
   volunteer: VolunteerCode,
 ) -> Int {
+  claim if succeeds {
+    db.sessions.row((study_id, result)) is some(session)
+      and next_order(old db, study_id) == session.order_number
+  }
+
   access.check_on_team(db, user, study_id)
   code = VolunteerCode.of(unicode.trim(volunteer)) else panic("a code isn't blank")
   earlier = db.sessions.all_with_key(it => it.look_alike, (study_id, look_alike_key(code))).keys()

@@ -1,7 +1,28 @@
 # Notes
 
 ## Open questions
-There are none.
+Each of these has been tried, and no rule or proof stops it. The first two bear on the spec's own
+promises, so answer them before the next release.
+
+1. **Should a release wait until every researcher has checked their restrictions?** Aoi bars Ben's task
+   from coming before hers. If he withdraws it and adds it again as a new task, her restriction doesn't
+   cover that one, and an order that runs it first can be released. She's asked to check, and the manager
+   is warned. Making the release wait would close this, but one absent researcher could then hold up a study.
+2. **Should changing what a task shows take back the released orders, or be refused once testing has
+   begun?** Today a researcher can rewrite their task's name and notes at any time. Sessions go on starting
+   with no warning on the Sessions screen, and earlier run sheets and the download show the new words.
+   Refusing would also stop them from mending a typo.
+3. **Should a manager have to agree before a task joins a study?** Until testing begins, anyone in the lab
+   can add one. That takes back every released order, uses up a letter for good, and lets them see the
+   volunteers' codes. A manager can withdraw it, but they can put it straight back.
+4. **Should an order with fewer than two tasks be refused a release?** It can't be built, but withdrawals
+   can leave one, even with no tasks. A session on it then fixes the study's tasks for good.
+5. **Should people's names have to differ, or the history keep the name of the time?** Anyone can take a
+   colleague's name, and their earlier entries and sessions then show it. It gives them no rights.
+6. **Should the download mark a task's name that has a space before a formula, as in ` =1+1`?** It comes
+   out as written. A spreadsheet that's told to trim spaces might run it, though none has been tried.
+7. **Should one account's changes be limited?** The history is never removed, and one change can add 9 KB,
+   so a member with a script could fill the server's memory. A quota would have to allow the busiest day.
 
 ## Rules that must always hold
 A *study* is one shared testing session and everything planned for it. A *session* is one volunteer
@@ -63,7 +84,8 @@ The download:
 - The Balance screen warns of a task that comes last, or follows the same task, in more than half of the
   sessions, with the half rounded up.
 - A new session gets the released order that's furthest behind its plan, and the lowest number in a tie.
-  It counts as run from the moment that it starts.
+  That's the least (run + ½) / planned, so one that has run 1 of 4 goes before one that has run 0 of 1.
+  A session counts as run from the moment that it starts.
 - Canceling a session frees its place and its volunteer's code, and leaves it out of the counts and the
   spreadsheet. Its order stays used.
 - Volunteers' codes are compared without regard to case, full-width or half-width forms, the kind of
@@ -73,7 +95,8 @@ The download:
   numbers tell them apart.
 - The download is read 500 sessions at a time. In a larger study, a task that's renamed meanwhile may
   have both names in the file.
-- The ticks on a run sheet aren't saved.
+- The ticks on a run sheet stay in that tab, and nobody else sees them.
+- Cancel and Escape close a form's dialog, and a click outside it doesn't.
 
 The owner has decided these:
 - If a researcher adds a restriction that a released order breaks, the restriction wins. The order is

@@ -4,9 +4,9 @@ A web app for a lab whose researchers share one testing session. Each researcher
 
     ADMIN_EMAIL=you@example.com ADMIN_PASSWORD=choose-a-password stet run --watch
 
-Open http://127.0.0.1:8081, sign in as that admin, and invite the lab from People. `stet run` prints the mail that it would send. Nobody can join without an invitation. Managers invite and disable researchers, and admins give roles, and can demote or disable each other. `stet test` runs the tests. Both commands need Node 22.15 or later, and the script in test/ that builds the largest study needs Python 3.
+Open http://127.0.0.1:8081, sign in as that admin, and invite the lab from People. `stet run` prints the mail that it would send. Nobody can join without an invitation. Managers invite and disable researchers, and admins give roles, and can demote or disable each other. `stet test` runs the tests. Both commands need Node 22.15 or later, and the script in test/ that builds the largest study needs Python 3.10 or later.
 
-NOTES.md has the rules, and what the owner has decided. Start reading the code at src/state.stet, which has the data and lists its rules. src/rules.stet defines them, src/access.stet says who may do what, and the page is in site/.
+NOTES.md has the open questions, the rules, and what the owner has decided. Start reading the code at src/state.stet, which has the data and lists its rules. src/rules.stet defines them, src/access.stet says who may do what, and the page is in site/.
 
 ## The download
 "Download for analysis", on a study's Sessions screen, gives a CSV in UTF-8 with a row for each task of each session that wasn't canceled. A program that reads it gets each volunteer's code as the session log shows it, and each task's name as its researcher wrote it. There are two limits:
@@ -18,11 +18,11 @@ The proofs take the word of Stet's store for what a table does, and of its sign-
 
 ### For every mutation, including any that's added later
 - No released order has a barred task anywhere before the task that barred it.
-- Only a task's researcher can add or lift a restriction on it. A task is never removed or handed to someone else, and all that a manager can do to another's is withdraw it.
+- Only a task's researcher can add or lift a restriction on it. A restriction bars a task and not the faces that it shows, as NOTES.md's open questions explain. A task is never removed or handed to someone else, and all that a manager can do to another's is withdraw it.
 - Every order has each task that's in its study exactly once, and no other.
 - A session only starts on a released order, and marks it as used. Nothing else marks one.
 - A used order is never deleted, and its sequence never changes. Nor does an order's while it stays released.
-- Only a manager can create, change or delete a study, add, delete, rearrange, plan or release an order, or set someone else's name.
+- Only a manager can create, change or delete a study, add, delete, rearrange, plan or release an order, or set someone else's name. A researcher's task can still join an order or leave it, and it's only tested that one that joins goes last.
 - A researcher's change takes an order back only if a restriction then bars its sequence, or if a task joins or leaves its study.
 - A study that has had a task is never deleted, and an order's number is never given out again.
 - Only a study's team starts or cancels its sessions. A session is filed under the study that its order and its volunteer's code belong to.
@@ -34,20 +34,20 @@ Each is checked on every save too. They say what a change can't do. So it's only
 ### For what the server works out
 - **The counts.** The reply to the page has one row for each task that's in the study. Each count of a position or a neighbor is the sum of the sessions, planned or run, of the study's saved orders that have it. The percentages, the cells that restrictions rule out, the warnings and the grids on the screen are only tested.
 - **The suggestion.** It's in one of the study's drafts, and breaks no restriction that's in force and that the order kept. It lowers the unevenness of the planned positions, and no other such swap lowers it more. If there's no suggestion, no such swap would lower it. Accepting one, if it goes through, swaps just those two tasks, and leaves the saved orders more even. The tie between equal swaps, the percentages beside a suggestion, and the reason that's given when there's none are only tested.
-- **The next order.** `next_order` finds one whenever a released order has a place left. It's the one that's furthest behind its plan, and the lowest number in a tie. A session that starts is given that order, and its run sheet has that order's tasks in their sequence. Drawing the sheet is only tested.
+- **The next order.** `next_order` finds one whenever a released order has a place left. It's the one that's furthest behind its plan, which means the least (run + ½) / planned, and the lowest number in a tie. A session that starts is given that order, and its run sheet has that order's tasks in their sequence. Drawing the sheet is only tested.
 - **Restrictions.** If adding some goes through, each is saved, and none that was there is lost. Lifting one removes just that one.
 - **The release check** refuses an order only if it breaks a restriction.
 
 ### For volunteers' codes
-- Apart from the index that spots a repeated code, only one function opens a stored code, and it does so just for the managers and the researchers who have a task in that study.
+- Apart from the indexes that spot a repeated code, only one function opens a stored code, and it does so just for the managers and the researchers who have a task in that study.
 - Anyone else who asks for that study's log, a run sheet or the download, or tries to start or cancel one of its sessions, is refused in the same words whatever sessions there are. That covers the calls that are listed in src/privacy.stet, and not how long they take.
 
-Code could still learn of a code by searching the index of codes, or by comparing a stored one with a guess. That no other call does so is only tested, by playing a scene with two different codes and comparing all that an outsider is sent.
+Code could still learn of a code by searching those indexes, or by comparing a stored one with a guess. That no other call does so is only tested, by playing a scene with two different codes and comparing all that an outsider is sent.
 
 ## What's only checked or tested
 These are only checked on every save: no order runs more sessions than are planned, and no volunteer sits a study twice under codes that differ only in case or width. That a session is also refused for a code with another kind of dash, more spaces or an invisible character is only tested, on drawn spellings.
 
-Everything else is tested, including all of the page. The counts, the swaps and the cells that restrictions rule out are compared with slow versions that try everything. The download is read back with drawn codes and names, to see that only a formula is changed and that none is left to run. That goes by how spreadsheets are known to read a cell, and no test opens one. Scenes cover stale screens, races, lost replies, restarts, strangers, who may give out roles, and that work on one study changes nothing in another. A built set of orders is tested to keep the restrictions, and to be perfectly even when there are none. With restrictions it comes from a search, so a more even set may exist.
+Everything else is tested, including all of the page. The counts, the swaps and the cells that restrictions rule out are compared with slow versions that try everything. The download is read back with drawn codes and names, to see that only a formula is changed and that none is left to run. That goes by how spreadsheets are known to read a cell, and no test opens one. Scenes cover stale screens, races, lost replies, restarts, strangers, who may give out roles, and that work on one study changes nothing in another. A script runs all 59,940 sessions of the largest study on the built server, and then every query and the whole download. A built set of orders is tested to keep the restrictions, and to be perfectly even when there are none. With restrictions it comes from a search, so a more even set may exist.
 
 ## Parts that were left out
 - The two grids of counts are plain tables, and not extra/data_table. They're matrices with a heading on each row, whose rows and columns have to stay in the same order, so there's nothing to sort, filter or turn into cards. The session log uses it.

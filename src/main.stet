@@ -18,8 +18,8 @@ import ./privacy
 import ./routes
 import ./state { database }
 
-// Only access.volunteer can look inside a saved code. This doesn't cover the index of codes, which
-// sessions.start searches once it has checked the team.
+// Only access.volunteer can look inside a saved code. This doesn't cover the indexes of codes,
+// which sessions.start searches once it has checked the team.
 claim never uses private_rows.read_as except [access.volunteer]
 
 fn main() {

@@ -8,6 +8,7 @@ import os
 import pathlib
 import re
 import subprocess
+import sys
 import threading
 import time
 import uuid
@@ -15,6 +16,8 @@ from concurrent.futures import ThreadPoolExecutor
 
 URL = os.environ["URL"]
 TASKS, ORDERS, SESSIONS = 26, 60, 999
+# Running them all takes too long for the gate, so slow/fullest_study.sh does that.
+SESSIONS_TO_RUN = ORDERS * SESSIONS if "--every-session" in sys.argv else 2 * SESSIONS
 SECONDS_ALLOWED = 10
 cookies = {}
 this_thread = threading.local()
@@ -90,12 +93,12 @@ def check_longest_request(study):
     assert call("tasks/update", study_id=study, id=0, change={"was": before, "now": after}) == after
 
 
-def run_every_session(study):
+def run_sessions(study):
     """Returns the volunteers' codes, in the order of their sessions."""
     orders = call("orders/board", study_id=study)["orders"]
     call("releases/release_all", seen=[order["arrangement"] for order in orders])
     codes = [f"{number:03}" for number in range(1, SESSIONS + 1)]
-    codes += [longest(24, number) for number in range(SESSIONS, ORDERS * SESSIONS)]
+    codes += [longest(24, number) for number in range(SESSIONS, SESSIONS_TO_RUN)]
     with ThreadPoolExecutor(8) as team:
         numbers = team.map(lambda code: call("sessions/start", study_id=study, volunteer=code), codes)
         return [code for _, code in sorted(zip(numbers, codes))]
@@ -120,7 +123,7 @@ def check_download(study, codes):
 
 def check_every_query(study):
     """Finds the queries in the source, so that one that's added later has to cope too."""
-    values = {"study_id": study, "basis": "run", "number": ORDERS * SESSIONS, "before": None, "after": None}
+    values = {"study_id": study, "basis": "run", "number": SESSIONS_TO_RUN, "before": None, "after": None}
     for file in sorted(pathlib.Path(__file__).resolve().parents[1].glob("src/*.stet")):
         for name, parameters in re.findall(r"export query (\w+)\((.*?)\)", file.read_text("utf-8"), re.S):
             typed = re.findall(r"(\w+): (\w+)", parameters)
@@ -135,7 +138,7 @@ try:
     call("account/sign_in", email=settings["ADMIN_EMAIL"], password=settings["ADMIN_PASSWORD"])
     study = check_study({})
     check_longest_request(study)
-    codes = run_every_session(study)
+    codes = run_sessions(study)
     check_every_query(study)
     check_download(study, codes)
     check_study({0: [1], 2: [3]})

@@ -7,6 +7,7 @@ import ./orders { Arrangement, ListedOrder, OrderId }
 import ./people { invited }
 import ./releases
 import ./restrictions
+import ./reviews
 import ./sessions
 import ./state { StudyDetails, TaskDetails }
 import ./studies
@@ -70,6 +71,18 @@ pub fn Lab.restrict(self, owner: TestClient, task: TaskId, barred: TaskId) {
   owner.send(Server.restrictions.add(@study, task, [barred], "Same faces"))
 }
 
+// Confirms the restrictions on each of this researcher's tasks that's due for a check.
+pub fn Lab.confirm_all(self, researcher: TestClient) {
+  for review in researcher.send(Server.reviews.due(@study)) {
+    if not review.is_mine { continue }
+    researcher.send(Server.reviews.confirm(@study, review.task.id, Seen.of(review.versions)))
+  }
+}
+
+pub fn Lab.withdraw(self, task: TaskId) {
+  @mori.send(Server.tasks.set_withdrawn(@study, task, true))
+}
+
 pub fn Lab.add_order(self, sequence: List<TaskId>, planned: Int = 1) -> OrderId {
   @mori.send(Server.orders.add(@study, 1, planned))
   added = copy (@orders().last() else panic("it was just added")).arrangement
@@ -86,6 +99,10 @@ pub fn Lab.order(self, id: OrderId) -> ListedOrder {
 pub fn Lab.seen(self, id: OrderId) -> Seen<Arrangement> { Seen.of(@order(id).arrangement) }
 
 pub fn Lab.release(self, id: OrderId) { @mori.send(Server.releases.release(@seen(id))) }
+
+pub fn Lab.release_all(self, ids: [OrderId]) {
+  @mori.send(Server.releases.release_all(Seen.of(ids.map(id => copy @order(id).arrangement))))
+}
 
 pub fn Lab.start(self, volunteer: Str) -> Int {
   @aoi.send(Server.sessions.start(@study, volunteer))

@@ -1,7 +1,7 @@
 import tasks as concurrent
 import test_tabs { becomes_true, css, wait }
 import server/scenarios
-import ./lab { a, b, c, d, lab_with_tasks }
+import ./lab { a, b, c, d, Lab, lab_with_tasks, lab_with_two_tasks }
 import ./main { play }
 import ./restrictions
 
@@ -98,5 +98,34 @@ test "a manager releases what's ready, and sees a restriction take one back"
     wait(1s)
     mori.click("Take back order 1")
     expect mori.texts(badges) == ["Draft", "Blocked", "Blocked"]
+  })
+}
+
+// Memory bars Ratings, and both were confirmed. Ben has withdrawn Ratings, and added it again as C.
+fn lab_with_task_added_again() -> Lab {
+  lab = lab_with_two_tasks()
+  lab.restrict(lab.aoi, a, barred: b)
+  lab.confirm_all(lab.aoi)
+  lab.confirm_all(lab.ben)
+  lab.ben.send(Server.tasks.set_withdrawn(lab.study, b, true))
+  _ = lab.add_task(lab.ben, "Ratings again")
+  lab
+}
+
+test "a barred task that's added again waits for the check of whoever barred it" with scenarios {
+  play(() => {
+    lab = lab_with_task_added_again()
+    (ac, ca) = (lab.add_order([a, c]), lab.add_order([c, a]))
+    refusal = "No order can be released yet. A task that bars a withdrawn one is waiting for its "
+      + "researcher's check: Memory (aoi)."
+    expect lab.release(ca) fails e and e.message == refusal
+    expect lab.release(ac) fails e and e.message == refusal
+    expect lab.release_all([ac, ca]) fails e and e.message == refusal
+
+    lab.restrict(lab.aoi, a, barred: c)
+    lab.confirm_all(lab.aoi)
+    lab.release(ac)
+    expect lab.release(ca) fails e and e.message.contains("Ratings again comes before Memory")
+    expect lab.orders().map(order => order.is_released) == [true, false]
   })
 }

@@ -1,5 +1,5 @@
 import test_tabs { becomes_true, css }
-import server/scenarios { TestClient }
+import server/scenarios
 import ./lab { a, b, c, Lab, lab_with_tasks }
 import ./main { play }
 import ./state { TaskDetails }
@@ -102,11 +102,4 @@ test "the tasks count as checked until one joins or shows something else" (steps
       expect due.size == if is_checked { 0 } else { task_count }
     }
   })
-}
-
-fn Lab.confirm_all(self, researcher: TestClient) {
-  for review in researcher.send(Server.reviews.due(@study)) {
-    if not review.is_mine { continue }
-    researcher.send(Server.reviews.confirm(@study, review.task.id, Seen.of(review.versions)))
-  }
 }

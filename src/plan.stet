@@ -31,7 +31,13 @@ pub fn active_tasks(db: State, study_id: Str) -> List<TaskId> {
 
 // Testing has begun once any order has been used.
 pub fn has_begun(db: State, study_id: Str) -> Bool {
-  db.orders.all().under(study_id).values().any(order => order.is_used)
+  claim result == has_used_order(db, study_id)
+
+  db.orders.all().under(study_id).keys().any(key => db.orders.get(key)?.is_used == true)
+}
+
+pub spec fn has_used_order(db: State, study_id: Str) -> Bool {
+  any number: Int { db.orders.row((study_id, number))?.is_used == true }
 }
 
 pub fn has_task_of(db: State, study_id: Str, user_id: Str) -> Bool {

@@ -36,7 +36,50 @@ pub fn all_due(db: State, user: User, study_id: Str) -> List<DueReview> {
   reviews
 }
 
+// The tasks whose checks a study's releases have to wait for. A barred task that was withdrawn may
+// be back under another letter, and only the researcher who barred it can tell.
+pub fn holding_up(db: State, study_id: Str) -> List<TaskId> {
+  claim every id: TaskId { result.has(id) == holds_up(db, study_id, id) }
+
+  if plan.has_begun(db, study_id) { return [] }
+  plan.active_tasks(db, study_id)
+    .filter(id => bars_withdrawn(db, study_id, id) and not unreviewed(db, study_id, id).is_empty())
+}
+
+pub spec fn holds_up(db: State, study_id: Str, id: TaskId) -> Bool {
+  not plan.has_used_order(db, study_id)
+    and db.tasks.row((study_id, id))?.is_withdrawn == false
+    and has_bar_on_withdrawn(db, study_id, id)
+    and is_unchecked(db, study_id, id)
+}
+
+spec fn has_bar_on_withdrawn(db: State, study_id: Str, id: TaskId) -> Bool {
+  any barred: TaskId {
+    db.restrictions.row((study_id, id, barred)) is not none
+      and db.tasks.row((study_id, barred))?.is_withdrawn == true
+  }
+}
+
+// Its researcher hasn't checked it against some other task in the study, as that is now.
+spec fn is_unchecked(db: State, study_id: Str, id: TaskId) -> Bool {
+  db.tasks.row((study_id, id)) is some(task) and any other: TaskId {
+    other != id
+      and db.tasks.row((study_id, other)) is some(it)
+      and not it.is_withdrawn
+      and not task.reviewed.has(TaskVersion { task: other, revision: it.revision })
+  }
+}
+
+fn bars_withdrawn(db: State, study_id: Str, id: TaskId) -> Bool {
+  claim result == has_bar_on_withdrawn(db, study_id, id)
+
+  db.restrictions.keys_in(:under((study_id, id)))
+    .any(key => db.tasks.get((study_id, key.2))?.is_withdrawn == true)
+}
+
 fn unreviewed(db: State, study_id: Str, id: TaskId) -> List<TaskVersion> {
+  claim result.is_empty() == not is_unchecked(db, study_id, id)
+
   reviewed = tasks.saved(db, study_id, id).reviewed
   versions_of_others(db, study_id, id).filter(version => not reviewed.has(version))
 }

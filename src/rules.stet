@@ -5,6 +5,7 @@ import server/saved_state { Tx }
 import ../share/letters { TaskId }
 import ./plan
 import ./precedence { Restriction }
+import ./reviews
 import ./roles { Role }
 import ./state { Order, Orders, Session, State, Task }
 
@@ -120,6 +121,16 @@ pub inline fn released_orders_are_fixed(before: State, after: State) -> Bool {
       or (new_order is some(order)
         and (not order.is_released or order.sequence == previous.sequence))
   })
+}
+
+pub inline fn releases_wait_for_checks(before: State, after: State) -> Bool {
+  after.orders.all_changes(before.orders, (key, old_order, new_order) => {
+    not is_release(old_order, new_order) or reviews.holding_up(before, key.0).is_empty()
+  })
+}
+
+fn is_release(old_order: Order?, new_order: Order?) -> Bool {
+  new_order?.is_released == true and old_order?.is_released != true
 }
 
 pub inline fn sessions_use_released_orders(before: State, after: State) -> Bool {

@@ -189,6 +189,29 @@ test "a released order is taken back before it's edited or deleted" {
   expect broken_rule("mori", db => db.orders.remove(released)) == rule
 }
 
+// Returns the rule that stops the manager from releasing an order once these tasks are withdrawn.
+fn rule_for_release(withdrawn: [TaskId], take before: State = sample_state()) -> Text {
+  for id in withdrawn {
+    _ = before.tasks.update(("faces", id), task => { task.is_withdrawn = true })
+    orders.refit(edit before, "faces", id)
+  }
+
+  rule_for_order("mori", ready, before: before, order => { order.is_released = true })
+}
+
+test "a release waits for the check of a task that bars a withdrawn one" {
+  expect rule_for_release([1])
+    == "a release waits for the check of a task that bars a withdrawn one"
+  expect rule_for_release([each(0, 2)]) == ""
+
+  var checked = sample_state()
+  _ = checked.tasks.update(("faces", 0), task => {
+    task.reviewed = [state.TaskVersion { task: 2, revision: 1 }]
+  })
+
+  expect rule_for_release([1], before: checked) == ""
+}
+
 fn session_on(order: (Text, Int), volunteer: Str = "P1") -> Session {
   Session {
     study_id: order.0,

@@ -213,6 +213,12 @@ pub State is saved_state.Stored {
     )
     proved require kept_released
 
+    kept_waits = tx.keeps_rule(
+      "a release waits for the check of a task that bars a withdrawn one",
+      rules.releases_wait_for_checks(before, after),
+    )
+    proved require kept_waits
+
     kept_starts = tx.keeps_rule(
       "a session starts on a released order, and uses it",
       rules.sessions_use_released_orders(before, after),

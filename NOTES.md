@@ -1,27 +1,23 @@
 # Notes
 
 ## Open questions
-Each of these has been tried, and no rule or proof stops it. The first two bear on the spec's own
-promises, so answer them before the next release.
+Each of these has been tried, and no rule or proof stops it. The first bears on the spec's own
+promises, so answer it before the next release.
 
-1. **Should a release wait until every researcher has checked their restrictions?** Aoi bars Ben's task
-   from coming before hers. If he withdraws it and adds it again as a new task, her restriction doesn't
-   cover that one, and an order that runs it first can be released. She's asked to check, and the manager
-   is warned. Making the release wait would close this, but one absent researcher could then hold up a study.
-2. **Should changing what a task shows take back the released orders, or be refused once testing has
+1. **Should changing what a task shows take back the released orders, or be refused once testing has
    begun?** Today a researcher can rewrite their task's name and notes at any time. Sessions go on starting
    with no warning on the Sessions screen, and earlier run sheets and the download show the new words.
    Refusing would also stop them from mending a typo.
-3. **Should a manager have to agree before a task joins a study?** Until testing begins, anyone in the lab
+2. **Should a manager have to agree before a task joins a study?** Until testing begins, anyone in the lab
    can add one. That takes back every released order, uses up a letter for good, and lets them see the
    volunteers' codes. A manager can withdraw it, but they can put it straight back.
-4. **Should an order with fewer than two tasks be refused a release?** It can't be built, but withdrawals
+3. **Should an order with fewer than two tasks be refused a release?** It can't be built, but withdrawals
    can leave one, even with no tasks. A session on it then fixes the study's tasks for good.
-5. **Should people's names have to differ, or the history keep the name of the time?** Anyone can take a
+4. **Should people's names have to differ, or the history keep the name of the time?** Anyone can take a
    colleague's name, and their earlier entries and sessions then show it. It gives them no rights.
-6. **Should the download mark a task's name that has a space before a formula, as in ` =1+1`?** It comes
+5. **Should the download mark a task's name that has a space before a formula, as in ` =1+1`?** It comes
    out as written. A spreadsheet that's told to trim spaces might run it, though none has been tried.
-7. **Should one account's changes be limited?** The history is never removed, and one change can add 9 KB,
+6. **Should one account's changes be limited?** The history is never removed, and one change can add 9 KB,
    so a member with a script could fill the server's memory. A quota would have to allow the busiest day.
 
 ## Rules that must always hold
@@ -46,6 +42,8 @@ Who may do what:
 
 Orders:
 - No order is released while it breaks a restriction.
+- Until testing begins, no release goes through while a task that bars a withdrawn task is waiting for
+  its researcher's check.
 - Every order has each of the study's tasks exactly once.
 - An order that's been used is never edited or deleted, and a released one is taken back first.
 - An order's number is never given out again.
@@ -75,7 +73,10 @@ The download:
   be released until one is lifted.
 - Lifting a restriction doesn't release anything. A manager has to do that again.
 - A researcher is asked to confirm their restrictions, and asked again when a task joins or any
-  task's notes change, including their own. The manager sees who hasn't, but can release anyway.
+  task's notes change, including their own. The manager sees who hasn't.
+- A check that's due only holds up a study's releases if its task bars a withdrawn one, so that an absent
+  researcher seldom can. The refusal names each such task and its researcher. The wait takes no order
+  back, so a session can still start on one that was released before it.
 - The planned counts include drafts, and blocked and stopped orders, until their sessions are set to 0
   or to the number run. Suggestions go by the planned counts.
 - A set that's built with 0 sessions is arranged as if each of its orders had 1.

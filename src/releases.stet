@@ -6,18 +6,21 @@ import ./access
 import ./orders { Arrangement, OrderId }
 import ./plan
 import ./precedence { Restriction }
+import ./reviews
 import ./state { Order, Orders, State }
 import ./tasks
 
 export mutation release(_: Staff, edit db: State, seen: Seen<Arrangement>) {
   id = seen.value.id
   seen.check_unchanged(orders.arrangement(id, access.order(db, id)))
+  check_not_held_up(db, id.study_id)
   release_order(edit db, id)
 }
 
 // Releases just the orders that the manager saw, and either all of them or none.
 export mutation release_all(_: Staff, edit db: State, seen: Seen<List<Arrangement>>) {
   seen.check_unchanged(seen.value.map(it => orders.arrangement(it.id, access.order(db, it.id))))
+  for arrangement in seen.value { check_not_held_up(db, arrangement.id.study_id) }
   for arrangement in seen.value { release_order(edit db, arrangement.id) }
 }
 
@@ -26,6 +29,17 @@ fn release_order(edit db: State, id: OrderId) {
   check_keeps_restrictions(db, id, order.sequence)
   order.is_released = true
   db.orders.put((id.study_id, id.number), order)
+}
+
+fn check_not_held_up(db: State, study_id: Str) {
+  claim succeeds == every task: TaskId { not reviews.holds_up(db, study_id, task) }
+
+  waiting = reviews.holding_up(db, study_id).map(task => tasks.label(db, study_id, task))
+  if waiting.is_empty() { return }
+  fail calls.invalid(
+    "No order can be released yet. A task that bars a withdrawn one is waiting for its "
+      + "researcher's check: {waiting.map(task => Text("{task.name} ({task.owner})")).join(", ")}."
+  )
 }
 
 fn check_keeps_restrictions(db: State, id: OrderId, sequence: [TaskId]) {

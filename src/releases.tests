@@ -1,9 +1,11 @@
 import tasks as concurrent
 import test_tabs { becomes_true, css, wait }
-import server/scenarios
+import server/scenarios { TestClient }
 import ./lab { a, b, c, d, Lab, lab_with_tasks, lab_with_two_tasks }
 import ./main { play }
+import ./people { invited }
 import ./restrictions
+import ./state { TaskDetails }
 
 test "an order can't be released until its researcher lifts the restriction" with scenarios {
   play(() => {
@@ -127,5 +129,89 @@ test "a barred task that's added again waits for the check of whoever barred it"
     lab.release(ac)
     expect lab.release(ca) fails e and e.message.contains("Ratings again comes before Memory")
     expect lab.orders().map(order => order.is_released) == [true, false]
+  })
+}
+
+test "the wait ends once the task is checked, or no longer bars a withdrawn one" with scenarios {
+  ending = each("confirm", "lift", "put back")
+  play(() => {
+    lab = lab_with_task_added_again()
+    ids = [lab.add_order([a, c]), lab.add_order([c, a])]
+    match ending {
+      "confirm" => lab.confirm_all(lab.aoi)
+      "lift" => lab.aoi.send(Server.restrictions.lift(lab.study, a, b))
+      else => lab.ben.send(Server.tasks.set_withdrawn(lab.study, b, false))
+    }
+
+    lab.release_all(ids)
+    expect lab.orders().all(order => order.is_released)
+  })
+}
+
+test "a check that's due only warns while nothing is withdrawn" with scenarios, test_tabs {
+  play(() => {
+    lab = lab_with_two_tasks()
+    lab.restrict(lab.aoi, a, barred: b)
+    _ = lab.add_order([a, b])
+    mori = lab.open(lab.mori, "/orders")
+    expect mori.texts(css(".waiting li")) == ["aoi, for Memory", "ben, for Ratings"]
+    mori.click("Release order 1")
+    expect mori.texts(css(".order .badge")) == ["Released"]
+  })
+}
+
+// Memory bars Ratings, which was withdrawn once everyone had confirmed. Cho has Gaze.
+fn lab_with_barred_task_gone() -> (Lab, TestClient) {
+  (lab, (cho, _)) = (lab_with_two_tasks(), invited("cho"))
+  _ = lab.add_task(cho, "Gaze")
+  lab.restrict(lab.aoi, a, barred: b)
+  for researcher in [copy lab.aoi, copy lab.ben, copy cho] { lab.confirm_all(researcher) }
+  lab.withdraw(b)
+  (lab, cho)
+}
+
+test "nothing waits when no check is due, or once testing has begun" with scenarios {
+  play(() => {
+    (lab, cho) = lab_with_barred_task_gone()
+    ac = lab.add_order([a, c], planned: 4)
+    lab.release(ac)
+    _ = lab.start("P1")
+
+    lab.edit_task(cho, c, details => TaskDetails { ..details, notes: "Other faces" })
+    expect lab.order(ac).is_released and lab.start("P2") == 2
+    lab.release(lab.add_order([c, a]))
+  })
+}
+
+test "the wait takes no order back, and names each task that it's for" with scenarios {
+  play(() => {
+    (lab, cho) = lab_with_barred_task_gone()
+    (ac, ca) = (lab.add_order([a, c]), lab.add_order([c, a]))
+    lab.release(ac)
+    lab.restrict(cho, c, barred: b)
+    lab.edit_task(cho, c, details => TaskDetails { ..details, notes: "Other faces" })
+    expect lab.release(ca) fails e and e.message.ends_with(": Memory (aoi), Gaze (cho).")
+    expect lab.order(ac).is_released
+
+    other = lab.another_study()
+    other.release(other.add_order([a, b]))
+  })
+}
+
+test "a release that races a barred task's withdrawal never ends up standing" with scenarios {
+  play(() => {
+    simulate(only: [], () => {
+      lab = lab_with_two_tasks()
+      lab.restrict(lab.aoi, a, barred: b)
+      _ = lab.add_task(lab.ben, "Ratings again")
+      id = lab.add_order([c, a, b])
+      shortened = Arrangement { id, sequence: [c, a], is_used: false }
+      _ = concurrent.all(
+        () => lab.mori.post_call(Server.releases.release(lab.seen(id))),
+        () => lab.ben.post_call(Server.tasks.set_withdrawn(lab.study, b, true)),
+        () => lab.mori.post_call(Server.releases.release(Seen.of(shortened))),
+      )
+      expect lab.order(id).arrangement == shortened and not lab.order(id).is_released
+    })
   })
 }

@@ -1,5 +1,5 @@
 // A task with no restrictions may be safe anywhere, or its researcher may not have looked yet. A
-// review tells the manager which. It's only advice, and never holds up a release.
+// review tells the manager which. It's only advice, apart from the tasks that `holding_up` finds.
 import calls { Seen }
 import server/backend { User }
 import ../share/letters { TaskId }

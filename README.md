@@ -8,6 +8,9 @@ Open http://127.0.0.1:8081, sign in as that admin, and invite the lab from Peopl
 
 NOTES.md has the open questions, the rules, and what the owner has decided. Start reading the code at src/state.stet, which has the data and lists its rules. src/rules.stet defines them, src/access.stet says who may do what, and the page is in site/.
 
+## What a restriction covers
+**A restriction bars a task, and the app can't tell that two tasks show the same faces.** Only a researcher can, when they check their task against the others. So if a barred task is withdrawn, the study's releases wait for any check that's due from a researcher who barred it, until testing begins. If they confirm without barring a task that has the same faces, an order can run that one first. Every other check that's due only warns.
+
 ## The download
 "Download for analysis", on a study's Sessions screen, gives a CSV in UTF-8 with a row for each task of each session that wasn't canceled. A program that reads it gets each volunteer's code as the session log shows it, and each task's name as its researcher wrote it. There are two limits:
 - **Text that a spreadsheet could run as a formula gets an apostrophe,** so `=1+1` comes out as `'=1+1`, and `+/- valence` as `'+/- valence`. That's text that begins with `=`, `@`, `+` or `-`, in either width, unless it's written like a number, such as `-1`. It's also text that begins with a tab or a line break. A spreadsheet may split a cell at a comma, a semicolon, a tab or a line break, so a formula straight after one of those is marked too, as in `P1;'=1+1`.
@@ -18,7 +21,8 @@ The proofs take the word of Stet's store for what a table does, and of its sign-
 
 ### For every mutation, including any that's added later
 - No released order has a barred task anywhere before the task that barred it.
-- Only a task's researcher can add or lift a restriction on it. A restriction bars a task and not the faces that it shows, as NOTES.md's open questions explain. A task is never removed or handed to someone else, and all that a manager can do to another's is withdraw it.
+- Until testing begins, no order is released while a task in its study bars a withdrawn task and is waiting for its researcher's check. A task is waiting if another in the study has a revision that isn't saved as checked. That a change of notes makes a new revision, and what a confirmation saves, are only tested.
+- Only a task's researcher can add or lift a restriction on it. A task is never removed or handed to someone else, and all that a manager can do to another's is withdraw it.
 - Every order has each task that's in its study exactly once, and no other.
 - A session only starts on a released order, and marks it as used. Nothing else marks one.
 - A used order is never deleted, and its sequence never changes. Nor does an order's while it stays released.
@@ -36,7 +40,7 @@ Each is checked on every save too. They say what a change can't do. So it's only
 - **The suggestion.** It's in one of the study's drafts, and breaks no restriction that's in force and that the order kept. It lowers the unevenness of the planned positions, and no other such swap lowers it more. If there's no suggestion, no such swap would lower it. Accepting one, if it goes through, swaps just those two tasks, and leaves the saved orders more even. The tie between equal swaps, the percentages beside a suggestion, and the reason that's given when there's none are only tested.
 - **The next order.** `next_order` finds one whenever a released order has a place left. It's the one that's furthest behind its plan, which means the least (run + ½) / planned, and the lowest number in a tie. A session that starts is given that order, and its run sheet has that order's tasks in their sequence. Drawing the sheet is only tested.
 - **Restrictions.** If adding some goes through, each is saved, and none that was there is lost. Lifting one removes just that one.
-- **The release check** refuses an order only if it breaks a restriction.
+- **The checks on a release** refuse an order only if it breaks a restriction, or its study is waiting for such a check. The refusals' words, and which orders the page offers to release, are only tested.
 
 ### For volunteers' codes
 - Apart from the indexes that spot a repeated code, only one function opens a stored code, and it does so just for the managers and the researchers who have a task in that study.

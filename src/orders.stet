@@ -6,6 +6,7 @@ import ./access
 import ./designs
 import ./plan
 import ./restrictions { ListedRestriction }
+import ./reviews { AwaitedCheck }
 import ./state { max_orders, Order, State }
 import ./tasks { TaskLabel }
 
@@ -23,12 +24,14 @@ pub data ListedOrder {
   run: Int,
   is_released: Bool,
   broken: List<ListedRestriction>,
+  can_be_released: Bool,
 }
 
 // The orders come with their tasks, so that the page never has a sequence that it can't draw.
 pub data Board {
   tasks: List<TaskLabel>,
   orders: List<ListedOrder>,
+  awaited: List<AwaitedCheck>,
   balanced_count: Int,
   may_manage: Bool,
 }
@@ -37,15 +40,21 @@ export query board(user: User, db: State, study_id: Text) -> Board {
   _ = access.study(db, study_id)
   described = restrictions.describe_all(db, study_id)
   labels = tasks.active_labels(db, study_id)
+  awaited = reviews.awaited(db, user, study_id)
   Board {
     tasks: labels,
-    orders: db.orders.all().under(study_id).to_list().map(((key, order)) => ListedOrder {
-      arrangement: arrangement(OrderId { study_id, number: key.1 }, order),
-      planned: order.planned,
-      run: order.run,
-      is_released: order.is_released,
-      broken: described.filter(it => it.restriction().is_broken_by(order.sequence)),
+    orders: db.orders.all().under(study_id).to_list().map(((key, order)) => {
+      broken = described.filter(it => it.restriction().is_broken_by(order.sequence))
+      ListedOrder {
+        arrangement: arrangement(OrderId { study_id, number: key.1 }, order),
+        planned: order.planned,
+        run: order.run,
+        is_released: order.is_released,
+        can_be_released: awaited.is_empty() and broken.is_empty(),
+        broken,
+      }
     }),
+    awaited,
     balanced_count: designs.balanced_count(labels.size),
     may_manage: access.is_manager(user),
   }

@@ -215,3 +215,32 @@ test "a release that races a barred task's withdrawal never ends up standing" wi
     })
   })
 }
+
+test "the Orders screen says who the releases are waiting for, and tells that researcher"
+    with scenarios, test_tabs {
+  play(() => {
+    lab = lab_with_task_added_again()
+    _ = (lab.add_order([a, c]), lab.add_order([c, a]))
+    (mori, aoi, ben) =
+      (lab.open(lab.mori, "/orders"), lab.open(lab.aoi, "/orders"), lab.open(lab.ben, "/orders"))
+    for tab in [copy mori, copy aoi, copy ben] {
+      expect tab.texts(css(".held-up li")) == ["Memory (aoi)"]
+    }
+
+    expect mori.is_disabled("Release order 1") and mori.is_disabled("Release order 2")
+    expect not mori.screen().contains("ready order")
+    waiting_for_you = "This study is waiting for you."
+    expect aoi.screen().contains(waiting_for_you)
+    expect not mori.screen().contains(waiting_for_you)
+      and not ben.screen().contains(waiting_for_you)
+
+    lab.restrict(lab.aoi, a, barred: c)
+    aoi.click("Check the restrictions on Memory")
+    aoi.click("The restrictions on Memory are complete")
+    expect becomes_true(2s, () => mori.count(css(".held-up")) == 0)
+    expect mori.texts(css(".waiting li")) == ["ben, for Ratings again"]
+    wait(1s)
+    mori.click("Release 1 ready order")
+    expect mori.texts(css(".order .badge")) == ["Released", "Blocked"]
+  })
+}

@@ -36,6 +36,16 @@ pub fn all_due(db: State, user: User, study_id: Str) -> List<DueReview> {
   reviews
 }
 
+// A check that a study's releases are waiting for.
+pub data AwaitedCheck { task: TaskLabel, is_mine: Bool }
+
+pub fn awaited(db: State, user: User, study_id: Str) -> List<AwaitedCheck> {
+  holding_up(db, study_id).map(id => AwaitedCheck {
+    task: tasks.label(db, study_id, id),
+    is_mine: access.may(user, tasks.saved(db, study_id, id), :restrict),
+  })
+}
+
 // The tasks whose checks a study's releases have to wait for. A barred task that was withdrawn may
 // be back under another letter, and only the researcher who barred it can tell.
 pub fn holding_up(db: State, study_id: Str) -> List<TaskId> {

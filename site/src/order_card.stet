@@ -112,7 +112,7 @@ view UnreleasedButtons(order: ListedOrder) {
   <button
     class="small"
     aria-label="Release order {@number}"
-    disabled={not order.broken.is_empty()}
+    disabled={not order.can_be_released}
     on.click={await Server.releases.release(@decision.seen)}
   >
     "Release"

@@ -12,7 +12,7 @@ import ./balance_panel { BalancePanel }
 import ./layout { Field, FormButtons, FormDialog }
 import ./order_card { OrderCard }
 import ./restriction_views { Contradictions }
-import ./review_views { WaitingForReviews }
+import ./review_views { ReleasesWaiting, WaitingForReviews }
 import ./study_layout { StudyLayout }
 
 view OrdersScreen(study_id: Text) at "/studies/{study_id}/orders" in StudyLayout {
@@ -35,6 +35,7 @@ view OrdersScreen(study_id: Text) at "/studies/{study_id}/orders" in StudyLayout
     }
   </div>
   <Contradictions all={@all_restrictions}/>
+  <ReleasesWaiting study_id={study_id} awaited={@board.awaited}/>
   <WaitingForReviews due={@due}/>
   if @board.orders.is_empty() {
     <p class="empty">"Once the tasks are in, the lab manager arranges them in several orders."</p>
@@ -109,7 +110,7 @@ view SetDialog(study_id: Text, board: Board, on.close) {
 view ReleaseReadyButton(all: List<ListedOrder>) {
   live ready = all
     .filter(
-      order => not order.is_released and not order.arrangement.is_used and order.broken.is_empty()
+      order => not order.is_released and not order.arrangement.is_used and order.can_be_released
     )
     .map(order => copy order.arrangement)
   live decision = calls.deciding_on(@ready)

@@ -10,6 +10,7 @@
   color: var(--foreground);
 }
 
-.waiting { display: block }
-.waiting ul { display: flex; flex-wrap: wrap; gap: 0 1.5rem; margin: 0.25rem 0 0; padding: 0; list-style: none }
-.waiting li { margin: 0 }
+.waiting, .held-up { display: block }
+.waiting ul, .held-up ul { display: flex; flex-wrap: wrap; gap: 0 1.5rem; margin: 0.25rem 0 0; padding: 0; list-style: none }
+.waiting li, .held-up li { margin: 0 }
+.held-up p { margin: 0.25rem 0 0 }

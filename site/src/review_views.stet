@@ -2,7 +2,7 @@
 import calls
 import icons { Icon }
 import locale
-import ../../src/reviews { DueReview }
+import ../../src/reviews { AwaitedCheck, DueReview }
 import ../../src/tasks { TaskLabel }
 
 // The foot of a task's card.
@@ -29,6 +29,27 @@ view ReviewPrompt(study_id: Text, review: DueReview) {
       "The restrictions are complete"
     </button>
   </div>
+}
+
+// Draws nothing unless the study's releases are waiting for a check.
+pub view ReleasesWaiting(study_id: Text, awaited: List<AwaitedCheck>) {
+  live mine = awaited.filter(it => it.is_mine).map(it => copy it.task.name)
+
+  if not awaited.is_empty() {
+    <div class="held-up alert danger" role="alert">
+      <strong>"No order can be released until these tasks have been checked:"</strong>
+      <ul>
+        for it in awaited key it.task.id { <li>"{it.task.name} ({it.task.owner})"</li> }
+      </ul>
+      <p>"Each bars a task that has been withdrawn, whose faces may now be in another."</p>
+      if not @mine.is_empty() {
+        <p>
+          <strong>"This study is waiting for you. "</strong>
+          <a href="/studies/{study_id}">"Check the restrictions on {locale.list(@mine)}"</a>
+        </p>
+      }
+    </div>
+  }
 }
 
 // Tells whoever is building the orders that more restrictions may be on their way.

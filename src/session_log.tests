@@ -1,10 +1,12 @@
 import test_tabs { becomes_true, css, wait }
 import server/scenarios { anonymous }
 import server/two_worlds
+import ./downloads
 import ./lab { a, b, c, d, Lab, lab_with_tasks, lab_with_two_tasks }
 import ./main { play }
 import ./people { invited }
 import ./releases
+import ./state { TaskDetails }
 
 test "a researcher starts a session, follows its sheet, and finds it in the log"
     with scenarios, test_tabs {
@@ -150,5 +152,47 @@ test "someone on another study's team can't tell who this one's volunteers are" 
     expect hers.start("Tanaka01") == 1
     expect cho.send(Server.session_log.list(hers.study)).sessions.map(it => it.volunteer)
       == ["Tanaka01"]
+  })
+}
+
+// Session 1 ran Ratings, and session 2 ran it as Trust. It's now called Trust ratings.
+fn lab_with_edited_task() -> Lab {
+  lab = lab_with_two_tasks()
+  lab.edit_task(lab.ben, b, _ => TaskDetails { name: "Ratings", minutes: 8, notes: "faces 1" })
+  lab.release(lab.add_order([b, a], planned: 3))
+  _ = lab.start("P1")
+  lab.edit_task(lab.ben, b, _ => TaskDetails { name: "Trust", minutes: 10, notes: "faces 2" })
+  _ = lab.start("P2")
+  lab.edit_task(lab.ben, b, details => TaskDetails { ..details, name: "Trust ratings" })
+  lab
+}
+
+test "a session keeps the words that its tasks had when it started" with scenarios, test_tabs {
+  restarts = each(false, true)
+  play(() => {
+    lab = lab_with_edited_task()
+    if restarts {
+      scenarios.kill()
+      scenarios.start([])
+    }
+
+    tab = lab.open(lab.aoi, "/sessions/1")
+    expect tab.texts(css(".step .task-name > :last-child")) == ["Ratings", "Memory"]
+    expect tab.texts(css(".step .minutes")) == ["0–8 min", "8–13 min"]
+    expect tab.texts(css(".step .prose")) == ["faces 1"]
+    tab.visit("/studies/{lab.study}/sessions/2")
+    expect tab.texts(css(".step .task-name > :last-child")) == ["Trust", "Memory"]
+    expect tab.texts(css(".step .minutes")) == ["0–10 min", "10–15 min"]
+    expect tab.texts(css(".step .prose")) == ["faces 2"]
+
+    file = lab.aoi.send(Server.downloads.sessions(lab.study, none)).text
+    expect file.lines()[1..].map(line => Text("{line.cut(',').0}: {line.cut_text("Z,").1 else ""}"))
+      == ["1: 1,1,B,Ratings,", "1: 1,2,A,Memory,B", "2: 1,1,B,Trust,", "2: 1,2,A,Memory,B"]
+
+    tab.click("Tasks")
+    expect tab.texts(css(".task h3")) == ["Memory", "Trust ratings"]
+    tab.click("Balance")
+    expect tab.screen().contains("Trust ratings")
+    expect lab.orders()[0].is_released
   })
 }

@@ -1,23 +1,18 @@
 # Notes
 
 ## Open questions
-Each of these has been tried, and no rule or proof stops it. The first bears on the spec's own
-promises, so answer it before the next release.
+Each of these has been tried, and no rule or proof stops it.
 
-1. **Should changing what a task shows take back the released orders, or be refused once testing has
-   begun?** Today a researcher can rewrite their task's name and notes at any time. Sessions go on starting
-   with no warning on the Sessions screen, and earlier run sheets and the download show the new words.
-   Refusing would also stop them from mending a typo.
-2. **Should a manager have to agree before a task joins a study?** Until testing begins, anyone in the lab
+1. **Should a manager have to agree before a task joins a study?** Until testing begins, anyone in the lab
    can add one. That takes back every released order, uses up a letter for good, and lets them see the
    volunteers' codes. A manager can withdraw it, but they can put it straight back.
-3. **Should an order with fewer than two tasks be refused a release?** It can't be built, but withdrawals
+2. **Should an order with fewer than two tasks be refused a release?** It can't be built, but withdrawals
    can leave one, even with no tasks. A session on it then fixes the study's tasks for good.
-4. **Should people's names have to differ, or the history keep the name of the time?** Anyone can take a
+3. **Should people's names have to differ, or the history keep the name of the time?** Anyone can take a
    colleague's name, and their earlier entries and sessions then show it. It gives them no rights.
-5. **Should the download mark a task's name that has a space before a formula, as in ` =1+1`?** It comes
+4. **Should the download mark a task's name that has a space before a formula, as in ` =1+1`?** It comes
    out as written. A spreadsheet that's told to trim spaces might run it, though none has been tried.
-6. **Should one account's changes be limited?** The history is never removed, and one change can add 9 KB,
+5. **Should one account's changes be limited?** The history is never removed, and one change can add 9 KB,
    so a member with a script could fill the server's memory. A quota would have to allow the busiest day.
 
 ## Rules that must always hold
@@ -51,6 +46,8 @@ Orders:
   it. Nothing else makes an order used.
 - No volunteer sits the same study twice.
 - The record of a session is never removed or rewritten. It can only be marked as canceled.
+- No later edit changes the tasks' names, minutes or notes in a session's run sheet or its rows of the
+  download.
 
 Counts:
 - Every count is weighted by the number of sessions that use each order.
@@ -58,13 +55,16 @@ Counts:
   restriction that the order kept.
 
 The download:
-- A volunteer's code is the code in the session log, and a task's name is as its researcher wrote it,
-  unless it could run as a formula.
+- A volunteer's code is the code in the session log, and a task's name is as its researcher had written
+  it when that session started, unless it could run as a formula.
 - No cell runs as a formula.
 
 ## Other rules that a user would notice
 - A study has up to 26 tasks, counting withdrawn ones, and 60 orders of up to 999 sessions each.
 - A task keeps its letter.
+- A researcher can edit their task at any time, and no order is taken back for it.
+- A run sheet's warning of a broken restriction uses the tasks' names of that session too. People's names
+  on the sheet are today's.
 - A task's researcher or a manager can withdraw it, but only its researcher can put it back. Its
   restrictions, and those against it, lie dormant meanwhile and come back with it.
 - A task that joins goes last in every order. When one joins or leaves, every released order goes
@@ -94,8 +94,6 @@ The download:
 - In the download, a plain signed number such as `-1` isn't a formula, and nor is text that begins with
   an apostrophe. So the codes `=1+1` and `'=1+1` both come out as `'=1+1`, and only their sessions'
   numbers tell them apart.
-- The download is read 500 sessions at a time. In a larger study, a task that's renamed meanwhile may
-  have both names in the file.
 - The ticks on a run sheet stay in that tab, and nobody else sees them.
 - Cancel and Escape close a form's dialog, and a click outside it doesn't.
 

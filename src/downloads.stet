@@ -3,10 +3,10 @@ import server/backend { User }
 import ../share/letters { letter }
 import ./access
 import ./orders { OrderId }
+import ./past_details
 import ./session_log { ListedSession }
 import ./spreadsheet
 import ./state { State }
-import ./tasks
 
 // The largest study's file is hundreds of megabytes, which is too much for one request.
 const sessions_per_part = 500
@@ -43,7 +43,7 @@ fn write_session(edit sheet: Text, db: State, study_id: Str, session: ListedSess
       "{session.order_number}",
       "{index + 1}",
       letter(task),
-      tasks.saved(db, study_id, task).details.name,
+      past_details.in_session(db, study_id, session.number, task).name,
       if index == 0 { "" } else { letter(sequence[index - 1]) },
     ])
   }

@@ -114,7 +114,7 @@ test "a task's name is downloaded as it was written, unless it could run"
     lab.rename(lab.aoi, a, "'90s faces")
     _ = lab.start("'002")
     expect lab.downloaded("volunteer") == ["001", "001", "'002", "'002"]
-    expect lab.downloaded("task") == ["'90s faces", "'+/- valence", "'90s faces", "'+/- valence"]
+    expect lab.downloaded("task") == ["3-1", "'+/- valence", "'90s faces", "'+/- valence"]
   })
 }
 

@@ -149,6 +149,22 @@ pub inline fn sessions_are_fixed(before: State, after: State) -> Bool {
   })
 }
 
+// An edit leaves what it replaced for the sessions so far, and nothing else is written there.
+pub inline fn replaced_details_are_kept(before: State, after: State) -> Bool {
+  after.tasks.all_changes(before.tasks, (key, old_task, new_task) => {
+    previous = old_task else return true
+    last_session = before.sessions.count_under(key.0)
+    new_task?.details == previous.details
+      or last_session == 0
+      or after.past_details.has((key.0, key.1, last_session))
+  })
+    and after.past_details.all_changes(before.past_details, (key, old_row, new_row) => {
+      old_row is none
+        and key.2 == before.sessions.count_under(key.0)
+        and new_row?.details == before.tasks.get((key.0, key.1))?.details
+    })
+}
+
 // The team rule reads a session's key, the rules about orders read its `study_id`, and
 // `access.volunteer` reads its code's owner. They only add up if those name the same study. A
 // proof starts from any rows at all, so this lets off one that was wrong already. A start doesn't,

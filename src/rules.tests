@@ -3,7 +3,7 @@
 import server/private_rows { Private }
 import server/saved_state
 import ./orders
-import ./state { Study, StudyDetails, Task, TaskDetails, VolunteerCode }
+import ./state { Replaced, Study, StudyDetails, Task, TaskDetails, VolunteerCode }
 
 const blocked: (Text, Int) = ("faces", 1)
 const ready: (Text, Int) = ("faces", 2)
@@ -305,6 +305,30 @@ test "a session's record is never removed or rewritten" {
   expect broken_rule("mori", before: once_used(), db => db.sessions.put(("faces", 1), other))
     == rule
   expect broken_rule("mori", before: once_used(), db => db.sessions.remove(("faces", 1))) == rule
+}
+
+test "a session keeps its tasks' details" {
+  rule = "a session keeps its tasks' details"
+  (memory, recall) = (task_of("aoi"), task_of("aoi", name: "Recall"))
+  expect broken_rule("aoi", before: once_used(), db => db.tasks.put(("faces", 0), recall)) == rule
+
+  (last_session, kept, expected) = each(
+    (1, copy memory, ""),
+    (1, copy recall, rule),
+    (0, copy memory, rule),
+    (2, copy memory, rule),
+  )
+  expect broken_rule("aoi", before: once_used(), db => {
+    db.past_details.put(("faces", 0, last_session), Replaced { details: kept.details })
+    db.tasks.put(("faces", 0), recall)
+  }) == expected
+
+  var edited = once_used()
+  edited.past_details.put(("faces", 0, 1), Replaced { details: recall.details })
+  expect broken_rule("aoi", before: edited, db => db.past_details.remove(("faces", 0, 1))) == rule
+  expect broken_rule("aoi", before: edited, db => {
+    db.past_details.put(("faces", 0, 1), Replaced { details: memory.details })
+  }) == rule
 }
 
 test "an order's count of sessions is right" {

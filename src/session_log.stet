@@ -2,9 +2,11 @@
 import fields
 import server/backend { User }
 import server/store
+import ../share/letters { TaskId }
 import ./access
 import ./account
 import ./orders { OrderId }
+import ./past_details
 import ./restrictions { ListedRestriction }
 import ./sessions
 import ./state { Session, State }
@@ -65,7 +67,13 @@ fn listed(db: State, user: User, number: Int, session: Session) -> ListedSession
   }
 }
 
+// A task as it was when the session started.
 pub data Step { task: TaskLabel, details: TaskDetails }
+
+fn step_of(db: State, study_id: Str, number: Int, id: TaskId) -> Step {
+  details = past_details.in_session(db, study_id, number, id)
+  Step { task: TaskLabel { ..tasks.label(db, study_id, id), name: details.name }, details }
+}
 
 // `broken` has any restrictions that have been added since, which this session's order breaks.
 pub data RunSheet { session: ListedSession, steps: List<Step>, broken: List<ListedRestriction> }
@@ -82,11 +90,13 @@ export query run_sheet(user: User, db: State, study_id: Text, number: Int) -> Ru
   order = access.order(db, OrderId { study_id, number: session.order_number })
   RunSheet {
     session: listed(db, user, number, session),
-    steps: order.sequence.map(id => Step {
-      task: tasks.label(db, study_id, id),
-      details: tasks.saved(db, study_id, id).details,
-    }),
+    steps: order.sequence.map(id => step_of(db, study_id, number, id)),
     broken: restrictions.describe_all(db, study_id)
-      .filter(it => it.restriction().is_broken_by(order.sequence)),
+      .filter(it => it.restriction().is_broken_by(order.sequence))
+      .map(it => ListedRestriction {
+        ..it,
+        task: step_of(db, study_id, number, it.task.id).task,
+        barred: step_of(db, study_id, number, it.barred.id).task,
+      }),
   }
 }

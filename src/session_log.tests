@@ -6,9 +6,7 @@ import ./lab { a, b, c, d, Lab, lab_with_tasks, lab_with_two_tasks }
 import ./main { play }
 import ./people { invited }
 import ./releases
-import ./restrictions
 import ./sessions
-import ./state { TaskDetails }
 
 test "a researcher starts a session, follows its sheet, and finds it in the log"
     with scenarios, test_tabs {

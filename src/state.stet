@@ -42,6 +42,9 @@ pub data Task {
   reviewed: List<TaskVersion> = [],  // Its researcher has checked these for restrictions.
 }
 
+// What an edit to a task replaced, for the sessions that had already started.
+pub data Replaced { details: TaskDetails }
+
 pub type Reason = Text where it.char_count() <= 200, "Keep the reason to 200 characters."
 
 // This leaves room for a balanced square of 25 tasks, which takes 50 orders.
@@ -129,6 +132,9 @@ pub type State {
   pub orders: Orders = store.Table(),
   pub sessions: store.Table<(Text, Int), Session, store.InMemory, SessionIndexes> = store.Table(),
   pub history: store.Table<(Text, Int), Entry> = store.Table(),
+
+  // The key has the task, and then the number of the last session that started before the edit.
+  pub past_details: store.Table<(Text, TaskId, Int), Replaced> = store.Table(),
 }
 
 pub State is store.Tables
@@ -158,8 +164,16 @@ pub State is saved_state.Stored {
   // is saved. `stet prove` shows that no mutation breaks one that has a `proved require`.
   fn rules(before: State, after: State, edit tx: saved_state.Tx) {
     // A new table won't compile until it's listed here. Give it a rule.
-    State { names: _, studies: _, tasks: _, restrictions: _, orders: _, sessions: _, history: _ } =
-      after
+    State {
+      names: _,
+      studies: _,
+      tasks: _,
+      restrictions: _,
+      orders: _,
+      sessions: _,
+      history: _,
+      past_details: _,
+    } = after
 
     kept_names = tx.keeps_rule(
       "only a manager can set someone else's name",
@@ -236,6 +250,12 @@ pub State is saved_state.Stored {
       rules.sessions_are_fixed(before, after),
     )
     proved require kept_records
+
+    kept_details = tx.keeps_rule(
+      "a session keeps its tasks' details",
+      rules.replaced_details_are_kept(before, after),
+    )
+    proved require kept_details
 
     kept_team =
       tx.keeps_rule("only its team can run a study", rules.sessions_are_by_team(before, after, tx))

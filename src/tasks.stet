@@ -5,6 +5,7 @@ import ../share/letters { max_tasks, TaskId }
 import ./access
 import ./account
 import ./orders
+import ./past_details
 import ./plan
 import ./state { State, Task }
 
@@ -66,6 +67,7 @@ export mutation update(
 ) -> TaskDetails {
   var task = access.task(db, user, study_id, id, :update)
   details = change.over(task.details)
+  if details != task.details { past_details.keep(edit db, study_id, id) }
 
   // What it now shows may spoil another task, or be spoiled by one, so both have to be checked
   // again.

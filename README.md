@@ -34,6 +34,7 @@ The proofs take the word of Stet's store for what a table does, and of its sign-
 - A study that has had a task is never deleted, and an order's number is never given out again.
 - Only a study's team starts or cancels its sessions. A session is filed under the study that its order and its volunteer's code belong to.
 - A session's record can only be marked as canceled, and an order's count of sessions run matches the records that aren't.
+- No change alters the tasks' names, minutes or notes that are saved for a session that has started.
 - No entry in the history is changed or removed. What an entry says is only tested.
 
 Each is checked on every save too. They say what a change can't do. So it's only tested that a valid request is accepted and, unless it's listed below, that it saves what was asked for. They start from an empty server. Of rows that another release saved, a start checks the rules in `State.invariants`.
@@ -42,6 +43,7 @@ Each is checked on every save too. They say what a change can't do. So it's only
 - **The counts.** The reply to the page has one row for each task that's in the study. Each count of a position or a neighbor is the sum of the sessions, planned or run, of the study's saved orders that have it. The percentages, the cells that restrictions rule out, the warnings and the grids on the screen are only tested.
 - **The suggestion.** It's in one of the study's drafts, and breaks no restriction that's in force and that the order kept. It lowers the unevenness of the planned positions, and no other such swap lowers it more. If there's no suggestion, no such swap would lower it. Accepting one, if it goes through, swaps just those two tasks, and leaves the saved orders more even. The tie between equal swaps, the percentages beside a suggestion, and the reason that's given when there's none are only tested.
 - **The next order.** `next_order` finds one whenever a released order has a place left. It's the one that's furthest behind its plan, which means the least (run + ½) / planned, and the lowest number in a tie. A session that starts is given that order, and its run sheet has that order's tasks in their sequence. Drawing the sheet is only tested.
+- **What a session keeps.** When it starts, the details that are saved for it are its tasks' details of that moment. Finding them again, for its run sheet and the download, is only tested, against copies taken at each start.
 - **Restrictions.** If adding some goes through, each is saved, and none that was there is lost. Lifting one removes just that one.
 - **The checks on a release** refuse an order only if it breaks a restriction, or its study is waiting for such a check. The refusals' words, and which orders the page offers to release, are only tested.
 

@@ -3,11 +3,13 @@
 // They're inline so that the prover can follow them through a mutation's loops.
 import server/saved_state { Tx }
 import ../share/letters { TaskId }
+import ./past_details
 import ./plan
 import ./precedence { Restriction }
 import ./reviews
 import ./roles { Role }
-import ./state { Order, Orders, Session, State, Task }
+import ./sessions
+import ./state { Order, Orders, Session, State, Task, TaskDetails }
 
 fn is_by_manager(tx: Tx) -> Bool { tx.role >= Role.manager.rank() }
 
@@ -153,14 +155,12 @@ pub inline fn sessions_are_fixed(before: State, after: State) -> Bool {
 pub inline fn replaced_details_are_kept(before: State, after: State) -> Bool {
   after.tasks.all_changes(before.tasks, (key, old_task, new_task) => {
     previous = old_task else return true
-    last_session = before.sessions.count_under(key.0)
-    new_task?.details == previous.details
-      or last_session == 0
-      or after.past_details.has((key.0, key.1, last_session))
+    last_session = sessions.last_number(before, key.0) else return true
+    new_task?.details == previous.details or after.past_details.has((key.0, key.1, last_session))
   })
     and after.past_details.all_changes(before.past_details, (key, old_row, new_row) => {
       old_row is none
-        and key.2 == before.sessions.count_under(key.0)
+        and sessions.last_number(before, key.0) == key.2
         and new_row?.details == before.tasks.get((key.0, key.1))?.details
     })
 }
@@ -274,6 +274,27 @@ pub spec fn runs_each_task_once(db: State) -> Bool {
   }
 }
 
+// Details are only kept for sessions that have started, so a later one gets today's.
+pub spec fn keeps_only_the_past(db: State) -> Bool {
+  every key: (Text, TaskId, Int) {
+    if db.past_details.row(key) is not none { db.sessions.row((key.0, key.2)) is not none }
+  }
+}
+
+// The harm that `replaced_details_are_kept` is there to prevent: a session that has started keeps
+// what's on record for it.
+pub spec fn keeps_what_was_seen(before: State, after: State) -> Bool {
+  every key: (Text, TaskId, Int) {
+    every seen: TaskDetails {
+      if before.sessions.row((key.0, key.2)) is not none
+          and past_details.is_on_record(before, key.0, key.2, key.1, seen) {
+        past_details.is_on_record(after, key.0, key.2, key.1, seen)
+      }
+    }
+  }
+}
+
 pub proof fn a_new_server_is_sound() {
   claim spoils_no_task(State {}) and runs_each_task_once(State {})
+  claim keeps_only_the_past(State {})
 }

@@ -86,6 +86,13 @@ export query run_sheet(user: User, db: State, study_id: Text, number: Int) -> Ru
       and result.steps.map(step => step.task.id) == given.sequence
   }
 
+  claim if succeeds {
+    every step in result.steps {
+      step.details == past_details.in_session(db, study_id, number, step.task.id)
+        and step.task.name == step.details.name
+    }
+  }
+
   session = access.session(db, user, study_id, number)
   order = access.order(db, OrderId { study_id, number: session.order_number })
   RunSheet {

@@ -3,9 +3,12 @@ import calls
 import unicode
 import server/backend { Tx, User }
 import server/private_rows { Private }
+import ../share/letters { TaskId }
 import ./access
 import ./orders { OrderId }
+import ./past_details
 import ./plan
+import ./rules
 import ./state { look_alike_key, Order, Session, State }
 
 pub type VolunteerCode = state.VolunteerCode
@@ -72,6 +75,15 @@ fn is_further_behind(order: Order, other: Order) -> Bool {
   (2 * order.run + 1) * other.planned < (2 * other.run + 1) * order.planned
 }
 
+pub fn last_number(db: State, study_id: Str) -> Int? {
+  claim if result is some(last) { db.sessions.row((study_id, last)) is not none }
+  claim every number: Int {
+    if db.sessions.row((study_id, number)) is not none { result is some(last) and number <= last }
+  }
+
+  db.sessions.all().under(study_id).reversed().limit(1).keys().first().map(key => key.1)
+}
+
 // The server picks the order, so that two people who start at once can't take the same place.
 // Returns the session's number.
 export mutation start(
@@ -84,6 +96,15 @@ export mutation start(
   claim if succeeds {
     db.sessions.row((study_id, result)) is some(session)
       and next_order(old db, study_id) == session.order_number
+  }
+
+  // It's given its tasks' details as they are now.
+  claim if succeeds and rules.keeps_only_the_past(old db) {
+    every id: TaskId {
+      if db.tasks.row((study_id, id)) is some(task) {
+        past_details.is_on_record(db, study_id, result, id, task.details)
+      }
+    }
   }
 
   access.check_on_team(db, user, study_id)
@@ -99,7 +120,7 @@ export mutation start(
   order = Order { ..order, is_used: true, run: order.run + 1 }
   db.orders.put((study_id, order_number), order)
 
-  number = db.sessions.count_under(study_id) + 1
+  number = (last_number(db, study_id) else 0) + 1
   db.sessions.insert((study_id, number), Session {
     study_id,
     order_number,

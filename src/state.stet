@@ -276,6 +276,11 @@ pub State is saved_state.Stored {
 
       // This rests on the line above, since a task that joins mustn't be in an order already.
       proved require if rules.runs_each_task_once(before) { is_in_sequence }
+
+      proved require if rules.keeps_only_the_past(before) { rules.keeps_only_the_past(after) }
+      proved require if rules.keeps_only_the_past(before) {
+        rules.keeps_what_was_seen(before, after)
+      }
     }
   }
 

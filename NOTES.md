@@ -73,7 +73,8 @@ The download:
   be released until one is lifted.
 - Lifting a restriction doesn't release anything. A manager has to do that again.
 - A researcher is asked to confirm their restrictions, and asked again when a task joins or any
-  task's notes change, including their own. The manager sees who hasn't.
+  task's notes change, including their own. The Orders screen lists who hasn't, and so does the Sessions
+  screen while a session can start. That doesn't stop one.
 - A check that's due only holds up a study's releases if its task bars a withdrawn one, so that an absent
   researcher seldom can. The refusal names each such task and its researcher. The wait takes no order
   back, so a session can still start on one that was released before it.

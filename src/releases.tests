@@ -170,15 +170,25 @@ fn lab_with_barred_task_gone() -> (Lab, TestClient) {
   (lab, cho)
 }
 
-test "nothing waits when no check is due, or once testing has begun" with scenarios {
+test "nothing waits when no check is due, or once testing has begun" with scenarios, test_tabs {
   play(() => {
     (lab, cho) = lab_with_barred_task_gone()
     ac = lab.add_order([a, c], planned: 4)
     lab.release(ac)
     _ = lab.start("P1")
+    mori = lab.open(lab.mori, "/sessions")
+    expect mori.count(css(".waiting")) == 0
+    mori.type("Volunteer's code", "P2")
 
     lab.edit_task(cho, c, details => TaskDetails { ..details, notes: "Other faces" })
-    expect lab.order(ac).is_released and lab.start("P2") == 2
+    expect lab.order(ac).is_released
+    expect becomes_true(
+      2s,
+      () => mori.texts(css(".waiting li")) == ["aoi, for Memory", "cho, for Gaze"],
+    )
+    wait(1s)
+    mori.click("Start session")
+    expect mori.is_visible("Session 2: P2")
     lab.release(lab.add_order([c, a]))
   })
 }

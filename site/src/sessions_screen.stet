@@ -6,14 +6,18 @@ import locale
 import router
 import extra/data_table { DataTable }
 import ../../src/downloads
+import ../../src/reviews
 import ../../src/session_log { ListedSession, SessionLog }
 import ../../src/sessions
 import ./layout { Field }
+import ./review_views { WaitingForReviews }
 import ./study_layout { StudyLayout }
 
 view SessionsScreen(study_id: Text) at "/studies/{study_id}/sessions" in StudyLayout {
   live log = await Server.session_log.list(study_id)
+  live due = await Server.reviews.due(study_id)
 
+  if @log.next_order is not none { <WaitingForReviews due={@due}/> }
   <StartCard study_id={study_id} log={@log}/>
   if not @log.sessions.is_empty() { <LogTable study_id={study_id} listed={@log.sessions}/> }
 }

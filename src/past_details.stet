@@ -15,10 +15,9 @@ pub fn keep(edit db: State, study_id: Str, id: TaskId) {
   db.past_details.insert((study_id, id, last_session), Replaced { details })
 }
 
+// Returns what `is_on_record`. That's tested, since the prover can't follow `from` through a key of
+// three parts.
 pub fn in_session(db: State, study_id: Str, number: Int, id: TaskId) -> TaskDetails {
-  // The prover can't follow `from` through a key of three parts.
-  tested claim is_on_record(db, study_id, number, id, result)
-
   since = db.past_details.all().under((study_id, id)).from((study_id, id, number))
   since.limit(1).values().first()?.details else tasks.saved(db, study_id, id).details
 }
@@ -31,15 +30,18 @@ pub spec fn is_on_record(
   id: TaskId,
   details: TaskDetails,
 ) -> Bool {
-  is_replaced = any first: Int {
-    number <= first
-      and db.past_details.row((study_id, id, first))?.details == details
-      and every earlier in number..first { db.past_details.row((study_id, id, earlier)) is none }
+  is_replaced = any key, row in db.past_details.contents() {
+    is_since(key, study_id, number, id)
+      and row.details == details
+      and every earlier in number..key.2 { db.past_details.row((study_id, id, earlier)) is none }
   }
 
-  is_current = db.tasks.row((study_id, id))?.details == details and every last: Int {
-    if number <= last { db.past_details.row((study_id, id, last)) is none }
-  }
+  is_current = db.tasks.row((study_id, id))?.details == details
+    and every key, _ in db.past_details.contents() { not is_since(key, study_id, number, id) }
 
   is_replaced or is_current
+}
+
+spec fn is_since(key: (Text, TaskId, Int), study_id: Str, number: Int, id: TaskId) -> Bool {
+  key.0 == study_id and key.1 == id and number <= key.2
 }

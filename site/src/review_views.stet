@@ -52,7 +52,8 @@ pub view ReleasesWaiting(study_id: Text, awaited: List<AwaitedCheck>) {
   }
 }
 
-// Tells whoever is building the orders, or starting a session, that more restrictions may be on their way.
+// Tells whoever is building the orders, or starting a session, that more restrictions may be on
+// their way.
 pub view WaitingForReviews(due: List<DueReview>) {
   live by_owner = task_names_by_owner(due)
 

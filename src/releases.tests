@@ -254,3 +254,24 @@ test "the Orders screen says who the releases are waiting for, and tells that re
     expect mori.texts(css(".order .badge")) == ["Released", "Blocked"]
   })
 }
+
+test "an order with fewer than two tasks can't be released" with scenarios {
+  play(() => {
+    lab = lab_with_two_tasks()
+    ids = [lab.add_order([a, b]), lab.add_order([b, a])]
+    for task in [b, a] {
+      lab.withdraw(task)
+      for id in ids {
+        expect lab.release(id) fails e
+          and e.message == "Order {id.number} can't be released, since it has fewer than two tasks."
+      }
+
+      expect lab.release_all(ids) fails e and e.message.contains("fewer than two tasks")
+    }
+
+    lab.aoi.send(Server.tasks.set_withdrawn(lab.study, a, false))
+    lab.ben.send(Server.tasks.set_withdrawn(lab.study, b, false))
+    lab.release_all(ids)
+    expect lab.orders().all(order => order.is_released)
+  })
+}

@@ -131,6 +131,14 @@ pub inline fn releases_wait_for_checks(before: State, after: State) -> Bool {
   })
 }
 
+// This isn't an invariant, since saved data may have such an order, and still has to open.
+pub inline fn releases_have_two_tasks(before: State, after: State) -> Bool {
+  after.orders.all_changes(before.orders, (_, old_order, new_order) => {
+    order = new_order else return true
+    not is_release(old_order, new_order) or order.sequence.size >= 2
+  })
+}
+
 fn is_release(old_order: Order?, new_order: Order?) -> Bool {
   new_order?.is_released == true and old_order?.is_released != true
 }

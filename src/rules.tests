@@ -212,6 +212,12 @@ test "a release waits for the check of a task that bars a withdrawn one" {
   expect rule_for_release([1], before: checked) == ""
 }
 
+test "an order needs two tasks to be released" {
+  rule = "an order needs two tasks to be released"
+  expect rule_for_release([2]) == ""
+  expect rule_for_release([1, 2]) == rule and rule_for_release([0, 1, 2]) == rule
+}
+
 fn session_on(order: (Text, Int), volunteer: Str = "P1") -> Session {
   Session {
     study_id: order.0,

@@ -233,6 +233,12 @@ pub State is saved_state.Stored {
     )
     proved require kept_waits
 
+    kept_lengths = tx.keeps_rule(
+      "an order needs two tasks to be released",
+      rules.releases_have_two_tasks(before, after),
+    )
+    proved require kept_lengths
+
     kept_starts = tx.keeps_rule(
       "a session starts on a released order, and uses it",
       rules.sessions_use_released_orders(before, after),

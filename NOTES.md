@@ -6,13 +6,11 @@ Each of these has been tried, and no rule or proof stops it.
 1. **Should a manager have to agree before a task joins a study?** Until testing begins, anyone in the lab
    can add one. That takes back every released order, uses up a letter for good, and lets them see the
    volunteers' codes. A manager can withdraw it, but they can put it straight back.
-2. **Should an order with fewer than two tasks be refused a release?** It can't be built, but withdrawals
-   can leave one, even with no tasks. A session on it then fixes the study's tasks for good.
-3. **Should people's names have to differ, or the history keep the name of the time?** Anyone can take a
+2. **Should people's names have to differ, or the history keep the name of the time?** Anyone can take a
    colleague's name, and their earlier entries and sessions then show it. It gives them no rights.
-4. **Should the download mark a task's name that has a space before a formula, as in ` =1+1`?** It comes
+3. **Should the download mark a task's name that has a space before a formula, as in ` =1+1`?** It comes
    out as written. A spreadsheet that's told to trim spaces might run it, though none has been tried.
-5. **Should one account's changes be limited?** The history is never removed, and one change can add 9 KB,
+4. **Should one account's changes be limited?** The history is never removed, and one change can add 9 KB,
    so a member with a script could fill the server's memory. A quota would have to allow the busiest day.
 
 ## Rules that must always hold
@@ -39,6 +37,7 @@ Orders:
 - No order is released while it breaks a restriction.
 - Until testing begins, no release goes through while a task that bars a withdrawn task is waiting for
   its researcher's check.
+- No release of an order with fewer than two tasks goes through.
 - Every order has each of the study's tasks exactly once.
 - An order that's been used is never edited or deleted, and a released one is taken back first.
 - An order's number is never given out again.
@@ -71,6 +70,8 @@ The download:
   back to draft.
 - Restrictions that contradict each other are accepted, and shown with who can lift them. No order can
   be released until one is lifted.
+- The button that releases several orders counts only those that can be released, and leaves out a used
+  order that has been stopped.
 - Lifting a restriction doesn't release anything. A manager has to do that again.
 - A researcher is asked to confirm their restrictions, and asked again when a task joins or any
   task's notes change, including their own. The Orders screen lists who hasn't, and so does the Sessions

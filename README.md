@@ -25,6 +25,7 @@ The proofs take the word of Stet's store for what a table does, and of its sign-
 ### For every mutation, including any that's added later
 - No released order has a barred task anywhere before the task that barred it.
 - Until testing begins, no order is released while a task in its study bars a withdrawn task and is waiting for its researcher's check. A task is waiting if another in the study has a revision that isn't saved as checked. That a change of notes makes a new revision, and what a confirmation saves, are only tested.
+- No change releases an order that has fewer than two tasks. One that an earlier version released stays released.
 - Only a task's researcher can add or lift a restriction on it. A task is never removed or handed to someone else, and all that a manager can do to another's is withdraw it.
 - Every order has each task that's in its study exactly once, and no other.
 - A session only starts on a released order, and marks it as used. Nothing else marks one.
@@ -45,7 +46,7 @@ Each is checked on every save too. They say what a change can't do. So it's only
 - **The next order.** `next_order` finds one whenever a released order has a place left. It's the one that's furthest behind its plan, which means the least (run + ½) / planned, and the lowest number in a tie. A session that starts is given that order, and its run sheet has that order's tasks in their sequence. Drawing the sheet is only tested.
 - **What a session keeps.** When it starts, the details that are saved for it are its tasks' details of that moment. Finding them again, for its run sheet and the download, is only tested, against copies taken at each start.
 - **Restrictions.** If adding some goes through, each is saved, and none that was there is lost. Lifting one removes just that one.
-- **The checks on a release** refuse an order only if it breaks a restriction, or its study is waiting for such a check. The refusals' words, and which orders the page offers to release, are only tested.
+- **The checks on a release** refuse an order only if it has fewer than two tasks, it breaks a restriction, or its study is waiting for such a check. The refusals' words, and which orders the page offers to release, are only tested.
 
 ### For volunteers' codes
 - Apart from the indexes that spot a repeated code, only one function opens a stored code, and it does so just for the managers and the researchers who have a task in that study.

@@ -50,7 +50,7 @@ export query board(user: User, db: State, study_id: Text) -> Board {
         planned: order.planned,
         run: order.run,
         is_released: order.is_released,
-        can_be_released: awaited.is_empty() and broken.is_empty(),
+        can_be_released: awaited.is_empty() and order.sequence.size >= 2 and broken.is_empty(),
         broken,
       }
     }),

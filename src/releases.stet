@@ -26,7 +26,7 @@ export mutation release_all(_: Staff, edit db: State, seen: Seen<List<Arrangemen
 
 fn release_order(edit db: State, id: OrderId) {
   var order = access.order(db, id)
-  check_keeps_restrictions(db, id, order.sequence)
+  check_sequence(db, id, order.sequence)
   order.is_released = true
   db.orders.put((id.study_id, id.number), order)
 }
@@ -42,8 +42,13 @@ fn check_not_held_up(db: State, study_id: Str) {
   )
 }
 
-fn check_keeps_restrictions(db: State, id: OrderId, sequence: [TaskId]) {
-  claim succeeds == (plan.first_broken(db.restrictions, id.study_id, sequence) is none)
+fn check_sequence(db: State, id: OrderId, sequence: [TaskId]) {
+  claim succeeds
+    == (sequence.size >= 2 and plan.first_broken(db.restrictions, id.study_id, sequence) is none)
+
+  if sequence.size < 2 {
+    fail calls.invalid("Order {id.number} can't be released, since it has fewer than two tasks.")
+  }
 
   broken = plan.first_broken(db.restrictions, id.study_id, sequence) else return
   (task, barred) =

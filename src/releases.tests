@@ -255,10 +255,12 @@ test "the Orders screen says who the releases are waiting for, and tells that re
   })
 }
 
-test "an order with fewer than two tasks can't be released" with scenarios {
+test "an order with fewer than two tasks can't be released" with scenarios, test_tabs {
   play(() => {
     lab = lab_with_two_tasks()
     ids = [lab.add_order([a, b]), lab.add_order([b, a])]
+    mori = lab.open(lab.mori, "/orders")
+    reason = "These orders can't be released, since they have fewer than two tasks."
     for task in [b, a] {
       lab.withdraw(task)
       for id in ids {
@@ -267,11 +269,16 @@ test "an order with fewer than two tasks can't be released" with scenarios {
       }
 
       expect lab.release_all(ids) fails e and e.message.contains("fewer than two tasks")
+      mori.reload()
+      expect mori.is_visible(reason) and mori.is_disabled("Release order 1")
+      expect not mori.screen().contains("ready order")
     }
 
     lab.aoi.send(Server.tasks.set_withdrawn(lab.study, a, false))
     lab.ben.send(Server.tasks.set_withdrawn(lab.study, b, false))
-    lab.release_all(ids)
+    mori.reload()
+    expect not mori.is_visible(reason)
+    mori.click("Release 2 ready orders")
     expect lab.orders().all(order => order.is_released)
   })
 }

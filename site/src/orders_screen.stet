@@ -39,6 +39,10 @@ view OrdersScreen(study_id: Text) at "/studies/{study_id}/orders" in StudyLayout
   <WaitingForReviews due={@due}/>
   if @board.orders.is_empty() {
     <p class="empty">"Once the tasks are in, the lab manager arranges them in several orders."</p>
+  } else if @board.tasks.size < 2 {
+    <p class="alert danger" role="alert">
+      "These orders can't be released, since they have fewer than two tasks."
+    </p>
   }
   <div class="workbench" class.is-large={@board.tasks.size > 8}>
     <div class="orders stack">

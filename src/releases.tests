@@ -282,3 +282,34 @@ test "an order with fewer than two tasks can't be released" with scenarios, test
     expect lab.orders().all(order => order.is_released)
   })
 }
+
+type Deed = withdraw | put_back | bar | lift | confirm | change_notes
+
+test "the page offers to release just the orders that the server would" (steps: [(Deed, u8); 30])
+    with scenarios {
+  set_time_limit(120s)
+  play(() => {
+    lab = lab_with_tasks()
+    ids = [lab.add_order([a, b, c, d]), lab.add_order([d, c, b, a])]
+    for index, (deed, pick) in steps {
+      (task, other) = (TaskId(Int(pick) % 4), TaskId((Int(pick) + 1 + Int(pick) / 4 % 3) % 4))
+      owner = if task == a or task == c { copy lab.aoi } else { copy lab.ben }
+      match deed {
+        :withdraw => lab.withdraw(task)
+        :put_back => owner.send(Server.tasks.set_withdrawn(lab.study, task, false))
+        :bar => lab.restrict(owner, task, barred: other)
+        :lift => owner.send(Server.restrictions.lift(lab.study, task, other))
+        :confirm => lab.confirm_all(owner)
+        :change_notes =>
+          lab.edit_task(owner, task, it => TaskDetails { ..it, notes: "Set {index}" })
+      }
+
+      for id in ids {
+        is_offered = lab.order(id).can_be_released
+        reply = lab.mori.post_call(Server.releases.release(lab.seen(id)))
+        expect reply.status() == if is_offered { 200 } else { 400 }
+        lab.mori.send(Server.releases.take_back(id))
+      }
+    }
+  })
+}

@@ -57,7 +57,7 @@ Code could still learn of a code by searching those indexes, or by comparing a s
 ## What's only checked or tested
 These are only checked on every save: no order runs more sessions than are planned, and no volunteer sits a study twice under codes that differ only in case or width. That a session is also refused for a code with another kind of dash, more spaces or an invisible character is only tested, on drawn spellings.
 
-Everything else is tested, including all of the page. The counts, the swaps and the cells that restrictions rule out are compared with slow versions that try everything. The download is read back with drawn codes and names, to see that only a formula is changed and that none is left to run. That goes by how spreadsheets are known to read a cell, and no test opens one. Scenes cover stale screens, races, lost replies, restarts, strangers, who may give out roles, and that work on one study changes nothing in another. slow/fullest_study.sh, which the gate doesn't run, starts all 59,940 sessions of the largest study on the built server, and then tries every query and the whole download. A built set of orders is tested to keep the restrictions, and to be perfectly even when there are none. With restrictions it comes from a search, so a more even set may exist.
+Everything else is tested, including all of the page. The counts, the swaps and the cells that restrictions rule out are compared with slow versions that try everything. The download is read back with drawn codes and names, to see that only a formula is changed and that none is left to run. That goes by how spreadsheets are known to read a cell, and no test opens one. Scenes cover stale screens, races, lost replies, restarts, strangers, who may give out roles, and that work on one study changes nothing in another. slow/fullest_study.sh, which the gate doesn't run, starts all 59,940 sessions of the largest study on the built server, and then tries every query and the whole download. slow/upgrade.py, also outside the gate, builds the last version that kept no past details, and checks that this one opens its data, empty orders included, and keeps its sessions' words. A built set of orders is tested to keep the restrictions, and to be perfectly even when there are none. With restrictions it comes from a search, so a more even set may exist.
 
 ## Parts that were left out
 - The two grids of counts are plain tables, and not extra/data_table. They're matrices with a heading on each row, whose rows and columns have to stay in the same order, so there's nothing to sort, filter or turn into cards. The session log uses it.

@@ -1,0 +1,83 @@
+#!/usr/bin/env python3
+"""Saves data with the last version that kept no past details, and goes on with today's version."""
+import contextlib
+import csv
+import http.cookiejar
+import json
+import os
+import pathlib
+import subprocess
+import tempfile
+import urllib.request
+import uuid
+
+EARLIER = "c8c7ab5"
+PROJECT = pathlib.Path(__file__).resolve().parents[1]
+PORT = os.environ.get("PORT", "8098")
+URL = f"http://127.0.0.1:{PORT}"
+ADMIN = {"email": "admin@example.com", "password": "a-long-test-password"}
+RATINGS = {"name": "Ratings", "minutes": 8, "notes": "faces 1"}
+TRUST = {"name": "Trust", "minutes": 10, "notes": "faces 2"}
+browser = urllib.request.build_opener(urllib.request.HTTPCookieProcessor(http.cookiejar.CookieJar()))
+
+
+def call(export, **arguments):
+    headers = {"Content-Type": "application/json", "Idempotency-Key": str(uuid.uuid4()), "Origin": URL}
+    request = urllib.request.Request(f"{URL}/_calls/{export}", json.dumps(arguments).encode(), headers)
+    return json.loads(browser.open(request, timeout=10).read() or "null")
+
+
+@contextlib.contextmanager
+def serving(project, data):
+    subprocess.run(["stet", "build"], cwd=project, check=True)
+    settings = {"DATA": data, "PORT": PORT, "ADMIN_EMAIL": ADMIN["email"], "ADMIN_PASSWORD": ADMIN["password"]}
+    with open(f"{data}.log", "w+") as log:
+        server = subprocess.Popen(
+            [f"{project}/tmp/main"], env={**os.environ, **settings}, stdout=subprocess.PIPE, stderr=log
+        )
+        try:
+            assert server.stdout.readline().startswith(b"ready"), pathlib.Path(log.name).read_text()
+            call("account/sign_in", **ADMIN)
+            yield
+        finally:
+            server.terminate()
+            server.wait()
+
+
+def study_with_a_session(withdrawn):
+    study = call("studies/create", details={"title": "Faces", "notes": ""})
+    for details in [{"name": "Memory", "minutes": 5, "notes": ""}, RATINGS]:
+        call("tasks/add", study_id=study, details=details)
+    call("orders/add", study_id=study, count=2, planned=4)
+    for task in withdrawn:
+        call("tasks/set_withdrawn", study_id=study, id=task, is_withdrawn=True)
+    orders = call("orders/board", study_id=study)["orders"]
+    call("releases/release_all", seen=[order["arrangement"] for order in orders])
+    call("sessions/start", study_id=study, volunteer="P1")
+    return study
+
+
+def steps_of(study, number):
+    steps = call("session_log/run_sheet", study_id=study, number=number)["steps"]
+    return {step["task"]["id"]: step["details"] for step in steps}
+
+
+with tempfile.TemporaryDirectory() as folder:
+    subprocess.run(["git", "clone", "--quiet", "--no-checkout", PROJECT, f"{folder}/earlier"], check=True)
+    subprocess.run(["git", "checkout", "--quiet", EARLIER], cwd=f"{folder}/earlier", check=True)
+    with serving(f"{folder}/earlier", f"{folder}/data"):
+        study, emptied = study_with_a_session(withdrawn=[]), study_with_a_session(withdrawn=[0, 1])
+
+    with serving(PROJECT, f"{folder}/data"):
+        call("tasks/update", study_id=study, id=1, change={"was": RATINGS, "now": TRUST})
+        call("sessions/start", study_id=study, volunteer="P2")
+        assert (steps_of(study, 1)[1], steps_of(study, 2)[1]) == (RATINGS, TRUST)
+        rows = csv.reader(call("downloads/sessions", study_id=study, after=None)["text"].splitlines())
+        assert [(row[0], row[6]) for row in rows if row[5] == "B"] == [("1", "Ratings"), ("2", "Trust")]
+
+        # Its empty orders were released and used, which today's version wouldn't allow.
+        assert steps_of(emptied, 1) == {}
+        assert all(order["is_released"] for order in call("orders/board", study_id=emptied)["orders"])
+        call("sessions/cancel", study_id=emptied, number=1)
+
+print("The earlier version's sessions keep their words.")

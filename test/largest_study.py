@@ -104,6 +104,13 @@ def run_sessions(study):
         return [code for _, code in sorted(zip(numbers, codes))]
 
 
+def rename_tasks(study):
+    for task in call("tasks/list", study_id=study):
+        id, before = task["label"]["id"], task["details"]
+        after = {**before, "name": longest(40, TASKS + id)}
+        call("tasks/update", study_id=study, id=id, change={"was": before, "now": after})
+
+
 def downloaded_lines(study):
     after = None
     while True:
@@ -119,6 +126,17 @@ def check_download(study, codes):
     expected = (code for code in codes for _ in range(TASKS))
     for row, code in zip(csv.DictReader(downloaded_lines(study)), expected, strict=True):
         assert row["volunteer"] == code
+        assert row["task"] == longest(40, ord(row["letter"]) - ord("A"))
+
+
+def check_slowest_release(study):
+    """Every task bars the one that's withdrawn, so each order's release looks at all of their checks."""
+    call("tasks/set_withdrawn", study_id=study, id=TASKS - 1, is_withdrawn=True)
+    assert len(timed("orders/board", study_id=study)["awaited"]) == TASKS - 1
+    for review in call("reviews/due", study_id=study):
+        call("reviews/confirm", study_id=study, id=review["task"]["id"], seen=review["versions"])
+    orders = call("orders/board", study_id=study)["orders"]
+    timed("releases/release_all", seen=[order["arrangement"] for order in orders])
 
 
 def check_every_query(study):
@@ -139,11 +157,13 @@ try:
     study = check_study({})
     check_longest_request(study)
     codes = run_sessions(study)
+    rename_tasks(study)
     check_every_query(study)
     check_download(study, codes)
     check_study({0: [1], 2: [3]})
     # Here only one order is allowed, so every swap that would help has to be turned down.
-    check_study({task: list(range(task + 1, TASKS)) for task in range(TASKS - 1)})
+    study = check_study({task: list(range(task + 1, TASKS)) for task in range(TASKS - 1)})
+    check_slowest_release(study)
 finally:
     server.terminate()
     server.wait()

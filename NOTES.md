@@ -1,17 +1,9 @@
 # Notes
 
 ## Open questions
-Each of these has been tried, and no rule or proof stops it.
-
-1. **Should a manager have to agree before a task joins a study?** Until testing begins, anyone in the lab
-   can add one. That takes back every released order, uses up a letter for good, and lets them see the
-   volunteers' codes. A manager can withdraw it, but they can put it straight back.
-2. **Should people's names have to differ, or the history keep the name of the time?** Anyone can take a
-   colleague's name, and their earlier entries and sessions then show it. It gives them no rights.
-3. **Should the download mark a task's name that has a space before a formula, as in ` =1+1`?** It comes
-   out as written. A spreadsheet that's told to trim spaces might run it, though none has been tried.
-4. **Should one account's changes be limited?** The history is never removed, and one change can add 9 KB,
-   so a member with a script could fill the server's memory. A quota would have to allow the busiest day.
+1. **Should a session be refused on an order with fewer than two tasks that an earlier version released?**
+   Such an order stays released, so a session can still start on it and fix the study's tasks for good.
+   Until then, a manager can take it back, and so does any task that joins.
 
 ## Rules that must always hold
 A *study* is one shared testing session and everything planned for it. A *session* is one volunteer
@@ -111,3 +103,7 @@ The owner has decided these:
 - If a researcher leaves with a restriction in place, nobody else can lift it. A manager can withdraw
   their task until testing begins, and after that has to build orders that keep it.
 - The page is in English. Names and notes can be in any script.
+- Anyone in the lab can add a task without a manager's agreement.
+- People's names needn't differ, and the history shows today's names.
+- In the download, a name with a space before a formula stays as written.
+- Accounts have no quota, since every member is invited and can be disabled.

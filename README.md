@@ -15,8 +15,9 @@ NOTES.md has the open questions, the rules, and what the owner has decided. Star
 A session's run sheet keeps each task's name, minutes and notes as they were when it started, even if it's canceled. Every other screen shows the task as it is now. Sessions that were saved by a version that didn't keep these have the words that their tasks had when this version took over, which may not be what the volunteer saw.
 
 ## The download
-"Download for analysis", on a study's Sessions screen, gives a CSV in UTF-8 with a row for each task of each session that wasn't canceled. A program that reads it gets each volunteer's code as the session log shows it, and each task's name as it was when that session started. So a task that was renamed has more than one name in the file, and its `letter` is what identifies it. There are two limits:
+"Download for analysis", on a study's Sessions screen, gives a CSV in UTF-8 with a row for each task of each session that wasn't canceled. A program that reads it gets each volunteer's code as the session log shows it, and each task's name as it was when that session started. So a task that was renamed has more than one name in the file, and its `letter` is what identifies it. There are three limits:
 - **Text that a spreadsheet could run as a formula gets an apostrophe,** so `=1+1` comes out as `'=1+1`, and `+/- valence` as `'+/- valence`. That's text that begins with `=`, `@`, `+` or `-`, in either width, unless it's written like a number, such as `-1`. It's also text that begins with a tab or a line break. A spreadsheet may split a cell at a comma, a semicolon, a tab or a line break, so a formula straight after one of those is marked too, as in `P1;'=1+1`.
+- **Don't trim spaces on import.** A name with a space before a formula, such as ` =1+1`, stays as written, and a spreadsheet that trims it might run it.
 - **A spreadsheet that opens the file directly may show 001 as 1,** or 3-1 as a date. So import the file, and set the `volunteer` column to text, and `task` too if a name looks like a number or a date. Do the same in R or pandas, which also guess a column's type.
 
 ## What's proved

@@ -40,9 +40,9 @@ view OrdersScreen(study_id: Text) at "/studies/{study_id}/orders" in StudyLayout
   if @board.orders.is_empty() {
     <p class="empty">"Once the tasks are in, the lab manager arranges them in several orders."</p>
   } else if @board.tasks.size < 2 {
-    <p class="alert danger" role="alert">
+    <div class="alert danger" role="alert">
       "These orders can't be released, since they have fewer than two tasks."
-    </p>
+    </div>
   }
   <div class="workbench" class.is-large={@board.tasks.size > 8}>
     <div class="orders stack">

@@ -12,7 +12,7 @@ NOTES.md has the open questions, the rules, and what the owner has decided. Star
 **A restriction bars a task, and the app can't tell that two tasks show the same faces.** Only a researcher can, when they check their task against the others. So if a barred task is withdrawn, the study's releases wait for any check that's due from a researcher who barred it, until testing begins. If they confirm without barring a task that has the same faces, an order can run that one first. Every other check that's due only warns.
 
 ## What a session keeps
-A session's run sheet keeps each task's name, minutes and notes as they were when it started, even if it's canceled. Every other screen shows the task as it is now. Sessions that were saved by a version that didn't keep these have the words that their tasks had when this version took over, which may not be what the volunteer saw.
+A session's run sheet keeps each task's name, minutes and notes as they were when it started, even if it's canceled. The other screens show the task as it is now, though an entry in the history keeps its words. Sessions that were saved by a version that didn't keep these have the words that their tasks had when this version took over, which may not be what the volunteer saw. That version won't open the data again once a task has been edited after a session, so take a backup first.
 
 ## The download
 "Download for analysis", on a study's Sessions screen, gives a CSV in UTF-8 with a row for each task of each session that wasn't canceled. A program that reads it gets each volunteer's code as the session log shows it, and each task's name as it was when that session started. So a task that was renamed has more than one name in the file, and its `letter` is what identifies it. There are three limits:

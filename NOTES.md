@@ -1,19 +1,20 @@
 # Notes
 
 ## Open questions
-1. **Should a session be refused on an order with fewer than two tasks that an earlier version released?**
-   Such an order stays released, so a session can still start on it and fix the study's tasks for good.
-   Until then, a manager can take it back, and so does any task that joins.
+None.
 
 ## Rules that must always hold
 A *study* is one shared testing session and everything planned for it. A *session* is one volunteer
 sitting through it, in one of its *orders*. A *draft* is an order that's neither released nor used.
+A task's *mark* in a session is Done, Failed (shown, but its data can't be used) or Skipped (never
+shown). A session *holds a place* in its order's plan until it's replaced or canceled.
 
 Who may see what:
 - Only people whom the lab has invited can sign in, and a visitor sees nothing.
 - Everyone in the lab sees every study's tasks, restrictions, orders, counts and history.
 - Only a study's team sees its volunteers' codes. That's the lab managers, and the researchers who
   have a task in it.
+- Only the team sees a session's marks and the reasons for its corrections. They stay out of the history.
 
 Who may do what:
 - Anyone in the lab can put a task of their own into a study, and only they can edit it.
@@ -21,7 +22,8 @@ Who may do what:
 - Only a manager can create a study, build its orders, set how many sessions use each, or release one.
 - Only a manager can take an order back by hand. A researcher's change does so only by a restriction
   that the order breaks, or by a task that joins or leaves.
-- Only a study's team can start or cancel its sessions.
+- Only a study's team can start, mark, end or cancel its sessions.
+- Only a manager can replace a session, and only an Incomplete one.
 - A study can only be deleted if it has never had a task.
 - An admin is a manager who can also give out roles.
 
@@ -33,15 +35,25 @@ Orders:
 - Every order has each of the study's tasks exactly once.
 - An order that's been used is never edited or deleted, and a released one is taken back first.
 - An order's number is never given out again.
-- A session only starts on a released order of its own study, and never beyond the number planned for
-  it. Nothing else makes an order used.
-- No volunteer sits the same study twice.
-- The record of a session is never removed or rewritten. It can only be marked as canceled.
+
+Sessions:
+- A session only starts on a released order of its own study. Nothing else makes an order used.
+- A session gives up its place at most once, and no order has more sessions holding places than are
+  planned.
+- No volunteer sits the same study twice, even if their session was replaced.
+- A session is never removed, and its order, its volunteer, and who started it and when never change.
+- No session with a task marked Done or Failed is canceled, and a canceled one accepts no change.
+- Ending a session marks each unmarked task, and never overwrites a mark. It never reopens.
+- Once a session has ended, its marks change only by a correction from that task's researcher or a
+  manager, and none is cleared. No correction is ever altered or lost.
+- Replacing a session is final, whatever is corrected later, and releases nothing.
 - No later edit changes the tasks' names, minutes or notes in a session's run sheet or its rows of the
   download.
 
 Counts:
-- Every count is weighted by the number of sessions that use each order.
+- Every count in "All planned" and "Run so far" is weighted by the number of sessions that use each order.
+- "Usable data" counts just the Done tasks of ended sessions, replaced ones included, by their actual
+  positions and neighbors.
 - A suggested swap makes the positions more even, only touches a draft, and never breaks a
   restriction that the order kept.
 
@@ -76,19 +88,32 @@ The download:
 - A set that's built with 0 sessions is arranged as if each of its orders had 1.
 - Unevenness is the sum of the squares of the counts. A tie between swaps goes to the one that's better
   for the carry-over. A grid's percentage is 1 minus Cramér's V, rounded down.
-- The Balance screen warns of a task that comes last, or follows the same task, in more than half of the
-  sessions, with the half rounded up.
+- "All planned" and "Run so far" warn of a task that comes last, or follows the same task, in more than
+  half of the sessions, with the half rounded up.
+- "Usable data" gives each task's total, and has no percentages, warnings, shading or ruled-out cells.
+  Everyone sees it, so someone who watches it change can work out how a session went, but not whose it was.
 - A new session gets the released order that's furthest behind its plan, and the lowest number in a tie.
   That's the least (run + ½) / planned, so one that has run 1 of 4 goes before one that has run 0 of 1.
-  A session counts as run from the moment that it starts.
-- Canceling a session frees its place and its volunteer's code, and leaves it out of the counts and the
-  spreadsheet. Its order stays used.
+  A session counts as run for as long as it holds its place.
+- While a session is open, the last mark to arrive for a task stands. One that arrives after the end is
+  refused, and so is a second ending.
+- Whoever ends a session chooses whether its unmarked tasks become Done or Skipped. If their screen showed
+  none, they aren't asked, and the ending is refused if a mark has been cleared meanwhile.
+- An ended session is Complete if its latest marks are all Done, and otherwise Incomplete. Replaced takes
+  the place of either, and Canceled takes the place of any other status.
+- A correction needs a reason of up to 200 characters that isn't blank. It's refused if it changes
+  nothing, or if the mark is no longer the one that was on the screen.
+- A replaced session keeps its volunteer's code and its rows in the download, and its order stays used.
+  Replacing it again is refused.
+- Canceling a session frees its volunteer's code and any place that it holds, and leaves it out of the
+  counts and the spreadsheet. Its order stays used, and its run sheet keeps its marks and corrections.
+- Sessions that were saved before there were marks are Open and unmarked, unless they were canceled.
 - Volunteers' codes are compared without regard to case, full-width or half-width forms, the kind of
   dash (including ー), the kind or number of spaces in a gap, or invisible characters.
 - In the download, a plain signed number such as `-1` isn't a formula, and nor is text that begins with
   an apostrophe. So the codes `=1+1` and `'=1+1` both come out as `'=1+1`, and only their sessions'
   numbers tell them apart.
-- The ticks on a run sheet stay in that tab, and nobody else sees them.
+- A printed run sheet has a box for each of a task's three marks, with a tick in the one that's saved.
 - Cancel and Escape close a form's dialog, and a click outside it doesn't.
 
 The owner has decided these:
@@ -98,6 +123,8 @@ The owner has decided these:
   recruit more or stop early. It can't go below the number that have been run.
 - A task can't join or leave once testing has begun, since used orders can't be edited and the counts
   would mix sessions of different lengths. The lab starts a new study.
+- An order with fewer than two tasks that an earlier version released stays released, and a session can
+  start on it, until a manager takes it back.
 - "Before" means anywhere earlier in the session, since a volunteer remembers a face for longer than
   one task.
 - If a researcher leaves with a restriction in place, nobody else can lift it. A manager can withdraw

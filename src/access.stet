@@ -90,6 +90,12 @@ pub fn session(db: State, user: User, study_id: Str, number: Int) -> Session {
   db.sessions.get((study_id, number)) else fail calls.not_found("There's no such session.")
 }
 
+pub fn session_to_edit(db: State, user: User, study_id: Str, number: Int) -> Session {
+  saved = session(db, user, study_id, number)
+  if saved.is_canceled { fail calls.invalid("Session {number} has been canceled.") }
+  saved
+}
+
 // This is the only way to read a volunteer's code, as a claim in main.stet says.
 pub fn volunteer(db: State, user: User, saved: Session) -> Text? {
   claim (result is not none) == belongs_to_team(db, user, saved.volunteer.owner)

@@ -99,7 +99,7 @@ fn fill_study(name: Str, manager: TestClient, researcher: TestClient) {
   lab = Lab { mori: manager, aoi: researcher, ben: researcher, study }
   fill_tasks(name, lab)
   fill_orders(lab)
-  _ = lab.start("P-{name}")
+  fill_sessions(name, lab)
 }
 
 fn create_and_delete_study(name: Str, manager: TestClient) {
@@ -140,4 +140,8 @@ fn fill_orders(lab: Lab) {
   :swap(suggestion) =
     lab.mori.send(Server.suggestions.advice(lab.study)) else panic("two are alike")
   lab.mori.send(Server.suggestions.accept(Seen.of(suggestion.proposal)))
+}
+
+fn fill_sessions(name: Str, lab: Lab) {
+  lab.mark(lab.aoi, lab.start("P-{name}"), a, :skipped)
 }

@@ -3,11 +3,14 @@ import calls { Edit, Seen }
 import test_tabs { BrowserTab, css }
 import server/scenarios { TestClient }
 import ../share/letters { TaskId }
+import ../share/marks { Mark }
 import ./orders { Arrangement, ListedOrder, OrderId }
+import ./outcomes { StepId }
 import ./people { invited }
 import ./releases
 import ./restrictions
 import ./reviews
+import ./session_log { RunSheet }
 import ./sessions
 import ./state { StudyDetails, TaskDetails }
 import ./studies
@@ -43,6 +46,15 @@ pub fn lab_with_two_tasks() -> Lab {
   lab = empty_lab()
   _ = (lab.add_task(lab.aoi, "Memory"), lab.add_task(lab.ben, "Ratings"))
   lab
+}
+
+// Aoi has task A, Ben has B, and Cho, who is returned too, has C. ABC, BCA and CAB are released, for
+// one session each.
+pub fn lab_in_three_orders() -> (Lab, TestClient) {
+  (lab, (cho, _)) = (lab_with_two_tasks(), invited("cho"))
+  _ = lab.add_task(cho, "Gaze")
+  lab.release_all([lab.add_order([a, b, c]), lab.add_order([b, c, a]), lab.add_order([c, a, b])])
+  (lab, cho)
 }
 
 // The same people, in a new study that has the tasks of `lab_with_two_tasks`.
@@ -106,6 +118,25 @@ pub fn Lab.release_all(self, ids: [OrderId]) {
 
 pub fn Lab.start(self, volunteer: Str) -> Int {
   @aoi.send(Server.sessions.start(@study, volunteer))
+}
+
+pub fn Lab.cancel(self, number: Int) { @aoi.send(Server.sessions.cancel(@study, number)) }
+
+pub fn Lab.step(self, number: Int, task: TaskId) -> StepId {
+  StepId { study_id: @study, number, task }
+}
+
+pub fn Lab.mark(self, person: TestClient, number: Int, task: TaskId, mark: Mark?) {
+  person.send(Server.outcomes.mark(@step(number, task), mark))
+}
+
+pub fn Lab.sheet(self, person: TestClient, number: Int) -> RunSheet {
+  person.send(Server.session_log.run_sheet(@study, number))
+}
+
+// A session's marks in its order's sequence, as in "done - skipped".
+pub fn Lab.marks(self, number: Int) -> Text {
+  @sheet(@mori, number).steps.map(step => Text(step.mark?.name else "-")).join(" ")
 }
 
 // Reads an order off the screen, as in "BCAD".

@@ -2,8 +2,11 @@
 // Nothing calls this code. main.stet imports it, so that `stet prove` proves it.
 import calls { CallError }
 import server/backend { Tx, User }
+import ../share/letters { TaskId }
+import ../share/marks { Mark }
 import ./access
 import ./downloads
+import ./outcomes { StepId }
 import ./session_log
 import ./sessions
 import ./state { State, VolunteerCode }
@@ -15,6 +18,7 @@ pub type Call =
   | download(after: Text?)
   | start(VolunteerCode)
   | cancel(number: Int)
+  | mark(number: Int, task: TaskId, mark: Mark?)
 
 // Returns none if the call goes through.
 fn refusal_of(edit db: State, edit tx: Tx, user: User, study_id: Text, call: Call) -> CallError? {
@@ -24,6 +28,7 @@ fn refusal_of(edit db: State, edit tx: Tx, user: User, study_id: Text, call: Cal
     :download(after) => _ = downloads.sessions(user, db, study_id, after)
     :start(code) => _ = sessions.start(user, edit db, edit tx, study_id, code)
     :cancel(number) => sessions.cancel(user, edit db, study_id, number)
+    :mark(number, task, mark) => outcomes.mark(user, edit db, StepId { study_id, number, task }, mark)
   } catch failure {
     CallError(refusal) = failure else return none
     return refusal

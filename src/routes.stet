@@ -7,6 +7,7 @@ import ./balance
 import ./downloads
 import ./history
 import ./orders
+import ./outcomes
 import ./people
 import ./releases
 import ./reset
@@ -35,6 +36,7 @@ pub fn add(edit router: backend.Router) {
   downloads.add_routes(edit router)
   history.add_routes(edit router)
   orders.add_routes(edit router)
+  outcomes.add_routes(edit router)
   people.add_routes(edit router)
   releases.add_routes(edit router)
   reset.add_routes(edit router)

@@ -2,7 +2,7 @@
 // it was before a change and as it is after, and says whether the change keeps the rule.
 // They're inline so that the prover can follow them through a mutation's loops.
 import server/saved_state { Tx }
-import ../share/letters { TaskId }
+import ../share/letters { all_tasks, TaskId }
 import ./past_details
 import ./plan
 import ./precedence { Restriction }
@@ -151,11 +151,30 @@ pub inline fn sessions_use_released_orders(before: State, after: State) -> Bool 
   )
 }
 
-// All that can happen to a session is to be canceled.
+// What's recorded at a session's start stays, and nothing changes once it has been canceled.
 pub inline fn sessions_are_fixed(before: State, after: State) -> Bool {
   after.sessions.all_changes(before.sessions, (_, old_session, new_session) => {
     previous = old_session else return true
-    new_session == Session { ..previous, is_canceled: true }
+    session = new_session else return false
+    not previous.is_canceled
+      and session == Session { ..previous, is_canceled: session.is_canceled, marks: session.marks }
+  })
+}
+
+pub inline fn marks_are_of_own_tasks(before: State, after: State) -> Bool {
+  after.sessions.all_changes(before.sessions, (_, old_session, new_session) => {
+    session = new_session else return true
+    order = after.orders.get((session.study_id, session.order_number)) else return false
+    all_tasks.all(
+      task => order.sequence.has(task) or session.marks[task] == old_session?.marks[task]
+    )
+  })
+}
+
+pub inline fn canceled_sessions_showed_nothing(before: State, after: State) -> Bool {
+  after.sessions.all_changes(before.sessions, (_, _, new_session) => {
+    session = new_session else return true
+    not session.is_canceled or session.marks.all(mark => mark is none | some(:skipped))
   })
 }
 

@@ -2,6 +2,7 @@
 // rule were weakened or removed.
 import server/private_rows { Private }
 import server/saved_state
+import ../share/marks { Mark }
 import ./orders
 import ./state { Replaced, Study, StudyDetails, Task, TaskDetails, VolunteerCode }
 
@@ -311,6 +312,53 @@ test "a session's record is never removed or rewritten" {
   expect broken_rule("mori", before: once_used(), db => db.sessions.put(("faces", 1), other))
     == rule
   expect broken_rule("mori", before: once_used(), db => db.sessions.remove(("faces", 1))) == rule
+}
+
+// Returns the rule that stops `user_id` from making this edit to the session.
+fn rule_for_session(
+  user_id: Str,
+  before: State = once_used(),
+  make_edit: fn(edit Session),
+) -> Text {
+  broken_rule(user_id, before: before, db => force_edit(edit db, make_edit))
+}
+
+// Keeps the order's count right, so that the rule about that isn't the one to object.
+fn force_edit(edit db: State, make_edit: fn(edit Session)) {
+  _ = db.sessions.update(("faces", 1), make_edit)
+  run = db.sessions.all().values().count(session => not session.is_canceled)
+  _ = db.orders.update(released, order => { order.run = run })
+}
+
+fn once_edited(take db: State = once_used(), make_edit: fn(edit Session)) -> State {
+  force_edit(edit db, make_edit)
+  db
+}
+
+test "a canceled session accepts no change" {
+  rule = "a session's record is never removed or rewritten"
+  before = once_edited(it => { it.is_canceled = true })
+  expect rule_for_session("mori", before: before, it => { it.is_canceled = false }) == rule
+  expect rule_for_session("mori", before: before, it => { it.marks[0] = :skipped }) == rule
+}
+
+test "only a session's own tasks are marked" {
+  expect rule_for_session("ben", it => { it.marks[0] = :done }) == ""
+  expect rule_for_session("cho", it => { it.marks[0] = :done }) == "only its team can run a study"
+  expect rule_for_session("ben", it => { it.marks[3] = :done })
+    == "only a session's own tasks are marked"
+}
+
+test "no session with a task that's Done or Failed is canceled" {
+  mark = each(Mark.done, Mark.failed, Mark.skipped)
+  rule = if mark is :skipped {
+    ""
+  } else {
+    "no session with a task that's Done or Failed is canceled"
+  }
+
+  before = once_edited(it => { it.marks[1] = mark })
+  expect rule_for_session("mori", before: before, it => { it.is_canceled = true }) == rule
 }
 
 test "a session keeps its tasks' details" {

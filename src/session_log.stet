@@ -3,6 +3,7 @@ import fields
 import server/backend { User }
 import server/store
 import ../share/letters { TaskId }
+import ../share/marks { Mark }
 import ./access
 import ./account
 import ./orders { OrderId }
@@ -67,12 +68,12 @@ fn listed(db: State, user: User, number: Int, session: Session) -> ListedSession
   }
 }
 
-// A task as it was when the session started.
-pub data Step { task: TaskLabel, details: TaskDetails }
+// A task as it was when the session started, and its latest mark.
+pub data Step { task: TaskLabel, details: TaskDetails, mark: Mark? }
 
-fn step_of(db: State, study_id: Str, number: Int, id: TaskId) -> Step {
-  details = past_details.in_session(db, study_id, number, id)
-  Step { task: TaskLabel { ..tasks.label(db, study_id, id), name: details.name }, details }
+fn label_in(db: State, study_id: Str, number: Int, id: TaskId) -> TaskLabel {
+  name = past_details.in_session(db, study_id, number, id).name
+  TaskLabel { ..tasks.label(db, study_id, id), name }
 }
 
 // `broken` has any restrictions that have been added since, which this session's order breaks.
@@ -90,6 +91,7 @@ export query run_sheet(user: User, db: State, study_id: Text, number: Int) -> Ru
     every step in result.steps {
       step.details == past_details.in_session(db, study_id, number, step.task.id)
         and step.task.name == step.details.name
+        and step.mark == db.sessions.row((study_id, number))?.marks[step.task.id]
     }
   }
 
@@ -97,13 +99,17 @@ export query run_sheet(user: User, db: State, study_id: Text, number: Int) -> Ru
   order = access.order(db, OrderId { study_id, number: session.order_number })
   RunSheet {
     session: listed(db, user, number, session),
-    steps: order.sequence.map(id => step_of(db, study_id, number, id)),
+    steps: order.sequence.map(id => Step {
+      task: label_in(db, study_id, number, id),
+      details: past_details.in_session(db, study_id, number, id),
+      mark: session.marks[id],
+    }),
     broken: restrictions.describe_all(db, study_id)
       .filter(it => it.restriction().is_broken_by(order.sequence))
       .map(it => ListedRestriction {
         ..it,
-        task: step_of(db, study_id, number, it.task.id).task,
-        barred: step_of(db, study_id, number, it.barred.id).task,
+        task: label_in(db, study_id, number, it.task.id),
+        barred: label_in(db, study_id, number, it.barred.id),
       }),
   }
 }

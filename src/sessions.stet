@@ -137,6 +137,10 @@ export mutation start(
 export mutation cancel(user: User, edit db: State, study_id: Text, number: Int) {
   var session = access.session(db, user, study_id, number)
   if session.is_canceled { return }
+  if session.has_shown_a_task() {
+    fail calls.invalid("Session {number} has a task marked Done or Failed, so it can't be canceled.")
+  }
+
   session.is_canceled = true
   var order = access.order(db, OrderId { study_id: session.study_id, number: session.order_number })
   order.run -= 1

@@ -5,7 +5,8 @@ import server/members
 import server/private_rows { Private }
 import server/saved_state
 import server/store
-import ../share/letters { TaskId }
+import ../share/letters { max_tasks, TaskId }
+import ../share/marks { Mark }
 import ./history
 import ./roles { Role }
 import ./rules
@@ -93,7 +94,10 @@ pub data Session {
   started_by: Text,
   started_at: Moment,
   is_canceled: Bool = false,
+  marks: [Mark?; max_tasks] = [none; max_tasks],  // by task
 }
+
+pub fn Session.has_shown_a_task(self) -> Bool { @marks.any(mark => mark?.was_shown == true) }
 
 // `look_alike` isn't unique, since saved sessions may share a key, and the store then wouldn't
 // open.
@@ -257,6 +261,12 @@ pub State is saved_state.Stored {
     )
     proved require kept_records
 
+    kept_marks = tx.keeps_rule(
+      "only a session's own tasks are marked",
+      rules.marks_are_of_own_tasks(before, after),
+    )
+    proved require kept_marks
+
     kept_details = tx.keeps_rule(
       "a session keeps its tasks' details",
       rules.replaced_details_are_kept(before, after),
@@ -313,6 +323,12 @@ pub State is saved_state.Stored {
       rules.sessions_have_one_study(before, after),
     )
     proved require kept_filing
+
+    kept_data = checks.keeps_rule(
+      "no session with a task that's Done or Failed is canceled",
+      rules.canceled_sessions_showed_nothing(before, after),
+    )
+    proved require kept_data
 
     checks.guard_rule("an order has each task once", rules.orders_are_complete(before, after))
   }

@@ -1,0 +1,6 @@
+// How a task went in one session. A failed task was shown, but its data can't be used.
+pub table Mark | label: Str | was_shown: Bool {
+  done    | "Done"    | true
+  failed  | "Failed"  | true
+  skipped | "Skipped" | false
+}

@@ -1,4 +1,5 @@
 import tasks as concurrent
+import test_tabs { becomes_true, BrowserTab, css, wait }
 import server/scenarios
 import server/two_worlds
 import ./lab { a, b, c, d, lab_in_three_orders, lab_with_tasks }
@@ -73,5 +74,52 @@ test "someone outside the team can't tell how an open session is marked" with sc
       () => lab.aoi.post_call(Server.outcomes.mark(step, :done)),
       () => lab.aoi.post_call(Server.outcomes.mark(step, :skipped)),
     )
+  })
+}
+
+fn pressed(tab: BrowserTab) -> Text { tab.texts(css(".marks [aria-pressed=true]")).join(" ") }
+
+test "one tap sets, changes or clears a mark, and the rest of the team sees it"
+    with scenarios, test_tabs {
+  play(() => {
+    (lab, cho) = lab_in_three_orders()
+    number = lab.start("P1")
+    (ben, other) = (lab.open(lab.ben, "/sessions/1"), lab.open(cho, "/sessions/1"))
+    for button in ["Mark Memory Done", "Mark Ratings Done", "Mark Ratings Failed"] {
+      ben.click(button)
+    }
+
+    expect pressed(ben) == "Done Failed" and lab.marks(number) == "done failed -"
+    expect becomes_true(2s, () => pressed(other) == "Done Failed")
+    ben.click("Cancel session")
+    ben.click("Cancel it")
+    expect ben.screen().contains("Session 1 has a task marked Done or Failed")
+
+    // A tap shows before the server has it.
+    other.set_network(:late_request(5s))
+    other.click("Clear Memory's mark")
+    other.click("Mark Ratings Skipped")
+    expect pressed(other) == "Skipped" and lab.marks(number) == "done failed -"
+    wait(30s)
+    lab.cancel(number)
+    expect becomes_true(2s, () => ben.texts(css(".mark")) == ["Unmarked", "Skipped", "Unmarked"])
+    expect ben.count(css(".marks")) == 0
+  })
+}
+
+test "the marks fit a phone, and a printed sheet has a box for each" with scenarios, test_tabs {
+  play(() => {
+    (lab, _) = lab_in_three_orders()
+    lab.mark(lab.aoi, lab.start("P1"), b, :failed)
+    tab = lab.open(lab.aoi, "/sessions/1")
+    tab.resize(320, 700)
+    expect not tab.overflows_horizontally(css("html"))
+    expect tab.bounding_boxes(css(".marks button"))
+      .all(box => box.width >= 44.0 and box.height >= 44.0)
+    expect not tab.is_visible(css(".box"))
+
+    tab.set_printing(true)
+    expect tab.texts(css(".box")) == ["", "", "", "", "✓", "", "", "", ""]
+    expect not tab.is_visible("Mark Memory Done")
   })
 }

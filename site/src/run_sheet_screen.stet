@@ -3,8 +3,10 @@ import browser { window }
 import icons { Icon }
 import locale
 import widgets/dialog
+import ../../src/outcomes { StepId }
 import ../../src/session_log { Step }
 import ../../src/sessions
+import ./mark_views { MarkBadge, MarkButtons, PrintedBoxes }
 import ./restriction_views { BrokenRestrictions }
 import ./study_layout { StudyLayout }
 import ./task_names { TaskName }
@@ -56,19 +58,22 @@ view RunSheetScreen(
     <ol class="steps">
       for index, step in @sheet.steps key step.task.id {
         starts = @sheet.steps[..index].sum(earlier => earlier.details.minutes)
-        <StepRow position={index + 1} step={step} starts={starts}/>
+        <StepRow
+          id={StepId { study_id, number, task: step.task.id }}
+          position={index + 1}
+          step={step}
+          starts={starts}
+          is_open={not @session.is_canceled}
+        />
       }
     </ol>
   </div>
 }
 
-// The tick is only a place-keeper for whoever is running the session, and isn't saved.
-view StepRow(position: Int, step: Step, starts: Int) {
-  var is_done = false
-
-  <li class="step" class.is-done={@is_done}>
+view StepRow(id: StepId, position: Int, step: Step, starts: Int, is_open: Bool) {
+  <li class="step">
     <span class="position">"{position}"</span>
-    <div>
+    <div class="about">
       <h3><TaskName task={step.task}/></h3>
       <p class="muted">
         <span class="minutes">"{starts}–{starts + step.details.minutes} min"</span>
@@ -76,6 +81,13 @@ view StepRow(position: Int, step: Step, starts: Int) {
       </p>
       if not step.details.notes.is_blank() { <p class="prose">{step.details.notes}</p> }
     </div>
-    <input type="checkbox" aria-label="{step.task.name} is done" checked={edit @is_done}/>
+    <div class="outcome" class.is-open={is_open}>
+      if is_open {
+        <MarkButtons id={id} name={step.task.name} saved={step.mark}/>
+      } else {
+        <MarkBadge mark={step.mark}/>
+      }
+    </div>
+    <PrintedBoxes saved={step.mark}/>
   </li>
 }

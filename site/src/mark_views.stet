@@ -1,0 +1,49 @@
+// A task's mark on the run sheet, on the screen and on paper.
+import ../../share/marks { Mark }
+import ../../src/outcomes { StepId }
+
+// A tap shows at once, and goes back by itself if the server refuses it. Clear has a button of its
+// own, so that a double tap can't undo a mark.
+pub view MarkButtons(id: StepId, name: Text, saved: Mark?) {
+  live shown = if Server.outcomes.mark.pending_for(id) is some(call) { call.mark } else { saved }
+
+  <div class="marks" role="group" aria-label="How {name} went">
+    for mark in Mark.all {
+      <button
+        class="mark-{mark.name}"
+        aria-label="Mark {name} {mark.label}"
+        aria-pressed={@shown == mark}
+        on.click={Server.outcomes.mark(id, mark)}
+      >
+        {mark.label}
+      </button>
+    }
+    <button
+      class="ghost"
+      aria-label="Clear {name}'s mark"
+      disabled={@shown is none}
+      on.click={Server.outcomes.mark(id, none)}
+    >
+      "Clear"
+    </button>
+  </div>
+}
+
+pub view MarkBadge(mark: Mark?) {
+  <span
+    class="mark badge"
+    class.success={mark == :done}
+    class.danger={mark == :failed}
+    class.warning={mark == :skipped}
+  >
+    {mark?.label else "Unmarked"}
+  </span>
+}
+
+pub view PrintedBoxes(saved: Mark?) {
+  <ul class="boxes">
+    for mark in Mark.all {
+      <li><span class="box">if saved == mark { "✓" }</span>{mark.label}</li>
+    }
+  </ul>
+}

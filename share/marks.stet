@@ -4,3 +4,10 @@ pub table Mark | label: Str | was_shown: Bool {
   failed  | "Failed"  | true
   skipped | "Skipped" | false
 }
+
+pub table Status | label: Str {
+  open       | "Open"
+  complete   | "Complete"
+  incomplete | "Incomplete"
+  canceled   | "Canceled"
+}

@@ -143,5 +143,6 @@ fn fill_orders(lab: Lab) {
 }
 
 fn fill_sessions(name: Str, lab: Lab) {
+  lab.end(lab.start("Q-{name}"), :skipped)
   lab.mark(lab.aoi, lab.start("P-{name}"), a, :skipped)
 }

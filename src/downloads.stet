@@ -20,7 +20,7 @@ export query sessions(user: User, db: State, study_id: Text, after: Text?) -> Pa
   page = session_log.page(db, user, study_id, after else "", sessions_per_part)
   var text = if after is none { heading() } else { Text() }
   for session in page.items {
-    if not session.is_canceled { write_session(edit text, db, study_id, session) }
+    if session.status is not :canceled { write_session(edit text, db, study_id, session) }
   }
 
   Part { text, next: page.next }

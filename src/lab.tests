@@ -5,7 +5,7 @@ import server/scenarios { TestClient }
 import ../share/letters { TaskId }
 import ../share/marks { Mark }
 import ./orders { Arrangement, ListedOrder, OrderId }
-import ./outcomes { StepId }
+import ./outcomes { Rest, StepId }
 import ./people { invited }
 import ./releases
 import ./restrictions
@@ -54,6 +54,19 @@ pub fn lab_in_three_orders() -> (Lab, TestClient) {
   (lab, (cho, _)) = (lab_with_two_tasks(), invited("cho"))
   _ = lab.add_task(cho, "Gaze")
   lab.release_all([lab.add_order([a, b, c]), lab.add_order([b, c, a]), lab.add_order([c, a, b])])
+  (lab, cho)
+}
+
+// Session 1 skipped B. Session 2 did B, failed C and skipped A. Session 3 did all three.
+pub fn lab_with_ended_sessions() -> (Lab, TestClient) {
+  (lab, cho) = lab_in_three_orders()
+  for code in ["P1", "P2", "P3"] { _ = lab.start(code) }
+  lab.mark(lab.aoi, 1, b, :skipped)
+  lab.end(1, :done)
+  lab.mark(lab.aoi, 2, b, :done)
+  lab.mark(lab.aoi, 2, c, :failed)
+  lab.end(2, :skipped)
+  lab.end(3, :done)
   (lab, cho)
 }
 
@@ -128,6 +141,14 @@ pub fn Lab.step(self, number: Int, task: TaskId) -> StepId {
 
 pub fn Lab.mark(self, person: TestClient, number: Int, task: TaskId, mark: Mark?) {
   person.send(Server.outcomes.mark(@step(number, task), mark))
+}
+
+pub fn Lab.end(self, number: Int, rest: Rest?) {
+  @ben.send(Server.outcomes.end(@study, number, rest))
+}
+
+pub fn Lab.statuses(self) -> Text {
+  @mori.send(Server.session_log.list(@study)).sessions.map(it => Text(it.status.label)).join(" ")
 }
 
 pub fn Lab.sheet(self, person: TestClient, number: Int) -> RunSheet {

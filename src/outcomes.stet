@@ -12,13 +12,43 @@ pub data StepId { study_id: Text, number: Int, task: TaskId }
 
 // None clears the mark.
 export mutation mark(user: User, edit db: State, id: StepId, mark: Mark?) {
-  var session = access.session_to_edit(db, user, id.study_id, id.number)
+  var session = open_session(db, user, id.study_id, id.number)
   check_has_task(db, session, id.task)
   session.marks[id.task] = mark
   db.sessions.put((id.study_id, id.number), session)
 }
 
+pub table Rest | mark: Mark {
+  done         | :done
+  skipped      | :skipped
+}
+
+// `rest` is for the tasks that are unmarked when this arrives. It's none from a screen that showed
+// no such task, since nobody was asked there.
+export mutation end(user: User, edit db: State, study_id: Text, number: Int, rest: Rest?) {
+  var session = open_session(db, user, study_id, number)
+  for task in sequence_of(db, session) {
+    if session.marks[task] is not none { continue }
+    session.marks[task] =
+      rest?.mark else fail calls.invalid("A mark has just been cleared. Take another look.")
+  }
+
+  session.is_ended = true
+  db.sessions.put((study_id, number), session)
+}
+
+fn open_session(db: State, user: User, study_id: Str, number: Int) -> Session {
+  session = access.session_to_edit(db, user, study_id, number)
+  if session.is_ended { fail calls.invalid("Session {number} has already ended.") }
+  session
+}
+
+fn sequence_of(db: State, session: Session) -> List<TaskId> {
+  access.order(db, OrderId { study_id: session.study_id, number: session.order_number }).sequence
+}
+
 fn check_has_task(db: State, session: Session, task: TaskId) {
-  order = access.order(db, OrderId { study_id: session.study_id, number: session.order_number })
-  if not order.sequence.has(task) { fail calls.not_found("That task isn't in this session.") }
+  if not sequence_of(db, session).has(task) {
+    fail calls.not_found("That task isn't in this session.")
+  }
 }

@@ -2,7 +2,7 @@ import tasks as concurrent
 import test_tabs { becomes_true, BrowserTab, css, wait }
 import server/scenarios
 import server/two_worlds
-import ./lab { a, b, c, d, lab_in_three_orders, lab_with_tasks }
+import ./lab { a, b, c, d, lab_in_three_orders, lab_with_ended_sessions, lab_with_tasks }
 import ./main { play }
 import ./people { invited }
 import ./sessions
@@ -17,6 +17,7 @@ test "a mark is saved for the whole team, and stops a cancellation until it's cl
     scenarios.kill()
     scenarios.start([])
     expect lab.sheet(cho, number).steps.map(step => step.mark) == [some(mark), none, none]
+    expect lab.statuses() == "Open"
     expect lab.cancel(number) fails e and e.message.contains("marked Done or Failed")
     expect lab.start("P1") fails e and e.message.contains("already took part")
 
@@ -25,6 +26,7 @@ test "a mark is saved for the whole team, and stops a cancellation until it's cl
     lab.cancel(number)
     expect lab.mark(lab.aoi, number, a, mark) fails e and e.message.contains("been canceled")
     expect lab.mark(lab.aoi, number, b, none) fails e and e.message.contains("been canceled")
+    expect lab.end(number, :done) fails e and e.message.contains("been canceled")
     expect lab.marks(number) == "- skipped -" and lab.start("P1") == 2
   })
 }
@@ -121,5 +123,65 @@ test "the marks fit a phone, and a printed sheet has a box for each" with scenar
     tab.set_printing(true)
     expect tab.texts(css(".box")) == ["", "", "", "", "✓", "", "", "", ""]
     expect not tab.is_visible("Mark Memory Done")
+  })
+}
+
+test "ending a session marks the rest, and it's Complete only if every task is Done"
+    with scenarios {
+  play(() => {
+    ((lab, _), (dai, _)) = (lab_with_ended_sessions(), invited("dai"))
+    expect [1, 2, 3].map(number => lab.marks(number))
+      == ["done skipped done", "done failed skipped", "done done done"]
+    expect lab.statuses() == "Incomplete Incomplete Complete"
+
+    expect lab.end(1, :skipped) fails e and e.message == "Session 1 has already ended."
+    expect lab.mark(lab.mori, 1, b, each(some(Mark.done), none)) fails e
+      and e.message == "Session 1 has already ended."
+    expect dai.send(Server.outcomes.end(lab.study, 1, :done)) fails e and e.kind is :forbidden
+  })
+}
+
+test "an ending from a screen that's out of date overwrites no mark" with scenarios, test_tabs {
+  play(() => {
+    (lab, _) = lab_in_three_orders()
+    number = lab.start("P1")
+    (aoi, ben) = (lab.open(lab.aoi, "/sessions/1"), lab.open(lab.ben, "/sessions/1"))
+    ben.click("End session")
+    expect ben.is_visible("Still unmarked: Memory, Ratings, Gaze.")
+    ben.set_network(:late_request(2s))
+    ben.click("End with the rest Done")
+    aoi.click("Mark Ratings Failed")
+
+    // This one arrives after the end.
+    aoi.set_network(:late_request(4s))
+    aoi.click("Mark Gaze Skipped")
+    expect becomes_true(20s, () => aoi.screen().contains("Session 1 has already ended."))
+    wait(20s)
+    expect lab.marks(number) == "done failed done"
+    for tab in [aoi, ben] {
+      expect tab.texts(css(".sheet .badge")) == ["Incomplete", "Done", "Failed", "Done"]
+      expect tab.count(css("dialog[open], .marks")) == 0 and not tab.is_visible("End session")
+    }
+  })
+}
+
+test "nobody is asked about the rest if there's none, and none is guessed"
+    with scenarios, test_tabs {
+  play(() => {
+    (lab, _) = lab_in_three_orders()
+    number = lab.start("P1")
+    for task in [a, b, c] { lab.mark(lab.aoi, number, task, :done) }
+    tab = lab.open(lab.ben, "/sessions/1")
+    tab.click("End session")
+    tab.set_network(:late_request(1s))
+    tab.click("End it")
+    lab.mark(lab.aoi, number, c, none)
+    expect becomes_true(10s, () => tab.screen().contains("A mark has just been cleared."))
+    expect lab.statuses() == "Open"
+
+    tab.set_network(:ok)
+    wait(5s)
+    tab.click("End with the rest Skipped")
+    expect lab.marks(number) == "done done skipped"
   })
 }

@@ -6,7 +6,7 @@ import ../share/letters { TaskId }
 import ../share/marks { Mark }
 import ./access
 import ./downloads
-import ./outcomes { StepId }
+import ./outcomes { Rest, StepId }
 import ./session_log
 import ./sessions
 import ./state { State, VolunteerCode }
@@ -19,6 +19,7 @@ pub type Call =
   | start(VolunteerCode)
   | cancel(number: Int)
   | mark(number: Int, task: TaskId, mark: Mark?)
+  | end(number: Int, rest: Rest?)
 
 // Returns none if the call goes through.
 fn refusal_of(edit db: State, edit tx: Tx, user: User, study_id: Text, call: Call) -> CallError? {
@@ -29,6 +30,7 @@ fn refusal_of(edit db: State, edit tx: Tx, user: User, study_id: Text, call: Cal
     :start(code) => _ = sessions.start(user, edit db, edit tx, study_id, code)
     :cancel(number) => sessions.cancel(user, edit db, study_id, number)
     :mark(number, task, mark) => outcomes.mark(user, edit db, StepId { study_id, number, task }, mark)
+    :end(number, rest) => outcomes.end(user, edit db, study_id, number, rest)
   } catch failure {
     CallError(refusal) = failure else return none
     return refusal

@@ -151,13 +151,19 @@ pub inline fn sessions_use_released_orders(before: State, after: State) -> Bool 
   )
 }
 
-// What's recorded at a session's start stays, and nothing changes once it has been canceled.
+// What's recorded at a session's start stays, it never reopens, and nothing changes once it has
+// been canceled.
 pub inline fn sessions_are_fixed(before: State, after: State) -> Bool {
   after.sessions.all_changes(before.sessions, (_, old_session, new_session) => {
     previous = old_session else return true
     session = new_session else return false
     not previous.is_canceled
-      and session == Session { ..previous, is_canceled: session.is_canceled, marks: session.marks }
+      and session == Session {
+        ..previous,
+        marks: session.marks,
+        is_ended: previous.is_ended or session.is_ended,
+        is_canceled: session.is_canceled,
+      }
   })
 }
 
@@ -168,6 +174,18 @@ pub inline fn marks_are_of_own_tasks(before: State, after: State) -> Bool {
     all_tasks.all(
       task => order.sequence.has(task) or session.marks[task] == old_session?.marks[task]
     )
+  })
+}
+
+pub inline fn endings_fill_the_gaps(before: State, after: State) -> Bool {
+  after.sessions.all_changes(before.sessions, (_, old_session, new_session) => {
+    session = new_session else return true
+    if not session.is_ended or old_session?.is_ended == true { return true }
+    order = after.orders.get((session.study_id, session.order_number)) else return false
+    order.sequence.all(task => match old_session?.marks[task] {
+      some(mark) => session.marks[task] == mark
+      none => session.marks[task] is some(:done | :skipped)
+    })
   })
 }
 

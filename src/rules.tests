@@ -361,6 +361,33 @@ test "no session with a task that's Done or Failed is canceled" {
   expect rule_for_session("mori", before: before, it => { it.is_canceled = true }) == rule
 }
 
+// Ends the session with these marks for its three tasks.
+fn force_end(edit session: Session, marks: [Mark?]) {
+  for task, mark in marks { session.marks[task] = mark }
+  session.is_ended = true
+}
+
+test "ending a session marks every task, and overwrites no mark" {
+  rule = "ending a session marks every task, and overwrites no mark"
+  before = once_edited(it => { it.marks[0] = :failed })
+  expect rule_for_session("ben", before: before, it => force_end(edit it, [
+    :failed, :done, :skipped,
+  ])) == ""
+  expect rule_for_session("ben", before: before, it => force_end(edit it, [:done, :done, :done]))
+    == rule
+  expect rule_for_session("ben", before: before, it => force_end(edit it, [:failed, :done, none]))
+    == rule
+  expect rule_for_session("ben", before: before, it => force_end(edit it, [
+    :failed, :done, :failed,
+  ])) == rule
+}
+
+test "a session never reopens" {
+  before = once_edited(it => force_end(edit it, [:done, :done, :skipped]))
+  expect rule_for_session("mori", before: before, it => { it.is_ended = false })
+    == "a session's record is never removed or rewritten"
+}
+
 test "a session keeps its tasks' details" {
   rule = "a session keeps its tasks' details"
   (memory, recall) = (task_of("aoi"), task_of("aoi", name: "Recall"))

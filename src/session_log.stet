@@ -3,7 +3,7 @@ import fields
 import server/backend { User }
 import server/store
 import ../share/letters { TaskId }
-import ../share/marks { Mark }
+import ../share/marks { Mark, Status }
 import ./access
 import ./account
 import ./orders { OrderId }
@@ -19,7 +19,7 @@ pub data ListedSession {
   order_number: Int,
   started_by: Text,
   started_at: Moment,
-  is_canceled: Bool,
+  status: Status,
 }
 
 pub ListedSession is fields.Fields
@@ -64,7 +64,7 @@ fn listed(db: State, user: User, number: Int, session: Session) -> ListedSession
     order_number: session.order_number,
     started_by: account.name_of(db, session.started_by),
     started_at: session.started_at,
-    is_canceled: session.is_canceled,
+    status: session.status(),
   }
 }
 

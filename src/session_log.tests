@@ -2,9 +2,11 @@ import test_tabs { becomes_true, css, wait }
 import server/scenarios { anonymous }
 import server/two_worlds
 import ./downloads
-import ./lab { a, b, c, d, Lab, lab_with_tasks, lab_with_two_tasks }
+import ./lab { a, b, c, d, Lab, lab_with_ended_sessions, lab_with_tasks, lab_with_two_tasks }
 import ./main { play }
+import ./outcomes
 import ./people { invited }
+import ./orders
 import ./releases
 import ./sessions
 
@@ -36,12 +38,12 @@ test "a researcher starts a session, follows its sheet, and finds it in the log"
     ben.click("Sessions")
     expect ben.texts(css("tbody tr > :nth-child(2)")) == ["P2", "P1"]
     expect ben.texts(css("tbody tr > :nth-child(4)")) == ["ben", "aoi"]
-    expect ben.texts(css("tbody .badge")) == ["Canceled"]
+    expect ben.texts(css("tbody .badge")) == ["Canceled", "Open"]
   })
 }
 
 test "the log's search finds a session by its status or its code" with scenarios, test_tabs {
-  (search, found) = each(("Canceled", "027"), ("Counted", "031 001"), ("031", "031"))
+  (search, found) = each(("Canceled", "027"), ("Open", "031 001"), ("031", "031"))
   play(() => {
     lab = lab_with_two_tasks()
     lab.release(lab.add_order([a, b], planned: 3))
@@ -52,6 +54,23 @@ test "the log's search finds a session by its status or its code" with scenarios
     ben.type(css("input[type=search]"), search)
     wait(1s)
     expect ben.texts(css("tbody tr > :nth-child(2)")).join(" ") == found
+  })
+}
+
+test "the log shows each session's status, and filters by it" with scenarios, test_tabs {
+  (status, found) =
+    each(("Open", "P5"), ("Complete", "P3"), ("Incomplete", "P2 P1"), ("Canceled", "P4"))
+  play(() => {
+    (lab, _) = lab_with_ended_sessions()
+    lab.mori.send(Server.orders.set_planned(lab.orders()[0].arrangement.id, 2))
+    lab.cancel(lab.start("P4"))
+    _ = lab.start("P5")
+    tab = lab.open(lab.ben, "/sessions")
+    expect tab.texts(css("tbody .badge"))
+      == ["Open", "Canceled", "Complete", "Incomplete", "Incomplete"]
+    tab.click("Filter by Status")
+    tab.click(status)
+    expect tab.texts(css("tbody tr > :nth-child(2)")).join(" ") == found
   })
 }
 
@@ -127,6 +146,7 @@ test "someone outside a study's team can't tell who its volunteers are" with sce
     )
     expect cho.send(Server.session_log.list(lab.study)) fails e and e.kind is :forbidden
     expect cho.send(Server.session_log.run_sheet(lab.study, 1)) fails e and e.kind is :forbidden
+    expect cho.send(Server.outcomes.end(lab.study, 1, :done)) fails e and e.kind is :forbidden
   })
 }
 
@@ -150,6 +170,7 @@ test "someone on another study's team can't tell who this one's volunteers are" 
     // She tries a guess in both studies. A volunteer may sit each of them once.
     expect cho.send(Server.sessions.start(lab.study, "Tanaka01")) fails e and e.kind is :forbidden
     expect hers.start("Tanaka01") == 1
+    hers.end(1, :skipped)
     expect cho.send(Server.session_log.list(hers.study)).sessions.map(it => it.volunteer)
       == ["Tanaka01"]
   })

@@ -6,7 +6,7 @@ import server/private_rows { Private }
 import server/saved_state
 import server/store
 import ../share/letters { max_tasks, TaskId }
-import ../share/marks { Mark }
+import ../share/marks { Mark, Status }
 import ./history
 import ./roles { Role }
 import ./rules
@@ -95,6 +95,14 @@ pub data Session {
   started_at: Moment,
   is_canceled: Bool = false,
   marks: [Mark?; max_tasks] = [none; max_tasks],  // by task
+  is_ended: Bool = false,
+}
+
+// Once a session has ended, each of its tasks has a mark.
+pub fn Session.status(self) -> Status {
+  if @is_canceled { return :canceled }
+  if not @is_ended { return :open }
+  if @marks.any(mark => mark is some(:failed | :skipped)) { :incomplete } else { :complete }
 }
 
 pub fn Session.has_shown_a_task(self) -> Bool { @marks.any(mark => mark?.was_shown == true) }
@@ -266,6 +274,12 @@ pub State is saved_state.Stored {
       rules.marks_are_of_own_tasks(before, after),
     )
     proved require kept_marks
+
+    kept_endings = tx.keeps_rule(
+      "ending a session marks every task, and overwrites no mark",
+      rules.endings_fill_the_gaps(before, after),
+    )
+    proved require kept_endings
 
     kept_details = tx.keeps_rule(
       "a session keeps its tasks' details",

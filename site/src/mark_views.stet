@@ -1,5 +1,5 @@
-// A task's mark on the run sheet, on the screen and on paper.
-import ../../share/marks { Mark }
+// A task's mark, on the screen and on paper, and a session's status.
+import ../../share/marks { Mark, Status }
 import ../../src/outcomes { StepId }
 
 // A tap shows at once, and goes back by itself if the server refuses it. Clear has a button of its
@@ -46,4 +46,15 @@ pub view PrintedBoxes(saved: Mark?) {
       <li><span class="box">if saved == mark { "✓" }</span>{mark.label}</li>
     }
   </ul>
+}
+
+pub view StatusBadge(status: Status) {
+  <span
+    class="badge"
+    class.primary={status is :open}
+    class.success={status is :complete}
+    class.warning={status is :incomplete}
+  >
+    {status.label}
+  </span>
 }

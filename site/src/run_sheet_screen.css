@@ -7,6 +7,8 @@
 .position { width: 1.75rem; color: var(--muted-foreground); font-size: 1.25rem; line-height: 1.2; text-align: end }
 .outcome { display: flex; align-items: center; gap: 0.5rem }
 
+.ending p { margin: 0 }
+
 /* On a phone, the buttons get a row to themselves. */
 @media (max-width: 40rem) {
   .outcome.is-open { flex-basis: 100% }

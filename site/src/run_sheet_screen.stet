@@ -3,10 +3,11 @@ import browser { window }
 import icons { Icon }
 import locale
 import widgets/dialog
-import ../../src/outcomes { StepId }
+import ../../src/outcomes { Rest, StepId }
 import ../../src/session_log { Step }
 import ../../src/sessions
-import ./mark_views { MarkBadge, MarkButtons, PrintedBoxes }
+import ./layout { FormDialog }
+import ./mark_views { MarkBadge, MarkButtons, PrintedBoxes, StatusBadge }
 import ./restriction_views { BrokenRestrictions }
 import ./study_layout { StudyLayout }
 import ./task_names { TaskName }
@@ -17,6 +18,7 @@ view RunSheetScreen(
 ) at "/studies/{study_id}/sessions/{number}" in StudyLayout {
   live sheet = await Server.session_log.run_sheet(study_id, number)
   live session = @sheet.session
+  var is_ending = false
 
   action cancel() {
     skip if running
@@ -40,9 +42,8 @@ view RunSheetScreen(
           "Order {@session.order_number} · {@session.started_by} · {locale.date_time(@session.started_at)}"
         </p>
       </hgroup>
-      if @session.is_canceled {
-        <span class="badge warning end">"Canceled"</span>
-      } else {
+      <StatusBadge status={@session.status}/>
+      if @session.status is not :canceled {
         <button class="ghost end" on.click={cancel()}>"Cancel session"</button>
         <button on.click={window.print()}><Icon name={icons.printer}/>"Print"</button>
       }
@@ -63,11 +64,58 @@ view RunSheetScreen(
           position={index + 1}
           step={step}
           starts={starts}
-          is_open={not @session.is_canceled}
+          is_open={@session.status is :open}
         />
       }
     </ol>
+    if @session.status is :open {
+      <div class="row">
+        <button class="primary end" on.click={@is_ending = true}>"End session"</button>
+      </div>
+      if @is_ending {
+        <EndDialog
+          study_id={study_id}
+          number={number}
+          steps={@sheet.steps}
+          on.close={@is_ending = false}
+        />
+      }
+    }
   </div>
+}
+
+view EndDialog(study_id: Text, number: Int, steps: List<Step>, on.close) {
+  live unmarked = steps.filter(step => step.mark is none).map(step => Text(step.task.name))
+
+  action end(rest: Rest?) {
+    skip if running
+
+    await Server.outcomes.end(study_id, number, rest)
+  }
+
+  <FormDialog title="End session {number}?" on.close={on.close()}>
+    <div class="ending stack">
+      <p class="prose">
+        if @unmarked.is_empty() {
+          "Every task has a mark."
+        } else {
+          "Still unmarked: {@unmarked.join(", ")}."
+        }
+      </p>
+      <p class="muted">
+        "It can't be reopened. From then on, only a task's researcher or a manager can correct a mark."
+      </p>
+      <div class="row">
+        <button class="ghost end" autofocus on.click={on.close()}>"Keep it open"</button>
+        if @unmarked.is_empty() {
+          <button class="primary" on.click={end(none)}>"End it"</button>
+        } else {
+          <button on.click={end(:skipped)}>"End with the rest Skipped"</button>
+          <button on.click={end(:done)}>"End with the rest Done"</button>
+        }
+      </div>
+    </div>
+  </FormDialog>
 }
 
 view StepRow(id: StepId, position: Int, step: Step, starts: Int, is_open: Bool) {

@@ -4,12 +4,14 @@ import fields
 import icons { Icon }
 import locale
 import router
-import extra/data_table { DataTable }
+import extra/data_table { DataTable, FilterOption }
+import ../../share/marks { Status }
 import ../../src/downloads
 import ../../src/reviews
 import ../../src/session_log { ListedSession, SessionLog }
 import ../../src/sessions
 import ./layout { Field }
+import ./mark_views { StatusBadge }
 import ./review_views { WaitingForReviews }
 import ./study_layout { StudyLayout }
 
@@ -64,10 +66,8 @@ data LogRow { session: ListedSession, status: Text }
 LogRow is fields.Fields
 
 view LogTable(study_id: Text, listed: List<ListedSession>) {
-  live rows = listed.map(session => LogRow {
-    session,
-    status: if session.is_canceled { "Canceled" } else { "Counted" },
-  })
+  live rows = listed.map(session => LogRow { session, status: session.status.label })
+  live statuses = Status.all.map(status => FilterOption { value: status.label, label: status.label })
 
   live columns = [
     data_table.column("session.number", "Session", width: 96),
@@ -75,7 +75,7 @@ view LogTable(study_id: Text, listed: List<ListedSession>) {
     data_table.column("session.order_number", "Order"),
     data_table.column("session.started_by", "Run by", filter: true),
     data_table.column("session.started_at", "Started"),
-    data_table.column("status", "Status"),
+    data_table.column("status", "Status", options: @statuses),
   ]
   live table = data_table.table(
     @rows,
@@ -110,7 +110,7 @@ view LogTable(study_id: Text, listed: List<ListedSession>) {
         >
           "{row.session.number}"
         </a>
-        "status" if row.session.is_canceled => <span class="badge warning">{row.status}</span>
+        "status" => <StatusBadge status={row.session.status}/>
         "session.started_at" => "{locale.date_time(row.session.started_at)}"
         else => "{@table.cell_text(row, field)}"
       }

@@ -36,12 +36,13 @@ pub fn order_to_edit(db: State, id: OrderId) -> Order {
   saved
 }
 
-pub type TaskAction = update | restrict | withdraw | put_back
+pub type TaskAction = update | restrict | withdraw | put_back | correct
 
 // The first row that matches wins.
 table task_rules(action: TaskAction, is_owner: Bool, by_manager: Bool) -> Bool {
   _         | true | _    => true
   :withdraw | _    | true => true
+  :correct  | _    | true => true
   _         | _    | _    => false
 }
 

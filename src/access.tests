@@ -143,6 +143,8 @@ fn fill_orders(lab: Lab) {
 }
 
 fn fill_sessions(name: Str, lab: Lab) {
-  lab.end(lab.start("Q-{name}"), :skipped)
+  ended = lab.start("Q-{name}")
+  lab.end(ended, :skipped)
+  lab.correct(lab.aoi, ended, a, :done)
   lab.mark(lab.aoi, lab.start("P-{name}"), a, :skipped)
 }

@@ -147,6 +147,18 @@ pub fn Lab.end(self, number: Int, rest: Rest?) {
   @ben.send(Server.outcomes.end(@study, number, rest))
 }
 
+pub fn Lab.correct(
+  self,
+  person: TestClient,
+  number: Int,
+  task: TaskId,
+  mark: Mark,
+  reason: Str = "Checked the data",
+) {
+  seen = @sheet(@mori, number).steps.first_where(step => step.task.id == task)?.mark else :done
+  person.send(Server.outcomes.correct(@step(number, task), Seen.of(seen), mark, reason))
+}
+
 pub fn Lab.statuses(self) -> Text {
   @mori.send(Server.session_log.list(@study)).sessions.map(it => Text(it.status.label)).join(" ")
 }

@@ -1,11 +1,11 @@
 // Records how each of a session's tasks went.
-import calls
-import server/backend { User }
+import calls { Seen }
+import server/backend { Tx, User }
 import ../share/letters { TaskId }
 import ../share/marks { Mark }
 import ./access
 import ./orders { OrderId }
-import ./state { Session, State }
+import ./state { Correction, Session, State }
 
 // One task in one session.
 pub data StepId { study_id: Text, number: Int, task: TaskId }
@@ -35,6 +35,38 @@ export mutation end(user: User, edit db: State, study_id: Text, number: Int, res
 
   session.is_ended = true
   db.sessions.put((study_id, number), session)
+}
+
+pub type CorrectionReason = state.CorrectionReason
+
+// `seen` is the mark that was on the screen, so that nobody can undo another correction unseen.
+export mutation correct(
+  user: User,
+  edit db: State,
+  edit tx: Tx,
+  id: StepId,
+  seen: Seen<Mark>,
+  mark: Mark,
+  reason: CorrectionReason,
+) {
+  StepId { study_id, number, task } = id
+  var session = access.session_to_edit(db, user, study_id, number)
+  check_has_task(db, session, task)
+  _ = access.task(db, user, study_id, task, :correct)
+  if not session.is_ended { fail calls.invalid("Session {number} is still open.") }
+
+  was = session.marks[task] else panic("an ended session has every mark")
+  seen.check_unchanged(was)
+  if mark == was {
+    fail calls.invalid("It's already marked {was.label}.", field: "mark")
+  }
+
+  session.marks[task] = mark
+  db.sessions.put((study_id, number), session)
+  db.corrections.insert(
+    (study_id, number, db.corrections.count_under((study_id, number)) + 1),
+    Correction { task, was, now: mark, by: user.id, at: tx.now, reason },
+  )
 }
 
 fn open_session(db: State, user: User, study_id: Str, number: Int) -> Session {

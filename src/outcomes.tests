@@ -2,6 +2,7 @@ import tasks as concurrent
 import test_tabs { becomes_true, BrowserTab, css, wait }
 import server/scenarios
 import server/two_worlds
+import ./history
 import ./lab { a, b, c, d, lab_in_three_orders, lab_with_ended_sessions, lab_with_tasks }
 import ./main { play }
 import ./people { invited }
@@ -183,5 +184,79 @@ test "nobody is asked about the rest if there's none, and none is guessed"
     wait(5s)
     tab.click("End with the rest Skipped")
     expect lab.marks(number) == "done done skipped"
+  })
+}
+
+test "only a task's researcher or a manager can correct it, and the status follows" with scenarios {
+  play(() => {
+    ((lab, _), (dai, _)) = (lab_with_ended_sessions(), invited("dai"))
+    history_before = dai.send(Server.history.list(lab.study, none))
+    expect lab.correct(lab.ben, 3, a, :failed) fails e and e.kind is :forbidden
+    expect lab.correct(dai, 3, a, :failed) fails e and e.kind is :forbidden
+    expect lab.correct(lab.aoi, 3, a, :done) fails e and e.message == "It's already marked Done."
+    expect lab.correct(lab.mori, 3, d, :failed) fails e and e.kind is :not_found
+    expect lab.sheet(lab.aoi, 3).corrections.is_empty()
+
+    lab.correct(lab.aoi, 3, a, :failed, reason: "Missed the attention checks")
+    lab.correct(lab.mori, 1, b, :done)
+    scenarios.kill()
+    scenarios.start([])
+    expect lab.statuses() == "Complete Incomplete Incomplete"
+    listed = lab.sheet(lab.ben, 3).corrections
+    expect listed.map(it => Text("{it.by}: {it.task.name}, {it.was.name} to {it.now.name}"))
+      == ["aoi: Memory, done to failed"]
+    expect listed[0].reason == "Missed the attention checks"
+    expect lab.sheet(dai, 3) fails e and e.kind is :forbidden
+    expect dai.send(Server.history.list(lab.study, none)) == history_before
+  })
+}
+
+expect ["", " \u{3000}", "顔".repeat(201)].all(reason => CorrectionReason.of(reason) is none)
+expect CorrectionReason.of("顔".repeat(200)) is not none
+
+test "a session that's open or canceled refuses a correction" with scenarios {
+  play(() => {
+    (lab, _) = lab_in_three_orders()
+    number = lab.start("P1")
+    lab.mark(lab.aoi, number, a, :skipped)
+    expect lab.correct(lab.aoi, number, a, :done) fails e and e.message.contains("still open")
+    lab.end(number, :skipped)
+    lab.cancel(number)
+    expect lab.correct(lab.mori, number, a, :done) fails e and e.message.contains("been canceled")
+    expect not lab.sheet(lab.mori, number).steps.any(step => step.may_correct)
+  })
+}
+
+test "of two corrections of the same mark that are sent at once, one is refused" with scenarios {
+  play(() => {
+    simulate(only: [], () => {
+      (lab, _) = lab_with_ended_sessions()
+      (people, marks) = ([copy lab.aoi, copy lab.mori], [Mark.failed, Mark.skipped])
+      replies = concurrent.map_index(
+        2,
+        i => people[i].post_call(
+          Server.outcomes.correct(lab.step(3, a), Seen.of(Mark.done), marks[i], "Checked the data")
+        ),
+      )
+
+      expect replies.map(reply => reply.status()).sorted() == [200, 400]
+      saved = marks[if replies[0].status() == 200 { 0 } else { 1 }]
+      expect lab.marks(3) == "done {saved.name} done"
+      expect lab.sheet(lab.ben, 3).corrections.map(it => (it.was, it.now)) == [(Mark.done, saved)]
+    })
+  })
+}
+
+test "someone outside the team can't tell why a mark was corrected" with scenarios {
+  set_time_limit(5m)
+  two_worlds.run(play, worlds => {
+    ((lab, _), (dai, _)) = (lab_with_ended_sessions(), invited("dai"))
+    (step, seen) = (lab.step(3, a), Seen.of(Mark.done))
+    _ = worlds.secretly_either(
+      owner: lab.aoi,
+      outsiders: [dai],
+      () => lab.aoi.post_call(Server.outcomes.correct(step, seen, :failed, "Fell asleep")),
+      () => lab.aoi.post_call(Server.outcomes.correct(step, seen, :failed, "Knew a face")),
+    )
   })
 }

@@ -1,12 +1,12 @@
 // Proves that the calls about a study's sessions tell someone outside its team nothing about them.
 // Nothing calls this code. main.stet imports it, so that `stet prove` proves it.
-import calls { CallError }
+import calls { CallError, Seen }
 import server/backend { Tx, User }
 import ../share/letters { TaskId }
 import ../share/marks { Mark }
 import ./access
 import ./downloads
-import ./outcomes { Rest, StepId }
+import ./outcomes { CorrectionReason, Rest, StepId }
 import ./session_log
 import ./sessions
 import ./state { State, VolunteerCode }
@@ -20,6 +20,7 @@ pub type Call =
   | cancel(number: Int)
   | mark(number: Int, task: TaskId, mark: Mark?)
   | end(number: Int, rest: Rest?)
+  | correct(number: Int, task: TaskId, seen: Seen<Mark>, mark: Mark, reason: CorrectionReason)
 
 // Returns none if the call goes through.
 fn refusal_of(edit db: State, edit tx: Tx, user: User, study_id: Text, call: Call) -> CallError? {
@@ -31,6 +32,10 @@ fn refusal_of(edit db: State, edit tx: Tx, user: User, study_id: Text, call: Cal
     :cancel(number) => sessions.cancel(user, edit db, study_id, number)
     :mark(number, task, mark) => outcomes.mark(user, edit db, StepId { study_id, number, task }, mark)
     :end(number, rest) => outcomes.end(user, edit db, study_id, number, rest)
+    :correct(number, task, seen, mark, reason) => {
+      step = StepId { study_id, number, task }
+      outcomes.correct(user, edit db, edit tx, step, seen, mark, reason)
+    }
   } catch failure {
     CallError(refusal) = failure else return none
     return refusal

@@ -189,6 +189,39 @@ pub inline fn endings_fill_the_gaps(before: State, after: State) -> Bool {
   })
 }
 
+pub inline fn ended_marks_are_corrected(before: State, after: State) -> Bool {
+  after.sessions.all_changes(before.sessions, (key, old_session, new_session) => {
+    (some(previous), some(session)) = (old_session, new_session) else return true
+    if not previous.is_ended { return true }
+    next = (copy key.0, key.1, before.corrections.count_under(key) + 1)
+    corrected = if before.corrections.has(next) { none } else { after.corrections.get(next)?.task }
+    all_tasks.all(task => session.marks[task] == previous.marks[task] or corrected == task)
+  })
+}
+
+pub inline fn corrections_are_fixed(before: State, after: State) -> Bool {
+  after.corrections.all_old_rows(before.corrections, _ => false)
+}
+
+pub inline fn corrections_are_true(before: State, after: State, tx: Tx) -> Bool {
+  after.corrections.all_changes(before.corrections, (key, _, new_row) => {
+    correction = new_row else return true
+    previous = before.sessions.get((key.0, key.1)) else return false
+    previous.is_ended
+      and previous.marks[correction.task] == correction.was
+      and after.sessions.get((key.0, key.1))?.marks[correction.task] == correction.now
+      and correction.by == tx.user_id
+      and correction.at == tx.now
+  })
+}
+
+pub inline fn corrections_are_own(before: State, after: State, tx: Tx) -> Bool {
+  is_by_manager(tx) or after.corrections.all_changes(before.corrections, (key, _, new_row) => {
+    correction = new_row else return true
+    before.tasks.get((key.0, correction.task))?.owner_id == tx.user_id
+  })
+}
+
 pub inline fn canceled_sessions_showed_nothing(before: State, after: State) -> Bool {
   after.sessions.all_changes(before.sessions, (_, _, new_session) => {
     session = new_session else return true

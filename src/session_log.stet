@@ -69,15 +69,43 @@ fn listed(db: State, user: User, number: Int, session: Session) -> ListedSession
 }
 
 // A task as it was when the session started, and its latest mark.
-pub data Step { task: TaskLabel, details: TaskDetails, mark: Mark? }
+pub data Step { task: TaskLabel, details: TaskDetails, mark: Mark?, may_correct: Bool }
 
 fn label_in(db: State, study_id: Str, number: Int, id: TaskId) -> TaskLabel {
   name = past_details.in_session(db, study_id, number, id).name
   TaskLabel { ..tasks.label(db, study_id, id), name }
 }
 
+pub data ListedCorrection {
+  key number: Int,
+  task: TaskLabel,
+  was: Mark,
+  now: Mark,
+  by: Text,
+  at: Moment,
+  reason: Text,
+}
+
+// Gives the oldest first.
+fn corrections_of(db: State, study_id: Str, number: Int) -> List<ListedCorrection> {
+  db.corrections.all().under((study_id, number)).to_list().map(((key, saved)) => ListedCorrection {
+    number: key.2,
+    task: label_in(db, study_id, number, saved.task),
+    was: saved.was,
+    now: saved.now,
+    by: account.name_of(db, saved.by),
+    at: saved.at,
+    reason: saved.reason,
+  })
+}
+
 // `broken` has any restrictions that have been added since, which this session's order breaks.
-pub data RunSheet { session: ListedSession, steps: List<Step>, broken: List<ListedRestriction> }
+pub data RunSheet {
+  session: ListedSession,
+  steps: List<Step>,
+  corrections: List<ListedCorrection>,
+  broken: List<ListedRestriction>,
+}
 
 export query run_sheet(user: User, db: State, study_id: Text, number: Int) -> RunSheet {
   // The sheet is what gets run, so the rules about orders only help if it has its order's tasks.
@@ -103,7 +131,11 @@ export query run_sheet(user: User, db: State, study_id: Text, number: Int) -> Ru
       task: label_in(db, study_id, number, id),
       details: past_details.in_session(db, study_id, number, id),
       mark: session.marks[id],
+      may_correct: session.is_ended
+        and not session.is_canceled
+        and access.may(user, tasks.saved(db, study_id, id), :correct),
     }),
+    corrections: corrections_of(db, study_id, number),
     broken: restrictions.describe_all(db, study_id)
       .filter(it => it.restriction().is_broken_by(order.sequence))
       .map(it => ListedRestriction {

@@ -107,6 +107,19 @@ pub fn Session.status(self) -> Status {
 
 pub fn Session.has_shown_a_task(self) -> Bool { @marks.any(mark => mark?.was_shown == true) }
 
+pub type CorrectionReason = Text
+  where not it.is_blank() and it.char_count() <= 200, "Give a reason of up to 200 characters."
+
+// A change to a task's mark, after its session had ended.
+pub data Correction {
+  task: TaskId,
+  was: Mark,
+  now: Mark,
+  by: Text,
+  at: Moment,
+  reason: CorrectionReason,
+}
+
 // `look_alike` isn't unique, since saved sessions may share a key, and the store then wouldn't
 // open.
 pub data SessionIndexes {
@@ -147,6 +160,9 @@ pub type State {
 
   // The key has the task, and then the number of the last session that started before the edit.
   pub past_details: store.Table<(Text, TaskId, Int), Replaced> = store.Table(),
+
+  // The key has the session's number, and then counts its corrections from 1.
+  pub corrections: store.Table<(Text, Int, Int), Correction> = store.Table(),
 }
 
 pub State is store.Tables
@@ -185,6 +201,7 @@ pub State is saved_state.Stored {
       sessions: _,
       history: _,
       past_details: _,
+      corrections: _,
     } = after
 
     kept_names = tx.keeps_rule(
@@ -280,6 +297,30 @@ pub State is saved_state.Stored {
       rules.endings_fill_the_gaps(before, after),
     )
     proved require kept_endings
+
+    kept_ended_marks = tx.keeps_rule(
+      "an ended session's marks change only by a correction",
+      rules.ended_marks_are_corrected(before, after),
+    )
+    proved require kept_ended_marks
+
+    kept_corrections = tx.keeps_rule(
+      "a correction is never altered or lost",
+      rules.corrections_are_fixed(before, after),
+    )
+    proved require kept_corrections
+
+    kept_accounts = tx.keeps_rule(
+      "a correction says what changed, who changed it and when",
+      rules.corrections_are_true(before, after, tx),
+    )
+    proved require kept_accounts
+
+    kept_correctors = tx.keeps_rule(
+      "only a task's researcher or a manager can correct its mark",
+      rules.corrections_are_own(before, after, tx),
+    )
+    proved require kept_correctors
 
     kept_details = tx.keeps_rule(
       "a session keeps its tasks' details",

@@ -260,3 +260,44 @@ test "someone outside the team can't tell why a mark was corrected" with scenari
     )
   })
 }
+
+test "a researcher corrects their task, and the sheet lists what it was, who, when and why"
+    with scenarios, test_tabs {
+  play(() => {
+    (lab, _) = lab_with_ended_sessions()
+    wait(2h)
+    expect lab.open(lab.mori, "/sessions/3").count(css(".outcome button")) == 3
+    aoi = lab.open(lab.aoi, "/sessions/3")
+    expect aoi.count(css(".outcome button")) == 1 and not aoi.is_visible("Corrections")
+    aoi.click("Correct Memory's mark")
+    aoi.click(css("input[value=failed]"))
+    aoi.type("Reason", " ")
+    aoi.click("Save correction")
+    expect aoi.is_visible("Give a reason of up to 200 characters.")
+    aoi.type("Reason", "Missed the attention checks")
+    aoi.click("Save correction")
+
+    expect aoi.texts(css(".sheet .badge")) == ["Incomplete", "Done", "Failed", "Done"]
+    expect aoi.texts(css(".corrections :is(.task-name > :last-child, .change, .reason)"))
+      == ["Memory", ": Done → Failed", "Missed the attention checks"]
+    expect aoi.has_text(css(".corrections small"), "aoi · Mar 1, 2027, 11:00")
+  })
+}
+
+test "a correction is stopped once, if the mark has changed under its form"
+    with scenarios, test_tabs {
+  play(() => {
+    (lab, _) = lab_with_ended_sessions()
+    aoi = lab.open(lab.aoi, "/sessions/3")
+    aoi.click("Correct Memory's mark")
+    aoi.click(css("input[value=failed]"))
+    aoi.type("Reason", "Crashed")
+    lab.correct(lab.mori, 3, a, :skipped)
+    expect becomes_true(5s, () => aoi.is_visible("It's marked Skipped. Change it to"))
+    aoi.click("Save correction")
+    expect lab.marks(3) == "done skipped done"
+    wait(2s)
+    aoi.click("Save correction")
+    expect aoi.texts(css(".change")) == [": Done → Skipped", ": Skipped → Failed"]
+  })
+}

@@ -6,6 +6,7 @@ import widgets/dialog
 import ../../src/outcomes { Rest, StepId }
 import ../../src/session_log { Step }
 import ../../src/sessions
+import ./correction_views { CorrectButton, Corrections }
 import ./layout { FormDialog }
 import ./mark_views { MarkBadge, MarkButtons, PrintedBoxes, StatusBadge }
 import ./restriction_views { BrokenRestrictions }
@@ -81,6 +82,7 @@ view RunSheetScreen(
         />
       }
     }
+    if not @sheet.corrections.is_empty() { <Corrections corrections={@sheet.corrections}/> }
   </div>
 }
 
@@ -134,6 +136,9 @@ view StepRow(id: StepId, position: Int, step: Step, starts: Int, is_open: Bool) 
         <MarkButtons id={id} name={step.task.name} saved={step.mark}/>
       } else {
         <MarkBadge mark={step.mark}/>
+        if step.may_correct and step.mark is some(saved) {
+          <CorrectButton id={id} name={step.task.name} saved={saved}/>
+        }
       }
     </div>
     <PrintedBoxes saved={step.mark}/>

@@ -9,5 +9,6 @@ pub table Status | label: Str {
   open       | "Open"
   complete   | "Complete"
   incomplete | "Incomplete"
+  replaced   | "Replaced"
   canceled   | "Canceled"
 }

@@ -1,7 +1,7 @@
 // Who may see and do what. Queries and mutations get their rows from these functions, and don't
 // test the user themselves. An export that's only for managers takes `Staff`.
 import calls { CallError }
-import server/backend { User }
+import server/backend { Staff, User }
 import server/private_rows
 import ../share/letters { TaskId }
 import ./account
@@ -88,6 +88,15 @@ pub fn not_on_team() -> CallError {
 
 pub fn session(db: State, user: User, study_id: Str, number: Int) -> Session {
   check_on_team(db, user, study_id)
+  saved_session(db, study_id, number)
+}
+
+// A manager is on every team.
+pub fn session_to_manage(db: State, _: Staff, study_id: Str, number: Int) -> Session {
+  saved_session(db, study_id, number)
+}
+
+fn saved_session(db: State, study_id: Str, number: Int) -> Session {
   db.sessions.get((study_id, number)) else fail calls.not_found("There's no such session.")
 }
 

@@ -81,7 +81,7 @@ fn set_up_users(name: Str) -> Customer {
     staff: [copy admin, copy manager],
     staff_only: [
       "/_calls/people/*", "/_calls/studies/create", "/_calls/studies/update",
-      "/_calls/studies/delete",
+      "/_calls/studies/delete", "/_calls/sessions/replace",
     ],
     refused: [
       (signed_out, signed_in_only),
@@ -146,5 +146,6 @@ fn fill_sessions(name: Str, lab: Lab) {
   ended = lab.start("Q-{name}")
   lab.end(ended, :skipped)
   lab.correct(lab.aoi, ended, a, :done)
+  lab.replace(ended)
   lab.mark(lab.aoi, lab.start("P-{name}"), a, :skipped)
 }

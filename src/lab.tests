@@ -135,6 +135,8 @@ pub fn Lab.start(self, volunteer: Str) -> Int {
 
 pub fn Lab.cancel(self, number: Int) { @aoi.send(Server.sessions.cancel(@study, number)) }
 
+pub fn Lab.replace(self, number: Int) { @mori.send(Server.sessions.replace(@study, number)) }
+
 pub fn Lab.step(self, number: Int, task: TaskId) -> StepId {
   StepId { study_id: @study, number, task }
 }

@@ -11,7 +11,8 @@ import ./session_log
 import ./sessions
 import ./state { State, VolunteerCode }
 
-// Each export that reads the sessions. Add a case for any new one.
+// Each export that reads the sessions. Add a case for any new one. `sessions.replace` has none,
+// since it takes `Staff`, and a manager is on every team.
 pub type Call =
   | log
   | run_sheet(number: Int)

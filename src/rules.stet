@@ -151,8 +151,8 @@ pub inline fn sessions_use_released_orders(before: State, after: State) -> Bool 
   )
 }
 
-// What's recorded at a session's start stays, it never reopens, and nothing changes once it has
-// been canceled.
+// What's recorded at a session's start stays. Ending it and replacing it are final, and nothing
+// changes once it has been canceled.
 pub inline fn sessions_are_fixed(before: State, after: State) -> Bool {
   after.sessions.all_changes(before.sessions, (_, old_session, new_session) => {
     previous = old_session else return true
@@ -162,6 +162,7 @@ pub inline fn sessions_are_fixed(before: State, after: State) -> Bool {
         ..previous,
         marks: session.marks,
         is_ended: previous.is_ended or session.is_ended,
+        is_replaced: previous.is_replaced or session.is_replaced,
         is_canceled: session.is_canceled,
       }
   })
@@ -219,6 +220,14 @@ pub inline fn corrections_are_own(before: State, after: State, tx: Tx) -> Bool {
   is_by_manager(tx) or after.corrections.all_changes(before.corrections, (key, _, new_row) => {
     correction = new_row else return true
     before.tasks.get((key.0, correction.task))?.owner_id == tx.user_id
+  })
+}
+
+pub inline fn replacements_are_managed(before: State, after: State, tx: Tx) -> Bool {
+  after.sessions.all_changes(before.sessions, (_, old_session, new_session) => {
+    new_session?.is_replaced != true
+      or old_session?.is_replaced == true
+      or (is_by_manager(tx) and old_session?.status() == :incomplete)
   })
 }
 
@@ -305,7 +314,7 @@ pub inline fn runs_add_up(before: State, after: State) -> Bool {
   after.sessions.totals_match(
     before.sessions,
     key: session => (copy session.study_id, session.order_number),
-    amount: session => if session.is_canceled { 0 } else { 1 },
+    amount: session => if session.is_canceled or session.is_replaced { 0 } else { 1 },
     totals: after.orders,
     totals_before: before.orders,
     total: order => order.run,

@@ -326,7 +326,7 @@ fn rule_for_session(
 // Keeps the order's count right, so that the rule about that isn't the one to object.
 fn force_edit(edit db: State, make_edit: fn(edit Session)) {
   _ = db.sessions.update(("faces", 1), make_edit)
-  run = db.sessions.all().values().count(session => not session.is_canceled)
+  run = db.sessions.all().values().count(session => session.holds_a_place())
   _ = db.orders.update(released, order => { order.run = run })
 }
 
@@ -448,6 +448,26 @@ test "only a task's researcher or a manager can correct its mark" {
   for user in ["aoi", "mori"] { expect rule_for_correction(user, correction_by(user)) == "" }
   expect rule_for_correction("ben", correction_by("ben"))
     == "only a task's researcher or a manager can correct its mark"
+}
+
+fn force_replacement(edit session: Session) { session.is_replaced = true }
+
+test "only a manager can replace a session, and only an Incomplete one" {
+  rule = "only a manager can replace a session, and only an Incomplete one"
+  expect rule_for_session("mori", before: once_ended(), force_replacement) == ""
+  expect rule_for_session("aoi", before: once_ended(), force_replacement) == rule
+  complete = once_edited(it => force_end(edit it, [:done, :done, :done]))
+  still_open = once_edited(it => { it.marks[0] = :failed })
+  expect rule_for_session("mori", before: each(complete, still_open), force_replacement) == rule
+}
+
+test "a session gives up its place once, and for good" {
+  before = once_edited(db: once_ended(), force_replacement)
+  expect rule_for_session("mori", before: before, it => { it.is_replaced = false })
+    == "a session's record is never removed or rewritten"
+  expect broken_rule("mori", before: once_ended(), db => {
+    _ = db.sessions.update(("faces", 1), force_replacement)
+  }) == "an order's count of sessions is right"
 }
 
 test "a session keeps its tasks' details" {

@@ -105,6 +105,7 @@ pub data RunSheet {
   steps: List<Step>,
   corrections: List<ListedCorrection>,
   broken: List<ListedRestriction>,
+  may_replace: Bool,
 }
 
 export query run_sheet(user: User, db: State, study_id: Text, number: Int) -> RunSheet {
@@ -143,5 +144,6 @@ export query run_sheet(user: User, db: State, study_id: Text, number: Int) -> Ru
         task: label_in(db, study_id, number, it.task.id),
         barred: label_in(db, study_id, number, it.barred.id),
       }),
+    may_replace: access.is_manager(user) and session.status() is :incomplete,
   }
 }

@@ -7,7 +7,6 @@ import ./lab { a, b, c, d, Lab, lab_with_ended_sessions, lab_with_tasks, lab_wit
 import ./main { play }
 import ./outcomes
 import ./people { invited }
-import ./orders
 import ./releases
 import ./sessions
 
@@ -59,16 +58,21 @@ test "the log's search finds a session by its status or its code" with scenarios
 }
 
 test "the log shows each session's status, and filters by it" with scenarios, test_tabs {
-  (status, found) =
-    each(("Open", "P5"), ("Complete", "P3"), ("Incomplete", "P2 P1"), ("Canceled", "P4"))
+  (status, found) = each(
+    ("Open", "P5"),
+    ("Complete", "P3"),
+    ("Incomplete", "P1"),
+    ("Replaced", "P2"),
+    ("Canceled", "P4"),
+  )
   play(() => {
     (lab, _) = lab_with_ended_sessions()
-    lab.mori.send(Server.orders.set_planned(lab.orders()[0].arrangement.id, 2))
+    lab.replace(2)
     lab.cancel(lab.start("P4"))
     _ = lab.start("P5")
     tab = lab.open(lab.ben, "/sessions")
     expect tab.texts(css("tbody .badge"))
-      == ["Open", "Canceled", "Complete", "Incomplete", "Incomplete"]
+      == ["Open", "Canceled", "Complete", "Replaced", "Incomplete"]
     tab.click("Filter by Status")
     tab.click(status)
     expect tab.texts(css("tbody tr > :nth-child(2)")).join(" ") == found

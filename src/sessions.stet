@@ -1,7 +1,7 @@
 // A session is one volunteer sitting through a study. Starting one is what uses an order.
 import calls
 import unicode
-import server/backend { Tx, User }
+import server/backend { Staff, Tx, User }
 import server/private_rows { Private }
 import ../share/letters { TaskId }
 import ./access
@@ -138,12 +138,34 @@ export mutation cancel(user: User, edit db: State, study_id: Text, number: Int) 
   var session = access.session(db, user, study_id, number)
   if session.is_canceled { return }
   if session.has_shown_a_task() {
-    fail calls.invalid("Session {number} has a task marked Done or Failed, so it can't be canceled.")
+    fail calls.invalid(
+      "Session {number} has a task marked Done or Failed, so it can't be canceled."
+    )
   }
 
+  if session.holds_a_place() { free_place(edit db, session) }
   session.is_canceled = true
+  db.sessions.put((study_id, number), session)
+}
+
+// For a session that fell short. Another volunteer can have its place, but its own has seen the
+// faces, so their code stays taken.
+export mutation replace(staff: Staff, edit db: State, study_id: Text, number: Int) {
+  var session = access.session_to_manage(db, staff, study_id, number)
+  status = session.status()
+  if status is not :incomplete {
+    fail calls.invalid(
+      "Session {number} is {status.label}. Only an Incomplete one can be replaced."
+    )
+  }
+
+  free_place(edit db, session)
+  session.is_replaced = true
+  db.sessions.put((study_id, number), session)
+}
+
+fn free_place(edit db: State, session: Session) {
   var order = access.order(db, OrderId { study_id: session.study_id, number: session.order_number })
   order.run -= 1
   db.orders.put((session.study_id, session.order_number), order)
-  db.sessions.put((study_id, number), session)
 }

@@ -58,7 +58,7 @@ pub data Order {
   planned: Planned,
   is_released: Bool = false,
   is_used: Bool = false,  // A session has started on it, even if that was then canceled.
-  run: Size = 0,          // This counts its sessions that haven't been canceled.
+  run: Size = 0,          // This counts its sessions that hold a place.
 } where run <= planned and (is_used or run == 0)
 
 // Only a draft's tasks can be rearranged.
@@ -96,11 +96,16 @@ pub data Session {
   is_canceled: Bool = false,
   marks: [Mark?; max_tasks] = [none; max_tasks],  // by task
   is_ended: Bool = false,
+  is_replaced: Bool = false,
 }
+
+// A session counts as run for its order until it gives up its place.
+pub fn Session.holds_a_place(self) -> Bool { not @is_canceled and not @is_replaced }
 
 // Once a session has ended, each of its tasks has a mark.
 pub fn Session.status(self) -> Status {
   if @is_canceled { return :canceled }
+  if @is_replaced { return :replaced }
   if not @is_ended { return :open }
   if @marks.any(mark => mark is some(:failed | :skipped)) { :incomplete } else { :complete }
 }
@@ -321,6 +326,12 @@ pub State is saved_state.Stored {
       rules.corrections_are_own(before, after, tx),
     )
     proved require kept_correctors
+
+    kept_replacements = tx.keeps_rule(
+      "only a manager can replace a session, and only an Incomplete one",
+      rules.replacements_are_managed(before, after, tx),
+    )
+    proved require kept_replacements
 
     kept_details = tx.keeps_rule(
       "a session keeps its tasks' details",

@@ -35,6 +35,20 @@ view RunSheetScreen(
     }
   }
 
+  action replace_session() {
+    skip if running
+
+    if await dialog.confirm(
+      "Replace session {number}?",
+      detail: "Its place goes to another volunteer, and this can't be undone. Its Done tasks still count as usable data, and its volunteer can't take part again.",
+      accept: "Replace it",
+      decline: "Keep it",
+      is_destructive: true,
+    ) {
+      await Server.sessions.replace(study_id, number)
+    }
+  }
+
   <div class="sheet stack">
     <header class="row">
       <hgroup>
@@ -45,8 +59,11 @@ view RunSheetScreen(
       </hgroup>
       <StatusBadge status={@session.status}/>
       if @session.status is not :canceled {
-        <button class="ghost end" on.click={cancel()}>"Cancel session"</button>
-        <button on.click={window.print()}><Icon name={icons.printer}/>"Print"</button>
+        <div class="row end">
+          <button class="ghost" on.click={cancel()}>"Cancel session"</button>
+          if @sheet.may_replace { <button on.click={replace_session()}>"Replace session"</button> }
+          <button on.click={window.print()}><Icon name={icons.printer}/>"Print"</button>
+        </div>
       }
     </header>
     if not @sheet.broken.is_empty() {

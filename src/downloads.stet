@@ -1,8 +1,9 @@
 // A study's sessions as a spreadsheet, to join to each researcher's own data.
 import server/backend { User }
-import ../share/letters { letter }
+import ../share/letters { letter, TaskId }
 import ./access
 import ./orders { OrderId }
+import ./outcomes
 import ./past_details
 import ./session_log { ListedSession }
 import ./spreadsheet
@@ -30,12 +31,16 @@ export query sessions(user: User, db: State, study_id: Text, after: Text?) -> Pa
 fn heading() -> Text {
   "\u{feff}" + spreadsheet.line([
     "session", "volunteer", "started_utc", "order", "position", "letter", "task", "follows",
+    "outcome", "actual_position", "actual_follows", "replaced",
   ])
 }
 
 fn write_session(edit sheet: Text, db: State, study_id: Str, session: ListedSession) {
   sequence = access.order(db, OrderId { study_id, number: session.order_number }).sequence
+  saved = db.sessions.get((study_id, session.number)) else panic("it was just listed")
+  met = outcomes.tasks_met(saved, sequence)
   for index, task in sequence {
+    actual_index = met.find(task)
     sheet += spreadsheet.line([
       "{session.number}",
       session.volunteer,
@@ -44,7 +49,15 @@ fn write_session(edit sheet: Text, db: State, study_id: Str, session: ListedSess
       "{index + 1}",
       letter(task),
       past_details.in_session(db, study_id, session.number, task).name,
-      if index == 0 { "" } else { letter(sequence[index - 1]) },
+      letter_before(sequence, index),
+      saved.marks[task]?.name else "",
+      if actual_index is some(at) { "{at + 1}" } else { "" },
+      if actual_index is some(at) { letter_before(met, at) } else { "" },
+      if saved.is_replaced { "yes" } else { "no" },
     ])
   }
+}
+
+fn letter_before(tasks: [TaskId], index: Int) -> Text {
+  if index == 0 { "" } else { letter(tasks[index - 1]) }
 }

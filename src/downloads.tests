@@ -2,7 +2,9 @@ import csv
 import test_tabs
 import server/scenarios { TestClient }
 import ../share/letters { TaskId }
-import ./lab { a, b, c, d, Lab, lab_with_tasks, lab_with_two_tasks }
+import ./lab {
+  a, b, c, d, Lab, lab_in_three_orders, lab_with_ended_sessions, lab_with_tasks, lab_with_two_tasks,
+}
 import ./main { play }
 import ./people { invited }
 import ./sessions
@@ -21,12 +23,59 @@ test "the spreadsheet has each task of each session that took place" with scenar
     file = copy tab.downloads()[0]
     expect file.body.starts_with("\u{feff}")
     lines = file.text().lines().map(line => Text(line))
-    expect lines[0] == "session,volunteer,started_utc,order,position,letter,task,follows"
+    expect lines[0]
+      == "session,volunteer,started_utc,order,position,letter,task,follows,"
+        + "outcome,actual_position,actual_follows,replaced"
     expect lines[1..].all(line => line.starts_with("2,被験者2,2027-03-01T09:"))
-    expect lines[1..].map(line => Text(line.cut_text("Z,").1 else ""))
-      == ["2,1,D,Emotion,", "2,2,A,Memory,D", "2,3,C,Gaze,A", "2,4,B,Ratings,C"]
+    expect lines[1..].map(line => Text(line.cut_text("Z,").1 else "")) == [
+      "2,1,D,Emotion,,,,,no", "2,2,A,Memory,D,,,,no", "2,3,C,Gaze,A,,,,no", "2,4,B,Ratings,C,,,,no",
+    ]
     expect invited("cho").0.send(Server.downloads.sessions(lab.study, none)) fails e
       and e.kind is :forbidden
+  })
+}
+
+// Each row's session, and its columns from `position` on.
+pub fn outcome_rows(lab: Lab) -> List<Text> {
+  lab.aoi.send(Server.downloads.sessions(lab.study, none)).text.lines()[1..].map(line => {
+    cells = line.split(',').list()
+    Text("{cells[0]}: {cells[4..].join(",")}")
+  })
+}
+
+test "an open session's rows have its marks, and no actual positions" with scenarios {
+  play(() => {
+    (lab, _) = lab_in_three_orders()
+    lab.mark(lab.ben, lab.start("P1"), a, :done)
+    expect outcome_rows(lab)
+      == ["1: 1,A,Memory,,done,,,no", "1: 2,B,Ratings,A,,,,no", "1: 3,C,Gaze,B,,,,no"]
+  })
+}
+
+test "an ended session's rows say what was really met, and stay once it's replaced" with scenarios {
+  play(() => {
+    (lab, _) = lab_with_ended_sessions()
+    expect outcome_rows(lab)[..6] == [
+      "1: 1,A,Memory,,done,1,,no",
+      "1: 2,B,Ratings,A,skipped,,,no",
+      "1: 3,C,Gaze,B,done,2,A,no",
+      "2: 1,B,Ratings,,done,1,,no",
+      "2: 2,C,Gaze,B,failed,2,B,no",
+      "2: 3,A,Memory,C,skipped,,,no",
+    ]
+
+    lab.replace(2)
+    lab.correct(lab.mori, 2, b, :skipped)
+    lab.correct(lab.mori, 2, a, :done)
+    expect outcome_rows(lab)[3..6] == [
+      "2: 1,B,Ratings,,skipped,,,yes",
+      "2: 2,C,Gaze,B,failed,1,,yes",
+      "2: 3,A,Memory,C,done,2,C,yes",
+    ]
+
+    for task in [a, c] { lab.correct(lab.mori, 2, task, :skipped) }
+    lab.cancel(2)
+    expect outcome_rows(lab).map(row => Text(row.cut(':').0)) == ["1", "1", "1", "3", "3", "3"]
   })
 }
 

@@ -69,6 +69,11 @@ export mutation correct(
   )
 }
 
+// What the volunteer really met, in turn. That isn't settled while the session is open.
+pub fn tasks_met(session: Session, sequence: [TaskId]) -> List<TaskId> {
+  sequence.filter(task => session.is_ended and session.marks[task] != :skipped)
+}
+
 fn open_session(db: State, user: User, study_id: Str, number: Int) -> Session {
   session = access.session_to_edit(db, user, study_id, number)
   if session.is_ended { fail calls.invalid("Session {number} has already ended.") }

@@ -215,7 +215,12 @@ test "a session keeps the words that its tasks had when it started" with scenari
 
     file = lab.aoi.send(Server.downloads.sessions(lab.study, none)).text
     expect file.lines()[1..].map(line => Text("{line.cut(',').0}: {line.cut_text("Z,").1 else ""}"))
-      == ["1: 1,1,B,Ratings,", "1: 1,2,A,Memory,B", "2: 1,1,B,Trust,", "2: 1,2,A,Memory,B"]
+      == [
+        "1: 1,1,B,Ratings,,,,,no",
+        "1: 1,2,A,Memory,B,,,,no",
+        "2: 1,1,B,Trust,,,,,no",
+        "2: 1,2,A,Memory,B,,,,no",
+      ]
 
     tab.click("Tasks")
     expect tab.texts(css(".task h3")) == ["Memory", "Trust ratings"]
@@ -290,7 +295,7 @@ fn Model.expect_true_record(self) {
     expect sheet.broken.map(it => Text("{it.task.name}, {it.barred.name}"))
       == ["{seen[a].name}, {seen[b].name}"]
     if not @canceled.has(index + 1) {
-      rows.append(["1,1,B,{seen[b].name},", "1,2,A,{seen[a].name},B"])
+      rows.append(["1,1,B,{seen[b].name},,,,,no", "1,2,A,{seen[a].name},B,,,,no"])
     }
   }
 

@@ -7,11 +7,12 @@ import ./precedence { Precedence }
 import ./state { State }
 import ./tally { Tally }
 import ./tasks { TaskLabel }
+import ./usable
 
-pub type Basis = plan.Basis
+pub type Basis = planned | run | usable
 
 // A cell is ruled out if no order can put a session in it and keep the restrictions.
-pub data Cell { sessions: Int, is_ruled_out: Bool }
+pub data Cell { sessions: Int, is_ruled_out: Bool = false }
 
 // `positions` begins with the first. `follows` has a cell for each of the rows' tasks, in order.
 pub data TaskCounts { task: TaskLabel, positions: List<Cell>, follows: List<Cell> }
@@ -25,9 +26,20 @@ pub data Balance {
 
 export query counts(_user: User, db: State, study_id: Text, basis: Basis) -> Balance {
   claim succeeds == db.studies.has(study_id)
-  claim if succeeds { is_right(result, db, study_id, basis) }
+  claim if succeeds and basis is :planned { is_right(result, db, study_id, :planned) }
+  claim if succeeds and basis is :run { is_right(result, db, study_id, :run) }
 
   _ = access.study(db, study_id)
+  match basis {
+    :planned => weighted_counts(db, study_id, :planned)
+    :run => weighted_counts(db, study_id, :run)
+    :usable => usable_counts(db, study_id)
+  }
+}
+
+fn weighted_counts(db: State, study_id: Str, basis: plan.Basis) -> Balance {
+  claim is_right(result, db, study_id, basis)
+
   ids = plan.active_tasks(db, study_id)
   counted = plan.tally_of(db, study_id, basis)
   limits = plan.limits(db, study_id)
@@ -39,8 +51,26 @@ export query counts(_user: User, db: State, study_id: Text, basis: Basis) -> Bal
   }
 }
 
+// Nothing is ruled out, since a skipped task can put any other first, and sessions of different
+// lengths have no even share to measure against.
+fn usable_counts(db: State, study_id: Str) -> Balance {
+  ids = plan.active_tasks(db, study_id)
+  sittings = usable.sittings(db, study_id)
+  counted = Tally.of_done(sittings)
+  Balance {
+    sessions: sittings.size,
+    rows: ids.map(id => TaskCounts {
+      task: tasks.label(db, study_id, id),
+      positions: List.filled_by(ids.size, position => Cell { sessions: counted.at(id, position) }),
+      follows: ids.map(previous => Cell { sessions: counted.after(id, previous) }),
+    }),
+    position_evenness: none,
+    follow_evenness: none,
+  }
+}
+
 // There's a row for each task that's in the study, and each count is of the saved orders' sessions.
-spec fn is_right(shown: Balance, db: State, study_id: Str, basis: Basis) -> Bool {
+spec fn is_right(shown: Balance, db: State, study_id: Str, basis: plan.Basis) -> Bool {
   shown.sessions == plan.saved_orders(db, study_id).sum(row => plan.weight(row.1, basis))
     and shown.rows.map(row => row.task.id) == plan.active_tasks(db, study_id)
     and every row in shown.rows {

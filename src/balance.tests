@@ -1,7 +1,10 @@
 import test_tabs { BrowserTab, css }
 import server/scenarios
-import ./lab { a, b, c, d, Lab, lab_with_tasks, lab_with_two_tasks }
+import ./lab {
+  a, b, c, d, Lab, lab_in_three_orders, lab_with_ended_sessions, lab_with_tasks, lab_with_two_tasks,
+}
 import ./main { play }
+import ./people { invited }
 import ./sessions
 import ./orders
 
@@ -100,5 +103,33 @@ test "there's no warning about an odd session that can't be shared" with scenari
     expect lab.open(lab.ben, "/balance").count(css(".warnings li, td.over, td.under")) == 0
     lab.mori.send(Server.orders.set_planned(first, 4))
     expect lab.open(lab.ben, "/balance").is_visible("Ratings comes last in 4 of 6 sessions.")
+  })
+}
+
+test "anyone in the lab sees the usable data, with totals and no judgments"
+    with scenarios, test_tabs {
+  play(() => {
+    ((lab, _), (dai, _)) = (lab_with_ended_sessions(), invited("dai"))
+    lab.restrict(lab.aoi, a, barred: b)
+    tab = lab.open(dai, "/balance")
+    expect tab.count(css("td.ruled-out")) > 0
+    tab.click("Usable data")
+    expect tab.is_visible("Counted over 3 ended sessions")
+    expect tab.texts(css(".positions thead th")) == ["Task", "1st", "2nd", "3rd", "Total"]
+    expect grid_on(tab, "positions") == "1 1 0 2 | 1 0 1 2 | 1 1 0 2"
+    expect grid_on(tab, "follows") == "· 0 1 | 1 · 0 | 1 0 ·"
+    expect tab.count(css(".evenness, .warnings, .legend, .ruled-out, .over, .under")) == 0
+
+    lab.correct(lab.aoi, 3, a, :failed)
+    tab.reload()
+    expect tab.texts(css(".total")) == ["1", "2", "2"]
+  })
+}
+
+test "the usable data is all zeros until a session ends" with scenarios, test_tabs {
+  play(() => {
+    (lab, _) = lab_in_three_orders()
+    tab = lab.open(lab.ben, "/balance?basis=usable")
+    expect grid_on(tab, "positions") == "0 0 0 0 | 0 0 0 0 | 0 0 0 0"
   })
 }

@@ -6,7 +6,7 @@ import server/private_rows { Private }
 import server/saved_state
 import server/store
 import ../share/letters { max_tasks, TaskId }
-import ../share/marks { Mark, Status }
+import ../share/marks { Mark, Marks, Status }
 import ./history
 import ./roles { Role }
 import ./rules
@@ -94,7 +94,7 @@ pub data Session {
   started_by: Text,
   started_at: Moment,
   is_canceled: Bool = false,
-  marks: [Mark?; max_tasks] = [none; max_tasks],  // by task
+  marks: Marks = [none; max_tasks],
   is_ended: Bool = false,
   is_replaced: Bool = false,
 }

@@ -76,6 +76,7 @@ fn all_replies(lab: Lab) -> List<Text> {
     mori.post_call(Server.orders.board(study)),
     mori.post_call(Server.balance.counts(study, :planned)),
     mori.post_call(Server.balance.counts(study, :run)),
+    mori.post_call(Server.balance.counts(study, :usable)),
     mori.post_call(Server.suggestions.advice(study)),
     mori.post_call(Server.session_log.list(study)),
     mori.post_call(Server.downloads.sessions(study, none)),
@@ -98,7 +99,7 @@ test "work on other studies changes nothing in this one" with scenarios {
       other.restrict(other.aoi, a, barred: b)
       other.release(other.add_order([a, b], planned: 3))
       other.mori.send(Server.orders.add(other.study, 59, 1))
-      _ = other.start("P1")
+      other.end(other.start("P1"), :done)
     }
 
     expect all_replies(lab) == before

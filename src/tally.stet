@@ -1,8 +1,12 @@
 // Counts how often every task takes each position and follows each other task.
 import ../share/letters { max_tasks, TaskId }
+import ../share/marks { Marks }
 
 // An order, and the number of sessions that it counts for.
 pub data WeightedOrder { sequence: List<TaskId>, sessions: Size } where sequence.size <= max_tasks
+
+// The tasks that one volunteer met, in turn, and how each went.
+pub data Sitting { met: List<TaskId>, marks: Marks } where met.size <= max_tasks
 
 type Counts = [[Int; max_tasks]; max_tasks]
 
@@ -91,6 +95,21 @@ spec fn Tally.has_added(self, before: Tally, sequence: [TaskId], size: Int, sess
         and @follows[task][other]
           == before.follows[task][other] + sessions_after(sequence, size, sessions, task, other)
     }
+  }
+}
+
+// A task that failed isn't counted, but it takes up a position, and the next one follows it.
+pub fn Tally.of_done(sittings: [Sitting]) -> Tally {
+  var tally = Tally {}
+  for sitting in sittings { tally.add_done(sitting) }
+  tally
+}
+
+fn Tally.add_done(edit self, sitting: Sitting) {
+  for position, task in sitting.met {
+    if sitting.marks[task] != :done { continue }
+    @positions[task][position] += 1
+    if position > 0 { @follows[task][sitting.met[position - 1]] += 1 }
   }
 }
 

@@ -8,15 +8,19 @@ view BalanceScreen(
   edit basis: Basis = :planned,
 ) at "/studies/{study_id}/balance" in StudyLayout {
   live counts = await Server.balance.counts(study_id, @basis)
+  live noun = if @basis is :usable { "ended session" } else { "session" }
 
   <div class="row toolbar">
-    <h2>"Counted over {@counts.sessions.with_noun("session", "sessions")}"</h2>
+    <h2>"Counted over {@counts.sessions.with_noun(@noun, "{@noun}s")}"</h2>
     <div class="segmented end" role="group" aria-label="Which sessions to count">
       <button aria-pressed={@basis is :planned} on.click={@basis = :planned}>"All planned"</button>
       <button aria-pressed={@basis is :run} on.click={@basis = :run}>"Run so far"</button>
+      <button aria-pressed={@basis is :usable} on.click={@basis = :usable}>"Usable data"</button>
     </div>
   </div>
-  if @counts.sessions == 0 {
+  if @basis is :usable {
+    <UsableGrids counts={@counts}/>
+  } else if @counts.sessions == 0 {
     <p class="empty">
       if @basis is :planned {
         "No order has any sessions planned yet."
@@ -30,14 +34,14 @@ view BalanceScreen(
       <GridCard
         title="Positions"
         about="How often each task takes each place."
-        evenness={@counts.position_evenness}
+        evenness={percent(@counts.position_evenness)}
       >
         <PositionGrid counts={@counts}/>
       </GridCard>
       <GridCard
         title="Carry-over"
         about="How often each task directly follows each other."
-        evenness={@counts.follow_evenness}
+        evenness={percent(@counts.follow_evenness)}
       >
         <FollowGrid counts={@counts}/>
       </GridCard>
@@ -49,11 +53,29 @@ view BalanceScreen(
   }
 }
 
-view GridCard(title: Str, about: Str, evenness: Int?, children: view()) {
+view UsableGrids(counts: Balance) {
+  if counts.rows.is_empty() {
+    <p class="empty">"This study has no tasks yet."</p>
+  } else {
+    <div class="grids" class.is-large={counts.rows.size > 8}>
+      <GridCard title="Positions" about="How often each task was Done in each place.">
+        <PositionGrid counts={counts} is_usable/>
+      </GridCard>
+      <GridCard title="Carry-over" about="How often each task was Done directly after each other.">
+        <FollowGrid counts={counts} is_usable/>
+      </GridCard>
+    </div>
+    <small class="muted">
+      "Only the Done tasks of ended sessions count, including sessions that were replaced. A Skipped task is left out, so the later ones move up. A Failed task keeps its place, and the next one follows it."
+    </small>
+  }
+}
+
+view GridCard(title: Str, about: Str, evenness: Text? = none, children: view()) {
   <div class="card stack">
     <header class="row">
       <hgroup><h3>{title}</h3><p>{about}</p></hgroup>
-      <p class="evenness end"><strong>{percent(evenness)}</strong>" even"</p>
+      if evenness is some(shown) { <p class="evenness end"><strong>{shown}</strong>" even"</p> }
     </header>
     children()
   </div>

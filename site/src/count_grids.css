@@ -5,6 +5,7 @@
 .counts tbody th { width: 1%; color: var(--foreground); font-size: 0.875rem; font-weight: normal }
 .counts tbody th.named { padding-inline-end: 0.75rem; text-align: start; white-space: nowrap }
 .corner { display: block; text-align: end }
+.total { font-weight: 600 }
 .itself, .mean { color: var(--muted-foreground) }
 
 .counts.is-dense :is(th, td) { min-width: 0; height: 1.625rem; padding: 0 1px; font-size: 0.6875rem }

@@ -3,15 +3,20 @@ import locale
 import ../../src/balance { Balance, Cell, TaskCounts }
 import ./task_names { Letter, TaskName }
 
-// With `is_compact`, a row is headed by just its task's letter.
-pub view PositionGrid(counts: Balance, is_compact: Bool = false) {
+// With `is_compact`, a row is headed by just its task's letter. With `is_usable`, nothing is shaded,
+// and a row ends with its total.
+pub view PositionGrid(counts: Balance, is_compact: Bool = false, is_usable: Bool = false) {
   <div class="grid-box" tabindex="0" role="region" aria-label="Sessions by position">
     <table class="positions counts" class.is-dense={is_compact and counts.rows.size > 8}>
       <thead>
         <tr>
           <th scope="col"><span class="sr-only">"Task"</span></th>
           for position in 1..=counts.rows.size { <th scope="col">{ordinal(position)}</th> }
-          if not is_compact { <th scope="col">"Mean"</th> }
+          if is_usable {
+            <th scope="col">"Total"</th>
+          } else if not is_compact {
+            <th scope="col">"Mean"</th>
+          }
         </tr>
       </thead>
       <tbody>
@@ -22,10 +27,15 @@ pub view PositionGrid(counts: Balance, is_compact: Bool = false) {
               <CountCell
                 cell={cell}
                 counts={counts}
+                is_usable={is_usable}
                 what="{row.task.name} comes {ordinal(index + 1)}"
               />
             }
-            if not is_compact { <td class="mean">{mean_position(row)}</td> }
+            if is_usable {
+              <td class="total">"{row.positions.sum(cell => cell.sessions)}"</td>
+            } else if not is_compact {
+              <td class="mean">{mean_position(row)}</td>
+            }
           </tr>
         }
       </tbody>
@@ -33,7 +43,7 @@ pub view PositionGrid(counts: Balance, is_compact: Bool = false) {
   </div>
 }
 
-pub view FollowGrid(counts: Balance, is_compact: Bool = false) {
+pub view FollowGrid(counts: Balance, is_compact: Bool = false, is_usable: Bool = false) {
   <div class="grid-box" tabindex="0" role="region" aria-label="Sessions by the task before">
     <table class="follows counts" class.is-dense={is_compact and counts.rows.size > 8}>
       <thead>
@@ -58,6 +68,7 @@ pub view FollowGrid(counts: Balance, is_compact: Bool = false) {
                 <CountCell
                   cell={cell}
                   counts={counts}
+                  is_usable={is_usable}
                   what="{row.task.name} follows {previous.name}"
                 />
               }
@@ -79,12 +90,18 @@ view RowHeading(row: TaskCounts, is_compact: Bool) {
   }
 }
 
-view CountCell(cell: Cell, counts: Balance, what: Text) {
-  live excess = F64(cell.sessions) - even_share(counts)
+view CountCell(cell: Cell, counts: Balance, is_usable: Bool, what: Text) {
+  live excess = if is_usable { 0.0 } else { F64(cell.sessions) - even_share(counts) }
 
   // A count that's within one session of its share is as even as whole sessions allow.
   live shade = if @excess.abs() < 1.0 { 0.0 } else { min(1.0, @excess.abs() / even_share(counts)) }
-  live note = if cell.is_ruled_out { ", which a restriction rules out" } else { "" }
+  live note = if is_usable {
+    ", with usable data"
+  } else if cell.is_ruled_out {
+    ", which a restriction rules out"
+  } else {
+    ""
+  }
 
   <td
     class="count"

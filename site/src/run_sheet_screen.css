@@ -7,7 +7,9 @@
 .position { width: 1.75rem; color: var(--muted-foreground); font-size: 1.25rem; line-height: 1.2; text-align: end }
 .outcome { display: flex; align-items: center; gap: 0.5rem }
 
+.ending { --gap: 0.625rem }
 .ending p { margin: 0 }
+.ending button { width: 100%; min-height: 2.75rem }
 
 /* On a phone, the buttons get a row to themselves. */
 @media (max-width: 40rem) {

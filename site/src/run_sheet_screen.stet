@@ -124,15 +124,13 @@ view EndDialog(study_id: Text, number: Int, steps: List<Step>, on.close) {
       <p class="muted">
         "It can't be reopened. From then on, only a task's researcher or a manager can correct a mark."
       </p>
-      <div class="row">
-        <button class="ghost end" autofocus on.click={on.close()}>"Keep it open"</button>
-        if @unmarked.is_empty() {
-          <button class="primary" on.click={end(none)}>"End it"</button>
-        } else {
-          <button on.click={end(:skipped)}>"End with the rest Skipped"</button>
-          <button on.click={end(:done)}>"End with the rest Done"</button>
-        }
-      </div>
+      if @unmarked.is_empty() {
+        <button class="primary" on.click={end(none)}>"End it"</button>
+      } else {
+        <button on.click={end(:done)}>"End with the rest Done"</button>
+        <button on.click={end(:skipped)}>"End with the rest Skipped"</button>
+      }
+      <button class="ghost" autofocus on.click={on.close()}>"Keep it open"</button>
     </div>
   </FormDialog>
 }

@@ -1,5 +1,6 @@
 #!/usr/bin/env python3
 """Builds the largest study on the built server, and checks that its slowest calls stay quick."""
+import collections
 import csv
 import http.client
 import io
@@ -27,13 +28,14 @@ def connect():
     return http.client.HTTPConnection(URL.removeprefix("http://"), timeout=SECONDS_ALLOWED)
 
 
-def call(export, **arguments):
+def call(export, has_key=True, **arguments):
     headers = {
         "Content-Type": "application/json",
-        "Idempotency-Key": str(uuid.uuid4()),
         "Origin": URL,
         "Cookie": "; ".join(cookies.values()),
     }
+    if has_key:
+        headers["Idempotency-Key"] = str(uuid.uuid4())
     # A connection for each call could use up the machine's ports.
     if not hasattr(this_thread, "connection"):
         this_thread.connection = connect()
@@ -104,6 +106,28 @@ def run_sessions(study):
         return [code for _, code in sorted(zip(numbers, codes))]
 
 
+def end_sessions(study):
+    """Each session skips one task, and does the rest."""
+
+    def end(number):
+        # The server keeps 100,000 idempotency keys for each account, and this one does a whole lab's work.
+        step = {"study_id": study, "number": number, "task": number % TASKS}
+        call("outcomes/mark", has_key=False, id=step, mark="skipped")
+        call("outcomes/end", has_key=False, study_id=study, number=number, rest="done")
+
+    with ThreadPoolExecutor(8) as team:
+        list(team.map(end, range(1, SESSIONS_TO_RUN + 1)))
+
+
+def correct_and_replace_last(study):
+    """Corrections have no limit, so this makes far more than a session would have."""
+    step = {"study_id": study, "number": SESSIONS_TO_RUN, "task": (SESSIONS_TO_RUN + 1) % TASKS}
+    for count in range(500):
+        for was, now in [("done", "failed"), ("failed", "done")]:
+            call("outcomes/correct", id=step, seen=was, mark=now, reason=longest(200, count))
+    timed("sessions/replace", study_id=study, number=SESSIONS_TO_RUN)
+
+
 def rename_tasks(study):
     for task in call("tasks/list", study_id=study):
         id, before = task["label"]["id"], task["details"]
@@ -115,18 +139,27 @@ def downloaded_lines(study):
     after = None
     while True:
         part = call("downloads/sessions", study_id=study, after=after)
-        yield from io.StringIO(part["text"], newline="")
+        yield from io.StringIO(part["text"].removeprefix("\ufeff"), newline="")
         after = part.get("next")
         if after is None:
             return
 
 
 def check_download(study, codes):
-    """Reads it with Python's own CSV reader."""
+    """Reads it with Python's own CSV reader, and checks that it agrees with the usable data."""
+    done = collections.Counter()
     expected = (code for code in codes for _ in range(TASKS))
     for row, code in zip(csv.DictReader(downloaded_lines(study)), expected, strict=True):
         assert row["volunteer"] == code
-        assert row["task"] == longest(40, ord(row["letter"]) - ord("A"))
+        task = ord(row["letter"]) - ord("A")
+        assert row["task"] == longest(40, task)
+        assert row["outcome"] == ("skipped" if task == int(row["session"]) % TASKS else "done")
+        done.update([(task, row["actual_position"]), (task, row["actual_follows"])])
+
+    for task, row in enumerate(timed("balance/counts", study_id=study, basis="usable")["rows"]):
+        for column in range(TASKS):
+            assert row["positions"][column]["sessions"] == done[task, str(column + 1)]
+            assert row["follows"][column]["sessions"] == done[task, chr(ord("A") + column)]
 
 
 def check_slowest_release(study):
@@ -157,6 +190,8 @@ try:
     study = check_study({})
     check_longest_request(study)
     codes = run_sessions(study)
+    end_sessions(study)
+    correct_and_replace_last(study)
     rename_tasks(study)
     check_every_query(study)
     check_download(study, codes)

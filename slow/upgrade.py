@@ -1,5 +1,5 @@
 #!/usr/bin/env python3
-"""Saves data with the last version that kept no past details, and goes on with today's version."""
+"""Saves data with two earlier versions, and goes on with today's version."""
 import contextlib
 import csv
 import http.cookiejar
@@ -11,7 +11,7 @@ import tempfile
 import urllib.request
 import uuid
 
-EARLIER = "c8c7ab5"
+LAST_WITHOUT_PAST_DETAILS, LAST_WITHOUT_MARKS = "c8c7ab5", "5f04131"
 PROJECT = pathlib.Path(__file__).resolve().parents[1]
 PORT = os.environ.get("PORT", "8098")
 URL = f"http://127.0.0.1:{PORT}"
@@ -62,22 +62,54 @@ def steps_of(study, number):
     return {step["task"]["id"]: step["details"] for step in steps}
 
 
-with tempfile.TemporaryDirectory() as folder:
+def downloaded_rows(study):
+    return list(csv.reader(call("downloads/sessions", study_id=study, after=None)["text"].splitlines()))
+
+
+def statuses(study):
+    return [session["status"] for session in call("session_log/list", study_id=study)["sessions"]]
+
+
+def checked_out(commit, folder):
     subprocess.run(["git", "clone", "--quiet", "--no-checkout", PROJECT, f"{folder}/earlier"], check=True)
-    subprocess.run(["git", "checkout", "--quiet", EARLIER], cwd=f"{folder}/earlier", check=True)
-    with serving(f"{folder}/earlier", f"{folder}/data"):
+    subprocess.run(["git", "checkout", "--quiet", commit], cwd=f"{folder}/earlier", check=True)
+    return f"{folder}/earlier"
+
+
+with tempfile.TemporaryDirectory() as folder:
+    with serving(checked_out(LAST_WITHOUT_PAST_DETAILS, folder), f"{folder}/data"):
         study, emptied = study_with_a_session(withdrawn=[]), study_with_a_session(withdrawn=[0, 1])
 
     with serving(PROJECT, f"{folder}/data"):
         call("tasks/update", study_id=study, id=1, change={"was": RATINGS, "now": TRUST})
         call("sessions/start", study_id=study, volunteer="P2")
         assert (steps_of(study, 1)[1], steps_of(study, 2)[1]) == (RATINGS, TRUST)
-        rows = csv.reader(call("downloads/sessions", study_id=study, after=None)["text"].splitlines())
+        rows = downloaded_rows(study)
         assert [(row[0], row[6]) for row in rows if row[5] == "B"] == [("1", "Ratings"), ("2", "Trust")]
 
         # Its empty orders were released and used, which today's version wouldn't allow.
         assert steps_of(emptied, 1) == {}
         assert all(order["is_released"] for order in call("orders/board", study_id=emptied)["orders"])
+        call("outcomes/end", study_id=emptied, number=1, rest=None)
         call("sessions/cancel", study_id=emptied, number=1)
 
 print("The earlier version's sessions keep their words.")
+
+with tempfile.TemporaryDirectory() as folder:
+    with serving(checked_out(LAST_WITHOUT_MARKS, folder), f"{folder}/data"):
+        study = study_with_a_session(withdrawn=[])
+        call("sessions/cancel", study_id=study, number=call("sessions/start", study_id=study, volunteer="P2"))
+        earlier_rows = downloaded_rows(study)
+
+    with serving(PROJECT, f"{folder}/data"):
+        assert statuses(study) == ["open", "canceled"]
+        assert [order["run"] for order in call("orders/board", study_id=study)["orders"]] == [1, 0]
+        rows = downloaded_rows(study)
+        assert [row[:8] for row in rows] == earlier_rows
+        assert [row[8:] for row in rows[1:]] == [["", "", "", "no"]] * 2
+        call("outcomes/end", study_id=study, number=1, rest="done")
+
+    with serving(PROJECT, f"{folder}/data"):
+        assert statuses(study) == ["complete", "canceled"]
+
+print("Sessions that were saved without marks are open, and can be ended.")

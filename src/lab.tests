@@ -48,8 +48,8 @@ pub fn lab_with_two_tasks() -> Lab {
   lab
 }
 
-// Aoi has task A, Ben has B, and Cho, who is returned too, has C. ABC, BCA and CAB are released, for
-// one session each.
+// Aoi has task A, Ben has B, and Cho, who is returned too, has C. ABC, BCA and CAB are released,
+// for one session each.
 pub fn lab_in_three_orders() -> (Lab, TestClient) {
   (lab, (cho, _)) = (lab_with_two_tasks(), invited("cho"))
   _ = lab.add_task(cho, "Gaze")

@@ -75,7 +75,9 @@ view GridCard(title: Str, about: Str, evenness: Text? = none, children: view()) 
   <div class="card stack">
     <header class="row">
       <hgroup><h3>{title}</h3><p>{about}</p></hgroup>
-      if evenness is some(shown) { <p class="evenness end"><strong>{shown}</strong>" even"</p> }
+      if evenness is some(shown) {
+        <p class="evenness end"><strong>{shown}</strong>" even"</p>
+      }
     </header>
     children()
   </div>

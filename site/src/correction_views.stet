@@ -36,7 +36,9 @@ view CorrectionDialog(id: StepId, name: Text, saved: Mark, on.close) {
         }
       </fieldset>
       <Field label="Reason" name="reason" autocomplete="off" required/>
-      <p class="muted">"The study's team will see this on the run sheet, where it stays for good."</p>
+      <p class="muted">
+        "The study's team will see this on the run sheet, where it stays for good."
+      </p>
       <FormButtons submit="Save correction" on.cancel={on.close()}/>
     </form>
   </FormDialog>

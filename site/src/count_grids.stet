@@ -3,8 +3,8 @@ import locale
 import ../../src/balance { Balance, Cell, TaskCounts }
 import ./task_names { Letter, TaskName }
 
-// With `is_compact`, a row is headed by just its task's letter. With `is_usable`, nothing is shaded,
-// and a row ends with its total.
+// With `is_compact`, a row is headed by just its task's letter. With `is_usable`, nothing is
+// shaded, and a row ends with its total.
 pub view PositionGrid(counts: Balance, is_compact: Bool = false, is_usable: Bool = false) {
   <div class="grid-box" tabindex="0" role="region" aria-label="Sessions by position">
     <table class="positions counts" class.is-dense={is_compact and counts.rows.size > 8}>

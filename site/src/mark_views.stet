@@ -43,7 +43,12 @@ pub view MarkBadge(mark: Mark?) {
 pub view PrintedBoxes(saved: Mark?) {
   <ul class="boxes">
     for mark in Mark.all {
-      <li><span class="box">if saved == mark { "✓" }</span>{mark.label}</li>
+      <li>
+        <span class="box">
+          if saved == mark { "✓" }
+        </span>
+        {mark.label}
+      </li>
     }
   </ul>
 }

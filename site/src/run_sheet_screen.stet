@@ -61,7 +61,9 @@ view RunSheetScreen(
       if @session.status is not :canceled {
         <div class="row end">
           <button class="ghost" on.click={cancel()}>"Cancel session"</button>
-          if @sheet.may_replace { <button on.click={replace_session()}>"Replace session"</button> }
+          if @sheet.may_replace {
+            <button on.click={replace_session()}>"Replace session"</button>
+          }
           <button on.click={window.print()}><Icon name={icons.printer}/>"Print"</button>
         </div>
       }
@@ -77,6 +79,7 @@ view RunSheetScreen(
     <ol class="steps">
       for index, step in @sheet.steps key step.task.id {
         starts = @sheet.steps[..index].sum(earlier => earlier.details.minutes)
+        // allow(old-index): a session's tasks never move.
         <StepRow
           id={StepId { study_id, number, task: step.task.id }}
           position={index + 1}

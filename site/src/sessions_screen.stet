@@ -67,7 +67,8 @@ LogRow is fields.Fields
 
 view LogTable(study_id: Text, listed: List<ListedSession>) {
   live rows = listed.map(session => LogRow { session, status: session.status.label })
-  live statuses = Status.all.map(status => FilterOption { value: status.label, label: status.label })
+  live statuses =
+    Status.all.map(status => FilterOption { value: status.label, label: status.label })
 
   live columns = [
     data_table.column("session.number", "Session", width: 96),

@@ -2,7 +2,7 @@
 import calls { Seen }
 import server/backend { Tx, User }
 import ../share/letters { TaskId }
-import ../share/marks { Mark }
+import ../share/marks { Mark, Marks }
 import ./access
 import ./orders { OrderId }
 import ./state { Correction, Session, State }
@@ -12,10 +12,21 @@ pub data StepId { study_id: Text, number: Int, task: TaskId }
 
 // None clears the mark.
 export mutation mark(user: User, edit db: State, id: StepId, mark: Mark?) {
+  claim if succeeds { only_marks(old db, db, id, mark) }
+
   var session = open_session(db, user, id.study_id, id.number)
   check_has_task(db, session, id.task)
   session.marks[id.task] = mark
   db.sessions.put((id.study_id, id.number), session)
+}
+
+// The task now has this mark, and the session's other tasks keep theirs.
+spec fn only_marks(before: State, after: State, id: StepId, mark: Mark?) -> Bool {
+  before.sessions.row((id.study_id, id.number)) is some(was)
+    and after.sessions.row((id.study_id, id.number)) is some(now)
+    and every task: TaskId {
+      now.marks[task] == if task == id.task { mark } else { was.marks[task] }
+    }
 }
 
 pub table Rest | mark: Mark {
@@ -26,8 +37,19 @@ pub table Rest | mark: Mark {
 // `rest` is for the tasks that are unmarked when this arrives. It's none from a screen that showed
 // no such task, since nobody was asked there.
 export mutation end(user: User, edit db: State, study_id: Text, number: Int, rest: Rest?) {
+  claim if succeeds {
+    (old db).sessions.row((study_id, number)) is some(was)
+      and db.sessions.row((study_id, number)) is some(now)
+      and now.is_ended
+      and is_filled(was.marks, now.marks, sequence_of(old db, was), rest)
+  }
+
   var session = open_session(db, user, study_id, number)
-  for task in sequence_of(db, session) {
+  spec at_first = session.marks
+  sequence = sequence_of(db, session)
+  for done, task in sequence {
+    invariant is_filled(at_first, session.marks, sequence[..done], rest)
+
     if session.marks[task] is not none { continue }
     session.marks[task] =
       rest?.mark else fail calls.invalid("A mark has just been cleared. Take another look.")
@@ -35,6 +57,16 @@ export mutation end(user: User, edit db: State, study_id: Text, number: Int, res
 
   session.is_ended = true
   db.sessions.put((study_id, number), session)
+}
+
+spec fn is_filled(before: Marks, after: Marks, tasks: [TaskId], rest: Rest?) -> Bool {
+  every task: TaskId {
+    if before[task] is none and tasks.has(task) {
+      rest is some(chosen) and after[task] == chosen.mark
+    } else {
+      after[task] == before[task]
+    }
+  }
 }
 
 pub type CorrectionReason = state.CorrectionReason
@@ -49,6 +81,8 @@ export mutation correct(
   mark: Mark,
   reason: CorrectionReason,
 ) {
+  claim if succeeds { only_marks(old db, db, id, mark) }
+
   StepId { study_id, number, task } = id
   var session = access.session_to_edit(db, user, study_id, number)
   check_has_task(db, session, task)

@@ -31,7 +31,8 @@ fn refusal_of(edit db: State, edit tx: Tx, user: User, study_id: Text, call: Cal
     :download(after) => _ = downloads.sessions(user, db, study_id, after)
     :start(code) => _ = sessions.start(user, edit db, edit tx, study_id, code)
     :cancel(number) => sessions.cancel(user, edit db, study_id, number)
-    :mark(number, task, mark) => outcomes.mark(user, edit db, StepId { study_id, number, task }, mark)
+    :mark(number, task, mark) =>
+      outcomes.mark(user, edit db, StepId { study_id, number, task }, mark)
     :end(number, rest) => outcomes.end(user, edit db, study_id, number, rest)
     :correct(number, task, seen, mark, reason) => {
       step = StepId { study_id, number, task }

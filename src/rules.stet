@@ -171,10 +171,10 @@ pub inline fn sessions_are_fixed(before: State, after: State) -> Bool {
 pub inline fn marks_are_of_own_tasks(before: State, after: State) -> Bool {
   after.sessions.all_changes(before.sessions, (_, old_session, new_session) => {
     session = new_session else return true
-    order = after.orders.get((session.study_id, session.order_number)) else return false
-    all_tasks.all(
-      task => order.sequence.has(task) or session.marks[task] == old_session?.marks[task]
-    )
+    order = after.orders.get((session.study_id, session.order_number))
+    all_tasks.all(task => {
+      session.marks[task] == old_session?.marks[task] or order?.sequence.has(task) == true
+    })
   })
 }
 
@@ -381,7 +381,46 @@ pub spec fn keeps_what_was_seen(before: State, after: State) -> Bool {
   }
 }
 
+// Only a session's own tasks have marks, and once it has ended they all do.
+pub spec fn marks_fit_their_orders(db: State) -> Bool {
+  every key: (Text, Int) {
+    if db.sessions.row(key) is some(session) {
+      session.study_id == key.0
+        and db.orders.row((key.0, session.order_number)) is some(order)
+        and order.is_used
+        and every task: TaskId {
+          if session.marks[task] is none {
+            not (session.is_ended and order.sequence.has(task))
+          } else {
+            order.sequence.has(task)
+          }
+        }
+    }
+  }
+}
+
+// The harm that the rules about corrections are there to prevent: a task's result is changed behind
+// its researcher's back. Each change leaves a new, true record, by them or by a manager.
+pub spec fn changes_no_result_quietly(before: State, after: State, tx: Tx) -> Bool {
+  every key: (Text, Int) {
+    if before.sessions.row(key) is some(was) and was.is_ended {
+      after.sessions.row(key) is some(now) and now.is_ended and every task: TaskId {
+        now.marks[task] == was.marks[task] or any count: Int {
+          before.corrections.row((key.0, key.1, count)) is none
+            and after.corrections.row((key.0, key.1, count)) is some(record)
+            and record.task == task
+            and record.was == was.marks[task]
+            and record.now == now.marks[task]
+            and record.by == tx.user_id
+            and (tx.role >= Role.manager.rank()
+              or before.tasks.row((key.0, task))?.owner_id == tx.user_id)
+        }
+      }
+    }
+  }
+}
+
 pub proof fn a_new_server_is_sound() {
   claim spoils_no_task(State {}) and runs_each_task_once(State {})
-  claim keeps_only_the_past(State {})
+  claim keeps_only_the_past(State {}) and marks_fit_their_orders(State {})
 }

@@ -461,8 +461,9 @@ test "only a manager can replace a session, and only an Incomplete one" {
   expect rule_for_session("mori", before: each(complete, still_open), force_replacement) == rule
 }
 
-test "a session gives up its place once, and for good" {
+test "a session gives up its place once and for good, and keeps its volunteer" {
   before = once_edited(db: once_ended(), force_replacement)
+  expect before.sessions.has_conflict(("faces", 2), session_on(released))
   expect rule_for_session("mori", before: before, it => { it.is_replaced = false })
     == "a session's record is never removed or rewritten"
   expect broken_rule("mori", before: once_ended(), db => {

@@ -9,6 +9,7 @@ import ./account
 import ./orders { OrderId }
 import ./past_details
 import ./restrictions { ListedRestriction }
+import ./rules
 import ./sessions
 import ./state { Session, State }
 import ./tasks { TaskDetails, TaskLabel }
@@ -121,6 +122,12 @@ export query run_sheet(user: User, db: State, study_id: Text, number: Int) -> Ru
       step.details == past_details.in_session(db, study_id, number, step.task.id)
         and step.task.name == step.details.name
         and step.mark == db.sessions.row((study_id, number))?.marks[step.task.id]
+    }
+  }
+
+  claim if succeeds and rules.marks_fit_their_orders(db) {
+    if result.session.status is :complete | :incomplete {
+      (result.session.status is :complete) == every step in result.steps { step.mark == :done }
     }
   }
 

@@ -363,6 +363,9 @@ pub State is saved_state.Stored {
       proved require if rules.keeps_only_the_past(before) {
         rules.keeps_what_was_seen(before, after)
       }
+
+      proved require rules.changes_no_result_quietly(before, after, tx)
+      proved require if rules.marks_fit_their_orders(before) { rules.marks_fit_their_orders(after) }
     }
   }
 

@@ -28,6 +28,7 @@ export query counts(_user: User, db: State, study_id: Text, basis: Basis) -> Bal
   claim succeeds == db.studies.has(study_id)
   claim if succeeds and basis is :planned { is_right(result, db, study_id, :planned) }
   claim if succeeds and basis is :run { is_right(result, db, study_id, :run) }
+  claim if succeeds and basis is :usable { is_usable_data(result, db, study_id) }
 
   _ = access.study(db, study_id)
   match basis {
@@ -54,11 +55,12 @@ fn weighted_counts(db: State, study_id: Str, basis: plan.Basis) -> Balance {
 // Nothing is ruled out, since a skipped task can put any other first, and sessions of different
 // lengths have no even share to measure against.
 fn usable_counts(db: State, study_id: Str) -> Balance {
+  claim is_usable_data(result, db, study_id)
+
   ids = plan.active_tasks(db, study_id)
-  sittings = usable.sittings(db, study_id)
-  counted = Tally.of_done(sittings)
+  (counted, sessions) = usable.tally_of(db, study_id)
   Balance {
-    sessions: sittings.size,
+    sessions,
     rows: ids.map(id => TaskCounts {
       task: tasks.label(db, study_id, id),
       positions: List.filled_by(ids.size, position => Cell { sessions: counted.at(id, position) }),
@@ -67,6 +69,20 @@ fn usable_counts(db: State, study_id: Str) -> Balance {
     position_evenness: none,
     follow_evenness: none,
   }
+}
+
+spec fn is_usable_data(shown: Balance, db: State, study_id: Str) -> Bool {
+  shown.sessions == usable.ended_sessions(db, study_id).size
+    and shown.rows.map(row => row.task.id) == plan.active_tasks(db, study_id)
+    and every row in shown.rows {
+      row.positions.size == shown.rows.size
+        and row.follows.size == shown.rows.size
+        and every i, column in shown.rows {
+          row.positions[i].sessions == usable.done_at(db, study_id, row.task.id, i)
+            and row.follows[i].sessions
+              == usable.done_after(db, study_id, row.task.id, column.task.id)
+        }
+    }
 }
 
 // There's a row for each task that's in the study, and each count is of the saved orders' sessions.

@@ -100,13 +100,52 @@ spec fn Tally.has_added(self, before: Tally, sequence: [TaskId], size: Int, sess
 
 // A task that failed isn't counted, but it takes up a position, and the next one follows it.
 pub fn Tally.of_done(sittings: [Sitting]) -> Tally {
+  claim result.counts_done(sittings)
+
   var tally = Tally {}
-  for sitting in sittings { tally.add_done(sitting) }
+  for done, sitting in sittings {
+    invariant tally.counts_done(sittings[..done])
+
+    tally.add_done(sitting)
+  }
+
   tally
 }
 
+spec fn Tally.counts_done(self, sittings: [Sitting]) -> Bool {
+  every task: TaskId {
+    every other: TaskId {
+      @positions[task][other]
+          == sittings.sum(it => sessions_at(it.met, it.met.size, it.weight(task), task, other))
+        and @follows[task][other]
+          == sittings.sum(it => sessions_after(it.met, it.met.size, it.weight(task), task, other))
+    }
+  }
+}
+
+spec fn Sitting.weight(self, task: TaskId) -> Int {
+  if @marks[task] == :done { 1 } else { 0 }
+}
+
+spec fn Tally.has_added_done(self, before: Tally, sitting: Sitting, size: Int) -> Bool {
+  every task: TaskId {
+    every other: TaskId {
+      @positions[task][other]
+          == before.positions[task][other]
+            + sessions_at(sitting.met, size, sitting.weight(task), task, other)
+        and @follows[task][other]
+          == before.follows[task][other]
+            + sessions_after(sitting.met, size, sitting.weight(task), task, other)
+    }
+  }
+}
+
 fn Tally.add_done(edit self, sitting: Sitting) {
+  claim @has_added_done(old self, sitting, sitting.met.size)
+
   for position, task in sitting.met {
+    invariant @has_added_done(old self, sitting, position)
+
     if sitting.marks[task] != :done { continue }
     @positions[task][position] += 1
     if position > 0 { @follows[task][sitting.met[position - 1]] += 1 }

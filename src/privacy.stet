@@ -12,7 +12,8 @@ import ./sessions
 import ./state { State, VolunteerCode }
 
 // Each export that reads the sessions. Add a case for any new one. `sessions.replace` has none,
-// since it takes `Staff`, and a manager is on every team.
+// since it takes `Staff`, and a manager is on every team. Nor has `balance.counts`, whose usable
+// data is for the whole lab.
 pub type Call =
   | log
   | run_sheet(number: Int)

@@ -225,9 +225,11 @@ pub inline fn corrections_are_own(before: State, after: State, tx: Tx) -> Bool {
 
 pub inline fn replacements_are_managed(before: State, after: State, tx: Tx) -> Bool {
   after.sessions.all_changes(before.sessions, (_, old_session, new_session) => {
-    new_session?.is_replaced != true
-      or old_session?.is_replaced == true
-      or (is_by_manager(tx) and old_session?.status() == :incomplete)
+    if new_session?.is_replaced != true or old_session?.is_replaced == true { return true }
+    previous = old_session else return false
+    is_by_manager(tx)
+      and previous.is_ended
+      and previous.marks.any(mark => mark is not none and mark != :done)
   })
 }
 

@@ -66,8 +66,8 @@ The download:
 - A study has up to 26 tasks, counting withdrawn ones, and 60 orders of up to 999 sessions each.
 - A task keeps its letter.
 - A researcher can edit their task at any time, and no order is taken back for it.
-- A run sheet's warning of a broken restriction uses the tasks' names of that session too. People's names
-  on the sheet are today's.
+- A run sheet's corrections, and its warning of a broken restriction, use the tasks' names of that session
+  too. People's names on the sheet are today's.
 - A task's researcher or a manager can withdraw it, but only its researcher can put it back. Its
   restrictions, and those against it, lie dormant meanwhile and come back with it.
 - A task that joins goes last in every order. When one joins or leaves, every released order goes

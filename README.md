@@ -1,6 +1,6 @@
 # Fair Orders
 
-A web app for a lab whose researchers share one testing session. Each researcher adds their tasks, and marks any that mustn't come before them. The lab manager builds the running orders, by dragging or from a balanced square, and plans how many sessions use each. The app counts how often every task takes each position and follows each other task, and suggests the swap that does most to even out the positions. When a volunteer arrives, it picks their order and gives the experimenter a run sheet.
+A web app for a lab whose researchers share one testing session. Each researcher adds their tasks, and marks any that mustn't come before them. The lab manager builds the running orders, by dragging or from a balanced square, and plans how many sessions use each. The app counts how often every task takes each position and follows each other task, and suggests the swap that does most to even out the positions. When a volunteer arrives, it picks their order and gives the experimenter a run sheet, on which they record how each task went.
 
     ADMIN_EMAIL=you@example.com ADMIN_PASSWORD=choose-a-password stet run --watch
 
@@ -14,8 +14,22 @@ NOTES.md has the open questions, the rules, and what the owner has decided. Star
 ## What a session keeps
 A session's run sheet keeps each task's name, minutes and notes as they were when it started, even if it's canceled. The other screens show the task as it is now, though an entry in the history keeps its words. Sessions that were saved by a version that didn't keep these have the words that their tasks had when this version took over, which may not be what the volunteer saw. That version won't open the data again once a task has been edited after a session, so take a backup first.
 
+## How a session went
+On the run sheet, the team marks each task Done, Failed (shown, but its data can't be used) or Skipped (never shown), and then ends the session. It's Complete if every task is Done, and otherwise Incomplete. After that, a task's researcher or a manager can correct its mark, and the sheet lists each correction. A manager can replace an Incomplete session, which frees its place for another volunteer and keeps its data. Canceling is for a session in which nothing was shown.
+
+In an ended session, the tasks that weren't Skipped are numbered from 1. That gives each its *actual position* and the task that it actually followed, which may have Failed. "Usable data", on the Balance screen, counts the Done tasks by those. There are two limits:
+- **Tasks are taken to have run in their order's sequence.** If an experimenter ran two the other way round, or came back to one, the app can't record it, and those actual positions and neighbors are wrong.
+- **Everyone in the lab sees the usable data.** It has no codes or reasons, but someone who watches it change can work out how a session went.
+
+Sessions that were saved by a version without marks are Open and unmarked, unless they were canceled, so they have no usable data until someone ends them. That version won't open the data again once this one has saved a session, so take a backup first.
+
 ## The download
-"Download for analysis", on a study's Sessions screen, gives a CSV in UTF-8 with a row for each task of each session that wasn't canceled. A program that reads it gets each volunteer's code as the session log shows it, and each task's name as it was when that session started. So a task that was renamed has more than one name in the file, and its `letter` is what identifies it. There are three limits:
+"Download for analysis", on a study's Sessions screen, gives a CSV in UTF-8 with a row for each task of each session that wasn't canceled. A program that reads it gets each volunteer's code as the session log shows it, and each task's name as it was when that session started. So a task that was renamed has more than one name in the file, and its `letter` is what identifies it. `position` and `follows` go by the session's order, and the last four columns say how it went:
+- `outcome` is done, failed, skipped, or blank if the task is unmarked.
+- `actual_position` and `actual_follows`, a letter, are blank for a Skipped task or an open session. The second is also blank for the first task shown.
+- `replaced` is yes or no.
+
+There are three limits:
 - **Text that a spreadsheet could run as a formula gets an apostrophe,** so `=1+1` comes out as `'=1+1`, and `+/- valence` as `'+/- valence`. That's text that begins with `=`, `@`, `+` or `-`, in either width, unless it's written like a number, such as `-1`. It's also text that begins with a tab or a line break. A spreadsheet may split a cell at a comma, a semicolon, a tab or a line break, so a formula straight after one of those is marked too, as in `P1;'=1+1`.
 - **Don't trim spaces on import.** A name with a space before a formula, such as ` =1+1`, stays as written, and a spreadsheet that trims it might run it.
 - **A spreadsheet that opens the file directly may show 001 as 1,** or 3-1 as a date. So import the file, and set the `volunteer` column to text, and `task` too if a name looks like a number or a date. Do the same in R or pandas, which also guess a column's type.
@@ -34,15 +48,22 @@ The proofs take the word of Stet's store for what a table does, and of its sign-
 - Only a manager can create, change or delete a study, add, delete, rearrange, plan or release an order, or set someone else's name. A researcher's task can still join an order or leave it, and it's only tested that one that joins goes last.
 - A researcher's change takes an order back only if a restriction then bars its sequence, or if a task joins or leaves its study.
 - A study that has had a task is never deleted, and an order's number is never given out again.
-- Only a study's team starts or cancels its sessions. A session is filed under the study that its order and its volunteer's code belong to.
-- A session's record can only be marked as canceled, and an order's count of sessions run matches the records that aren't.
+- Only a study's team starts, marks, ends or cancels its sessions. A session is filed under the study that its order and its volunteer's code belong to.
+- A session is never removed, and its order, its volunteer, and who started it and when never change. One that has ended never reopens, and one that's canceled never changes at all.
+- No session with a task marked Done or Failed is canceled.
+- Only a session's own tasks have marks. Ending it makes each unmarked one Done or Skipped, and overwrites no mark.
+- Once a session has ended, a mark changes only with a new correction by that task's researcher or a manager, which truly gives the earlier mark, the new one, who and when. No mark is then cleared, and no correction is ever altered or lost.
+- Only a manager replaces a session, and only one that has ended with a task that isn't Done. It stays replaced.
+- An order's count of sessions run matches its sessions that are neither replaced nor canceled, so each gives up its place at most once.
 - No change alters the tasks' names, minutes or notes that are saved for a session that has started.
 - No entry in the history is changed or removed. What an entry says is only tested.
 
 Each is checked on every save too. They say what a change can't do. So it's only tested that a valid request is accepted and, unless it's listed below, that it saves what was asked for. They start from an empty server. Of rows that another release saved, a start checks the rules in `State.invariants`.
 
 ### For what the server works out
-- **The counts.** The reply to the page has one row for each task that's in the study. Each count of a position or a neighbor is the sum of the sessions, planned or run, of the study's saved orders that have it. The percentages, the cells that restrictions rule out, the warnings and the grids on the screen are only tested.
+- **The counts.** The reply to the page has one row for each task that's in the study. In "All planned" and "Run so far", each count of a position or a neighbor is the sum of the sessions, planned or run, of the study's saved orders that have it. The percentages, the cells that restrictions rule out, the warnings and the grids on the screen are only tested.
+- **The usable data.** Each count is of the study's ended sessions, apart from canceled ones, in which that task is Done and had that actual position or neighbor. The tasks' totals, which the page adds up, and the download's columns are only tested.
+- **Marks.** A mark or a correction that goes through saves the mark that was asked for, and changes no other in that session. An ending gives the unmarked tasks the mark that was chosen. A run sheet has the saved marks, and if it says Complete or Incomplete, it's Complete just when they're all Done. The rest of a session's status, the log, and that a correction's reason is saved and listed are only tested.
 - **The suggestion.** It's in one of the study's drafts, and breaks no restriction that's in force and that the order kept. It lowers the unevenness of the planned positions, and no other such swap lowers it more. If there's no suggestion, no such swap would lower it. Accepting one, if it goes through, swaps just those two tasks, and leaves the saved orders more even. The tie between equal swaps, the percentages beside a suggestion, and the reason that's given when there's none are only tested.
 - **The next order.** `next_order` finds one whenever a released order has a place left. It's the one that's furthest behind its plan, which means the least (run + ½) / planned, and the lowest number in a tie. A session that starts is given that order, and its run sheet has that order's tasks in their sequence. Drawing the sheet is only tested.
 - **What a session keeps.** When it starts, the details that are saved for it are its tasks' details of that moment. Finding them again, for its run sheet and the download, is only tested, against copies taken at each start.
@@ -51,17 +72,17 @@ Each is checked on every save too. They say what a change can't do. So it's only
 
 ### For volunteers' codes
 - Apart from the indexes that spot a repeated code, only one function opens a stored code, and it does so just for the managers and the researchers who have a task in that study.
-- Anyone else who asks for that study's log, a run sheet or the download, or tries to start or cancel one of its sessions, is refused in the same words whatever sessions there are. That covers the calls that are listed in src/privacy.stet, and not how long they take.
+- Anyone else who asks for that study's log, a run sheet or the download, or tries to start, mark, end, correct or cancel one of its sessions, is refused in the same words whatever sessions there are. That covers the calls that are listed in src/privacy.stet, and not how long they take.
 
-Code could still learn of a code by searching those indexes, or by comparing a stored one with a guess. That no other call does so is only tested, by playing a scene with two different codes and comparing all that an outsider is sent.
+Code could still learn of a code by searching those indexes, or by comparing a stored one with a guess. That no other call does so is only tested, by playing a scene with two different codes and comparing all that an outsider is sent. That no other call shows an open session's marks or a correction's reason is tested in the same way.
 
 ## What's only checked or tested
-These are only checked on every save: no order runs more sessions than are planned, and no volunteer sits a study twice under codes that differ only in case or width. That a session is also refused for a code with another kind of dash, more spaces or an invisible character is only tested, on drawn spellings.
+These are only checked on every save: no order has more sessions holding places than are planned, and no volunteer has two sessions in a study that aren't canceled, even under codes that differ in case or width. That a session is also refused for a code with another kind of dash, more spaces or an invisible character is only tested, on drawn spellings.
 
-Everything else is tested, including all of the page. The counts, the swaps and the cells that restrictions rule out are compared with slow versions that try everything. The download is read back with drawn codes and names, to see that only a formula is changed and that none is left to run. That goes by how spreadsheets are known to read a cell, and no test opens one. Scenes cover stale screens, races, lost replies, restarts, strangers, who may give out roles, and that work on one study changes nothing in another. slow/fullest_study.sh, which the gate doesn't run, starts all 59,940 sessions of the largest study on the built server, and then tries every query and the whole download. slow/upgrade.py, also outside the gate, builds the last version that kept no past details, and checks that this one opens its data, empty orders included, and keeps its sessions' words. A built set of orders is tested to keep the restrictions, and to be perfectly even when there are none. With restrictions it comes from a search, so a more even set may exist.
+Everything else is tested, including all of the page. The counts, the swaps and the cells that restrictions rule out are compared with slow versions that try everything. Drawn marks, endings, corrections, replacements and cancellations are played on the server and on a plain model, which have to agree on what's refused, the log, the run sheets, the usable data and the download. The download is read back with drawn codes and names, to see that only a formula is changed and that none is left to run. That goes by how spreadsheets are known to read a cell, and no test opens one. Scenes cover stale screens, races, lost replies, restarts, strangers, who may give out roles, and that work on one study changes nothing in another. slow/fullest_study.sh, which the gate doesn't run, starts and ends all 59,940 sessions of the largest study on the built server, and then tries every query and the whole download. slow/upgrade.py, also outside the gate, builds the last version that kept no past details, and checks that this one opens its data, empty orders included, and keeps its sessions' words. It does the same with the last version that had no marks, and ends one of its sessions. A built set of orders is tested to keep the restrictions, and to be perfectly even when there are none. With restrictions it comes from a search, so a more even set may exist.
 
 ## Parts that were left out
-- The two grids of counts are plain tables, and not extra/data_table. They're matrices with a heading on each row, whose rows and columns have to stay in the same order, so there's nothing to sort, filter or turn into cards. The session log uses it.
+- The two grids of counts are plain tables, and not extra/data_table. They're matrices with a heading on each row, whose rows and columns have to stay in the same order, so there's nothing to sort, filter or turn into cards. The session log uses it. A run sheet's tasks and corrections are lists, since each has one fixed order.
 - A study's sections are links, and not widgets/tabs, since each is a screen with its own address. The panel beside the orders uses tabs.
 
 ## Putting it online

@@ -3,6 +3,7 @@ import server/access_test { Customer }
 import server/request_search
 import server/scenarios { anonymous, TestClient }
 import server/two_worlds
+import ../share/marks { Mark }
 import ./account { joined, signed_in }
 import ./lab { a, b, c, Lab }
 import ./main { play }
@@ -142,10 +143,13 @@ fn fill_orders(lab: Lab) {
   lab.mori.send(Server.suggestions.accept(Seen.of(suggestion.proposal)))
 }
 
+// This leaves spare places, an open session and one to replace, for the searches to work on.
 fn fill_sessions(name: Str, lab: Lab) {
+  lab.mori.send(Server.orders.set_planned(lab.orders()[0].arrangement.id, 9))
+  lab.end(lab.start("R-{name}"), :skipped)
   ended = lab.start("Q-{name}")
   lab.end(ended, :skipped)
-  lab.correct(lab.aoi, ended, a, :done)
+  for mark in Mark.all { lab.correct(lab.aoi, ended, a, mark) }
   lab.replace(ended)
   lab.mark(lab.aoi, lab.start("P-{name}"), a, :skipped)
 }

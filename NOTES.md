@@ -1,7 +1,9 @@
 # Notes
 
 ## Open questions
-None.
+- Should a code ever be corrected to one that another session has? The ticket doesn't say. It's refused,
+  since no volunteer sits a study twice. So if someone really did sit twice, once under a mistyped code,
+  the two sessions can't be given the same code.
 
 ## Rules that must always hold
 A *study* is one shared testing session and everything planned for it. A *session* is one volunteer
@@ -12,9 +14,9 @@ shown). A session *holds a place* in its order's plan until it's replaced or can
 Who may see what:
 - Only people whom the lab has invited can sign in, and a visitor sees nothing.
 - Everyone in the lab sees every study's tasks, restrictions, orders, counts and history.
-- Only a study's team sees its volunteers' codes. That's the lab managers, and the researchers who
-  have a task in it.
-- Only the team sees a session's marks and the reasons for its corrections. They stay out of the history.
+- Only a study's team sees its volunteers' codes, including those that have been corrected. That's the
+  lab managers, and the researchers who have a task in it.
+- Only the team sees a session's marks and its corrections. They stay out of the history.
 
 Who may do what:
 - Anyone in the lab can put a task of their own into a study, and only they can edit it.
@@ -22,7 +24,7 @@ Who may do what:
 - Only a manager can create a study, build its orders, set how many sessions use each, or release one.
 - Only a manager can take an order back by hand. A researcher's change does so only by a restriction
   that the order breaks, or by a task that joins or leaves.
-- Only a study's team can start, mark, end or cancel its sessions.
+- Only a study's team can start, mark, end or cancel its sessions, or correct their codes.
 - Only a manager can replace a session, and only an Incomplete one.
 - A study can only be deleted if it has never had a task.
 - An admin is a manager who can also give out roles.
@@ -41,7 +43,10 @@ Sessions:
 - A session gives up its place at most once, and no order has more sessions holding places than are
   planned.
 - No volunteer sits the same study twice, even if their session was replaced.
-- A session is never removed, and its order, its volunteer, and who started it and when never change.
+- A session is never removed, and its order, and who started it and when never change.
+- A session's code changes only by a correction from its study's team, and no such correction is ever
+  altered or lost.
+- Correcting a code changes nothing else about the session, and no count.
 - No session with a task marked Done or Failed is canceled, and a canceled one accepts no change.
 - Ending a session marks each unmarked task, and never overwrites a mark. It never reopens.
 - Once a session has ended, its marks change only by a correction from that task's researcher or a
@@ -101,8 +106,16 @@ The download:
   none, they aren't asked, and the ending is refused if a mark has been cleared meanwhile.
 - An ended session is Complete if its latest marks are all Done, and otherwise Incomplete. Replaced takes
   the place of either, and Canceled takes the place of any other status.
-- A correction needs a reason of up to 200 characters that isn't blank. It's refused if it changes
+- A mark's correction needs a reason of up to 200 characters that isn't blank. It's refused if it changes
   nothing, or if the mark is no longer the one that was on the screen.
+- A code can be corrected in any session that isn't canceled, and needs no reason. The new code loses any
+  spaces around it, and then has to have up to 24 characters and not be blank. It's refused if it changes
+  nothing, or if the code is no longer the one that was on the screen.
+- A code's correction is refused if another session that isn't canceled has the new code, so two codes
+  that were swapped are mended by way of a spare one. A change of only case or width always goes through.
+- Correcting a code frees the earlier one, which then shows only in the run sheet's list of the code's
+  corrections. That has the oldest first, each with the earlier code, the new one, who and when.
+- "Cancel session" is offered only while no task is marked Done or Failed.
 - A replaced session keeps its volunteer's code and its rows in the download, and its order stays used.
   Replacing it again is refused.
 - Canceling a session frees its volunteer's code and any place that it holds, and leaves it out of the

@@ -162,6 +162,8 @@ fn Model.expect_same(self) {
   for index, record in @records {
     sheet = @lab.sheet(@lab.ben, index + 1)
     expect sheet.steps.all(step => step.mark == record.marks.get(step.task.id))
+    expect sheet.may_cancel
+      == (not record.was_canceled and record.marks.all((_, mark) => mark is :skipped))
     expect record.corrections == sheet.corrections.map(it => {
       Text("{letter(it.task.id)} {it.was.name} {it.now.name} {it.by}")
     })

@@ -94,9 +94,6 @@ test "one tap sets, changes or clears a mark, and the rest of the team sees it"
 
     expect pressed(ben) == "Done Failed" and lab.marks(number) == "done failed -"
     expect becomes_true(2s, () => pressed(other) == "Done Failed")
-    ben.click("Cancel session")
-    ben.click("Cancel it")
-    expect ben.screen().contains("Session 1 has a task marked Done or Failed")
 
     // A tap shows before the server has it.
     other.set_network(:late_request(5s))
@@ -107,6 +104,37 @@ test "one tap sets, changes or clears a mark, and the rest of the team sees it"
     lab.cancel(number)
     expect becomes_true(2s, () => ben.texts(css(".mark")) == ["Unmarked", "Skipped", "Unmarked"])
     expect ben.count(css(".marks")) == 0
+  })
+}
+
+test "a cancellation is offered only while no task is Done or Failed" with scenarios, test_tabs {
+  mark = each(Mark.done, Mark.failed)
+  play(() => {
+    (lab, _) = lab_in_three_orders()
+    number = lab.start("P1")
+    ben = lab.open(lab.ben, "/sessions/1")
+
+    // This mark overtakes Ben's cancellation.
+    ben.click("Cancel session")
+    ben.set_network(:late_request(1s))
+    ben.click("Cancel it")
+    lab.mark(lab.aoi, number, a, mark)
+    expect becomes_true(
+      10s,
+      () => ben.screen().contains("Session 1 has a task marked Done or Failed"),
+    )
+    ben.set_network(:ok)
+    wait(5s)
+    expect not ben.is_visible("Cancel session")
+
+    ben.click("Mark Memory Skipped")
+    expect ben.is_visible("Cancel session")
+    lab.end(number, :skipped)
+    lab.replace(number)
+    expect becomes_true(2s, () => ben.is_visible("Replaced"))
+    ben.click("Cancel session")
+    ben.click("Cancel it")
+    expect lab.statuses() == "Canceled" and not ben.is_visible("Cancel session")
   })
 }
 

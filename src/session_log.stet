@@ -106,6 +106,7 @@ pub data RunSheet {
   steps: List<Step>,
   corrections: List<ListedCorrection>,
   broken: List<ListedRestriction>,
+  may_cancel: Bool,
   may_replace: Bool,
 }
 
@@ -151,6 +152,7 @@ export query run_sheet(user: User, db: State, study_id: Text, number: Int) -> Ru
         task: label_in(db, study_id, number, it.task.id),
         barred: label_in(db, study_id, number, it.barred.id),
       }),
+    may_cancel: not session.is_canceled and not session.has_shown_a_task(),
     may_replace: access.is_manager(user) and session.status() is :incomplete,
   }
 }

@@ -60,7 +60,9 @@ view RunSheetScreen(
       <StatusBadge status={@session.status}/>
       if @session.status is not :canceled {
         <div class="row end">
-          <button class="ghost" on.click={cancel()}>"Cancel session"</button>
+          if @sheet.may_cancel {
+            <button class="ghost" on.click={cancel()}>"Cancel session"</button>
+          }
           if @sheet.may_replace {
             <button on.click={replace_session()}>"Replace session"</button>
           }

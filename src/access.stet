@@ -2,13 +2,13 @@
 // test the user themselves. An export that's only for managers takes `Staff`.
 import calls { CallError }
 import server/backend { Staff, User }
-import server/private_rows
+import server/private_rows { Private }
 import ../share/letters { TaskId }
 import ./account
 import ./orders { OrderId }
 import ./plan
 import ./roles { Role }
-import ./state { Order, Session, State, Study, Task }
+import ./state { Order, Session, State, Study, Task, VolunteerCode }
 
 pub fn is_manager(user: User) -> Bool { user.role >= Role.manager.rank() }
 
@@ -107,10 +107,10 @@ pub fn session_to_edit(db: State, user: User, study_id: Str, number: Int) -> Ses
 }
 
 // This is the only way to read a volunteer's code, as a claim in main.stet says.
-pub fn volunteer(db: State, user: User, saved: Session) -> Text? {
-  claim (result is not none) == belongs_to_team(db, user, saved.volunteer.owner)
+pub fn volunteer(db: State, user: User, code: Private<VolunteerCode>) -> Text? {
+  claim (result is not none) == belongs_to_team(db, user, code.owner)
 
-  study_id = saved.volunteer.owner
+  study_id = code.owner
   if not is_on_team(db, user, study_id) { return none }
-  Text(try saved.volunteer.read(private_rows.read_as(study_id)))
+  Text(try code.read(private_rows.read_as(study_id)))
 }

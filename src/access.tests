@@ -151,5 +151,6 @@ fn fill_sessions(name: Str, lab: Lab) {
   lab.end(ended, :skipped)
   for mark in Mark.all { lab.correct(lab.aoi, ended, a, mark) }
   lab.replace(ended)
+  lab.correct_code(lab.aoi, ended, "S-{name}")
   lab.mark(lab.aoi, lab.start("P-{name}"), a, :skipped)
 }

@@ -161,6 +161,11 @@ pub fn Lab.correct(
   person.send(Server.outcomes.correct(@step(number, task), Seen.of(seen), mark, reason))
 }
 
+pub fn Lab.correct_code(self, person: TestClient, number: Int, code: Str) {
+  seen = Seen.of(copy @sheet(@mori, number).session.volunteer)
+  person.send(Server.sessions.correct_code(@study, number, seen, code))
+}
+
 pub fn Lab.statuses(self) -> Text {
   @mori.send(Server.session_log.list(@study)).sessions.map(it => Text(it.status.label)).join(" ")
 }

@@ -19,7 +19,7 @@ import ./routes
 import ./state { database }
 
 // Only access.volunteer can look inside a saved code. This doesn't cover the indexes of codes,
-// which sessions.start searches once it has checked the team.
+// which sessions.start and sessions.correct_code search once they've checked the team.
 claim never uses private_rows.read_as except [access.volunteer]
 
 fn main() {

@@ -19,6 +19,7 @@ pub type Call =
   | run_sheet(number: Int)
   | download(after: Text?)
   | start(VolunteerCode)
+  | correct_code(number: Int, seen: Seen<Text>, code: Text)
   | cancel(number: Int)
   | mark(number: Int, task: TaskId, mark: Mark?)
   | end(number: Int, rest: Rest?)
@@ -31,6 +32,8 @@ fn refusal_of(edit db: State, edit tx: Tx, user: User, study_id: Text, call: Cal
     :run_sheet(number) => _ = session_log.run_sheet(user, db, study_id, number)
     :download(after) => _ = downloads.sessions(user, db, study_id, after)
     :start(code) => _ = sessions.start(user, edit db, edit tx, study_id, code)
+    :correct_code(number, seen, code) =>
+      sessions.correct_code(user, edit db, edit tx, study_id, number, seen, code)
     :cancel(number) => sessions.cancel(user, edit db, study_id, number)
     :mark(number, task, mark) =>
       outcomes.mark(user, edit db, StepId { study_id, number, task }, mark)

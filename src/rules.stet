@@ -151,8 +151,8 @@ pub inline fn sessions_use_released_orders(before: State, after: State) -> Bool 
   )
 }
 
-// What's recorded at a session's start stays. Ending it and replacing it are final, and nothing
-// changes once it has been canceled.
+// What's recorded at a session's start stays, apart from its code, which has its own rules. Ending
+// it and replacing it are final, and nothing changes once it has been canceled.
 pub inline fn sessions_are_fixed(before: State, after: State) -> Bool {
   after.sessions.all_changes(before.sessions, (_, old_session, new_session) => {
     previous = old_session else return true
@@ -160,6 +160,7 @@ pub inline fn sessions_are_fixed(before: State, after: State) -> Bool {
     not previous.is_canceled
       and session == Session {
         ..previous,
+        volunteer: session.volunteer,
         marks: session.marks,
         is_ended: previous.is_ended or session.is_ended,
         is_replaced: previous.is_replaced or session.is_replaced,
@@ -220,6 +221,39 @@ pub inline fn corrections_are_own(before: State, after: State, tx: Tx) -> Bool {
   is_by_manager(tx) or after.corrections.all_changes(before.corrections, (key, _, new_row) => {
     correction = new_row else return true
     before.tasks.get((key.0, correction.task))?.owner_id == tx.user_id
+  })
+}
+
+pub inline fn codes_are_corrected(before: State, after: State) -> Bool {
+  after.sessions.all_changes(before.sessions, (key, old_session, new_session) => {
+    (some(previous), some(session)) = (old_session, new_session) else return true
+    next = (copy key.0, key.1, before.code_corrections.count_under(key) + 1)
+    session.volunteer == previous.volunteer
+      or (not before.code_corrections.has(next) and after.code_corrections.has(next))
+  })
+}
+
+pub inline fn codes_change_alone(before: State, after: State) -> Bool {
+  after.sessions.all_changes(before.sessions, (_, old_session, new_session) => {
+    (some(previous), some(session)) = (old_session, new_session) else return true
+    session.volunteer == previous.volunteer
+      or session == Session { ..previous, volunteer: session.volunteer }
+  })
+}
+
+pub inline fn code_corrections_are_fixed(before: State, after: State) -> Bool {
+  after.code_corrections.all_old_rows(before.code_corrections, _ => false)
+}
+
+// The session has to change, so `sessions_are_by_team` says who may add one of these.
+pub inline fn code_corrections_are_true(before: State, after: State, tx: Tx) -> Bool {
+  after.code_corrections.all_changes(before.code_corrections, (key, _, new_row) => {
+    correction = new_row else return true
+    before.sessions.get((key.0, key.1))?.volunteer == correction.was
+      and after.sessions.get((key.0, key.1))?.volunteer == correction.now
+      and correction.was != correction.now
+      and correction.by == tx.user_id
+      and correction.at == tx.now
   })
 }
 

@@ -1,6 +1,7 @@
 // What a study's team sees of its sessions.
 import fields
 import server/backend { User }
+import server/private_rows { Private }
 import server/store
 import ../share/letters { TaskId }
 import ../share/marks { Mark, Status }
@@ -11,7 +12,7 @@ import ./past_details
 import ./restrictions { ListedRestriction }
 import ./rules
 import ./sessions
-import ./state { Session, State }
+import ./state { Session, State, VolunteerCode }
 import ./tasks { TaskDetails, TaskLabel }
 
 pub data ListedSession {
@@ -61,12 +62,16 @@ pub fn page(
 fn listed(db: State, user: User, number: Int, session: Session) -> ListedSession {
   ListedSession {
     number,
-    volunteer: access.volunteer(db, user, session) else panic("the team was checked"),
+    volunteer: code_for(db, user, session.volunteer),
     order_number: session.order_number,
     started_by: account.name_of(db, session.started_by),
     started_at: session.started_at,
     status: session.status(),
   }
+}
+
+fn code_for(db: State, user: User, code: Private<VolunteerCode>) -> Text {
+  access.volunteer(db, user, code) else panic("the team was checked")
 }
 
 // A task as it was when the session started, and its latest mark.
@@ -100,11 +105,26 @@ fn corrections_of(db: State, study_id: Str, number: Int) -> List<ListedCorrectio
   })
 }
 
+pub data ListedCodeCorrection { key number: Int, was: Text, now: Text, by: Text, at: Moment }
+
+// Gives the oldest first.
+fn code_corrections_of(db: State, user: User, study_id: Str, number: Int) -> List<ListedCodeCorrection> {
+  rows = db.code_corrections.all().under((study_id, number)).to_list()
+  rows.map(((key, saved)) => ListedCodeCorrection {
+    number: key.2,
+    was: code_for(db, user, saved.was),
+    now: code_for(db, user, saved.now),
+    by: account.name_of(db, saved.by),
+    at: saved.at,
+  })
+}
+
 // `broken` has any restrictions that have been added since, which this session's order breaks.
 pub data RunSheet {
   session: ListedSession,
   steps: List<Step>,
   corrections: List<ListedCorrection>,
+  code_corrections: List<ListedCodeCorrection>,
   broken: List<ListedRestriction>,
   may_cancel: Bool,
   may_replace: Bool,
@@ -145,6 +165,7 @@ export query run_sheet(user: User, db: State, study_id: Text, number: Int) -> Ru
         and access.may(user, tasks.saved(db, study_id, id), :correct),
     }),
     corrections: corrections_of(db, study_id, number),
+    code_corrections: code_corrections_of(db, user, study_id, number),
     broken: restrictions.describe_all(db, study_id)
       .filter(it => it.restriction().is_broken_by(order.sequence))
       .map(it => ListedRestriction {

@@ -1,5 +1,5 @@
 // A session is one volunteer sitting through a study. Starting one is what uses an order.
-import calls
+import calls { Seen }
 import unicode
 import server/backend { Staff, Tx, User }
 import server/private_rows { Private }
@@ -9,7 +9,7 @@ import ./orders { OrderId }
 import ./past_details
 import ./plan
 import ./rules
-import ./state { look_alike_key, Order, Session, State }
+import ./state { CodeCorrection, look_alike_key, Order, Session, State, volunteer_key }
 
 pub type VolunteerCode = state.VolunteerCode
 
@@ -109,10 +109,7 @@ export mutation start(
 
   access.check_on_team(db, user, study_id)
   code = VolunteerCode.of(unicode.trim(volunteer)) else panic("a code isn't blank")
-  earlier = db.sessions.all_with_key(it => it.look_alike, (study_id, look_alike_key(code))).keys()
-  if earlier.first() is some(key) {
-    fail calls.invalid("That volunteer already took part, in session {key.1}.", field: "volunteer")
-  }
+  check_code_is_free(db, study_id, code)
 
   order_number = next_order(db, study_id)
     else fail calls.invalid("No released order has any sessions left. Ask the lab manager.")
@@ -130,6 +127,54 @@ export mutation start(
   })
 
   number
+}
+
+// `apart_from` is a session whose own code doesn't count.
+fn check_code_is_free(db: State, study_id: Str, code: Str, apart_from: Int? = none) {
+  alike = db.sessions.all_with_key(it => it.look_alike, (study_id, look_alike_key(code))).keys()
+  if alike.first_where(key => key.1 != apart_from) is some(key) {
+    fail calls.invalid("That volunteer already took part, in session {key.1}.", field: "volunteer")
+  }
+}
+
+// For a code that was mistyped. `seen` is the one that was on the screen, so that nobody can undo
+// another correction unseen. The spaces around `volunteer` don't count toward its length.
+export mutation correct_code(
+  user: User,
+  edit db: State,
+  edit tx: Tx,
+  study_id: Text,
+  number: Int,
+  seen: Seen<Text>,
+  volunteer: Text,
+) {
+  var session = access.session_to_edit(db, user, study_id, number)
+  was = access.volunteer(db, user, session.volunteer) else panic("the team was checked")
+  seen.check_unchanged(was)
+  code = VolunteerCode.of(unicode.trim(volunteer))
+    else fail calls.invalid("Enter a code of up to 24 characters.", field: "volunteer")
+  correction = CodeCorrection {
+    was: session.volunteer,
+    now: Private(study_id, code),
+    by: user.id,
+    at: tx.now,
+  }
+
+  if correction.now == correction.was {
+    fail calls.invalid("That's already its code.", field: "volunteer")
+  }
+
+  // A change of case or width keeps the volunteer, even if an earlier version let in a look-alike.
+  if volunteer_key(code) != volunteer_key(was) {
+    check_code_is_free(db, study_id, code, apart_from: number)
+  }
+
+  session.volunteer = correction.now
+  db.sessions.put((study_id, number), session)
+  db.code_corrections.insert(
+    (study_id, number, db.code_corrections.count_under((study_id, number)) + 1),
+    correction,
+  )
 }
 
 // For a session that didn't take place. Its place is free again, but its order stays used, since

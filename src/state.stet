@@ -125,6 +125,14 @@ pub data Correction {
   reason: CorrectionReason,
 }
 
+// A change to a session's code. A mistyped code may be someone else's, so it's private too.
+pub data CodeCorrection {
+  was: Private<VolunteerCode>,
+  now: Private<VolunteerCode>,
+  by: Text,
+  at: Moment,
+}
+
 // `look_alike` isn't unique, since saved sessions may share a key, and the store then wouldn't
 // open.
 pub data SessionIndexes {
@@ -166,8 +174,9 @@ pub type State {
   // The key has the task, and then the number of the last session that started before the edit.
   pub past_details: store.Table<(Text, TaskId, Int), Replaced> = store.Table(),
 
-  // The key has the session's number, and then counts its corrections from 1.
+  // Each key has the session's number, and then counts its corrections of that kind from 1.
   pub corrections: store.Table<(Text, Int, Int), Correction> = store.Table(),
+  pub code_corrections: store.Table<(Text, Int, Int), CodeCorrection> = store.Table(),
 }
 
 pub State is store.Tables
@@ -207,6 +216,7 @@ pub State is saved_state.Stored {
       history: _,
       past_details: _,
       corrections: _,
+      code_corrections: _,
     } = after
 
     kept_names = tx.keeps_rule(
@@ -326,6 +336,30 @@ pub State is saved_state.Stored {
       rules.corrections_are_own(before, after, tx),
     )
     proved require kept_correctors
+
+    kept_codes = tx.keeps_rule(
+      "a session's code changes only by a correction",
+      rules.codes_are_corrected(before, after),
+    )
+    proved require kept_codes
+
+    kept_rest = tx.keeps_rule(
+      "correcting a code changes nothing else about the session",
+      rules.codes_change_alone(before, after),
+    )
+    proved require kept_rest
+
+    kept_code_corrections = tx.keeps_rule(
+      "a code's correction is never altered or lost",
+      rules.code_corrections_are_fixed(before, after),
+    )
+    proved require kept_code_corrections
+
+    kept_code_accounts = tx.keeps_rule(
+      "a code's correction says what changed, who changed it and when",
+      rules.code_corrections_are_true(before, after, tx),
+    )
+    proved require kept_code_accounts
 
     kept_replacements = tx.keeps_rule(
       "only a manager can replace a session, and only an Incomplete one",

@@ -1,11 +1,16 @@
 // Correcting a volunteer's code that was mistyped.
 import calls { CallError, Seen }
+import test_tabs { becomes_true, BrowserTab, css, wait }
 import server/backend
 import server/private_rows { Private }
 import server/saved_state
 import server/scenarios
+import ./balance { Basis }
+import ./downloads
+import ./history
 import ./lab { a, b, Lab, lab_with_two_tasks }
 import ./main { play }
+import ./people { invited }
 import ./releases
 import ./session_log
 import ./sessions
@@ -121,4 +126,155 @@ test "a saved code that has a look-alike can change its case or width, but not b
     and e.message == "That volunteer already took part, in session 1."
   sessions.correct_code(aoi, edit db, edit tx, "faces", 2, seen, "ｐー１")
   expect db.sessions.get(("faces", 2))?.volunteer == Private<VolunteerCode>("faces", "ｐー１")
+}
+
+fn Lab.download(self) -> Text { @ben.send(Server.downloads.sessions(@study, none)).text }
+
+// One column of a session's rows in the download.
+fn Lab.cells(self, number: Int, column: Int) -> List<Text> {
+  rows = @download().lines().filter(line => line.starts_with("{number},"))
+  rows.map(line => Text(line.split(',').list()[column]))
+}
+
+fn correct_on_screen(tab: BrowserTab, code: Str) {
+  tab.click("Correct code")
+  tab.type("New code", code)
+  tab.click("Save correction")
+}
+
+test "the new code is on the sheet, in the log and in the download, and nothing else changes"
+    with scenarios, test_tabs {
+  play(() => {
+    lab = lab_in_two_orders()
+    lab.end(lab.start("P17"), :done)
+    (file, orders) = (lab.download(), lab.orders())
+    counts = Basis.all.map(basis => lab.ben.send(Server.balance.counts(lab.study, basis)))
+    entries = lab.ben.send(Server.history.list(lab.study, none))
+    wait(2h)
+    correct_on_screen(lab.open(lab.ben, "/sessions/1"), " P71 ")
+    scenarios.kill()
+    scenarios.start([])
+
+    tab = lab.open(lab.ben, "/sessions/1")
+    expect tab.texts(css(".sheet h2")) == ["Session 1: P71"]
+    expect tab.has_text(css(".sheet hgroup p"), "Order 1 · aoi · Mar 1, 2027, 9:00")
+    expect tab.texts(css(".sheet .badge")) == ["Complete", "Done", "Done"]
+    expect tab.texts(css(".change")) == ["P17 → P71"]
+    expect tab.has_text(css(".corrections small"), "ben · Mar 1, 2027, 11:00")
+
+    tab.click("Sessions")
+    for (search, found) in [("P71", "P71"), ("P17", "")] {
+      tab.type(css("input[type=search]"), search)
+      wait(1s)
+      expect tab.texts(css("tbody tr > :nth-child(2)")).join(" ") == found
+    }
+
+    expect lab.cells(1, 1) == ["P71", "P71"] and lab.download() == file.replace(",P17,", ",P71,")
+    expect counts == Basis.all.map(basis => lab.ben.send(Server.balance.counts(lab.study, basis)))
+    expect lab.ben.send(Server.history.list(lab.study, none)) == entries and lab.orders() == orders
+    expect lab.start("P17") == 2 and lab.sheet(lab.aoi, 2).session.order_number == 2
+  })
+}
+
+// Session 1 has ended, and was corrected to P71. Session 2 is the real P17.
+fn lab_with_a_corrected_code() -> Lab {
+  lab = lab_in_two_orders()
+  lab.end(lab.start("P17"), :done)
+  lab.correct_code(lab.ben, 1, "P71")
+  _ = lab.start("P17")
+  lab
+}
+
+test "a code is corrected while its session is open, and once it's replaced"
+    with scenarios, test_tabs {
+  play(() => {
+    lab = lab_with_a_corrected_code()
+    tab = lab.open(lab.aoi, "/sessions/{lab.start("p9")}")
+    expect not tab.is_visible("Corrections of the code")
+    for code in ["P9", "009"] { correct_on_screen(tab, code) }
+    expect lab.cells(3, 1) == ["009", "009"]
+    for (code, refusal) in [
+      ("009", "That's already its code."),
+      (" ", "Enter a code of up to 24 characters."),
+      ("1234567890123456789012345", "Enter a code of up to 24 characters."),
+      ("p71", "That volunteer already took part, in session 1."),
+    ] {
+      correct_on_screen(tab, code)
+      expect tab.is_visible(refusal)
+      tab.click("Cancel")
+    }
+
+    expect tab.texts(css(".change")) == ["p9 → P9", "P9 → 009"]
+    expect tab.is_visible("Cancel session")
+    tab.click("Mark Memory Done")
+    expect not tab.is_visible("Cancel session")
+
+    lab.end(3, :skipped)
+    lab.replace(3)
+    correct_on_screen(tab, "P90")
+    expect lab.statuses() == "Complete Open Replaced"
+    expect lab.cells(3, 1) == ["P90", "P90"] and lab.cells(3, 11) == ["yes", "yes"]
+    expect lab.orders().map(order => order.run) == [1, 1]
+  })
+}
+
+test "a canceled session keeps its code's corrections, and only the team can add to any"
+    with scenarios, test_tabs {
+  play(() => {
+    (lab, (cho, _)) = (lab_with_a_corrected_code(), invited("cho"))
+    lab.correct_code(lab.aoi, 2, "P18")
+    lab.cancel(2)
+    tab = lab.open(lab.ben, "/sessions/2")
+    expect tab.texts(css(".change")) == ["P17 → P18"] and not tab.is_visible("Correct code")
+    expect lab.correct_code(lab.mori, 2, "P19") fails e
+      and e.message == "Session 2 has been canceled."
+    expect lab.correct_code(cho, 1, "P19") fails e and e.kind is :forbidden
+    expect lab.codes() == ["P71", "P18"]
+  })
+}
+
+test "a correction from a screen that showed an earlier code is refused" with scenarios, test_tabs {
+  // The server refuses the first, and the page itself stops the second.
+  (has_heard, refusal) =
+    each((false, "has changed since you saw it"), (true, "has changed since you opened it"))
+  play(() => {
+    lab = lab_with_a_corrected_code()
+    (aoi, ben) = (lab.open(lab.aoi, "/sessions/1"), lab.open(lab.ben, "/sessions/1"))
+    aoi.click("Correct code")
+    aoi.type("New code", "P73")
+    if has_heard {
+      correct_on_screen(ben, "P72")
+      expect becomes_true(5s, () => aoi.is_visible("It's saved as P72."))
+      aoi.click("Save correction")
+    } else {
+      aoi.set_network(:late_request(2s))
+      aoi.click("Save correction")
+      correct_on_screen(ben, "P72")
+      aoi.set_network(:ok)
+    }
+
+    wait(20s)
+    expect lab.codes()[0] == "P72" and aoi.is_visible("It's saved as P72.")
+    expect aoi.screen().contains(refusal)
+
+    // She has now seen it.
+    aoi.click("Save correction")
+    expect aoi.texts(css(".change")) == ["P17 → P71", "P71 → P72", "P72 → P73"]
+  })
+}
+
+test "the longest code and its corrections fit a phone, and are printed" with scenarios, test_tabs {
+  play(() => {
+    (lab, code) = (lab_in_two_orders(), "W".repeat(24))
+    lab.end(lab.start("P17"), :skipped)
+    lab.correct(lab.aoi, 1, a, :failed)
+    lab.correct_code(lab.ben, 1, code)
+    tab = lab.open(lab.mori, "/sessions/1")
+    tab.resize(320, 700)
+    expect not tab.overflows_horizontally(css("html"))
+
+    tab.set_printing(true)
+    expect tab.is_visible("Session 1: {code}") and not tab.is_visible("Correct code")
+    expect tab.texts(css(".change")) == [": Skipped → Failed", "P17 → {code}"]
+  })
 }

@@ -6,7 +6,7 @@ import widgets/dialog
 import ../../src/outcomes { Rest, StepId }
 import ../../src/session_log { Step }
 import ../../src/sessions
-import ./correction_views { CorrectButton, Corrections }
+import ./correction_views { CodeCorrections, CorrectButton, CorrectCodeButton, Corrections }
 import ./layout { FormDialog }
 import ./mark_views { MarkBadge, MarkButtons, PrintedBoxes, StatusBadge }
 import ./restriction_views { BrokenRestrictions }
@@ -52,7 +52,7 @@ view RunSheetScreen(
   <div class="sheet stack">
     <header class="row">
       <hgroup>
-        <h2>"Session {number}: {@session.volunteer}"</h2>
+        <h2 class="prose">"Session {number}: {@session.volunteer}"</h2>
         <p>
           "Order {@session.order_number} · {@session.started_by} · {locale.date_time(@session.started_at)}"
         </p>
@@ -60,6 +60,7 @@ view RunSheetScreen(
       <StatusBadge status={@session.status}/>
       if @session.status is not :canceled {
         <div class="row end">
+          <CorrectCodeButton study_id={study_id} number={number} saved={@session.volunteer}/>
           if @sheet.may_cancel {
             <button class="ghost" on.click={cancel()}>"Cancel session"</button>
           }
@@ -105,6 +106,9 @@ view RunSheetScreen(
       }
     }
     if not @sheet.corrections.is_empty() { <Corrections corrections={@sheet.corrections}/> }
+    if not @sheet.code_corrections.is_empty() {
+      <CodeCorrections corrections={@sheet.code_corrections}/>
+    }
   </div>
 }
 

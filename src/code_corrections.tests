@@ -1,17 +1,18 @@
 // Correcting a volunteer's code that was mistyped.
 import calls { CallError, Seen }
+import tasks as concurrent
 import test_tabs { becomes_true, BrowserTab, css, wait }
 import server/backend
 import server/private_rows { Private }
 import server/saved_state
-import server/scenarios
+import server/scenarios { anonymous }
+import server/two_worlds
 import ./balance { Basis }
 import ./downloads
 import ./history
 import ./lab { a, b, Lab, lab_with_two_tasks }
 import ./main { play }
 import ./people { invited }
-import ./releases
 import ./session_log
 import ./sessions
 import ./state { Session, State, Study, StudyDetails, Task, TaskDetails, VolunteerCode }
@@ -276,5 +277,80 @@ test "the longest code and its corrections fit a phone, and are printed" with sc
     tab.set_printing(true)
     expect tab.is_visible("Session 1: {code}") and not tab.is_visible("Correct code")
     expect tab.texts(css(".change")) == [": Skipped → Failed", "P17 → {code}"]
+  })
+}
+
+test "of two corrections of one code that are sent at once, one is refused" with scenarios {
+  play(() => {
+    simulate(only: [], () => {
+      lab = lab_in_two_orders()
+      number = lab.start("P71")
+      people = [copy lab.aoi, copy lab.ben]
+      replies = concurrent.map_index(
+        2,
+        i => people[i].post_call(
+          Server.sessions.correct_code(lab.study, number, Seen.of(Text("P71")), "P7{i + 2}")
+        ),
+      )
+
+      expect replies.map(reply => reply.status()).sorted() == [200, 400]
+      saved = if replies[0].status() == 200 { "P71 to P72, by aoi" } else { "P71 to P73, by ben" }
+      expect lab.code_changes(number) == [Text(saved)]
+    })
+  })
+}
+
+test "two corrections and a start race for one code, and exactly one gets it" with scenarios {
+  starter = each(0..3)
+  play(() => {
+    simulate(only: [], () => {
+      lab = lab_in_two_orders()
+      for code in ["P0", "P1", "P2"] { _ = lab.start(code) }
+
+      // The unique index would let all of these in.
+      codes = ["P-9", "Pー9", "P−9"]
+      replies = concurrent.map_index(3, i => if i == starter {
+        lab.aoi.post_call(Server.sessions.start(lab.study, codes[i]))
+      } else {
+        seen = Seen.of(Text("P{i}"))
+        lab.ben.post_call(Server.sessions.correct_code(lab.study, i + 1, seen, codes[i]))
+      })
+
+      expect replies.map(reply => reply.status()).sorted() == [200, 400, 400]
+      expect lab.codes().count(code => code.ends_with("9")) == 1
+    })
+  })
+}
+
+test "a correction is saved once, though its reply is lost" with scenarios, test_tabs {
+  play(() => {
+    lab = lab_in_two_orders()
+    tab = lab.open(lab.ben, "/sessions/{lab.start("P17")}")
+    tab.set_network(:lost_reply(1))
+    correct_on_screen(tab, "P71")
+    expect becomes_true(30s, () => tab.count(css("dialog[open]")) == 0)
+    expect tab.texts(css(".change")) == ["P17 → P71"]
+  })
+}
+
+test "someone outside the team can't tell what a code was corrected to, or from" with scenarios {
+  set_time_limit(5m)
+  two_worlds.run(play, worlds => {
+    (lab, (cho, _)) = (lab_in_two_orders(), invited("cho"))
+    (number, seen) = (lab.start("P17"), Seen.of(Text("P17")))
+    _ = worlds.secretly_either(
+      owner: lab.aoi,
+      outsiders: [copy cho, anonymous()],
+      () => lab.aoi.post_call(Server.sessions.correct_code(lab.study, number, seen, "Tanaka01")),
+      () => lab.aoi.post_call(Server.sessions.correct_code(lab.study, number, seen, "Suzuki02")),
+    )
+
+    guess = Server.sessions.correct_code(lab.study, number, Seen.of(Text("Tanaka01")), "P1")
+    expect cho.send(guess) fails e and e.kind is :forbidden
+    lab.correct_code(lab.ben, number, "P71")
+
+    // This gives the outsiders arguments for those two routes.
+    lab.end(number, :done)
+    lab.correct(lab.aoi, number, a, :failed)
   })
 }

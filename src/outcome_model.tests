@@ -12,7 +12,7 @@ import ./people { invited }
 import ./sessions
 import ./usable { follows_in, positions_in }
 
-type Deed = start | mark | clear | end | correct | replace | cancel
+type Deed = start | mark | clear | end | correct | correct_code | replace | cancel
 
 // Mori is the manager, and Dai has no task.
 type Person = mori | aoi | ben | cho | dai
@@ -30,6 +30,7 @@ data Record {
   order: Int,
   marks: Map<TaskId, Mark> = Map(),
   corrections: List<Text> = [],
+  code_corrections: List<Text> = [],
   has_ended: Bool = false,
   was_replaced: Bool = false,
   was_canceled: Bool = false,
@@ -101,12 +102,20 @@ fn goes_through(call: fn() fails CallError) -> Bool {
   true
 }
 
+// There are few codes to pick from, in either case, so that they often clash.
+fn code_of(move: Move) -> Text {
+  "{if move.pick % 16 < 8 { "P" } else { "p" }}{move.pick % 8}"
+}
+
+// Counts the sessions that have this code, in either case.
+fn Model.holders(self, code: Str) -> Int {
+  @records.count(it => it.code.equals_no_case_ascii(code) and not it.was_canceled)
+}
+
 fn Model.start(edit self, move: Move) {
-  (code, runs) = (Text("P{move.pick % 8}"), @runs())
+  (code, runs) = (code_of(move), @runs())
   order = if runs[1] < runs[0] { 1 } else { 0 }
-  is_allowed = move.person is not :dai
-    and runs[order] < places_per_order
-    and @records.all(it => it.code != code or it.was_canceled)
+  is_allowed = move.person is not :dai and runs[order] < places_per_order and @holders(code) == 0
   expect is_allowed == goes_through(() => {
     _ = @people[Int(move.person)].send(Server.sessions.start(@lab.study, code))
   })
@@ -114,9 +123,24 @@ fn Model.start(edit self, move: Move) {
   if is_allowed { @records.push(Record { code, order }) }
 }
 
+fn Model.correct_code(edit self, move: Move, number: Int) {
+  (was, code) = (copy @records[number - 1].code, code_of(move))
+  is_allowed = move.person is not :dai
+    and not @records[number - 1].was_canceled
+    and code != was
+    and (code.equals_no_case_ascii(was) or @holders(code) == 0)
+  expect is_allowed
+    == goes_through(() => @lab.correct_code(@people[Int(move.person)], number, code))
+  if not is_allowed { return }
+
+  @records[number - 1].code_corrections.push("{was} {code} {move.person.name}")
+  @records[number - 1].code = code
+}
+
 fn Model.play(edit self, move: Move) {
   if move.deed is :start or @records.is_empty() { return @start(move) }
   (number, task) = (Int(move.session) % @records.size + 1, in_study[move.pick % 4])
+  if move.deed is :correct_code { return @correct_code(move, number) }
   person = copy @people[Int(move.person)]
   is_allowed = @records[number - 1].apply(move, task)
   expect is_allowed == goes_through(() => match move.deed {
@@ -126,7 +150,7 @@ fn Model.play(edit self, move: Move) {
     :correct => @lab.correct(person, number, task, move.mark)
     :replace => person.send(Server.sessions.replace(@lab.study, number))
     :cancel => person.send(Server.sessions.cancel(@lab.study, number))
-    :start => panic("it was handled above")
+    :start | :correct_code => panic("it was handled above")
   })
 }
 
@@ -162,6 +186,9 @@ fn Model.expect_same(self) {
   for index, record in @records {
     sheet = @lab.sheet(@lab.ben, index + 1)
     expect sheet.steps.all(step => step.mark == record.marks.get(step.task.id))
+    expect sheet.session.volunteer == record.code
+    expect record.code_corrections
+      == sheet.code_corrections.map(it => Text("{it.was} {it.now} {it.by}"))
     expect sheet.may_cancel
       == (not record.was_canceled and record.marks.all((_, mark) => mark is :skipped))
     expect record.corrections == sheet.corrections.map(it => {

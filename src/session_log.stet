@@ -108,7 +108,12 @@ fn corrections_of(db: State, study_id: Str, number: Int) -> List<ListedCorrectio
 pub data ListedCodeCorrection { key number: Int, was: Text, now: Text, by: Text, at: Moment }
 
 // Gives the oldest first.
-fn code_corrections_of(db: State, user: User, study_id: Str, number: Int) -> List<ListedCodeCorrection> {
+fn code_corrections_of(
+  db: State,
+  user: User,
+  study_id: Str,
+  number: Int,
+) -> List<ListedCodeCorrection> {
   rows = db.code_corrections.all().under((study_id, number)).to_list()
   rows.map(((key, saved)) => ListedCodeCorrection {
     number: key.2,

@@ -70,7 +70,12 @@ pub view CorrectCodeButton(study_id: Text, number: Int, saved: Text) {
 
   <button class="ghost" on.click={@is_correcting = true}>"Correct code"</button>
   if @is_correcting {
-    <CodeDialog study_id={study_id} number={number} saved={saved} on.close={@is_correcting = false}/>
+    <CodeDialog
+      study_id={study_id}
+      number={number}
+      saved={saved}
+      on.close={@is_correcting = false}
+    />
   }
 }
 

@@ -456,6 +456,30 @@ pub spec fn changes_no_result_quietly(before: State, after: State, tx: Tx) -> Bo
   }
 }
 
+// The harm that the rules about codes are there to prevent: a session's data is put under another
+// code with no trace, or by a stranger.
+pub spec fn changes_no_code_quietly(before: State, after: State, tx: Tx) -> Bool {
+  every key: (Text, Int) {
+    if before.sessions.row(key) is some(was) {
+      after.sessions.row(key) is some(now)
+        and if now.volunteer != was.volunteer {
+          (tx.role >= Role.manager.rank() or any id: TaskId {
+            before.tasks.row((key.0, id)) is some(task)
+              and task.owner_id == tx.user_id
+              and not task.is_withdrawn
+          })
+            and any count: Int {
+              before.code_corrections.row((key.0, key.1, count)) is none
+                and after.code_corrections.row((key.0, key.1, count)) is some(record)
+                and record.was == was.volunteer
+                and record.now == now.volunteer
+                and record.by == tx.user_id
+            }
+        }
+    }
+  }
+}
+
 pub proof fn a_new_server_is_sound() {
   claim spoils_no_task(State {}) and runs_each_task_once(State {})
   claim keeps_only_the_past(State {}) and marks_fit_their_orders(State {})

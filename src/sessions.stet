@@ -148,6 +148,24 @@ export mutation correct_code(
   seen: Seen<Text>,
   volunteer: Text,
 ) {
+  claim if succeeds {
+    (old db).sessions.row((study_id, number)) is some(saved)
+      and VolunteerCode.of(unicode.trim(volunteer)) is some(asked)
+      and db.sessions.row((study_id, number))
+        == Session { ..saved, volunteer: Private(study_id, asked) }
+  }
+
+  // Every count is worked out from the orders and the sessions.
+  claim identical(db, State {
+    ..old db,
+    sessions: db.sessions,
+    code_corrections: db.code_corrections,
+  })
+
+  claim every key: (Text, Int) {
+    key == (study_id, number) or identical(db.sessions.row(key), (old db).sessions.row(key))
+  }
+
   var session = access.session_to_edit(db, user, study_id, number)
   was = access.volunteer(db, user, session.volunteer) else panic("the team was checked")
   seen.check_unchanged(was)

@@ -1,5 +1,5 @@
 #!/usr/bin/env python3
-"""Saves data with two earlier versions, and goes on with today's version."""
+"""Saves data with three earlier versions, and goes on with today's version."""
 import contextlib
 import csv
 import http.cookiejar
@@ -11,7 +11,7 @@ import tempfile
 import urllib.request
 import uuid
 
-LAST_WITHOUT_PAST_DETAILS, LAST_WITHOUT_MARKS = "c8c7ab5", "5f04131"
+LAST_WITHOUT_PAST_DETAILS, LAST_WITHOUT_MARKS, LAST_WITH_FIXED_CODES = "c8c7ab5", "5f04131", "4621d5e"
 PROJECT = pathlib.Path(__file__).resolve().parents[1]
 PORT = os.environ.get("PORT", "8098")
 URL = f"http://127.0.0.1:{PORT}"
@@ -44,7 +44,7 @@ def serving(project, data):
             server.wait()
 
 
-def study_with_a_session(withdrawn):
+def study_with_a_session(withdrawn, volunteer="P1"):
     study = call("studies/create", details={"title": "Faces", "notes": ""})
     for details in [{"name": "Memory", "minutes": 5, "notes": ""}, RATINGS]:
         call("tasks/add", study_id=study, details=details)
@@ -53,7 +53,7 @@ def study_with_a_session(withdrawn):
         call("tasks/set_withdrawn", study_id=study, id=task, is_withdrawn=True)
     orders = call("orders/board", study_id=study)["orders"]
     call("releases/release_all", seen=[order["arrangement"] for order in orders])
-    call("sessions/start", study_id=study, volunteer="P1")
+    call("sessions/start", study_id=study, volunteer=volunteer)
     return study
 
 
@@ -113,3 +113,23 @@ with tempfile.TemporaryDirectory() as folder:
         assert statuses(study) == ["complete", "canceled"]
 
 print("Sessions that were saved without marks are open, and can be ended.")
+
+with tempfile.TemporaryDirectory() as folder:
+    with serving(checked_out(LAST_WITH_FIXED_CODES, folder), f"{folder}/data"):
+        study = study_with_a_session(withdrawn=[], volunteer="P17")
+        call("outcomes/end", study_id=study, number=1, rest="done")
+        step = {"study_id": study, "number": 1, "task": 0}
+        call("outcomes/correct", id=step, seen="done", mark="failed", reason="Crashed")
+        earlier_rows = downloaded_rows(study)
+
+    with serving(PROJECT, f"{folder}/data"):
+        call("sessions/correct_code", study_id=study, number=1, seen="P17", volunteer="P71")
+
+    with serving(PROJECT, f"{folder}/data"):
+        sheet = call("session_log/run_sheet", study_id=study, number=1)
+        assert [(it["was"], it["now"]) for it in sheet["corrections"]] == [("done", "failed")]
+        assert [(it["was"], it["now"]) for it in sheet["code_corrections"]] == [("P17", "P71")]
+        assert downloaded_rows(study)[1:] == [[row[0], "P71", *row[2:]] for row in earlier_rows[1:]]
+        assert call("sessions/start", study_id=study, volunteer="P17") == 2
+
+print("A code that was saved before codes could be corrected can be corrected too.")

@@ -128,6 +128,15 @@ def correct_and_replace_last(study):
     timed("sessions/replace", study_id=study, number=SESSIONS_TO_RUN)
 
 
+def correct_last_code(study, codes):
+    """These have no limit either. The last of `codes` follows each correction."""
+    for count in range(1000):
+        code = longest(24, SESSIONS_TO_RUN + count)
+        send = timed if count == 999 else call
+        send("sessions/correct_code", study_id=study, number=SESSIONS_TO_RUN, seen=codes[-1], volunteer=code)
+        codes[-1] = code
+
+
 def rename_tasks(study):
     for task in call("tasks/list", study_id=study):
         id, before = task["label"]["id"], task["details"]
@@ -192,6 +201,7 @@ try:
     codes = run_sessions(study)
     end_sessions(study)
     correct_and_replace_last(study)
+    correct_last_code(study, codes)
     rename_tasks(study)
     check_every_query(study)
     check_download(study, codes)

@@ -23,6 +23,11 @@ In an ended session, the tasks that weren't Skipped are numbered from 1. That gi
 
 Sessions that were saved by a version without marks are Open and unmarked, unless they were canceled, so they have no usable data until someone ends them. That version won't open the data again once this one has saved a session, so take a backup first.
 
+## A mistyped code
+Anyone on the team can press "Correct code" on the run sheet of a session that isn't canceled. The session then has the new code everywhere, and the mistyped one is free for its real volunteer. The sheet lists each correction, on paper too, so the team can always see the earlier code. A file that was downloaded before then still has it, so download again.
+
+A code that another session has is refused, unless that session was canceled. So to mend two codes that were swapped, first correct one of them to a spare code. Sessions that were saved by a version without this can be corrected too. That version won't open the data again once a code has been corrected, so take a backup first.
+
 ## The download
 "Download for analysis", on a study's Sessions screen, gives a CSV in UTF-8 with a row for each task of each session that wasn't canceled. A program that reads it gets each volunteer's code as the session log shows it, and each task's name as it was when that session started. So a task that was renamed has more than one name in the file, and its `letter` is what identifies it. `position` and `follows` go by the session's order, and the last four columns say how it went:
 - `outcome` is done, failed, skipped, or blank if the task is unmarked.
@@ -48,8 +53,9 @@ The proofs take the word of Stet's store for what a table does, and of its sign-
 - Only a manager can create, change or delete a study, add, delete, rearrange, plan or release an order, or set someone else's name. A researcher's task can still join an order or leave it, and it's only tested that one that joins goes last.
 - A researcher's change takes an order back only if a restriction then bars its sequence, or if a task joins or leaves its study.
 - A study that has had a task is never deleted, and an order's number is never given out again.
-- Only a study's team starts, marks, ends or cancels its sessions. A session is filed under the study that its order and its volunteer's code belong to.
-- A session is never removed, and its order, its volunteer, and who started it and when never change. One that has ended never reopens, and one that's canceled never changes at all.
+- Only a study's team starts, marks, ends or cancels its sessions, or corrects their codes. A session is filed under the study that its order and its volunteer's code belong to.
+- A session is never removed, and its order, and who started it and when never change. One that has ended never reopens, and one that's canceled never changes at all.
+- A session's code changes only with a new correction, which truly gives the earlier code, the new one, who and when. Nothing else about that session changes with it, and no such correction is ever altered or lost.
 - No session with a task marked Done or Failed is canceled.
 - Only a session's own tasks have marks. Ending it makes each unmarked one Done or Skipped, and overwrites no mark.
 - Once a session has ended, a mark changes only with a new correction by that task's researcher or a manager, which truly gives the earlier mark, the new one, who and when. No mark is then cleared, and no correction is ever altered or lost.
@@ -64,6 +70,7 @@ Each is checked on every save too. They say what a change can't do. So it's only
 - **The counts.** The reply to the page has one row for each task that's in the study. In "All planned" and "Run so far", each count of a position or a neighbor is the sum of the sessions, planned or run, of the study's saved orders that have it. The percentages, the cells that restrictions rule out, the warnings and the grids on the screen are only tested.
 - **The usable data.** Each count is of the study's ended sessions, apart from canceled ones, in which that task is Done and had that actual position or neighbor. The tasks' totals, which the page adds up, and the download's columns are only tested.
 - **Marks.** A mark or a correction that goes through saves the mark that was asked for, and changes no other in that session. An ending gives the unmarked tasks the mark that was chosen. A run sheet has the saved marks, and if it says Complete or Incomplete, it's Complete just when they're all Done. The rest of a session's status, the log, and that a correction's reason is saved and listed are only tested.
+- **A code's correction.** If it goes through, the session has the code that was typed, without the spaces around it. Apart from the correction's own record, it changes no other session and none of the rows that the counts come from. Which corrections are refused for their code or a stale screen, the sheet's list of them, and that the log and the download show the new code are only tested.
 - **The suggestion.** It's in one of the study's drafts, and breaks no restriction that's in force and that the order kept. It lowers the unevenness of the planned positions, and no other such swap lowers it more. If there's no suggestion, no such swap would lower it. Accepting one, if it goes through, swaps just those two tasks, and leaves the saved orders more even. The tie between equal swaps, the percentages beside a suggestion, and the reason that's given when there's none are only tested.
 - **The next order.** `next_order` finds one whenever a released order has a place left. It's the one that's furthest behind its plan, which means the least (run + ½) / planned, and the lowest number in a tie. A session that starts is given that order, and its run sheet has that order's tasks in their sequence. Drawing the sheet is only tested.
 - **What a session keeps.** When it starts, the details that are saved for it are its tasks' details of that moment. Finding them again, for its run sheet and the download, is only tested, against copies taken at each start.
@@ -71,15 +78,15 @@ Each is checked on every save too. They say what a change can't do. So it's only
 - **The checks on a release** refuse an order only if it has fewer than two tasks, it breaks a restriction, or its study is waiting for such a check. The refusals' words, and which orders the page offers to release, are only tested.
 
 ### For volunteers' codes
-- Apart from the indexes that spot a repeated code, only one function opens a stored code, and it does so just for the managers and the researchers who have a task in that study.
-- Anyone else who asks for that study's log, a run sheet or the download, or tries to start, mark, end, correct or cancel one of its sessions, is refused in the same words whatever sessions there are. That covers the calls that are listed in src/privacy.stet, and not how long they take.
+- Apart from the indexes that spot a repeated code, only one function opens a stored code, whether it's a session's or in a correction, and it does so just for the managers and the researchers who have a task in that study.
+- Anyone else who asks for that study's log, a run sheet or the download, or tries to start, mark, end or cancel one of its sessions, or to correct a mark or a code, is refused in the same words whatever sessions there are. That covers the calls that are listed in src/privacy.stet, and not how long they take.
 
 Code could still learn of a code by searching those indexes, or by comparing a stored one with a guess. That no other call does so is only tested, by playing a scene with two different codes and comparing all that an outsider is sent. That no other call shows an open session's marks or a correction's reason is tested in the same way.
 
 ## What's only checked or tested
-These are only checked on every save: no order has more sessions holding places than are planned, and no volunteer has two sessions in a study that aren't canceled, even under codes that differ in case or width. That a session is also refused for a code with another kind of dash, more spaces or an invisible character is only tested, on drawn spellings.
+These are only checked on every save: no order has more sessions holding places than are planned, and no volunteer has two sessions in a study that aren't canceled, even under codes that differ in case or width. That a session or a correction is also refused for a code with another kind of dash, more spaces or an invisible character is only tested, on drawn spellings for a session and a few for a correction.
 
-Everything else is tested, including all of the page. The counts, the swaps and the cells that restrictions rule out are compared with slow versions that try everything. Drawn marks, endings, corrections, replacements and cancellations are played on the server and on a plain model, which have to agree on what's refused, the log, the run sheets, the usable data and the download. The download is read back with drawn codes and names, to see that only a formula is changed and that none is left to run. That goes by how spreadsheets are known to read a cell, and no test opens one. Scenes cover stale screens, races, lost replies, restarts, strangers, who may give out roles, and that work on one study changes nothing in another. slow/fullest_study.sh, which the gate doesn't run, starts and ends all 59,940 sessions of the largest study on the built server, and then tries every query and the whole download. slow/upgrade.py, also outside the gate, builds the last version that kept no past details, and checks that this one opens its data, empty orders included, and keeps its sessions' words. It does the same with the last version that had no marks, and ends one of its sessions. A built set of orders is tested to keep the restrictions, and to be perfectly even when there are none. With restrictions it comes from a search, so a more even set may exist.
+Everything else is tested, including all of the page. The counts, the swaps and the cells that restrictions rule out are compared with slow versions that try everything. Drawn marks, endings, corrections of marks and codes, replacements and cancellations are played on the server and on a plain model, which have to agree on what's refused, the log, the run sheets, the usable data and the download. The download is read back with drawn codes and names, to see that only a formula is changed and that none is left to run. That goes by how spreadsheets are known to read a cell, and no test opens one. Scenes cover stale screens, races, lost replies, restarts, strangers, who may give out roles, and that work on one study changes nothing in another. slow/fullest_study.sh, which the gate doesn't run, starts and ends all 59,940 sessions of the largest study on the built server, and then tries every query and the whole download. slow/upgrade.py, also outside the gate, builds the last version that kept no past details, and checks that this one opens its data, empty orders included, and keeps its sessions' words. It does the same with the last version that had no marks, and ends one of its sessions, and with the last whose codes were fixed, and corrects one. A built set of orders is tested to keep the restrictions, and to be perfectly even when there are none. With restrictions it comes from a search, so a more even set may exist.
 
 ## Parts that were left out
 - The two grids of counts are plain tables, and not extra/data_table. They're matrices with a heading on each row, whose rows and columns have to stay in the same order, so there's nothing to sort, filter or turn into cards. The session log uses it. A run sheet's tasks and corrections are lists, since each has one fixed order.

@@ -40,53 +40,58 @@ There are three limits:
 - **A spreadsheet that opens the file directly may show 001 as 1,** or 3-1 as a date. So import the file, and set the `volunteer` column to text, and `task` too if a name looks like a number or a date. Do the same in R or pandas, which also guess a column's type.
 
 ## What's proved
-The proofs take the word of Stet's store for what a table does, and of its sign-in for who is calling. They say nothing of a call that panics.
+The proofs are about the server. They trust Stet's store to keep the data and its sign-in to say who is calling, and they say nothing of a call that crashes. The page is only tested, so nothing proves that a tap reaches the server, or that a screen shows what the server sent.
 
-### For every mutation, including any that's added later
+A study's *team* is the managers, and the researchers who have a task in it. Anyone in the lab can join it by adding a task, until testing begins with the first session.
+
+### For every change to the data, including any kind that's added later
+These say what can't happen, and each is checked on every save too. It's only tested that a valid request is accepted. That it saves what was asked for is only tested as well, unless the next list says otherwise. For example, it isn't proved that a new session has the code that was typed.
+
 - No released order has a barred task anywhere before the task that barred it.
-- Until testing begins, no order is released while a task in its study bars a withdrawn task and is waiting for its researcher's check. A task is waiting if another in the study has a revision that isn't saved as checked. That a change of notes makes a new revision, and what a confirmation saves, are only tested.
+- Until testing begins, no order is released while a task in its study bars a withdrawn task and is waiting for its researcher's check. That a change of notes makes a check due, and that confirming clears it, are only tested.
 - No change releases an order that has fewer than two tasks. One that an earlier version released stays released.
-- Only a task's researcher can add or lift a restriction on it. A task is never removed or handed to someone else, and all that a manager can do to another's is withdraw it.
+- Only a task's researcher can add or lift a restriction on it. It isn't proved that their own other changes, such as editing the task, leave its restrictions in place.
+- A task is never removed or handed to someone else, and all that a manager can do to another's is withdraw it.
 - Every order has each task that's in its study exactly once, and no other.
-- A session only starts on a released order, and marks it as used. Nothing else marks one.
-- A used order is never deleted, and its sequence never changes. Nor does an order's while it stays released.
-- Only a manager can create, change or delete a study, add, delete, rearrange, plan or release an order, or set someone else's name. A researcher's task can still join an order or leave it, and it's only tested that one that joins goes last.
-- A researcher's change takes an order back only if a restriction then bars its sequence, or if a task joins or leaves its study.
+- A session only starts on a released order, which is then used. Nothing else makes an order used.
+- A used order is never deleted, and its sequence never changes. A released order has to be taken back before it's rearranged or deleted.
+- Only a manager can create, change or delete a study, add, delete, rearrange, plan or release an order, or set someone else's name. A researcher's task can still join an order or leave it. That it joins in last place is only tested.
+- A researcher's change takes an order back only if the order then breaks a restriction, or if a task joins or leaves its study.
 - A study that has had a task is never deleted, and an order's number is never given out again.
-- Only a study's team starts, marks, ends or cancels its sessions, or corrects their codes. A session is filed under the study that its order and its volunteer's code belong to.
-- A session is never removed, and its order, and who started it and when never change. One that has ended never reopens, and one that's canceled never changes at all.
+- Only a study's team starts, marks, ends or cancels its sessions, or corrects their codes. A session, its order and its volunteer's code all belong to the same study.
+- A session is never removed, and always keeps its order, who started it and when. One that has ended never reopens, and one that's canceled never changes at all.
 - A session's code changes only with a new correction, which truly gives the earlier code, the new one, who and when. Nothing else about that session changes with it, and no such correction is ever altered or lost.
-- No session with a task marked Done or Failed is canceled.
-- Only a session's own tasks have marks. Ending it makes each unmarked one Done or Skipped, and overwrites no mark.
+- No session is canceled while it has a task marked Done or Failed. Anyone on the team can clear an open session's marks first, which leaves no record.
+- Only a session's own tasks have marks. Ending it makes each unmarked one Done or Skipped, and overwrites no saved mark. A mark that was tapped but never reached the server counts as unmarked (see REVIEWS.md).
 - Once a session has ended, a mark changes only with a new correction by that task's researcher or a manager, which truly gives the earlier mark, the new one, who and when. No mark is then cleared, and no correction is ever altered or lost.
-- Only a manager replaces a session, and only one that has ended with a task that isn't Done. It stays replaced.
+- Only a manager replaces a session, and only one that has ended with a task that isn't Done. It never gets its place back. The team can still cancel it if all its tasks are Skipped, which frees its code and drops its rows from the download.
 - An order's count of sessions run matches its sessions that are neither replaced nor canceled, so each gives up its place at most once.
 - No change alters the tasks' names, minutes or notes that are saved for a session that has started.
-- No entry in the history is changed or removed. What an entry says is only tested.
+- No entry in the history is changed or removed. That a change gets an entry, and what that says, are only tested.
 
-Each is checked on every save too. They say what a change can't do. So it's only tested that a valid request is accepted and, unless it's listed below, that it saves what was asked for. They start from an empty server. Of rows that another release saved, a start checks the rules in `State.invariants`.
+The proofs begin from an empty server. Data that an earlier version saved is checked when this one opens it, but only against the few rules in `State.invariants`, in src/state.stet.
 
 ### For what the server works out
-- **The counts.** The reply to the page has one row for each task that's in the study. In "All planned" and "Run so far", each count of a position or a neighbor is the sum of the sessions, planned or run, of the study's saved orders that have it. The percentages, the cells that restrictions rule out, the warnings and the grids on the screen are only tested.
+- **The counts.** There's one row for each task that's in the study. In "All planned" and "Run so far", each cell adds up the sessions, planned or run, of the orders that give its task that position or neighbor. The percentages, the cells that restrictions rule out and the warnings are only tested.
 - **The usable data.** Each count is of the study's ended sessions, apart from canceled ones, in which that task is Done and had that actual position or neighbor. The tasks' totals, which the page adds up, and the download's columns are only tested.
-- **Marks.** A mark or a correction that goes through saves the mark that was asked for, and changes no other in that session. An ending gives the unmarked tasks the mark that was chosen. A run sheet has the saved marks, and if it says Complete or Incomplete, it's Complete just when they're all Done. The rest of a session's status, the log, and that a correction's reason is saved and listed are only tested.
-- **A code's correction.** If it goes through, the session has the code that was typed, without the spaces around it. Apart from the correction's own record, it changes no other session and none of the rows that the counts come from. Which corrections are refused for their code or a stale screen, the sheet's list of them, and that the log and the download show the new code are only tested.
-- **The suggestion.** It's in one of the study's drafts, and breaks no restriction that's in force and that the order kept. It lowers the unevenness of the planned positions, and no other such swap lowers it more. If there's no suggestion, no such swap would lower it. Accepting one, if it goes through, swaps just those two tasks, and leaves the saved orders more even. The tie between equal swaps, the percentages beside a suggestion, and the reason that's given when there's none are only tested.
-- **The next order.** `next_order` finds one whenever a released order has a place left. It's the one that's furthest behind its plan, which means the least (run + ½) / planned, and the lowest number in a tie. A session that starts is given that order, and its run sheet has that order's tasks in their sequence. Drawing the sheet is only tested.
-- **What a session keeps.** When it starts, the details that are saved for it are its tasks' details of that moment. Finding them again, for its run sheet and the download, is only tested, against copies taken at each start.
+- **Marks.** A mark or a correction that goes through saves the mark that was asked for, and changes no other in that session. An ending gives the unmarked tasks the mark that was chosen. A run sheet has the saved marks. It says Complete only if they're all Done, and Incomplete only if they aren't. The rest of a session's status, the log, and that a correction's reason is saved and listed are only tested.
+- **A code's correction.** If it goes through, the session has the code that was typed, without the spaces around it. No other session changes, and no count. Three things are only tested: the refusals for a bad code, a taken one or a stale screen; the sheet's list of corrections; and that the log and the download show the new code.
+- **The suggestion.** It's in one of the study's drafts, and breaks no restriction that's in force and that the order kept. It makes the planned positions more even, and no other such swap does more. If there's no suggestion, no such swap would help. Accepting one, if it goes through, swaps just those two tasks, and leaves the saved orders more even. The tie between equal swaps, the percentages beside a suggestion, and the reason that's given when there's none are only tested.
+- **The next order.** There is one whenever a released order has a place left. It's the one that's furthest behind its plan, which means the least (run + ½) / planned, and the lowest number in a tie. A session that starts is given that order, and its run sheet has that order's tasks in their sequence.
+- **What a session keeps.** When it starts, its tasks' names, minutes and notes are on record as they are then. That its run sheet and the download look up the right ones is only tested.
 - **Restrictions.** If adding some goes through, each is saved, and none that was there is lost. Lifting one removes just that one.
-- **The checks on a release** refuse an order only if it has fewer than two tasks, it breaks a restriction, or its study is waiting for such a check. The refusals' words, and which orders the page offers to release, are only tested.
+- **The checks on a release** refuse an order only if it has fewer than two tasks, it breaks a restriction, or its study is waiting for a researcher's check, as above. It's only tested that a release from a stale screen is refused too, and that each refusal gives the right reason.
 
 ### For volunteers' codes
-- Apart from the indexes that spot a repeated code, only one function opens a stored code, whether it's a session's or in a correction, and it does so just for the managers and the researchers who have a task in that study.
+- Only one function reads out saved codes, including those from before a correction, and it does so just for that study's team.
 - Anyone else who asks for that study's log, a run sheet or the download, or tries to start, mark, end or cancel one of its sessions, or to correct a mark or a code, is refused in the same words whatever sessions there are. That covers the calls that are listed in src/privacy.stet, and not how long they take.
 
-Code could still learn of a code by searching those indexes, or by comparing a stored one with a guess. That no other call does so is only tested, by playing a scene with two different codes and comparing all that an outsider is sent. That no other call shows an open session's marks or a correction's reason is tested in the same way.
+That doesn't prove that a code can't leak. A slip could still copy one to where everyone sees it, such as the history, or give one away through the search for repeated codes or by confirming a guess. That none does is only tested, by playing a scene with two different codes and comparing all that an outsider is sent. An open session's marks and a correction's reason are tested in the same way.
 
 ## What's only checked or tested
-These are only checked on every save: no order has more sessions holding places than are planned, and no volunteer has two sessions in a study that aren't canceled, even under codes that differ in case or width. That a session or a correction is also refused for a code with another kind of dash, more spaces or an invisible character is only tested, on drawn spellings for a session and a few for a correction.
+These are only checked on every save: no order has more sessions holding places than are planned, and no two of a study's sessions have the same code, whatever its case or width, unless one was canceled. The app knows a volunteer only by their code, so someone can sit twice under two codes. That a session or a correction is also refused for a code with another kind of dash, more spaces or an invisible character is only tested, on drawn spellings for a session and a few for a correction.
 
-Everything else is tested, including all of the page. The counts, the swaps and the cells that restrictions rule out are compared with slow versions that try everything. Drawn marks, endings, corrections of marks and codes, replacements and cancellations are played on the server and on a plain model, which have to agree on what's refused, the log, the run sheets, the usable data and the download. The download is read back with drawn codes and names, to see that only a formula is changed and that none is left to run. That goes by how spreadsheets are known to read a cell, and no test opens one. Scenes cover stale screens, races, lost replies, restarts, strangers, who may give out roles, and that work on one study changes nothing in another. slow/fullest_study.sh, which the gate doesn't run, starts and ends all 59,940 sessions of the largest study on the built server, and then tries every query and the whole download. slow/upgrade.py, also outside the gate, builds the last version that kept no past details, and checks that this one opens its data, empty orders included, and keeps its sessions' words. It does the same with the last version that had no marks, and ends one of its sessions, and with the last whose codes were fixed, and corrects one. A built set of orders is tested to keep the restrictions, and to be perfectly even when there are none. With restrictions it comes from a search, so a more even set may exist.
+Everything else is tested, including all of the page. The counts, the swaps and the cells that restrictions rule out are compared with slow versions that try everything. Drawn marks, endings, corrections of marks and codes, replacements and cancellations are played on the server and on a plain model, which have to agree on what's refused, the log, the run sheets, the usable data and the download. The download is read back with drawn codes and names, to see that only a formula is changed and that none is left to run. That goes by how spreadsheets are known to read a cell, and no test opens one. Scenes cover stale screens, races, lost replies, restarts, strangers, who may give out roles, and that work on one study changes nothing in another. slow/fullest_study.sh, which the gate doesn't run, starts and ends all 59,940 sessions of the largest study on the built server, and then tries every query and the whole download. slow/upgrade.py, also outside the gate, builds the last version that kept no past details, and checks that this one opens its data, empty orders included, and keeps its sessions' words. It does the same with the last version that had no marks, and ends one of its sessions, and with the last whose codes were fixed, and corrects one. A built set of orders is tested to keep the restrictions, and a full square to be perfectly even when there are none. With restrictions it comes from a search, so a more even set may exist.
 
 ## Parts that were left out
 - The two grids of counts are plain tables, and not extra/data_table. They're matrices with a heading on each row, whose rows and columns have to stay in the same order, so there's nothing to sort, filter or turn into cards. The session log uses it. A run sheet's tasks and corrections are lists, since each has one fixed order.

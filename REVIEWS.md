@@ -36,3 +36,56 @@ Each of these was seen. None breaks a written rule, and several look deliberate,
 5. **`P〜1` and `P～1` count as two volunteers,** though Japanese keyboards give either for the same key.
 6. **A download of over 500 sessions isn't of one moment.** If a code is moved from an early session to a late one between two of its parts, the file has that code on both.
 7. **Someone outside the team can tell how a session went,** by comparing "Usable data" before and after it ends, as README.md says.
+
+## 2027-01-09, at b97e198
+A second look at the same code, where the first didn't go. Two more bugs were found, and the one above is still there.
+
+### What was tried
+All of it ran on the built server, by its calls or in Chromium.
+- **Upgrades:** 25 drawn studies saved by each of four earlier versions, with look-alike codes among them. Nothing was lost going forward, back or forward again. Each earlier version refuses data that it can't keep.
+- **Accounts and mail:** a manager acting on a higher role's invitation, links that were used, withdrawn or disabled, two admins demoting each other at once, and ADMIN_EMAIL naming an existing account. Also a relay that refuses one address, or is busy until after a restart.
+- **Forms:** the restriction picker, Japanese input, wide digits, an edit that clashes or whose task is withdrawn, a sign-in that ends under a mark, and signing out with a second tab open.
+- **The other screens:** markup in names, bad addresses, the log's filters and Tokyo's time, the downloaded file's first bytes, and a run sheet that prints on six pages. Orders opens in 3 seconds with 9,706 broken restrictions on it.
+- **Calls:** every space and control character as a code, another study's download cursor, another person's idempotency key, the history's page edges, sets built an order at a time or on top of another, and a list of 404 studies.
+
+Backups weren't tried, since `stet deploy docker` doesn't run here. Nor was a real spreadsheet, since there's none.
+
+### Bug 1: a task that's typed into a restriction is left out with no warning, and can then run first
+**Input.** A study has Memory (Aoi's), Ratings and Gaze. Its released order is Gaze, Memory, Ratings. Aoi presses "Add a restriction" on Memory, and its field says "Choose tasks, or type a name".
+1. She types Ratings and presses Enter, which chooses it.
+2. She types Gaze, tabs to Reason and fills that in. The field still shows both Ratings and Gaze.
+3. She presses "Add restriction".
+
+**The right answer.** Either both tasks are barred and the order is taken back, or the dialog stays open and says that Gaze hasn't been chosen. She named Gaze under "Tasks that mustn't come before it", in the way that the field invites. The dialog does stay open, with "Choose at least one task", if Gaze is all that she typed.
+
+**What it did.** The dialog closed with no message, and only Ratings was barred. The order stayed released, and the next volunteer got Gaze before Memory, with no warning on the run sheet. The only sign is that Memory's card lists one task and not two.
+
+It also happened with a click straight on the button, and with a misspelled name and Enter, which sent the form. With Japanese input it happened even though Enter was pressed after 視線, since that Enter only ends the conversion. In this scene, the dialog closes and the order stays released:
+
+    stet eval src/restrictions.stet <<'END'
+    play(() => { lab = lab_with_tasks(); id = lab.add_order([d, a, b, c]); lab.release(id); tab = lab.open(lab.aoi); box = "Tasks that mustn't come before it"; tab.click("Add a restriction to Memory"); tab.type(box, "Ratings"); tab.press("enter"); tab.type(box, "Emotion"); tab.click("Add restriction"); expect tab.is_visible(box) or not lab.order(id).is_released })
+    END
+
+### Bug 2: after an outage, an order is released in a sequence that wasn't the one on the screen
+**Input.** Order 1 is a draft, ABC, and the manager has the Orders screen open.
+1. Her network drops. She moves A one place to the right, and the card shows BAC.
+2. 20 seconds later, with BAC still showing, she presses Release.
+3. The network comes back 40 seconds after the move. She presses nothing more.
+
+**The right answer.** Either BAC is released, or nothing is. She never asked to release ABC, and README.md says that a release from a stale screen is refused.
+
+**What it did.** It dropped the move and released ABC. The card went back to ABC, and the only notice was "The server can't be reached. Please try again.", although the release had gone through. A session then started on ABC, after which the order could never be changed.
+
+It also happened with the release and the network's return at 5 and 33 seconds. At 5 and 50 neither was saved. At 12 and 20, or on a working network with 1.5 seconds of delay, the move was saved and the release was refused as "changed since you saw it", although the change was her own. In this scene, the last `expect` fails, with ABCD released:
+
+    stet eval src/orders.stet <<'END'
+    play(() => { lab = lab_with_tasks(); id = lab.add_order([a, b, c, d]); tab = lab.open(lab.mori, "/orders"); tab.set_network(:offline); tab.press_in(css("#order-1 li:first-child button"), "enter"); tab.press("right"); tab.press("enter"); wait(20s); expect letters_of(tab, 1) == "BACD"; tab.click("Release order 1"); wait(20s); tab.set_network(:ok); wait(1m); expect not lab.order(id).is_released or letters_of(tab, 1) == "BACD" })
+    END
+
+This is like the first review's bug, but mending only the ending would leave it. Canceling has the gap too. With the same timing, "Cancel session" was still offered while Done showed as pressed, and the session was canceled with every task unmarked.
+
+### For the owner to decide
+Each of these was seen, and none breaks a written rule.
+1. **Only a session's own run sheet says that it broke a later restriction.** A session runs BA, and A's researcher then bars B for showing the same faces. The log still says Complete, "Usable data" still counts A, and the download doesn't change. Should the log or the download point out such sessions?
+2. **Orders that are added with 0 sessions can all be the same.** "Add an order" copies the last order's number of sessions. In a study whose one order had 0, three presses gave three more copies of ABCD, since orders with 0 sessions aren't counted when another is built.
+3. **An invitation that can't be delivered looks as if it was sent.** An address that the relay refuses, or one with a full-width letter such as `ｙ@example.com`, is accepted. Only the server's log says that the mail was given up on.

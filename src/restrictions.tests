@@ -1,8 +1,9 @@
-import test_tabs { becomes_true, css, role }
+import test_tabs { becomes_true, BrowserTab, css, role }
 import server/scenarios
 import ./account { signed_in }
-import ./lab { a, b, c, d, lab_with_tasks }
+import ./lab { a, b, c, d, Lab, lab_with_tasks, lab_with_two_tasks }
 import ./main { play }
+import ./people { invited }
 
 test "a researcher bars two tasks, and lifts one restriction" with scenarios, test_tabs {
   play(() => {
@@ -27,6 +28,47 @@ test "a researcher bars two tasks, and lifts one restriction" with scenarios, te
     aoi.click("Let Ratings come before Memory")
     aoi.click("Lift restriction")
     expect aoi.texts(barred) == ["Emotion"]
+  })
+}
+
+const picker = "Tasks that mustn't come before it"
+const not_chosen = "Choose that task from the list, or remove the text."
+
+fn choose(tab: BrowserTab, name: Str) {
+  tab.type(picker, name)
+  tab.click(css("[role=option]", showing: name))
+}
+
+fn Lab.barred_names(self) -> List<Text> {
+  @aoi.send(Server.restrictions.list(@study)).map(it => Text(it.barred.name))
+}
+
+test "a task that's typed and not chosen stops the restriction, until it's chosen or removed"
+    with scenarios, test_tabs {
+  // The Enter that ends a Japanese conversion leaves just the text in the field.
+  (name, typed, is_sent_by_enter) =
+    each(("Gaze", "Gaze", false), ("Gaze", "Gzae", true), ("視線", "視線", false))
+  is_then_chosen = each(true, false)
+  play(() => {
+    lab = lab_with_two_tasks()
+    _ = lab.add_task(invited("cho").0, name)
+    id = lab.add_order([c, a, b])
+    lab.release(id)
+    tab = lab.open(lab.aoi)
+    tab.click("Add a restriction to Memory")
+    choose(tab, "Ratings")
+    tab.type(picker, typed)
+    tab.type("Reason", "Same faces")
+    if is_sent_by_enter { tab.press_in(picker, "enter") } else { tab.click("Add restriction") }
+
+    expect lab.barred_names().is_empty() and lab.order(id).is_released
+    expect tab.is_visible(not_chosen) and tab.has_text(css("dialog[open]"), "B · Ratings")
+    expect tab.value(picker) == typed and tab.value("Reason") == "Same faces"
+
+    if is_then_chosen { choose(tab, name) } else { tab.type(picker, "") }
+    tab.click("Add restriction")
+    expect lab.barred_names().join(" ") == if is_then_chosen { "Ratings {name}" } else { "Ratings" }
+    expect lab.order(id).is_released != is_then_chosen and tab.count(css("dialog[open]")) == 0
   })
 }
 

@@ -1,4 +1,4 @@
-import test_tabs { becomes_true, BrowserTab, css, role }
+import test_tabs { becomes_true, BrowserTab, css, role, wait }
 import server/scenarios
 import ./account { signed_in }
 import ./lab { a, b, c, d, Lab, lab_with_tasks, lab_with_two_tasks }
@@ -69,6 +69,53 @@ test "a task that's typed and not chosen stops the restriction, until it's chose
     tab.click("Add restriction")
     expect lab.barred_names().join(" ") == if is_then_chosen { "Ratings {name}" } else { "Ratings" }
     expect lab.order(id).is_released != is_then_chosen and tab.count(css("dialog[open]")) == 0
+  })
+}
+
+type Gesture = write | choose | enter | down | backspace | leave | submit
+
+const others: [Str] = ["Ratings", "Gaze", "Emotion"]
+const writings: [Str] = ["", " ", "\u{3000}", "Gaze", "ti", "Gzae", "視線", "Memory", " x "]
+
+// The tasks that are in the field as chips, each of which has a button to remove it.
+fn chips_in(tab: BrowserTab) -> List<Text> {
+  others
+    .filter(name => tab.count(css("fieldset [aria-label$='{name}']")) > 0)
+    .map(name => Text(name))
+}
+
+test "whatever is done in the dialog, it bars just what its field shows, or nothing" (
+  rounds: [[(Gesture, u8); 4]; 20],
+) with scenarios, test_tabs {
+  set_time_limit(120s)
+  gestures = rounds.flat_map(it => [(Gesture.choose, it[0].1), it[1], it[2], it[3], (:submit, 0)])
+  play(() => {
+    lab = lab_with_tasks()
+    tab = lab.open(lab.aoi)
+    for (gesture, pick) in gestures {
+      if tab.count(css("dialog[open]")) == 0 { tab.click("Add a restriction to Memory") }
+      (chips, typed) = (chips_in(tab), tab.value(picker))
+      name = others[Int(pick) % others.size]
+      match gesture {
+        :write => tab.type(picker, writings[Int(pick) % writings.size])
+        :choose => if not chips.has(name) { choose(tab, name) }
+        :enter | :down | :backspace => tab.press_in(picker, gesture.name)
+        :leave => tab.focus("Reason")
+        :submit => tab.click("Add restriction")
+      }
+
+      saved = lab.barred_names()
+      is_whole = typed.is_blank() and not chips.is_empty()
+      if gesture is :submit { expect saved.is_empty() != is_whole }
+      if saved.is_empty() {
+        expect tab.count(css("dialog[open]")) == 1
+        continue
+      }
+
+      expect is_whole and saved == chips
+      for task in [b, c, d] { lab.aoi.send(Server.restrictions.lift(lab.study, a, task)) }
+      wait(2s)
+    }
   })
 }
 

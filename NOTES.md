@@ -62,6 +62,9 @@ Counts:
 - A suggested swap makes the positions more even, only touches a draft, and never breaks a
   restriction that the order kept.
 
+What's saved is what the screen showed:
+- "Add restriction" bars every task that its field shows, or saves nothing.
+
 The download:
 - A volunteer's code is the code in the session log, and a task's name is as its researcher had written
   it when that session started, unless it could run as a formula.
@@ -77,6 +80,8 @@ The download:
   restrictions, and those against it, lie dormant meanwhile and come back with it.
 - A task that joins goes last in every order. When one joins or leaves, every released order goes
   back to draft.
+- While a restriction's field has typed text that hasn't been chosen, other than spaces, its dialog stays
+  open and says to choose that task or remove the text. It never guesses which task was meant.
 - Restrictions that contradict each other are accepted, and shown with who can lift them. No order can
   be released until one is lifted.
 - The button that releases several orders counts only those that can be released, and leaves out a used

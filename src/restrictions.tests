@@ -1,3 +1,4 @@
+import random
 import test_tabs { becomes_true, BrowserTab, css, role, wait }
 import server/scenarios
 import ./account { signed_in }
@@ -84,20 +85,26 @@ fn chips_in(tab: BrowserTab) -> List<Text> {
     .map(name => Text(name))
 }
 
-test "whatever is done in the dialog, it bars just what its field shows, or nothing" (
-  rounds: [[(Gesture, u8); 4]; 20],
-) with scenarios, test_tabs {
+// This needs Chromium, which is too slow for the 200 runs that a test with parameters gets.
+test "whatever is done in the dialog, it bars just what its field shows, or nothing"
+    with scenarios, test_tabs {
   set_time_limit(120s)
-  gestures = rounds.flat_map(it => [(Gesture.choose, it[0].1), it[1], it[2], it[3], (:submit, 0)])
+  var rng = random.new(each(0..8))
+  gestures = List.filled_by(50, index => match index % 5 {
+    0 => Gesture.choose
+    4 => Gesture.submit
+    else => Gesture.all[rng.below(Gesture.all.size)]
+  })
+
   play(() => {
     lab = lab_with_tasks()
     tab = lab.open(lab.aoi)
-    for (gesture, pick) in gestures {
+    for gesture in gestures {
       if tab.count(css("dialog[open]")) == 0 { tab.click("Add a restriction to Memory") }
       (chips, typed) = (chips_in(tab), tab.value(picker))
-      name = others[Int(pick) % others.size]
+      name = others[rng.below(others.size)]
       match gesture {
-        :write => tab.type(picker, writings[Int(pick) % writings.size])
+        :write => tab.type(picker, writings[rng.below(writings.size)])
         :choose => if not chips.has(name) { choose(tab, name) }
         :enter | :down | :backspace => tab.press_in(picker, gesture.name)
         :leave => tab.focus("Reason")

@@ -1,4 +1,5 @@
 // Restrictions as they're shown on a task's card and on an order, and the dialog that adds more.
+import calls
 import icons { Icon }
 import text_search
 import widgets/combobox { Option }
@@ -111,6 +112,11 @@ view RestrictionDialog(study_id: Text, task: TaskLabel, others: List<TaskLabel>,
     // allow(unchecked-edit): it only adds, and `others` leaves out the tasks that are barred already.
     <form
       on.submit={
+        // The form has only the chips, so a name that's just typed would be left out.
+        if not @search.is_blank() {
+          fail calls.invalid("Choose that task from the list, or remove the text.", field: "barred")
+        }
+
         await Server.restrictions.add(study_id, task.id, form)
         on.close()
       }

@@ -184,6 +184,21 @@ pub fn letters_of(tab: BrowserTab, number: Int) -> Text {
   tab.texts(css("#order-{number} .sequence .letter")).join("")
 }
 
+// Presses each button in turn for as long as the page allows, and says whether it allowed them all.
+pub fn try_to_press(tab: BrowserTab, buttons: [Str]) -> Bool {
+  for button in buttons {
+    if not tab.is_visible(button) or tab.is_disabled(button) { return false }
+    tab.click(button)
+  }
+
+  true
+}
+
+// Whether an error's toast has these words.
+pub fn has_notice(tab: BrowserTab, words: Str) -> Bool {
+  tab.texts(css("[data-kind=error]")).any(text => text.contains(words))
+}
+
 // `screen` is what follows the study's address, such as "/orders".
 pub fn Lab.open(self, person: TestClient, screen: Str = "") -> BrowserTab {
   person.open_tab("/studies/{@study}{screen}")

@@ -199,6 +199,12 @@ pub fn has_notice(tab: BrowserTab, words: Str) -> Bool {
   tab.texts(css("[data-kind=error]")).any(text => text.contains(words))
 }
 
+pub fn dismiss_notice(tab: BrowserTab, words: Str) {
+  index = tab.texts(css("[data-kind=error]")).find_where(text => text.contains(words))
+    else panic("there's no such notice")
+  tab.click(css("[data-kind=error]:nth-child({index + 1}) [aria-label=Dismiss]"))
+}
+
 // `screen` is what follows the study's address, such as "/orders".
 pub fn Lab.open(self, person: TestClient, screen: Str = "") -> BrowserTab {
   person.open_tab("/studies/{@study}{screen}")

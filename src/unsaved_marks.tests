@@ -1,7 +1,8 @@
 // A mark shows before it's saved, so an ending or a cancellation mustn't get ahead of it.
 import test_tabs { becomes_true, BrowserTab, css, wait }
 import server/scenarios
-import ./lab { a, b, c, has_notice, Lab, lab_in_three_orders, try_to_press }
+import ../share/marks { Mark }
+import ./lab { dismiss_notice, has_notice, Lab, lab_in_three_orders, try_to_press }
 import ./main { play }
 
 with scenarios, test_tabs
@@ -68,5 +69,103 @@ test "on a slow network, an ending follows the mark that was made before it" {
     wait(5s)
     expect lab.marks(1) == "done failed done" and lab.statuses() == "Incomplete"
     expect tab.texts(css("#notices, [data-kind=error]")).all(text => text.is_empty())
+  })
+}
+
+// The sheet as its experimenter knows it. `meant` has each task's last tap, unless they've since
+// dismissed a notice that it was lost.
+data Sitting { lab: Lab, tab: BrowserTab, meant: List<Text> }
+
+const names: [Str] = ["Memory", "Ratings", "Gaze"]
+
+fn Sitting.tap(edit self, task: Int, mark: Mark?) {
+  button = match mark {
+    some(it) => Text("Mark {names[task]} {it.label}")
+    none => Text("Clear {names[task]}'s mark")
+  }
+
+  if try_to_press(@tab, [button]) { @meant[task] = mark?.name else "-" }
+}
+
+fn Sitting.dismiss(edit self, task: Int) {
+  if not has_notice(@tab, names[task]) { return }
+  dismiss_notice(@tab, names[task])
+  @meant[task] = @lab.marks(1).words().list()[task]
+}
+
+// Returns what the session has to come to, if the page let them ask for it.
+fn Sitting.try_ending(self, rest: Mark) -> Text? {
+  marks = shown(@tab).words().list().map(it => Text(it))
+  if not try_to_press(@tab, ["End session"]) { return none }
+  unmarked = [0, 1, 2].filter(task => marks[task] == "-").map(task => Text(names[task]))
+  (question, button) = if unmarked.is_empty() {
+    (Text("Every task has a mark."), Text("End it"))
+  } else {
+    (Text("Still unmarked: {unmarked.join(", ")}."), Text("End with the rest {rest.label}"))
+  }
+
+  expect @tab.is_visible(question)
+  @tab.click(button)
+  @meant.join(" ").replace("-", rest.name)
+}
+
+fn Sitting.try_canceling(self) -> Text? {
+  if try_to_press(@tab, ["Cancel session", "Cancel it"]) { @meant.join(" ") } else { none }
+}
+
+type Deed = tap | clear | dismiss | pause | drop | reconnect | slow_down | lose_reply
+type Finish = rest_done | rest_skipped | cancel
+
+data Move { deed: Deed, pick: u8, mark: Mark }
+
+fn Sitting.play(edit self, move: Move) {
+  task = Int(move.pick) % 3
+  match move.deed {
+    :tap => @tap(task, move.mark)
+    :clear => @tap(task, none)
+    :dismiss => @dismiss(task)
+    :pause => wait(10s * (task + 1))
+    :drop => @tab.set_network(:offline)
+    :reconnect => @tab.set_network(:ok)
+    :slow_down => @tab.set_network(:late_request(1.5s), optional: true)
+    :lose_reply => @tab.set_network(:lost_reply(1), optional: true)
+  }
+
+  wait(1s)
+  if @tab.is_visible("Cancel session") {
+    expect not shown(@tab).contains("done") and not shown(@tab).contains("failed")
+  }
+}
+
+test "whatever the network does, a session ends as its experimenter marked it, or stays open" (
+  moves: [Move; 12],
+  last: Move,
+  finish: Finish,
+  seconds: u8,
+) {
+  play(() => {
+    (lab, tab) = open_sheet()
+    var sitting = Sitting { lab: copy lab, tab, meant: ["-", "-", "-"] }
+    for move in moves { sitting.play(move) }
+    sitting.play(Move { ..last, deed: :tap })
+    sitting.play(last)
+    asked = match finish {
+      :rest_done => sitting.try_ending(:done)
+      :rest_skipped => sitting.try_ending(:skipped)
+      :cancel => sitting.try_canceling()
+    }
+
+    wait(1s * (Int(seconds) % 40))
+    tab.set_network(:ok)
+    wait(2m)
+    if lab.statuses() != "Open" {
+      expect asked == lab.marks(1)
+      return
+    }
+
+    expect shown(tab) == lab.marks(1)
+    for task, saved in lab.marks(1).words().list() {
+      expect saved == sitting.meant[task] or has_notice(tab, names[task])
+    }
   })
 }

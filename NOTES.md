@@ -64,6 +64,7 @@ Counts:
 
 What's saved is what the screen showed:
 - "Add restriction" bars every task that its field shows, or saves nothing.
+- No ending or cancellation goes through without the changes that its screen showed before it.
 
 The download:
 - A volunteer's code is the code in the session log, and a task's name is as its researcher had written
@@ -120,7 +121,10 @@ The download:
   that were swapped are mended by way of a spare one. A change of only case or width always goes through.
 - Correcting a code frees the earlier one, which then shows only in the run sheet's list of the code's
   corrections. That has the oldest first, each with the earlier code, the new one, who and when.
-- "Cancel session" is offered only while no task is marked Done or Failed.
+- "Cancel session" is offered only while no task is marked Done or Failed, whether that's saved or only shows.
+- "End session" and "Cancel session" are disabled while a mark or a clearing from that tab is being saved.
+  If one is lost or refused, the sheet shows the saved mark, and a notice names the task until it's dismissed
+  or that tab marks the task again. Both buttons stay disabled until then.
 - A replaced session keeps its volunteer's code and its rows in the download, and its order stays used.
   Replacing it again is refused.
 - Canceling a session frees its volunteer's code and any place that it holds, and leaves it out of the

@@ -41,6 +41,34 @@ test "a Failed mark that's lost in an outage leaves the session open, and a noti
   })
 }
 
+test "a lost mark holds up the ending, until its notice is dismissed or its task is marked again" {
+  play(() => {
+    (lab, tab) = open_sheet()
+    tab.click("Mark Gaze Skipped")
+    tab.set_network(:offline)
+    for button in ["Mark Ratings Failed", "Clear Gaze's mark"] { tab.click(button) }
+    expect tab.is_visible("Waiting for the marks to be saved…")
+    wait(40s)
+    tab.set_network(:ok)
+    wait(1h)
+
+    // Neither another mark nor another screen ends a notice.
+    tab.click("Mark Memory Skipped")
+    tab.click("Orders")
+    tab.back()
+    expect has_notice(tab, "Marking Ratings Failed in session 1 wasn't saved.")
+    expect has_notice(tab, "Clearing Gaze's mark in session 1 wasn't saved.")
+    expect tab.is_visible("A mark wasn't saved. Mark that task again, or dismiss the notice.")
+    expect tab.is_disabled("End session") and tab.is_disabled("Cancel session")
+
+    tab.click("Mark Ratings Failed")
+    expect not has_notice(tab, "Ratings") and tab.is_disabled("End session")
+    dismiss_notice(tab, "Gaze")
+    expect try_to_press(tab, ["End session", "End it"])
+    expect lab.marks(1) == "skipped failed skipped"
+  })
+}
+
 test "a cancellation isn't offered while a Done mark shows that isn't saved" {
   play(() => {
     (lab, tab) = open_sheet()

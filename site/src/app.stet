@@ -2,6 +2,7 @@
 // import that file here.
 import calls { CallError }
 import site
+import ../../src/outcomes
 import ./layout { Layout }
 import ./account_screen
 import ./balance_screen
@@ -10,10 +11,14 @@ import ./orders_screen
 import ./people_screen
 import ./reset_screens
 import ./run_sheet_screen
+import ./saves
 import ./sessions_screen
 import ./sign_in { SignInForm }
 import ./studies_screen
 import ./tasks_screen
+
+// Only saves.stet sends a change that shows before it's saved, so none is lost unnoticed.
+claim never uses outcomes.mark except [saves.set_mark, saves.shown_mark, saves.of_marks]
 
 // The page's settings, which an ordinary app leaves as they are.
 const config = site.Config {}

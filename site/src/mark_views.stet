@@ -1,11 +1,12 @@
 // A task's mark, on the screen and on paper, and a session's status.
 import ../../share/marks { Mark, Status }
 import ../../src/outcomes { StepId }
+import ./saves
 
-// A tap shows at once, and goes back by itself if the server refuses it. Clear has a button of its
+// A tap shows at once, and goes back by itself if it can't be saved. Clear has a button of its
 // own, so that a double tap can't undo a mark.
 pub view MarkButtons(id: StepId, name: Text, saved: Mark?) {
-  live shown = if Server.outcomes.mark.pending_for(id) is some(call) { call.mark } else { saved }
+  live shown = saves.shown_mark(id, saved)
 
   <div class="marks" role="group" aria-label="How {name} went">
     for mark in Mark.all {
@@ -13,7 +14,7 @@ pub view MarkButtons(id: StepId, name: Text, saved: Mark?) {
         class="mark-{mark.name}"
         aria-label="Mark {name} {mark.label}"
         aria-pressed={@shown == mark}
-        on.click={Server.outcomes.mark(id, mark)}
+        on.click={saves.set_mark(id, name, mark)}
       >
         {mark.label}
       </button>
@@ -22,7 +23,7 @@ pub view MarkButtons(id: StepId, name: Text, saved: Mark?) {
       class="ghost"
       aria-label="Clear {name}'s mark"
       disabled={@shown is none}
-      on.click={Server.outcomes.mark(id, none)}
+      on.click={saves.set_mark(id, name, none)}
     >
       "Clear"
     </button>

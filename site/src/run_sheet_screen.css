@@ -7,6 +7,8 @@
 .position { width: 1.75rem; color: var(--muted-foreground); font-size: 1.25rem; line-height: 1.2; text-align: end }
 .outcome { display: flex; align-items: center; gap: 0.5rem }
 
+.unsaved { flex: 1; font-size: 0.875rem; text-align: end }
+
 .ending { --gap: 0.625rem }
 .ending p { margin: 0 }
 .ending button { width: 100%; min-height: 2.75rem }
@@ -17,5 +19,5 @@
 }
 
 @media print {
-  .sheet button, .outcome { display: none }
+  .sheet button, .outcome, .unsaved { display: none }
 }

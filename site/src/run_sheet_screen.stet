@@ -10,6 +10,7 @@ import ./correction_views { CodeCorrections, CorrectButton, CorrectCodeButton, C
 import ./layout { FormDialog }
 import ./mark_views { MarkBadge, MarkButtons, PrintedBoxes, StatusBadge }
 import ./restriction_views { BrokenRestrictions }
+import ./saves
 import ./study_layout { StudyLayout }
 import ./task_names { TaskName }
 
@@ -19,6 +20,9 @@ view RunSheetScreen(
 ) at "/studies/{study_id}/sessions/{number}" in StudyLayout {
   live sheet = await Server.session_log.run_sheet(study_id, number)
   live session = @sheet.session
+  live ids = @sheet.steps.map(step => StepId { study_id, number, task: step.task.id })
+  live marking = saves.of_marks(@ids)
+  live is_saving_data = @ids.any(id => saves.shown_mark(id, saved: none)?.was_shown == true)
   var is_ending = false
 
   action cancel() {
@@ -61,8 +65,8 @@ view RunSheetScreen(
       if @session.status is not :canceled {
         <div class="row end">
           <CorrectCodeButton study_id={study_id} number={number} saved={@session.volunteer}/>
-          if @sheet.may_cancel {
-            <button class="ghost" on.click={cancel()}>"Cancel session"</button>
+          if @sheet.may_cancel and not @is_saving_data {
+            <button class="ghost" disabled={@marking != :saved} on.click={cancel()}>"Cancel session"</button>
           }
           if @sheet.may_replace {
             <button on.click={replace_session()}>"Replace session"</button>
@@ -93,8 +97,16 @@ view RunSheetScreen(
       }
     </ol>
     if @session.status is :open {
+      // The dialog is modal, so no mark can be made between this button and its dialog's.
       <div class="row">
-        <button class="primary end" on.click={@is_ending = true}>"End session"</button>
+        <span class="unsaved muted">
+          match @marking {
+            :saved => {}
+            :saving => "Waiting for the marks to be saved…"
+            :lost => "A mark wasn't saved. Mark that task again, or dismiss the notice."
+          }
+        </span>
+        <button class="primary end" disabled={@marking != :saved} on.click={@is_ending = true}>"End session"</button>
       </div>
       if @is_ending {
         <EndDialog

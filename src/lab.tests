@@ -184,6 +184,12 @@ pub fn letters_of(tab: BrowserTab, number: Int) -> Text {
   tab.texts(css("#order-{number} .sequence .letter")).join("")
 }
 
+// Lifts a task by the keys and moves it one place to the right. Enter then drops it.
+pub fn shift_right(tab: BrowserTab, number: Int, position: Int) {
+  tab.press_in(css("#order-{number} li:nth-child({position}) button"), "enter")
+  tab.press("right")
+}
+
 // Presses each button in turn for as long as the page allows, and says whether it allowed them all.
 pub fn try_to_press(tab: BrowserTab, buttons: [Str]) -> Bool {
   for button in buttons {
@@ -197,6 +203,10 @@ pub fn try_to_press(tab: BrowserTab, buttons: [Str]) -> Bool {
 // Whether an error's toast has these words.
 pub fn has_notice(tab: BrowserTab, words: Str) -> Bool {
   tab.texts(css("[data-kind=error]")).any(text => text.contains(words))
+}
+
+pub fn has_no_notice(tab: BrowserTab) -> Bool {
+  tab.texts(css("#notices, [data-kind=error]")).all(text => text.is_empty())
 }
 
 pub fn dismiss_notice(tab: BrowserTab, words: Str) {

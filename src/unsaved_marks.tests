@@ -2,7 +2,7 @@
 import test_tabs { becomes_true, BrowserTab, css, wait }
 import server/scenarios
 import ../share/marks { Mark }
-import ./lab { dismiss_notice, has_notice, Lab, lab_in_three_orders, try_to_press }
+import ./lab { dismiss_notice, has_no_notice, has_notice, Lab, lab_in_three_orders, try_to_press }
 import ./main { play }
 
 with scenarios, test_tabs
@@ -96,7 +96,7 @@ test "on a slow network, an ending follows the mark that was made before it" {
     tab.click("End with the rest Done")
     wait(5s)
     expect lab.marks(1) == "done failed done" and lab.statuses() == "Incomplete"
-    expect tab.texts(css("#notices, [data-kind=error]")).all(text => text.is_empty())
+    expect has_no_notice(tab)
   })
 }
 

@@ -1,4 +1,5 @@
 // A move or a number of sessions shows before it's saved, so a release mustn't get ahead of it.
+import random { Rng }
 import test_server { NetworkMode }
 import test_tabs { becomes_true, BrowserTab, css, wait }
 import server/scenarios
@@ -111,5 +112,59 @@ test "a release that's pressed straight after typing a number goes through only 
     wait(10s)
     expect lab.released().join("") == if is_valid { "ABC 9" } else { "" }
     expect has_notice(tab, "order 1") != is_valid
+  })
+}
+
+// An order as it shows, in the form that `released` gives.
+fn shown(tab: BrowserTab, number: Int) -> Text {
+  "{letters_of(tab, number)} {tab.value("Sessions for order {number}")}"
+}
+
+type Deed = move | plan | pause | drop | reconnect | slow_down
+
+// `meant` has each order as the manager last left it.
+fn work_on_orders(tab: BrowserTab, edit meant: List<Text>, edit rng: Rng) {
+  number = rng.between(1, 2)
+  (was_sequence, was_planned) = meant[number - 1].cut(' ')
+  match Deed.all[rng.below(Deed.all.size)] {
+    :move => {
+      shift_right(tab, number, position: rng.between(1, 2))
+      tab.press("enter")
+      meant[number - 1] = "{letters_of(tab, number)} {was_planned else ""}"
+    }
+    :plan => {
+      planned = rng.between(10, 999)
+      tab.type("Sessions for order {number}", "{planned}")
+      tab.press("tab")
+      meant[number - 1] = "{was_sequence} {planned}"
+    }
+    :pause => wait(10s * rng.between(1, 2))
+    :drop => tab.set_network(:offline)
+    :reconnect => tab.set_network(:ok)
+    :slow_down => tab.set_network(:late_request(1.5s), optional: true)
+  }
+}
+
+// This needs Chromium, which is too slow for the 200 runs that a test with parameters gets.
+test "whatever the network does, an order is released as its manager left it, or not at all" {
+  set_time_limit(120s)
+  var rng = random.new(each(0..24))
+  play(() => {
+    (lab, tab) = open_drafts(count: 2)
+    var meant = [1, 2].map(number => shown(tab, number))
+    if rng.chance(0.5) { tab.set_network(:offline) }
+    for _ in 0..8 { work_on_orders(tab, edit meant, edit rng) }
+    wait(1s * rng.below(25))
+    button = if rng.chance(0.5) { "Release order 1" } else { "Release 2 ready orders" }
+    _ = try_to_press(tab, [button])
+    wait(1s * rng.below(25))
+    tab.set_network(:ok)
+    wait(2m)
+
+    // Order 2 is only released along with order 1.
+    expect meant.starts_with(lab.released())
+    for number in [1, 2] {
+      expect shown(tab, number) == meant[number - 1] or has_notice(tab, "order {number}")
+    }
   })
 }

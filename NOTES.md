@@ -64,7 +64,8 @@ Counts:
 
 What's saved is what the screen showed:
 - "Add restriction" bars every task that its field shows, or saves nothing.
-- No ending or cancellation goes through without the changes that its screen showed before it.
+- No ending, cancellation or release goes through without the changes that its screen showed before it.
+- An order is released in the sequence that showed when the button was pressed, or not at all.
 
 The download:
 - A volunteer's code is the code in the session log, and a task's name is as its researcher had written
@@ -87,6 +88,12 @@ The download:
   be released until one is lifted.
 - The button that releases several orders counts only those that can be released, and leaves out a used
   order that has been stopped.
+- An order's Release is disabled while one of its tasks is lifted, or while a move, a swap or its deletion
+  from that tab is being saved. If its number of sessions is being saved, the press is accepted and waits.
+  The button that releases several does the same for every order on the screen.
+- If a move or a number of sessions is lost or refused, a notice names the order until it's dismissed or that
+  tab makes such a change again. Releasing that order is disabled until then, and a press that was waiting
+  does nothing.
 - Lifting a restriction doesn't release anything. A manager has to do that again.
 - A researcher is asked to confirm their restrictions, and asked again when a task joins or any
   task's notes change, including their own. The Orders screen lists who hasn't, and so does the Sessions

@@ -5,8 +5,8 @@ import test_tabs { becomes_true, BrowserTab, css, wait }
 import server/scenarios
 import ../share/letters { letter }
 import ./lab {
-  a, b, c, has_no_notice, has_notice, Lab, lab_with_two_tasks, letters_of, shift_right,
-  try_to_press,
+  a, b, c, dismiss_notice, has_no_notice, has_notice, Lab, lab_with_two_tasks, letters_of,
+  shift_right, try_to_press,
 }
 import ./main { play }
 
@@ -49,6 +49,11 @@ test "a change that's lost in an outage leaves its order a draft, and a notice n
     wait(1m)
     expect lab.released().is_empty() and has_notice(tab, "order 1")
     expect letters_of(tab, 1) == "ABC" and tab.value("Sessions for order 1") == "1"
+
+    expect tab.is_disabled(button) and tab.is_visible("Not saved. See the notice.")
+    dismiss_notice(tab, "order 1")
+    tab.click(button)
+    expect lab.released() == ["ABC 1"]
   })
 }
 
@@ -59,6 +64,7 @@ test "on a slow network, a release follows the move that was made before it" {
     (lab, tab) = open_drafts()
     tab.set_network(delay)
     move_to_bac(tab)
+    expect tab.is_visible("Saving, so Release waits…")
     expect becomes_true(5s, () => tab.is_enabled(button))
     tab.set_network(delay)
     tab.click(button)
@@ -92,12 +98,17 @@ test "a task that's been moved and not dropped stops a release" {
     shift_right(tab, 1, position: 1)
 
     // This presses there, whether or not the button is disabled.
-    tab.point_at(button, 10.0, 10.0)
+    box = tab.bounding_box(button)
+    tab.point_at(css("html"), box.x + 10.0, box.y + 10.0)
     tab.pointer_down()
     wait(100ms)
     tab.pointer_up()
-    wait(5s)
-    expect lab.released().is_empty()
+    wait(1s)
+    expect lab.released().is_empty() and tab.is_visible("Drop the task to save it.")
+
+    tab.press("escape")
+    tab.click(button)
+    expect lab.released() == ["ABC 1"]
   })
 }
 

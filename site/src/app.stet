@@ -2,6 +2,7 @@
 // import that file here.
 import calls { CallError }
 import site
+import ../../src/orders
 import ../../src/outcomes
 import ./layout { Layout }
 import ./account_screen
@@ -19,6 +20,13 @@ import ./tasks_screen
 
 // Only saves.stet sends a change that shows before it's saved, so none is lost unnoticed.
 claim never uses outcomes.mark except [saves.set_mark, saves.shown_mark, saves.of_marks]
+claim never uses orders.rearrange except [saves.rearrange, saves.shown_sequence, saves.is_changing]
+
+claim never uses orders.set_planned except [
+  saves.set_planned,
+  saves.shown_planned,
+  saves.is_planning,
+]
 
 // The page's settings, which an ordinary app leaves as they are.
 const config = site.Config {}

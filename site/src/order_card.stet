@@ -1,14 +1,14 @@
 // One running order: its tasks, its number of sessions, and what stands in its way.
 import calls
 import icons { Icon }
-import extra/sortable { Sortable }
+import extra/sortable
 import widgets/dialog
-import widgets/toasts
 import ../../share/letters { TaskId }
-import ../../src/orders { ListedOrder, Planned, Progress }
+import ../../src/orders { ListedOrder, OrderId, Progress }
 import ../../src/tasks { TaskLabel }
 import ../../src/releases
 import ./restriction_views { BrokenRestrictions }
+import ./saves { ReleaseWait }
 import ./task_names { TaskTile }
 
 // `marked` has the tasks that the suggested swap would move in this order.
@@ -24,6 +24,7 @@ pub view OrderCard(
     <header class="row">
       <h3>"Order {@number}"</h3>
       <OrderStatus order={order}/>
+      if may_manage and not order.is_released { <ReleaseWait ids={[order.arrangement.id]}/> }
       <div class="row end">
         if may_manage {
           <PlannedField order={order}/>
@@ -61,22 +62,14 @@ view OrderStatus(order: ListedOrder) {
 
 view PlannedField(order: ListedOrder) {
   live id = order.arrangement.id
-  live planned: Planned = Server.orders.set_planned.pending_for(@id)?.planned else order.planned
-
-  fn save(typed: Str) {
-    match Planned.of(typed.to_int() else -1) {
-      some(count) => Server.orders.set_planned(@id, count)
-      none => toasts.show("Plan from 0 to 999 sessions.", kind: :error)
-    }
-  }
 
   <label class="planned">
     <input
       type="number"
       min={order.run}
       aria-label="Sessions for order {@id.number}"
-      value="{@planned}"
-      on.change={save(value)}
+      value="{saves.shown_planned(order)}"
+      on.change={saves.set_planned(@id, value)}
     />
     <span class="muted">"sessions"</span>
   </label>
@@ -112,8 +105,11 @@ view UnreleasedButtons(order: ListedOrder) {
   <button
     class="small"
     aria-label="Release order {@number}"
-    disabled={not order.can_be_released}
-    on.click={await Server.releases.release(@decision.seen)}
+    disabled={not order.can_be_released or saves.of_orders([order.arrangement.id]) != :saved}
+    on.click={
+      seen = @decision.seen
+      if await saves.wait_for_plans([order.arrangement.id]) { await Server.releases.release(seen) }
+    }
   >
     "Release"
   </button>
@@ -153,30 +149,20 @@ view PlanNoMoreButton(order: ListedOrder) {
   </button>
 }
 
-// A move shows at once, and goes back by itself if the server refuses it.
+// A move shows at once, and goes back by itself if it can't be saved.
 view Sequence(order: ListedOrder, labels: List<TaskLabel>, marked: List<TaskId>, may_edit: Bool) {
   live id = order.arrangement.id
-  live sequence = Server.orders.rearrange.pending_for(@id)?.to else order.arrangement.sequence
+  live sequence = saves.shown_sequence(order)
   live steps = @sequence.filter_map(task => labels.first_where(label => label.id == task))
 
   fn save(move: sortable.Move<TaskId>) {
     var moved = copy @sequence
     move.apply(edit moved, task => task)
-    Server.orders.rearrange(@id, @sequence, moved)
+    saves.rearrange(@id, @sequence, moved)
   }
 
   if may_edit {
-    <Sortable
-      class="sequence"
-      items={@steps}
-      id={step => step.id}
-      name={step => step.name}
-      label="Order {@id.number}"
-      flow={:across}
-      on.move={save(value)}
-    >
-      view row(step) { <TaskTile task={step} is_marked={marked.has(step.id)}/> }
-    </Sortable>
+    <MovableTasks id={@id} steps={@steps} marked={marked} on.move={save(value)}/>
   } else {
     <ol class="sequence" aria-label="Order {@id.number}">
       for step in @steps {
@@ -184,4 +170,30 @@ view Sequence(order: ListedOrder, labels: List<TaskLabel>, marked: List<TaskId>,
       }
     </ol>
   }
+}
+
+// This is a board of one list, since a Sortable doesn't say when a task is lifted.
+view MovableTasks(
+  id: OrderId,
+  steps: List<TaskLabel>,
+  marked: List<TaskId>,
+  on.move: sortable.Move<TaskId>,
+) {
+  live board = sortable.board(
+    [steps],
+    step => step.id,
+    step => step.name,
+    flow: :across,
+    on.move: on.move(value),
+  )
+
+  task hold_release {
+    run while @board.planned is not none
+
+    await saves.hold_while_lifted(id)
+  }
+
+  <sortable.Column class="sequence" board={@board} index={0} label="Order {id.number}">
+    view row(step) { <TaskTile task={step} is_marked={marked.has(step.id)}/> }
+  </sortable.Column>
 }

@@ -13,6 +13,7 @@ import ./layout { Field, FormButtons, FormDialog }
 import ./order_card { OrderCard }
 import ./restriction_views { Contradictions }
 import ./review_views { ReleasesWaiting, WaitingForReviews }
+import ./saves { ReleaseWait }
 import ./study_layout { StudyLayout }
 
 view OrdersScreen(study_id: Text) at "/studies/{study_id}/orders" in StudyLayout {
@@ -28,6 +29,7 @@ view OrdersScreen(study_id: Text) at "/studies/{study_id}/orders" in StudyLayout
       "{@board.orders.size.with_noun("order", "orders")} for {@planned.with_noun("session", "sessions")}"
     </h2>
     if @board.may_manage {
+      <ReleaseWait ids={@board.orders.map(order => copy order.arrangement.id)}/>
       <div class="row end">
         <AddButtons study_id={study_id} board={@board}/>
         <ReleaseReadyButton all={@board.orders}/>
@@ -118,9 +120,17 @@ view ReleaseReadyButton(all: List<ListedOrder>) {
     )
     .map(order => copy order.arrangement)
   live decision = calls.deciding_on(@ready)
+  live ids = all.map(order => copy order.arrangement.id)
 
   if not @ready.is_empty() {
-    <button class="primary" on.click={await Server.releases.release_all(@decision.seen)}>
+    <button
+      class="primary"
+      disabled={saves.of_orders(@ids) != :saved}
+      on.click={
+        seen = @decision.seen
+        if await saves.wait_for_plans(@ids) { await Server.releases.release_all(seen) }
+      }
+    >
       "Release {@ready.size.with_noun("ready order", "ready orders")}"
     </button>
   }

@@ -66,7 +66,9 @@ view RunSheetScreen(
         <div class="row end">
           <CorrectCodeButton study_id={study_id} number={number} saved={@session.volunteer}/>
           if @sheet.may_cancel and not @is_saving_data {
-            <button class="ghost" disabled={@marking != :saved} on.click={cancel()}>"Cancel session"</button>
+            <button class="ghost" disabled={@marking != :saved} on.click={cancel()}>
+              "Cancel session"
+            </button>
           }
           if @sheet.may_replace {
             <button on.click={replace_session()}>"Replace session"</button>
@@ -106,7 +108,9 @@ view RunSheetScreen(
             :lost => "A mark wasn't saved. Mark that task again, or dismiss the notice."
           }
         </span>
-        <button class="primary end" disabled={@marking != :saved} on.click={@is_ending = true}>"End session"</button>
+        <button class="primary end" disabled={@marking != :saved} on.click={@is_ending = true}>
+          "End session"
+        </button>
       </div>
       if @is_ending {
         <EndDialog

@@ -215,6 +215,28 @@ test "nobody is asked about the rest if there's none, and none is guessed"
   })
 }
 
+test "an ending is refused if a task that it didn't list has been cleared, but not for a new mark"
+    with scenarios, test_tabs {
+  (task, mark, marks, status) = each<(TaskId, Mark?, Str, Str)>(
+    (b, none, "- - -", "Open"),
+    (c, :skipped, "done failed skipped", "Incomplete"),
+  )
+  play(() => {
+    (lab, _) = lab_in_three_orders()
+    number = lab.start("P1")
+    lab.mark(lab.aoi, number, b, :failed)
+    tab = lab.open(lab.aoi, "/sessions/1")
+    tab.click("End session")
+    expect tab.is_visible("Still unmarked: Memory, Gaze.")
+    tab.set_network(:late_request(1s))
+    tab.click("End with the rest Done")
+    lab.mark(lab.ben, number, task, mark)
+    wait(10s)
+    expect lab.marks(number) == marks and lab.statuses() == status
+    expect tab.screen().contains("A mark has just been cleared.") == (status == "Open")
+  })
+}
+
 test "only a task's researcher or a manager can correct it, and the status follows" with scenarios {
   play(() => {
     ((lab, _), (dai, _)) = (lab_with_ended_sessions(), invited("dai"))

@@ -90,7 +90,7 @@ with tempfile.TemporaryDirectory() as folder:
         # Its empty orders were released and used, which today's version wouldn't allow.
         assert steps_of(emptied, 1) == {}
         assert all(order["is_released"] for order in call("orders/board", study_id=emptied)["orders"])
-        call("outcomes/end", study_id=emptied, number=1, rest=None)
+        call("outcomes/end", study_id=emptied, number=1, listed=[], rest=None)
         call("sessions/cancel", study_id=emptied, number=1)
 
 print("The earlier version's sessions keep their words.")
@@ -107,7 +107,7 @@ with tempfile.TemporaryDirectory() as folder:
         rows = downloaded_rows(study)
         assert [row[:8] for row in rows] == earlier_rows
         assert [row[8:] for row in rows[1:]] == [["", "", "", "no"]] * 2
-        call("outcomes/end", study_id=study, number=1, rest="done")
+        call("outcomes/end", study_id=study, number=1, listed=[0, 1], rest="done")
 
     with serving(PROJECT, f"{folder}/data"):
         assert statuses(study) == ["complete", "canceled"]

@@ -63,6 +63,7 @@ fn Record.apply(edit self, move: Move, task: TaskId) -> Bool {
     :mark if not @has_ended => @marks[task] = move.mark
     :clear if not @has_ended => _ = @marks.swap_remove(task)
     :end if not @has_ended => {
+      if in_study.any(it => not @marks.has(it) and not listed_by(move).has(it)) { return false }
       for other in in_study { _ = @marks.get_or_insert(other, rest_of(move).mark) }
       @has_ended = true
     }
@@ -78,6 +79,11 @@ fn Record.apply(edit self, move: Move, task: TaskId) -> Bool {
   }
 
   true
+}
+
+// Half of the endings come from a dialog that left out a task, which may or may not have a mark.
+fn listed_by(move: Move) -> List<TaskId> {
+  in_study.filter(task => move.pick % 8 < 4 or task != in_study[move.pick % 4])
 }
 
 fn rest_of(move: Move) -> outcomes.Rest {
@@ -146,7 +152,7 @@ fn Model.play(edit self, move: Move) {
   expect is_allowed == goes_through(() => match move.deed {
     :mark => @lab.mark(person, number, task, move.mark)
     :clear => @lab.mark(person, number, task, none)
-    :end => person.send(Server.outcomes.end(@lab.study, number, rest_of(move)))
+    :end => person.send(Server.outcomes.end(@lab.study, number, listed_by(move), rest_of(move)))
     :correct => @lab.correct(person, number, task, move.mark)
     :replace => person.send(Server.sessions.replace(@lab.study, number))
     :cancel => person.send(Server.sessions.cancel(@lab.study, number))

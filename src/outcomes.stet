@@ -34,14 +34,39 @@ pub table Rest | mark: Mark {
   skipped      | :skipped
 }
 
-// `rest` is for the tasks that are unmarked when this arrives. It's none from a screen that showed
-// no such task, since nobody was asked there.
-export mutation end(user: User, edit db: State, study_id: Text, number: Int, rest: Rest?) {
+// `listed` has the tasks that the dialog asked about, and `rest` is for those that are still
+// unmarked when this arrives. It's none if there were none to ask about.
+export mutation end(
+  user: User,
+  edit db: State,
+  study_id: Text,
+  number: Int,
+  listed: List<TaskId>,
+  rest: Rest?,
+) {
   claim if succeeds {
     (old db).sessions.row((study_id, number)) is some(was)
       and db.sessions.row((study_id, number)) is some(now)
       and now.is_ended
       and is_filled(was.marks, now.marks, sequence_of(old db, was), rest)
+  }
+
+  // No task gets a mark that nobody was asked about.
+  claim every task: TaskId {
+    listed.has(task)
+      or db.sessions.row((study_id, number))?.marks[task]
+        == (old db).sessions.row((study_id, number))?.marks[task]
+  }
+
+  // Nothing else stops the team from ending an open session, so nor does a colleague's new mark.
+  claim if (old db).studies.has(study_id)
+      and access.belongs_to_team(old db, user, study_id)
+      and (old db).sessions.row((study_id, number)) is some(was)
+      and was.status() is :open
+      and (old db).orders.row((was.study_id, was.order_number)) is some(order) {
+    succeeds == every task in order.sequence {
+      was.marks[task] is not none or (listed.has(task) and rest is not none)
+    }
   }
 
   var session = open_session(db, user, study_id, number)

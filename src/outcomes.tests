@@ -166,7 +166,7 @@ test "ending a session marks the rest, and it's Complete only if every task is D
     expect lab.end(1, :skipped) fails e and e.message == "Session 1 has already ended."
     expect lab.mark(lab.mori, 1, b, each(some(Mark.done), none)) fails e
       and e.message == "Session 1 has already ended."
-    expect dai.send(Server.outcomes.end(lab.study, 1, :done)) fails e and e.kind is :forbidden
+    expect dai.send(Server.outcomes.end(lab.study, 1, [], :done)) fails e and e.kind is :forbidden
   })
 }
 

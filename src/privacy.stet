@@ -22,7 +22,7 @@ pub type Call =
   | correct_code(number: Int, seen: Seen<Text>, code: Text)
   | cancel(number: Int)
   | mark(number: Int, task: TaskId, mark: Mark?)
-  | end(number: Int, rest: Rest?)
+  | end(number: Int, listed: List<TaskId>, rest: Rest?)
   | correct(number: Int, task: TaskId, seen: Seen<Mark>, mark: Mark, reason: CorrectionReason)
 
 // Returns none if the call goes through.
@@ -37,7 +37,7 @@ fn refusal_of(edit db: State, edit tx: Tx, user: User, study_id: Text, call: Cal
     :cancel(number) => sessions.cancel(user, edit db, study_id, number)
     :mark(number, task, mark) =>
       outcomes.mark(user, edit db, StepId { study_id, number, task }, mark)
-    :end(number, rest) => outcomes.end(user, edit db, study_id, number, rest)
+    :end(number, listed, rest) => outcomes.end(user, edit db, study_id, number, listed, rest)
     :correct(number, task, seen, mark, reason) => {
       step = StepId { study_id, number, task }
       outcomes.correct(user, edit db, edit tx, step, seen, mark, reason)

@@ -151,7 +151,7 @@ test "someone outside a study's team can't tell who its volunteers are" with sce
     )
     expect cho.send(Server.session_log.list(lab.study)) fails e and e.kind is :forbidden
     expect cho.send(Server.session_log.run_sheet(lab.study, 1)) fails e and e.kind is :forbidden
-    expect cho.send(Server.outcomes.end(lab.study, 1, :done)) fails e and e.kind is :forbidden
+    expect cho.send(Server.outcomes.end(lab.study, 1, [], :done)) fails e and e.kind is :forbidden
     correction = Server.outcomes.correct(lab.step(1, a), Seen.of(Mark.done), :failed, "A guess")
     expect cho.send(correction) fails e and e.kind is :forbidden
     guess = Server.sessions.correct_code(lab.study, 1, Seen.of(Text("Tanaka01")), "P1")

@@ -113,7 +113,7 @@ def end_sessions(study):
         # The server keeps 100,000 idempotency keys for each account, and this one does a whole lab's work.
         step = {"study_id": study, "number": number, "task": number % TASKS}
         call("outcomes/mark", has_key=False, id=step, mark="skipped")
-        call("outcomes/end", has_key=False, study_id=study, number=number, rest="done")
+        call("outcomes/end", has_key=False, study_id=study, number=number, listed=list(range(TASKS)), rest="done")
 
     with ThreadPoolExecutor(8) as team:
         list(team.map(end, range(1, SESSIONS_TO_RUN + 1)))

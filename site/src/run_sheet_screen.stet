@@ -129,12 +129,12 @@ view RunSheetScreen(
 }
 
 view EndDialog(study_id: Text, number: Int, steps: List<Step>, on.close) {
-  live unmarked = steps.filter(step => step.mark is none).map(step => Text(step.task.name))
+  live unmarked = steps.filter(step => step.mark is none).map(step => copy step.task)
 
   action end(rest: Rest?) {
     skip if running
 
-    await Server.outcomes.end(study_id, number, rest)
+    await Server.outcomes.end(study_id, number, @unmarked.map(task => task.id), rest)
   }
 
   <FormDialog title="End session {number}?" on.close={on.close()}>
@@ -143,7 +143,7 @@ view EndDialog(study_id: Text, number: Int, steps: List<Step>, on.close) {
         if @unmarked.is_empty() {
           "Every task has a mark."
         } else {
-          "Still unmarked: {@unmarked.join(", ")}."
+          "Still unmarked: {@unmarked.map(task => Text(task.name)).join(", ")}."
         }
       </p>
       <p class="muted">

@@ -65,6 +65,7 @@ Counts:
 What's saved is what the screen showed:
 - "Add restriction" bars every task that its field shows, or saves nothing.
 - No ending, cancellation or release goes through without the changes that its screen showed before it.
+- An ending marks only tasks that its dialog listed.
 - An order is released in the sequence that showed when the button was pressed, or not at all.
 
 The download:
@@ -115,8 +116,9 @@ The download:
   A session counts as run for as long as it holds its place.
 - While a session is open, the last mark to arrive for a task stands. One that arrives after the end is
   refused, and so is a second ending.
-- Whoever ends a session chooses whether its unmarked tasks become Done or Skipped. If their screen showed
-  none, they aren't asked, and the ending is refused if a mark has been cleared meanwhile.
+- Whoever ends a session chooses whether its unmarked tasks become Done or Skipped, unless there are none.
+  The ending is refused if a task that its dialog didn't list is unmarked when it arrives. A colleague's new
+  mark stands, and doesn't stop it.
 - An ended session is Complete if its latest marks are all Done, and otherwise Incomplete. Replaced takes
   the place of either, and Canceled takes the place of any other status.
 - A mark's correction needs a reason of up to 200 characters that isn't blank. It's refused if it changes

@@ -74,10 +74,12 @@ export mutation end(
   sequence = sequence_of(db, session)
   for done, task in sequence {
     invariant is_filled(at_first, session.marks, sequence[..done], rest)
+    invariant every earlier in sequence[..done] { at_first[earlier] is not none or listed.has(earlier) }
 
     if session.marks[task] is not none { continue }
+    answer = if listed.has(task) { rest } else { none }
     session.marks[task] =
-      rest?.mark else fail calls.invalid("A mark has just been cleared. Take another look.")
+      answer?.mark else fail calls.invalid("A mark has just been cleared. Take another look.")
   }
 
   session.is_ended = true

@@ -89,3 +89,51 @@ test "a saved code keeps its invisible characters and its volunteer, until it's 
   expect sheet.session.volunteer == plain
   expect sheet.code_corrections.map(it => Text("{it.was} to {it.now}")) == ["{saved} to {plain}"]
 }
+
+type Kind = shown | space | invisible
+
+// A letter is repeated, so that a code is often near its limit.
+fn spellings(kind: Kind) -> List<Text> {
+  match kind {
+    :shown => ["P", "７", "ー", "顔", "𠮷", "\u{3099}", "W".repeat(11), "W".repeat(23)]
+    :space => [" ", "\u{3000}", "\u{a0}", "\t", "\u{85}"]
+    :invisible => [
+      "\u{200b}", "\u{200d}", "\u{200e}", "\u{202e}", "\u{2060}", "\u{ad}", "\u{feff}", "\u{fe0f}",
+      "\u{3164}", "\u{e0100}", "\u{0}", "\u{7f}", "\u{9f}",
+    ]
+  }
+}
+
+fn spell(pieces: [(Kind, u8)]) -> Text {
+  pieces.map(((kind, pick)) => copy spellings(kind)[Int(pick) % spellings(kind).size]).join("")
+}
+
+// Returns none if the code has to be refused.
+fn code_to_save(pieces: [(Kind, u8)]) -> Text? {
+  first = try pieces.find_where(piece => piece.0 is :shown)
+  last = try pieces.find_last_where(piece => piece.0 is :shown)
+  code = spell(pieces[first..last + 1].filter(piece => piece.0 is not :invisible))
+  if code.char_count() <= 24 { code } else { none }
+}
+
+test "a start and a correction save just what shows of a code, without the spaces around it" (
+  drawn: [[(Kind, u8); 6]; 10],
+) with scenarios {
+  play(() => {
+    lab = lab_with_places()
+    for pieces in drawn {
+      (typed, number) = (spell(pieces), lab.start("first"))
+      if code_to_save(pieces) is some(code) {
+        lab.correct_code(lab.ben, number, typed)
+        expect lab.sheet(lab.ben, number).session.volunteer == code
+        lab.cancel(number)
+        expect lab.sheet(lab.ben, lab.start(typed)).session.volunteer == code
+        lab.cancel(number + 1)
+      } else {
+        expect lab.correct_code(lab.ben, number, typed) fails e and e.message == bad_code
+        expect lab.start(typed) fails e and e.message == bad_code
+        lab.cancel(number)
+      }
+    }
+  })
+}

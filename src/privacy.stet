@@ -9,7 +9,7 @@ import ./downloads
 import ./outcomes { CorrectionReason, Rest, StepId }
 import ./session_log
 import ./sessions
-import ./state { State, VolunteerCode }
+import ./state { State }
 
 // Each export that reads the sessions. Add a case for any new one. `sessions.replace` has none,
 // since it takes `Staff`, and a manager is on every team. Nor has `balance.counts`, whose usable
@@ -18,7 +18,7 @@ pub type Call =
   | log
   | run_sheet(number: Int)
   | download(after: Text?)
-  | start(VolunteerCode)
+  | start(code: Text)
   | correct_code(number: Int, seen: Seen<Text>, code: Text)
   | cancel(number: Int)
   | mark(number: Int, task: TaskId, mark: Mark?)

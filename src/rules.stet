@@ -1,6 +1,8 @@
 // What each rule in `State.rules` and `State.invariants` means. Each function is given the data as
 // it was before a change and as it is after, and says whether the change keeps the rule.
 // They're inline so that the prover can follow them through a mutation's loops.
+import unicode
+import server/private_rows { Private }
 import server/saved_state { Tx }
 import ../share/letters { all_tasks, TaskId }
 import ./past_details
@@ -9,7 +11,7 @@ import ./precedence { Restriction }
 import ./reviews
 import ./roles { Role }
 import ./sessions
-import ./state { Order, Orders, Session, State, Task, TaskDetails }
+import ./state { Order, Orders, Session, State, Task, TaskDetails, VolunteerCode }
 
 fn is_by_manager(tx: Tx) -> Bool { tx.role >= Role.manager.rank() }
 
@@ -477,6 +479,28 @@ pub spec fn changes_no_code_quietly(before: State, after: State, tx: Tx) -> Bool
             }
         }
     }
+  }
+}
+
+// The harm that tidying a code is there to prevent: one is saved that doesn't join to the data that
+// it looks as if it should. A code that was saved already may stay as it is.
+pub spec fn saves_no_invisible_character(before: State, after: State) -> Bool {
+  every key: (Text, Int) {
+    every code: VolunteerCode {
+      if after.sessions.row(key) is some(now)
+          and before.sessions.row(key)?.volunteer != now.volunteer
+          and now.volunteer == Private(now.volunteer.owner, code) {
+        has_nothing_unseen(code)
+      }
+    }
+  }
+}
+
+// Those are the control characters that aren't spaces, and Unicode's ignorable ones.
+pub spec fn has_nothing_unseen(code: Str) -> Bool {
+  every n in utf8_chars(code) {
+    not (n <= 8 or 14 <= n <= 31 or 127 <= n <= 132 or 134 <= n <= 159)
+      and not unicode.is_default_ignorable_spec(n)
   }
 }
 

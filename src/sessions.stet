@@ -91,7 +91,7 @@ export mutation start(
   edit db: State,
   edit tx: Tx,
   study_id: Text,
-  volunteer: VolunteerCode,
+  volunteer: Text,
 ) -> Int {
   claim if succeeds {
     db.sessions.row((study_id, result)) is some(session)
@@ -108,7 +108,7 @@ export mutation start(
   }
 
   access.check_on_team(db, user, study_id)
-  code = VolunteerCode.of(unicode.trim(volunteer)) else panic("a code isn't blank")
+  code = code_from(volunteer)
   check_code_is_free(db, study_id, code)
 
   order_number = next_order(db, study_id)
@@ -127,6 +127,11 @@ export mutation start(
   })
 
   number
+}
+
+fn code_from(typed: Str) -> VolunteerCode {
+  VolunteerCode.of(unicode.trim(typed))
+    else fail calls.invalid("Enter a code of up to 24 characters.", field: "volunteer")
 }
 
 // `apart_from` is a session whose own code doesn't count.
@@ -169,8 +174,7 @@ export mutation correct_code(
   var session = access.session_to_edit(db, user, study_id, number)
   was = access.volunteer(db, user, session.volunteer) else panic("the team was checked")
   seen.check_unchanged(was)
-  code = VolunteerCode.of(unicode.trim(volunteer))
-    else fail calls.invalid("Enter a code of up to 24 characters.", field: "volunteer")
+  code = code_from(volunteer)
   correction = CodeCorrection {
     was: session.volunteer,
     now: Private(study_id, code),

@@ -400,6 +400,7 @@ pub State is saved_state.Stored {
 
       proved require rules.changes_no_result_quietly(before, after, tx)
       proved require rules.changes_no_code_quietly(before, after, tx)
+      proved require rules.saves_no_invisible_character(before, after)
       proved require if rules.marks_fit_their_orders(before) { rules.marks_fit_their_orders(after) }
     }
   }

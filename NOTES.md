@@ -1,9 +1,10 @@
 # Notes
 
 ## Open questions
-- Should a code ever be corrected to one that another session has? The ticket doesn't say. It's refused,
-  since no volunteer sits a study twice. So if someone really did sit twice, once under a mistyped code,
-  the two sessions can't be given the same code.
+- Once a change has been lost, may its ending or release go through while the notice is still showing? The
+  ticket doesn't say. It can't, so that a press that was meant for the lost change's screen does no harm.
+  That costs one more press, to dismiss the notice.
+- REVIEWS.md has the reviews' questions for the owner, which stay as they stand.
 
 ## Rules that must always hold
 A *study* is one shared testing session and everything planned for it. A *session* is one volunteer
@@ -46,6 +47,7 @@ Sessions:
 - A session is never removed, and its order, and who started it and when never change.
 - A session's code changes only by a correction from its study's team, and no such correction is ever
   altered or lost.
+- No newly saved code has an invisible character.
 - Correcting a code changes nothing else about the session, and no count.
 - No session with a task marked Done or Failed is canceled, and a canceled one accepts no change.
 - Ending a session marks each unmarked task, and never overwrites a mark. It never reopens.
@@ -123,9 +125,11 @@ The download:
   the place of either, and Canceled takes the place of any other status.
 - A mark's correction needs a reason of up to 200 characters that isn't blank. It's refused if it changes
   nothing, or if the mark is no longer the one that was on the screen.
-- A code can be corrected in any session that isn't canceled, and needs no reason. The new code loses any
-  spaces around it, and then has to have up to 24 characters and not be blank. It's refused if it changes
-  nothing, or if the code is no longer the one that was on the screen.
+- At a start and in a correction, a code loses its invisible characters and then the spaces around it. What's
+  left has to have up to 24 characters and not be blank. A tab or a line break counts as a space. A code
+  that an earlier version saved stays as it is until it's corrected.
+- A code can be corrected in any session that isn't canceled, and needs no reason. That's refused if it
+  changes nothing, or if the code is no longer the one that was on the screen.
 - A code's correction is refused if another session that isn't canceled has the new code, so two codes
   that were swapped are mended by way of a spare one. A change of only case or width always goes through.
 - Correcting a code frees the earlier one, which then shows only in the run sheet's list of the code's
@@ -148,6 +152,7 @@ The download:
 - Cancel and Escape close a form's dialog, and a click outside it doesn't.
 
 The owner has decided these:
+- A code is never corrected to another session's, unless that session was canceled.
 - If a researcher adds a restriction that a released order breaks, the restriction wins. The order is
   taken back at once, and no more sessions start on it.
 - Changing a used order's number of sessions doesn't count as editing it, since a lab has to be able to

@@ -1,5 +1,5 @@
 #!/usr/bin/env python3
-"""Saves data with three earlier versions, and goes on with today's version."""
+"""Saves data with four earlier versions, and goes on with today's version."""
 import contextlib
 import csv
 import http.cookiejar
@@ -8,10 +8,12 @@ import os
 import pathlib
 import subprocess
 import tempfile
+import urllib.error
 import urllib.request
 import uuid
 
 LAST_WITHOUT_PAST_DETAILS, LAST_WITHOUT_MARKS, LAST_WITH_FIXED_CODES = "c8c7ab5", "5f04131", "4621d5e"
+LAST_WITH_INVISIBLE_CODES = "0628e36"
 PROJECT = pathlib.Path(__file__).resolve().parents[1]
 PORT = os.environ.get("PORT", "8098")
 URL = f"http://127.0.0.1:{PORT}"
@@ -133,3 +135,22 @@ with tempfile.TemporaryDirectory() as folder:
         assert call("sessions/start", study_id=study, volunteer="P17") == 2
 
 print("A code that was saved before codes could be corrected can be corrected too.")
+
+with tempfile.TemporaryDirectory() as folder:
+    with serving(checked_out(LAST_WITH_INVISIBLE_CODES, folder), f"{folder}/data"):
+        study = study_with_a_session(withdrawn=[], volunteer="P\u200b17")
+        call("sessions/start", study_id=study, volunteer="\u200e")
+        earlier_rows = downloaded_rows(study)
+
+    with serving(PROJECT, f"{folder}/data"):
+        assert downloaded_rows(study) == earlier_rows
+        try:
+            call("sessions/start", study_id=study, volunteer="P17")
+            raise SystemExit("P17 sat twice.")
+        except urllib.error.HTTPError as refusal:
+            assert b"already took part, in session 1" in refusal.read()
+        call("sessions/correct_code", study_id=study, number=1, seen="P\u200b17", volunteer="P17")
+        sheet = call("session_log/run_sheet", study_id=study, number=1)
+        assert [(it["was"], it["now"]) for it in sheet["code_corrections"]] == [("P\u200b17", "P17")]
+
+print("A code that was saved with an invisible character stays, until it's corrected.")

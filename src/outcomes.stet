@@ -74,7 +74,9 @@ export mutation end(
   sequence = sequence_of(db, session)
   for done, task in sequence {
     invariant is_filled(at_first, session.marks, sequence[..done], rest)
-    invariant every earlier in sequence[..done] { at_first[earlier] is not none or listed.has(earlier) }
+    invariant every earlier in sequence[..done] {
+      at_first[earlier] is not none or listed.has(earlier)
+    }
 
     if session.marks[task] is not none { continue }
     answer = if listed.has(task) { rest } else { none }

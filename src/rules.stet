@@ -496,12 +496,19 @@ pub spec fn saves_no_invisible_character(before: State, after: State) -> Bool {
   }
 }
 
-// Those are the control characters that aren't spaces, and Unicode's ignorable ones.
 pub spec fn has_nothing_unseen(code: Str) -> Bool {
-  every n in utf8_chars(code) {
-    not (n <= 8 or 14 <= n <= 31 or 127 <= n <= 132 or 134 <= n <= 159)
-      and not unicode.is_default_ignorable_spec(n)
-  }
+  every n in utf8_chars(code) { not is_unseen(n) }
+}
+
+pub spec fn seen_in(code: Str) -> [Int] { utf8_chars(code).filter(n => not is_unseen(n)) }
+
+// Those are the control characters that aren't spaces, and Unicode's ignorable ones.
+pub spec fn is_unseen(n: Int) -> Bool {
+  n <= 8
+    or 14 <= n <= 31
+    or 127 <= n <= 132
+    or 134 <= n <= 159
+    or unicode.is_default_ignorable_spec(n)
 }
 
 pub proof fn a_new_server_is_sound() {

@@ -8,10 +8,11 @@ import ./access
 import ./orders { OrderId }
 import ./past_details
 import ./plan
+import ./proofs/trimming
 import ./rules
-import ./state { CodeCorrection, look_alike_key, Order, Session, State, volunteer_key }
-
-pub type VolunteerCode = state.VolunteerCode
+import ./state {
+  CodeCorrection, look_alike_key, Order, Session, State, visible_part, volunteer_key, VolunteerCode,
+}
 
 // Returns the number of the released order that's furthest behind its plan, so that a study which
 // stops early has still used its orders in proportion.
@@ -98,6 +99,11 @@ export mutation start(
       and next_order(old db, study_id) == session.order_number
   }
 
+  claim if succeeds {
+    VolunteerCode.of(unicode.trim(visible_part(volunteer))) is some(asked)
+      and db.sessions.row((study_id, result))?.volunteer == Private(study_id, asked)
+  }
+
   // It's given its tasks' details as they are now.
   claim if succeeds and rules.keeps_only_the_past(old db) {
     every id: TaskId {
@@ -129,8 +135,13 @@ export mutation start(
   number
 }
 
+// Neither its invisible characters nor the spaces around it count toward a code's length.
 fn code_from(typed: Str) -> VolunteerCode {
-  VolunteerCode.of(unicode.trim(typed))
+  claim if succeeds { rules.has_nothing_unseen(result) }
+
+  visible = visible_part(typed)
+  proof trimming.trim_adds_no_character(visible)
+  VolunteerCode.of(unicode.trim(visible))
     else fail calls.invalid("Enter a code of up to 24 characters.", field: "volunteer")
 }
 
@@ -143,7 +154,7 @@ fn check_code_is_free(db: State, study_id: Str, code: Str, apart_from: Int? = no
 }
 
 // For a code that was mistyped. `seen` is the one that was on the screen, so that nobody can undo
-// another correction unseen. The spaces around `volunteer` don't count toward its length.
+// another correction unseen.
 export mutation correct_code(
   user: User,
   edit db: State,
@@ -155,7 +166,7 @@ export mutation correct_code(
 ) {
   claim if succeeds {
     (old db).sessions.row((study_id, number)) is some(saved)
-      and VolunteerCode.of(unicode.trim(volunteer)) is some(asked)
+      and VolunteerCode.of(unicode.trim(visible_part(volunteer))) is some(asked)
       and db.sessions.row((study_id, number))
         == Session { ..saved, volunteer: Private(study_id, asked) }
   }

@@ -70,17 +70,27 @@ pub type VolunteerCode = Text
 // A Japanese keyboard may give Ｐ０１７ for P017, and those have to be the same volunteer.
 pub fn volunteer_key(code: Str) -> Text { unicode.name_key(unicode.nfkc(code)) }
 
-// Codes that read the same have the same key. A Japanese keyboard may give − or ー for a hyphen,
-// and a pasted code may have characters that don't show.
+// A pasted code may have characters that don't show. A tab or a line break counts as a space.
+pub fn visible_part(code: Str) -> Text {
+  claim utf8_chars(result) == rules.seen_in(code)
+
+  var visible = Text()
+  for c in code.chars {
+    invariant utf8_chars(visible) + rules.seen_in(_rest) == rules.seen_in(code)
+
+    is_control = c is '\u{0}'..='\u{1f}' | '\u{7f}'..='\u{9f}'
+    if c.is_space() or not (is_control or unicode.is_default_ignorable(c)) { visible.push_char(c) }
+  }
+
+  visible
+}
+
+// Codes that read the same have the same key. A Japanese keyboard may give − or ー for a hyphen.
 pub fn look_alike_key(code: Str) -> Text {
   var shown = Text()
-  for c in volunteer_key(code).chars {
-    kind = unicode.category(c)
-    if kind is :dash_punctuation or c is '−' | 'ー' {
-      shown.push('-')
-    } else if c.is_space() or not (kind is :control or unicode.is_default_ignorable(c)) {
-      shown.push_char(c)
-    }
+  for c in volunteer_key(visible_part(code)).chars {
+    is_dash = unicode.category(c) is :dash_punctuation or c is '−' | 'ー'
+    shown.push_char(if is_dash { '-' } else { c })
   }
 
   unicode.words(shown).join(" ")

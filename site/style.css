@@ -21,6 +21,11 @@ fieldset[name=code] { display: contents }
 .form-dialog { width: 32rem }
 .form-dialog > h2 { margin-block-end: 1rem }
 
+/* A long outage leaves a notice for each change, and they mustn't cover the buttons that redo one.
+   The list sets its own height inline. */
+.toasts { max-height: 30dvh !important; overflow-y: auto }
+.shell:has(.toasts [data-kind=error]) > main { padding-block-end: 30dvh }
+
 .cards {
   display: grid;
   grid-template-columns: repeat(auto-fill, minmax(min(20rem, 100%), 1fr));

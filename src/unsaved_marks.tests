@@ -2,7 +2,9 @@
 import test_tabs { becomes_true, BrowserTab, css, wait }
 import server/scenarios
 import ../share/marks { Mark }
-import ./lab { dismiss_notice, has_no_notice, has_notice, Lab, lab_in_three_orders, try_to_press }
+import ./lab {
+  dismiss_notice, has_no_notice, has_notice, Lab, lab_in_three_orders, lab_with_tasks, try_to_press,
+}
 import ./main { play }
 
 with scenarios, test_tabs
@@ -66,6 +68,26 @@ test "a lost mark holds up the ending, until its notice is dismissed or its task
     dismiss_notice(tab, "Gaze")
     expect try_to_press(tab, ["End session", "End it"])
     expect lab.marks(1) == "skipped failed skipped"
+  })
+}
+
+test "on a phone, every task can be marked again while each has a notice" {
+  test_tabs.browser_only()  // The simulated browser would click a button that's covered.
+  play(() => {
+    lab = lab_with_tasks()
+    for name in ["Age", "Trust", "Voice", "Pose"] { _ = lab.add_task(lab.aoi, name) }
+    lab.release(lab.add_order([0, 1, 2, 3, 4, 5, 6, 7]))
+    tab = lab.open(lab.aoi, "/sessions/{lab.start("P1")}")
+    tab.resize(360, 700)
+    buttons = lab.sheet(lab.aoi, 1).steps.map(step => Text("Mark {step.task.name} Done"))
+    tab.set_network(:offline)
+    for button in buttons { tab.click(button) }
+    wait(40s)
+    tab.set_network(:ok)
+    wait(20s)
+    expect tab.count(css("[data-kind=error]")) == 8
+    for button in buttons.reversed() { tab.click(button) }
+    expect has_no_notice(tab) and lab.sheet(lab.aoi, 1).steps.all(step => step.mark == :done)
   })
 }
 

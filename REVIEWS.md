@@ -1,5 +1,7 @@
 # Reviews
 
+The three bugs below have since been fixed, and so have the first review's question 2 and the invisible characters in its question 4. The other questions stand.
+
 ## 2027-01-09, at 4fe5e5f
 One bug was found.
 

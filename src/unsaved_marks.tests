@@ -72,7 +72,6 @@ test "a lost mark holds up the ending, until its notice is dismissed or its task
 }
 
 test "on a phone, every task can be marked again while each has a notice" {
-  test_tabs.browser_only()  // The simulated browser would click a button that's covered.
   play(() => {
     lab = lab_with_tasks()
     for name in ["Age", "Trust", "Voice", "Pose"] { _ = lab.add_task(lab.aoi, name) }
@@ -86,6 +85,9 @@ test "on a phone, every task can be marked again while each has a notice" {
     tab.set_network(:ok)
     wait(20s)
     expect tab.count(css("[data-kind=error]")) == 8
+
+    // This also moves the test to Chromium, which won't click a button that's covered.
+    expect not tab.overflows_horizontally(css("html"))
     for button in buttons.reversed() { tab.click(button) }
     expect has_no_notice(tab) and lab.sheet(lab.aoi, 1).steps.all(step => step.mark == :done)
   })

@@ -22,6 +22,8 @@ view RunSheetScreen(
   live session = @sheet.session
   live ids = @sheet.steps.map(step => StepId { study_id, number, task: step.task.id })
   live marking = saves.of_marks(@ids)
+
+  // `may_cancel` goes by the saved marks, and this by those that are on their way.
   live is_saving_data = @ids.any(id => saves.shown_mark(id, saved: none)?.was_shown == true)
   var is_ending = false
 

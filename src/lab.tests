@@ -2,7 +2,7 @@
 import calls { Edit, Seen }
 import test_tabs { BrowserTab, css }
 import server/scenarios { TestClient }
-import ../share/letters { all_tasks, TaskId }
+import ../share/letters { TaskId }
 import ../share/marks { Mark }
 import ./orders { Arrangement, ListedOrder, OrderId }
 import ./outcomes { Rest, StepId }
@@ -146,7 +146,8 @@ pub fn Lab.mark(self, person: TestClient, number: Int, task: TaskId, mark: Mark?
 }
 
 pub fn Lab.end(self, number: Int, rest: Rest?) {
-  @ben.send(Server.outcomes.end(@study, number, all_tasks, rest))
+  unmarked = @sheet(@ben, number).steps.filter(step => step.mark is none)
+  @ben.send(Server.outcomes.end(@study, number, unmarked.map(step => step.task.id), rest))
 }
 
 pub fn Lab.correct(

@@ -1,12 +1,14 @@
 import test_tabs { BrowserTab, css }
 import server/scenarios
 import ./lab {
-  a, b, c, d, Lab, lab_in_three_orders, lab_with_ended_sessions, lab_with_tasks, lab_with_two_tasks,
+  a, b, c, d, empty_lab, Lab, lab_in_three_orders, lab_with_ended_sessions, lab_with_tasks,
+  lab_with_two_tasks,
 }
 import ./main { play }
 import ./people { invited }
 import ./sessions
 import ./orders
+import ./state { TaskDetails }
 
 // Plans 5 sessions of ABCD, 2 of BCAD and none of DCBA. The one that has been run was ABCD.
 pub fn lopsided_lab() -> Lab {
@@ -131,5 +133,33 @@ test "the usable data is all zeros until a session ends" with scenarios, test_ta
     (lab, _) = lab_in_three_orders()
     tab = lab.open(lab.ben, "/balance?basis=usable")
     expect grid_on(tab, "positions") == "0 0 0 0 | 0 0 0 0 | 0 0 0 0"
+  })
+}
+
+test "the usable data has a task's new name, while its correction has the session's"
+    with scenarios, test_tabs {
+  play(() => {
+    (lab, _) = lab_in_three_orders()
+    lab.end(lab.start("P1"), :done)
+    lab.edit_task(lab.ben, b, details => TaskDetails { ..details, name: "Trust" })
+    lab.correct(lab.ben, 1, b, :failed)
+    tab = lab.open(lab.aoi, "/sessions/1")
+    expect tab.texts(css(".corrections .task-name > :last-child")) == ["Ratings"]
+
+    for button in ["Balance", "Usable data"] { tab.click(button) }
+    expect tab.texts(css(".total")) == ["1", "0", "1"]
+    expect tab.attribute(css(".follows tbody tr:nth-child(3) td:nth-of-type(2)"), "data-tip")
+      == "Gaze follows Trust in 1 of 1 session, with usable data"
+  })
+}
+
+test "a study with no tasks says why it has no counts" with scenarios, test_tabs {
+  play(() => {
+    lab = empty_lab()
+    tab = lab.open(lab.ben, "/balance")
+    tab.click("Run so far")
+    expect tab.is_visible("No sessions have been run yet.")
+    tab.click("Usable data")
+    expect tab.is_visible("This study has no tasks yet.")
   })
 }

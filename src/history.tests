@@ -1,6 +1,6 @@
 import test_tabs { css }
 import server/scenarios
-import ./lab { a, b, c, d, lab_with_tasks }
+import ./lab { a, b, c, d, lab_in_three_orders, lab_with_tasks, letters_of }
 import ./main { play }
 import ./orders
 import ./restrictions
@@ -31,6 +31,22 @@ test "the history says who did what, and why an order was taken back" with scena
       "Added Memory.",
     ]
     expect tab.texts(css(".entry .by")).join(" ") == "mori aoi aoi mori mori ben aoi ben aoi"
+  })
+}
+
+test "a task that leaves and comes back takes back every order, in one entry"
+    with scenarios, test_tabs {
+  play(() => {
+    (lab, cho) = lab_in_three_orders()
+    lab.withdraw(c)
+    lab.open(cho).click("Put back Gaze")
+    tab = lab.open(lab.mori, "/orders")
+    expect [1, 2, 3].map(number => letters_of(tab, number)) == ["ABC", "BAC", "ABC"]
+    expect tab.texts(css(".order .badge")) == ["Draft", "Draft", "Draft"]
+
+    tab.click("History")
+    expect tab.texts(css(".entry .deeds"))[..3]
+      == ["Put back Gaze.", "Withdrew Gaze. Took back orders 1, 2, 3.", "Released orders 1, 2, 3."]
   })
 }
 

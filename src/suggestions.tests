@@ -1,7 +1,9 @@
 import test_tabs { css }
 import server/scenarios
 import ./balance { grid_on }
-import ./lab { a, b, c, d, Lab, lab_with_tasks, lab_with_two_tasks, letters_of }
+import ./lab {
+  a, b, c, d, Lab, lab_in_three_orders, lab_with_tasks, lab_with_two_tasks, letters_of,
+}
 import ./main { play }
 import ../share/letters { TaskId }
 import ./releases
@@ -50,6 +52,21 @@ test "no swap is suggested in a released or a used order" with scenarios {
     lab.mori.send(Server.releases.take_back(first))
     lab.release(second)
     expect lab.advice() is :no_drafts
+  })
+}
+
+test "the panel has only the counts, and says why there's no swap" with scenarios, test_tabs {
+  play(() => {
+    (lab, _) = lab_in_three_orders()
+    _ = lab.start("P1")
+    tab = lab.open(lab.mori, "/orders")
+    expect tab.is_visible("The positions are perfectly even.")
+    expect tab.texts(css(".positions thead th")) == ["Task", "1st", "2nd", "3rd"]
+    expect grid_on(tab, "positions") == "1 1 1 | 1 1 1 | 1 1 1"
+
+    tab.type("Sessions for order 2", "3")
+    tab.press("tab")
+    expect tab.is_visible("There's no swap to suggest, since only a draft can be changed.")
   })
 }
 

@@ -71,6 +71,32 @@ test "a lost mark holds up the ending, until its notice is dismissed or its task
   })
 }
 
+test "a lost mark holds up only its own session" {
+  play(() => {
+    (lab, tab) = open_sheet()
+    _ = lab.start("P2")
+    tab.set_network(:offline)
+    tab.click("Mark Ratings Failed")
+    wait(40s)
+    tab.set_network(:ok)
+    wait(1m)
+    follow_links_to(tab, session: 2)
+    for button in ["End session", "Keep it open"] { tab.click(button) }
+    expect lab.statuses() == "Open Open" and not tab.is_visible("End session 2?")
+
+    for button in ["End session", "End with the rest Done"] { tab.click(button) }
+    expect lab.statuses() == "Open Complete"
+    expect has_notice(tab, "Marking Ratings Failed in session 1 wasn't saved.")
+    follow_links_to(tab, session: 1)
+    expect tab.is_disabled("End session")
+  })
+}
+
+fn follow_links_to(tab: BrowserTab, session: Int) {
+  tab.click("Sessions")
+  tab.click(css(".row-link", text: "{session}"))
+}
+
 test "on a phone, every task can be marked again while each has a notice" {
   play(() => {
     lab = lab_with_tasks()

@@ -57,6 +57,47 @@ test "a change that's lost in an outage leaves its order a draft, and a notice n
   })
 }
 
+test "a lost move holds up only its own order, until it's made again" {
+  play(() => {
+    (lab, tab) = open_drafts(count: 2)
+    tab.set_network(:offline)
+    move_to_bac(tab)
+    wait(40s)
+    tab.set_network(:ok)
+    wait(1m)
+    expect tab.is_disabled("Release order 1") and tab.is_disabled("Release 2 ready orders")
+    tab.click("Release order 2")
+    expect lab.released() == ["ABC 1"] and has_notice(tab, "A move in order 1 wasn't saved.")
+
+    move_to_bac(tab)
+    expect has_no_notice(tab)
+    tab.click("Release order 1")
+    expect lab.released() == ["BAC 1", "ABC 1"]
+  })
+}
+
+test "a number that's refused has a notice until another is saved, which a new order then copies" {
+  play(() => {
+    (lab, tab) = open_drafts(count: 0)
+    lab.release(lab.add_order([a, b, c], planned: 5))
+    for code in ["P1", "P2"] { _ = lab.start(code) }
+    tab.reload()
+    tab.type("Sessions for order 1", "1")
+    tab.press("tab")
+    expect has_notice(
+      tab,
+      "The number of sessions for order 1 wasn't saved. Order 1 has already been run 2 times.",
+    )
+    expect tab.value("Sessions for order 1") == "5"
+
+    tab.type("Sessions for order 1", "2")
+    tab.press("tab")
+    expect lab.released() == ["ABC 2"] and not has_notice(tab, "order 1")
+    tab.click("Add an order")
+    expect lab.orders().map(order => order.planned) == [2, 2]
+  })
+}
+
 test "on a slow network, a release follows the move that was made before it" {
   button = release_buttons[each(0, 1)]
   delay = each(NetworkMode.late_request(1.5s), NetworkMode.late_reply(1.5s))

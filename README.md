@@ -6,7 +6,7 @@ A web app for a lab whose researchers share one testing session. Each researcher
 
 Open http://127.0.0.1:8081, sign in as that admin, and invite the lab from People. `stet run` prints the mail that it would send. Nobody can join without an invitation. Managers invite and disable researchers, and admins give roles, and can demote or disable each other. `stet test` runs the tests. Both commands need Node 22.15 or later, and the script in test/ that builds the largest study needs Python 3.10 or later.
 
-NOTES.md has the open questions, the rules, and what the owner has decided. Start reading the code at src/state.stet, which has the data and lists its rules. src/rules.stet defines them, src/access.stet says who may do what, and the page is in site/.
+NOTES.md has the open questions, the rules, and what the owner has decided. Start reading the code at src/state.stet, which has the data and lists its rules. The files in src/rules/ define them, src/access.stet says who may do what, and the page is in site/.
 
 ## What a restriction covers
 **A restriction bars a task, and the app can't tell that two tasks show the same faces.** Only a researcher can, when they check their task against the others. So if a barred task is withdrawn, the study's releases wait for any check that's due from a researcher who barred it, until testing begins. If they confirm without barring a task that has the same faces, an order can run that one first. Every other check that's due only warns.

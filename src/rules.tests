@@ -2,10 +2,13 @@
 // rule were weakened or removed.
 import server/private_rows { Private }
 import server/saved_state
+import ../share/letters { TaskId }
 import ../share/marks { Mark }
 import ./orders
+import ./roles { Role }
 import ./state {
-  CodeCorrection, Correction, Replaced, Study, StudyDetails, Task, TaskDetails, VolunteerCode,
+  CodeCorrection, Correction, Order, Replaced, Session, State, Study, StudyDetails, Task,
+  TaskDetails, VolunteerCode,
 }
 
 const blocked: (Text, Int) = ("faces", 1)

@@ -10,7 +10,7 @@ import ./account
 import ./orders { OrderId }
 import ./past_details
 import ./restrictions { ListedRestriction }
-import ./rules
+import ./rules/marks as mark_rules
 import ./sessions
 import ./state { Session, State, VolunteerCode }
 import ./tasks { TaskDetails, TaskLabel }
@@ -151,7 +151,7 @@ export query run_sheet(user: User, db: State, study_id: Text, number: Int) -> Ru
     }
   }
 
-  claim if succeeds and rules.marks_fit_their_orders(db) {
+  claim if succeeds and mark_rules.marks_fit_their_orders(db) {
     if result.session.status is :complete | :incomplete {
       (result.session.status is :complete) == every step in result.steps { step.mark == :done }
     }

@@ -9,7 +9,8 @@ import ./orders { OrderId }
 import ./past_details
 import ./plan
 import ./proofs/trimming
-import ./rules
+import ./rules/codes as code_rules
+import ./rules/tasks as task_rules
 import ./state {
   CodeCorrection, look_alike_key, Order, Session, State, visible_part, volunteer_key, VolunteerCode,
 }
@@ -105,7 +106,7 @@ export mutation start(
   }
 
   // It's given its tasks' details as they are now.
-  claim if succeeds and rules.keeps_only_the_past(old db) {
+  claim if succeeds and task_rules.keeps_only_the_past(old db) {
     every id: TaskId {
       if db.tasks.row((study_id, id)) is some(task) {
         past_details.is_on_record(db, study_id, result, id, task.details)
@@ -137,7 +138,7 @@ export mutation start(
 
 // Neither its invisible characters nor the spaces around it count toward a code's length.
 fn code_from(typed: Str) -> VolunteerCode {
-  claim if succeeds { rules.has_nothing_unseen(result) }
+  claim if succeeds { code_rules.has_nothing_unseen(result) }
 
   visible = visible_part(typed)
   proof trimming.trim_adds_no_character(visible)

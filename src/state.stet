@@ -9,7 +9,12 @@ import ../share/letters { max_tasks, TaskId }
 import ../share/marks { Mark, Marks, Status }
 import ./history
 import ./roles { Role }
-import ./rules
+import ./rules/codes as code_rules
+import ./rules/marks as mark_rules
+import ./rules/orders as order_rules
+import ./rules/sessions as session_rules
+import ./rules/studies as study_rules
+import ./rules/tasks as task_rules
 
 // A form shows the message that follows each `where`.
 pub type UserName = Text
@@ -72,11 +77,11 @@ pub fn volunteer_key(code: Str) -> Text { unicode.name_key(unicode.nfkc(code)) }
 
 // A pasted code may have characters that don't show. A tab or a line break counts as a space.
 pub fn visible_part(code: Str) -> Text {
-  claim utf8_chars(result) == rules.seen_in(code)
+  claim utf8_chars(result) == code_rules.seen_in(code)
 
   var visible = Text()
   for c in code.chars {
-    invariant utf8_chars(visible) + rules.seen_in(_rest) == rules.seen_in(code)
+    invariant utf8_chars(visible) + code_rules.seen_in(_rest) == code_rules.seen_in(code)
 
     is_control = c is '\u{0}'..='\u{1f}' | '\u{7f}'..='\u{9f}'
     if c.is_space() or not (is_control or unicode.is_default_ignorable(c)) { visible.push_char(c) }
@@ -213,7 +218,8 @@ pub State is saved_state.Stored {
   }
 
   // This runs after every change, whichever mutation or job made it. If a rule is broken, nothing
-  // is saved. `stet prove` shows that no mutation breaks one that has a `proved require`.
+  // is saved, and `stet prove` shows that no change breaks one. Each subject's rules are in one
+  // file of rules/, in the order that they have here.
   fn rules(before: State, after: State, edit tx: saved_state.Tx) {
     // A new table won't compile until it's listed here. Give it a rule.
     State {
@@ -229,222 +235,84 @@ pub State is saved_state.Stored {
       code_corrections: _,
     } = after
 
-    kept_names = tx.keeps_rule(
-      "only a manager can set someone else's name",
-      rules.names_are_own(before, after, tx),
-    )
-    proved require kept_names
+    study_rules.names_are_own(before, after, edit tx)
+    study_rules.studies_are_managed(before, after, edit tx)
+    study_rules.history_is_fixed(before, after, edit tx)
 
-    kept_studies = tx.keeps_rule(
-      "only a manager can change a study",
-      rules.studies_are_managed(before, after, tx),
-    )
-    proved require kept_studies
+    task_rules.tasks_are_own(before, after, edit tx)
+    task_rules.restrictions_are_own(before, after, edit tx)
+    task_rules.replaced_details_are_kept(before, after, edit tx)
 
-    kept_tasks =
-      tx.keeps_rule("a task stays its researcher's own", rules.tasks_are_own(before, after, tx))
-    proved require kept_tasks
+    order_rules.orders_are_managed(before, after, edit tx)
+    order_rules.take_backs_have_a_cause(before, after, edit tx)
+    order_rules.order_numbers_are_new(before, after, edit tx)
+    order_rules.used_orders_are_fixed(before, after, edit tx)
+    order_rules.released_orders_are_fixed(before, after, edit tx)
+    order_rules.releases_wait_for_checks(before, after, edit tx)
+    order_rules.releases_have_two_tasks(before, after, edit tx)
+    is_in_sequence = order_rules.sequences_are_managed(before, after, edit tx)
 
-    kept_restrictions = tx.keeps_rule(
-      "only a task's researcher can add or lift a restriction on it",
-      rules.restrictions_are_own(before, after, tx),
-    )
-    proved require kept_restrictions
+    session_rules.sessions_use_released_orders(before, after, edit tx)
+    session_rules.only_sessions_use_orders(before, after, edit tx)
+    session_rules.sessions_are_fixed(before, after, edit tx)
+    session_rules.replacements_are_managed(before, after, edit tx)
+    session_rules.sessions_are_by_team(before, after, edit tx)
 
-    kept_managed = tx.keeps_rule(
-      "only a manager can add, delete, plan or release an order",
-      rules.orders_are_managed(before, after, tx),
-    )
-    proved require kept_managed
+    mark_rules.marks_are_of_own_tasks(before, after, edit tx)
+    mark_rules.endings_fill_the_gaps(before, after, edit tx)
+    mark_rules.ended_marks_are_corrected(before, after, edit tx)
+    mark_rules.corrections_are_fixed(before, after, edit tx)
+    mark_rules.corrections_are_true(before, after, edit tx)
+    mark_rules.corrections_are_own(before, after, edit tx)
 
-    kept_take_backs = tx.keeps_rule(
-      "a researcher only takes back an order by a restriction, or a task that joins or leaves",
-      rules.take_backs_have_a_cause(before, after, tx),
-    )
-    proved require kept_take_backs
-
-    kept_numbers = tx.keeps_rule(
-      "an order's number is never given out again",
-      rules.order_numbers_are_new(before, after),
-    )
-    proved require kept_numbers
-
-    kept_used = tx.keeps_rule(
-      "an order that's been used is never edited or deleted",
-      rules.used_orders_are_fixed(before, after),
-    )
-    proved require kept_used
-
-    kept_released = tx.keeps_rule(
-      "a released order is taken back before it's edited or deleted",
-      rules.released_orders_are_fixed(before, after),
-    )
-    proved require kept_released
-
-    kept_waits = tx.keeps_rule(
-      "a release waits for the check of a task that bars a withdrawn one",
-      rules.releases_wait_for_checks(before, after),
-    )
-    proved require kept_waits
-
-    kept_lengths = tx.keeps_rule(
-      "an order needs two tasks to be released",
-      rules.releases_have_two_tasks(before, after),
-    )
-    proved require kept_lengths
-
-    kept_starts = tx.keeps_rule(
-      "a session starts on a released order, and uses it",
-      rules.sessions_use_released_orders(before, after),
-    )
-    proved require kept_starts
-
-    kept_uses = tx.keeps_rule(
-      "only a session marks an order as used",
-      rules.only_sessions_use_orders(before, after),
-    )
-    proved require kept_uses
-
-    kept_records = tx.keeps_rule(
-      "a session's record is never removed or rewritten",
-      rules.sessions_are_fixed(before, after),
-    )
-    proved require kept_records
-
-    kept_marks = tx.keeps_rule(
-      "only a session's own tasks are marked",
-      rules.marks_are_of_own_tasks(before, after),
-    )
-    proved require kept_marks
-
-    kept_endings = tx.keeps_rule(
-      "ending a session marks every task, and overwrites no mark",
-      rules.endings_fill_the_gaps(before, after),
-    )
-    proved require kept_endings
-
-    kept_ended_marks = tx.keeps_rule(
-      "an ended session's marks change only by a correction",
-      rules.ended_marks_are_corrected(before, after),
-    )
-    proved require kept_ended_marks
-
-    kept_corrections = tx.keeps_rule(
-      "a correction is never altered or lost",
-      rules.corrections_are_fixed(before, after),
-    )
-    proved require kept_corrections
-
-    kept_accounts = tx.keeps_rule(
-      "a correction says what changed, who changed it and when",
-      rules.corrections_are_true(before, after, tx),
-    )
-    proved require kept_accounts
-
-    kept_correctors = tx.keeps_rule(
-      "only a task's researcher or a manager can correct its mark",
-      rules.corrections_are_own(before, after, tx),
-    )
-    proved require kept_correctors
-
-    kept_codes = tx.keeps_rule(
-      "a session's code changes only by a correction",
-      rules.codes_are_corrected(before, after),
-    )
-    proved require kept_codes
-
-    kept_rest = tx.keeps_rule(
-      "correcting a code changes nothing else about the session",
-      rules.codes_change_alone(before, after),
-    )
-    proved require kept_rest
-
-    kept_code_corrections = tx.keeps_rule(
-      "a code's correction is never altered or lost",
-      rules.code_corrections_are_fixed(before, after),
-    )
-    proved require kept_code_corrections
-
-    kept_code_accounts = tx.keeps_rule(
-      "a code's correction says what changed, who changed it and when",
-      rules.code_corrections_are_true(before, after, tx),
-    )
-    proved require kept_code_accounts
-
-    kept_replacements = tx.keeps_rule(
-      "only a manager can replace a session, and only an Incomplete one",
-      rules.replacements_are_managed(before, after, tx),
-    )
-    proved require kept_replacements
-
-    kept_details = tx.keeps_rule(
-      "a session keeps its tasks' details",
-      rules.replaced_details_are_kept(before, after),
-    )
-    proved require kept_details
-
-    kept_team =
-      tx.keeps_rule("only its team can run a study", rules.sessions_are_by_team(before, after, tx))
-    proved require kept_team
-
-    kept_history =
-      tx.keeps_rule("the history is never rewritten", rules.history_is_fixed(before, after))
-    proved require kept_history
-
-    is_in_sequence = rules.sequences_are_managed(before, after, tx)
-    tx.guard_rule("only a manager can rearrange an order", is_in_sequence)
+    code_rules.codes_are_corrected(before, after, edit tx)
+    code_rules.codes_change_alone(before, after, edit tx)
+    code_rules.code_corrections_are_fixed(before, after, edit tx)
+    code_rules.code_corrections_are_true(before, after, edit tx)
 
     // The rules look only at the rows that changed, so this shows that they're enough for all of
     // them. The `if` leaves out the tests that break a rule on purpose.
     if not tx.skips_proof {
-      proved require if rules.spoils_no_task(before) { rules.spoils_no_task(after) }
-      proved require if rules.runs_each_task_once(before) { rules.runs_each_task_once(after) }
-
-      // This rests on the line above, since a task that joins mustn't be in an order already.
-      proved require if rules.runs_each_task_once(before) { is_in_sequence }
-
-      proved require if rules.keeps_only_the_past(before) { rules.keeps_only_the_past(after) }
-      proved require if rules.keeps_only_the_past(before) {
-        rules.keeps_what_was_seen(before, after)
+      proved require if task_rules.keeps_only_the_past(before) {
+        task_rules.keeps_only_the_past(after)
       }
 
-      proved require rules.changes_no_result_quietly(before, after, tx)
-      proved require rules.changes_no_code_quietly(before, after, tx)
-      proved require rules.saves_no_invisible_character(before, after)
-      proved require if rules.marks_fit_their_orders(before) { rules.marks_fit_their_orders(after) }
+      proved require if task_rules.keeps_only_the_past(before) {
+        task_rules.keeps_what_was_seen(before, after)
+      }
+
+      proved require if order_rules.spoils_no_task(before) { order_rules.spoils_no_task(after) }
+      proved require if order_rules.runs_each_task_once(before) {
+        order_rules.runs_each_task_once(after)
+      }
+
+      // This rests on the line above, since a task that joins mustn't be in an order already.
+      proved require if order_rules.runs_each_task_once(before) { is_in_sequence }
+
+      proved require if mark_rules.marks_fit_their_orders(before) {
+        mark_rules.marks_fit_their_orders(after)
+      }
+
+      proved require mark_rules.changes_no_result_quietly(before, after, tx)
+
+      proved require code_rules.changes_no_code_quietly(before, after, tx)
+      proved require code_rules.saves_no_invisible_character(before, after)
     }
   }
 
   // These are tested after every change too, and on all the rows when a new release starts.
   fn invariants(before: State, after: State, edit checks: saved_state.Checks) {
-    kept_homes = checks.keeps_rule(
-      "a study that has had a task is never deleted",
-      rules.tasks_have_a_study(before, after),
-    )
-    proved require kept_homes
+    // This one is written out, since the others only pass their proofs on to each change through a
+    // function that has a `proved require` of its own.
+    holds = study_rules.tasks_have_a_study(before, after)
+    kept = checks.keeps_rule("a study that has had a task is never deleted", holds)
+    proved require kept
 
-    kept_releases = checks.keeps_rule(
-      "no order is released while it breaks a restriction",
-      rules.releases_keep_restrictions(before, after),
-    )
-    proved require kept_releases
+    order_rules.releases_keep_restrictions(before, after, edit checks)
+    order_rules.orders_are_complete(before, after, edit checks)
 
-    kept_runs =
-      checks.keeps_rule("an order's count of sessions is right", rules.runs_add_up(before, after))
-    proved require kept_runs
-
-    kept_filing = checks.keeps_rule(
-      "a session, its order and its volunteer's code belong to one study",
-      rules.sessions_have_one_study(before, after),
-    )
-    proved require kept_filing
-
-    kept_data = checks.keeps_rule(
-      "no session with a task that's Done or Failed is canceled",
-      rules.canceled_sessions_showed_nothing(before, after),
-    )
-    proved require kept_data
-
-    checks.guard_rule("an order has each task once", rules.orders_are_complete(before, after))
+    session_rules.runs_add_up(before, after, edit checks)
+    session_rules.sessions_have_one_study(before, after, edit checks)
+    session_rules.canceled_sessions_showed_nothing(before, after, edit checks)
   }
 }

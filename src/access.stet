@@ -8,7 +8,8 @@ import ./account
 import ./orders { OrderId }
 import ./plan
 import ./roles { Role }
-import ./state { Order, Session, State, Study, Task, VolunteerCode }
+import ./state { Order, Session, State, Study, Task }
+import ./volunteer_codes { VolunteerCode }
 
 pub fn is_manager(user: User) -> Bool { user.role >= Role.manager.rank() }
 

@@ -15,7 +15,8 @@ import ./main { play }
 import ./people { invited }
 import ./session_log
 import ./sessions
-import ./state { Session, State, Study, StudyDetails, Task, TaskDetails, VolunteerCode }
+import ./state { Session, State, Study, StudyDetails, Task, TaskDetails }
+import ./volunteer_codes { VolunteerCode }
 
 // AB and BA are released, for three sessions each.
 fn lab_in_two_orders() -> Lab {

@@ -8,7 +8,8 @@ import ./lab {
 import ./main { play }
 import ./people { invited }
 import ./sessions
-import ./state { TaskDetails, VolunteerCode }
+import ./state { TaskDetails }
+import ./volunteer_codes { look_alike_key, VolunteerCode }
 
 test "the spreadsheet has each task of each session that took place" with scenarios, test_tabs {
   play(() => {
@@ -236,7 +237,7 @@ test "the download changes only what could run as a formula, and none of it runs
     var keys = Set<Text>()
     for pieces in drawn_codes {
       code = VolunteerCode.of(spell(pieces).first_chars(24)) else continue
-      if keys.add(state.look_alike_key(code)) { _ = lab.start(code) }
+      if keys.add(look_alike_key(code)) { _ = lab.start(code) }
     }
 
     log = lab.ben.send(Server.session_log.list(lab.study)).sessions

@@ -10,7 +10,8 @@ import ./lab { a, b, Lab, lab_with_two_tasks }
 import ./main { play }
 import ./session_log
 import ./sessions
-import ./state { Order, Session, State, Study, StudyDetails, Task, TaskDetails, VolunteerCode }
+import ./state { Order, Session, State, Study, StudyDetails, Task, TaskDetails }
+import ./volunteer_codes { VolunteerCode }
 
 const bad_code = "Enter a code of up to 24 characters."
 

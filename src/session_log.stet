@@ -12,8 +12,9 @@ import ./past_details
 import ./restrictions { ListedRestriction }
 import ./rules/marks as mark_rules
 import ./sessions
-import ./state { Session, State, VolunteerCode }
+import ./state { Session, State }
 import ./tasks { TaskDetails, TaskLabel }
+import ./volunteer_codes { VolunteerCode }
 
 pub data ListedSession {
   number: Int,

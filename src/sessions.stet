@@ -11,8 +11,9 @@ import ./plan
 import ./proofs/trimming
 import ./rules/codes as code_rules
 import ./rules/tasks as task_rules
-import ./state {
-  CodeCorrection, look_alike_key, Order, Session, State, visible_part, volunteer_key, VolunteerCode,
+import ./state { CodeCorrection, Order, Session, State }
+import ./volunteer_codes {
+  check_code_is_free, code_from, visible_part, volunteer_key, VolunteerCode,
 }
 
 // Returns the number of the released order that's furthest behind its plan, so that a study which
@@ -134,24 +135,6 @@ export mutation start(
   })
 
   number
-}
-
-// Neither its invisible characters nor the spaces around it count toward a code's length.
-fn code_from(typed: Str) -> VolunteerCode {
-  claim if succeeds { code_rules.has_nothing_unseen(result) }
-
-  visible = visible_part(typed)
-  proof trimming.trim_adds_no_character(visible)
-  VolunteerCode.of(unicode.trim(visible))
-    else fail calls.invalid("Enter a code of up to 24 characters.", field: "volunteer")
-}
-
-// `apart_from` is a session whose own code doesn't count.
-fn check_code_is_free(db: State, study_id: Str, code: Str, apart_from: Int? = none) {
-  alike = db.sessions.all_with_key(it => it.look_alike, (study_id, look_alike_key(code))).keys()
-  if alike.first_where(key => key.1 != apart_from) is some(key) {
-    fail calls.invalid("That volunteer already took part, in session {key.1}.", field: "volunteer")
-  }
 }
 
 // For a code that was mistyped. `seen` is the one that was on the screen, so that nobody can undo

@@ -8,6 +8,7 @@ import ./releases
 import ./tasks
 import ./restrictions
 import ./session_log
+import ./volunteer_codes { VolunteerCode }
 
 test "sessions use the released orders in proportion to their plans, and then stop" with scenarios {
   play(() => {

@@ -1,6 +1,5 @@
 // What the server saves, and the rules that every change follows. Rows are held in memory, and each
 // change is synced to a log on disk before the reply is sent.
-import unicode
 import server/members
 import server/private_rows { Private }
 import server/saved_state
@@ -15,6 +14,7 @@ import ./rules/orders as order_rules
 import ./rules/sessions as session_rules
 import ./rules/studies as study_rules
 import ./rules/tasks as task_rules
+import ./volunteer_codes { look_alike_key, volunteer_key, VolunteerCode }
 
 // A form shows the message that follows each `where`.
 pub type UserName = Text
@@ -68,38 +68,6 @@ pub data Order {
 
 // Only a draft's tasks can be rearranged.
 pub fn Order.is_draft(self) -> Bool { not @is_released and not @is_used }
-
-pub type VolunteerCode = Text
-  where not it.is_blank() and it.char_count() <= 24, "Enter a code of up to 24 characters."
-
-// A Japanese keyboard may give Ｐ０１７ for P017, and those have to be the same volunteer.
-pub fn volunteer_key(code: Str) -> Text { unicode.name_key(unicode.nfkc(code)) }
-
-// A pasted code may have characters that don't show. A tab or a line break counts as a space.
-pub fn visible_part(code: Str) -> Text {
-  claim utf8_chars(result) == code_rules.seen_in(code)
-
-  var visible = Text()
-  for c in code.chars {
-    invariant utf8_chars(visible) + code_rules.seen_in(_rest) == code_rules.seen_in(code)
-
-    is_control = c is '\u{0}'..='\u{1f}' | '\u{7f}'..='\u{9f}'
-    if c.is_space() or not (is_control or unicode.is_default_ignorable(c)) { visible.push_char(c) }
-  }
-
-  visible
-}
-
-// Codes that read the same have the same key. A Japanese keyboard may give − or ー for a hyphen.
-pub fn look_alike_key(code: Str) -> Text {
-  var shown = Text()
-  for c in volunteer_key(visible_part(code)).chars {
-    is_dash = unicode.category(c) is :dash_punctuation or c is '−' | 'ー'
-    shown.push_char(if is_dash { '-' } else { c })
-  }
-
-  unicode.words(shown).join(" ")
-}
 
 // The volunteer's code belongs to the study, and only `access.volunteer` can read it.
 pub data Session {

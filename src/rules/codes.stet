@@ -1,11 +1,11 @@
 // The rules about a session's code and its corrections. That no volunteer sits a study twice is
 // kept by `SessionIndexes`, in src/state.stet.
-import unicode
 import server/private_rows { Private }
 import server/saved_state { Tx }
 import ../../share/letters { TaskId }
 import ../roles { Role }
-import ../state { Session, State, VolunteerCode }
+import ../state { Session, State }
+import ../volunteer_codes { has_nothing_invisible, VolunteerCode }
 
 pub inline fn codes_are_corrected(before: State, after: State, edit tx: Tx) {
   holds = after.sessions.all_changes(before.sessions, (key, old_session, new_session) => {
@@ -83,23 +83,8 @@ pub spec fn saves_no_invisible_character(before: State, after: State) -> Bool {
       if after.sessions.row(key) is some(now)
           and before.sessions.row(key)?.volunteer != now.volunteer
           and now.volunteer == Private(now.volunteer.owner, code) {
-        has_nothing_unseen(code)
+        has_nothing_invisible(code)
       }
     }
   }
-}
-
-pub spec fn has_nothing_unseen(code: Str) -> Bool {
-  every n in utf8_chars(code) { not is_unseen(n) }
-}
-
-pub spec fn seen_in(code: Str) -> [Int] { utf8_chars(code).filter(n => not is_unseen(n)) }
-
-// Those are the control characters that aren't spaces, and Unicode's ignorable ones.
-spec fn is_unseen(n: Int) -> Bool {
-  n <= 8
-    or 14 <= n <= 31
-    or 127 <= n <= 132
-    or 134 <= n <= 159
-    or unicode.is_default_ignorable_spec(n)
 }

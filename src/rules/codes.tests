@@ -2,6 +2,7 @@ import ../state { CodeCorrection }
 import ./sample {
   broken_rule, force_edit, once_edited, once_used, released, rule_for_session, session_on,
 }
+import ../volunteer_codes { VolunteerCode }
 
 fn code_of(volunteer: VolunteerCode) -> Private<VolunteerCode> { Private("faces", volunteer) }
 

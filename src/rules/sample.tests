@@ -4,7 +4,8 @@ import server/private_rows { Private }
 import server/saved_state
 import ../../share/marks { Mark }
 import ../roles { Role }
-import ../state { Order, Session, State, Study, StudyDetails, Task, TaskDetails, VolunteerCode }
+import ../state { Order, Session, State, Study, StudyDetails, Task, TaskDetails }
+import ../volunteer_codes { VolunteerCode }
 
 pub const blocked: (Text, Int) = ("faces", 1)
 pub const ready: (Text, Int) = ("faces", 2)

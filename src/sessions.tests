@@ -8,7 +8,6 @@ import ./releases
 import ./tasks
 import ./restrictions
 import ./session_log
-import ./volunteer_codes { VolunteerCode }
 
 test "sessions use the released orders in proportion to their plans, and then stop" with scenarios {
   play(() => {
@@ -74,104 +73,6 @@ test "a restriction stops a used order, until it's lifted and the order released
     lab.aoi.send(Server.restrictions.lift(lab.study, a, b))
     lab.release(id)
     expect lab.start("P2") == 2
-  })
-}
-
-test "a volunteer takes part once, however their code is typed" with scenarios {
-  play(() => {
-    lab = lab_with_tasks()
-    lab.release(lab.add_order([a, b, c, d], planned: 2))
-    first = lab.start("P017")
-    for code in ["p017", " P017\u{3000}", "Ｐ０１７"] {
-      expect lab.start(code) fails e and e.message.contains("already took part, in session 1")
-    }
-
-    expect VolunteerCode.of("\u{3000}\u{feff}") is none
-
-    // Canceling twice frees one place, and the code.
-    for _ in 0..2 { lab.aoi.send(Server.sessions.cancel(lab.study, first)) }
-    expect lab.orders()[0].run == 0 and lab.start("P017") == 2
-  })
-}
-
-test "a volunteer takes part once, whichever dash the keyboard gives" with scenarios {
-  play(() => {
-    lab = lab_with_tasks()
-    lab.release(lab.add_order([a, b, c, d], planned: 9))
-    _ = lab.start("2027-001")
-
-    // The first two are that key in Japanese input. The last was pasted, with an invisible space.
-    for code in ["２０２７−００１", "２０２７ー００１", "2027–001", "2027-001\u{200b}"] {
-      expect lab.start(code) fails e and e.message.contains("already took part, in session 1")
-    }
-  })
-}
-
-// What a person reads in a code, and the ways in which a keyboard or a paste may give each.
-type Sign = letter | digit | kana | kanji_one | dash | gap
-
-fn spellings(sign: Sign) -> List<Text> {
-  match sign {
-    :letter => ["P", "p", "Ｐ", "ｐ"]
-    :digit => ["1", "１"]
-    :kana => ["ガ", "カ\u{3099}", "ｶﾞ"]
-    :kanji_one => ["一"]
-    :dash => ["-", "－", "−", "ー", "ｰ", "‐", "‑", "–", "—", "―"]
-    :gap => [" ", "\u{3000}", "\u{a0}", "  ", " \u{200b} "]
-  }
-}
-
-data Keystroke { sign: Sign, spelling: u8, unseen: u8 }
-
-const unseen: [Str] = ["", "\u{200b}", "\u{ad}", "\u{200e}", "\u{feff}", "\u{fe0f}", "\u{1}"]
-
-fn typed(keys: [Keystroke]) -> VolunteerCode {
-  pieces = keys.map(key => {
-    choices = spellings(key.sign)
-    Text("{choices[Int(key.spelling) % choices.size]}{unseen[Int(key.unseen) % unseen.size]}")
-  })
-
-  VolunteerCode.of("#{pieces.join("")}") else panic("it has too many signs")
-}
-
-// A run of gaps reads as one, and a gap at the end doesn't show.
-fn as_read(keys: [Keystroke]) -> List<Sign> {
-  var signs = List<Sign>()
-  for key in keys {
-    if key.sign != :gap or signs.last() != :gap { signs.push(key.sign) }
-  }
-
-  if signs.last() == :gap { _ = signs.pop() }
-  signs
-}
-
-test "a code is refused just if it reads the same as an earlier one" (drawn: List<List<Keystroke>>)
-    with scenarios {
-  set_time_limit(120s)
-  play(() => {
-    lab = lab_with_tasks()
-    lab.release(lab.add_order([a, b, c, d], planned: 999))
-    var taken = Set<List<Sign>>()
-    for all_keys in drawn {
-      keys = all_keys[..min(all_keys.size, 5)]
-      plainly = keys.map(key => Keystroke { sign: key.sign, spelling: 0, unseen: 0 })
-      for code in [typed(keys), typed(plainly)] {
-        if taken.add(as_read(keys)) {
-          expect lab.start(code) == taken.size
-        } else {
-          expect lab.start(code) fails e and e.message.contains("already took part")
-        }
-      }
-    }
-  })
-}
-
-test "a code is saved without the spaces around it" with scenarios {
-  play(() => {
-    lab = lab_with_tasks()
-    lab.release(lab.add_order([a, b, c, d]))
-    sheet = lab.aoi.send(Server.session_log.run_sheet(lab.study, lab.start("\u{3000}Ｐ 017 ")))
-    expect sheet.session.volunteer == "Ｐ 017"
   })
 }
 

@@ -1,4 +1,3 @@
-// Correcting a volunteer's code that was mistyped.
 import calls { CallError, Seen }
 import tasks as concurrent
 import test_tabs { becomes_true, BrowserTab, css, wait }
@@ -10,13 +9,204 @@ import server/two_worlds
 import ./balance { Basis }
 import ./downloads
 import ./history
-import ./lab { a, b, Lab, lab_with_two_tasks }
+import ./lab { a, b, c, d, Lab, lab_with_tasks, lab_with_two_tasks }
 import ./main { play }
 import ./people { invited }
 import ./session_log
 import ./sessions
-import ./state { Session, State, Study, StudyDetails, Task, TaskDetails }
-import ./volunteer_codes { VolunteerCode }
+import ./state { Order, Session, Study, StudyDetails, Task, TaskDetails }
+
+// What is saved of a typed code.
+
+const bad_code = "Enter a code of up to 24 characters."
+
+fn lab_with_places() -> Lab {
+  lab = lab_with_two_tasks()
+  lab.release(lab.add_order([a, b], planned: 999))
+  lab
+}
+
+test "a code is saved without the spaces around it" with scenarios {
+  play(() => {
+    lab = lab_with_tasks()
+    lab.release(lab.add_order([a, b, c, d]))
+    sheet = lab.aoi.send(Server.session_log.run_sheet(lab.study, lab.start("\u{3000}Ｐ 017 ")))
+    expect sheet.session.volunteer == "Ｐ 017"
+  })
+}
+
+test "a pasted code is saved, found and downloaded without its invisible characters"
+    with scenarios, test_tabs {
+  play(() => {
+    lab = lab_with_places()
+    tab = lab.open(lab.aoi, "/sessions")
+    tab.type("Volunteer's code", "\u{200e}")
+    tab.click("Start session")
+    expect tab.is_visible(bad_code) and lab.statuses() == ""
+
+    tab.type("Volunteer's code", "P\u{200b}17")
+    tab.click("Start session")
+    expect tab.texts(css(".sheet h2")) == ["Session 1: P17"]
+    for (code, refusal) in [("P17\u{200b}", "That's already its code."), ("\u{200e}", bad_code)] {
+      expect lab.correct_code(lab.aoi, 1, code) fails e and e.message == refusal
+    }
+
+    tab.click("Sessions")
+    tab.type("Volunteer's code", "\u{200b} {"W".repeat(24)}")
+    tab.click("Start session")
+    expect lab.ben.send(Server.session_log.list(lab.study)).sessions.map(it => copy it.volunteer)
+      == [Text("P17"), "W".repeat(24)]
+    expect lab.ben.send(Server.downloads.sessions(lab.study, none)).text.contains("\n1,P17,")
+
+    tab.click("Sessions")
+    tab.type(css("input[type=search]"), "P17")
+    wait(1s)
+    expect tab.texts(css("tbody tr > :nth-child(2)")) == ["P17"]
+  })
+}
+
+type Kind = shown | space | invisible
+
+// A letter is repeated, so that a code is often near its limit.
+fn Kind.spellings(self) -> List<Text> {
+  match self {
+    :shown => ["P", "７", "ー", "顔", "𠮷", "\u{3099}", "W".repeat(11), "W".repeat(23)]
+    :space => [" ", "\u{3000}", "\u{a0}", "\t", "\u{85}"]
+    :invisible => [
+      "\u{200b}", "\u{200d}", "\u{200e}", "\u{202e}", "\u{2060}", "\u{ad}", "\u{feff}", "\u{fe0f}",
+      "\u{3164}", "\u{e0100}", "\u{0}", "\u{7f}", "\u{9f}",
+    ]
+  }
+}
+
+fn spell(pieces: [(Kind, u8)]) -> Text {
+  pieces.map(((kind, pick)) => copy kind.spellings()[Int(pick) % kind.spellings().size]).join("")
+}
+
+// Returns none if the code has to be refused.
+fn code_to_save(pieces: [(Kind, u8)]) -> Text? {
+  first = try pieces.find_where(piece => piece.0 is :shown)
+  last = try pieces.find_last_where(piece => piece.0 is :shown)
+  code = spell(pieces[first..last + 1].filter(piece => piece.0 is not :invisible))
+  if code.char_count() <= 24 { code } else { none }
+}
+
+test "a start and a correction save just what shows of a code, without the spaces around it" (
+  drawn: [[(Kind, u8); 6]; 10],
+) with scenarios {
+  play(() => {
+    lab = lab_with_places()
+    for pieces in drawn {
+      (typed, number) = (spell(pieces), lab.start("first"))
+      if code_to_save(pieces) is some(code) {
+        lab.correct_code(lab.ben, number, typed)
+        expect lab.sheet(lab.ben, number).session.volunteer == code
+        lab.cancel(number)
+        expect lab.sheet(lab.ben, lab.start(typed)).session.volunteer == code
+        lab.cancel(number + 1)
+      } else {
+        expect lab.correct_code(lab.ben, number, typed) fails e and e.message == bad_code
+        expect lab.start(typed) fails e and e.message == bad_code
+        lab.cancel(number)
+      }
+    }
+  })
+}
+
+// Which codes are the same volunteer.
+
+test "a volunteer takes part once, however their code is typed" with scenarios {
+  play(() => {
+    lab = lab_with_tasks()
+    lab.release(lab.add_order([a, b, c, d], planned: 2))
+    first = lab.start("P017")
+    for code in ["p017", " P017\u{3000}", "Ｐ０１７"] {
+      expect lab.start(code) fails e and e.message.contains("already took part, in session 1")
+    }
+
+    expect VolunteerCode.of("\u{3000}\u{feff}") is none
+
+    // Canceling twice frees one place, and the code.
+    for _ in 0..2 { lab.aoi.send(Server.sessions.cancel(lab.study, first)) }
+    expect lab.orders()[0].run == 0 and lab.start("P017") == 2
+  })
+}
+
+test "a volunteer takes part once, whichever dash the keyboard gives" with scenarios {
+  play(() => {
+    lab = lab_with_tasks()
+    lab.release(lab.add_order([a, b, c, d], planned: 9))
+    _ = lab.start("2027-001")
+
+    // The first two are that key in Japanese input. The last was pasted, with an invisible space.
+    for code in ["２０２７−００１", "２０２７ー００１", "2027–001", "2027-001\u{200b}"] {
+      expect lab.start(code) fails e and e.message.contains("already took part, in session 1")
+    }
+  })
+}
+
+// What a person reads in a code, and the ways in which a keyboard or a paste may give each.
+type Sign = letter | digit | kana | kanji_one | dash | gap
+
+fn Sign.spellings(self) -> List<Text> {
+  match self {
+    :letter => ["P", "p", "Ｐ", "ｐ"]
+    :digit => ["1", "１"]
+    :kana => ["ガ", "カ\u{3099}", "ｶﾞ"]
+    :kanji_one => ["一"]
+    :dash => ["-", "－", "−", "ー", "ｰ", "‐", "‑", "–", "—", "―"]
+    :gap => [" ", "\u{3000}", "\u{a0}", "  ", " \u{200b} "]
+  }
+}
+
+data Keystroke { sign: Sign, spelling: u8, invisible: u8 }
+
+const invisibles: [Str] = ["", "\u{200b}", "\u{ad}", "\u{200e}", "\u{feff}", "\u{fe0f}", "\u{1}"]
+
+fn typed(keys: [Keystroke]) -> VolunteerCode {
+  pieces = keys.map(key => {
+    choices = key.sign.spellings()
+    Text(
+      "{choices[Int(key.spelling) % choices.size]}{invisibles[Int(key.invisible) % invisibles.size]}"
+    )
+  })
+
+  VolunteerCode.of("#{pieces.join("")}") else panic("it has too many signs")
+}
+
+// A run of gaps reads as one, and a gap at the end doesn't show.
+fn as_read(keys: [Keystroke]) -> List<Sign> {
+  var signs = List<Sign>()
+  for key in keys {
+    if key.sign != :gap or signs.last() != :gap { signs.push(key.sign) }
+  }
+
+  if signs.last() == :gap { _ = signs.pop() }
+  signs
+}
+
+test "a code is refused just if it reads the same as an earlier one" (drawn: List<List<Keystroke>>)
+    with scenarios {
+  set_time_limit(120s)
+  play(() => {
+    lab = lab_with_tasks()
+    lab.release(lab.add_order([a, b, c, d], planned: 999))
+    var taken = Set<List<Sign>>()
+    for all_keys in drawn {
+      keys = all_keys[..min(all_keys.size, 5)]
+      plainly = keys.map(key => Keystroke { sign: key.sign, spelling: 0, invisible: 0 })
+      for code in [typed(keys), typed(plainly)] {
+        if taken.add(as_read(keys)) {
+          expect lab.start(code) == taken.size
+        } else {
+          expect lab.start(code) fails e and e.message.contains("already took part")
+        }
+      }
+    }
+  })
+}
+
+// Correcting a code that was mistyped.
 
 // AB and BA are released, for three sessions each.
 fn lab_in_two_orders() -> Lab {
@@ -99,35 +289,6 @@ test "a code can be corrected once its order has been taken back" with scenarios
     lab.correct_code(lab.aoi, number, "P71")
     expect lab.codes() == ["P71"] and not lab.orders()[0].is_released
   })
-}
-
-// An earlier version told these two codes apart.
-fn with_look_alikes() -> State {
-  var db = State {}
-  db.studies.insert("faces", Study { details: StudyDetails { title: "Faces", notes: "" } })
-  details = TaskDetails { name: "Memory", minutes: 5, notes: "" }
-  db.tasks.insert(("faces", a), Task { owner_id: "aoi", details })
-  codes: List<VolunteerCode> = ["P-1", "Pー1"]
-  for index, code in codes {
-    db.sessions.insert(("faces", index + 1), Session {
-      study_id: "faces",
-      order_number: 1,
-      volunteer: Private("faces", code),
-      started_by: "aoi",
-      started_at: Moment.epoch(),
-    })
-  }
-
-  db
-}
-
-test "a saved code that has a look-alike can change its case or width, but not become the other" {
-  var db = with_look_alikes(), tx = saved_state.fake_tx("aoi", Moment.epoch(), 0)
-  (aoi, seen) = (backend.fake_user("aoi"), Seen.of(Text("Pー1")))
-  expect sessions.correct_code(aoi, edit db, edit tx, "faces", 2, seen, "P-1") fails CallError(e)
-    and e.message == "That volunteer already took part, in session 1."
-  sessions.correct_code(aoi, edit db, edit tx, "faces", 2, seen, "ｐー１")
-  expect db.sessions.get(("faces", 2))?.volunteer == Private<VolunteerCode>("faces", "ｐー１")
 }
 
 fn Lab.download(self) -> Text { @ben.send(Server.downloads.sessions(@study, none)).text }
@@ -354,4 +515,75 @@ test "someone outside the team can't tell what a code was corrected to, or from"
     lab.end(number, :done)
     lab.correct(lab.aoi, number, a, :failed)
   })
+}
+
+// Codes that an earlier version saved.
+
+// An earlier version saved session 1 with this code.
+fn with_saved_code(code: VolunteerCode) -> State {
+  var db = State {}
+  db.studies.insert("faces", Study { details: StudyDetails { title: "Faces", notes: "" } })
+  details = TaskDetails { name: "Memory", minutes: 5, notes: "" }
+  for task in [a, b] {
+    db.tasks.insert(("faces", task), Task { owner_id: "aoi", details })
+  }
+
+  order = Order { sequence: [a, b], planned: 9, is_released: true, is_used: true, run: 1 }
+  db.orders.insert(("faces", 1), order)
+  db.sessions.insert(("faces", 1), Session {
+    study_id: "faces",
+    order_number: 1,
+    volunteer: Private("faces", code),
+    started_by: "aoi",
+    started_at: Moment.epoch(),
+  })
+
+  db
+}
+
+test "a saved code keeps its invisible characters and its volunteer, until it's corrected" {
+  // In the second, the invisible space keeps ｶ and its voicing mark from being read as one.
+  (saved, plain) =
+    each<(VolunteerCode, VolunteerCode)>(("P\u{200b}17", "P17"), ("ｶ\u{200b}ﾞ", "ｶﾞ"))
+  var db = with_saved_code(saved), tx = saved_state.fake_tx("aoi", Moment.epoch(), 0)
+  aoi = backend.fake_user("aoi")
+  expect session_log.run_sheet(aoi, db, "faces", 1).session.volunteer == saved
+  for code in [copy saved, copy plain] {
+    expect sessions.start(aoi, edit db, edit tx, "faces", code) fails CallError(e)
+      and e.message == "That volunteer already took part, in session 1."
+  }
+
+  sessions.correct_code(aoi, edit db, edit tx, "faces", 1, Seen.of(Text(saved)), plain)
+  sheet = session_log.run_sheet(aoi, db, "faces", 1)
+  expect sheet.session.volunteer == plain
+  expect sheet.code_corrections.map(it => Text("{it.was} to {it.now}")) == ["{saved} to {plain}"]
+}
+
+// An earlier version told these two codes apart.
+fn with_look_alikes() -> State {
+  var db = State {}
+  db.studies.insert("faces", Study { details: StudyDetails { title: "Faces", notes: "" } })
+  details = TaskDetails { name: "Memory", minutes: 5, notes: "" }
+  db.tasks.insert(("faces", a), Task { owner_id: "aoi", details })
+  codes: List<VolunteerCode> = ["P-1", "Pー1"]
+  for index, code in codes {
+    db.sessions.insert(("faces", index + 1), Session {
+      study_id: "faces",
+      order_number: 1,
+      volunteer: Private("faces", code),
+      started_by: "aoi",
+      started_at: Moment.epoch(),
+    })
+  }
+
+  db
+}
+
+test "a saved code that has a look-alike can change its case or width, but not become the other" {
+  var db = with_look_alikes(), tx = saved_state.fake_tx("aoi", Moment.epoch(), 0)
+  (aoi, seen) = (backend.fake_user("aoi"), Seen.of(Text("Pー1")))
+  expect sessions.correct_code(aoi, edit db, edit tx, "faces", 2, seen, "P-1") fails CallError(e)
+    and e.message == "That volunteer already took part, in session 1."
+  sessions.correct_code(aoi, edit db, edit tx, "faces", 2, seen, "ｐー１")
+  expect db.sessions.get(("faces", 2))?.volunteer == Private<VolunteerCode>("faces", "ｐー１")
 }

@@ -7,7 +7,6 @@ import ./people { invited }
 import ./releases
 import ./tasks
 import ./restrictions
-import ./session_log
 
 test "sessions use the released orders in proportion to their plans, and then stop" with scenarios {
   play(() => {

@@ -19,8 +19,8 @@ import ./studies_screen
 import ./tasks_screen
 
 // Only saves.stet sends a change that shows before it's saved, so none is lost unnoticed.
-claim never uses outcomes.mark except [saves.set_mark, saves.shown_mark, saves.of_marks]
-claim never uses orders.rearrange except [saves.rearrange, saves.shown_sequence, saves.is_changing]
+claim never uses outcomes.mark except [saves.set_mark, saves.shown_mark, saves.is_marking]
+claim never uses orders.rearrange except [saves.rearrange, saves.shown_sequence, saves.is_moving]
 
 claim never uses orders.set_planned except [
   saves.set_planned,

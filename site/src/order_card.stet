@@ -7,8 +7,9 @@ import ../../share/letters { TaskId }
 import ../../src/orders { ListedOrder, OrderId, Progress }
 import ../../src/tasks { TaskLabel }
 import ../../src/releases
+import ./release_views { ReleaseButton, ReleaseWait }
 import ./restriction_views { BrokenRestrictions }
-import ./saves { ReleaseWait }
+import ./saves
 import ./task_names { TaskTile }
 
 // `marked` has the tasks that the suggested swap would move in this order.
@@ -102,17 +103,16 @@ view UnreleasedButtons(order: ListedOrder) {
     }
   }
 
-  <button
+  <ReleaseButton
     class="small"
     aria-label="Release order {@number}"
-    disabled={not order.can_be_released or saves.of_orders([order.arrangement.id]) != :saved}
-    on.click={
-      seen = @decision.seen
-      if await saves.wait_for_plans([order.arrangement.id]) { await Server.releases.release(seen) }
-    }
+    ids={[order.arrangement.id]}
+    decision={@decision}
+    is_allowed={order.can_be_released}
+    on.release={await Server.releases.release(value)}
   >
     "Release"
-  </button>
+  </ReleaseButton>
   if not order.arrangement.is_used {
     <button class="ghost icon small" aria-label="Delete order {@number}" on.click={delete()}>
       <Icon name={icons.trash_2}/>

@@ -11,9 +11,9 @@ import ../../src/suggestions { Advice }
 import ./balance_panel { BalancePanel }
 import ./layout { Field, FormButtons, FormDialog }
 import ./order_card { OrderCard }
+import ./release_views { ReleaseButton, ReleaseWait }
 import ./restriction_views { Contradictions }
 import ./review_views { ReleasesWaiting, WaitingForReviews }
-import ./saves { ReleaseWait }
 import ./study_layout { StudyLayout }
 
 view OrdersScreen(study_id: Text) at "/studies/{study_id}/orders" in StudyLayout {
@@ -120,18 +120,15 @@ view ReleaseReadyButton(all: List<ListedOrder>) {
     )
     .map(order => copy order.arrangement)
   live decision = calls.deciding_on(@ready)
-  live ids = all.map(order => copy order.arrangement.id)
 
   if not @ready.is_empty() {
-    <button
+    <ReleaseButton
       class="primary"
-      disabled={saves.of_orders(@ids) != :saved}
-      on.click={
-        seen = @decision.seen
-        if await saves.wait_for_plans(@ids) { await Server.releases.release_all(seen) }
-      }
+      ids={all.map(order => copy order.arrangement.id)}
+      decision={@decision}
+      on.release={await Server.releases.release_all(value)}
     >
       "Release {@ready.size.with_noun("ready order", "ready orders")}"
-    </button>
+    </ReleaseButton>
   }
 }

@@ -21,7 +21,7 @@ view RunSheetScreen(
   live sheet = await Server.session_log.run_sheet(study_id, number)
   live session = @sheet.session
   live ids = @sheet.steps.map(step => StepId { study_id, number, task: step.task.id })
-  live marking = saves.of_marks(@ids)
+  live hold = saves.ending_hold(@ids)
 
   // `may_cancel` goes by the saved marks, and this by those that are on their way.
   live is_saving_data = @ids.any(id => saves.shown_mark(id, saved: none)?.was_shown == true)
@@ -68,7 +68,7 @@ view RunSheetScreen(
         <div class="row end">
           <CorrectCodeButton study_id={study_id} number={number} saved={@session.volunteer}/>
           if @sheet.may_cancel and not @is_saving_data {
-            <button class="ghost" disabled={@marking != :saved} on.click={cancel()}>
+            <button class="ghost" disabled={@hold is not none} on.click={cancel()}>
               "Cancel session"
             </button>
           }
@@ -104,13 +104,13 @@ view RunSheetScreen(
       // The dialog is modal, so no mark can be made between this button and its dialog's.
       <div class="row">
         <span class="unsaved muted">
-          match @marking {
-            :saved => {}
-            :saving => "Waiting for the marks to be saved…"
-            :lost => "A mark wasn't saved. Mark that task again, or dismiss the notice."
+          match @hold {
+            none => {}
+            some(:marking) => "Waiting for the marks to be saved…"
+            some(:lost) => "A mark wasn't saved. Mark that task again, or dismiss the notice."
           }
         </span>
-        <button class="primary end" disabled={@marking != :saved} on.click={@is_ending = true}>
+        <button class="primary end" disabled={@hold is not none} on.click={@is_ending = true}>
           "End session"
         </button>
       </div>

@@ -1,7 +1,8 @@
 // The changes that show before they're saved. In an outage the page gives up on each call in turn,
 // so a later one can go through without them. Whatever makes them final has to ask here first.
 //
-// Each action runs until its change is saved, or else until its notice has gone.
+// Each action first waits for its call, and if that fails, for its notice to go. So an action
+// that's still running with no call on its way means that its change was lost or refused.
 import calls { CallError }
 import widgets/toasts
 import ../../share/letters { TaskId }
@@ -9,8 +10,6 @@ import ../../share/marks { Mark }
 import ../../src/orders { ListedOrder, OrderId, Planned }
 import ../../src/outcomes { StepId }
 import ../../src/suggestions
-
-pub type Progress = saved | saving | lost
 
 // The notice stays until it's dismissed, or the action that's waiting for it starts again.
 fn report(change: Str, error: CallError) {
@@ -36,9 +35,15 @@ pub fn shown_mark(id: StepId, saved: Mark?) -> Mark? {
   if Server.outcomes.mark.pending_for(id) is some(call) { call.mark } else { saved }
 }
 
-pub fn of_marks(ids: [StepId]) -> Progress {
-  if ids.any(id => Server.outcomes.mark.pending_for(id) is not none) { return :saving }
-  if ids.any(id => set_mark.running_for(id)) { :lost } else { :saved }
+fn is_marking(id: StepId) -> Bool { Server.outcomes.mark.pending_for(id) is not none }
+fn is_mark_lost(id: StepId) -> Bool { set_mark.running_for(id) and not is_marking(id) }
+
+pub type EndingHold = marking | lost
+
+// Says why the session with these tasks can't be ended or canceled yet, or returns none if it can.
+pub fn ending_hold(ids: [StepId]) -> EndingHold? {
+  if ids.any(id => is_marking(id)) { return :marking }
+  if ids.any(id => is_mark_lost(id)) { :lost } else { none }
 }
 
 // A lifted task shows in its new place, but that isn't sent until it's dropped.
@@ -63,6 +68,9 @@ pub fn shown_sequence(order: ListedOrder) -> List<TaskId> {
   Server.orders.rearrange.pending_for(order.arrangement.id)?.to else order.arrangement.sequence
 }
 
+fn is_moving(id: OrderId) -> Bool { Server.orders.rearrange.pending_for(id) is not none }
+fn is_move_lost(id: OrderId) -> Bool { rearrange.running_for(id) and not is_moving(id) }
+
 pub action set_planned(id: OrderId, typed: Text) {
   restart if running for id
 
@@ -79,39 +87,28 @@ pub fn shown_planned(order: ListedOrder) -> Planned {
   Server.orders.set_planned.pending_for(order.arrangement.id)?.planned else order.planned
 }
 
-// A swap or a deletion doesn't show until it's saved, but it would get a release refused as stale.
-fn is_changing(id: OrderId) -> Bool {
-  Server.orders.rearrange.pending_for(id) is not none
-    or Server.suggestions.accept.pending.any(call => call.args.seen.value.arrangement.id == id)
-    or Server.orders.delete.pending.any(call => call.args.seen.value.id == id)
-}
-
 fn is_planning(id: OrderId) -> Bool { Server.orders.set_planned.pending_for(id) is not none }
-
-// This leaves out a number of sessions that's on its way. The press on Release may be what took the
-// focus from its field, so that's accepted, and then calls `wait_for_plans`.
-pub fn of_orders(ids: [OrderId]) -> Progress {
-  if ids.any(id => @lifted_in.has(id) or is_changing(id)) { return :saving }
-  is_lost = ids.any(
-    id => rearrange.running_for(id) or (set_planned.running_for(id) and not is_planning(id))
-  )
-  if is_lost { :lost } else { :saved }
-}
+fn is_plan_lost(id: OrderId) -> Bool { set_planned.running_for(id) and not is_planning(id) }
 
 // Returns false if one was lost.
 pub fn wait_for_plans(ids: [OrderId]) -> Bool {
   await until not ids.any(id => is_planning(id))
-  not ids.any(id => set_planned.running_for(id))
+  not ids.any(id => is_plan_lost(id))
 }
 
-pub view ReleaseWait(ids: List<OrderId>) {
-  <span class="release-wait muted">
-    if ids.any(id => @lifted_in.has(id)) {
-      "Drop the task to save it."
-    } else if of_orders(ids) is :lost {
-      "Not saved. See the notice."
-    } else if of_orders(ids) is :saving or ids.any(id => is_planning(id)) {
-      "Saving, so Release waits…"
-    }
-  </span>
+// A swap or a deletion doesn't show until it's saved, but it would get a release refused as stale.
+fn is_changing(id: OrderId) -> Bool {
+  is_moving(id)
+    or Server.suggestions.accept.pending.any(call => call.args.seen.value.arrangement.id == id)
+    or Server.orders.delete.pending.any(call => call.args.seen.value.id == id)
+}
+
+pub type ReleaseHold = lifted | changing | lost | planning
+
+// Gives the first reason why these orders can't be released yet, or returns none if they can.
+pub fn release_hold(ids: [OrderId]) -> ReleaseHold? {
+  if ids.any(id => @lifted_in.has(id)) { return :lifted }
+  if ids.any(id => is_changing(id)) { return :changing }
+  if ids.any(id => is_move_lost(id) or is_plan_lost(id)) { return :lost }
+  if ids.any(id => is_planning(id)) { :planning } else { none }
 }

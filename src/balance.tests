@@ -16,7 +16,7 @@ pub fn lopsided_lab() -> Lab {
   lab.release(lab.add_order([a, b, c, d], planned: 5))
   _ = (lab.add_order([b, c, a, d], planned: 2), lab.add_order([d, c, b, a], planned: 0))
   _ = lab.start("P1")
-  lab.aoi.send(Server.sessions.cancel(lab.study, lab.start("P2")))
+  lab.cancel(lab.start("P2"))
   lab
 }
 

@@ -3,7 +3,7 @@ import test_tabs
 import server/scenarios { TestClient }
 import ../share/letters { TaskId }
 import ./lab {
-  a, b, c, d, Lab, lab_in_three_orders, lab_with_ended_sessions, lab_with_tasks, lab_with_two_tasks,
+  a, b, c, d, Lab, lab_in_three_orders, lab_with_ended_sessions, lab_with_places, lab_with_tasks,
 }
 import ./main { play }
 import ./people { invited }
@@ -16,7 +16,7 @@ test "the spreadsheet has each task of each session that took place" with scenar
     lab = lab_with_tasks()
     _ = lab.add_order([a, b, c, d])
     lab.release(lab.add_order([d, a, c, b], planned: 3))
-    lab.aoi.send(Server.sessions.cancel(lab.study, lab.start("P1")))
+    lab.cancel(lab.start("P1"))
     _ = lab.start("被験者2")
 
     tab = lab.open(lab.ben, "/sessions")
@@ -80,13 +80,6 @@ test "an ended session's rows say what was really met, and stay once it's replac
   })
 }
 
-// Memory and then Ratings, released for 200 sessions.
-fn lab_in_testing() -> Lab {
-  lab = lab_with_two_tasks()
-  lab.release(lab.add_order([a, b], planned: 200))
-  lab
-}
-
 fn Lab.rename(self, owner: TestClient, task: TaskId, name: Str) {
   @edit_task(owner, task, details => TaskDetails { ..details, name })
 }
@@ -120,7 +113,7 @@ test "a volunteer's code is downloaded as it was written" with scenarios, test_t
   ]
   for codes in groups {
     play(() => {
-      lab = lab_in_testing()
+      lab = lab_with_places()
       for code in codes { _ = lab.start(code) }
       expect lab.downloaded("volunteer") == each_twice(codes)
     })
@@ -131,11 +124,9 @@ test "a download of several parts has each session once, even past a part of can
     with scenarios, test_tabs {
   set_time_limit(120s)
   play(() => {
-    lab = lab_in_testing()
+    lab = lab_with_places()
     _ = lab.start("first")
-    for _ in 1..2 * sessions_per_part {
-      lab.aoi.send(Server.sessions.cancel(lab.study, lab.start("absent")))
-    }
+    for _ in 1..2 * sessions_per_part { lab.cancel(lab.start("absent")) }
 
     _ = lab.start("last")
     expect lab.downloaded("volunteer") == each_twice(["first", "last"])
@@ -144,7 +135,7 @@ test "a download of several parts has each session once, even past a part of can
 
 test "a code that could run as a formula gets an apostrophe" with scenarios, test_tabs {
   play(() => {
-    lab = lab_in_testing()
+    lab = lab_with_places()
     for code in ["=1+1", "@P1", "-1-2", "＝2+2", "P1;=1+1"] { _ = lab.start(code) }
     expect lab.downloaded("volunteer")
       == each_twice(["'=1+1", "'@P1", "'-1-2", "'＝2+2", "P1;'=1+1"])
@@ -154,7 +145,7 @@ test "a code that could run as a formula gets an apostrophe" with scenarios, tes
 test "a task's name is downloaded as it was written, unless it could run"
     with scenarios, test_tabs {
   play(() => {
-    lab = lab_in_testing()
+    lab = lab_with_places()
     lab.rename(lab.aoi, a, "3-1")
     lab.rename(lab.ben, b, "+/- valence")
     _ = lab.start("001")
@@ -230,7 +221,7 @@ test "the download changes only what could run as a formula, and none of it runs
 ) with scenarios, test_tabs {
   set_time_limit(120s)
   play(() => {
-    lab = lab_in_testing()
+    lab = lab_with_places()
     name = state.TaskName.of(spell(drawn_name).first_chars(40)) else "Memory"
     lab.rename(lab.aoi, a, name)
     _ = lab.start("P1")

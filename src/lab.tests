@@ -48,6 +48,13 @@ pub fn lab_with_two_tasks() -> Lab {
   lab
 }
 
+// The tasks of `lab_with_two_tasks`, with AB released for as many sessions as an order can have.
+pub fn lab_with_places() -> Lab {
+  lab = lab_with_two_tasks()
+  lab.release(lab.add_order([a, b], planned: 999))
+  lab
+}
+
 // Aoi has task A, Ben has B, and Cho, who is returned too, has C. ABC, BCA and CAB are released,
 // for one session each.
 pub fn lab_in_three_orders() -> (Lab, TestClient) {

@@ -213,7 +213,7 @@ test "a late press does nothing if what it was decided on has changed" with scen
       :nothing => {}
       :release => lab.release(stopped)
       :plan_more => lab.mori.send(Server.orders.set_planned(stopped, 30))
-      :cancel => lab.aoi.send(Server.sessions.cancel(lab.study, 1))
+      :cancel => lab.cancel(1)
       :stop => lab.run_once_and_stop(draft, "P2")
       :rearrange => lab.mori.send(Server.orders.rearrange(draft, [b, a], [a, b]))
     }

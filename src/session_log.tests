@@ -48,7 +48,7 @@ test "the log's search finds a session by its status or its code" with scenarios
     lab = lab_with_two_tasks()
     lab.release(lab.add_order([a, b], planned: 3))
     _ = lab.start("001")
-    lab.aoi.send(Server.sessions.cancel(lab.study, lab.start("027")))
+    lab.cancel(lab.start("027"))
     _ = lab.start("031")
     ben = lab.open(lab.ben, "/sessions")
     ben.type(css("input[type=search]"), search)
@@ -113,7 +113,7 @@ test "the screens show how far testing has got, and offer nothing that it has lo
     expect mori.texts(css(".study .badge")) == ["Planning"]
     lab.release(used)
     _ = (lab.start("P1"), lab.start("P2"))
-    lab.aoi.send(Server.sessions.cancel(lab.study, lab.start("P3")))
+    lab.cancel(lab.start("P3"))
     lab.mori.send(Server.releases.take_back(used))
 
     mori.reload()
@@ -263,7 +263,7 @@ fn Model.play(edit self, deed: Deed, pick: Int) {
     }
     :cancel => if not @at_start.is_empty() {
       number = pick % @at_start.size + 1
-      @lab.aoi.send(Server.sessions.cancel(@lab.study, number))
+      @lab.cancel(number)
       _ = @canceled.add(number)
     }
     :rename => @now[task].name = "Task {value}"

@@ -115,7 +115,7 @@ test "testing has begun even if the only session was canceled" with scenarios {
   play(() => {
     lab = lab_with_two_tasks()
     lab.release(lab.add_order([a, b]))
-    lab.aoi.send(Server.sessions.cancel(lab.study, lab.start("P1")))
+    lab.cancel(lab.start("P1"))
     expect lab.ben.send(Server.studies.one(lab.study)).stage is :testing
   })
 }

@@ -9,7 +9,7 @@ import server/two_worlds
 import ./balance { Basis }
 import ./downloads
 import ./history
-import ./lab { a, b, c, d, Lab, lab_with_tasks, lab_with_two_tasks }
+import ./lab { a, b, c, d, Lab, lab_with_places, lab_with_tasks, lab_with_two_tasks }
 import ./main { play }
 import ./people { invited }
 import ./session_log
@@ -19,12 +19,6 @@ import ./state { Order, Session, Study, StudyDetails, Task, TaskDetails }
 // What is saved of a typed code.
 
 const bad_code = "Enter a code of up to 24 characters."
-
-fn lab_with_places() -> Lab {
-  lab = lab_with_two_tasks()
-  lab.release(lab.add_order([a, b], planned: 999))
-  lab
-}
 
 test "a code is saved without the spaces around it" with scenarios {
   play(() => {
@@ -127,7 +121,7 @@ test "a volunteer takes part once, however their code is typed" with scenarios {
     expect VolunteerCode.of("\u{3000}\u{feff}") is none
 
     // Canceling twice frees one place, and the code.
-    for _ in 0..2 { lab.aoi.send(Server.sessions.cancel(lab.study, first)) }
+    for _ in 0..2 { lab.cancel(first) }
     expect lab.orders()[0].run == 0 and lab.start("P017") == 2
   })
 }
@@ -519,8 +513,8 @@ test "someone outside the team can't tell what a code was corrected to, or from"
 
 // Codes that an earlier version saved.
 
-// An earlier version saved session 1 with this code.
-fn with_saved_code(code: VolunteerCode) -> State {
+// An earlier version saved a session with each of these codes.
+fn with_saved_codes(codes: [VolunteerCode]) -> State {
   var db = State {}
   db.studies.insert("faces", Study { details: StudyDetails { title: "Faces", notes: "" } })
   details = TaskDetails { name: "Memory", minutes: 5, notes: "" }
@@ -528,44 +522,8 @@ fn with_saved_code(code: VolunteerCode) -> State {
     db.tasks.insert(("faces", task), Task { owner_id: "aoi", details })
   }
 
-  order = Order { sequence: [a, b], planned: 9, is_released: true, is_used: true, run: 1 }
+  order = Order { sequence: [a, b], planned: 9, is_released: true, is_used: true, run: codes.size }
   db.orders.insert(("faces", 1), order)
-  db.sessions.insert(("faces", 1), Session {
-    study_id: "faces",
-    order_number: 1,
-    volunteer: Private("faces", code),
-    started_by: "aoi",
-    started_at: Moment.epoch(),
-  })
-
-  db
-}
-
-test "a saved code keeps its invisible characters and its volunteer, until it's corrected" {
-  // In the second, the invisible space keeps ｶ and its voicing mark from being read as one.
-  (saved, plain) =
-    each<(VolunteerCode, VolunteerCode)>(("P\u{200b}17", "P17"), ("ｶ\u{200b}ﾞ", "ｶﾞ"))
-  var db = with_saved_code(saved), tx = saved_state.fake_tx("aoi", Moment.epoch(), 0)
-  aoi = backend.fake_user("aoi")
-  expect session_log.run_sheet(aoi, db, "faces", 1).session.volunteer == saved
-  for code in [copy saved, copy plain] {
-    expect sessions.start(aoi, edit db, edit tx, "faces", code) fails CallError(e)
-      and e.message == "That volunteer already took part, in session 1."
-  }
-
-  sessions.correct_code(aoi, edit db, edit tx, "faces", 1, Seen.of(Text(saved)), plain)
-  sheet = session_log.run_sheet(aoi, db, "faces", 1)
-  expect sheet.session.volunteer == plain
-  expect sheet.code_corrections.map(it => Text("{it.was} to {it.now}")) == ["{saved} to {plain}"]
-}
-
-// An earlier version told these two codes apart.
-fn with_look_alikes() -> State {
-  var db = State {}
-  db.studies.insert("faces", Study { details: StudyDetails { title: "Faces", notes: "" } })
-  details = TaskDetails { name: "Memory", minutes: 5, notes: "" }
-  db.tasks.insert(("faces", a), Task { owner_id: "aoi", details })
-  codes: List<VolunteerCode> = ["P-1", "Pー1"]
   for index, code in codes {
     db.sessions.insert(("faces", index + 1), Session {
       study_id: "faces",
@@ -579,8 +537,26 @@ fn with_look_alikes() -> State {
   db
 }
 
+test "a saved code keeps its invisible characters and its volunteer, until it's corrected" {
+  // In the second, the invisible space keeps ｶ and its voicing mark from being read as one.
+  (saved, plain) =
+    each<(VolunteerCode, VolunteerCode)>(("P\u{200b}17", "P17"), ("ｶ\u{200b}ﾞ", "ｶﾞ"))
+  var db = with_saved_codes([saved]), tx = saved_state.fake_tx("aoi", Moment.epoch(), 0)
+  aoi = backend.fake_user("aoi")
+  expect session_log.run_sheet(aoi, db, "faces", 1).session.volunteer == saved
+  for code in [copy saved, copy plain] {
+    expect sessions.start(aoi, edit db, edit tx, "faces", code) fails CallError(e)
+      and e.message == "That volunteer already took part, in session 1."
+  }
+
+  sessions.correct_code(aoi, edit db, edit tx, "faces", 1, Seen.of(Text(saved)), plain)
+  sheet = session_log.run_sheet(aoi, db, "faces", 1)
+  expect sheet.session.volunteer == plain
+  expect sheet.code_corrections.map(it => Text("{it.was} to {it.now}")) == ["{saved} to {plain}"]
+}
+
 test "a saved code that has a look-alike can change its case or width, but not become the other" {
-  var db = with_look_alikes(), tx = saved_state.fake_tx("aoi", Moment.epoch(), 0)
+  var db = with_saved_codes(["P-1", "Pー1"]), tx = saved_state.fake_tx("aoi", Moment.epoch(), 0)
   (aoi, seen) = (backend.fake_user("aoi"), Seen.of(Text("Pー1")))
   expect sessions.correct_code(aoi, edit db, edit tx, "faces", 2, seen, "P-1") fails CallError(e)
     and e.message == "That volunteer already took part, in session 1."

@@ -1,15 +1,19 @@
-import csv
 import test_tabs
 import server/scenarios { TestClient }
 import ../share/letters { TaskId }
 import ./lab {
   a, b, c, d, Lab, lab_in_three_orders, lab_with_ended_sessions, lab_with_places, lab_with_tasks,
+  rows_in,
 }
 import ./main { play }
 import ./people { invited }
 import ./sessions
 import ./state { TaskDetails }
 import ./volunteer_codes { look_alike_key, VolunteerCode }
+
+// The columns from `position` on.
+pub const task_columns =
+  "position,letter,task,follows,outcome,actual_position,actual_follows,replaced"
 
 test "the spreadsheet has each task of each session that took place" with scenarios, test_tabs {
   play(() => {
@@ -23,12 +27,15 @@ test "the spreadsheet has each task of each session that took place" with scenar
     tab.click("Download for analysis")
     file = copy tab.downloads()[0]
     expect file.body.starts_with("\u{feff}")
-    lines = file.text().lines().map(line => Text(line))
-    expect lines[0]
+    expect file.text().lines()[0]
       == "session,volunteer,started_utc,order,position,letter,task,follows,"
         + "outcome,actual_position,actual_follows,replaced"
-    expect lines[1..].all(line => line.starts_with("2,被験者2,2027-03-01T09:"))
-    expect lines[1..].map(line => Text(line.cut_text("Z,").1 else "")) == [
+    expect file.body == lab.download().bytes
+    for row in lab.download_rows("session,volunteer,started_utc") {
+      expect row.starts_with("2,被験者2,2027-03-01T09:") and row.ends_with("Z")
+    }
+
+    expect lab.download_rows("order,{task_columns}") == [
       "2,1,D,Emotion,,,,,no", "2,2,A,Memory,D,,,,no", "2,3,C,Gaze,A,,,,no", "2,4,B,Ratings,C,,,,no",
     ]
     expect invited("cho").0.send(Server.downloads.sessions(lab.study, none)) fails e
@@ -36,47 +43,41 @@ test "the spreadsheet has each task of each session that took place" with scenar
   })
 }
 
-// Each row's session, and its columns from `position` on.
-pub fn outcome_rows(lab: Lab) -> List<Text> {
-  lab.aoi.send(Server.downloads.sessions(lab.study, none)).text.lines()[1..].map(line => {
-    cells = line.split(',').list()
-    Text("{cells[0]}: {cells[4..].join(",")}")
-  })
-}
+fn Lab.outcome_rows(self) -> List<Text> { @download_rows("session,{task_columns}") }
 
 test "an open session's rows have its marks, and no actual positions" with scenarios {
   play(() => {
     (lab, _) = lab_in_three_orders()
     lab.mark(lab.ben, lab.start("P1"), a, :done)
-    expect outcome_rows(lab)
-      == ["1: 1,A,Memory,,done,,,no", "1: 2,B,Ratings,A,,,,no", "1: 3,C,Gaze,B,,,,no"]
+    expect lab.outcome_rows()
+      == ["1,1,A,Memory,,done,,,no", "1,2,B,Ratings,A,,,,no", "1,3,C,Gaze,B,,,,no"]
   })
 }
 
 test "an ended session's rows say what was really met, and stay once it's replaced" with scenarios {
   play(() => {
     (lab, _) = lab_with_ended_sessions()
-    expect outcome_rows(lab)[..6] == [
-      "1: 1,A,Memory,,done,1,,no",
-      "1: 2,B,Ratings,A,skipped,,,no",
-      "1: 3,C,Gaze,B,done,2,A,no",
-      "2: 1,B,Ratings,,done,1,,no",
-      "2: 2,C,Gaze,B,failed,2,B,no",
-      "2: 3,A,Memory,C,skipped,,,no",
+    expect lab.outcome_rows()[..6] == [
+      "1,1,A,Memory,,done,1,,no",
+      "1,2,B,Ratings,A,skipped,,,no",
+      "1,3,C,Gaze,B,done,2,A,no",
+      "2,1,B,Ratings,,done,1,,no",
+      "2,2,C,Gaze,B,failed,2,B,no",
+      "2,3,A,Memory,C,skipped,,,no",
     ]
 
     lab.replace(2)
     lab.correct(lab.mori, 2, b, :skipped)
     lab.correct(lab.mori, 2, a, :done)
-    expect outcome_rows(lab)[3..6] == [
-      "2: 1,B,Ratings,,skipped,,,yes",
-      "2: 2,C,Gaze,B,failed,1,,yes",
-      "2: 3,A,Memory,C,done,2,C,yes",
+    expect lab.outcome_rows()[3..6] == [
+      "2,1,B,Ratings,,skipped,,,yes",
+      "2,2,C,Gaze,B,failed,1,,yes",
+      "2,3,A,Memory,C,done,2,C,yes",
     ]
 
     for task in [a, c] { lab.correct(lab.mori, 2, task, :skipped) }
     lab.cancel(2)
-    expect outcome_rows(lab).map(row => Text(row.cut(':').0)) == ["1", "1", "1", "3", "3", "3"]
+    expect lab.download_rows("session") == ["1", "1", "1", "3", "3", "3"]
   })
 }
 
@@ -84,18 +85,12 @@ fn Lab.rename(self, owner: TestClient, task: TaskId, name: Str) {
   @edit_task(owner, task, details => TaskDetails { ..details, name })
 }
 
-// Presses the button, and reads one column of the file as an ordinary program would.
+// Presses the button, and reads one column of the whole file.
 fn Lab.downloaded(self, column: Str) -> List<Text> {
   tab = @open(@ben, "/sessions")
   tab.click("Download for analysis")
   files = tab.downloads()  // This has the earlier ones too.
-  file = files[files.size - 1].text()
-  var reader = csv.named_reader(file, ','), cells: List<Text> = []
-  while reader.next() {
-    cells.push(reader.get(column) else panic("there's no such column"))
-  }
-
-  cells
+  rows_in(files[files.size - 1].text(), column)
 }
 
 // A session has a row for each of its two tasks.

@@ -1,9 +1,11 @@
 // The people and the study that most scenes begin with.
 import calls { Edit, Seen }
+import csv
 import test_tabs { BrowserTab, css }
 import server/scenarios { TestClient }
 import ../share/letters { TaskId }
 import ../share/marks { Mark }
+import ./downloads
 import ./orders { Arrangement, ListedOrder, OrderId }
 import ./outcomes { Rest, StepId }
 import ./people { invited }
@@ -185,6 +187,27 @@ pub fn Lab.sheet(self, person: TestClient, number: Int) -> RunSheet {
 // A session's marks in its order's sequence, as in "done - skipped".
 pub fn Lab.marks(self, number: Int) -> Text {
   @sheet(@mori, number).steps.map(step => Text(step.mark?.name else "-")).join(" ")
+}
+
+// The download's first part, which is all of it in a small study.
+pub fn Lab.download(self) -> Text { @ben.send(Server.downloads.sessions(@study, none)).text }
+
+// For a study whose codes and names need no quotes.
+pub fn Lab.download_rows(self, columns: Str) -> List<Text> {
+  file = @download()
+  expect not file.has('"')
+  rows_in(file, columns)
+}
+
+// Reads a download as an ordinary program would. With "session,letter", a row is as in "1,A".
+pub fn rows_in(file: Str, columns: Str) -> List<Text> {
+  var reader = csv.named_reader(file, ','), rows = List<Text>()
+  while reader.next() {
+    cells = columns.split(',').list().map(name => Text(reader.get(name) else panic("no such column")))
+    rows.push(cells.join(","))
+  }
+
+  rows
 }
 
 // Reads an order off the screen, as in "BCAD".

@@ -4,7 +4,6 @@ import server/scenarios { TestClient }
 import ../share/letters { letter, TaskId }
 import ../share/marks { Mark }
 import ./balance
-import ./downloads
 import ./lab { Lab, lab_with_tasks }
 import ./main { play }
 import ./outcomes
@@ -206,11 +205,8 @@ fn Model.expect_same(self) {
   expect positions_in(counts) == @grid((met, column) => met.0 == column + 1)
   expect follows_in(counts) == @grid((met, column) => met.1 == in_study[column])
 
-  file = @lab.ben.send(Server.downloads.sessions(@lab.study, none)).text
-  expect @records.flat_map(it => it.rows()) == file.lines()[1..].map(line => {
-    cells = line.split(',').list()
-    Text("{cells[1]},{cells[5]},{cells[8..].join(",")}")
-  })
+  expect @records.flat_map(it => it.rows())
+    == @lab.download_rows("volunteer,letter,outcome,actual_position,actual_follows,replaced")
 }
 
 test "the server agrees with a plain model of how sessions go" (rounds: [[Move; 30]; 5])

@@ -2,7 +2,7 @@ import calls { Seen }
 import test_tabs { becomes_true, css, wait }
 import server/scenarios { anonymous }
 import server/two_worlds
-import ./downloads
+import ./downloads { task_columns }
 import ./lab { a, b, c, d, Lab, lab_with_ended_sessions, lab_with_tasks, lab_with_two_tasks }
 import ./main { play }
 import ./outcomes
@@ -215,14 +215,12 @@ test "a session keeps the words that its tasks had when it started" with scenari
     expect tab.texts(css(".step .minutes")) == ["0–10 min", "10–15 min"]
     expect tab.texts(css(".step .prose")) == ["faces 2"]
 
-    file = lab.aoi.send(Server.downloads.sessions(lab.study, none)).text
-    expect file.lines()[1..].map(line => Text("{line.cut(',').0}: {line.cut_text("Z,").1 else ""}"))
-      == [
-        "1: 1,1,B,Ratings,,,,,no",
-        "1: 1,2,A,Memory,B,,,,no",
-        "2: 1,1,B,Trust,,,,,no",
-        "2: 1,2,A,Memory,B,,,,no",
-      ]
+    expect lab.download_rows("session,order,{task_columns}") == [
+      "1,1,1,B,Ratings,,,,,no",
+      "1,1,2,A,Memory,B,,,,no",
+      "2,1,1,B,Trust,,,,,no",
+      "2,1,2,A,Memory,B,,,,no",
+    ]
 
     tab.click("Tasks")
     expect tab.texts(css(".task h3")) == ["Memory", "Trust ratings"]
@@ -301,8 +299,7 @@ fn Model.expect_true_record(self) {
     }
   }
 
-  file = @lab.aoi.send(Server.downloads.sessions(@lab.study, none)).text
-  expect file.lines()[1..].map(line => Text(line.cut_text("Z,").1 else "")) == rows
+  expect @lab.download_rows("order,{task_columns}") == rows
 }
 
 test "every session shows its tasks as they were at its start, whatever follows" (moves: [Move; 60])

@@ -7,7 +7,6 @@ import server/saved_state
 import server/scenarios { anonymous }
 import server/two_worlds
 import ./balance { Basis }
-import ./downloads
 import ./history
 import ./lab { a, b, c, d, Lab, lab_with_places, lab_with_tasks, lab_with_two_tasks }
 import ./main { play }
@@ -50,7 +49,7 @@ test "a pasted code is saved, found and downloaded without its invisible charact
     tab.click("Start session")
     expect lab.ben.send(Server.session_log.list(lab.study)).sessions.map(it => copy it.volunteer)
       == [Text("P17"), "W".repeat(24)]
-    expect lab.ben.send(Server.downloads.sessions(lab.study, none)).text.contains("\n1,P17,")
+    expect lab.download_rows("session,volunteer")[0] == "1,P17"
 
     tab.click("Sessions")
     tab.type(css("input[type=search]"), "P17")
@@ -285,14 +284,6 @@ test "a code can be corrected once its order has been taken back" with scenarios
   })
 }
 
-fn Lab.download(self) -> Text { @ben.send(Server.downloads.sessions(@study, none)).text }
-
-// One column of a session's rows in the download.
-fn Lab.cells(self, number: Int, column: Int) -> List<Text> {
-  rows = @download().lines().filter(line => line.starts_with("{number},"))
-  rows.map(line => Text(line.split(',').list()[column]))
-}
-
 fn correct_on_screen(tab: BrowserTab, code: Str) {
   tab.click("Correct code")
   tab.type("New code", code)
@@ -326,7 +317,8 @@ test "the new code is on the sheet, in the log and in the download, and nothing 
       expect tab.texts(css("tbody tr > :nth-child(2)")).join(" ") == found
     }
 
-    expect lab.cells(1, 1) == ["P71", "P71"] and lab.download() == file.replace(",P17,", ",P71,")
+    expect lab.download_rows("session,volunteer") == ["1,P71", "1,P71"]
+    expect lab.download() == file.replace(",P17,", ",P71,")
     expect counts == Basis.all.map(basis => lab.ben.send(Server.balance.counts(lab.study, basis)))
     expect lab.ben.send(Server.history.list(lab.study, none)) == entries and lab.orders() == orders
     expect lab.start("P17") == 2 and lab.sheet(lab.aoi, 2).session.order_number == 2
@@ -349,7 +341,7 @@ test "a code is corrected while its session is open, and once it's replaced"
     tab = lab.open(lab.aoi, "/sessions/{lab.start("p9")}")
     expect not tab.is_visible("Corrections of the code")
     for code in ["P9", "009"] { correct_on_screen(tab, code) }
-    expect lab.cells(3, 1) == ["009", "009"]
+    expect lab.download_rows("session,volunteer")[4..] == ["3,009", "3,009"]
     for (code, refusal) in [
       ("009", "That's already its code."),
       (" ", "Enter a code of up to 24 characters."),
@@ -370,7 +362,7 @@ test "a code is corrected while its session is open, and once it's replaced"
     lab.replace(3)
     correct_on_screen(tab, "P90")
     expect lab.statuses() == "Complete Open Replaced"
-    expect lab.cells(3, 1) == ["P90", "P90"] and lab.cells(3, 11) == ["yes", "yes"]
+    expect lab.download_rows("session,volunteer,replaced")[4..] == ["3,P90,yes", "3,P90,yes"]
     expect lab.orders().map(order => order.run) == [1, 1]
   })
 }

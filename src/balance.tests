@@ -6,7 +6,6 @@ import ./lab {
 }
 import ./main { play }
 import ./people { invited }
-import ./sessions
 import ./orders
 import ./state { TaskDetails }
 

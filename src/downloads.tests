@@ -7,7 +7,6 @@ import ./lab {
 }
 import ./main { play }
 import ./people { invited }
-import ./sessions
 import ./state { TaskDetails }
 import ./volunteer_codes { look_alike_key, VolunteerCode }
 

@@ -203,7 +203,8 @@ pub fn Lab.download_rows(self, columns: Str) -> List<Text> {
 pub fn rows_in(file: Str, columns: Str) -> List<Text> {
   var reader = csv.named_reader(file, ','), rows = List<Text>()
   while reader.next() {
-    cells = columns.split(',').list().map(name => Text(reader.get(name) else panic("no such column")))
+    cells =
+      columns.split(',').list().map(name => Text(reader.get(name) else panic("no such column")))
     rows.push(cells.join(","))
   }
 

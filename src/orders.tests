@@ -3,7 +3,6 @@ import server/scenarios
 import ./lab { a, b, c, d, empty_lab, Lab, lab_with_tasks, lab_with_two_tasks, letters_of }
 import ./main { play }
 import ./releases
-import ./sessions
 
 test "a manager adds an order, moves a task and plans its sessions" with scenarios, test_tabs {
   play(() => {

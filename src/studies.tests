@@ -7,7 +7,6 @@ import ./history
 import ./orders
 import ./restrictions
 import ./session_log
-import ./sessions
 import ./suggestions
 import ./main { play }
 import ./people { invited }

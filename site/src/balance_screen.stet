@@ -1,6 +1,8 @@
 // How often every task takes each position, and follows each other task.
 import ../../src/balance { Balance, Basis }
-import ./count_grids { FollowGrid, Legend, percent, PositionGrid }
+import ./count_grids {
+  FollowGrid, Legend, percent, PositionGrid, UsableFollowGrid, UsablePositionGrid,
+}
 import ./study_layout { StudyLayout }
 
 view BalanceScreen(
@@ -59,10 +61,10 @@ view UsableGrids(counts: Balance) {
   } else {
     <div class="grids" class.is-large={counts.rows.size > 8}>
       <GridCard title="Positions" about="How often each task was Done in each place.">
-        <PositionGrid counts={counts} is_usable/>
+        <UsablePositionGrid counts={counts}/>
       </GridCard>
       <GridCard title="Carry-over" about="How often each task was Done directly after each other.">
-        <FollowGrid counts={counts} is_usable/>
+        <UsableFollowGrid counts={counts}/>
       </GridCard>
     </div>
     <small class="muted">

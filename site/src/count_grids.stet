@@ -1,22 +1,82 @@
-// The two grids of counts. A cell is shaded by how far it is from an even share.
+// The two grids of counts: by position, and by the task before.
 import locale
 import ../../src/balance { Balance, Cell, TaskCounts }
 import ./task_names { Letter, TaskName }
 
-// With `is_compact`, a row is headed by just its task's letter. With `is_usable`, nothing is
-// shaded, and a row ends with its total.
-pub view PositionGrid(counts: Balance, is_compact: Bool = false, is_usable: Bool = false) {
+// The grids of sessions that are planned or run. With `is_compact`, a row is headed by just its
+// task's letter, and has no mean.
+pub view PositionGrid(counts: Balance, is_compact: Bool = false) {
+  <PositionTable counts={counts} is_compact={is_compact} summary_heading="Mean">
+    view count(cell, tip) {
+      <ShadedCell cell={cell} share={even_share(counts)} tip={tip}/>
+    }
+    view summary(row) { <td class="mean">{mean_position(row)}</td> }
+  </PositionTable>
+}
+
+pub view FollowGrid(counts: Balance, is_compact: Bool = false) {
+  <FollowTable counts={counts} is_compact={is_compact}>
+    view count(cell, tip) {
+      <ShadedCell cell={cell} share={even_share(counts)} tip={tip}/>
+    }
+  </FollowTable>
+}
+
+// It's shaded by how far it is from an even share.
+view ShadedCell(cell: Cell, share: F64, tip: Text) {
+  live excess = F64(cell.sessions) - share
+
+  // A count that's within one session of its share is as even as whole sessions allow.
+  live shade = if @excess.abs() < 1.0 { 0.0 } else { min(1.0, @excess.abs() / share) }
+  live note = if cell.is_ruled_out { ", which a restriction rules out" } else { "" }
+
+  <td
+    class="count"
+    class.over={@excess >= 1.0}
+    class.under={@excess <= -1.0}
+    class.ruled-out={cell.is_ruled_out}
+    style.--shade="{@shade}"
+    data-tip="{tip}{@note}"
+  >
+    "{cell.sessions}"
+  </td>
+}
+
+// The grids of usable data, which has no even share to be measured against.
+pub view UsablePositionGrid(counts: Balance) {
+  <PositionTable counts={counts} summary_heading="Total">
+    view count(cell, tip) { <UsableCell cell={cell} tip={tip}/> }
+    view summary(row) {
+      <td class="total">"{row.positions.sum(cell => cell.sessions)}"</td>
+    }
+  </PositionTable>
+}
+
+pub view UsableFollowGrid(counts: Balance) {
+  <FollowTable counts={counts}>
+    view count(cell, tip) { <UsableCell cell={cell} tip={tip}/> }
+  </FollowTable>
+}
+
+view UsableCell(cell: Cell, tip: Text) {
+  <td class="count" data-tip="{tip}, with usable data">"{cell.sessions}"</td>
+}
+
+// Unless it's compact, each row ends with its summary.
+view PositionTable(
+  counts: Balance,
+  is_compact: Bool = false,
+  summary_heading: Str,
+  count: view(Cell, Text),
+  summary: view(TaskCounts),
+) {
   <div class="grid-box" tabindex="0" role="region" aria-label="Sessions by position">
     <table class="positions counts" class.is-dense={is_compact and counts.rows.size > 8}>
       <thead>
         <tr>
           <th scope="col"><span class="sr-only">"Task"</span></th>
           for position in 1..=counts.rows.size { <th scope="col">{ordinal(position)}</th> }
-          if is_usable {
-            <th scope="col">"Total"</th>
-          } else if not is_compact {
-            <th scope="col">"Mean"</th>
-          }
+          if not is_compact { <th scope="col">{summary_heading}</th> }
         </tr>
       </thead>
       <tbody>
@@ -24,18 +84,9 @@ pub view PositionGrid(counts: Balance, is_compact: Bool = false, is_usable: Bool
           <tr>
             <RowHeading row={row} is_compact={is_compact}/>
             for index, cell in row.positions key index {
-              <CountCell
-                cell={cell}
-                counts={counts}
-                is_usable={is_usable}
-                what="{row.task.name} comes {ordinal(index + 1)}"
-              />
+              count(cell, "{row.task.name} comes {ordinal(index + 1)} in {out_of(cell, counts)}")
             }
-            if is_usable {
-              <td class="total">"{row.positions.sum(cell => cell.sessions)}"</td>
-            } else if not is_compact {
-              <td class="mean">{mean_position(row)}</td>
-            }
+            if not is_compact { summary(row) }
           </tr>
         }
       </tbody>
@@ -43,7 +94,7 @@ pub view PositionGrid(counts: Balance, is_compact: Bool = false, is_usable: Bool
   </div>
 }
 
-pub view FollowGrid(counts: Balance, is_compact: Bool = false, is_usable: Bool = false) {
+view FollowTable(counts: Balance, is_compact: Bool = false, count: view(Cell, Text)) {
   <div class="grid-box" tabindex="0" role="region" aria-label="Sessions by the task before">
     <table class="follows counts" class.is-dense={is_compact and counts.rows.size > 8}>
       <thead>
@@ -65,12 +116,7 @@ pub view FollowGrid(counts: Balance, is_compact: Bool = false, is_usable: Bool =
               if previous.id == row.task.id {
                 <td class="itself">"·"</td>
               } else {
-                <CountCell
-                  cell={cell}
-                  counts={counts}
-                  is_usable={is_usable}
-                  what="{row.task.name} follows {previous.name}"
-                />
+                count(cell, "{row.task.name} follows {previous.name} in {out_of(cell, counts)}")
               }
             }
           </tr>
@@ -90,29 +136,8 @@ view RowHeading(row: TaskCounts, is_compact: Bool) {
   }
 }
 
-view CountCell(cell: Cell, counts: Balance, is_usable: Bool, what: Text) {
-  live excess = if is_usable { 0.0 } else { F64(cell.sessions) - even_share(counts) }
-
-  // A count that's within one session of its share is as even as whole sessions allow.
-  live shade = if @excess.abs() < 1.0 { 0.0 } else { min(1.0, @excess.abs() / even_share(counts)) }
-  live note = if is_usable {
-    ", with usable data"
-  } else if cell.is_ruled_out {
-    ", which a restriction rules out"
-  } else {
-    ""
-  }
-
-  <td
-    class="count"
-    class.over={@excess >= 1.0}
-    class.under={@excess <= -1.0}
-    class.ruled-out={cell.is_ruled_out}
-    style.--shade="{@shade}"
-    data-tip="{what} in {cell.sessions} of {counts.sessions.with_noun("session", "sessions")}{@note}"
-  >
-    "{cell.sessions}"
-  </td>
+fn out_of(cell: Cell, counts: Balance) -> Text {
+  "{cell.sessions} of {counts.sessions.with_noun("session", "sessions")}"
 }
 
 pub view Legend(counts: Balance) {

@@ -2,13 +2,14 @@
 import server/backend { User }
 import ../share/letters { TaskId }
 import ./access
-import ./plan
+import ./plan { Weighting }
 import ./precedence { Precedence }
 import ./state { State }
 import ./tally { Tally }
 import ./tasks { TaskLabel }
 import ./usable
 
+// The Balance screen's choice of what to count.
 pub type Basis = planned | run | usable
 
 // A cell is ruled out if no order can put a session in it and keep the restrictions.
@@ -38,14 +39,14 @@ export query counts(_user: User, db: State, study_id: Text, basis: Basis) -> Bal
   }
 }
 
-fn weighted_counts(db: State, study_id: Str, basis: plan.Basis) -> Balance {
-  claim is_right(result, db, study_id, basis)
+fn weighted_counts(db: State, study_id: Str, weighting: Weighting) -> Balance {
+  claim is_right(result, db, study_id, weighting)
 
   ids = plan.active_tasks(db, study_id)
-  counted = plan.tally_of(db, study_id, basis)
+  counted = plan.tally_of(db, study_id, weighting)
   limits = plan.limits(db, study_id)
   Balance {
-    sessions: plan.weighted_orders(db, study_id, basis).sum(order => order.sessions),
+    sessions: plan.weighted_orders(db, study_id, weighting).sum(order => order.sessions),
     rows: ids.map(id => task_counts(tasks.label(db, study_id, id), ids, counted, limits)),
     position_evenness: counted.position_evenness(ids.size),
     follow_evenness: counted.follow_evenness(ids.size),
@@ -86,16 +87,16 @@ spec fn is_usable_data(shown: Balance, db: State, study_id: Str) -> Bool {
 }
 
 // There's a row for each task that's in the study, and each count is of the saved orders' sessions.
-spec fn is_right(shown: Balance, db: State, study_id: Str, basis: plan.Basis) -> Bool {
-  shown.sessions == plan.saved_orders(db, study_id).sum(row => plan.weight(row.1, basis))
+spec fn is_right(shown: Balance, db: State, study_id: Str, weighting: Weighting) -> Bool {
+  shown.sessions == plan.saved_orders(db, study_id).sum(row => plan.weight(row.1, weighting))
     and shown.rows.map(row => row.task.id) == plan.active_tasks(db, study_id)
     and every row in shown.rows {
       row.positions.size == shown.rows.size
         and row.follows.size == shown.rows.size
         and every i, column in shown.rows {
-          row.positions[i].sessions == plan.sessions_at(db, study_id, basis, row.task.id, i)
+          row.positions[i].sessions == plan.sessions_at(db, study_id, weighting, row.task.id, i)
             and row.follows[i].sessions
-              == plan.sessions_after(db, study_id, basis, row.task.id, column.task.id)
+              == plan.sessions_after(db, study_id, weighting, row.task.id, column.task.id)
         }
     }
 }

@@ -89,7 +89,7 @@ pub fn first_broken(saved: Restrictions, study_id: Str, sequence: [TaskId]) -> R
 }
 
 // Which of an order's sessions it's weighted by.
-pub type Basis = planned | run
+pub type Weighting = planned | run
 
 // A study's orders with their keys, from the lowest number up.
 pub fn orders_of(db: State, study_id: Str) -> List<((Text, Int), Order)> {
@@ -111,30 +111,30 @@ pub fn orders_of(db: State, study_id: Str) -> List<((Text, Int), Order)> {
   rows
 }
 
-pub fn weighted_orders(db: State, study_id: Str, basis: Basis) -> List<WeightedOrder> {
+pub fn weighted_orders(db: State, study_id: Str, weighting: Weighting) -> List<WeightedOrder> {
   claim result.size == saved_orders(db, study_id).size
   claim every i, row in saved_orders(db, study_id) {
-    result[i].sequence == row.1.sequence and result[i].sessions == weight(row.1, basis)
+    result[i].sequence == row.1.sequence and result[i].sessions == weight(row.1, weighting)
   }
 
   orders_of(db, study_id).map(((_, order)) => WeightedOrder {
     sequence: order.sequence,
-    sessions: if basis is :planned { order.planned } else { order.run },
+    sessions: if weighting is :planned { order.planned } else { order.run },
   })
 }
 
-pub fn tally_of(db: State, study_id: Str, basis: Basis) -> Tally {
-  claim is_tally_of(result, db, study_id, basis)
+pub fn tally_of(db: State, study_id: Str, weighting: Weighting) -> Tally {
+  claim is_tally_of(result, db, study_id, weighting)
 
-  Tally.of(weighted_orders(db, study_id, basis))
+  Tally.of(weighted_orders(db, study_id, weighting))
 }
 
 // What the counts should be, said of the saved rows.
-pub spec fn is_tally_of(counted: Tally, db: State, study_id: Str, basis: Basis) -> Bool {
+pub spec fn is_tally_of(counted: Tally, db: State, study_id: Str, weighting: Weighting) -> Bool {
   every task: TaskId {
     every other: TaskId {
-      counted.at(task, other) == sessions_at(db, study_id, basis, task, other)
-        and counted.after(task, other) == sessions_after(db, study_id, basis, task, other)
+      counted.at(task, other) == sessions_at(db, study_id, weighting, task, other)
+        and counted.after(task, other) == sessions_after(db, study_id, weighting, task, other)
     }
   }
 }
@@ -143,27 +143,33 @@ pub spec fn saved_orders(db: State, study_id: Str) -> [((Text, Int), Order)] {
   db.orders.entries().filter(row => row.0.0 == study_id)
 }
 
-pub spec fn weight(order: Order, basis: Basis) -> Int {
-  match basis {
+pub spec fn weight(order: Order, weighting: Weighting) -> Int {
+  match weighting {
     :planned => order.planned
     :run => order.run
   }
 }
 
-pub spec fn sessions_at(db: State, study_id: Str, basis: Basis, task: Int, position: Int) -> Int {
+pub spec fn sessions_at(
+  db: State,
+  study_id: Str,
+  weighting: Weighting,
+  task: Int,
+  position: Int,
+) -> Int {
   saved_orders(db, study_id).sum(row => {
-    if row.1.sequence.get(position) == task { weight(row.1, basis) } else { 0 }
+    if row.1.sequence.get(position) == task { weight(row.1, weighting) } else { 0 }
   })
 }
 
 pub spec fn sessions_after(
   db: State,
   study_id: Str,
-  basis: Basis,
+  weighting: Weighting,
   task: TaskId,
   previous: TaskId,
 ) -> Int {
   saved_orders(db, study_id).sum(row => {
-    tally.sessions_after(row.1.sequence, row.1.sequence.size, weight(row.1, basis), task, previous)
+    tally.sessions_after(row.1.sequence, row.1.sequence.size, weight(row.1, weighting), task, previous)
   })
 }

@@ -2,6 +2,7 @@
 import ../share/letters { TaskId }
 import ./precedence { Precedence, Restriction }
 import ./state { Order, Restrictions, State }
+import ./study_rows
 import ./tally { Tally, WeightedOrder }
 
 pub fn is_active(db: State, study_id: Str, task: TaskId) -> Bool {
@@ -91,33 +92,13 @@ pub fn first_broken(saved: Restrictions, study_id: Str, sequence: [TaskId]) -> R
 // Which of an order's sessions it's weighted by.
 pub type Weighting = planned | run
 
-// A study's orders with their keys, from the lowest number up.
-pub fn orders_of(db: State, study_id: Str) -> List<((Text, Int), Order)> {
-  claim identical(result, saved_orders(db, study_id))
-
-  rows = db.orders.all().under(study_id).to_list()
-  spec wanted = saved_orders(db, study_id)
-  prove every j in 0..rows.size {
-    every i in 0..j { rows[i].0 < rows[j].0 }
-  }
-
-  prove every j in 0..wanted.size {
-    every i in 0..j { wanted[i].0 < wanted[j].0 }
-  }
-
-  prove every row in rows { wanted.has(row) }
-  prove every row in wanted { rows.has(row) }
-  proof same_members_sorted(rows, wanted, (a, b) => a.0 < b.0)
-  rows
-}
-
 pub fn weighted_orders(db: State, study_id: Str, weighting: Weighting) -> List<WeightedOrder> {
   claim result.size == saved_orders(db, study_id).size
   claim every i, row in saved_orders(db, study_id) {
     result[i].sequence == row.1.sequence and result[i].sessions == weight(row.1, weighting)
   }
 
-  orders_of(db, study_id).map(((_, order)) => WeightedOrder {
+  study_rows.all(db.orders, study_id).map(((_, order)) => WeightedOrder {
     sequence: order.sequence,
     sessions: if weighting is :planned { order.planned } else { order.run },
   })

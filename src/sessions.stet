@@ -12,6 +12,7 @@ import ./proofs/trimming
 import ./rules/codes as code_rules
 import ./rules/tasks as task_rules
 import ./state { CodeCorrection, Order, Session, State }
+import ./study_rows
 import ./volunteer_codes {
   check_code_is_free, code_from, visible_part, volunteer_key, VolunteerCode,
 }
@@ -43,7 +44,7 @@ pub fn next_order(db: State, study_id: Str) -> Int? {
   }
 
   var next: (Int, Order)? = none
-  rows = plan.orders_of(db, study_id)
+  rows = study_rows.all(db.orders, study_id)
   for done, row in rows {
     invariant if next is some((number, best)) {
       has_a_place(best)

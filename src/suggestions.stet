@@ -9,6 +9,7 @@ import ./orders { Arrangement, OrderId }
 import ./plan
 import ./precedence { Restriction }
 import ./state { Order, State }
+import ./study_rows
 import ./swap_gains { share, sum_of_squares }
 import ./swaps { Swap, swapped }
 import ./tally { Tally, WeightedOrder }
@@ -63,7 +64,7 @@ fn best_proposal(db: State, study_id: Str, counted: Tally) -> Proposal? {
     no_swap_gains_over(0, db, study_id)
   }
 
-  drafts = plan.orders_of(db, study_id).filter(row => row.1.is_draft())
+  drafts = study_rows.all(db.orders, study_id).filter(row => row.1.is_draft())
   weighted =
     drafts.map(((_, order)) => WeightedOrder { sequence: order.sequence, sessions: order.planned })
   restrictions = plan.active_restrictions(db, study_id)

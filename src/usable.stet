@@ -2,6 +2,7 @@
 import ../share/letters { TaskId }
 import ./outcomes
 import ./state { Session, State }
+import ./study_rows
 import ./tally { Sitting, Tally }
 
 // Also returns the number of sessions.
@@ -25,7 +26,7 @@ fn sittings(db: State, study_id: Str) -> List<Sitting> {
     result[i].met == really_met(db, study_id, row.1) and result[i].marks == row.1.marks
   }
 
-  sessions_of(db, study_id)
+  study_rows.all(db.sessions, study_id)
     .filter(row => row.1.is_ended and not row.1.is_canceled)
     .map(row => sitting_of(db, study_id, row.1))
 }
@@ -33,25 +34,6 @@ fn sittings(db: State, study_id: Str) -> List<Sitting> {
 fn sitting_of(db: State, study_id: Str, session: Session) -> Sitting {
   order = db.orders.get((study_id, session.order_number)) else panic("a used order stays")
   Sitting { met: outcomes.tasks_met(session, order.sequence), marks: session.marks }
-}
-
-fn sessions_of(db: State, study_id: Str) -> List<((Text, Int), Session)> {
-  claim identical(result, saved_sessions(db, study_id))
-
-  rows = db.sessions.all().under(study_id).to_list()
-  spec wanted = saved_sessions(db, study_id)
-  prove every j in 0..rows.size {
-    every i in 0..j { rows[i].0 < rows[j].0 }
-  }
-
-  prove every j in 0..wanted.size {
-    every i in 0..j { wanted[i].0 < wanted[j].0 }
-  }
-
-  prove every row in rows { wanted.has(row) }
-  prove every row in wanted { rows.has(row) }
-  proof same_members_sorted(rows, wanted, (a, b) => a.0 < b.0)
-  rows
 }
 
 spec fn saved_sessions(db: State, study_id: Str) -> [((Text, Int), Session)] {

@@ -135,8 +135,8 @@ fn fill_orders(lab: Lab) {
   lab.mori.send(Server.releases.release_all(Seen.of([copy lab.order(first).arrangement])))
   lab.mori.send(Server.orders.delete(lab.seen(lab.add_order([c, a, b]))))
   spare = lab.add_order([b, a, c], planned: 1)
-  progress = orders.Progress { id: spare, planned: 1, run: 0, is_released: false }
-  lab.mori.send(Server.orders.plan_no_more(Seen.of(progress)))
+  shown = orders.OrderPlan { id: spare, planned: 1, run: 0, is_released: false }
+  lab.mori.send(Server.orders.plan_no_more(Seen.of(shown)))
   _ = lab.add_order([a, b, c], planned: 2)
   :swap(suggestion) =
     lab.mori.send(Server.suggestions.advice(lab.study)) else panic("two are alike")

@@ -105,7 +105,7 @@ pub fn Lab.restrict(self, owner: TestClient, task: TaskId, barred: TaskId) {
   owner.send(Server.restrictions.add(@study, task, [barred], "Same faces"))
 }
 
-// Confirms the restrictions on each of this researcher's tasks that's due for a check.
+// Confirms the restrictions on each of this researcher's tasks that's due for a review.
 pub fn Lab.confirm_all(self, researcher: TestClient) {
   for review in researcher.send(Server.reviews.due(@study)) {
     if not review.is_mine { continue }

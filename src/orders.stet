@@ -6,7 +6,7 @@ import ./access
 import ./designs
 import ./plan
 import ./restrictions { ListedRestriction }
-import ./reviews { AwaitedCheck }
+import ./reviews { AwaitedReview }
 import ./state { max_orders, Order, State }
 import ./tasks { TaskLabel }
 
@@ -31,7 +31,7 @@ pub data ListedOrder {
 pub data Board {
   tasks: List<TaskLabel>,
   orders: List<ListedOrder>,
-  awaited: List<AwaitedCheck>,
+  awaited: List<AwaitedReview>,
   balanced_count: Int,
   may_manage: Bool,
 }
@@ -126,12 +126,12 @@ export mutation set_planned(_: Staff, edit db: State, id: OrderId, planned: Plan
 }
 
 // What a manager is looking at when they give up an order's remaining sessions.
-pub data Progress { id: OrderId, planned: Planned, run: Int, is_released: Bool }
+pub data OrderPlan { id: OrderId, planned: Planned, run: Int, is_released: Bool }
 
-export mutation plan_no_more(_: Staff, edit db: State, seen: Seen<Progress>) {
+export mutation plan_no_more(_: Staff, edit db: State, seen: Seen<OrderPlan>) {
   id = seen.value.id
   var order = access.order(db, id)
-  seen.check_unchanged(Progress {
+  seen.check_unchanged(OrderPlan {
     id,
     planned: order.planned,
     run: order.run,

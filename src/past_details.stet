@@ -2,7 +2,7 @@
 // take gigabytes, so an edit saves the details that it replaces, once for all the sessions so far.
 import ../share/letters { TaskId }
 import ./sessions
-import ./state { Replaced, State, TaskDetails }
+import ./state { PastDetails, State, TaskDetails }
 import ./tasks
 
 // Call this before a task's details are replaced.
@@ -12,7 +12,7 @@ pub fn keep(edit db: State, study_id: Str, id: TaskId) {
   // If no session has started since its last edit, no volunteer saw these.
   if db.past_details.has((study_id, id, last_session)) { return }
   details = tasks.saved(db, study_id, id).details
-  db.past_details.insert((study_id, id, last_session), Replaced { details })
+  db.past_details.insert((study_id, id, last_session), PastDetails { details })
 }
 
 // Returns what `is_on_record`. That's tested, since the prover can't follow `from` through a key of
@@ -30,7 +30,7 @@ pub spec fn is_on_record(
   id: TaskId,
   details: TaskDetails,
 ) -> Bool {
-  is_replaced = any key, row in db.past_details.contents() {
+  is_past = any key, row in db.past_details.contents() {
     is_since(key, study_id, number, id)
       and row.details == details
       and every earlier in number..key.2 { db.past_details.row((study_id, id, earlier)) is none }
@@ -39,7 +39,7 @@ pub spec fn is_on_record(
   is_current = db.tasks.row((study_id, id))?.details == details
     and every key, _ in db.past_details.contents() { not is_since(key, study_id, number, id) }
 
-  is_replaced or is_current
+  is_past or is_current
 }
 
 spec fn is_since(key: (Text, TaskId, Int), study_id: Str, number: Int, id: TaskId) -> Bool {

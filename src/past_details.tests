@@ -21,7 +21,7 @@ test "the details that are found for a session are the ones on record" (edits: L
   for index, (pick, last) in edits[..min(edits.size, 16)] {
     details = TaskDetails { name: "Earlier", minutes: 5, notes: "Edit {index}" }
     key = (studies[Int(pick) % 2], TaskId(Int(pick) / 2 % 2), 2 * Int(last) + 1)
-    db.past_details.put(key, Replaced { details })
+    db.past_details.put(key, PastDetails { details })
   }
 
   for study_id in studies {

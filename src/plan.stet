@@ -151,6 +151,12 @@ pub spec fn sessions_after(
   previous: TaskId,
 ) -> Int {
   saved_orders(db, study_id).sum(row => {
-    tally.sessions_after(row.1.sequence, row.1.sequence.size, weight(row.1, weighting), task, previous)
+    tally.sessions_after(
+      row.1.sequence,
+      row.1.sequence.size,
+      weight(row.1, weighting),
+      task,
+      previous,
+    )
   })
 }

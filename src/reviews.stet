@@ -1,5 +1,6 @@
 // A task with no restrictions may be safe anywhere, or its researcher may not have looked yet. A
 // review tells the manager which. It's only advice, apart from the tasks that `holding_up` finds.
+// The code always says "review", and what a user reads says "check".
 import calls { Seen }
 import server/backend { User }
 import ../share/letters { TaskId }
@@ -8,7 +9,7 @@ import ./plan
 import ./state { State, TaskVersion }
 import ./tasks { TaskLabel }
 
-// A task whose researcher hasn't checked it against `others`, as they are now.
+// A task whose researcher hasn't reviewed it against `others`, as they are now.
 pub data DueReview {
   task: TaskLabel,
   others: List<TaskLabel>,
@@ -36,17 +37,17 @@ pub fn all_due(db: State, user: User, study_id: Str) -> List<DueReview> {
   reviews
 }
 
-// A check that a study's releases are waiting for.
-pub data AwaitedCheck { task: TaskLabel, is_mine: Bool }
+// A review that a study's releases are waiting for.
+pub data AwaitedReview { task: TaskLabel, is_mine: Bool }
 
-pub fn awaited(db: State, user: User, study_id: Str) -> List<AwaitedCheck> {
-  holding_up(db, study_id).map(id => AwaitedCheck {
+pub fn awaited(db: State, user: User, study_id: Str) -> List<AwaitedReview> {
+  holding_up(db, study_id).map(id => AwaitedReview {
     task: tasks.label(db, study_id, id),
     is_mine: access.may(user, tasks.saved(db, study_id, id), :restrict),
   })
 }
 
-// The tasks whose checks a study's releases have to wait for. A barred task that was withdrawn may
+// The tasks whose reviews a study's releases have to wait for. A barred task that was withdrawn may
 // be back under another letter, and only the researcher who barred it can tell.
 pub fn holding_up(db: State, study_id: Str) -> List<TaskId> {
   claim every id: TaskId { result.has(id) == holds_up(db, study_id, id) }
@@ -60,7 +61,7 @@ pub spec fn holds_up(db: State, study_id: Str, id: TaskId) -> Bool {
   not plan.has_used_order(db, study_id)
     and db.tasks.row((study_id, id))?.is_withdrawn == false
     and has_bar_on_withdrawn(db, study_id, id)
-    and is_unchecked(db, study_id, id)
+    and is_unreviewed(db, study_id, id)
 }
 
 spec fn has_bar_on_withdrawn(db: State, study_id: Str, id: TaskId) -> Bool {
@@ -70,8 +71,8 @@ spec fn has_bar_on_withdrawn(db: State, study_id: Str, id: TaskId) -> Bool {
   }
 }
 
-// Its researcher hasn't checked it against some other task in the study, as that is now.
-spec fn is_unchecked(db: State, study_id: Str, id: TaskId) -> Bool {
+// Its researcher hasn't reviewed it against some other task in the study, as that is now.
+spec fn is_unreviewed(db: State, study_id: Str, id: TaskId) -> Bool {
   db.tasks.row((study_id, id)) is some(task) and any other: TaskId {
     other != id
       and db.tasks.row((study_id, other)) is some(it)
@@ -88,7 +89,7 @@ fn bars_withdrawn(db: State, study_id: Str, id: TaskId) -> Bool {
 }
 
 fn unreviewed(db: State, study_id: Str, id: TaskId) -> List<TaskVersion> {
-  claim result.is_empty() == not is_unchecked(db, study_id, id)
+  claim result.is_empty() == not is_unreviewed(db, study_id, id)
 
   reviewed = tasks.saved(db, study_id, id).reviewed
   versions_of_others(db, study_id, id).filter(version => not reviewed.has(version))

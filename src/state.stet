@@ -45,11 +45,11 @@ pub data Task {
   details: TaskDetails,
   is_withdrawn: Bool = false,
   revision: Int = 1,  // This goes up when its notes on what volunteers see are changed.
-  reviewed: List<TaskVersion> = [],  // Its researcher has checked these for restrictions.
+  reviewed: List<TaskVersion> = [],  // Its researcher has reviewed these for restrictions.
 }
 
-// What an edit to a task replaced, for the sessions that had already started.
-pub data Replaced { details: TaskDetails }
+// A task's details before an edit, for the sessions that had already started.
+pub data PastDetails { details: TaskDetails }
 
 pub type Reason = Text where it.char_count() <= 200, "Keep the reason to 200 characters."
 
@@ -155,7 +155,7 @@ pub type State {
   pub history: store.Table<(Text, Int), Entry> = store.Table(),
 
   // The key has the task, and then the number of the last session that started before the edit.
-  pub past_details: store.Table<(Text, TaskId, Int), Replaced> = store.Table(),
+  pub past_details: store.Table<(Text, TaskId, Int), PastDetails> = store.Table(),
 
   // Each key has the session's number, and then counts its corrections of that kind from 1.
   pub corrections: store.Table<(Text, Int, Int), Correction> = store.Table(),
@@ -209,14 +209,14 @@ pub State is saved_state.Stored {
 
     task_rules.tasks_are_own(before, after, edit tx)
     task_rules.restrictions_are_own(before, after, edit tx)
-    task_rules.replaced_details_are_kept(before, after, edit tx)
+    task_rules.past_details_are_kept(before, after, edit tx)
 
     order_rules.orders_are_managed(before, after, edit tx)
     order_rules.take_backs_have_a_cause(before, after, edit tx)
     order_rules.order_numbers_are_new(before, after, edit tx)
     order_rules.used_orders_are_fixed(before, after, edit tx)
     order_rules.released_orders_are_fixed(before, after, edit tx)
-    order_rules.releases_wait_for_checks(before, after, edit tx)
+    order_rules.releases_wait_for_reviews(before, after, edit tx)
     order_rules.releases_have_two_tasks(before, after, edit tx)
     is_in_sequence = order_rules.sequences_are_managed(before, after, edit tx)
 

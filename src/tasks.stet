@@ -69,7 +69,7 @@ export mutation update(
   details = change.over(task.details)
   if details != task.details { past_details.keep(edit db, study_id, id) }
 
-  // What it now shows may spoil another task, or be spoiled by one, so both have to be checked
+  // What it now shows may spoil another task, or be spoiled by one, so both have to be reviewed
   // again.
   if details.notes != task.details.notes {
     task.revision += 1

@@ -4,7 +4,7 @@ import icons { Icon }
 import extra/sortable
 import widgets/dialog
 import ../../share/letters { TaskId }
-import ../../src/orders { ListedOrder, OrderId, Progress }
+import ../../src/orders { ListedOrder, OrderId, OrderPlan }
 import ../../src/tasks { TaskLabel }
 import ../../src/releases
 import ./release_views { ReleaseButton, ReleaseWait }
@@ -133,7 +133,7 @@ view UnrunSessions(order: ListedOrder, may_manage: Bool) {
 }
 
 view PlanNoMoreButton(order: ListedOrder) {
-  live decision = calls.deciding_on(Progress {
+  live decision = calls.deciding_on(OrderPlan {
     id: order.arrangement.id,
     planned: order.planned,
     run: order.run,

@@ -1,8 +1,8 @@
-// Whether researchers have checked their restrictions against the other tasks.
+// Whether researchers have reviewed their restrictions against the other tasks.
 import calls
 import icons { Icon }
 import locale
-import ../../src/reviews { AwaitedCheck, DueReview }
+import ../../src/reviews { AwaitedReview, DueReview }
 import ../../src/tasks { TaskLabel }
 
 // The foot of a task's card.
@@ -31,8 +31,8 @@ view ReviewPrompt(study_id: Text, review: DueReview) {
   </div>
 }
 
-// Draws nothing unless the study's releases are waiting for a check.
-pub view ReleasesWaiting(study_id: Text, awaited: List<AwaitedCheck>) {
+// Draws nothing unless the study's releases are waiting for a review.
+pub view ReleasesWaiting(study_id: Text, awaited: List<AwaitedReview>) {
   live mine = awaited.filter(it => it.is_mine).map(it => copy it.task.name)
 
   if not awaited.is_empty() {

@@ -82,7 +82,7 @@ pub inline fn released_orders_are_fixed(before: State, after: State, edit tx: Tx
   proved require kept
 }
 
-pub inline fn releases_wait_for_checks(before: State, after: State, edit tx: Tx) {
+pub inline fn releases_wait_for_reviews(before: State, after: State, edit tx: Tx) {
   holds = after.orders.all_changes(before.orders, (key, old_order, new_order) => {
     not is_release(old_order, new_order) or reviews.holding_up(before, key.0).is_empty()
   })

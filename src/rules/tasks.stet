@@ -30,7 +30,7 @@ pub inline fn restrictions_are_own(before: State, after: State, edit tx: Tx) {
 }
 
 // An edit leaves what it replaced for the sessions so far, and nothing else is written there.
-pub inline fn replaced_details_are_kept(before: State, after: State, edit tx: Tx) {
+pub inline fn past_details_are_kept(before: State, after: State, edit tx: Tx) {
   holds = after.tasks.all_changes(before.tasks, (key, old_task, new_task) => {
     previous = old_task else return true
     last_session = sessions.last_number(before, key.0) else return true
@@ -53,7 +53,7 @@ pub spec fn keeps_only_the_past(db: State) -> Bool {
   }
 }
 
-// The harm that `replaced_details_are_kept` is there to prevent: a session that has started keeps
+// The harm that `past_details_are_kept` is there to prevent: a session that has started keeps
 // what's on record for it.
 pub spec fn keeps_what_was_seen(before: State, after: State) -> Bool {
   every key: (Text, TaskId, Int) {

@@ -1,5 +1,5 @@
 import ../orders
-import ../state { Replaced }
+import ../state { PastDetails }
 import ./sample { broken_rule, once_used, task_of }
 
 test "a task stays its researcher's own" {
@@ -39,14 +39,14 @@ test "a session keeps its tasks' details" {
     (2, copy memory, rule),
   )
   expect broken_rule("aoi", before: once_used(), db => {
-    db.past_details.put(("faces", 0, last_session), Replaced { details: kept.details })
+    db.past_details.put(("faces", 0, last_session), PastDetails { details: kept.details })
     db.tasks.put(("faces", 0), recall)
   }) == expected
 
   var edited = once_used()
-  edited.past_details.put(("faces", 0, 1), Replaced { details: recall.details })
+  edited.past_details.put(("faces", 0, 1), PastDetails { details: recall.details })
   expect broken_rule("aoi", before: edited, db => db.past_details.remove(("faces", 0, 1))) == rule
   expect broken_rule("aoi", before: edited, db => {
-    db.past_details.put(("faces", 0, 1), Replaced { details: memory.details })
+    db.past_details.put(("faces", 0, 1), PastDetails { details: memory.details })
   }) == rule
 }

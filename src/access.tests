@@ -4,7 +4,7 @@ import server/request_search
 import server/scenarios { anonymous, TestClient }
 import server/two_worlds
 import ../share/marks { Mark }
-import ./account { joined, signed_in }
+import ./account { signed_in }
 import ./lab { a, b, c, Lab }
 import ./main { play }
 import ./orders
@@ -71,7 +71,7 @@ const signed_in_only = """
 // This is called for each of two users, on one server. If the test can't make an export work, it
 // prints a line to add here, and a release waits for that.
 fn set_up_users(name: Str) -> Customer {
-  (user, signed_out, admin) = (joined(name), joined("old-{name}"), signed_in("admin"))
+  (user, signed_out, admin) = (invited(name).0, invited("old-{name}").0, signed_in("admin"))
   expect signed_out.post("/_calls/sign_out", "").status() == 204
   ((manager, _), (leaver, leaver_id)) =
     (invited("manager-{name}", :manager), invited("left-{name}", :manager))

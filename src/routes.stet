@@ -48,7 +48,6 @@ pub fn add(edit router: backend.Router) {
   suggestions.add_routes(edit router)
   tasks.add_routes(edit router)
   backend.add_sign_out(edit router, database)
-  router.background(() => account_mail.send_codes(database))
   router.background(() => account_mail.send_links(database))
 }
 

@@ -20,7 +20,8 @@ Who may see and do what:
 - Only a manager can take an order back by hand. A researcher's change does so only by a restriction
   that the order breaks, or by a task that joins or leaves.
 - A study can only be deleted if it has never had a task.
-- An admin is a manager who can also give out roles.
+- Managers invite and disable researchers. An admin is a manager who can also give out roles, and demote or
+  disable another admin.
 
 Orders:
 - No released order has a barred task anywhere before the task that barred it. A new restriction takes
@@ -41,7 +42,7 @@ Sessions:
   manager, and none is cleared. No correction is ever altered or lost.
 - No session with a task marked Done or Failed is canceled, and a canceled one accepts no change.
 - Only a manager can replace a session, and only an Incomplete one. That's final, whatever is corrected
-  later. It releases nothing, and the session keeps its code, its data and its rows in the download.
+  later. It releases nothing, its order stays used, and it keeps its code and its rows in the download.
 - No later edit changes the tasks' names, minutes or notes in a session's run sheet or its rows of the
   download.
 
@@ -72,7 +73,8 @@ The download:
 ## Other rules that a user would notice
 Tasks and restrictions:
 - A study has up to 26 tasks, counting withdrawn ones, and 60 orders of up to 999 sessions each.
-- A researcher can edit their task at any time. It keeps its letter.
+- A researcher can edit their task at any time, and it keeps its letter. The screens then show it as it is
+  now, apart from earlier sessions' run sheets and entries in the history.
 - A task's researcher or a manager can withdraw it, but only its researcher can put it back. Its
   restrictions, and those against it, lie dormant meanwhile and come back with it.
 - A task that joins goes last in every order. When one joins or leaves, every released order goes
@@ -120,7 +122,8 @@ Sessions:
   and the download. Its order stays used, and its run sheet keeps its marks and corrections.
 - A run sheet's corrections, and its warning of a broken restriction, use the tasks' names of that session.
   People's names needn't differ, and the sheet and the history show today's.
-- A printed run sheet has a box for each of a task's three marks, with a tick in the one that's saved.
+- A printed run sheet has a box for each of a task's three marks, with a tick in the one that's saved. It
+  lists the corrections too.
 - Sessions that were saved before there were marks are Open and unmarked, unless they were canceled. Those
   from before a session kept its tasks' words have the words from the day of that upgrade.
 
@@ -134,6 +137,8 @@ Volunteers' codes:
   width always goes through, and two codes that were swapped are mended by way of a spare one.
 - A correction frees the earlier code, which then shows only in the run sheet's list of the code's
   corrections. That has the oldest first, each with the earlier code, the new one, who and when.
+- In the download, text that begins with an apostrophe isn't a formula. So the codes `=1+1` and `'=1+1` both
+  come out as `'=1+1`, and only their sessions' numbers tell them apart.
 
 Waiting for a save:
 - A mark, a move and a number of sessions show at once, and are saved afterwards. "End session" and "Cancel

@@ -1,5 +1,5 @@
 #!/usr/bin/env python3
-"""Saves data with four earlier versions, and goes on with today's version."""
+"""Saves data with five earlier versions, and goes on with today's version."""
 import contextlib
 import csv
 import http.cookiejar
@@ -13,7 +13,7 @@ import urllib.request
 import uuid
 
 LAST_WITHOUT_PAST_DETAILS, LAST_WITHOUT_MARKS, LAST_WITH_FIXED_CODES = "c8c7ab5", "5f04131", "4621d5e"
-LAST_WITH_INVISIBLE_CODES = "0628e36"
+LAST_WITH_INVISIBLE_CODES, LAST_BEFORE_TYPES_MOVED = "0628e36", "ca25cb6"
 PROJECT = pathlib.Path(__file__).resolve().parents[1]
 PORT = os.environ.get("PORT", "8098")
 URL = f"http://127.0.0.1:{PORT}"
@@ -154,3 +154,16 @@ with tempfile.TemporaryDirectory() as folder:
         assert [(it["was"], it["now"]) for it in sheet["code_corrections"]] == [("P\u200b17", "P17")]
 
 print("A code that was saved with an invisible character stays, until it's corrected.")
+
+with tempfile.TemporaryDirectory() as folder:
+    with serving(checked_out(LAST_BEFORE_TYPES_MOVED, folder), f"{folder}/data"):
+        study = study_with_a_session(withdrawn=[], volunteer="P17")
+        call("tasks/update", study_id=study, id=1, change={"was": RATINGS, "now": TRUST})
+        call("sessions/correct_code", study_id=study, number=1, seen="P17", volunteer="P71")
+        earlier_sheet = call("session_log/run_sheet", study_id=study, number=1)
+
+    with serving(PROJECT, f"{folder}/data"):
+        assert call("session_log/run_sheet", study_id=study, number=1) == earlier_sheet
+        assert steps_of(study, 1)[1] == RATINGS
+
+print("Past details and corrected codes are read as before, now that their types have been renamed or moved.")
